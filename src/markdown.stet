@@ -1,0 +1,115 @@
+// Finds the headings and the code blocks of a Markdown text. It works on bytes, so that a file in
+// any encoding that extends ASCII can be put back as it was.
+
+// Markdown has six levels of heading.
+pub const max_marks = 6
+
+const blanks = ascii_set(" \t")
+const digits = ascii_set("0123456789")
+const byte_order_mark = "\u{feff}"
+
+// What may stand between a heading's marks and its number.
+const number_labels = ["chapter ", "section ", "§ ", "§", "**"]
+
+// A range of bytes in the text.
+pub data Span { start: Size, end: Size } where start <= end
+
+pub fn Span.size(self) -> Size { @end - @start }
+
+pub data Heading {
+  line: Size,
+  // Where its line starts.
+  start: Size,
+  marks: Span,
+  number: Span?,
+  // What follows the marks and the number.
+  title: Span,
+}
+
+// Headings inside the fenced code and the comments that are in `blocks` don't count.
+pub data Structure { headings: List<Heading>, blocks: List<Span> }
+
+// A block that never ends would swallow any section that's moved after it.
+pub data UnclosedBlock { line: Size }
+
+type Closer = fence(mark: u8, size: Size) | end_of_comment
+type OpenBlock { line: Size, start: Size, closer: Closer }
+
+pub fn structure(text: [u8]) -> Structure {
+  var found = Structure { headings: [], blocks: [] }, open: OpenBlock? = none
+  var start: Size = if text.starts_with(byte_order_mark) { byte_order_mark.size } else { 0 }
+  for index, line in text[start..].split_inclusive('\n') {
+    end = start + line.size
+    if open is some(block) {
+      if closes(line.trim(), block.closer) {
+        found.blocks.push(Span { start: block.start, end })
+        open = none
+      }
+    } else if opens(line.trim()) is some(closer) {
+      open = OpenBlock { line: index + 1, start, closer }
+    } else if heading(text[..start + line.trim_end().size], start, index + 1) is some(next) {
+      found.headings.push(next)
+    }
+
+    start = end
+  }
+
+  if open is some(block) { fail UnclosedBlock { line: block.line } }
+  found
+}
+
+fn opens(line: [u8]) -> Closer? {
+  if line.starts_with("<!--") and not line.contains("-->") { return :end_of_comment }
+
+  // A fence may be the first thing in an item of a list.
+  content = line.trim_start_chars(ascii_set("-*+.) 0123456789"))
+  if not content.starts_with("```") and not content.starts_with("~~~") { return none }
+  mark = content[0]
+  size = content.find_where(byte => byte != mark) else content.size
+  is_inline_code = mark == '`' and content[size..].has('`')
+  if is_inline_code { none } else { :fence(mark, size) }
+}
+
+fn closes(line: [u8], closer: Closer) -> Bool {
+  match closer {
+    :fence(mark, size) => line.size >= size and line.all(byte => byte == mark)
+    :end_of_comment => line.contains("-->")
+  }
+}
+
+// Reads the line that runs from `start` to the end of `text`.
+fn heading(text: [u8], start: Size, line: Size) -> Heading? {
+  indent_end = text.skip(start, " ")
+  marks = Span { start: indent_end, end: text.skip(indent_end, "#") }
+  content = text.skip(marks.end, blanks)
+  if indent_end - start > 3 or not 1 <= marks.size() <= max_marks or content == marks.end {
+    return none
+  }
+
+  label = number_labels.first_where(label => text[content..].starts_with_no_case_ascii(label))
+  if number_at(text, content + (label?.size else 0)) is some(number) {
+    after = text.skip(number.end, ascii_set(".):*"))
+    if after == text.size or blanks.has(text[after]) or text[after..].starts_with("\u{a0}") {
+      title = Span { start: text.skip(after, blanks), end: text.size }
+      return Heading { line, start, marks, number, title }
+    }
+  }
+
+  Heading { line, start, marks, number: none, title: Span { start: content, end: text.size } }
+}
+
+// Reads a number such as 4 or 4.2.1. A dot that no digit follows isn't part of it.
+pub fn number_at(text: [u8], start: Size) -> Span? {
+  require start <= text.size
+
+  var end = text.skip(start, digits)
+  if end == start { return none }
+  while text.get(end) == '.' and text.get(end + 1) is some(next) and next.is_digit() {
+    end = text.skip(end + 1, digits)
+  }
+
+  Span { start, end }
+}
+
+// Returns a part of the text for showing or comparing, and never for writing back.
+pub fn excerpt(text: [u8], span: Span) -> Text { text[span.start..span.end].utf8_lossy() }

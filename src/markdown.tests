@@ -1,0 +1,38 @@
+fn headings(text: Str) -> List<Text> {
+  structure(text).headings.map(found => {
+    number = if found.number is some(span) { excerpt(text, span) } else { "-" }
+    "{found.line}|{found.marks.size()}|{number}|{excerpt(text, found.title)}"
+  })
+}
+
+test "a heading has marks, perhaps a number, and a title" {
+  expect headings("# Handbook\n\n## 1. Pay\r\n  ### 1.10\tTax  \n## 2")
+    == ["1|1|-|Handbook", "3|2|1|Pay", "4|3|1.10|Tax", "5|2|2|"]
+}
+
+test "a number may have a label, and a byte-order mark may come first" {
+  expect headings("\u{feff}# Chapter 4: Leave\n## § 4.1 Sickness")
+    == ["1|1|4|Leave", "2|2|4.1|Sickness"]
+}
+
+test "digits that begin a word aren't a number" {
+  expect headings("# 3D printers\n# 24/7 cover") == ["1|1|-|3D printers", "2|1|-|24/7 cover"]
+}
+
+test "other lines aren't headings" {
+  expect headings("#1 priority\n    # 1 code\n####### 1 deep\n1. Item\n#\n \n").is_empty()
+}
+
+test "headings in code and comments don't count" {
+  expect headings("````\n# 1 a\n```\n````\n<!--\n# 2 b\n-->\n- ~~~\n  # 3 c\n  ~~~\n```x```\n# 4 d")
+    == ["12|1|4|d"]
+}
+
+test "a block that never ends is refused" {
+  expect structure("# 1 a\n```\n# 2 b\n") fails UnclosedBlock { line: 2 }
+}
+
+test "any bytes can be read" (text: List<u8>) {
+  found = structure(text) catch _ { return }
+  expect found.headings.all(each_one => text[each_one.marks.start] == '#')
+}
