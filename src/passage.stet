@@ -1,0 +1,69 @@
+// A stretch of the writer's text, with the few places in it that may be rewritten.
+import ./markdown { Span }
+import ./outline { SectionId }
+
+pub type Role =
+  // The marks of a section's heading, or of an unnumbered heading below it.
+  | marks
+  // The number in a section's own heading.
+  | heading_number(SectionId)
+
+// `line` is the line of the original file.
+pub data Slot { span: Span, line: Size, role: Role }
+
+pub data Passage { bytes: List<u8>, slots: List<Slot> }
+  where every at, slot in slots {
+    gap_start(slots, at) <= slot.span.start and slot.span.end <= bytes.size
+  }
+
+// Where the fixed text before a slot begins, or for `slots.size`, the text after the last one.
+fn gap_start(slots: [Slot], at: Size) -> Size {
+  if at == 0 { 0 } else { slots[at - 1].span.end }
+}
+
+pub fn Passage.original(self, slot: Slot) -> [u8] { @bytes[slot.span.start..slot.span.end] }
+
+// Returns the text with a filling in the place of each slot.
+pub fn Passage.filled(self, fillings: [Text]) -> List<u8> {
+  require fillings.size == @slots.size
+  claim result == woven(self, fillings, @slots.size) + @bytes[gap_start(@slots, @slots.size)..]
+
+  var text = List<u8>()
+  for at, slot in @slots {
+    invariant text == woven(self, fillings, at)
+
+    text.extend(@bytes[gap_start(@slots, at)..slot.span.start])
+    text.extend(fillings[at])
+  }
+
+  text.extend(@bytes[gap_start(@slots, @slots.size)..])
+  text
+}
+
+// The first `count` fillings, each after the original bytes that lead up to its slot.
+spec fn woven(passage: Passage, fillings: [Text], count: Size) -> [u8] {
+  require count <= passage.slots.size and count <= fillings.size
+
+  if count == 0 { return [] }
+  start = if count == 1 { 0 } else { passage.slots[count - 2].span.end }
+  woven(passage, fillings, count - 1)
+    + passage.bytes[start..passage.slots[count - 1].span.start]
+    + fillings[count - 1].bytes
+}
+
+// If no slot gets anything new, not a byte is lost, added or moved.
+pub proof fn only_slots_change(passage: Passage, fillings: [Text]) {
+  require fillings.size == passage.slots.size
+  require every at, slot in passage.slots { fillings[at].bytes == passage.original(slot) }
+  claim passage.filled(fillings) == passage.bytes
+
+  woven_as_it_was(passage, fillings, fillings.size)
+}
+
+proof fn woven_as_it_was(passage: Passage, fillings: [Text], count: Size) {
+  require count <= fillings.size == passage.slots.size
+  require every at, slot in passage.slots { fillings[at].bytes == passage.original(slot) }
+  claim woven(passage, fillings, count) == passage.bytes[..gap_start(passage.slots, count)]
+
+  if count > 0 { woven_as_it_was(passage, fillings, count - 1) }
+}

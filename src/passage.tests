@@ -1,0 +1,11 @@
+test "only the slots are replaced" {
+  passage = Passage {
+    bytes: copy "# 1 Pay\r\n".bytes,
+    slots: [
+      Slot { span: Span { start: 0, end: 1 }, line: 1, role: :marks },
+      Slot { span: Span { start: 2, end: 3 }, line: 1, role: :heading_number(0) },
+    ],
+  }
+
+  expect passage.filled(["##", "4.2"]) == "## 4.2 Pay\r\n".bytes
+}
