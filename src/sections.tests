@@ -1,0 +1,33 @@
+fn found_in(text: Str) -> Sections? { find(text, markdown.structure(text).headings) }
+
+// Lists each section as its number and its level.
+fn listed(text: Str) -> Text? {
+  (try found_in(text)).headings
+    .map(found => "{excerpt(text, found.number)}/{found.level}")
+    .join(" ")
+}
+
+test "the number gives the level, whatever the marks are" {
+  expect listed("# 1 a\n# 1.1 b\n#### 1.1.1 c\n# 2 d") == "1/1 1.1/2 1.1.1/3 2/1"
+}
+
+test "a chapter may be written as 1.0" {
+  expect listed("# 1.0 a\n## 1.1 b\n# 2.0 c\n## 2.0 d") == "1.0/1 1.1/2 2.0/1 2.0/2"
+}
+
+test "steps, years and titles that begin with a number aren't sections" {
+  expect listed("# 1 a\n### 1. Step\n### 2. Step\n# 2024 in review\n# 2 b") == "1/1 2/1"
+  expect listed("# 2027 Handbook\n## 1 a\n## 2 b") == "1/1 2/1"
+  expect listed("# 10 rules\n## 1 a\n## 2 b") == "1/1 2/1"
+  expect listed("# 2024 in review\n## Summary\n") is none
+}
+
+test "chapters can count past 999" { expect listed("# 999 a\n# 1000 b") == "999/1 1000/1" }
+
+test "numbering starts at the lowest chapter" {
+  expect found_in("# 0 a\n# 1 b")?.first_chapter == 0
+  expect found_in("# 5 a\n# 4 b")?.first_chapter == 4
+  expect found_in("## 4.1 a")?.first_chapter == 1
+}
+
+expect normalize("04.00.10") == "4.0.10"
