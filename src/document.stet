@@ -1,0 +1,99 @@
+// The text as it was opened, cut into sections. It never changes: an Outline says what's moved.
+import ./markdown { Heading, Span, excerpt }
+import ./outline { Outline, SectionId }
+import ./passage { Passage, Slot }
+import ./sections { NumberedHeading }
+
+pub data Section {
+  old_number: Text,
+  title: Text,
+  line: Size,
+  // How many parts its old number has, and how many marks its heading has.
+  level: Size,
+  marks: Size,
+  // Its heading and its own text, without its subsections.
+  passage: Passage,
+}
+
+pub data Document {
+  // What comes before the first section, such as a title and a preface. It stays there.
+  front: Passage,
+  // In their original order, so that a SectionId is a position in this list.
+  sections: List<Section>,
+  // Unnumbered chapters after the last section, such as a glossary. They stay at the end.
+  back: Passage,
+  chapter_marks: Size,
+  first_chapter: Size,
+}
+
+pub data NoSections {}
+
+pub fn Document.read(text: [u8]) -> Document {
+  structure = markdown.structure(text)
+  found = sections.find(text, structure.headings) else fail NoSections {}
+  last = found.headings[found.headings.size - 1].heading
+  back_heading = structure.headings.first_where(heading => {
+    heading.start > last.start and heading.marks.size() <= found.chapter_marks
+  })
+
+  back_start = back_heading?.start else text.size
+
+  source = Source { text, headings: structure.headings }
+  var all_sections = List<Section>()
+  for id, numbered in found.headings {
+    end = found.headings.get(id + 1)?.heading.start else back_start
+    all_sections.push(source.section(id, numbered, end))
+  }
+
+  Document {
+    front: source.passage(Span { start: 0, end: found.headings[0].heading.start }, []),
+    sections: all_sections,
+    back: source.passage(Span { start: back_start, end: text.size }, []),
+    chapter_marks: found.chapter_marks,
+    first_chapter: found.first_chapter,
+  }
+}
+
+pub fn Document.original_outline(self) -> Outline {
+  Outline.from_levels(@sections.map(section => Int(section.level)))
+}
+
+// The whole text while it's being cut up. Its spans count from the start of the file.
+type Source { text: [u8], headings: [Heading] }
+
+fn Source.section(self, id: SectionId, numbered: NumberedHeading, end: Size) -> Section {
+  heading = numbered.heading
+  var slots: List<Slot> = [
+    Slot { span: heading.marks, line: heading.line, role: :marks },
+    Slot { span: numbered.number, line: heading.line, role: :heading_number(id) },
+  ]
+  for inner in @headings_in(Span { start: heading.title.end, end }) {
+    if inner.marks.size() > heading.marks.size() {
+      slots.push(Slot { span: inner.marks, line: inner.line, role: :marks })
+    }
+  }
+
+  Section {
+    old_number: excerpt(@text, numbered.number),
+    title: excerpt(@text, heading.title),
+    line: heading.line,
+    level: numbered.level,
+    marks: heading.marks.size(),
+    passage: @passage(Span { start: heading.start, end }, slots),
+  }
+}
+
+fn Source.headings_in(self, span: Span) -> [Heading] {
+  first = @headings.partition_point(heading => heading.start < span.start)
+  @headings[first..@headings.partition_point(heading => heading.start < span.end)]
+}
+
+fn Source.passage(self, span: Span, slots: [Slot]) -> Passage {
+  Passage {
+    bytes: copy @text[span.start..span.end],
+    slots: slots.map(slot => Slot {
+      ..slot,
+      span: Span { start: slot.span.start - span.start, end: slot.span.end - span.start },
+    }),
+  }
+}

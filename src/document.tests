@@ -1,0 +1,19 @@
+test "a text is cut into its front, its sections and its back" {
+  document = Document.read("# Handbook\n## 1 Pay\ntext\n### Note\n### 1.1 Tax\n## Index\na\n")
+  expect document.front.bytes == "# Handbook\n".bytes
+  expect document.sections.map(section => section.passage.bytes.utf8_lossy())
+    == ["## 1 Pay\ntext\n### Note\n", "### 1.1 Tax\n"]
+  expect document.back.bytes == "## Index\na\n".bytes
+}
+
+test "a text with no numbered heading is refused" {
+  expect Document.read(each("", "1. Pay\n", "# Pay\n")) fails NoSections {}
+}
+
+test "every byte is in exactly one passage" (lines: List<(u8, List<u8>)>) {
+  starts = ["# 1 ", "## 1.1 ", "### ", "# ", "", "## 2 ", "\u{feff}"]
+  text = lines.flat_map(((kind, rest)) => concat([starts[kind % starts.size], rest, "\n"]))
+  document = Document.read(text) catch _ { return }
+  middle = document.sections.flat_map(section => section.passage.bytes)
+  expect document.front.bytes + middle + document.back.bytes == text
+}
