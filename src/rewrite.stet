@@ -1,0 +1,58 @@
+// Writes a document in the order of an outline, and the table of its old and new numbers.
+import ./document { Document, Section }
+import ./markdown { max_marks }
+import ./numbering { Numbering }
+import ./outline { Outline }
+import ./passage { Passage, Slot }
+
+pub fn new_text(document: Document, outline: Outline) -> List<u8> {
+  numbering = Numbering.new(outline, document.first_chapter)
+  var parts = outline.entries.map(entry => {
+    section = document.sections[entry.id]
+    rewritten(section.passage, numbering, added_marks(document, section, entry.depth))
+  })
+
+  lend_line_break(edit parts)
+  rewritten(document.front, numbering, 0) + parts.join([]) + rewritten(document.back, numbering, 0)
+}
+
+// Has a line for each section in the old order, with tabs between its columns.
+pub fn number_table(document: Document, outline: Outline) -> Text {
+  numbering = Numbering.new(outline, document.first_chapter)
+  var text = "old\tnew\ttitle\n"
+  for id, section in document.sections {
+    new_number = numbering.number(id) else "deleted"
+    text.add("{section.old_number}\t{new_number}\t{section.title.replace("\t", " ")}\n")
+  }
+
+  text
+}
+
+// A heading that stays at its level keeps its marks, even if they're unusual for that level.
+fn added_marks(document: Document, section: Section, depth: Size) -> Int {
+  if depth == section.level { 0 } else { document.chapter_marks + depth - 1 - section.marks }
+}
+
+fn rewritten(passage: Passage, numbering: Numbering, added_marks: Int) -> List<u8> {
+  passage.filled(passage.slots.map(slot => filling(slot, numbering, added_marks)))
+}
+
+fn filling(slot: Slot, numbering: Numbering, added_marks: Int) -> Text {
+  match slot.role {
+    // Below Markdown's last level, only the number shows how deep a section is.
+    :marks => "#".repeat(min(slot.span.size() + added_marks, max_marks))
+    :heading_number(id) =>
+      numbering.number(id) else panic("only the outline's sections are written")
+  }
+}
+
+// If the file's last line has no line break and is moved up, the next heading would be joined to
+// it. So it gets the break from the line that's now last, and the file ends as it did.
+fn lend_line_break(edit parts: List<List<u8>>) {
+  unfinished = parts.find_where(part => not part.ends_with("\n")) else return
+  last = parts.size - 1
+  if unfinished == last { return }
+  break_size = if parts[last].ends_with("\r\n") { 2 } else { 1 }
+  line_break = parts[last].split_off(parts[last].size - break_size)
+  parts[unfinished].append(line_break)
+}
