@@ -1,0 +1,214 @@
+// Finds the numbers in prose that refer to sections.
+//
+// Whether a number is a reference never depends on its value, so a reference is still one after
+// it has been renumbered and the file is opened again.
+import ./markdown { Span }
+import ./tokens { Kind, Token }
+
+pub type Reading =
+  | reference
+  // The second number of "sections 2 to 4". The mention before it is the first.
+  | range_end
+  // It might be a reference, or it might be a quantity or a part of some other document.
+  | doubtful
+
+pub data Mention { span: Span, line: Size, reading: Reading }
+
+// What introduces a number. After "see" or "this section" it could still be a quantity.
+type Cue = singular | plural | weak | unlikely
+
+// What joins a number to the one before it.
+type Joint = comma | conjunction | range
+
+table cue_of(word: Str) -> Cue? {
+  "section" or "subsection" or "chapter" or "§" => :singular
+  "sec" or "sect" or "ch" or "chap" => :singular
+  "sections" or "subsections" or "chapters" or "secs" => :plural
+  "see" or "cf"                     => :weak
+  else                              => none
+}
+
+table joint_of(word: Str) -> Joint? {
+  "," or ";"                                => :comma
+  "and" or "or" or "&" or "/"               => :conjunction
+  "-" or "–" or "to" or "through" or "thru" => :range
+  else                                      => none
+}
+
+const abbreviations = ["sec", "secs", "sect", "ch", "chap", "cf"]
+
+// "In this section 3 rules apply" isn't about section 3.
+const determiners = ["this", "each", "every", "next", "last", "previous", "following", "same"]
+
+// "You should see 3." isn't either.
+const seers = ["you", "we", "they", "i", "will", "ll", "should", "can", "may", "might", "to", "not"]
+
+// These come after a reference, where a quantity would have its unit.
+const followers = ["for", "above", "below", "on", "about", "and", "or", "instead", "if", "too"]
+
+// These come before "section 4" even if the line is wrapped in the middle of it.
+const pointers = [
+  "see", "also", "in", "under", "to", "of", "by", "from", "with", "per", "at", "and", "(",
+]
+
+// "Section 4 of the handbook" is ours, and "section 4 of the Labour Act" isn't.
+const own_names = [
+  "this", "these", "handbook", "manual", "guide", "document", "part", "chapter", "section",
+  "course",
+]
+
+type Word { kind: Kind, text: Text, span: Span, line: Size }
+type Prose { words: List<Word> }
+
+// A number in a list such as "2, 4 and 6 to 8". `at` is its position among the words.
+type Member { at: Size, joint: Joint? }
+
+pub fn find(text: [u8], all_tokens: [Token]) -> List<Mention> {
+  prose = Prose {
+    words: all_tokens.filter_map(token => {
+      if token.kind is :bold | :link_target { return none }
+      Word { kind: token.kind, text: token.folded(text), span: token.span, line: token.line }
+    }),
+  }
+
+  var mentions = List<Mention>(), at: Size = 0
+  while at < prose.words.size {
+    word = prose.words[at]
+    if word.kind is :number and prose.cue_before(at) is some(cue) {
+      members = prose.list_from(at)
+      mentions.append(prose.read_list(cue, members))
+      at = members[members.size - 1].at
+    } else if word.kind is :number and word.text.has('.') {
+      mentions.push(Mention { span: word.span, line: word.line, reading: :doubtful })
+    }
+
+    at += 1
+  }
+
+  mentions
+}
+
+// It's empty at a boundary, and beyond either end.
+fn Prose.text(self, at: Int) -> Str {
+  if @words.get(at) is some(word) { word.text } else { "" }
+}
+
+fn Prose.is_number(self, at: Int) -> Bool { @words.get(at)?.kind == :number }
+
+// Whether there's no space between this word and the next.
+fn Prose.touches_next(self, at: Size) -> Bool {
+  @words.get(at + 1) is some(next) and next.span.start == @words[at].span.end
+}
+
+fn Prose.cue_before(self, number: Size) -> Cue? {
+  is_abbreviated = @text(number - 1) == "." and abbreviations.has(@text(number - 2))
+  at = if is_abbreviated or @text(number - 1) == "also" { number - 2 } else { number - 1 }
+  cue = try cue_of(@text(at))
+  before = @text(at - 1)
+
+  if @begins_list_item(number) and not pointers.has(before) and cue is not :weak {
+    return :unlikely
+  }
+
+  if cue is :weak {
+    return if seers.has(before) { :unlikely } else { :weak }
+  }
+
+  if @text(at) == "§" {
+    return if before == "§" { :plural } else { :singular }
+  }
+
+  if @text(at).starts_with("sec") and is_abbreviated and @is_number(at - 1) { return :unlikely }
+  if before == "cross" or (before == "-" and @text(at - 2) == "cross") { return :unlikely }
+  if determiners.has(before) { :weak } else { cue }
+}
+
+// Whether the number could be the "2." that begins an item of a numbered list.
+fn Prose.begins_list_item(self, number: Size) -> Bool {
+  @words[number - 1].line < @words[number].line
+    and @text(number + 1) is "." | ")"
+    and @words.get(number + 2)?.line == @words[number].line
+    and @words[number + 2].kind is not :punctuation
+}
+
+fn Prose.list_from(self, first: Size) -> List<Member> {
+  var members: List<Member> = [Member { at: first, joint: none }]
+  loop {
+    var at = @past_detail(members[members.size - 1].at), joint: Joint? = none
+    while joint_of(@text(at)) is some(found) {
+      joint = found
+      at += 1
+    }
+
+    if joint is none or not @is_number(at) { return members }
+    members.push(Member { at, joint })
+  }
+}
+
+// Steps over a number and what belongs to it, as in "4.2a", "4.2(b)" or "4.2 (Sick leave)".
+fn Prose.past_detail(self, number: Size) -> Size {
+  has_letter = @touches_next(number) and @words[number + 1].kind is :word
+  after = if has_letter { number + 2 } else { number + 1 }
+  if @text(after) != "(" { return after }
+
+  var at = after + 1
+  while @words.get(at)?.kind == :word or @text(at) is "," | "-" | "'" | "’" { at += 1 }
+  if @text(at) == ")" { at + 1 } else { after }
+}
+
+fn Prose.read_list(self, cue: Cue, members: [Member]) -> List<Mention> {
+  sure = @sure_count(cue, members)
+  is_ours = sure > 0 and not @names_other_work(@past_detail(members[sure - 1].at))
+  List.filled_by(members.size, index => {
+    word = @words[members[index].at]
+    reading: Reading = match members[index].joint {
+      _ if not is_ours or index >= sure => :doubtful
+      some(:range) => :range_end
+      else => :reference
+    }
+
+    Mention { span: word.span, line: word.line, reading }
+  })
+}
+
+// How many of a list's numbers are sections. In "under section 2, 5 people", only one is.
+fn Prose.sure_count(self, cue: Cue, members: [Member]) -> Size {
+  candidates = members[..members.find_where(member => @is_in_figure(member.at)) else members.size]
+  last = candidates.last() else return 0
+  match cue {
+    :unlikely => 0
+    _ if @stands_alone(last.at) => candidates.size
+    :weak => 0
+    :singular => 1
+    :plural => {
+      last_joined =
+        candidates.find_last_where(member => member.joint is some(:conjunction | :range))
+      (last_joined else 0) + 1
+    }
+  }
+}
+
+// Whether a number ends its phrase, so that it isn't counting anything.
+fn Prose.stands_alone(self, number: Size) -> Bool {
+  next = @text(number + 1)
+  if next is "." | "," | ";" | ":" | ")" | "(" | "!" | "?" | "|" | "—" {
+    return not (@is_number(number + 2) and @touches_next(number + 1))
+  }
+
+  next.is_empty() or followers.has(next)
+}
+
+// Whether this number begins a longer figure, such as 1,000 or the date 2027-01-06.
+fn Prose.is_in_figure(self, number: Size) -> Bool {
+  if not @is_number(number + 2) or not @touches_next(number + 1) { return false }
+  match @text(number + 1) {
+    "," => @text(number + 2).size == 3 and not @text(number + 2).has('.')
+    "-" | "/" => @text(number + 3) == @text(number + 1) and @is_number(number + 4)
+    else => false
+  }
+}
+
+fn Prose.names_other_work(self, at: Size) -> Bool {
+  name = if @text(at + 1) is "the" | "our" { at + 2 } else { at + 1 }
+  @text(at) == "of" and not own_names.has(@text(name))
+}

@@ -1,0 +1,104 @@
+// Puts <> around each reference, with .. if it ends a range, and ? after each doubtful number.
+fn marked(text: Str) -> Text {
+  var result = "", done: Size = 0
+  for mention in find(text, tokens.split(text, 1)) {
+    number = text[mention.span.start..mention.span.end]
+    result.add(text[done..mention.span.start])
+    result.add(match mention.reading {
+      :reference => "<{number}>"
+      :range_end => "<..{number}>"
+      :doubtful => "{number}¿"
+    })
+
+    done = mention.span.end
+  }
+
+  result + text[done..]
+}
+
+fn expect_read_as(expected: Str) {
+  plain = expected.replace("<..", "").replace("<", "").replace(">", "").replace("¿", "")
+  expect marked(plain) == expected
+}
+
+test "a number after a word for a section is a reference" {
+  expect_read_as(
+    each(
+      "see section <4.2>.",
+      "Section <4> says so, and so does CHAPTER <10>",
+      "§<4.2>(b), § <3>, sec. <1.1>a and sub-section <2.1.1>",
+      "see section\n<4.2> now, or **section** *<3>*, or section\u{a0}<5>",
+      "in section\n<4>. Then",
+      "section <4> of this handbook, section <4.1> of chapter <4>",
+      "section <??4.2>",
+    )
+  )
+}
+
+test "lists and ranges are followed to their end" {
+  expect_read_as(
+    each(
+      "sections <2>, <3.1>, and <4> apply",
+      "sections <2> (Pay) and <3> (Sick leave) apply",
+      "§§ <2>–<..4> and <6> to <..7> apply",
+      "section <2> or <3> for more",
+      "sections [<2>](#a) and/or [<3>](#b) apply",
+    )
+  )
+}
+
+test "a quantity after a reference isn't part of it" {
+  expect_read_as(
+    each(
+      "under section <2>, 5¿ or 6¿ people",
+      "in sections <2>-<..4>, 10¿ people",
+      "section <2> and 2.5¿ days",
+      "section <2>, 1¿,000¿.",
+      "revised sections <2> and <3>, 2027¿-01¿-06¿.",
+      "section <2> - 6¿/1¿/27¿",
+      "section <2>, 3¿:30 at the latest",
+      "sections <2> and <3>\n- 4 apples",
+    )
+  )
+}
+
+test "after see, only a number that counts nothing is a reference" {
+  expect_read_as(
+    each(
+      "(see <4.2>), see also <3> and <4> for more, cf. <5>",
+      "see 3¿ or 4¿ examples",
+      "you should see 3¿.",
+    )
+  )
+}
+
+test "what only looks like a reference is doubtful" {
+  expect_read_as(
+    each(
+      "section 3¿ of the Labour Act, sections 1¿ and 2¿ of RFC 2119",
+      "in this section 3¿ rules apply",
+      "a cross-section 4.2¿ mm wide",
+      "wait 30 sec. 2¿ times",
+      "1. Read the section\n2¿. Sign it",
+      "version 4.2¿ weighs 3 kg",
+    )
+  )
+}
+
+test "other numbers are passed over" {
+  expect_read_as(
+    each("the intersection 4 miles on", "a section\n\n4 people", "# Last section\n4 people")
+  )
+}
+
+test "any words can be read" (choices: List<u8>) {
+  words = [
+    "section", "sections", "see", "also", "sec", "§", "1", "2.1", ".", ",", "and", "(", ")", "\n",
+    " ", "of",
+  ]
+  text = "sections 1 to 2 " + choices.map(choice => words[choice % words.size]).join(each("", " "))
+  found = find(text, tokens.split(text, 1))
+  for at, mention in found {
+    if mention.reading is :range_end { expect found[at - 1].reading is not :doubtful }
+  }
+}
