@@ -1,11 +1,15 @@
 // The text as it was opened, cut into sections. It never changes: an Outline says what's moved.
 import ./markdown { Heading, Span, excerpt }
 import ./outline { Outline, SectionId }
-import ./passage { Passage, Slot }
-import ./sections { NumberedHeading }
+import ./passage { Passage, Reference, Role, Slot }
+import ./references { Mention }
+import ./sections { NumberedHeading, normalize }
+import ./tokens
 
 pub data Section {
   old_number: Text,
+  // Whether a later section has the same number. References are tied to this one.
+  shares_number: Bool = false,
   title: Text,
   line: Size,
   // How many parts its old number has, and how many marks its heading has.
@@ -38,17 +42,19 @@ pub fn Document.read(text: [u8]) -> Document {
 
   back_start = back_heading?.start else text.size
 
-  source = Source { text, headings: structure.headings }
+  source = Source { text, headings: structure.headings, ids: ids_by_number(text, found.headings) }
   var all_sections = List<Section>()
   for id, numbered in found.headings {
     end = found.headings.get(id + 1)?.heading.start else back_start
     all_sections.push(source.section(id, numbered, end))
+    first = source.find(all_sections[id].old_number) else panic("every heading's number is listed")
+    if first != id { all_sections[first].shares_number = true }
   }
 
   Document {
-    front: source.passage(Span { start: 0, end: found.headings[0].heading.start }, []),
+    front: source.passage(Span { start: 0, end: found.headings[0].heading.start }, 1, []),
     sections: all_sections,
-    back: source.passage(Span { start: back_start, end: text.size }, []),
+    back: source.passage(Span { start: back_start, end: text.size }, back_heading?.line else 0, []),
     chapter_marks: found.chapter_marks,
     first_chapter: found.first_chapter,
   }
@@ -58,8 +64,23 @@ pub fn Document.original_outline(self) -> Outline {
   Outline.from_levels(@sections.map(section => Int(section.level)))
 }
 
+fn ids_by_number(text: [u8], headings: [NumberedHeading]) -> Map<Text, SectionId> {
+  var ids = Map<Text, SectionId>()
+  for id, numbered in headings {
+    number = normalize(excerpt(text, numbered.number))
+    _ = ids.get_or_insert(number, id)
+
+    // Chapter 4 is also known as 4.0, if that's how its heading has it.
+    if numbered.level == 1 { _ = ids.get_or_insert(number.trim_suffix(".0"), id) }
+  }
+
+  ids
+}
+
 // The whole text while it's being cut up. Its spans count from the start of the file.
-type Source { text: [u8], headings: [Heading] }
+type Source { text: [u8], headings: [Heading], ids: Map<Text, SectionId> }
+
+fn Source.find(self, number: Str) -> SectionId? { try @ids.get(normalize(number)) }
 
 fn Source.section(self, id: SectionId, numbered: NumberedHeading, end: Size) -> Section {
   heading = numbered.heading
@@ -79,7 +100,7 @@ fn Source.section(self, id: SectionId, numbered: NumberedHeading, end: Size) -> 
     line: heading.line,
     level: numbered.level,
     marks: heading.marks.size(),
-    passage: @passage(Span { start: heading.start, end }, slots),
+    passage: @passage(Span { start: heading.start, end }, heading.line, slots),
   }
 }
 
@@ -88,12 +109,34 @@ fn Source.headings_in(self, span: Span) -> [Heading] {
   @headings[first..@headings.partition_point(heading => heading.start < span.end)]
 }
 
-fn Source.passage(self, span: Span, slots: [Slot]) -> Passage {
-  Passage {
-    bytes: copy @text[span.start..span.end],
-    slots: slots.map(slot => Slot {
-      ..slot,
-      span: Span { start: slot.span.start - span.start, end: slot.span.end - span.start },
-    }),
+fn Source.passage(self, span: Span, first_line: Size, heading_slots: [Slot]) -> Passage {
+  bytes = @text[span.start..span.end]
+  var slots = heading_slots.map(slot => Slot {
+    ..slot,
+    span: Span { start: slot.span.start - span.start, end: slot.span.end - span.start },
+  })
+
+  mentions = references.find(bytes, tokens.split(bytes, first_line))
+  for at, mention in mentions {
+    role = @role_of(bytes, mentions, at) else continue
+    slots.push(Slot { span: mention.span, line: mention.line, role })
+  }
+
+  // The 4 in the heading "Chapter 4" reads as a reference too. The heading's slot comes first.
+  slots.sort_by_int(slot => slot.span.start)
+  slots.dedup_by(slot => slot.span.start)
+  Passage { bytes: copy bytes, slots }
+}
+
+// Returns none for a doubtful number that no section has.
+fn Source.role_of(self, bytes: [u8], mentions: [Mention], at: Size) -> Role? {
+  target = @find(excerpt(bytes, mentions[at].span))
+  match (mentions[at].reading, target) {
+    (:doubtful, _) => :doubtful(try target)
+    (_, none) => :dangling
+    (:reference, some(id)) => :reference(Reference { target: id })
+    (:range_end, some(id)) => {
+      :reference(Reference { target: id, range_start: @find(excerpt(bytes, mentions[at - 1].span)) })
+    }
   }
 }

@@ -7,6 +7,14 @@ pub type Role =
   | marks
   // The number in a section's own heading.
   | heading_number(SectionId)
+  | reference(Reference)
+  // A reference to a number that no section had.
+  | dangling
+  // The number of this section, in a place where it may mean something else. It's left as it is.
+  | doubtful(SectionId)
+
+// In "sections 2 to 4", the reference to 4 has section 2 as its `range_start`.
+pub data Reference { target: SectionId, range_start: SectionId? = none }
 
 // `line` is the line of the original file.
 pub data Slot { span: Span, line: Size, role: Role }

@@ -1,19 +1,26 @@
 // Writes a document in the order of an outline, and the table of its old and new numbers.
 import ./document { Document, Section }
-import ./markdown { max_marks }
+import ./markdown { excerpt, max_marks }
 import ./numbering { Numbering }
 import ./outline { Outline }
-import ./passage { Passage, Slot }
+import ./passage { Passage, Role }
+import ./sections { normalize }
+import ./tokens { broken_mark }
+
+// `taken` has every number that's now in use.
+type Writer { numbering: Numbering, taken: Set<Text> }
 
 pub fn new_text(document: Document, outline: Outline) -> List<u8> {
   numbering = Numbering.new(outline, document.first_chapter)
+  taken = Set.of(outline.entries.filter_map(entry => numbering.number(entry.id)))
+  writer = Writer { numbering, taken }
   var parts = outline.entries.map(entry => {
     section = document.sections[entry.id]
-    rewritten(section.passage, numbering, added_marks(document, section, entry.depth))
+    writer.rewritten(section.passage, added_marks(document, section, entry.depth))
   })
 
   lend_line_break(edit parts)
-  rewritten(document.front, numbering, 0) + parts.join([]) + rewritten(document.back, numbering, 0)
+  writer.rewritten(document.front, 0) + parts.join([]) + writer.rewritten(document.back, 0)
 }
 
 // Has a line for each section in the old order, with tabs between its columns.
@@ -33,16 +40,32 @@ fn added_marks(document: Document, section: Section, depth: Size) -> Int {
   if depth == section.level { 0 } else { document.chapter_marks + depth - 1 - section.marks }
 }
 
-fn rewritten(passage: Passage, numbering: Numbering, added_marks: Int) -> List<u8> {
-  passage.filled(passage.slots.map(slot => filling(slot, numbering, added_marks)))
+fn Writer.rewritten(self, passage: Passage, added_marks: Int) -> List<u8> {
+  passage.filled(passage.slots.map(slot => {
+    @filling(slot.role, excerpt(passage.bytes, slot.span), added_marks)
+  }))
 }
 
-fn filling(slot: Slot, numbering: Numbering, added_marks: Int) -> Text {
-  match slot.role {
+// Returns what's written in a slot that held `was`.
+fn Writer.filling(self, role: Role, was: Str, added_marks: Int) -> Text {
+  // A reference gets the number that's in its section's heading, or else one that no heading has.
+  claim if role is :heading_number(id) { @numbering.number(id) == result }
+  claim if role is :reference(reference) {
+    if @numbering.position(reference.target) is none {
+      result.starts_with("??")
+    } else {
+      @numbering.number(reference.target) == result
+    }
+  }
+
+  match role {
     // Below Markdown's last level, only the number shows how deep a section is.
-    :marks => "#".repeat(min(slot.span.size() + added_marks, max_marks))
-    :heading_number(id) =>
-      numbering.number(id) else panic("only the outline's sections are written")
+    :marks => "#".repeat(min(was.size + added_marks, max_marks))
+    :heading_number(id) => @numbering.number(id) else panic("a deleted section isn't written")
+    :reference(reference) => @numbering.number(reference.target) else "{broken_mark}{was}"
+    // It pointed nowhere, so it mustn't start to point at a section that has taken its number.
+    :dangling => if @taken.has(normalize(was)) { "{broken_mark}{was}" } else { was }
+    :doubtful(_) => was
   }
 }
 

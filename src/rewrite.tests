@@ -42,3 +42,37 @@ test "the table lists every section in the old order" {
   expect number_table(document, stepped(document, 0, :down).without(0))
     == "old\tnew\ttitle\n1\t1\tA\n1.1\t1.1\tB b\n2\tdeleted\tC\n7\t2\tD\n"
 }
+
+test "references follow their sections, wherever they're written" {
+  expect after(
+    "See §2.\n# 1 A\nsee section 2.1\n# 2 Beyond section 1\n## 2.1 C\n# Index\n§§ 1, 2.",
+    0,
+    :down,
+  ) == "See §1.\n# 1 Beyond section 2\n## 1.1 C\n# 2 A\nsee section 1.1\n# Index\n§§ 2, 1."
+}
+
+test "labels, leading zeros and chapters such as 1.0 are understood" {
+  expect after("# Chapter 01: A\nsection 2, section 2.0\n# 2.0 B\nsection 1\n", 0, :down)
+    == "# 1 B\nsection 2\n# Chapter 2: A\nsection 1, section 1\n"
+}
+
+test "a doubtful number is left as it is" {
+  expect after("# 1 A\n## 1.1 B\n1.1 kg, section 1 of the Act\n# 2 C\n", 0, :down)
+    == "# 1 C\n# 2 A\n## 2.1 B\n1.1 kg, section 1 of the Act\n"
+}
+
+test "a reference to a deleted section is marked, once" {
+  document = Document.read("# 1 A\n# 2 B\nsections 1 and 2\n# 3 C\n")
+  text = new_text(document, document.original_outline().without(0)).utf8_lossy()
+  expect text == "# 1 B\nsections ??1 and 1\n# 2 C\n"
+  expect after(text, 0, :down) == "# 1 C\n# 2 B\nsections ??1 and 2\n"
+}
+
+test "a reference to nothing never starts to point at something" {
+  expect after("# 1 A\nsection 1.1, section 9\n# 2 B\n", 1, :demote)
+    == "# 1 A\nsection ??1.1, section 9\n## 1.1 B\n"
+}
+
+test "a reference to a number that's used twice follows the first" {
+  expect after("# 1 A\n# 1 B\nsection 1\n", 0, :down) == "# 1 B\nsection 2\n# 2 A\n"
+}
