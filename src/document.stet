@@ -1,4 +1,5 @@
 // The text as it was opened, cut into sections. It never changes: an Outline says what's moved.
+import ./anchors
 import ./markdown { Heading, Span, excerpt }
 import ./outline { Outline, SectionId }
 import ./passage { Passage, Reference, Role, Slot }
@@ -42,7 +43,7 @@ pub fn Document.read(text: [u8]) -> Document {
 
   back_start = back_heading?.start else text.size
 
-  source = Source { text, headings: structure.headings, ids: ids_by_number(text, found.headings) }
+  source = Source { text, headings: structure.headings, ids: ids_by_number(text, found.headings), anchor_ids: ids_by_anchor(text, found.headings) }
   var all_sections = List<Section>()
   for id, numbered in found.headings {
     end = found.headings.get(id + 1)?.heading.start else back_start
@@ -77,8 +78,17 @@ fn ids_by_number(text: [u8], headings: [NumberedHeading]) -> Map<Text, SectionId
   ids
 }
 
+fn ids_by_anchor(text: [u8], headings: [NumberedHeading]) -> Map<Text, SectionId> {
+  var ids = Map<Text, SectionId>()
+  for id, numbered in headings {
+    _ = ids.get_or_insert(anchors.key(text[numbered.heading.marks.end..numbered.heading.title.end]), id)
+  }
+
+  ids
+}
+
 // The whole text while it's being cut up. Its spans count from the start of the file.
-type Source { text: [u8], headings: [Heading], ids: Map<Text, SectionId> }
+type Source { text: [u8], headings: [Heading], ids: Map<Text, SectionId>, anchor_ids: Map<Text, SectionId> }
 
 fn Source.find(self, number: Str) -> SectionId? { try @ids.get(normalize(number)) }
 
@@ -116,13 +126,15 @@ fn Source.passage(self, span: Span, first_line: Size, heading_slots: [Slot]) -> 
     span: Span { start: slot.span.start - span.start, end: slot.span.end - span.start },
   })
 
-  mentions = references.find(bytes, tokens.split(bytes, first_line))
+  all_tokens = tokens.split(bytes, first_line)
+  slots.append(anchors.slots(bytes, all_tokens, @anchor_ids))
+  mentions = references.find(bytes, all_tokens)
   for at, mention in mentions {
     role = @role_of(bytes, mentions, at) else continue
     slots.push(Slot { span: mention.span, line: mention.line, role })
   }
 
-  // The 4 in the heading "Chapter 4" reads as a reference too. The heading's slot comes first.
+  // A number in a heading or a link may be a mention too. The slot that was added first wins.
   slots.sort_by_int(slot => slot.span.start)
   slots.dedup_by(slot => slot.span.start)
   Passage { bytes: copy bytes, slots }

@@ -8,6 +8,8 @@ pub type Role =
   // The number in a section's own heading.
   | heading_number(SectionId)
   | reference(Reference)
+  // The section's number without its dots, in a link such as (#42-sick-leave).
+  | anchor(SectionId)
   // A reference to a number that no section had.
   | dangling
   // The number of this section, in a place where it may mean something else. It's left as it is.

@@ -63,6 +63,10 @@ fn Writer.filling(self, role: Role, was: Str, added_marks: Int) -> Text {
     :marks => "#".repeat(min(was.size + added_marks, max_marks))
     :heading_number(id) => @numbering.number(id) else panic("a deleted section isn't written")
     :reference(reference) => @numbering.number(reference.target) else "{broken_mark}{was}"
+    :anchor(id) => {
+      number = @numbering.number(id) else return "{broken_mark}{was}"
+      number.replace(".", "")
+    }
     // It pointed nowhere, so it mustn't start to point at a section that has taken its number.
     :dangling => if @taken.has(normalize(was)) { "{broken_mark}{was}" } else { was }
     :doubtful(_) => was

@@ -76,3 +76,18 @@ test "a reference to nothing never starts to point at something" {
 test "a reference to a number that's used twice follows the first" {
   expect after("# 1 A\n# 1 B\nsection 1\n", 0, :down) == "# 1 B\nsection 2\n# 2 A\n"
 }
+
+test "links to headings follow them, with the numbers in their labels" {
+  body = "# 1. A\n## 1.1 Sick leave!\n# Chapter 2: Été\n"
+  expect after(
+    "[1.1 Ill](#11-sick-leave) [3 tips](#1-a) [§ 2](#chapter-2-été) [1](#1-x)\n{body}",
+    0,
+    :down,
+  ).starts_with("[2.1 Ill](#21-sick-leave) [3 tips](#2-a) [§ 1](#chapter-1-été) [1](#1-x)\n")
+}
+
+test "a link to a deleted section is marked" {
+  document = Document.read("# 1 A\n# 2 A\n[that](#1-a)\n")
+  expect new_text(document, document.original_outline().without(0))
+    == "# 1 A\n[that](#??1-a)\n".bytes
+}
