@@ -91,3 +91,92 @@ test "a link to a deleted section is marked" {
   expect new_text(document, document.original_outline().without(0))
     == "# 1 A\n[that](#??1-a)\n".bytes
 }
+
+// What follows checks whole sessions, by reading the output with none of the program's scanners.
+// Section k has the title Tk, and each reference says in braces which section it means.
+
+type Edit = step(u8, Step) | delete(u8)
+
+fn handbook(shape: [(u8, u8)], line_break: Str) -> Text {
+  var counters = List<Int>(), numbers = List<Text>()
+  for (level, _) in shape {
+    depth = min(level % 3, counters.size) + 1
+    counters.grow_to(depth, 0)
+    counters.truncate(depth)
+    counters[depth - 1] += 1
+    numbers.push(counters.map(count => "{count}").join("."))
+  }
+
+  var lines = List<Text>()
+  for id, (_, choice) in shape {
+    target = choice % shape.size
+    lines.push("{"#".repeat(numbers[id].count(".") + 1)} {numbers[id]} T{id}")
+    lines.push("T{id} weighs 1.1 kg,  see section {numbers[target]} \{T{target}}\t")
+  }
+
+  lines.join(line_break)
+}
+
+fn edited(document: Document, edits: [Edit]) -> Outline {
+  var outline = document.original_outline()
+  for change in edits {
+    match change {
+      :step(choice, step) => {
+        start = choice % outline.entries.size
+        if outline.place_after(start, step) is some(place) { outline = outline.moved(start, place) }
+      }
+      :delete(choice) => {
+        rest = outline.without(choice % outline.entries.size)
+        if not rest.entries.is_empty() { outline = rest }
+      }
+    }
+  }
+
+  outline
+}
+
+fn numbers_by_title(text: Str) -> Map<Text, Text> {
+  Map.of(text.lines().filter(line => line.starts_with("#")), line => {
+    [marks, number, title] = line.words().list() else panic("a heading is damaged: {line}")
+    expect marks.size == min(number.count(".") + 1, 6)
+    (copy title, copy number)
+  })
+}
+
+test "after any edits, the references, the text and the table are right" (
+  shape: List<(u8, u8)>,
+  edits: List<Edit>,
+) {
+  if shape.is_empty() { return }
+  line_break = each("\n", "\r\n")
+  original = handbook(shape, line_break) + each("", line_break)
+  document = Document.read(original)
+  expect new_text(document, document.original_outline()) == original.bytes
+
+  outline = edited(document, edits)
+  text = new_text(document, outline).utf8_lossy()
+  (before, now) = (numbers_by_title(original), numbers_by_title(text))
+  expect now.keys() == outline.entries.map(entry => "T{entry.id}")
+  expect Set.of(now.values()).size == now.size
+
+  var expected = List<Text>()
+  for entry in outline.entries {
+    target = "T{shape[entry.id].1 % shape.size}"
+    number = now.get(target) else "??{before[target]}"
+    expected.push("{"#".repeat(min(entry.depth, 6))} {now["T{entry.id}"]} T{entry.id}")
+    expected.push("T{entry.id} weighs 1.1 kg,  see section {number} \{{target}}\t")
+  }
+
+  keeps_last_line = now.has("T{shape.size - 1}") and not original.ends_with("\n")
+  expect text == expected.join(line_break) + if keeps_last_line { "" } else { line_break }
+  expect number_table(document, outline).lines()[1..].join("\n")
+    == before
+      .map((title, number) => "{number}\t{now.get(title) else "deleted"}\t{title}")
+      .join("\n")
+
+  // The new file opens as the same outline, and saving it again changes nothing.
+  reopened = Document.read(text)
+  expect reopened.original_outline().entries.map(entry => entry.depth)
+    == outline.entries.map(entry => entry.depth)
+  expect new_text(reopened, reopened.original_outline()) == text.bytes
+}
