@@ -12,7 +12,6 @@ pub data Section {
   // Whether a later section has the same number. References are tied to this one.
   shares_number: Bool = false,
   title: Text,
-  line: Size,
   // How many parts its old number has, and how many marks its heading has.
   level: Size,
   marks: Size,
@@ -30,6 +29,12 @@ pub data Document {
   chapter_marks: Size,
   first_chapter: Size,
 }
+
+// Which passage something is in.
+pub type Home = front | section(SectionId) | back
+
+// `line` is a line of the original file, and `offset` counts bytes from the start of the passage.
+pub data Spot { home: Home, line: Size, offset: Size }
 
 pub data NoSections {}
 
@@ -63,6 +68,21 @@ pub fn Document.read(text: [u8]) -> Document {
 
 pub fn Document.original_outline(self) -> Outline {
   Outline.from_levels(@sections.map(section => Int(section.level)))
+}
+
+// Lists the passages in their original order.
+pub fn Document.homes(self) -> List<Home> {
+  var homes: List<Home> = [:front]
+  for id in 0..@sections.size { homes.push(:section(id)) }
+  homes + [:back]
+}
+
+pub fn Document.passage(self, home: Home) -> read Passage {
+  match home {
+    :front => @front
+    :section(id) => @sections[id].passage
+    :back => @back
+  }
 }
 
 fn ids_by_number(text: [u8], headings: [NumberedHeading]) -> Map<Text, SectionId> {
@@ -107,7 +127,6 @@ fn Source.section(self, id: SectionId, numbered: NumberedHeading, end: Size) -> 
   Section {
     old_number: excerpt(@text, numbered.number),
     title: excerpt(@text, heading.title),
-    line: heading.line,
     level: numbered.level,
     marks: heading.marks.size(),
     passage: @passage(Span { start: heading.start, end }, heading.line, slots),
@@ -137,7 +156,7 @@ fn Source.passage(self, span: Span, first_line: Size, heading_slots: [Slot]) -> 
   // A number in a heading or a link may be a mention too. The slot that was added first wins.
   slots.sort_by_int(slot => slot.span.start)
   slots.dedup_by(slot => slot.span.start)
-  Passage { bytes: copy bytes, slots }
+  Passage { bytes: copy bytes, first_line, slots }
 }
 
 // Returns none for a doubtful number that no section has.

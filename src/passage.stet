@@ -21,7 +21,7 @@ pub data Reference { target: SectionId, range_start: SectionId? = none }
 // `line` is the line of the original file.
 pub data Slot { span: Span, line: Size, role: Role }
 
-pub data Passage { bytes: List<u8>, slots: List<Slot> }
+pub data Passage { bytes: List<u8>, first_line: Size, slots: List<Slot> }
   where every at, slot in slots {
     gap_start(slots, at) <= slot.span.start and slot.span.end <= bytes.size
   }

@@ -1,6 +1,7 @@
 test "only the slots are replaced" {
   passage = Passage {
     bytes: copy "# 1 Pay\r\n".bytes,
+    first_line: 1,
     slots: [
       Slot { span: Span { start: 0, end: 1 }, line: 1, role: :marks },
       Slot { span: Span { start: 2, end: 3 }, line: 1, role: :heading_number(0) },

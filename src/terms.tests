@@ -1,0 +1,58 @@
+// Lists each term with the line of its definition and the lines of its uses.
+fn listed(text: Str) -> List<Text> {
+  find(Document.read(text))
+    .map(term => "{term.name} {term.definition.line} {term.uses.map(spot => spot.line)}")
+}
+
+test "a term is used wherever its words appear in another passage" {
+  expect listed(
+    "Leave year\n# 1 A\nleave year\nA **leave\nyear** is\n# 2 B\nLEAVE-years\nleave year\n# End\nleave\nyear"
+  ) == ["leave year 4 [1, 7, 10]"]
+}
+
+test "a part of a word, or words in two sentences, aren't a use" {
+  expect listed("# 1 A\n**leave year**, __pay__\n# 2 B\nleave. Year, payment, leave\n\nyear")
+    == ["leave year 2 []", "pay 2 []"]
+}
+
+test "a term that's in bold several times is defined where it's explained, or else first" {
+  expect listed("# 1 A\n**pay** **tax**\n# 2 B\n**Pay** means **tax**")
+    == ["Pay 4 [2]", "tax 2 [4]"]
+  expect listed("# 1 A\n**pay**\n# 2 B\n**Pay:** money") == ["Pay 4 [2]"]
+}
+
+test "a term may be inside another, or have signs or accents" {
+  expect listed("# 1 A\n**Été** **été indien** **C++**\n# 2 B\nÉTÉ indien, C\nC++")
+    == ["Été 2 [4]", "été indien 2 [4]", "C++ 2 [5]"]
+}
+
+test "emphasis and code define nothing, and code uses nothing" {
+  expect listed(
+    "# 1 A\n**Note:** **12** 2 ** x ** y `__init__`\n\n**pay**\n# 2 B\n```\npay **tax**\n```"
+  ) == ["pay 4 []"]
+}
+
+test "a plural is the same term" {
+  (one, many) = each(
+    ("day", "days"),
+    ("policy", "policies"),
+    ("box", "boxes"),
+    ("bonus", "bonuses"),
+    ("case", "cases"),
+    ("class", "classes"),
+    ("use", "uses"),
+    ("tie", "ties"),
+  )
+  expect stem(one) == stem(many)
+}
+
+test "any mix of marks can be read" (choices: List<u8>) {
+  pieces = ["**", "__", "a", " ", "\n", ":", "+", "-", "1", "\n# 2 ", "\n```\n", "`", "é"]
+  found = find(
+    Document.read("# 1 A\n**b** " + choices.map(choice => pieces[choice % pieces.size]).join(""))
+  ) catch _ {
+    return
+  }
+
+  expect found[0].name == "b"
+}
