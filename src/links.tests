@@ -1,0 +1,29 @@
+const sample = """
+  Start at section 2.1.
+  # 1 A
+  See sections 1 to 3, and [§ 2](#2-b), for your pay. It weighs 2.1 kg.
+  # 2 B
+  See section 2.1, and section 9.
+  ## 2.1 C
+  **Pay** is money.
+  # 3 D
+  See section 1.
+  """
+
+fn referring_to(start: Size, outline: Outline) -> List<(Size, Kind)> {
+  referrers(find(Document.read(sample)), outline, start).map(link => (link.spot.line, link.kind))
+}
+
+test "whatever points into a branch from outside it is found, once" {
+  expect referring_to(1, Document.read(sample).original_outline()) == [
+    (1, :reference),
+    (3, :range_from(0)),
+    (3, :reference),
+    (3, :doubtful),
+    (3, :term_use("Pay")),
+  ]
+}
+
+test "links from sections that were deleted earlier don't count" {
+  expect referring_to(0, Document.read(sample).original_outline().without(0)) == [(1, :reference)]
+}
