@@ -17,6 +17,8 @@ pub data Section {
   marks: Size,
   // Its heading and its own text, without its subsections.
   passage: Passage,
+  // Unnumbered headings in that text that aren't below its own, such as "# Part II".
+  loose_headings: List<Spot>,
 }
 
 pub data Document {
@@ -118,9 +120,12 @@ fn Source.section(self, id: SectionId, numbered: NumberedHeading, end: Size) -> 
     Slot { span: heading.marks, line: heading.line, role: :marks },
     Slot { span: numbered.number, line: heading.line, role: :heading_number(id) },
   ]
+  var loose_headings = List<Spot>()
   for inner in @headings_in(Span { start: heading.title.end, end }) {
     if inner.marks.size() > heading.marks.size() {
       slots.push(Slot { span: inner.marks, line: inner.line, role: :marks })
+    } else {
+      loose_headings.push(Spot { home: :section(id), line: inner.line, offset: inner.start - heading.start })
     }
   }
 
@@ -130,6 +135,7 @@ fn Source.section(self, id: SectionId, numbered: NumberedHeading, end: Size) -> 
     level: numbered.level,
     marks: heading.marks.size(),
     passage: @passage(Span { start: heading.start, end }, heading.line, slots),
+    loose_headings,
   }
 }
 

@@ -1,0 +1,124 @@
+// What the writer has to look at, with the sections in a given order.
+import ./document { Document, Home, Spot }
+import ./links { Link }
+import ./numbering { Numbering }
+import ./outline { SectionId }
+import ./sections { normalize }
+
+pub type Problem =
+  | used_early(term: Text, definition: Home)
+  | definition_deleted(term: Text)
+  | target_deleted(SectionId)
+  | range_changed
+  // A doubtful number is the old number of this section.
+  | left_alone(SectionId)
+  // The rest were there when the file was opened.
+  | was_used_early(term: Text, definition: Home)
+  | dangling
+  | shared_number(SectionId)
+  | loose_heading
+
+pub data Warning { spot: Spot, problem: Problem }
+
+// The most pressing come first.
+pub type Severity = caused | possible | inherited
+
+pub fn Problem.severity(self) -> Severity {
+  match self {
+    :used_early(_, _) | :definition_deleted(_) | :target_deleted(_) | :range_changed => :caused
+    :left_alone(_) => :possible
+    :was_used_early(_, _) | :dangling | :shared_number(_) | :loose_heading => :inherited
+  }
+}
+
+pub fn find(document: Document, links: [Link], numbering: Numbering) -> List<Warning> {
+  var warnings = links.filter_map(link => {
+    if is_deleted(link.spot.home, numbering) { return none }
+    Warning { spot: link.spot, problem: try problem_with(link, document, numbering) }
+  })
+
+  for section in document.sections {
+    for spot in section.loose_headings {
+      if not is_deleted(spot.home, numbering) {
+        warnings.push(Warning { spot, problem: :loose_heading })
+      }
+    }
+  }
+
+  warnings
+}
+
+fn is_deleted(home: Home, numbering: Numbering) -> Bool {
+  home is :section(id) and numbering.position(id) is none
+}
+
+fn problem_with(link: Link, document: Document, numbering: Numbering) -> Problem? {
+  if link.kind is :term_use(term) {
+    return term_problem(term, link.spot.home, link.target, numbering)
+  }
+
+  if link.kind is :dangling { return :dangling }
+  :section(target) = link.target else panic("only a term can be defined outside the sections")
+  section = document.sections[target]
+  if link.kind is :doubtful {
+    return if numbering.number(target) == normalize(section.old_number) {
+      none
+    } else {
+      :left_alone(target)
+    }
+  }
+
+  if is_deleted(link.target, numbering) { return :target_deleted(target) }
+  if link.kind is :range_from(first) and has_range_changed(first, target, numbering) {
+    return :range_changed
+  }
+
+  if section.shares_number { :shared_number(target) } else { none }
+}
+
+fn term_problem(term: Str, use: Home, definition: Home, numbering: Numbering) -> Problem? {
+  require not is_deleted(use, numbering)
+
+  // There's a warning exactly when a reader would meet the term without having met its definition.
+  claim if use is :section(using) and definition is :section(defining) {
+    (result is none)
+      == (numbering.position(defining) is some(defined_at)
+        and numbering.position(using) is some(used_at)
+        and defined_at <= used_at)
+  }
+
+  claim if definition is :front { result is none }
+  claim if use is :front and definition is not :front { result is not none }
+  claim if definition is :back and use is not :back { result is not none }
+
+  if is_deleted(definition, numbering) { return :definition_deleted(term) }
+  if not is_ahead(use, definition, id => numbering.position(id) else panic("it isn't deleted")) {
+    return none
+  }
+
+  if is_ahead(use, definition, id => id) {
+    :was_used_early(term, definition)
+  } else {
+    :used_early(term, definition)
+  }
+}
+
+fn is_ahead(first: Home, second: Home, position: fn(SectionId) -> Size) -> Bool {
+  match (first, second) {
+    (_, :front) | (:back, _) => false
+    (:front, _) | (_, :back) => true
+    (:section(one), :section(other)) => position(one) < position(other)
+  }
+}
+
+// Whether other sections lie between the two ends than did. A deleted end has its own warning.
+fn has_range_changed(first: SectionId, last: SectionId, numbering: Numbering) -> Bool {
+  start = numbering.position(first) else return false
+  end = numbering.position(last) else return false
+  if end - start != last - first { return true }
+  for id in first..last {
+    if not (numbering.position(id) is some(position) and start <= position <= end) { return true }
+  }
+
+  false
+}
