@@ -1,0 +1,91 @@
+// A document that's being rearranged: its outline now, the selected section, and the way back.
+// The interface copies its state at each key, so whatever is large is Frozen.
+import ./document { Document, Section }
+import ./links { Link }
+import ./numbering { Numbering }
+import ./outline { Outline, Place, SectionId, Step }
+import ./warnings { Warning }
+
+type Version { outline: Frozen<Outline>, selected: Size }
+
+pub type Editor {
+  pub readonly document: Frozen<Document>,
+  pub readonly links: Frozen<List<Link>>,
+  pub readonly outline: Frozen<Outline>,
+  pub readonly numbering: Frozen<Numbering>,
+  pub readonly warnings: Frozen<List<Warning>>,
+  // A position in the outline, which is never empty.
+  pub readonly selected: Size = 0,
+  past: List<Version> = [],
+  future: List<Version> = [],
+}
+
+pub fn Editor.new(take document: Document) -> Editor {
+  all_links = links.find(document)
+  outline = document.original_outline()
+  numbering = Numbering.new(outline, document.first_chapter)
+  Editor {
+    warnings: Frozen.of(warnings.find(document, all_links, numbering)),
+    document: Frozen.of(document),
+    links: Frozen.of(all_links),
+    outline: Frozen.of(outline),
+    numbering: Frozen.of(numbering),
+  }
+}
+
+pub fn Editor.selected_id(self) -> SectionId { @outline.entries[@selected].id }
+
+pub fn Editor.selected_section(self) -> read Section { @document.sections[@selected_id()] }
+
+pub fn Editor.select(edit self, position: Size) {
+  require position < @outline.entries.size
+
+  @selected = position
+}
+
+// Returns false if the selected section can't go that way.
+pub fn Editor.step(edit self, step: Step) -> Bool {
+  place = @outline.place_after(@selected, step) else return false
+  @move_to(place)
+  true
+}
+
+fn Editor.move_to(edit self, place: Place) {
+  @change(@outline.moved(@selected, place), place.position)
+}
+
+// Returns false if there's nothing to undo.
+pub fn Editor.undo(edit self) -> Bool {
+  earlier = @past.pop() else return false
+  @future.push(@version())
+  @switch_to(earlier)
+  true
+}
+
+// Returns false if there's nothing to redo.
+pub fn Editor.redo(edit self) -> Bool {
+  later = @future.pop() else return false
+  @past.push(@version())
+  @switch_to(later)
+  true
+}
+
+fn Editor.version(self) -> Version { Version { outline: @outline, selected: @selected } }
+
+fn Editor.change(edit self, take outline: Outline, selected: Size) {
+  @past.push(@version())
+  @future.clear()
+  @switch_to(Version { outline: Frozen.of(outline), selected })
+}
+
+fn Editor.switch_to(edit self, version: Version) {
+  @outline = version.outline
+  @selected = version.selected
+  @numbering = Frozen.of(Numbering.new(@outline.value, @document.first_chapter))
+
+  // Among warnings that are equally severe, the writer sees first what this change has caused.
+  known = Set.of(@warnings.value)
+  var found = warnings.find(@document.value, @links.value, @numbering.value)
+  found.sort_by(warning => (Int(warning.problem.severity()), known.has(warning)))
+  @warnings = Frozen.of(found)
+}

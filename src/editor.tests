@@ -1,0 +1,20 @@
+fn sample() -> Editor {
+  Editor.new(Document.read("# 1 A\n**pay**\n# 2 B\npay\n## 2.1 C\n# 3 D\npay\n"))
+}
+
+fn order(editor: Editor) -> List<SectionId> { editor.outline.entries.map(entry => entry.id) }
+
+test "the selection goes with the section, and the newest warning comes first" {
+  var editor = sample()
+  expect editor.step(:down) and editor.selected == 2 and order(editor) == [1, 2, 0, 3]
+  expect editor.step(:down) and editor.warnings.value.map(warning => warning.spot.line) == [7, 4]
+  expect not editor.step(:down) and editor.selected_section().title == "A"
+}
+
+test "changes can be undone and redone, until there's a new one" {
+  var editor = sample()
+  expect not editor.undo() and editor.step(:down)
+  expect editor.undo() and order(editor) == [0, 1, 2, 3] and editor.warnings.value.is_empty()
+  expect editor.redo() and order(editor) == [1, 2, 0, 3] and not editor.redo()
+  expect editor.undo() and editor.step(:down) and not editor.redo()
+}
