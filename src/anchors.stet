@@ -21,7 +21,12 @@ pub fn slots(text: [u8], all_tokens: [Token], ids: Map<Text, SectionId>) -> List
     anchor = text[token.span.start..token.span.end].strip_prefix("](#") else continue
     start = token.span.end - anchor.size
     if anchor.starts_with(broken_mark) {
-      found.push(Slot { span: Span { start: start - 1, end: token.span.end - 1 }, line: token.line, role: :dangling })
+      found.push(Slot {
+        span: Span { start: start - 1, end: token.span.end - 1 },
+        line: token.line,
+        role: :dangling,
+      })
+
       continue
     }
 
@@ -31,8 +36,12 @@ pub fn slots(text: [u8], all_tokens: [Token], ids: Map<Text, SectionId>) -> List
     found.push(Slot { span: number, line: token.line, role: :anchor(id) })
 
     if label_number(text, all_tokens[..at]) is some(label)
-      and key(excerpt(text, label.span)) == key(excerpt(text, number)) {
-      found.push(Slot { span: label.span, line: label.line, role: :reference(Reference { target: id }) })
+        and key(excerpt(text, label.span)) == key(excerpt(text, number)) {
+      found.push(Slot {
+        span: label.span,
+        line: label.line,
+        role: :reference(Reference { target: id }),
+      })
     }
   }
 
@@ -43,7 +52,8 @@ pub fn slots(text: [u8], all_tokens: [Token], ids: Map<Text, SectionId>) -> List
 fn label_number(text: [u8], before: [Token]) -> Token? {
   for token in reverse before {
     if token.kind is :link_target | :boundary { return none }
-    if text[..token.span.start].trim_end_chars(ascii_set("*_")).ends_with("[") and token.kind is not :bold {
+    if text[..token.span.start].trim_end_chars(ascii_set("*_")).ends_with("[")
+        and token.kind is not :bold {
       return if token.kind is :number { token } else { none }
     }
   }

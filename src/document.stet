@@ -50,7 +50,13 @@ pub fn Document.read(text: [u8]) -> Document {
 
   back_start = back_heading?.start else text.size
 
-  source = Source { text, headings: structure.headings, ids: ids_by_number(text, found.headings), anchor_ids: ids_by_anchor(text, found.headings) }
+  source = Source {
+    text,
+    headings: structure.headings,
+    ids: ids_by_number(text, found.headings),
+    anchor_ids: ids_by_anchor(text, found.headings),
+  }
+
   var all_sections = List<Section>()
   for id, numbered in found.headings {
     end = found.headings.get(id + 1)?.heading.start else back_start
@@ -103,14 +109,22 @@ fn ids_by_number(text: [u8], headings: [NumberedHeading]) -> Map<Text, SectionId
 fn ids_by_anchor(text: [u8], headings: [NumberedHeading]) -> Map<Text, SectionId> {
   var ids = Map<Text, SectionId>()
   for id, numbered in headings {
-    _ = ids.get_or_insert(anchors.key(text[numbered.heading.marks.end..numbered.heading.title.end]), id)
+    _ = ids.get_or_insert(
+      anchors.key(text[numbered.heading.marks.end..numbered.heading.title.end]),
+      id,
+    )
   }
 
   ids
 }
 
 // The whole text while it's being cut up. Its spans count from the start of the file.
-type Source { text: [u8], headings: [Heading], ids: Map<Text, SectionId>, anchor_ids: Map<Text, SectionId> }
+type Source {
+  text: [u8],
+  headings: [Heading],
+  ids: Map<Text, SectionId>,
+  anchor_ids: Map<Text, SectionId>,
+}
 
 fn Source.find(self, number: Str) -> SectionId? { try @ids.get(normalize(number)) }
 
@@ -125,7 +139,11 @@ fn Source.section(self, id: SectionId, numbered: NumberedHeading, end: Size) -> 
     if inner.marks.size() > heading.marks.size() {
       slots.push(Slot { span: inner.marks, line: inner.line, role: :marks })
     } else {
-      loose_headings.push(Spot { home: :section(id), line: inner.line, offset: inner.start - heading.start })
+      loose_headings.push(Spot {
+        home: :section(id),
+        line: inner.line,
+        offset: inner.start - heading.start,
+      })
     }
   }
 
@@ -173,7 +191,10 @@ fn Source.role_of(self, bytes: [u8], mentions: [Mention], at: Size) -> Role? {
     (_, none) => :dangling
     (:reference, some(id)) => :reference(Reference { target: id })
     (:range_end, some(id)) => {
-      :reference(Reference { target: id, range_start: @find(excerpt(bytes, mentions[at - 1].span)) })
+      :reference(Reference {
+        target: id,
+        range_start: @find(excerpt(bytes, mentions[at - 1].span)),
+      })
     }
   }
 }
