@@ -1,15 +1,32 @@
 // The state of the interface, and what each command does to it. It knows nothing of the screen.
 import ./editor { Editor }
-import ./outline { Step }
+import ./outline { Outline, Step }
+
+pub type Mode =
+  | browsing
+  // Asking before changes that aren't saved are lost.
+  | confirming_quit
+  // Asking before files from some other session are replaced.
+  | confirming_replace
 
 pub type App {
   pub readonly file_name: Text,
   pub editor: Editor,
+  pub mode: Mode = :browsing,
   // What the last command has to say.
   pub notice: Text = "",
+  // The interface sets this, and main does the saving.
+  pub wants_save: Bool = false,
+  pub may_replace: Bool = false,
+  // The outline that was last saved, or else the original.
+  pub saved: Frozen<Outline>,
 }
 
-pub fn App.new(file_name: Str, take editor: Editor) -> App { App { file_name, editor } }
+pub fn App.new(file_name: Str, take editor: Editor) -> App {
+  App { file_name, saved: editor.outline, editor }
+}
+
+pub fn App.has_unsaved_changes(self) -> Bool { @editor.outline.entries != @saved.entries }
 
 table refusal(step: Step) -> Str {
   :up      => "There's no earlier place for it at this level."

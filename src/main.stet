@@ -1,6 +1,7 @@
-// shuffler FILE
+// shuffler FILE OUT TABLE
 //
-// Shows the outline of FILE, for the writer to rearrange.
+// Shows the outline of FILE for the writer to rearrange. Saving writes the new document to OUT, and
+// its old and new numbers to TABLE.
 import cli
 import io
 import screen_io { ScreenIo }
@@ -10,14 +11,18 @@ import ./app { App }
 import ./document { Document }
 import ./editor { Editor }
 import ./markdown
+import ./rewrite
+import ./saving { Files }
 import ./view
 
 // Rearranges the numbered sections of a Markdown text, and keeps its references right.
 data Options {
-  file: cli.File,  // the text to open, which is never changed
+  file: cli.File,   // the text to open, which is never changed
+  out: cli.File,    // where to save the new text
+  table: cli.File,  // where to save the table of old and new numbers
 }
 
-Options is cli.Cli { file as "FILE" }
+Options is cli.Cli { file as "FILE", out as "OUT", table as "TABLE" }
 
 type Failure { message: LogLine }
 
@@ -25,16 +30,38 @@ type Failure { message: LogLine }
 const time_to_stop = 5s
 
 // Takes over the terminal, runs the view until it ends, and then puts the terminal back.
-fn run_on_screen(edit app: App) -> ui.Ending {
+fn run_on_screen(edit app: App, files: Files) -> ui.Ending {
   (ending, received) = terminal.full_screen(time_to_stop, screen => with ScreenIo = screen.io() {
     ui.run(edit app, (edit draft, edit provider) => with ui.View = edit provider {
       view.show(edit draft)
+      if replace(edit draft.wants_save, false) { save(edit draft, files) }
     })
   })
 
   // If a signal stopped the program, it exits by that signal once main has returned.
   if received is some(signal) { Signals.exit_with_signal(signal) }
   ending
+}
+
+// A failure is shown and the session goes on, so that the writer can try again.
+fn save(edit app: App, files: Files) {
+  try_to_save(edit app, files) catch e { app.notice = "Not saved: {e}" }
+}
+
+fn try_to_save(edit app: App, files: Files) {
+  if not app.may_replace and files.has_output() {
+    app.mode = :confirming_replace
+    return
+  }
+
+  app.may_replace = true
+  (source, outline) = (app.editor.document, app.editor.outline)
+  files.save(
+    rewrite.new_text(source.value, outline.value),
+    rewrite.number_table(source.value, outline.value),
+  )
+  app.saved = outline
+  app.notice = "Saved {files.text.display()} and {files.table.display()}."
 }
 
 fn load(path: Path) -> Document {
@@ -51,8 +78,21 @@ fn load(path: Path) -> Document {
 }
 
 fn run(options: Options) -> ui.Ending {
-  var app = App.new(options.file.setting(), Editor.new(load(options.file.path())))
-  run_on_screen(edit app) catch e { fail Failure { message: "can't use the terminal: {e}" } }
+  files = Files {
+    original: options.file.path(),
+    text: options.out.path(),
+    table: options.table.path(),
+  }
+
+  original = load(files.original)
+  if options.out.setting() == options.table.setting() {
+    fail Failure { message: "{saving.Clash.same_output}" }
+  }
+
+  files.check_apart() catch e { fail Failure { message: "{e}" } }
+
+  var app = App.new(options.file.setting(), Editor.new(original))
+  run_on_screen(edit app, files) catch e { fail Failure { message: "can't use the terminal: {e}" } }
 }
 
 fn main() -> u8 {

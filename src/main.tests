@@ -11,7 +11,7 @@ fn disk_with_handbook() -> FakeDisk {
   disk
 }
 
-with Env = FakeEnv { vars: Map(), arguments: ["in.md"] },
+with Env = FakeEnv { vars: Map(), arguments: ["in.md", "out.md", "table.tsv"] },
   Fs, Disk, FileInfo, FileControl = disk_with_handbook(),
   Log = FakeLog.new(),
   Signals = FakeSignals.new(),
@@ -55,4 +55,46 @@ test "a file that can't be used is explained" {
 test "so is a missing one" {
   Fs.files.clear()
   expect main() == 1 and Log.lines.any(line => line.contains("no such file"))
+}
+
+fn type_slowly(keys: Str) {
+  run_as_written()  // If a key were lost, the program would rightly keep running.
+  for index, key in keys.char_list() { Stdin.after(1s * (index + 1), "{key}") }
+}
+
+test "s writes the text and the table, as often as it's pressed" {
+  type_slowly("sJsq")
+  expect main() == 0
+  expect io.read_text("out.md") == "# 1 Leave\n# 2 Pay\nSee section 1.\n"
+  expect io.read_text("table.tsv") == "old\tnew\ttitle\n1\t2\tPay\n2\t1\tLeave\n"
+  expect io.read_text("in.md") == handbook
+}
+
+test "a file that's there already is replaced only after a yes" {
+  name: Path = if each(true, false) { "out.md" } else { "table.tsv" }
+  io.save(name, "precious")
+  answer = each("y", "n")
+  type_slowly("s{answer}q")
+  expect main() == 0 and (io.read_text(name) == "precious") == (answer == "n")
+}
+
+test "a failed save is shown, and the changes still count as unsaved" {
+  Fs.free_bytes = 0
+  type_slowly("Jsqy")
+  expect main() == 0 and Stdout.out.contains("Not saved:") and Stdout.out.contains("anyway?")
+}
+
+test "Ctrl-C asks once before changes are lost" {
+  type_slowly("J\x03\x03")
+  expect main() == 130 and Stdout.out.contains("anyway?") and not io.exists("out.md")
+}
+
+test "outputs that clash are refused at the start" {
+  Env.arguments = match each(0..3) {
+    0 => ["in.md", "./in.md", "table.tsv"]
+    1 => ["in.md", "out.md", "in.md"]
+    else => ["in.md", "out.md", "out.md"]
+  }
+
+  expect main() == 1 and Log.lines.any(line => line.contains("OUT and TABLE have to be"))
 }

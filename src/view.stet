@@ -20,6 +20,7 @@ const outline_help = [
   ("H", "promote"),
   ("L", "demote"),
   ("u r", "undo, redo"),
+  ("s", "save"),
   ("q", "quit"),
 ]
 
@@ -30,14 +31,39 @@ pub fn show(edit app: App) {
     false
   })
 
+  // A second Ctrl-C isn't taken here, so it interrupts the program.
+  if app.mode is not :confirming_quit
+      and app.has_unsaved_changes()
+      and ui.is_pressed(:char('c'), mods: :ctrl) {
+    app.mode = :confirming_quit
+  }
+
   outline_panel(edit app)
-  outline_keys(edit app)
-  ui.text(app.notice, style: Style { bold: true })
-  key_help(outline_help)
+  match app.mode {
+    :browsing => {
+      outline_keys(edit app)
+      footer(app.notice, outline_help)
+    }
+    :confirming_quit => if is_confirmed(edit app, "Your changes aren't saved. Quit anyway?") {
+      ui.quit()
+    }
+    :confirming_replace => if is_confirmed(edit app, "OUT or TABLE exists already. Replace it?") {
+      (app.may_replace, app.wants_save) = (true, true)
+    }
+  }
+}
+
+// Asks a question, and goes back to the outline once it has been answered.
+fn is_confirmed(edit app: App, question: Str) -> Bool {
+  footer(question, [("y", "yes"), ("n", "no")])
+  is_yes = ui.is_pressed(:char('y'))
+  if is_yes or ui.is_pressed(:char('n')) or ui.is_pressed(:escape) { app.mode = :browsing }
+  is_yes
 }
 
 fn outline_panel(edit app: App) {
-  ui.panel(copy app.file_name, height: :fill, padding: (1, 0), () => {
+  title = "{app.file_name}{if app.has_unsaved_changes() { " (not saved)" } else { "" }}"
+  ui.panel(title, height: :fill, padding: (1, 0), () => {
     count = app.editor.outline.entries.size
     row = ui.list("outline", count, app.editor.selected, position => heading_row(app, position))
     app.editor.select(row)
@@ -70,11 +96,16 @@ fn outline_keys(edit app: App) {
 
   if ui.is_pressed(:char('u')) { app.undo() }
   if ui.is_pressed(:char('r')) { app.redo() }
-  if ui.is_pressed(:char('q')) { ui.quit() }
+  if ui.is_pressed(:char('s')) { app.wants_save = true }
+  if ui.is_pressed(:char('q')) {
+    if app.has_unsaved_changes() { app.mode = :confirming_quit } else { ui.quit() }
+  }
 }
 
-// Spaces that don't break keep each key on the same line as its meaning.
-fn key_help(keys: [(Str, Str)]) {
+fn footer(message: Str, keys: [(Str, Str)]) {
+  ui.text(message, style: Style { bold: true })
+
+  // Spaces that don't break keep each key on the same line as its meaning.
   var runs = List<Run>()
   for (key, meaning) in keys {
     runs.push(Run { text: key.replace(" ", "\u{a0}"), style: Style { bold: true } })

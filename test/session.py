@@ -5,7 +5,10 @@ from pathlib import Path
 from terminal import Terminal
 
 Path("in.md").write_text("# 1 Pay\nSee section 2.\n# 2 Leave\n")
-terminal = Terminal("in.md")
+terminal = Terminal("in.md", "out.md", "table.tsv")
 terminal.press("", then_shows="Leave")
 terminal.press("J", then_shows="now")
+terminal.press("s", then_shows="Saved")
 terminal.quit()
+assert Path("out.md").read_text() == "# 1 Leave\n# 2 Pay\nSee section 1.\n"
+assert Path("table.tsv").read_text() == "old\tnew\ttitle\n1\t2\tPay\n2\t1\tLeave\n"

@@ -1,0 +1,36 @@
+// Writes the new document and its table of numbers, and never the original.
+import io
+
+pub data Files { original: Path, text: Path, table: Path }
+
+pub table Clash       | message: LogLine {
+  overwrites_original | "OUT and TABLE have to be other files than FILE"
+  same_output         | "OUT and TABLE have to be two files"
+}
+
+pub Clash is Shown {
+  fn text(self) -> LogLine { @message }
+}
+
+// The table holds this while the text is being replaced, so that a crash or a full disk can't leave
+// one version's table beside another's text.
+const unfinished_table = "The last save didn't finish.\n"
+
+// A clash between two names is only seen once the file exists, so this is asked again in a save.
+pub fn Files.check_apart(self) {
+  if io.is_same_file(@original, @text) or io.is_same_file(@original, @table) {
+    fail Clash.overwrites_original
+  }
+
+  if io.is_same_file(@text, @table) { fail Clash.same_output }
+}
+
+pub fn Files.has_output(self) -> Bool { io.exists(@text) or io.exists(@table) }
+
+pub fn Files.save(self, text: [u8], table: Str) {
+  @check_apart()
+  io.save(@table, unfinished_table)
+  @check_apart()
+  io.save(@text, text)
+  io.save(@table, table)
+}
