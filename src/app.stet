@@ -1,9 +1,12 @@
 // The state of the interface, and what each command does to it. It knows nothing of the screen.
 import ./editor { Editor }
 import ./outline { Outline, Step }
+import ./wording
 
 pub type Mode =
   | browsing
+  // The selected position in the list of warnings.
+  | reading_warnings(Size)
   // Asking before changes that aren't saved are lost.
   | confirming_quit
   // Asking before files from some other session are replaced.
@@ -19,11 +22,13 @@ pub type App {
   pub wants_save: Bool = false,
   pub may_replace: Bool = false,
   // The outline that was last saved, or else the original.
-  pub saved: Frozen<Outline>,
+  saved: Frozen<Outline>,
+  // What was still wrong at the last save. It's printed at the end, as a list of things to mend.
+  pub readonly saved_warnings: Frozen<List<Text>>,
 }
 
 pub fn App.new(file_name: Str, take editor: Editor) -> App {
-  App { file_name, saved: editor.outline, editor }
+  App { file_name, saved: editor.outline, saved_warnings: Frozen.of([]), editor }
 }
 
 pub fn App.has_unsaved_changes(self) -> Bool { @editor.outline.entries != @saved.entries }
@@ -50,4 +55,27 @@ pub fn App.redo(edit self) {
 
 pub fn App.selected_number(self) -> Text {
   @editor.numbering.number(@editor.selected_id()) else panic("the selection is in the outline")
+}
+
+pub fn App.mark_saved(edit self) {
+  @saved = @editor.outline
+  @saved_warnings = Frozen.of(@editor.warnings.value.map(warning => {
+    "{wording.warning(@editor, warning)}\n    {wording.quote(@editor.document.value, warning.spot)}"
+  }))
+}
+
+pub fn App.read_warnings(edit self) {
+  if @editor.warnings.value.is_empty() {
+    @notice = "There are no warnings."
+  } else {
+    @mode = :reading_warnings(0)
+  }
+}
+
+// Goes back to the outline, at the section that a warning is about.
+pub fn App.visit_warning(edit self, index: Size) {
+  @mode = :browsing
+  if @editor.warnings.value[index].spot.home is :section(id) {
+    @editor.select(@editor.numbering.position(id) else panic("a deleted section has no warnings"))
+  }
 }

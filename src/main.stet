@@ -4,6 +4,7 @@
 // its old and new numbers to TABLE.
 import cli
 import io
+import printf
 import screen_io { ScreenIo }
 import terminal
 import extra/term_ui as ui
@@ -60,7 +61,7 @@ fn try_to_save(edit app: App, files: Files) {
     rewrite.new_text(source.value, outline.value),
     rewrite.number_table(source.value, outline.value),
   )
-  app.saved = outline
+  app.mark_saved()
   app.notice = "Saved {files.text.display()} and {files.table.display()}."
 }
 
@@ -92,7 +93,15 @@ fn run(options: Options) -> ui.Ending {
   files.check_apart() catch e { fail Failure { message: "{e}" } }
 
   var app = App.new(options.file.setting(), Editor.new(original))
-  run_on_screen(edit app, files) catch e { fail Failure { message: "can't use the terminal: {e}" } }
+  ending = run_on_screen(edit app, files) catch e {
+    fail Failure { message: "can't use the terminal: {e}" }
+  }
+
+  for warning in app.saved_warnings.value {
+    for line in warning.lines() { Console.print(printf.replace_control_chars(line)) }
+  }
+
+  ending
 }
 
 fn main() -> u8 {

@@ -98,3 +98,10 @@ test "outputs that clash are refused at the start" {
 
   expect main() == 1 and Log.lines.any(line => line.contains("OUT and TABLE have to be"))
 }
+
+test "what's left to mend in the saved text is printed at the end" {
+  io.save("in.md", "# 1 A\n**shift**\n# 2 B\nA shift\x07\n")
+  type_slowly("Jsq")
+  expect main() == 0 and Stdout.out.contains("definition in §2\n    line 4: A shift")
+  expect not Stdout.out.contains("shift\x07")
+}

@@ -2,9 +2,21 @@
 import extra/term_ui as ui
 import extra/tui { Key, Run, Style }
 import ./app { App }
+import ./editor { Editor }
 import ./outline { Step }
+import ./warnings { Severity, Warning }
+import ./wording
 
 const muted = Style { dim: true }
+
+// How many warnings are shown below the outline.
+const warning_rows = 3
+
+table severity_style(severity: Severity) -> Style {
+  :caused    => Style { color: :red }
+  :possible  => Style { color: :yellow }
+  :inherited => Style {}
+}
 
 // A step has a letter as well as Shift and an arrow, which some terminals keep for themselves.
 table step_keys(step: Step) -> (Char, Key) {
@@ -19,6 +31,7 @@ const outline_help = [
   ("K J", "move"),
   ("H", "promote"),
   ("L", "demote"),
+  ("w", "warnings"),
   ("u r", "undo, redo"),
   ("s", "save"),
   ("q", "quit"),
@@ -38,17 +51,22 @@ pub fn show(edit app: App) {
     app.mode = :confirming_quit
   }
 
-  outline_panel(edit app)
   match app.mode {
     :browsing => {
+      overview(edit app)
       outline_keys(edit app)
       footer(app.notice, outline_help)
     }
-    :confirming_quit => if is_confirmed(edit app, "Your changes aren't saved. Quit anyway?") {
-      ui.quit()
+    :reading_warnings(selected) => warnings_page(edit app, selected)
+    :confirming_quit => {
+      overview(edit app)
+      if is_confirmed(edit app, "Your changes aren't saved. Quit anyway?") { ui.quit() }
     }
-    :confirming_replace => if is_confirmed(edit app, "OUT or TABLE exists already. Replace it?") {
-      (app.may_replace, app.wants_save) = (true, true)
+    :confirming_replace => {
+      overview(edit app)
+      if is_confirmed(edit app, "OUT or TABLE exists already. Replace it?") {
+        (app.may_replace, app.wants_save) = (true, true)
+      }
     }
   }
 }
@@ -61,15 +79,24 @@ fn is_confirmed(edit app: App, question: Str) -> Bool {
   is_yes
 }
 
-fn outline_panel(edit app: App) {
+fn overview(edit app: App) {
   title = "{app.file_name}{if app.has_unsaved_changes() { " (not saved)" } else { "" }}"
   ui.panel(title, height: :fill, padding: (1, 0), () => {
     count = app.editor.outline.entries.size
-    row = ui.list("outline", count, app.editor.selected, position => heading_row(app, position))
-    app.editor.select(row)
-    if ui.is_pressed(:char('k')) and row > 0 { app.editor.select(row - 1) }
-    if ui.is_pressed(:char('j')) and row + 1 < count { app.editor.select(row + 1) }
+    app.editor.select(
+      selection_list("outline", count, app.editor.selected, position => heading_row(app, position))
+    )
   })
+
+  warnings_panel(app.editor)
+}
+
+// A list in which j and k work as well as the arrows.
+inline fn selection_list(name: Str, count: Size, selected: Size, item: fn(Size)) -> Size {
+  row = ui.list(name, count, selected, item)
+  if ui.is_pressed(:char('k')) and row > 0 { return row - 1 }
+  if ui.is_pressed(:char('j')) and row + 1 < count { return row + 1 }
+  row
 }
 
 fn heading_row(app: App, position: Size) {
@@ -94,6 +121,7 @@ fn outline_keys(edit app: App) {
     if ui.is_pressed(:char(letter)) or ui.is_pressed(arrow, mods: :shift) { app.step(step) }
   }
 
+  if ui.is_pressed(:char('w')) { app.read_warnings() }
   if ui.is_pressed(:char('u')) { app.undo() }
   if ui.is_pressed(:char('r')) { app.redo() }
   if ui.is_pressed(:char('s')) { app.wants_save = true }
@@ -101,6 +129,51 @@ fn outline_keys(edit app: App) {
     if app.has_unsaved_changes() { app.mode = :confirming_quit } else { ui.quit() }
   }
 }
+
+fn warnings_panel(editor: Editor) {
+  all = editor.warnings.value
+  ui.panel(
+    all.size.with_noun("warning", "warnings"),
+    height: :fixed(warning_rows + 2),
+    padding: (1, 0),
+    () => {
+      for warning in all.first_items(warning_rows) {
+        ui.label(
+          wording.warning(editor, warning),
+          style: severity_style(warning.problem.severity()),
+        )
+      }
+    },
+  )
+}
+
+fn warnings_page(edit app: App, selected: Size) {
+  count = app.editor.warnings.value.size
+  ui.panel(count.with_noun("warning", "warnings"), height: :fill, padding: (1, 0), () => {
+    row = selection_list(
+      "warnings",
+      count,
+      selected,
+      index => warning_item(app.editor, app.editor.warnings.value[index]),
+    )
+    app.mode = :reading_warnings(row)
+    if ui.is_pressed(:enter) { app.visit_warning(row) }
+  })
+
+  if is_leaving() or ui.is_pressed(:char('w')) { app.mode = :browsing }
+  footer("Lines are counted and quoted as in the original file.", [
+    ("↑↓", "select"),
+    ("Enter", "go to its section"),
+    ("Esc", "back"),
+  ])
+}
+
+fn warning_item(editor: Editor, warning: Warning) {
+  ui.text(wording.warning(editor, warning), style: severity_style(warning.problem.severity()))
+  ui.label("    {wording.quote(editor.document.value, warning.spot)}", style: muted)
+}
+
+fn is_leaving() -> Bool { ui.is_pressed(:escape) or ui.is_pressed(:char('q')) }
 
 fn footer(message: Str, keys: [(Str, Str)]) {
   ui.text(message, style: Style { bold: true })

@@ -59,3 +59,15 @@ test "a refusal is explained until the next key" {
 test "u undoes and r redoes" {
   expect not screen_after("Ju").contains("was") and screen_after("Jur").contains("2 Pay was 1")
 }
+
+test "a warning appears with the move that causes it" {
+  expect screen_after("").contains("0 warnings")
+  expect screen_after("J").contains(`§1.1: "shift" is now used ahead of its definition in §2`)
+}
+
+test "w quotes each warning, and Enter goes to its section" {
+  expect screen_after("w").contains("There are no warnings.")
+  expect screen_after("Jw").contains("line 5: If you miss a shift, see section 1.")
+  expect ui.highlighted_text(frame_after("Jw\r")).contains("1.1 Sickness")
+  expect ui.highlighted_text(frame_after("Jw\x1b")).contains("2 Pay")
+}

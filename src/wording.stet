@@ -1,0 +1,64 @@
+// Puts warnings and places into words, with the numbers that the sections have now.
+import ./document { Document, Home, Spot }
+import ./editor { Editor }
+import ./outline { SectionId }
+import ./warnings { Warning }
+
+// How many bytes are quoted on each side of a spot.
+const quote_reach = 32
+
+pub fn warning(editor: Editor, found: Warning) -> Text {
+  problem = match found.problem {
+    :used_early(term, definition) =>
+      "\"{term}\" is now used ahead of its definition in {home(editor, definition)}"
+    :was_used_early(term, definition) =>
+      "\"{term}\" was already used ahead of its definition in {home(editor, definition)}"
+    :definition_deleted(term) => "\"{term}\" is used, but its definition is deleted"
+    :target_deleted(id) => "refers to the deleted {old_name(editor.document.value, id)}"
+    :range_changed => "a range no longer covers the same sections"
+    :left_alone(id) =>
+      "a number is left as it is, but may mean the old {old_name(editor.document.value, id)}"
+    :dangling => "refers to a section that doesn't exist"
+    :shared_number(id) =>
+      "refers to a number that was used twice, and is tied to {home(editor, :section(id))}"
+    :loose_heading => "has an unnumbered heading, which goes wherever this section goes"
+  }
+
+  "{home(editor, found.spot.home)}: {problem}"
+}
+
+// Names a passage that hasn't been deleted.
+pub fn home(editor: Editor, place: Home) -> Text {
+  match place {
+    :front => "the front matter"
+    :back => "the back matter"
+    :section(id) =>
+      "§{editor.numbering.number(id) else panic("a deleted section has only its old name")}"
+  }
+}
+
+fn old_name(document: Document, id: SectionId) -> Text {
+  "{document.sections[id].old_number} {document.sections[id].title}"
+}
+
+// Quotes the words around a spot, as they are in the original file.
+pub fn quote(document: Document, spot: Spot) -> Text {
+  bytes = document.passage(spot.home).bytes
+  before = bytes[..spot.offset].last_items(quote_reach)
+  after = bytes[spot.offset..].first_items(quote_reach)
+
+  // Each side stops at the end of the line, or else at a whole word if there is one.
+  start = match before.find_last('\n') {
+    some(at) => before[at + 1..].utf8_lossy()
+    none if before.size == spot.offset => before.utf8_lossy()
+    none => "…{(before.cut(' ').1 else before).utf8_lossy()}"
+  }
+
+  end = match after.find('\n') {
+    some(at) => after[..at].utf8_lossy()
+    none if spot.offset + after.size == bytes.size => after.utf8_lossy()
+    none => "{after.cut_last(' ').0.trim_partial_char().utf8_lossy()}…"
+  }
+
+  "line {spot.line}: {(start + end).trim()}"
+}
