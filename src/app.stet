@@ -7,6 +7,8 @@ pub type Mode =
   | browsing
   // The selected position in the list of warnings.
   | reading_warnings(Size)
+  // The selected position in the list of what refers to the section.
+  | confirming_deletion(Size)
   // Asking before changes that aren't saved are lost.
   | confirming_quit
   // Asking before files from some other session are replaced.
@@ -45,6 +47,19 @@ pub fn App.step(edit self, step: Step) {
   @notice = if @editor.step(step) { "{before} is now {@selected_number()}." } else { refusal(step) }
 }
 
+pub fn App.propose_deletion(edit self) {
+  if @editor.propose_deletion() {
+    @mode = :confirming_deletion(0)
+  } else {
+    @notice = "The document has to keep at least one section."
+  }
+}
+
+pub fn App.confirm_deletion(edit self) {
+  @notice = "Deleted {@selected_name()}. Press u to bring it back."
+  @editor.confirm_deletion()
+}
+
 pub fn App.undo(edit self) {
   @notice = if @editor.undo() { "Undone." } else { "There's nothing to undo." }
 }
@@ -53,7 +68,9 @@ pub fn App.redo(edit self) {
   @notice = if @editor.redo() { "Redone." } else { "There's nothing to redo." }
 }
 
-pub fn App.selected_number(self) -> Text {
+pub fn App.selected_name(self) -> Text { "{@selected_number()} {@editor.selected_section().title}" }
+
+fn App.selected_number(self) -> Text {
   @editor.numbering.number(@editor.selected_id()) else panic("the selection is in the outline")
 }
 

@@ -7,6 +7,7 @@ import ./outline { Outline, Place, SectionId, Step }
 import ./warnings { Warning }
 
 type Version { outline: Frozen<Outline>, selected: Size }
+  claim @selected < @outline.entries.size
 
 pub type Editor {
   pub readonly document: Frozen<Document>,
@@ -18,9 +19,18 @@ pub type Editor {
   pub readonly selected: Size = 0,
   past: List<Version> = [],
   future: List<Version> = [],
+  // While a deletion is proposed, this has what still refers to the selected branch.
+  pub readonly referrers: Frozen<List<Link>>? = none,
 }
+  claim @selected < @outline.entries.size
+  // That list is never about some other section, or about an earlier outline.
+  claim if @referrers is some(listed) {
+    listed.value == links.referrers(@links.value, @outline.value, @selected)
+  }
 
 pub fn Editor.new(take document: Document) -> Editor {
+  require not document.sections.is_empty()
+
   all_links = links.find(document)
   outline = document.original_outline()
   numbering = Numbering.new(outline, document.first_chapter)
@@ -41,6 +51,7 @@ pub fn Editor.select(edit self, position: Size) {
   require position < @outline.entries.size
 
   @selected = position
+  @referrers = none
 }
 
 // Returns false if the selected section can't go that way.
@@ -52,6 +63,23 @@ pub fn Editor.step(edit self, step: Step) -> Bool {
 
 fn Editor.move_to(edit self, place: Place) {
   @change(@outline.moved(@selected, place), place.position)
+}
+
+// Returns false if the selected branch is all that's left.
+pub fn Editor.propose_deletion(edit self) -> Bool {
+  if @outline.without(@selected).entries.is_empty() { return false }
+  @referrers = Frozen.of(links.referrers(@links.value, @outline.value, @selected))
+  true
+}
+
+pub fn Editor.cancel_deletion(edit self) { @referrers = none }
+
+pub fn Editor.confirm_deletion(edit self) {
+  require @referrers is not none
+
+  rest = @outline.without(@selected)
+  if rest.entries.is_empty() { panic("deleting everything is never proposed") }
+  @change(rest, min(@selected, rest.entries.size - 1))
 }
 
 // Returns false if there's nothing to undo.
@@ -73,12 +101,15 @@ pub fn Editor.redo(edit self) -> Bool {
 fn Editor.version(self) -> Version { Version { outline: @outline, selected: @selected } }
 
 fn Editor.change(edit self, take outline: Outline, selected: Size) {
+  require selected < outline.entries.size
+
   @past.push(@version())
   @future.clear()
   @switch_to(Version { outline: Frozen.of(outline), selected })
 }
 
 fn Editor.switch_to(edit self, version: Version) {
+  @referrers = none
   @outline = version.outline
   @selected = version.selected
   @numbering = Frozen.of(Numbering.new(@outline.value, @document.first_chapter))

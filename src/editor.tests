@@ -18,3 +18,16 @@ test "changes can be undone and redone, until there's a new one" {
   expect editor.redo() and order(editor) == [1, 2, 0, 3] and not editor.redo()
   expect editor.undo() and editor.step(:down) and not editor.redo()
 }
+
+test "a deletion is proposed first, and can be undone" {
+  var editor = sample()
+  expect editor.propose_deletion() and editor.referrers?.value.size == 2 and order(editor).size == 4
+  editor.confirm_deletion()
+  expect order(editor) == [1, 2, 3] and editor.referrers is none and editor.warnings.value.size == 2
+  expect editor.undo() and order(editor) == [0, 1, 2, 3]
+}
+
+test "the last branch can't be deleted" {
+  var editor = Editor.new(Document.read("# 1 A\n## 1.1 B"))
+  expect not editor.propose_deletion()
+}

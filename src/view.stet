@@ -2,6 +2,7 @@
 import extra/term_ui as ui
 import extra/tui { Key, Run, Style }
 import ./app { App }
+import ./document { Spot }
 import ./editor { Editor }
 import ./outline { Step }
 import ./warnings { Severity, Warning }
@@ -31,6 +32,7 @@ const outline_help = [
   ("K J", "move"),
   ("H", "promote"),
   ("L", "demote"),
+  ("d", "delete"),
   ("w", "warnings"),
   ("u r", "undo, redo"),
   ("s", "save"),
@@ -58,6 +60,7 @@ pub fn show(edit app: App) {
       footer(app.notice, outline_help)
     }
     :reading_warnings(selected) => warnings_page(edit app, selected)
+    :confirming_deletion(selected) => deletion_page(edit app, selected)
     :confirming_quit => {
       overview(edit app)
       if is_confirmed(edit app, "Your changes aren't saved. Quit anyway?") { ui.quit() }
@@ -121,6 +124,7 @@ fn outline_keys(edit app: App) {
     if ui.is_pressed(:char(letter)) or ui.is_pressed(arrow, mods: :shift) { app.step(step) }
   }
 
+  if ui.is_pressed(:char('d')) { app.propose_deletion() }
   if ui.is_pressed(:char('w')) { app.read_warnings() }
   if ui.is_pressed(:char('u')) { app.undo() }
   if ui.is_pressed(:char('r')) { app.redo() }
@@ -170,7 +174,35 @@ fn warnings_page(edit app: App, selected: Size) {
 
 fn warning_item(editor: Editor, warning: Warning) {
   ui.text(wording.warning(editor, warning), style: severity_style(warning.problem.severity()))
-  ui.label("    {wording.quote(editor.document.value, warning.spot)}", style: muted)
+  quote_row(editor, warning.spot)
+}
+
+fn deletion_page(edit app: App, selected: Size) {
+  referrers = app.editor.referrers else panic("this page is only for a proposed deletion")
+  count = referrers.value.size
+  title = if count == 0 {
+    "Nothing refers to it"
+  } else {
+    "{count.with_noun("place refers", "places refer")} to it"
+  }
+
+  ui.panel(title, height: :fill, padding: (1, 0), () => {
+    row = selection_list("referrers", count, selected, index => {
+      link = referrers.value[index]
+      ui.text(wording.referrer(app.editor, link))
+      quote_row(app.editor, link.spot)
+    })
+
+    app.mode = :confirming_deletion(row)
+  })
+
+  ui.text(wording.branch_contents(app.editor))
+  if is_confirmed(edit app, "Delete {app.selected_name()}?") { app.confirm_deletion() }
+  if app.mode is :browsing { app.editor.cancel_deletion() }
+}
+
+fn quote_row(editor: Editor, spot: Spot) {
+  ui.label("    {wording.quote(editor.document.value, spot)}", style: muted)
 }
 
 fn is_leaving() -> Bool { ui.is_pressed(:escape) or ui.is_pressed(:char('q')) }

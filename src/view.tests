@@ -1,6 +1,5 @@
 // A Session runs the view with no terminal.
 import ./document { Document }
-import ./editor { Editor }
 
 const down = "\x1b[B"
 
@@ -70,4 +69,25 @@ test "w quotes each warning, and Enter goes to its section" {
   expect screen_after("Jw").contains("line 5: If you miss a shift, see section 1.")
   expect ui.highlighted_text(frame_after("Jw\r")).contains("1.1 Sickness")
   expect ui.highlighted_text(frame_after("Jw\x1b")).contains("2 Pay")
+}
+
+test "d first shows what refers to a section and its subsections" {
+  expect screen_after("jd").contains("1 place refers to it")
+  expect screen_after("jd").contains("§1: refers to §2.1 line 2: …is eight hours. See section 2.1.")
+  expect screen_after("jd").contains("It has 4 lines, with 2 subsections. Delete 2 Leave?")
+  expect screen_after("d").contains(`§2.1: uses "shift", which is defined in §1`)
+  expect screen_after("jjjjd").contains("Nothing refers to it")
+  expect screen_after("d", "# 1 A\n# Part II\n# 2 B").contains("line 2: # Part II goes too.")
+}
+
+test "only y deletes" {
+  expect screen_after("jd{each("n", "\x1b", "d\rn")}").contains("1 Pay 2 Leave 2.1 Sickness")
+  expect screen_after("jdy").contains("1 Pay 2 Conduct was 3")
+  expect screen_after("jdy").contains("§1: refers to the deleted 2.1 Sickness")
+}
+
+test "a long list of referrers scrolls to its end" {
+  text = "# 1 A\n# 2 B\n{"see section 1\n".repeat(99)}"
+  expect screen_after("d", text).contains("99 places")
+    and screen_after("d\x1b[F", text).contains("line 101:")
 }

@@ -1,6 +1,7 @@
 // Puts warnings and places into words, with the numbers that the sections have now.
 import ./document { Document, Home, Spot }
 import ./editor { Editor }
+import ./links { Link }
 import ./outline { SectionId }
 import ./warnings { Warning }
 
@@ -25,6 +26,34 @@ pub fn warning(editor: Editor, found: Warning) -> Text {
   }
 
   "{home(editor, found.spot.home)}: {problem}"
+}
+
+// Says how a link depends on a section that's about to be deleted.
+pub fn referrer(editor: Editor, link: Link) -> Text {
+  relation = match link.kind {
+    :reference => "refers to {home(editor, link.target)}"
+    :range_from(_) => "refers to a range that includes it"
+    :doubtful => "has a number that may mean {home(editor, link.target)}"
+    :term_use(term) => "uses \"{term}\", which is defined in {home(editor, link.target)}"
+    :dangling => panic("a dangling reference points at no other section")
+  }
+
+  "{home(editor, link.spot.home)}: {relation}"
+}
+
+// Says how much would go with the selected section, since the outline doesn't show it all.
+pub fn branch_contents(editor: Editor) -> Text {
+  entries = editor.outline.entries[editor.selected..editor.outline.branch_end(editor.selected)]
+  var line_count = 0, loose = ""
+  for entry in entries {
+    section = editor.document.sections[entry.id]
+    line_count += section.passage.bytes.lines().size
+    for spot in section.loose_headings {
+      loose.add("\nThe unnumbered heading at {quote(editor.document.value, spot)} goes too.")
+    }
+  }
+
+  "It has {line_count.with_noun("line", "lines")}, with {(entries.size - 1).with_noun("subsection", "subsections")}.{loose}"
 }
 
 // Names a passage that hasn't been deleted.
