@@ -1,10 +1,12 @@
 // The state of the interface, and what each command does to it. It knows nothing of the screen.
 import ./editor { Editor }
-import ./outline { Outline, Step }
+import ./outline { Outline, Side, Step }
 import ./wording
 
 pub type Mode =
   | browsing
+  // Choosing where the selected section is to go. This is the position of the cursor.
+  | placing(Size)
   // The selected position in the list of warnings.
   | reading_warnings(Size)
   // The selected position in the list of what refers to the section.
@@ -45,6 +47,25 @@ table refusal(step: Step) -> Str {
 pub fn App.step(edit self, step: Step) {
   before = @selected_number()
   @notice = if @editor.step(step) { "{before} is now {@selected_number()}." } else { refusal(step) }
+}
+
+pub fn App.put_beside(edit self, target: Size, side: Side) {
+  before = @selected_number()
+  if @editor.put_beside(target, side) {
+    @notice = "{before} is now {@selected_number()}."
+    @mode = :browsing
+  } else {
+    @notice = "Choose a section outside the one that's moving."
+  }
+}
+
+// The position of the highlighted section.
+pub fn App.cursor(self) -> Size {
+  if @mode is :placing(target) { target } else { @editor.selected }
+}
+
+pub fn App.move_cursor(edit self, position: Size) {
+  if @mode is :placing(_) { @mode = :placing(position) } else { @editor.select(position) }
 }
 
 pub fn App.propose_deletion(edit self) {

@@ -3,7 +3,7 @@
 import ./document { Document, Section }
 import ./links { Link }
 import ./numbering { Numbering }
-import ./outline { Outline, Place, SectionId, Step }
+import ./outline { Outline, Place, SectionId, Side, Step }
 import ./warnings { Warning }
 
 type Version { outline: Frozen<Outline>, selected: Size }
@@ -57,6 +57,13 @@ pub fn Editor.select(edit self, position: Size) {
 // Returns false if the selected section can't go that way.
 pub fn Editor.step(edit self, step: Step) -> Bool {
   place = @outline.place_after(@selected, step) else return false
+  @move_to(place)
+  true
+}
+
+// Returns false if the target is in the selected branch.
+pub fn Editor.put_beside(edit self, target: Size, side: Side) -> Bool {
+  place = @outline.place_beside(@selected, target, side) else return false
   @move_to(place)
   true
 }

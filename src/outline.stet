@@ -20,6 +20,9 @@ pub data Place { position: Size, depth: Size }
 
 pub type Step = up | down | promote | demote
 
+// Where a section goes in relation to another. Inside it, it becomes the last subsection.
+pub type Side = before | after | inside
+
 // The greatest depth that a section at this position can have.
 fn deepest_at(entries: [Entry], position: Size) -> Int {
   if position == 0 { 1 } else { entries[position - 1].depth + 1 }
@@ -113,6 +116,24 @@ pub fn Outline.place_after(self, start: Size, step: Step) -> Place? {
       deeper = Place { position: start, depth: depth + 1 }
       if others.has_room(deeper) { deeper } else { none }
     }
+  }
+}
+
+// Returns the place for the section at `start` that's on this side of the one at `target`.
+pub fn Outline.place_beside(self, start: Size, target: Size, side: Side) -> Place? {
+  require start < @entries.size and target < @entries.size
+  claim (result is none) == (start <= target < @branch_end(start))
+  claim if result is some(place) { @without(start).has_room(place) }
+
+  end = @branch_end(start)
+  if start <= target < end { return none }
+  others = @without(start)
+  position = if target < start { target } else { target - (end - start) }
+  depth = others.entries[position].depth
+  match side {
+    :before => Place { position, depth }
+    :after => Place { position: others.branch_end(position), depth }
+    :inside => Place { position: others.branch_end(position), depth: depth + 1 }
   }
 }
 

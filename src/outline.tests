@@ -32,6 +32,18 @@ test "a demoted section goes inside the one before it" {
   expect after(4, :demote) == "a -b --c -d -e --f"
 }
 
+fn placed(start: Size, target: Size, side: Side) -> Text? {
+  sketch(sample().moved(start, try sample().place_beside(start, target, side)))
+}
+
+test "a section can be put beside any other, but not inside itself" {
+  expect placed(1, 4, :before) == "a -d b -c e -f"
+  expect placed(1, 5, :after) == "a -d e -f -b --c"
+  expect placed(4, 1, :inside) == "a -b --c --e ---f -d"
+  expect placed(2, 0, :after) == "a -b -d c e -f"
+  expect placed(1, each(1, 2), each(Side.all)) is none
+}
+
 test "a step that leads nowhere is refused" {
   expect after(0, :up) is none and after(1, :up) is none and after(4, :down) is none
   expect after(0, :promote) is none and after(1, :demote) is none

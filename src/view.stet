@@ -4,7 +4,7 @@ import extra/tui { Key, Run, Style }
 import ./app { App }
 import ./document { Spot }
 import ./editor { Editor }
-import ./outline { Step }
+import ./outline { Side, Step }
 import ./warnings { Severity, Warning }
 import ./wording
 
@@ -32,6 +32,7 @@ const outline_help = [
   ("K J", "move"),
   ("H", "promote"),
   ("L", "demote"),
+  ("m", "move far"),
   ("d", "delete"),
   ("w", "warnings"),
   ("u r", "undo, redo"),
@@ -58,6 +59,10 @@ pub fn show(edit app: App) {
       overview(edit app)
       outline_keys(edit app)
       footer(app.notice, outline_help)
+    }
+    :placing(_) => {
+      overview(edit app)
+      placing_keys(edit app)
     }
     :reading_warnings(selected) => warnings_page(edit app, selected)
     :confirming_deletion(selected) => deletion_page(edit app, selected)
@@ -86,8 +91,8 @@ fn overview(edit app: App) {
   title = "{app.file_name}{if app.has_unsaved_changes() { " (not saved)" } else { "" }}"
   ui.panel(title, height: :fill, padding: (1, 0), () => {
     count = app.editor.outline.entries.size
-    app.editor.select(
-      selection_list("outline", count, app.editor.selected, position => heading_row(app, position))
+    app.move_cursor(
+      selection_list("outline", count, app.cursor(), position => heading_row(app, position))
     )
   })
 
@@ -112,6 +117,10 @@ fn heading_row(app: App, position: Size) {
       style: Style { bold: entry.depth == 1 },
       width: :fill,
     )
+    if app.mode is :placing(_) and position == app.editor.selected {
+      ui.label("moving", style: Style { color: :magenta, bold: true })
+    }
+
     if number != section.old_number {
       ui.label("was {section.old_number}", style: Style { color: :cyan })
     }
@@ -124,6 +133,7 @@ fn outline_keys(edit app: App) {
     if ui.is_pressed(:char(letter)) or ui.is_pressed(arrow, mods: :shift) { app.step(step) }
   }
 
+  if ui.is_pressed(:char('m')) { app.mode = :placing(app.editor.selected) }
   if ui.is_pressed(:char('d')) { app.propose_deletion() }
   if ui.is_pressed(:char('w')) { app.read_warnings() }
   if ui.is_pressed(:char('u')) { app.undo() }
@@ -132,6 +142,27 @@ fn outline_keys(edit app: App) {
   if ui.is_pressed(:char('q')) {
     if app.has_unsaved_changes() { app.mode = :confirming_quit } else { ui.quit() }
   }
+}
+
+fn placing_keys(edit app: App) {
+  question = if app.notice.is_empty() {
+    "Where should {app.selected_name()} go?"
+  } else {
+    app.notice
+  }
+
+  footer(question, [
+    ("↑↓", "choose a section"),
+    ("b", "before it"),
+    ("a", "after it"),
+    ("i", "inside it"),
+    ("Esc", "cancel"),
+  ])
+  for (letter, side) in [('b', Side.before), ('a', Side.after), ('i', Side.inside)] {
+    if ui.is_pressed(:char(letter)) { app.put_beside(app.cursor(), side) }
+  }
+
+  if is_leaving() { app.mode = :browsing }
 }
 
 fn warnings_panel(editor: Editor) {

@@ -91,3 +91,13 @@ test "a long list of referrers scrolls to its end" {
   expect screen_after("d", text).contains("99 places")
     and screen_after("d\x1b[F", text).contains("line 101:")
 }
+
+test "m takes a section to any place in one move" {
+  expect screen_after("mjj").contains("1 Pay moving")
+    and screen_after("mjj").contains("Where should 1 Pay go?")
+  expect screen_after("mjja").contains("1.1 Sickness was 2.1 1.2 Pay was 1 1.3 Holidays")
+  expect screen_after("mjjb").contains("1.1 Pay was 1 1.2 Sickness")
+  expect screen_after("mjji").contains("1.1.1 Pay was 1")
+  expect screen_after("jmji").contains("Choose a section outside")
+  expect ui.highlighted_text(frame_after("mjj\x1b")).contains("1 Pay")
+}
