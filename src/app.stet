@@ -1,5 +1,6 @@
 // The state of the interface, and what each command does to it. It knows nothing of the screen.
 import ./editor { Editor }
+import ./folding { Folds }
 import ./outline { Outline, Side, Step }
 import ./wording
 
@@ -19,6 +20,7 @@ pub type Mode =
 pub type App {
   pub readonly file_name: Text,
   pub editor: Editor,
+  pub folds: Folds = Folds.new(),
   pub mode: Mode = :browsing,
   // What the last command has to say.
   pub notice: Text = "",

@@ -4,6 +4,7 @@ import extra/tui { Key, Run, Style }
 import ./app { App }
 import ./document { Spot }
 import ./editor { Editor }
+import ./folding { Marker, Row }
 import ./outline { Side, Step }
 import ./warnings { Severity, Warning }
 import ./wording
@@ -19,6 +20,12 @@ table severity_style(severity: Severity) -> Style {
   :inherited => Style {}
 }
 
+table marker_sign(marker: Marker) -> Str {
+  :leaf   => " "
+  :open   => "▾"
+  :closed => "▸"
+}
+
 // A step has a letter as well as Shift and an arrow, which some terminals keep for themselves.
 table step_keys(step: Step) -> (Char, Key) {
   :up      => ('K', :up)
@@ -29,6 +36,7 @@ table step_keys(step: Step) -> (Char, Key) {
 
 const outline_help = [
   ("↑↓", "select"),
+  ("←→ z", "fold"),
   ("K J", "move"),
   ("H", "promote"),
   ("L", "demote"),
@@ -90,10 +98,12 @@ fn is_confirmed(edit app: App, question: Str) -> Bool {
 fn overview(edit app: App) {
   title = "{app.file_name}{if app.has_unsaved_changes() { " (not saved)" } else { "" }}"
   ui.panel(title, height: :fill, padding: (1, 0), () => {
-    count = app.editor.outline.entries.size
-    app.move_cursor(
-      selection_list("outline", count, app.cursor(), position => heading_row(app, position))
-    )
+    rows = app.folds.rows(app.editor.outline.value, app.cursor())
+    at_cursor = rows.partition_point(row => row.position < app.cursor())
+    chosen =
+      rows[selection_list("outline", rows.size, at_cursor, index => heading_row(app, rows[index]))]
+    app.move_cursor(chosen.position)
+    folding_keys(edit app, chosen)
   })
 
   warnings_panel(app.editor)
@@ -107,17 +117,33 @@ inline fn selection_list(name: Str, count: Size, selected: Size, item: fn(Size))
   row
 }
 
-fn heading_row(app: App, position: Size) {
-  entry = app.editor.outline.entries[position]
+fn folding_keys(edit app: App, row: Row) {
+  outline = app.editor.outline
+  entry = outline.entries[row.position]
+  if ui.is_pressed(:right) or ui.is_pressed(:char('l')) { app.folds.unfold(entry.id) }
+  if ui.is_pressed(:left) or ui.is_pressed(:char('h')) {
+    if row.marker is :open {
+      app.folds.fold(entry.id)
+    } else if outline.entries[..row.position].find_last_where(above => above.depth < entry.depth)
+        is some(parent) {
+      app.move_cursor(parent)
+    }
+  }
+
+  if ui.is_pressed(:char('z')) { app.folds.toggle_all(outline.value) }
+}
+
+fn heading_row(app: App, row: Row) {
+  entry = app.editor.outline.entries[row.position]
   section = app.editor.document.sections[entry.id]
   number = app.editor.numbering.number(entry.id) else panic("every row has a number")
   ui.row(gap: 1, () => {
     ui.label(
-      "{"  ".repeat(entry.depth - 1)}{number} {section.title}",
+      "{"  ".repeat(entry.depth - 1)}{marker_sign(row.marker)} {number} {section.title}",
       style: Style { bold: entry.depth == 1 },
       width: :fill,
     )
-    if app.mode is :placing(_) and position == app.editor.selected {
+    if app.mode is :placing(_) and row.position == app.editor.selected {
       ui.label("moving", style: Style { color: :magenta, bold: true })
     }
 

@@ -25,9 +25,16 @@ fn frame_after(keys: Str, text: Str = handbook) -> tui.Frame {
   render(edit session, edit app)
 }
 
-// Returns the words on the screen, with no borders and single spaces.
+// Returns the words on the screen, with no borders or marks of open folds, and single spaces.
 fn screen_after(keys: Str, text: Str = handbook) -> Text {
-  frame_after(keys, text).text().replace("│", " ").replace("\u{a0}", " ").words().list().join(" ")
+  frame_after(keys, text)
+    .text()
+    .replace("│", " ")
+    .replace("▾", " ")
+    .replace("\u{a0}", " ")
+    .words()
+    .list()
+    .join(" ")
 }
 
 test "the screen shows the headings and none of the text" {
@@ -100,4 +107,31 @@ test "m takes a section to any place in one move" {
   expect screen_after("mjji").contains("1.1.1 Pay was 1")
   expect screen_after("jmji").contains("Choose a section outside")
   expect ui.highlighted_text(frame_after("mjj\x1b")).contains("1 Pay")
+}
+
+test "subsections can be folded away" {
+  expect screen_after(each("jh", "jjhh", "z")).contains("1 Pay ▸ 2 Leave 3 Conduct")
+  expect screen_after(each("jhl", "zz")).contains("2 Leave 2.1 Sickness")
+  expect ui.highlighted_text(frame_after("jhj")).contains("3 Conduct")
+}
+
+test "a section that goes into a fold stays in sight" {
+  expect ui.highlighted_text(frame_after("zjjL")).contains("2.3 Conduct")
+}
+
+test "whatever is pressed, a section leaves only when its deletion is confirmed" (
+  choices: List<u8>,
+) {
+  var app = open(handbook), session = ui.Session.new(each((80, 24), (12, 5)))
+  _ = render(edit session, edit app)
+  for choice in choices.first_items(40) {
+    events = session.active_events()
+    event = events[choice % events.size]
+    (mode, count) = (app.mode, app.editor.outline.entries.size)
+    session.send_event(event)
+    _ = render(edit session, edit app)
+    if app.editor.outline.entries.size < count and event is not :key(:char('r'), _) {
+      expect mode is :confirming_deletion(_) and event is :key(:char('y'), _)
+    }
+  }
 }
