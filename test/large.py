@@ -1,0 +1,47 @@
+#!/usr/bin/env python3
+"""Moves the first chapter of a long handbook to its end, and checks every byte of the result."""
+import sys
+import time
+from pathlib import Path
+
+from terminal import Terminal
+
+CHAPTERS = int(sys.argv[1]) if len(sys.argv) > 1 else 200
+SECTIONS = 50
+FILLER = "The rest of this paragraph is here to give the section a likely length.\r\n" * 6
+
+
+def handbook(order):
+    """Each section refers to one in the next chapter, and uses a term from the one before."""
+    number = {chapter: place + 1 for place, chapter in enumerate(order)}
+    parts = []
+    for chapter in order:
+        parts.append(f"# {number[chapter]} Chapter{chapter}\r\n\r\n")
+        for section in range(1, SECTIONS + 1):
+            parts.append(
+                f"## {number[chapter]}.{section} Rule\r\n\r\n"
+                f"A **term{chapter}x{section}** is like a term{chapter - 1}x{section}, "
+                f"but see section {number[(chapter + 1) % CHAPTERS]}.{section}.\r\n{FILLER}\r\n"
+            )
+    return "".join(parts).encode()
+
+
+def timed(name, keys, then_shows):
+    start = time.monotonic()
+    terminal.press(keys, then_shows)
+    print(f"{name}: {time.monotonic() - start:.2f} s")
+
+
+size = Path("in.md").write_bytes(handbook(range(CHAPTERS)))
+print(f"{CHAPTERS * (SECTIONS + 1)} sections, {size} bytes")
+terminal = Terminal("in.md", "out.md", "table.tsv")
+timed("open", "", then_shows="Chapter0")
+timed("list referrers", "d", then_shows="100 places")
+timed("fold and go to the end", "nzm\x1b[F", then_shows=f"Chapter{CHAPTERS - 1}")
+timed("move", "a", then_shows="50 warnings")
+timed("save", "s", then_shows="Saved")
+terminal.quit()
+
+assert Path("out.md").read_bytes() == handbook([*range(1, CHAPTERS), 0])
+table = Path("table.tsv").read_text().splitlines()
+assert len(table) == 1 + CHAPTERS * (SECTIONS + 1) and table[1] == f"1\t{CHAPTERS}\tChapter0"
