@@ -51,7 +51,7 @@ const pointers = [
   "see", "also", "in", "under", "to", "of", "by", "from", "with", "per", "at", "and", "(",
 ]
 
-// "Section 4 of the handbook" is ours, and "section 4 of the Labour Act" isn't.
+// "Section 4 of the staff handbook" is ours, and "section 4 of the Labour Act" isn't.
 const own_names = [
   "this", "these", "handbook", "manual", "guide", "document", "part", "chapter", "section",
   "course",
@@ -210,5 +210,5 @@ fn Prose.is_in_figure(self, number: Size) -> Bool {
 
 fn Prose.names_other_work(self, at: Size) -> Bool {
   name = if @text(at + 1) is "the" | "our" { at + 2 } else { at + 1 }
-  @text(at) == "of" and not own_names.has(@text(name))
+  @text(at) == "of" and not own_names.has(@text(name)) and @text(name + 1) != "handbook"
 }

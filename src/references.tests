@@ -30,6 +30,7 @@ test "a number after a word for a section is a reference" {
       "see section\n<4.2> now, or **section** *<3>*, or section\u{a0}<5>",
       "in section\n<4>. Then",
       "section <4> of this handbook, section <4.1> of chapter <4>",
+      "section <4> of the staff handbook",
       "section <??4.2>",
     )
   )
