@@ -10,6 +10,7 @@ import ./warnings { Severity, Warning }
 import ./wording
 
 const muted = Style { dim: true }
+const quote_note = "Quotes are from the original file, so they have the old numbers."
 
 // How many warnings are shown below the outline.
 const warning_rows = 3
@@ -222,11 +223,7 @@ fn warnings_page(edit app: App, selected: Size) {
   })
 
   if is_leaving() or ui.is_pressed(:char('w')) { app.mode = :browsing }
-  footer("Lines are counted and quoted as in the original file.", [
-    ("↑↓", "select"),
-    ("Enter", "go to its section"),
-    ("Esc", "back"),
-  ])
+  footer(quote_note, [("↑↓", "select"), ("Enter", "go to its section"), ("Esc", "back")])
 }
 
 fn warning_item(editor: Editor, warning: Warning) {
@@ -253,6 +250,7 @@ fn deletion_page(edit app: App, selected: Size) {
     app.mode = :confirming_deletion(row)
   })
 
+  if count > 0 { ui.text(quote_note, style: muted) }
   ui.text(wording.branch_contents(app.editor))
   if is_confirmed(edit app, "Delete {app.selected_name()}?") { app.confirm_deletion() }
   if app.mode is :browsing { app.editor.cancel_deletion() }

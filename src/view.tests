@@ -83,6 +83,7 @@ test "d first shows what refers to a section and its subsections" {
   expect screen_after("jd").contains("§1: refers to §2.1 line 2: …is eight hours. See section 2.1.")
   expect screen_after("jd").contains("It has 4 lines, with 2 subsections. Delete 2 Leave?")
   expect screen_after("d").contains(`§2.1: uses "shift", which is defined in §1`)
+  expect screen_after("jd").contains("they have the old numbers")
   expect screen_after("jjjjd").contains("Nothing refers to it")
   expect screen_after("d", "# 1 A\n# Part II\n# 2 B").contains("line 2: # Part II goes too.")
 }
