@@ -12,3 +12,32 @@
 5. I'm warned when a marked term is used ahead of its definition.
 6. The table of old and new numbers tells the truth about the new document.
 7. My original file is never changed.
+
+## Other rules
+### Headings
+- A section's level comes from its number, and not from its marks. `4.0` with a chapter's marks is chapter 4.
+- A heading whose number has no dot is a section only if it has as few marks as the chapters, so `### 1. First step` is ordinary text. So are a title such as `# 10 rules` above the chapters, and a year such as `# 2027 plans`.
+- Saving closes gaps in the numbers and drops leading zeros, even if nothing was moved. Chapters count from the lowest chapter number in the file, or from 1 if it has none.
+- Text before the first section stays at the front. An unnumbered chapter after the last section stays at the end, with all that follows it.
+- Any other unnumbered heading belongs to the section above it. If it has more marks, they change with that section's. If not, it gets a warning.
+- Marks stop at six, and deeper sections differ only by their numbers.
+- Headings in fenced code and HTML comments don't count, and nor do terms there. References do. A file with such a block left open is refused, as is one with no numbered heading.
+- If the last line has no line break and is moved up, it gets the break from the line that's now last.
+
+### Moving and deleting
+- Up and down keep a section's level. From the edge of its parent, it goes into the next possible parent.
+- A demoted section becomes the last subsection of the one before it.
+- The last remaining chapter can't be deleted.
+
+### References and terms
+- A reference to a number that no section has gets a warning, and is left alone unless a section takes that number. Then it gets `??`.
+- A reference to a number that two sections had follows the first, with a warning.
+- Both ends of a range follow their sections. There's a warning if other sections then lie between them.
+- A term that's in bold several times is defined where "means", "is a" or the like follows it, or else where it's first in bold. Bold words such as Note, Warning and "not" aren't terms.
+- A term gets one warning for each section that uses it early, and none for the section that defines it. One that was early when the file was opened is listed after the new ones.
+- Titles in the outline and the table, quotes and line numbers are those of the original file.
+
+### Saving
+- The table has the columns old, new and title, with tabs between them, in the old order. A deleted section's new number is `deleted`.
+- The first save asks before it replaces a file. If a save fails partway, the table says so in place of its numbers.
+- `q` and Ctrl-C ask before unsaved changes are lost. A second Ctrl-C or a signal ends the program without saving.
