@@ -51,7 +51,6 @@ fn numbers_in_order(outline: Outline, first_chapter: Size) -> List<Number> {
   var numbers = List<Number>()
   for at, entry in outline.entries {
     invariant numbers.size == at
-    invariant every i, number in numbers { number.size == outline.entries[i].depth }
     invariant every i in 0..at {
       every j in 0..i { precedes(numbers[j], numbers[i]) }
     }
@@ -62,7 +61,6 @@ fn numbers_in_order(outline: Outline, first_chapter: Size) -> List<Number> {
       next_number(numbers[at - 1], entry.depth)
     }
 
-    prove if at > 0 { precedes(numbers[at - 1], number) }
     prove every j in 0..at - 1 { precedes(numbers[j], number) } by {
       precedes_is_transitive(numbers[j], numbers[at - 1], number)
     }

@@ -40,6 +40,7 @@ pub fn Passage.filled(self, fillings: [Text]) -> List<u8> {
 
   var text = List<u8>()
   for at, slot in @slots {
+    // This is the step that ties the loop to the claim.
     invariant text == woven(self, fillings, at)
 
     text.extend(@bytes[gap_start(@slots, at)..slot.span.start])
