@@ -29,3 +29,59 @@ test "links to other files stay as they are" {
   body = "[x](other.md#11-rates)\n\n[y]: other.md#11-rates"
   expect swapped(body) == Outcome { body }
 }
+
+// What follows writes links by the grammars of Markdown and HTML, with any of their optional parts.
+
+type Form = inline | definition | html
+type Destination = to_rates | to_another_file
+type Drawn { form: Form, to: Destination, lead: u8, space: u8, quotes: u8, extra: u8 }
+
+fn pick(options: [Str], choice: u8) -> Str { options[choice % options.size] }
+
+// `number` is the number that Rates has.
+fn Drawn.written(self, number: Str) -> Text {
+  (label, address) = match @to {
+    :to_rates => ("{number} Rates", "#{number.replace(".", "")}-rates")
+    :to_another_file =>
+      ("theirs", pick(["other.md#11-rates", "https://x.example/section_1"], @lead))
+  }
+
+  gap = pick([" ", "\t ", "\n", "\r\n  ", "\n> "], @space)
+  space = if @space % 2 == 0 { "" } else { gap }
+  title =
+    pick([`"Pay"`, "'Pay'", "(Pay)", `"Ann's (\"hourly\") pay"`, "\"Our\npay\"", `""`], @extra)
+  enclosed = pick(["@", "<@>", `"@"`, "'@'"], @quotes).replace("@", address)
+  target = space + enclosed + if @extra % 7 == 0 { "" } else { gap + title }
+  pick(["", "   ", "> ", "- ", "1. "], @lead) + match @form {
+    :inline => "Read [{label}]({target}{space}) first."
+    :definition => "[{pick(["r", "our pay", `a\]b`], @extra)}]:{target}"
+    :html => {
+      start =
+        pick(["<a", "<A", `<a class="x > y"`, "<a download id = x title='href=\"#\"'"], @extra)
+      value = pick([`"@"`, "'@'", "@"], @quotes).replace("@", address)
+      "Read {start}{gap}{pick(["href", "HREF"], @lead)}{space}={space}{value}>this</a> first."
+    }
+  }
+}
+
+fn body_with(links: [Drawn], number: Str) -> Text {
+  links.map(link => link.written(number)).join("\n\n")
+}
+
+test "however a link is written, it follows its section, and is shown before that's deleted" (
+  links: List<Drawn>,
+) {
+  body = body_with(links, "1.1")
+  expect swapped(body) == Outcome { body: body_with(links, "2.1") }
+
+  count = links.count(link => link.to is :to_rates)
+  expect listed_for(rates, body).size == count
+  deleted = without_rates(body)
+  expect deleted.body == body_with(links, "??1.1")
+  expect deleted.warnings.map(((_, problem)) => problem)
+    == List.filled(count, :target_deleted(rates))
+
+  // When the saved text is opened again, the broken links are still reported.
+  reopened = swapped(deleted.body)
+  expect reopened.body == deleted.body and reopened.warnings.size >= count
+}
