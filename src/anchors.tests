@@ -65,7 +65,10 @@ fn Drawn.written(self, number: Str) -> Text {
 }
 
 fn body_with(links: [Drawn], number: Str) -> Text {
-  links.map(link => link.written(number)).join("\n\n")
+  links.map(link => {
+    shares_line = link.form is not :definition and link.lead % 3 != 0
+    if shares_line { " {link.written(number)}" } else { "\n\n{link.written(number)}\n\n" }
+  }).join("")
 }
 
 test "however a link is written, it follows its section, and is shown before that's deleted" (

@@ -1,3 +1,5 @@
+import ./trials
+
 const sample = """
   Start at section 2.1.
   # 1 A
@@ -26,4 +28,16 @@ test "whatever points into a branch from outside it is found, once" {
 
 test "links from sections that were deleted earlier don't count" {
   expect referring_to(0, Document.read(sample).original_outline().without(0)) == [(1, :reference)]
+}
+
+test "each link is listed, and only a reference in its own label is counted with it" {
+  (body, count) = each(
+    ("[a](#11-rates) and [b](#11-rates)", 2),
+    ("section 1.1 and [b](#11-rates)", 2),
+    (`<a href="#11-rates">a</a> and section 1.1`, 2),
+    ("[1.1 Our\nrates](#11-rates)", 1),
+    (`<a href="#11-rates">section 1.1</a>`, 1),
+    ("[section 1.1]: #11-rates", 1),
+  )
+  expect trials.listed_for(trials.rates, body) == List.filled(count, 4)
 }
