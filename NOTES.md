@@ -5,7 +5,7 @@
 - **Does a promoted section take over the sections after it?** Here it doesn't, since they weren't its contents. It moves past them.
 
 ## What must always hold
-1. Every reference points to the same section after a change as before it. One whose section is gone never points to another.
+1. Every reference points to the same section after a change as before it. One whose section is gone never points to another. That goes for a link to a numbered heading too, whether it's inline, a definition or HTML.
 2. Apart from heading marks and section numbers, my text is kept byte for byte.
 3. A section moves with all of its subsections, and no section is lost or doubled.
 4. Nothing is deleted until I've been shown everything that still refers to it.
@@ -32,6 +32,7 @@
 ### References and terms
 - A reference to a number that no section has gets a warning, and is left alone unless a section takes that number. Then it gets `??`.
 - A reference to a number that two sections had follows the first, with a warning.
+- A link's label has its number repaired only in the form `[4.2 Sick leave](#42-sick-leave)`, with or without a title. In the other forms it's ordinary text, and so is any title. An address is never read as text.
 - Both ends of a range follow their sections. There's a warning if other sections then lie between them.
 - A term that's in bold several times is defined where "means", "is a" or the like follows it, or else where it's first in bold. Bold words such as Note, Warning and "not" aren't terms.
 - A term gets one warning for each section that uses it early, and none for the section that defines it. One that was early when the file was opened is listed after the new ones.

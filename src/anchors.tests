@@ -30,6 +30,37 @@ test "links to other files stay as they are" {
   expect swapped(body) == Outcome { body }
 }
 
+test "a title is prose of its own, which doesn't interrupt its sentence" {
+  expect swapped(`sections [1](#1-pay "Pay, and section 1.1") and 2 apply`)
+    == Outcome { body: `sections [2](#2-pay "Pay, and section 2.1") and 1 apply` }
+}
+
+test "what only looks like a link is prose" {
+  body = each(
+    "[Note]: see section 1.1",
+    `[Ann]: "See section 1.1"`,
+    "[Source]: §1.1",
+    "[^1]: sec.1.1",
+    "[x](see section 1.1)",
+    `<abbr href="section 1.1">`,
+    `<a data-href="#11-rates" title="section 1.1">`,
+  )
+  expect swapped(body) == Outcome { body: body.replace("1.1", "2.1") }
+}
+
+test "only an inline link has its label repaired, since a definition's has to match its uses" {
+  body = "[1.1 Rates]\n<a href='#11-rates'>1.1 Rates</a>\n\n[1.1 Rates]: #11-rates"
+  expect swapped(body) == Outcome {
+    body: body.replace("#11-", "#21-"),
+    warnings: [(4, :left_alone(rates)), (5, :left_alone(rates)), (7, :left_alone(rates))],
+  }
+}
+
+test "one definition doesn't run into the next" {
+  expect swapped("[that section]: #1-pay\n[1]: #11-rates")
+    == Outcome { body: "[that section]: #2-pay\n[1]: #21-rates" }
+}
+
 // What follows writes links by the grammars of Markdown and HTML, with any of their optional parts.
 
 type Form = inline | definition | html
@@ -65,10 +96,12 @@ fn Drawn.written(self, number: Str) -> Text {
 }
 
 fn body_with(links: [Drawn], number: Str) -> Text {
-  links.map(link => {
-    shares_line = link.form is not :definition and link.lead % 3 != 0
-    if shares_line { " {link.written(number)}" } else { "\n\n{link.written(number)}\n\n" }
-  }).join("")
+  links
+    .map(link => {
+      shares_line = link.form is not :definition and link.lead % 3 != 0
+      if shares_line { " {link.written(number)}" } else { "\n\n{link.written(number)}\n\n" }
+    })
+    .join("")
 }
 
 test "however a link is written, it follows its section, and is shown before that's deleted" (

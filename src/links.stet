@@ -1,7 +1,7 @@
 // Everything in the text that depends on where another part of it is.
 import ./document { Document, Home, Spot }
 import ./outline { Entry, Outline, SectionId }
-import ./passage { Role }
+import ./passage { Role, Slot }
 import ./terms
 
 pub type Kind =
@@ -21,15 +21,11 @@ pub data Link { spot: Spot, kind: Kind, target: Home }
 pub fn find(document: Document) -> List<Link> {
   var links = List<Link>()
   for home in document.homes() {
-    for slot in document.passage(home).slots {
+    slots = document.passage(home).slots
+    for at, slot in slots {
       spot = Spot { home, line: slot.line, offset: slot.span.start }
       link = link_at(spot, slot.role) else continue
-
-      // A label and its anchor are one reference to the writer.
-      is_repeat = slot.role is :anchor(_)
-        and links.last() is some(last)
-        and (last.spot.line, last.kind, last.target) == (slot.line, link.kind, link.target)
-      if not is_repeat { links.push(link) }
+      if not repeats_label(slots, at) { links.push(link) }
     }
   }
 
@@ -41,6 +37,17 @@ pub fn find(document: Document) -> List<Link> {
 
   links.sort_by_int(link => link.spot.line)
   links
+}
+
+// An anchor and a reference to the same section in its label are one reference to the writer.
+fn repeats_label(slots: [Slot], at: Size) -> Bool {
+  :anchor(target, label) = slots[at].role else return false
+  [at - 1, at + 1].any(beside => {
+    slots.get(beside) is some(slot)
+      and label.has(slot.span.start)
+      and slot.role is :reference(reference)
+      and reference.target == target
+  })
 }
 
 fn link_at(spot: Spot, role: Role) -> Link? {
@@ -55,7 +62,7 @@ fn link_at(spot: Spot, role: Role) -> Link? {
 
       Link { spot, kind, target: :section(reference.target) }
     }
-    :anchor(id) => Link { spot, kind: :reference, target: :section(id) }
+    :anchor(id, _) => Link { spot, kind: :reference, target: :section(id) }
     :doubtful(id) => Link { spot, kind: :doubtful, target: :section(id) }
     :dangling => Link { spot, kind: :dangling, target: spot.home }
   }

@@ -4,9 +4,9 @@
 // Markdown has six levels of heading.
 pub const max_marks = 6
 
-const blanks = ascii_set(" \t")
+pub const blanks = ascii_set(" \t")
 const digits = ascii_set("0123456789")
-const byte_order_mark = "\u{feff}"
+pub const byte_order_mark = "\u{feff}"
 
 // What may stand between a heading's marks and its number.
 const number_labels = ["chapter ", "section ", "§ ", "§", "**"]
@@ -15,6 +15,8 @@ const number_labels = ["chapter ", "section ", "§ ", "§", "**"]
 pub data Span { start: Size, end: Size } where start <= end
 
 pub fn Span.size(self) -> Size { @end - @start }
+
+pub fn Span.has(self, at: Size) -> Bool { @start <= at < @end }
 
 pub data Heading {
   line: Size,

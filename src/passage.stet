@@ -9,7 +9,7 @@ pub type Role =
   | heading_number(SectionId)
   | reference(Reference)
   // The section's number without its dots, in a link such as (#42-sick-leave).
-  | anchor(SectionId)
+  | anchor(target: SectionId, label: Span)
   // A reference to a number that no section had.
   | dangling
   // The number of this section, in a place where it may mean something else. It's left as it is.

@@ -63,10 +63,15 @@ type Prose { words: List<Word> }
 // A number in a list such as "2, 4 and 6 to 8". `at` is its position among the words.
 type Member { at: Size, joint: Joint? }
 
+// Links' titles are read apart, so that they don't interrupt the sentences around them.
 pub fn find(text: [u8], all_tokens: [Token]) -> List<Mention> {
+  mentions_in(text, all_tokens, in_titles: false) + mentions_in(text, all_tokens, in_titles: true)
+}
+
+fn mentions_in(text: [u8], all_tokens: [Token], in_titles: Bool) -> List<Mention> {
   prose = Prose {
     words: all_tokens.filter_map(token => {
-      if token.kind is :bold | :link_target { return none }
+      if token.kind is :bold | :link_target or token.is_in_title != in_titles { return none }
       Word { kind: token.kind, text: token.folded(text), span: token.span, line: token.line }
     }),
   }

@@ -63,7 +63,7 @@ fn Writer.filling(self, role: Role, was: Str, added_marks: Int) -> Text {
     :marks => "#".repeat(min(was.size + added_marks, max_marks))
     :heading_number(id) => @numbering.number(id) else panic("a deleted section isn't written")
     :reference(reference) => @numbering.number(reference.target) else "{broken_mark}{was}"
-    :anchor(id) => {
+    :anchor(id, _) => {
       number = @numbering.number(id) else return "{broken_mark}{was}"
       number.replace(".", "")
     }

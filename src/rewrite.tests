@@ -92,6 +92,27 @@ test "a link to a deleted section is marked" {
     == "# 1 A\n[that](#??1-a)\n".bytes
 }
 
+test "a definition may come straight after a byte-order mark" {
+  expect after("\u{feff}[a]: #1-a\n# 1 A\n# 2 B\n", 0, :down) == "\u{feff}[a]: #2-a\n# 1 B\n# 2 A\n"
+}
+
+test "a link that's marked already is kept, even if it isn't UTF-8" {
+  accent: List<u8> = [0xe9]
+  text = concat(["# 1 A\n[x](#??1-caf", accent, ")\n\n[y]: #??1-caf", accent])
+  document = Document.read(text)
+  expect new_text(document, document.original_outline()) == text
+}
+
+test "any pieces of links can be read, and saved as they were" (choices: List<u8>) {
+  pieces = [
+    "[", "]", "](", "]:", "(", ")", "<a href=", "<", ">", "\"", "'", "\\", " ", "\n", "#1-a", "#??",
+    "1", "section ", "\n### ", "é",
+  ]
+  text = "# 1 A\n" + choices.map(choice => pieces[choice % pieces.size]).join("")
+  document = Document.read(text)
+  expect new_text(document, document.original_outline()) == text.bytes
+}
+
 // What follows checks whole sessions, by reading the output with none of the program's scanners.
 // Section k has the title Tk, and each reference says in braces which section it means.
 

@@ -1,5 +1,6 @@
 // Splits prose into words, numbers and punctuation, across the line breaks of a wrapped paragraph.
 import unicode
+import ./hyperlinks { Hyperlink }
 import ./markdown { Span, number_at }
 
 // This goes in front of the number in a reference whose section is gone, as in "section ??4.2".
@@ -15,15 +16,16 @@ pub type Kind =
   | punctuation
   // The ** or __ on either side of bold text.
   | bold
-  // The end of a link, from its ] to its ).
+  // A link's target, or as much of it as is on one line and outside its title.
   | link_target
   // The end of a paragraph, a heading or an item of a list.
   | boundary
 
-pub data Token { kind: Kind, span: Span, line: Size }
+pub data Token { kind: Kind, span: Span, line: Size, is_in_title: Bool = false }
 
 pub fn split(text: [u8], first_line: Size) -> List<Token> {
-  var tokens = List<Token>(), start: Size = 0
+  links = hyperlinks.find(text)
+  var tokens = List<Token>(), start: Size = 0, next_link: Size = 0
   for index, line in text.split_inclusive('\n') {
     line_number = first_line + index
     content = line.trim_start_chars(ascii_set(" \t>")).trim_end()
@@ -34,9 +36,17 @@ pub fn split(text: [u8], first_line: Size) -> List<Token> {
 
     end = start + line.size
     while start < end {
-      (kind, after) = next_piece(text[..end], start)
+      while links.get(next_link) is some(link) and link.target.end <= start { next_link += 1 }
+      is_in_title = links.get(next_link)?.title is some(title) and title.has(start)
+      (kind, after) = match links.get(next_link) {
+        some(link) if link.target.has(start) and not is_in_title =>
+          (some(Kind.link_target), min(end, target_piece_end(link, start)))
+        else => next_piece(text[..end], start)
+      }
+
       if kind is some(found) {
-        tokens.push(Token { kind: found, span: Span { start, end: after }, line: line_number })
+        span = Span { start, end: after }
+        tokens.push(Token { kind: found, span, line: line_number, is_in_title })
       }
 
       start = after
@@ -50,6 +60,10 @@ pub fn split(text: [u8], first_line: Size) -> List<Token> {
   tokens
 }
 
+fn target_piece_end(link: Hyperlink, start: Size) -> Size {
+  if link.title is some(title) and start < title.start { title.start } else { link.target.end }
+}
+
 // Returns what begins at `start`, which is none for a space or a decoration, and where it ends.
 fn next_piece(text: [u8], start: Size) -> (Kind?, Size) {
   rest = text[start..]
@@ -57,11 +71,6 @@ fn next_piece(text: [u8], start: Size) -> (Kind?, Size) {
   if unicode.is_letter(char) { return (:word, word_end(text, start)) }
   if rest.starts_with("**") or rest.starts_with("__") { return (:bold, start + 2) }
   if rest.starts_with("&nbsp;") { return (none, start + "&nbsp;".size) }
-  if rest.starts_with("](")
-      and rest[2..].find_in(ascii_set(" ()")) is some(at)
-      and rest[2 + at] == ')' {
-    return (:link_target, start + at + 3)
-  }
 
   digits_start = if rest.starts_with(broken_mark) { start + broken_mark.size } else { start }
   if number_at(text, digits_start) is some(number) { return (:number, number.end) }

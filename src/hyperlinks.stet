@@ -1,0 +1,154 @@
+// Finds the links of a Markdown text, wherever they lead. The tokens and the anchors both go by
+// this, so that whatever is followed as an address is never also read as prose.
+import ./markdown { Span, blanks, byte_order_mark }
+
+pub type Form =
+  | inline      // [label](address "title")
+  | definition  // [label]: address "title"
+  | html        // <a href="address">label</a>
+
+pub data Hyperlink {
+  form: Form,
+  // As much of the label as is next to the address, with no other link or tag between them.
+  label: Span,
+  // Without the quotes or the angle brackets around it.
+  address: Span,
+  // What isn't part of the sentence: an inline link from its ] to its ), or else the address.
+  target: Span,
+  // An inline link's title, with its quotes. It's inside the target, but it's prose of its own.
+  title: Span? = none,
+}
+
+// What may come before a definition on its line: an indent, a quotation's mark or a list item's.
+const line_leads = ascii_set(" \t>-*+.)0123456789")
+
+const attribute_name = ascii_set_where(c => c.is_letter() or c.is_digit() or c is '-' | '_' | ':')
+
+// Lists the links in order. Their targets don't overlap.
+pub fn find(text: [u8]) -> List<Hyperlink> {
+  var found = List<Hyperlink>(), at: Size = 0, label_start: Size = 0
+  while text[at..].find_in(ascii_set("[]<")) is some(gap) {
+    mark = at + gap
+    label = Span { start: label_start, end: mark }
+    link = match text[mark] {
+      ']' => inline_link(text, label) else definition(text, label)
+      '<' => html_link(text, mark)
+      else => none
+    }
+
+    at = link?.target.end else mark + 1
+    if text[mark] != '<' and text.get(mark - 1) != '\\' { label_start = at }
+    if link is some(whole) { found.push(whole) }
+  }
+
+  found
+}
+
+fn inline_link(text: [u8], label: Span) -> Hyperlink? {
+  if not text[label.end..].starts_with("](") { return none }
+  (address, end) = markdown_address(text, label.end + 2, ascii_set(" \t\r\n()"))
+  title = title_at(text, past_space(text, end))
+  close = past_space(text, title?.end else end)
+  if text.get(close) != ')' { return none }
+  Hyperlink {
+    form: :inline,
+    label,
+    address,
+    target: Span { start: label.end, end: close + 1 },
+    title,
+  }
+}
+
+// A title ends at the first closing quote that the link's ) follows, so it may have quotes inside.
+fn title_at(text: [u8], start: Size) -> Span? {
+  closer = try title_closer(try text.get(start))
+  for at in start + 1..text.size {
+    if text[at] == closer and text.get(past_space(text, at + 1)) == ')' {
+      return Span { start, end: at + 1 }
+    }
+
+    ends_paragraph = text[at] == '\n' and text.get(past_space(text, at)) is some('\r' | '\n')
+    if ends_paragraph or text[at..].starts_with("](") { break }
+  }
+
+  none
+}
+
+table title_closer(opener: u8) -> u8? {
+  '"' or '\'' => opener
+  '('         => ')'
+  else        => none
+}
+
+fn definition(text: [u8], label: Span) -> Hyperlink? {
+  if not text[label.end..].starts_with("]:") { return none }
+  before = (try text[..label.start].strip_suffix("[")).trim_end_chars(line_leads)
+  begins_line = before.is_empty() or before.ends_with("\n") or before == byte_order_mark.bytes
+  is_footnote = text[label.start] == '^'
+  if not begins_line or is_footnote { return none }
+
+  // "[Note]: see section 4" and "[Source]: §4" are prose.
+  (address, end) = markdown_address(text, label.end + 2, ascii_set(" \t\r\n"))
+  next = text.get(text.skip(end, blanks))
+  goes_on = next is some(byte) and byte is not '\r' | '\n' and title_closer(byte) is none
+  if goes_on or text[address.start..].starts_with("§") { return none }
+  Hyperlink { form: :definition, label, address, target: address }
+}
+
+// Returns the address that comes next, and where it ends with whatever encloses it.
+fn markdown_address(text: [u8], from: Size, stops: AsciiSet) -> (Span, Size) {
+  start = past_space(text, from)
+  if text.get(start) == '<' {
+    close = end_of(text, start + 1, ascii_set("<>\n"))
+    if text.get(close) == '>' { return (Span { start: start + 1, end: close }, close + 1) }
+  }
+
+  end = end_of(text, start, stops)
+  is_quoted = end - start >= 2 and text[start] is '"' | '\'' and text[end - 1] == text[start]
+  (if is_quoted { Span { start: start + 1, end: end - 1 } } else { Span { start, end } }, end)
+}
+
+// It goes through the attributes one by one, since "href=" may be a part of some other one.
+fn html_link(text: [u8], start: Size) -> Hyperlink? {
+  if not text[start..].starts_with_no_case_ascii("<a") { return none }
+  var at = start + 2
+  if text.get(at) is not some(' ' | '\t' | '\r' | '\n') { return none }
+  loop {
+    name_start = past_space(text, at)
+    at = text.skip(name_start, attribute_name)
+    if at == name_start { return none }
+    equals = past_space(text, at)
+    if text.get(equals) != '=' { continue }
+
+    (value, end) = try attribute_value(text, past_space(text, equals + 1))
+    if text[name_start..at].equals_no_case_ascii("href") {
+      if text[value.start..value.end].has('\n') { return none }
+      label = Span { start: end, end: end_of(text, end, ascii_set("<\n")) }
+      return Hyperlink { form: :html, label, address: value, target: value }
+    }
+
+    at = end
+  }
+}
+
+// Returns a value without its quotes, and where it ends with them.
+fn attribute_value(text: [u8], start: Size) -> (Span, Size)? {
+  quote = try text.get(start)
+  if quote is '"' | '\'' {
+    close = start + 1 + try text[start + 1..].find(quote)
+    return (Span { start: start + 1, end: close }, close + 1)
+  }
+
+  end = end_of(text, start, ascii_set(" \t\r\n<>"))
+  (Span { start, end }, end)
+}
+
+fn end_of(text: [u8], start: Size, stops: AsciiSet) -> Size {
+  start + text[start..].find_in_or_end(stops)
+}
+
+// Steps over blanks and one line break, with the marks of a quotation that goes on after it.
+fn past_space(text: [u8], start: Size) -> Size {
+  end = text.skip(start, ascii_set(" \t\r"))
+  if text.get(end) == '\n' { text.skip(end + 1, ascii_set(" \t>")) } else { end }
+}
