@@ -1,3 +1,5 @@
+import ./trials { Outcome, pay, rates, swapped }
+
 // Puts <> around each reference, with .. if it ends a range, and ? after each doubtful number.
 fn marked(text: Str) -> Text {
   var result = "", done: Size = 0
@@ -102,4 +104,17 @@ test "any words can be read" (choices: List<u8>) {
   for at, mention in found {
     if mention.reading is :range_end { expect found[at - 1].reading is not :doubtful }
   }
+}
+
+test "a citation of the law is left as it is, with a warning" {
+  body = "Employment Rights Act 1996, section 1\n\nLabor Code section 1\n\n29 CFR § 1.1"
+  expect swapped(body) == Outcome {
+    body,
+    warnings: [(4, :left_alone(pay)), (6, :left_alone(pay)), (8, :left_alone(rates))],
+  }
+}
+
+test "a reference that's only near the name of a law is ours" {
+  expect swapped("Follow the Code. Section 1 applies, as does the Act (see section 1.1).")
+    == Outcome { body: "Follow the Code. Section 2 applies, as does the Act (see section 2.1)." }
 }
