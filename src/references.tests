@@ -1,4 +1,5 @@
-import ./trials { Outcome, pay, rates, swapped }
+import ./trials { Outcome, listed_for, pay, rates, swapped, without_rates }
+import ./warnings { Problem }
 
 // Puts <> around each reference, with .. if it ends a range, and ? after each doubtful number.
 fn marked(text: Str) -> Text {
@@ -117,4 +118,68 @@ test "a citation of the law is left as it is, with a warning" {
 test "a reference that's only near the name of a law is ours" {
   expect swapped("Follow the Code. Section 1 applies, as does the Act (see section 1.1).")
     == Outcome { body: "Follow the Code. Section 2 applies, as does the Act (see section 2.1)." }
+}
+
+// What follows draws phrases from their parts, and checks what the writer gets for each.
+
+// Each has the numbers of Pay and Rates.
+const lists = ["1 and 1.1", "1, 1.1", "1 or\n1.1", "1(a) & 1.1(b)"]
+
+const section_words = [
+  "section ", "Sections ", "subsection\n", "sub-section ", "CHAPTER ", "chapters ", "sec. ", "ch ",
+  "§", "§ ", "§§ ", "**section** ",
+]
+
+fn pick(options: [Str], choice: u8) -> Str { options[choice % options.size] }
+
+// The numbers are never changed, and the writer is told whenever their sections are.
+fn expect_doubtful(lead: Str, list: Str) {
+  for (body, targets) in [("{lead}1 days", List.filled(1, pay)), ("{lead}{list}.", [pay, rates])] {
+    moved = swapped(body)
+    expect moved.body == body
+    expect moved.warnings.map(((_, problem)) => problem)
+      == targets.map(id => Problem.left_alone(id))
+    expect listed_for(pay, body).size == targets.size
+
+    deleted = without_rates(body)
+    expect deleted.body == body
+    expect deleted.warnings.map(((_, problem)) => problem)
+      == targets[1..].map(id => Problem.left_alone(id))
+  }
+}
+
+const laws = [
+  "Act", "Code", "Regulation", "Regulations", "Ordinance", "CFR", "C.F.R.", "USC", "U.S.C.",
+]
+
+test "any number that's cited straight after a law is doubtful" (between: u8, word: u8, list: u8) {
+  law = each("Under the Labor @", "29 @", "*this @*", "[the @](law.md 'Law')")
+  gap = pick(
+    [" ", ", ", " 1996 ", " 1996, ", ", 1996 ", ", 1996, ", "\n", ",\r\n", "\n2010,\n> "],
+    between,
+  )
+  for name in laws {
+    expect_doubtful(law.replace("@", name) + gap + pick(section_words, word), pick(lists, list))
+  }
+}
+
+test "any other number after a word for a section follows its section" (law: u8, word: u8) {
+  name = pick(laws, law)
+  before = each(
+    "{name.lower_ascii()} ",
+    "Re{name} ",
+    "{name} says ",
+    "{name}. ",
+    "{name} 1996. ",
+    "{name} 96, ",
+    "{name} 19960, ",
+    "{name}; ",
+    "{name} (",
+    "{name}, see ",
+    "{name}\n\n",
+    "{name}\n- ",
+    "### {name}\n",
+  )
+  lead = before + pick(section_words, word)
+  expect swapped("{lead}1.1") == Outcome { body: "{lead}2.1" }
 }
