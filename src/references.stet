@@ -57,8 +57,13 @@ const own_names = [
   "course",
 ]
 
+// "Labor Code section 4" isn't ours either. These count only with these capitals.
+const law_names = [
+  "Act", "Code", "Regulation", "Regulations", "Ordinance", "CFR", "C.F.R.", "USC", "U.S.C.",
+]
+
 type Word { kind: Kind, text: Text, span: Span, line: Size }
-type Prose { words: List<Word> }
+type Prose { source: [u8], words: List<Word> }
 
 // A number in a list such as "2, 4 and 6 to 8". `at` is its position among the words.
 type Member { at: Size, joint: Joint? }
@@ -70,6 +75,7 @@ pub fn find(text: [u8], all_tokens: [Token]) -> List<Mention> {
 
 fn mentions_in(text: [u8], all_tokens: [Token], in_titles: Bool) -> List<Mention> {
   prose = Prose {
+    source: text,
     words: all_tokens.filter_map(token => {
       if token.kind is :bold | :link_target or token.is_in_title != in_titles { return none }
       Word { kind: token.kind, text: token.folded(text), span: token.span, line: token.line }
@@ -119,6 +125,7 @@ fn Prose.cue_before(self, number: Size) -> Cue? {
     return if seers.has(before) { :unlikely } else { :weak }
   }
 
+  if @follows_law(at) { return :unlikely }
   if @text(at) == "§" {
     return if before == "§" { :plural } else { :singular }
   }
@@ -126,6 +133,22 @@ fn Prose.cue_before(self, number: Size) -> Cue? {
   if @text(at).starts_with("sec") and is_abbreviated and @is_number(at - 1) { return :unlikely }
   if before == "cross" or (before == "-" and @text(at - 2) == "cross") { return :unlikely }
   if determiners.has(before) { :weak } else { cue }
+}
+
+// Whether this word for a section comes straight after a law's name, or after that and its year.
+fn Prose.follows_law(self, word: Int) -> Bool {
+  var at = word - 1
+  if @text(at) == "§" { at -= 1 }
+  if @text(at) == "-" and @text(at - 1) == "sub" { at -= 2 }
+  if @text(at) == "," { at -= 1 }
+  if @text(at).size == 4 and @text(at).bytes.all(byte => byte.is_digit()) {
+    at -= if @text(at - 1) == "," { 2 } else { 1 }
+  }
+
+  // A name with dots, such as U.S.C., is three letters that are each followed by one.
+  first = @words.get(if @text(at) == "." { at - 5 } else { at }) else return false
+  name = @source[first.span.start..@words[at].span.end]
+  law_names.any(law => law.bytes == name)
 }
 
 // Whether the number could be the "2." that begins an item of a numbered list.
