@@ -1,4 +1,4 @@
-import ./trials { Outcome, listed_for, pay, rates, swapped, without_rates }
+import ./trials { Outcome, listed_for, pay, rates, swapped, unmoved, without_rates }
 import ./warnings { Problem }
 
 // Puts <> around each reference, with .. if it ends a range, and ? after each doubtful number.
@@ -118,6 +118,13 @@ test "a citation of the law is left as it is, with a warning" {
 test "a reference that's only near the name of a law is ours" {
   expect swapped("Follow the Code. Section 1 applies, as does the Act (see section 1.1).")
     == Outcome { body: "Follow the Code. Section 2 applies, as does the Act (see section 2.1)." }
+}
+
+test "a clause or an article is left as it is, with a warning once its section is renumbered" {
+  body = "See clause 1 and Article 1."
+  expect unmoved(body) == Outcome { body }
+  expect swapped(body) == Outcome { body, warnings: [(4, :left_alone(pay)), (4, :left_alone(pay))] }
+  expect listed_for(pay, body) == [4, 4]
 }
 
 // What follows draws phrases from their parts, and checks what the writer gets for each.

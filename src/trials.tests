@@ -25,6 +25,10 @@ fn outcome(editor: Editor, before: Str, after: Str) -> Outcome {
   }
 }
 
+pub fn unmoved(body: Str) -> Outcome {
+  outcome(open(body), "# 1 Pay\n## 1.1 Rates\n# 2 Leave\n", "\n")
+}
+
 // Moves chapter 1 down, so that Pay is 2, Rates is 2.1 and Leave is 1.
 pub fn swapped(body: Str) -> Outcome {
   var editor = open(body)
