@@ -46,6 +46,7 @@ test "lists and ranges are followed to their end" {
       "sections <2> (Pay) and <3> (Sick leave) apply",
       "§§ <2>–<..4> and <6> to <..7> apply",
       "section <2> or <3> for more",
+      "sections <2>(1)(a) and <3>(4) apply",
       "sections [<2>](#a) and/or [<3>](#b) apply",
     )
   )
@@ -80,6 +81,7 @@ test "what only looks like a reference is doubtful" {
   expect_read_as(
     each(
       "section 3¿ of the Labour Act, sections 1¿ and 2¿ of RFC 2119",
+      "section 3¿(1)(a) of the Labour Act",
       "in this section 3¿ rules apply",
       "a cross-section 4.2¿ mm wide",
       "wait 30 sec. 2¿ times",
@@ -129,8 +131,8 @@ test "a clause or an article is left as it is, with a warning once its section i
 
 // What follows draws phrases from their parts, and checks what the writer gets for each.
 
-// Each has the numbers of Pay and Rates.
-const lists = ["1 and 1.1", "1, 1.1", "1 or\n1.1", "1(a) & 1.1(b)"]
+// Each has the numbers of Rates and Pay. The last has no dot, so it's only found as part of a list.
+const lists = ["1.1 and 1", "1.1, 1", "1.1 or\n1", "1.1(a) & 1(b)", "1.1(2)(a) and 1"]
 
 const section_words = [
   "section ", "Sections ", "subsection\n", "sub-section ", "CHAPTER ", "chapters ", "sec. ", "ch ",
@@ -141,7 +143,9 @@ fn pick(options: [Str], choice: u8) -> Str { options[choice % options.size] }
 
 // The numbers are never changed, and the writer is told whenever their sections are.
 fn expect_doubtful(lead: Str, list: Str) {
-  for (body, targets) in [("{lead}1 days", List.filled(1, pay)), ("{lead}{list}.", [pay, rates])] {
+  for (body, targets) in [("{lead}1 days", List.filled(1, pay)), ("{lead}{list}.", [rates, pay])] {
+    expect unmoved(body) == Outcome { body }
+
     moved = swapped(body)
     expect moved.body == body
     expect moved.warnings.map(((_, problem)) => problem)
@@ -151,7 +155,7 @@ fn expect_doubtful(lead: Str, list: Str) {
     deleted = without_rates(body)
     expect deleted.body == body
     expect deleted.warnings.map(((_, problem)) => problem)
-      == targets[1..].map(id => Problem.left_alone(id))
+      == targets.filter(id => id == rates).map(id => Problem.left_alone(id))
   }
 }
 
@@ -189,4 +193,31 @@ test "any other number after a word for a section follows its section" (law: u8,
   )
   lead = before + pick(section_words, word)
   expect swapped("{lead}1.1") == Outcome { body: "{lead}2.1" }
+}
+
+test "any number after a word such as clause is doubtful, whatever comes before that" (
+  before: u8,
+  gap: u8,
+  list: u8,
+) {
+  word = each(
+    "clause",
+    "clauses",
+    "article",
+    "articles",
+    "paragraph",
+    "paragraphs",
+    "para",
+    "paras",
+    "para.",
+    "paras.",
+  )
+  for spelling in [copy word, word.upper_ascii(), word[..1].upper_ascii() + word[1..]] {
+    lead = pick(["", "see ", "(see also ", "in this ", "the following ", "sub-", "Act "], before)
+    expect_doubtful(lead + spelling + pick([" ", "\n", "\u{a0}", "** "], gap), pick(lists, list))
+  }
+}
+
+test "a section is still followed when a clause of it is named" {
+  expect_read_as(each("section <1>, paragraph 2¿", "clause 2¿ of section <1>", "a clause. 2 days"))
 }

@@ -46,6 +46,13 @@ test "a doubtful number matters only once its section is renumbered" {
   expect problems(text, outline => to_front(outline, 2)) == [(3, :left_alone(1))]
 }
 
+test "a doubtful 1 still means chapter 1.0 when that's saved as 1" {
+  text = "# 1.0 A\nclause 1\nclause 1.0\n# 2.0 B\n"
+  expect problems(text, outline => outline) == [(3, :left_alone(0))]
+  expect problems(text, outline => to_front(outline, 1))
+    == [(2, :left_alone(0)), (3, :left_alone(0))]
+}
+
 test "faults in the original are reported" {
   expect problems(
     "# 1 A\nsection 9, section ??1\n[x](#??1-a)\n# Part II\n# 1 B\nsection 1\n",
