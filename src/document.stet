@@ -93,6 +93,12 @@ pub fn Document.passage(self, home: Home) -> read Passage {
   }
 }
 
+// Returns the number that's written at a spot.
+pub fn Document.number_at(self, spot: Spot) -> Text {
+  bytes = @passage(spot.home).bytes
+  excerpt(bytes, markdown.number_at(bytes, spot.offset) else panic("the spot is a number's"))
+}
+
 fn ids_by_number(text: [u8], headings: [NumberedHeading]) -> Map<Text, SectionId> {
   var ids = Map<Text, SectionId>()
   for id, numbered in headings {

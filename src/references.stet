@@ -14,7 +14,8 @@ pub type Reading =
 
 pub data Mention { span: Span, line: Size, reading: Reading }
 
-// What introduces a number. After "see" or "this section" it could still be a quantity.
+// What introduces a number. After "see" or "this section" it could still be a quantity, and an
+// unlikely cue makes its whole list doubtful.
 type Cue = singular | plural | weak | unlikely
 
 // What joins a number to the one before it.
@@ -24,6 +25,8 @@ table cue_of(word: Str) -> Cue? {
   "section" or "subsection" or "chapter" or "§" => :singular
   "sec" or "sect" or "ch" or "chap" => :singular
   "sections" or "subsections" or "chapters" or "secs" => :plural
+  "clause" or "article" or "paragraph" or "para" => :unlikely
+  "clauses" or "articles" or "paragraphs" or "paras" => :unlikely
   "see" or "cf"                     => :weak
   else                              => none
 }
@@ -35,7 +38,7 @@ table joint_of(word: Str) -> Joint? {
   else                                      => none
 }
 
-const abbreviations = ["sec", "secs", "sect", "ch", "chap", "cf"]
+const abbreviations = ["sec", "secs", "sect", "ch", "chap", "cf", "para", "paras"]
 
 // "In this section 3 rules apply" isn't about section 3.
 const determiners = ["this", "each", "every", "next", "last", "previous", "following", "same"]
@@ -115,8 +118,9 @@ fn Prose.cue_before(self, number: Size) -> Cue? {
   is_abbreviated = @text(number - 1) == "." and abbreviations.has(@text(number - 2))
   at = if is_abbreviated or @text(number - 1) == "also" { number - 2 } else { number - 1 }
   cue = try cue_of(@text(at))
-  before = @text(at - 1)
+  if cue is :unlikely { return cue }
 
+  before = @text(at - 1)
   if @begins_list_item(number) and not pointers.has(before) and cue is not :weak {
     return :unlikely
   }
@@ -173,15 +177,19 @@ fn Prose.list_from(self, first: Size) -> List<Member> {
   }
 }
 
-// Steps over a number and what belongs to it, as in "4.2a", "4.2(b)" or "4.2 (Sick leave)".
+// Steps over a number and what belongs to it, as in "4.2a", "4.2(1)(b)" or "4.2 (Sick leave)".
 fn Prose.past_detail(self, number: Size) -> Size {
   has_letter = @touches_next(number) and @words[number + 1].kind is :word
-  after = if has_letter { number + 2 } else { number + 1 }
-  if @text(after) != "(" { return after }
+  var after = if has_letter { number + 2 } else { number + 1 }
+  while @text(after) == "(" {
+    var at = after + 1
+    if @touches_next(after - 1) and @is_number(at) and not @text(at).has('.') { at += 1 }
+    while @words.get(at)?.kind == :word or @text(at) is "," | "-" | "'" | "’" { at += 1 }
+    if @text(at) != ")" { break }
+    after = at + 1
+  }
 
-  var at = after + 1
-  while @words.get(at)?.kind == :word or @text(at) is "," | "-" | "'" | "’" { at += 1 }
-  if @text(at) == ")" { at + 1 } else { after }
+  after
 }
 
 fn Prose.read_list(self, cue: Cue, members: [Member]) -> List<Mention> {

@@ -59,13 +59,9 @@ fn problem_with(link: Link, document: Document, numbering: Numbering) -> Problem
 
   if link.kind is :dangling { return :dangling }
   :section(target) = link.target else panic("only a term can be defined outside the sections")
-  section = document.sections[target]
   if link.kind is :doubtful {
-    return if numbering.number(target) == normalize(section.old_number) {
-      none
-    } else {
-      :left_alone(target)
-    }
+    is_still_right = numbering.number(target) == normalize(document.number_at(link.spot))
+    return if is_still_right { none } else { :left_alone(target) }
   }
 
   if is_deleted(link.target, numbering) { return :target_deleted(target) }
@@ -73,7 +69,7 @@ fn problem_with(link: Link, document: Document, numbering: Numbering) -> Problem
     return :range_changed
   }
 
-  if section.shares_number { :shared_number(target) } else { none }
+  if document.sections[target].shares_number { :shared_number(target) } else { none }
 }
 
 fn term_problem(term: Str, use: Home, definition: Home, numbering: Numbering) -> Problem? {
