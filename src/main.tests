@@ -70,6 +70,21 @@ test "s writes the text and the table, as often as it's pressed" {
   expect io.read_text("in.md") == handbook
 }
 
+test "sections with no chapter above them are refused, before the screen opens" {
+  io.save("in.md", "# Leave\n## 4.1 Holidays\n## 4.2 Sickness\n")
+  type_slowly("sq")
+  expect main() == 1 and Stdout.out.is_empty()
+  expect Log.lines == ["shuffler: section 4.1 at line 2 needs a numbered chapter heading above it"]
+  expect not io.exists("out.md") and not io.exists("table.tsv")
+}
+
+test "under their chapter, they're saved as they were" {
+  text = "# 4 Leave\n## 4.1 Holidays\n## 4.2 Sickness\n"
+  io.save("in.md", text)
+  type_slowly("sq")
+  expect main() == 0 and io.read_text("out.md") == text
+}
+
 test "a file that's there already is replaced only after a yes" {
   name: Path = if each(true, false) { "out.md" } else { "table.tsv" }
   io.save(name, "precious")
