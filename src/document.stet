@@ -75,6 +75,12 @@ pub fn Document.read(text: [u8]) -> Document {
 }
 
 pub fn Document.original_outline(self) -> Outline {
+  // Opening a text doesn't make a chapter of any section whose number has more than one part.
+  claim result.entries.size == @sections.size
+  claim every at, entry in result.entries {
+    if entry.depth == 1 { @sections[at].level <= 1 }
+  }
+
   Outline.from_levels(@sections.map(section => Int(section.level)))
 }
 

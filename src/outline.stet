@@ -32,10 +32,20 @@ fn deepest_at(entries: [Entry], position: Size) -> Int {
 pub fn Outline.from_levels(levels: [Int]) -> Outline {
   claim result.entries.size == levels.size
   claim every at, entry in result.entries { entry.id == at }
+  claim every at, entry in result.entries {
+    if entry.depth == 1 { levels[at] <= levels[0] }
+  }
 
   var entries = List<Entry>(), enclosing = List<Int>()
   for id, level in levels {
-    while enclosing.last() is some(last) and last >= level { _ = enclosing.pop() }
+    invariant id == 0 or (enclosing.size > 0 and enclosing[0] <= levels[0])
+
+    while enclosing.last() is some(last) and last >= level {
+      invariant (enclosing.get(0) else level) <= levels[0]
+
+      _ = enclosing.pop()
+    }
+
     enclosing.push(level)
     entries.push(Entry { id, depth: enclosing.size })
   }

@@ -22,6 +22,10 @@ test "steps, years and titles that begin with a number aren't sections" {
   expect listed("# 2024 in review\n## Summary\n") is none
 }
 
+test "a lone chapter isn't taken for a title because steps follow it" {
+  expect listed("# 4 a\n### 1. Step\n## 4.1 b") == "4/1 4.1/2"
+}
+
 test "chapters can count past 999" { expect listed("# 999 a\n# 1000 b") == "999/1 1000/1" }
 
 test "numbering starts at the lowest chapter" {
