@@ -13,12 +13,13 @@
 6. The table of old and new numbers tells the truth about the new document.
 7. My original file is never changed.
 8. A doubtful number is never changed, and I'm told when the section that it may mean is renumbered or deleted.
+9. A section becomes a chapter only if I make it one.
 
 ## Other rules
 ### Headings
 - A section's level comes from its number, and not from its marks. `4.0` with a chapter's marks is chapter 4.
 - A heading whose number has no dot is a section only if it has as few marks as the chapters, so `### 1. First step` is ordinary text. So are a title such as `# 10 rules` above the chapters, and a year such as `# 2027 plans`.
-- Saving closes gaps in the numbers and drops leading zeros, even if nothing was moved. Chapters count from the lowest chapter number in the file, or from 1 if it has none.
+- Saving closes gaps in the numbers and drops leading zeros, even if nothing was moved. Chapters count from the lowest chapter number in the file.
 - Text before the first section stays at the front. An unnumbered chapter after the last section stays at the end, with all that follows it.
 - Any other unnumbered heading belongs to the section above it. If it has more marks, they change with that section's. If not, it gets a warning.
 - Marks stop at six, and deeper sections differ only by their numbers.

@@ -30,7 +30,7 @@ pub data Document {
   back: Passage,
   chapter_marks: Size,
   first_chapter: Size,
-}
+} where sections.size > 0 and sections[0].level == 1
 
 // Which passage something is in.
 pub type Home = front | section(SectionId) | back

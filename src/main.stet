@@ -14,6 +14,7 @@ import ./editor { Editor }
 import ./markdown
 import ./rewrite
 import ./saving { Files }
+import ./sections
 import ./view
 
 // Rearranges the numbered sections of a Markdown text, and keeps its references right.
@@ -70,6 +71,8 @@ fn load(path: Path) -> Document {
     message: LogLine = match e {
       io.Error(problem) => "{problem}"
       document.NoSections(_) => "the text has no numbered headings, such as ## 4.2 Sick leave"
+      sections.NoChapter(first) =>
+        "section {first.number} at line {first.line} needs a numbered chapter heading above it"
       markdown.UnclosedBlock(block) =>
         "the code block or comment at line {block.line} is never closed"
     }

@@ -19,6 +19,9 @@ pub data Sections {
   first_chapter: Size,
 }
 
+// The first numbered section isn't a chapter, so it has nothing to be numbered under.
+pub data NoChapter { line: Size, number: Text }
+
 // Returns a number without its leading zeros, so that 04.2 and 4.2 compare equal.
 pub fn normalize(number: Str) -> Text {
   number.split('.')
@@ -46,8 +49,12 @@ pub fn find(text: [u8], all_headings: [Heading]) -> Sections? {
     }
   }
 
-  if headings.is_empty() { return none }
-  Sections { headings, chapter_marks, first_chapter: chapters.min() else 1 }
+  first = try headings.first()
+  if first.level != 1 {
+    fail NoChapter { line: first.heading.line, number: excerpt(text, first.number) }
+  }
+
+  Sections { headings, chapter_marks, first_chapter: chapters.min() else panic("the first is one") }
 }
 
 fn chapter_number(digits: Str, previous: Size?) -> Size? {
@@ -66,6 +73,12 @@ fn find_chapter_marks(text: [u8], headings: [Heading]) -> Size? {
 
   (first_marks, first_number) = try numbered.first()
   fewest_later = numbered[1..].map(((marks, _)) => marks).min() else return first_marks
-  is_title = first_number != "1" and not first_number.has('.') and not numbered[1].1.has('.')
+  has_later_chapter = numbered[1..].any(((marks, number)) => {
+    marks == fewest_later and not number.trim_suffix(".0").has('.')
+  })
+
+  looks_like_title =
+    first_number != "1" and not first_number.has('.') and not numbered[1].1.has('.')
+  is_title = looks_like_title and has_later_chapter
   if is_title { fewest_later } else { min(first_marks, fewest_later) }
 }

@@ -31,7 +31,16 @@ test "chapters can count past 999" { expect listed("# 999 a\n# 1000 b") == "999/
 test "numbering starts at the lowest chapter" {
   expect found_in("# 0 a\n# 1 b")?.first_chapter == 0
   expect found_in("# 5 a\n# 4 b")?.first_chapter == 4
-  expect found_in("## 4.1 a")?.first_chapter == 1
+}
+
+test "the first section has to be a chapter, even if one comes later" {
+  expect found_in("## 4.1 a") fails NoChapter { line: 1, number: "4.1" }
+  expect found_in("# 2027 Handbook\n\n# 04.1.2 a\n# 5 b") fails NoChapter {
+    line: 3,
+    number: "04.1.2",
+  }
+
+  expect listed("# 4.0 Leave\n## 4.1 a") == "4.0/1 4.1/2"
 }
 
 expect normalize("04.00.10") == "4.0.10"
