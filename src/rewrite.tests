@@ -86,6 +86,11 @@ test "links to headings follow them, with the numbers in their labels" {
   ).starts_with("[2.1 Ill](#21-sick-leave) [3 tips](#2-a) [§ 1](#chapter-1-été) [1](#1-x)\n")
 }
 
+test "a link follows a heading whose title has a reference in it" {
+  expect after("[x](#2-beyond-section-1)\n# 1 A\n# 2 Beyond section 1\n", 0, :down)
+    == "[x](#1-beyond-section-2)\n# 1 Beyond section 2\n# 2 A\n"
+}
+
 test "a link to a deleted section is marked" {
   document = Document.read("# 1 A\n# 2 A\n[that](#1-a)\n")
   expect new_text(document, document.original_outline().without(0))
