@@ -206,3 +206,36 @@ test "after any edits, the references, the text and the table are right" (
     == outline.entries.map(entry => entry.depth)
   expect new_text(reopened, reopened.original_outline()) == text.bytes
 }
+
+// An anchor as GitHub makes it from a heading's text.
+fn slug(heading: Str) -> Text {
+  heading.lower_ascii().replace(".", "").replace(",", "").replace("§", "").replace(" ", "-")
+}
+
+test "after any moves, each link is to its heading as that now reads" (
+  titles: List<(u8, u8)>,
+  steps: List<(u8, Step)>,
+) {
+  if titles.is_empty() { return }
+  wordings = ["", " beyond section @", " 24 hours, é §@", " in sections @ to 1", " 3D clause @"]
+  headings = List.filled_by(titles.size, id => {
+    (wording, target) = titles[id]
+    words = wordings[wording % wordings.size].replace("@", "{target % titles.size + 1}")
+    "{id + 1} T{id}{words}"
+  })
+
+  is_encoded = each(false, true)
+  links = headings.map(heading => "[x](#{encoded(slug(heading), is_encoded)})\n").join("")
+  document = Document.read(links + headings.map(heading => "# {heading}\n").join(""))
+  outline = edited(document, steps.map(((choice, step)) => Edit.step(choice, step)))
+  text = new_text(document, outline).utf8_lossy()
+  lines = text.lines()
+  for at, entry in outline.entries {
+    heading = lines[titles.size + at].trim_start_chars("#").trim()
+    expect lines[entry.id] == "[x](#{encoded(slug(heading), is_encoded)})"
+  }
+}
+
+fn encoded(anchor: Str, is_encoded: Bool) -> Text {
+  if is_encoded { anchor.percent_encode() } else { anchor }
+}
