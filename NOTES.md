@@ -35,6 +35,7 @@
 - A reference to a number that no section has gets a warning, and is left alone unless a section takes that number. Then it gets `??`.
 - A reference to a number that two sections had follows the first, with a warning.
 - A link's label has its number repaired only in the form `[4.2 Sick leave](#42-sick-leave)`, with or without a title. In the other forms it's ordinary text, and so is any title. An address is never read as text.
+- If a heading's title has a reference in it, that number is repaired in links to the heading too, and counts as a reference there.
 - A law's year may have a comma on either side, or on both, as in `Act, 1996, section 1`. The last dot of C.F.R. or U.S.C. is never taken for the end of a sentence.
 - Both ends of a range follow their sections. There's a warning if other sections then lie between them.
 - A term that's in bold several times is defined where "means", "is a" or the like follows it, or else where it's first in bold. Bold words such as Note, Warning and "not" aren't terms.

@@ -6,6 +6,29 @@ import ./outline { SectionId }
 import ./passage { Reference, Slot }
 import ./tokens { Token, broken_mark }
 
+// A section's number in a heading, which is the heading's own or one that its title refers to.
+// `digits` counts only digits, since a heading and its anchor have the same ones.
+pub data Number { id: SectionId, digits: Span }
+
+// `span` is where the number is in the heading's text.
+pub fn Number.new(id: SectionId, heading: [u8], span: Span) -> Number {
+  start = digit_positions(key(heading[..span.start])).size
+  Number {
+    id,
+    digits: Span { start, end: start + digit_positions(heading[span.start..span.end]).size },
+  }
+}
+
+// Leaves out those of an escape such as %20.
+fn digit_positions(text: [u8]) -> List<Size> {
+  var positions = List<Size>()
+  for at, byte in text {
+    if byte.is_digit() and not text[..at].last_items(2).has('%') { positions.push(at) }
+  }
+
+  positions
+}
+
 // Returns a heading's text or an anchor without its case or its punctuation, since Markdown's
 // renderers differ on what they do with those.
 pub fn key(text: [u8]) -> Text {
@@ -13,9 +36,9 @@ pub fn key(text: [u8]) -> Text {
   words.map(token => token.folded(text)).join("").replace(".", "")
 }
 
-// Returns the slots of each link to a section: the number in its anchor, and the number in an
-// inline link's label if that begins with one. `ids` has the sections by their `key`.
-pub fn slots(text: [u8], all_tokens: [Token], ids: Map<Text, SectionId>) -> List<Slot> {
+// Returns the slots of each link to a section: the numbers in its anchor, and the number in an
+// inline link's label if that begins with one. `headings` has each heading's numbers by its `key`.
+pub fn slots(text: [u8], all_tokens: [Token], headings: Map<Text, List<Number>>) -> List<Slot> {
   var found = List<Slot>()
   for link in hyperlinks.find(text) {
     anchor = text[link.address.start..link.address.end].strip_prefix("#") else continue
@@ -31,19 +54,24 @@ pub fn slots(text: [u8], all_tokens: [Token], ids: Map<Text, SectionId>) -> List
       continue
     }
 
-    id = ids.get(key(anchor.percent_decode_lenient())) else continue
-    prefix = anchor.find_where(byte => byte.is_digit() or byte == '%') else continue
-    number = markdown.number_at(text, start + prefix) else continue
-    found.push(Slot { span: number, line, role: :anchor(id, link.label) })
+    numbers = headings.get(key(anchor.percent_decode_lenient())) else continue
+    digits = digit_positions(anchor)
+    for index, number in numbers {
+      last = digits.get(number.digits.end - 1) else break
+      span = Span { start: start + digits[number.digits.start], end: start + last + 1 }
+      found.push(Slot { span, line, role: :anchor(number.id, link.label) })
 
-    if link.form is :inline
-        and label_number(text, all_tokens[..token_at(all_tokens, link.target.start)]) is some(label)
-        and key(excerpt(text, label.span)) == key(excerpt(text, number)) {
-      found.push(Slot {
-        span: label.span,
-        line: label.line,
-        role: :reference(Reference { target: id }),
-      })
+      if index == 0
+          and link.form is :inline
+          and label_number(text, all_tokens[..token_at(all_tokens, link.target.start)])
+            is some(label)
+          and key(excerpt(text, label.span)) == key(excerpt(text, span)) {
+        found.push(Slot {
+          span: label.span,
+          line: label.line,
+          role: :reference(Reference { target: number.id }),
+        })
+      }
     }
   }
 

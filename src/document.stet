@@ -50,11 +50,12 @@ pub fn Document.read(text: [u8]) -> Document {
 
   back_start = back_heading?.start else text.size
 
+  ids = ids_by_number(text, found.headings)
   source = Source {
     text,
     headings: structure.headings,
-    ids: ids_by_number(text, found.headings),
-    anchor_ids: ids_by_anchor(text, found.headings),
+    anchor_numbers: numbers_by_anchor(text, found.headings, ids),
+    ids,
   }
 
   var all_sections = List<Section>()
@@ -118,16 +119,28 @@ fn ids_by_number(text: [u8], headings: [NumberedHeading]) -> Map<Text, SectionId
   ids
 }
 
-fn ids_by_anchor(text: [u8], headings: [NumberedHeading]) -> Map<Text, SectionId> {
-  var ids = Map<Text, SectionId>()
+// Lists the numbers in each heading that a move can change, with its own first.
+fn numbers_by_anchor(
+  text: [u8],
+  headings: [NumberedHeading],
+  ids: Map<Text, SectionId>,
+) -> Map<Text, List<anchors.Number>> {
+  var by_anchor = Map<Text, List<anchors.Number>>()
   for id, numbered in headings {
-    _ = ids.get_or_insert(
-      anchors.key(text[numbered.heading.marks.end..numbered.heading.title.end]),
-      id,
-    )
+    start = numbered.heading.marks.end
+    words = text[start..numbered.heading.title.end]
+    own = Span { start: numbered.number.start - start, end: numbered.number.end - start }
+    var numbers: List<anchors.Number> = [anchors.Number(id, words, own)]
+    for mention in references.find(words, tokens.split(words, numbered.heading.line)) {
+      if mention.reading is :doubtful or mention.span == own { continue }
+      target = ids.get(normalize(excerpt(words, mention.span))) else continue
+      numbers.push(anchors.Number(target, words, mention.span))
+    }
+
+    _ = by_anchor.get_or_insert(anchors.key(words), numbers)
   }
 
-  ids
+  by_anchor
 }
 
 // The whole text while it's being cut up. Its spans count from the start of the file.
@@ -135,7 +148,7 @@ type Source {
   text: [u8],
   headings: [Heading],
   ids: Map<Text, SectionId>,
-  anchor_ids: Map<Text, SectionId>,
+  anchor_numbers: Map<Text, List<anchors.Number>>,
 }
 
 fn Source.find(self, number: Str) -> SectionId? { try @ids.get(normalize(number)) }
@@ -182,7 +195,7 @@ fn Source.passage(self, span: Span, first_line: Size, heading_slots: [Slot]) -> 
   })
 
   all_tokens = tokens.split(bytes, first_line)
-  slots.append(anchors.slots(bytes, all_tokens, @anchor_ids))
+  slots.append(anchors.slots(bytes, all_tokens, @anchor_numbers))
   mentions = references.find(bytes, all_tokens)
   for at, mention in mentions {
     role = @role_of(bytes, mentions, at) else continue
