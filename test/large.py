@@ -12,16 +12,20 @@ FILLER = "The rest of this paragraph is here to give the section a likely length
 
 
 def handbook(order):
-    """Each section refers to one in the next chapter, and uses a term from the one before."""
+    """Each section refers and links to one in the next chapter, and uses a term from the one before."""
     number = {chapter: place + 1 for place, chapter in enumerate(order)}
     parts = []
     for chapter in order:
         parts.append(f"# {number[chapter]} Chapter{chapter}\r\n\r\n")
         for section in range(1, SECTIONS + 1):
+            target = f"{number[(chapter + 1) % CHAPTERS]}.{section}"
+            anchor = f"#{target.replace('.', '')}-rule-c{(chapter + 1) % CHAPTERS}c"
             parts.append(
-                f"## {number[chapter]}.{section} Rule\r\n\r\n"
+                f"## {number[chapter]}.{section} Rule c{chapter}c\r\n\r\n"
                 f"A **term{chapter}x{section}** is like a term{chapter - 1}x{section}, "
-                f"but see section {number[(chapter + 1) % CHAPTERS]}.{section}.\r\n{FILLER}\r\n"
+                f"but see section {target}.\r\n{FILLER}\r\n"
+                f'[{target} Rule]({anchor} "Rule") is <a href="{anchor}">here</a>.\r\n\r\n'
+                f"[r{chapter}x{section}]: {anchor}\r\n\r\n"
             )
     return "".join(parts).encode()
 
@@ -36,7 +40,7 @@ size = Path("in.md").write_bytes(handbook(range(CHAPTERS)))
 print(f"{CHAPTERS * (SECTIONS + 1)} sections, {size} bytes")
 terminal = Terminal("in.md", "out.md", "table.tsv")
 timed("open", "", then_shows="Chapter0")
-timed("list referrers", "d", then_shows="100 places")
+timed("list referrers", "d", then_shows="250 places")
 timed("fold and go to the end", "nzm\x1b[F", then_shows=f"Chapter{CHAPTERS - 1}")
 timed("move", "a", then_shows="50 warnings")
 timed("save", "s", then_shows="Saved")
