@@ -58,6 +58,8 @@ fn Writer.filling(self, role: Role, was: Str, added_marks: Int) -> Text {
     }
   }
 
+  claim if role is :doubtful(_) { result == was }
+
   match role {
     // Below Markdown's last level, only the number shows how deep a section is.
     :marks => "#".repeat(min(was.size + added_marks, max_marks))

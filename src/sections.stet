@@ -54,7 +54,11 @@ pub fn find(text: [u8], all_headings: [Heading]) -> Sections? {
     fail NoChapter { line: first.heading.line, number: excerpt(text, first.number) }
   }
 
-  Sections { headings, chapter_marks, first_chapter: chapters.min() else panic("the first is one") }
+  Sections {
+    headings,
+    chapter_marks,
+    first_chapter: chapters.min() else panic("the first section is a chapter"),
+  }
 }
 
 fn chapter_number(digits: Str, previous: Size?) -> Size? {

@@ -53,6 +53,12 @@ fn is_deleted(home: Home, numbering: Numbering) -> Bool {
 }
 
 fn problem_with(link: Link, document: Document, numbering: Numbering) -> Problem? {
+  // A doubtful number goes unmentioned only while its section is there, and has that number.
+  claim if link.kind is :doubtful and link.target is :section(id) and result is none {
+    not is_deleted(link.target, numbering)
+      and numbering.number(id) == normalize(document.number_at(link.spot))
+  }
+
   if link.kind is :term_use(term) {
     return term_problem(term, link.spot.home, link.target, numbering)
   }
