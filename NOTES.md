@@ -1,8 +1,7 @@
 # Notes
 ## Open questions
-- **What does the text look like?** The spec speaks of heading marks and marked terms, and names no format. I took Markdown: `## 4.2 Title` and `**term**`. A heading with no `#` isn't recognized, since it can't be told from an item of a numbered list.
-- **What becomes of a reference to a deleted section?** Left alone, it would point to whichever section takes that number. So it's written as `section ??4.2`, for the writer to mend.
-- **Does a promoted section take over the sections after it?** Here it doesn't, since they weren't its contents. It moves past them.
+- **Should a link to an unnumbered heading, such as `#checklist`, count as a link to the section that it's in?** Here it doesn't, since it has no number to repair or to mark. So it isn't listed before that section is deleted.
+- **Should the number in the label of an HTML link or a `[label][r]` link be repaired?** Only inline links were asked for. In the others, a label such as `4.2 Sick leave` is doubtful and gets a warning, but one with no dot, such as `4 Leave`, is passed over.
 
 ## What must always hold
 1. Every reference points to the same section after a change as before it. One whose section is gone never points to another. That goes for a link to a numbered heading too, whether it's inline, a definition or HTML.
@@ -17,6 +16,7 @@
 
 ## Other rules
 ### Headings
+- The text is Markdown. A heading with no `#` isn't recognized, since it can't be told from an item of a numbered list.
 - A section's level comes from its number, and not from its marks. `4.0` with a chapter's marks is chapter 4.
 - A heading whose number has no dot is a section only if it has as few marks as the chapters, so `### 1. First step` is ordinary text. So are a title such as `# 10 rules` above the chapters, and a year such as `# 2027 plans`.
 - Saving closes gaps in the numbers and drops leading zeros, even if nothing was moved. Chapters count from the lowest chapter number in the file.
@@ -28,13 +28,16 @@
 
 ### Moving and deleting
 - Up and down keep a section's level. From the edge of its parent, it goes into the next possible parent.
+- A promoted section moves past its later siblings, and leaves them with their parent.
 - A demoted section becomes the last subsection of the one before it.
 - The last remaining chapter can't be deleted.
 
 ### References and terms
+- A reference to a deleted section is written as `section ??4.2`, and a link to one as `#??42-sick-leave`, for the writer to mend.
 - A reference to a number that no section has gets a warning, and is left alone unless a section takes that number. Then it gets `??`.
 - A reference to a number that two sections had follows the first, with a warning.
-- A link's label has its number repaired only in the form `[4.2 Sick leave](#42-sick-leave)`, with or without a title. In the other forms it's ordinary text, and so is any title. An address is never read as text.
+- A link's label has its number repaired only in the form `[4.2 Sick leave](#42-sick-leave)`, with or without a title, and then whatever word comes before it. In the other forms it's ordinary text, and so is any title. An address is never read as text.
+- Before a deletion, a link counts as one place together with a reference to the same section in its label.
 - If a heading's title has a reference in it, that number is repaired in links to the heading too, and counts as a reference there.
 - A law's year may have a comma on either side, or on both, as in `Act, 1996, section 1`. The last dot of C.F.R. or U.S.C. is never taken for the end of a sentence.
 - Both ends of a range follow their sections. There's a warning if other sections then lie between them.
