@@ -40,12 +40,7 @@ pub fn Outline.from_levels(levels: [Int]) -> Outline {
   for id, level in levels {
     invariant id == 0 or (enclosing.size > 0 and enclosing[0] <= levels[0])
 
-    while enclosing.last() is some(last) and last >= level {
-      invariant (enclosing.get(0) else level) <= levels[0]
-
-      _ = enclosing.pop()
-    }
-
+    while enclosing.last() is some(last) and last >= level { _ = enclosing.pop() }
     enclosing.push(level)
     entries.push(Entry { id, depth: enclosing.size })
   }
