@@ -1,0 +1,129 @@
+// A slow, plain model of a writer's session, written from README.md and NOTES.md. It keeps a tree
+// where the program keeps a list of depths, and it calls none of the program's functions.
+import ./outline { Side, Step }
+
+// A section is picked by its position in the outline, counting round again from the top.
+pub type Action =
+  | step(u8, Step)
+  | move_far(u8, target: u8, Side)
+  | delete(u8)
+  | undo
+  | redo
+
+// The subsections of each section, in order. The chapters are those of `root`.
+pub data Tree { children: Map<Int, List<Int>> }
+
+const root = -1
+
+// Section k is the kth of these depths.
+pub fn Tree.new(depths: [Int]) -> Tree {
+  var children = Map<Int, List<Int>>()
+  children[root] = []
+  for id, depth in depths {
+    children[id] = []
+    children[depths[..id].find_last_where(above => above < depth) else root].push(id)
+  }
+
+  Tree { children }
+}
+
+// Lists the sections in reading order.
+pub fn Tree.order(self) -> List<Int> { @children[root].flat_map(id => @branch(id)) }
+
+pub fn Tree.branch(self, id: Int) -> List<Int> {
+  [id] + @children[id].flat_map(child => @branch(child))
+}
+
+pub fn Tree.pick(self, choice: u8) -> Int { @order()[choice % @order().size] }
+
+pub fn Tree.depth(self, id: Int) -> Int {
+  if id == root { 0 } else { @depth(@parent(id)) + 1 }
+}
+
+// Returns none for a deleted section.
+pub fn Tree.number(self, id: Int, first_chapter: Int) -> Text? {
+  if not @order().has(id) { return none }
+  if @parent(id) == root { return "{first_chapter + @rank(id)}" }
+  "{try @number(@parent(id), first_chapter)}.{@rank(id) + 1}"
+}
+
+fn Tree.parent(self, id: Int) -> Int {
+  @children.keys().first_where(parent => @children[parent].has(id)) else panic("it's deleted")
+}
+
+// How many siblings come before a section.
+fn Tree.rank(self, id: Int) -> Int { @children[@parent(id)].find(id) else panic("it's deleted") }
+
+fn Tree.without(self, id: Int) -> Tree {
+  var children = copy @children
+  children[@parent(id)].retain(child => child != id)
+  Tree { children }
+}
+
+// `rank` counts the siblings that come before it once it's there.
+fn Tree.put(self, id: Int, parent: Int, rank: Int) -> Tree {
+  var tree = @without(id)
+  tree.children[parent].insert(rank, id)
+  tree
+}
+
+// Returns the section of the same level that's so many after this one, whatever its parent is.
+fn Tree.peer(self, id: Int, distance: Int) -> Int? {
+  peers = @order().filter(other => @depth(other) == @depth(id))
+  try peers.get(try peers.find(id) + distance)
+}
+
+fn Tree.stepped(self, id: Int, step: Step) -> Tree? {
+  (parent, rank) = (@parent(id), @rank(id))
+  match step {
+    :up if rank > 0 => @put(id, parent, rank - 1)
+    :up => @beside(id, try @peer(parent, -1), :inside)
+    :down if rank + 1 < @children[parent].size => @put(id, parent, rank + 1)
+    :down => @put(id, try @peer(parent, 1), 0)
+    :promote => if parent == root { none } else { @beside(id, parent, :after) }
+    :demote => @beside(id, try @children[parent].get(rank - 1), :inside)
+  }
+}
+
+fn Tree.beside(self, id: Int, target: Int, side: Side) -> Tree? {
+  if @branch(id).has(target) { return none }
+  rest = @without(id)
+  match side {
+    :before => @put(id, @parent(target), rest.rank(target))
+    :after => @put(id, @parent(target), rest.rank(target) + 1)
+    :inside => @put(id, target, rest.children[target].size)
+  }
+}
+
+// Every version that undo and redo can reach. The one at `now` is on the screen.
+pub type History { versions: List<Tree>, now: Int = 0 }
+
+pub fn History.new(tree: Tree) -> History { History { versions: [tree] } }
+
+pub fn History.tree(self) -> Tree { @versions[@now] }
+
+// Returns false if the action is refused.
+pub fn History.apply(edit self, action: Action) -> Bool {
+  tree = @tree()
+  match action {
+    :step(choice, step) => @add(tree.stepped(tree.pick(choice), step))
+    :move_far(choice, target, side) => @add(tree.beside(tree.pick(choice), tree.pick(target), side))
+    :delete(choice) => @add(tree.without(tree.pick(choice)))
+    :undo => @go_to(@now - 1)
+    :redo => @go_to(@now + 1)
+  }
+}
+
+fn History.add(edit self, next: Tree?) -> Bool {
+  tree = next else return false
+  if tree.order().is_empty() { return false }
+  @versions.truncate(@now + 1)
+  @versions.push(tree)
+  @go_to(@now + 1)
+}
+
+fn History.go_to(edit self, version: Int) -> Bool {
+  if not 0 <= version < @versions.size { return false }
+  @now = version
+  true
+}
