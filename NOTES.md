@@ -2,6 +2,7 @@
 ## Open questions
 - **Should a link to an unnumbered heading, such as `#checklist`, count as a link to the section that it's in?** Here it doesn't, since it has no number to repair or to mark. So it isn't listed before that section is deleted.
 - **Should the number in the label of an HTML link or a `[label][r]` link be repaired?** Only inline links were asked for. In the others, a label such as `4.2 Sick leave` is doubtful and gets a warning, but one with no dot, such as `4 Leave`, is passed over.
+- **Is `# 4 Leave` a chapter or a title, if the only numbers below it are steps such as `## 1. Ask`?** It can't be told from `# 10 rules` above chapter 1, so here it's a title, and the steps are the chapters. A text that has been cut down to one such chapter opens that way the next time.
 
 ## What must always hold
 1. Every reference points to the same section after a change as before it. One whose section is gone never points to another. That goes for a link to a numbered heading too, whether it's inline, a definition or HTML.
@@ -18,7 +19,7 @@
 ### Headings
 - The text is Markdown. A heading with no `#` isn't recognized, since it can't be told from an item of a numbered list.
 - A section's level comes from its number, and not from its marks. `4.0` with a chapter's marks is chapter 4.
-- A heading whose number has no dot is a section only if it has as few marks as the chapters, so `### 1. First step` is ordinary text. So are a title such as `# 10 rules` above the chapters, and a year such as `# 2027 plans`.
+- A heading whose number has no dot is a section only if it has as few marks as the chapters, so `### 1. First step` is ordinary text. So are a title such as `# 10 rules` above the chapters, and a year such as `# 2027 plans`. A heading with a subsection of its own, as `# 4 Leave` has in `4.1`, is never a title.
 - Saving closes gaps in the numbers and drops leading zeros, even if nothing was moved. Chapters count from the lowest chapter number in the file.
 - Text before the first section stays at the front. An unnumbered chapter after the last section stays at the end, with all that follows it.
 - Any other unnumbered heading belongs to the section above it. If it has more marks, they change with that section's. If not, it gets a warning.

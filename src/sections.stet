@@ -83,6 +83,14 @@ fn find_chapter_marks(text: [u8], headings: [Heading]) -> Size? {
 
   looks_like_title =
     first_number != "1" and not first_number.has('.') and not numbered[1].1.has('.')
-  is_title = looks_like_title and has_later_chapter
+  is_title = looks_like_title
+    and has_later_chapter
+    and not has_subsection(first_number, numbered[1..].map(((_, number)) => number))
   if is_title { fewest_later } else { min(first_marks, fewest_later) }
+}
+
+// Whether a number such as 4.1 comes before any other heading that could be its chapter 4.
+fn has_subsection(chapter: Str, later_numbers: [Text]) -> Bool {
+  next = later_numbers.first_where(number => number.cut('.').0 == chapter) else return false
+  next.trim_suffix(".0") != chapter
 }

@@ -26,6 +26,14 @@ test "a lone chapter isn't taken for a title because steps follow it" {
   expect listed("# 4 a\n### 1. Step\n## 4.1 b") == "4/1 4.1/2"
 }
 
+test "nor when its steps have the marks of its subsections" {
+  expect listed("# 4 a\n## 1. Step\n## 2. Step\n## 4.1 b") == "4/1 4.1/2"
+
+  // Here 2.1 has a nearer chapter 2, so the first heading is a title.
+  expect listed("# 2 rules\n## 1 a\n## {each("2", "2.0")} b\n### 2.1 c")?.starts_with("1/1 2")
+    == true
+}
+
 test "chapters can count past 999" { expect listed("# 999 a\n# 1000 b") == "999/1 1000/1" }
 
 test "numbering starts at the lowest chapter" {
