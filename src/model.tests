@@ -3,20 +3,18 @@
 import ./outline { Side, Step }
 
 // A section is picked by its position in the outline, counting round again from the top.
-pub type Action =
-  | step(u8, Step)
-  | move_far(u8, target: u8, Side)
-  | delete(u8)
-  | undo
-  | redo
+pub type Action = step(u8, Step) | move_far(u8, target: u8, Side) | delete(u8) | undo | redo
 
 // The subsections of each section, in order. The chapters are those of `root`.
 pub data Tree { children: Map<Int, List<Int>> }
 
 const root = -1
 
-// Section k is the kth of these depths.
-pub fn Tree.new(depths: [Int]) -> Tree {
+// Section 0 is a chapter, and each choice gives the depth of one more, with no level skipped.
+pub fn Tree.nested(choices: [u8]) -> Tree {
+  var depths: List<Int> = [1]
+  for choice in choices { depths.push(min(choice % 4, depths[depths.size - 1]) + 1) }
+
   var children = Map<Int, List<Int>>()
   children[root] = []
   for id, depth in depths {

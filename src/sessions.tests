@@ -2,7 +2,9 @@
 // action.
 import ./document { Document }
 import ./editor { Editor }
+import ./handbooks { Handbook }
 import ./model { Action, History, Tree }
+import ./rewrite
 
 fn select(edit editor: Editor, choice: u8) { editor.select(choice % editor.outline.entries.size) }
 
@@ -28,18 +30,11 @@ fn perform(edit editor: Editor, action: Action) -> Bool {
   }
 }
 
-// Returns a depth for each choice, with no level skipped.
-fn depths_from(choices: [u8]) -> List<Int> {
-  var depths: List<Int> = [1]
-  for choice in choices { depths.push(min(choice % 4, depths[depths.size - 1]) + 1) }
-  depths
-}
-
 type Choices = List<u8> where it.size <= 12
 type Actions = List<Action> where it.size <= 16
 
 test "each action takes a section where the model does" (choices: Choices, actions: Actions) {
-  start = Tree.new(depths_from(choices))
+  start = Tree.nested(choices)
   text = start.order().map(id => "# {start.number(id, 1) else ""} T{id}\n").join("")
   var editor = Editor.new(Document.read(text)), history = History.new(start)
   for action in actions {
@@ -53,4 +48,34 @@ test "each action takes a section where the model does" (choices: Choices, actio
       expect editor.selected_id() == before.pick(choice)
     }
   }
+}
+
+fn saved_text(editor: Editor) -> Text {
+  rewrite.new_text(editor.document.value, editor.outline.value).utf8_lossy()
+}
+
+fn expect_saved_as(editor: Editor, handbook: Handbook, tree: Tree) {
+  expect saved_text(editor) == handbook.text(tree)
+  expect rewrite.number_table(editor.document.value, editor.outline.value) == handbook.table(tree)
+}
+
+test "after each action, the text and the table are the model's" (
+  handbook: Handbook,
+  actions: Actions,
+) {
+  if handbook.reads_as_title(handbook.original()) { return }
+  var history = History.new(handbook.original())
+  var editor = Editor.new(Document.read(handbook.text(history.tree())))
+  expect_saved_as(editor, handbook, history.tree())
+  for action in actions {
+    expect perform(edit editor, action) == history.apply(action)
+    expect_saved_as(editor, handbook, history.tree())
+  }
+
+  // The new file opens as the same outline, and saving it again changes nothing.
+  if handbook.reads_as_title(history.tree()) { return }
+  reopened = Editor.new(Document.read(saved_text(editor)))
+  expect reopened.outline.entries.map(entry => entry.depth)
+    == editor.outline.entries.map(entry => entry.depth)
+  expect saved_text(reopened) == saved_text(editor)
 }

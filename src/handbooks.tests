@@ -1,0 +1,127 @@
+// Writes a generated handbook with its sections in any order, as README.md and NOTES.md say that it
+// should be saved. It reads no text, and calls none of the program's functions.
+import ./model { Tree }
+
+pub type Term = shift | rota | leave_year
+pub type LinkForm = inline | definition | html
+
+// One paragraph. A u8 picks a section by its place in the original, counting round from the top.
+pub type Remark =
+  | reference(u8)
+  | list(u8, u8, u8)
+  | range(u8, u8)
+  | link(u8, LinkForm)
+  | doubtful(u8)
+  // A reference to the number that the section's next subsection would have.
+  | dangling(u8)
+  | defines(Term)
+  | uses(Term)
+  // An unnumbered heading, a level below its section's.
+  | subheading
+  // A block with a reference in it, and with a heading and a term that don't count.
+  | code(u8)
+
+type Remarks = List<Remark> where it.size <= 4
+pub data Draft { nesting: u8, remarks: Remarks }
+type Drafts = List<Draft> where it.size <= 10
+
+pub data Handbook {
+  front: Remarks,
+  first: Remarks,
+  rest: Drafts,
+  back: Remarks?,
+  // With a title, the chapters have two marks. From chapter 9, numbers differ in length.
+  has_title: Bool,
+  starts_at_nine: Bool,
+  uses_crlf: Bool,
+  ends_with_break: Bool,
+}
+
+fn Handbook.remarks(self, id: Int) -> List<Remark> {
+  if id == 0 { @first } else { @rest[id - 1].remarks }
+}
+
+pub fn Handbook.original(self) -> Tree { Tree.nested(@rest.map(draft => draft.nesting)) }
+
+pub fn Handbook.pick(self, choice: u8) -> Int { choice % (@rest.size + 1) }
+
+pub fn Handbook.number(self, tree: Tree, id: Int) -> Text? {
+  tree.number(id, if @starts_at_nine { 9 } else { 1 })
+}
+
+fn Handbook.old_number(self, id: Int) -> Text {
+  @number(@original(), id) else panic("the original has every section")
+}
+
+fn Handbook.cited(self, tree: Tree, choice: u8) -> Text {
+  @number(tree, @pick(choice)) else "??{@old_number(@pick(choice))}"
+}
+
+fn Handbook.marks(self, depth: Int) -> Text {
+  "#".repeat(min(if @has_title { depth + 1 } else { depth }, 6))
+}
+
+// `depth` is that of the section that it's in, or none at the front and the back.
+fn Handbook.paragraph(self, tree: Tree, remark: Remark, depth: Int?) -> Text {
+  match remark {
+    :reference(to) => "It weighs 0.5 kg,  see section {@cited(tree, to)}\t"
+    :list(a, b, c) => "Sections {@cited(tree, a)}, {@cited(tree, b)} and {@cited(tree, c)} apply."
+    :range(from, to) => "Read §§ {@cited(tree, from)} to {@cited(tree, to)}."
+    :link(to, form) => {
+      address = "#{@cited(tree, to).replace(".", "")}-t{@pick(to)}"
+      match form {
+        :inline => "[{@cited(tree, to)} T{@pick(to)}]({address})"
+        :definition => "[r]: {address}"
+        :html => "<a href=\"{address}\">there</a>"
+      }
+    }
+    :doubtful(to) => "Mind clause {@old_number(@pick(to))}."
+    :dangling(parent) => {
+      number = "{@old_number(@pick(parent))}.{@original().children[@pick(parent)].size + 1}"
+      is_taken = tree.order().any(id => @number(tree, id) == number)
+      "There was a section {if is_taken { "??" } else { "" }}{number}."
+    }
+    :defines(term) => "A **{term.words()}** is a thing."
+    :uses(term) => "Check your {term.words().upper_ascii()}s."
+    :subheading => "{@marks((depth else 6) + 1)} 1. First"
+    :code(to) => "```\n# 1 **shift**\nsection {@cited(tree, to)}\n```"
+  }
+}
+
+pub fn Term.words(self) -> Text { @name.replace("_", " ") }
+
+// Each paragraph has an empty line above it.
+fn Handbook.body(self, tree: Tree, remarks: [Remark], depth: Int?) -> List<Text> {
+  remarks.map(remark => "\n{@paragraph(tree, remark, depth)}")
+}
+
+pub fn Handbook.text(self, tree: Tree) -> Text {
+  var lines: List<Text> = [if @has_title { "# Handbook" } else { "Welcome." }]
+  lines.append(@body(tree, @front, none))
+  for id in tree.order() {
+    lines.push("{@marks(tree.depth(id))} {@number(tree, id) else ""} T{id}")
+    lines.append(@body(tree, @remarks(id), tree.depth(id)))
+  }
+
+  if @back is some(remarks) {
+    lines.push("{@marks(1)} Index")
+    lines.append(@body(tree, remarks, none))
+  }
+
+  keeps_last_line = @back is not none or tree.order().has(@rest.size)
+  text = lines.join("\n") + if keeps_last_line and not @ends_with_break { "" } else { "\n" }
+  if @uses_crlf { text.replace("\n", "\r\n") } else { text }
+}
+
+pub fn Handbook.table(self, tree: Tree) -> Text {
+  rows = @original().order().map(id => {
+    "{@old_number(id)}\t{@number(tree, id) else "deleted"}\tT{id}\n"
+  })
+
+  "old\tnew\ttitle\n" + rows.join("")
+}
+
+// A lone "# 9 T0" above "## 1. First" is taken for a title above chapter 1, as NOTES.md says.
+pub fn Handbook.reads_as_title(self, tree: Tree) -> Bool {
+  @starts_at_nine and tree.order().size == 1 and @text(tree).contains("# 1. First")
+}
