@@ -1,5 +1,6 @@
 // Writes a generated handbook with its sections in any order, as README.md and NOTES.md say that it
 // should be saved. It reads no text, and calls none of the program's functions.
+import ./document { Home }
 import ./model { Tree }
 
 pub type Term = shift | rota | leave_year
@@ -43,14 +44,18 @@ fn Handbook.remarks(self, id: Int) -> List<Remark> {
 
 pub fn Handbook.original(self) -> Tree { Tree.nested(@rest.map(draft => draft.nesting)) }
 
-pub fn Handbook.pick(self, choice: u8) -> Int { choice % (@rest.size + 1) }
+pub fn Handbook.pick(self, choice: u8) -> Size { choice % (@rest.size + 1) }
 
-pub fn Handbook.number(self, tree: Tree, id: Int) -> Text? {
+fn Handbook.number(self, tree: Tree, id: Int) -> Text? {
   tree.number(id, if @starts_at_nine { 9 } else { 1 })
 }
 
 fn Handbook.old_number(self, id: Int) -> Text {
   @number(@original(), id) else panic("the original has every section")
+}
+
+pub fn Handbook.keeps_number(self, tree: Tree, id: Int) -> Bool {
+  @number(tree, id) == @old_number(id)
 }
 
 fn Handbook.cited(self, tree: Tree, choice: u8) -> Text {
@@ -124,4 +129,25 @@ pub fn Handbook.table(self, tree: Tree) -> Text {
 // A lone "# 9 T0" above "## 1. First" is taken for a title above chapter 1, as NOTES.md says.
 pub fn Handbook.reads_as_title(self, tree: Tree) -> Bool {
   @starts_at_nine and tree.order().size == 1 and @text(tree).contains("# 1. First")
+}
+
+// A remark, and where it is in the original. `line` is the one with its number or its term.
+pub data Placed { remark: Remark, home: Home, line: Size }
+
+pub fn Handbook.placed(self) -> List<Placed> {
+  var passages: List<(Home, List<Remark>)> = [(:front, @front)]
+  for id in 0..=@rest.size { passages.push((:section(id), @remarks(id))) }
+  passages.push((:back, @back else []))
+
+  var all = List<Placed>(), line: Size = 0
+  for (home, remarks) in passages {
+    line += 1
+    for remark in remarks {
+      is_code = remark is :code(_)
+      all.push(Placed { remark, home, line: line + if is_code { 4 } else { 2 } })
+      line += if is_code { 5 } else { 2 }
+    }
+  }
+
+  all
 }

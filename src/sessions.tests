@@ -1,5 +1,6 @@
 // Runs generated sessions through both the editor and the model, and compares them after each
 // action.
+import ./advice
 import ./document { Document }
 import ./editor { Editor }
 import ./handbooks { Handbook }
@@ -78,4 +79,31 @@ test "after each action, the text and the table are the model's" (
   expect reopened.outline.entries.map(entry => entry.depth)
     == editor.outline.entries.map(entry => entry.depth)
   expect saved_text(reopened) == saved_text(editor)
+}
+
+fn expect_told(edit editor: Editor, handbook: Handbook, tree: Tree) {
+  expect editor.warnings.value.map(warning => "{(warning.spot.line, warning.problem)}").sorted()
+    == advice.warnings_for(handbook, tree).map(warning => "{warning}").sorted()
+  expect editor.warnings.value.map(warning => Int(warning.problem.severity())).is_sorted()
+
+  for position, id in tree.order() {
+    editor.select(position)
+    if not editor.propose_deletion() { continue }
+    expect editor.referrers?.value.map(link => link.spot.line)
+      == advice.referrers_of(handbook, tree, id)
+  }
+}
+
+test "after each action, the warnings and the list for any deletion are the model's" (
+  handbook: Handbook,
+  actions: Actions,
+) {
+  if handbook.reads_as_title(handbook.original()) { return }
+  var history = History.new(handbook.original())
+  var editor = Editor.new(Document.read(handbook.text(history.tree())))
+  expect_told(edit editor, handbook, history.tree())
+  for action in actions {
+    expect perform(edit editor, action) == history.apply(action)
+    expect_told(edit editor, handbook, history.tree())
+  }
 }
