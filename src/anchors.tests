@@ -1,4 +1,4 @@
-import ./trials { Outcome, listed_for, rates, swapped, without_rates }
+import ./trials { Outcome, listed_for, rates, swapped, unmoved, without_rates }
 
 const three_forms = """
   [1.1 Rates](#11-rates "Pay")
@@ -23,6 +23,13 @@ test "they're listed before it's deleted, and marked afterwards" {
       (8, :target_deleted(rates)),
     ],
   }
+}
+
+test "an anchor keeps what it has between the parts of its number" {
+  body = each("[x](#1.1-rates)", "[x](#1-1-rates)", "[x](#1_1_rates)", "[x](#1.1%20Rates)")
+  expect unmoved(body) == Outcome { body }
+  expect swapped(body) == Outcome { body: body.replace("#1", "#2") }
+  expect without_rates(body).body == body.replace("#1", "#??1")
 }
 
 test "links to other files stay as they are" {

@@ -8,7 +8,7 @@ pub type Role =
   // The number in a section's own heading.
   | heading_number(SectionId)
   | reference(Reference)
-  // The section's number without its dots, in a link such as (#42-sick-leave).
+  // The section's number in a link such as (#42-sick-leave) or (#4.2-sick-leave).
   | anchor(target: SectionId, label: Span)
   // A reference to a number that no section had.
   | dangling

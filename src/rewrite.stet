@@ -67,11 +67,24 @@ fn Writer.filling(self, role: Role, was: Str, added_marks: Int) -> Text {
     :reference(reference) => @numbering.number(reference.target) else "{broken_mark}{was}"
     :anchor(id, _) => {
       number = @numbering.number(id) else return "{broken_mark}{was}"
-      number.replace(".", "")
+      number.replace(".", separator_in(was))
     }
     // It pointed nowhere, so it mustn't start to point at a section that has taken its number.
     :dangling => if @taken.has(normalize(was)) { "{broken_mark}{was}" } else { was }
     :doubtful(_) => was
+  }
+}
+
+// Markdown's renderers differ on what they put between the parts of a number in an anchor.
+fn separator_in(number: Str) -> Str {
+  if number.has('.') {
+    "."
+  } else if number.has('-') {
+    "-"
+  } else if number.has('_') {
+    "_"
+  } else {
+    ""
   }
 }
 
