@@ -38,6 +38,7 @@
 - A reference to a number that no section has gets a warning, and is left alone unless a section takes that number. Then it gets `??`.
 - A reference to a number that two sections had follows the first, with a warning.
 - A link's label has its number repaired only in the form `[4.2 Sick leave](#42-sick-leave)`, with or without a title, and then whatever word comes before it. In the other forms it's ordinary text, and so is any title. An address is never read as text.
+- A link finds its heading whether or not the anchor has the letters of the heading's HTML tags, comments and entities, so `#4-qa` leads to `# 4 Q&amp;A`.
 - An anchor keeps the dots, hyphens or underscores between the parts of its number, as in `#4.2-sick-leave`. One that had none, such as a chapter's, gets none.
 - Before a deletion, a link counts as one place together with a reference to the same section in its label.
 - If a heading's title has a reference in it, that number is repaired in links to the heading too, and counts as a reference there.

@@ -6,6 +6,8 @@ import ./outline { SectionId }
 import ./passage { Reference, Slot }
 import ./tokens { Token, broken_mark }
 
+const entity_name = ascii_set_where(c => c.is_letter() or c.is_digit() or c == '#')
+
 // A section's number in a heading, which is the heading's own or one that its title refers to.
 // `digits` counts only digits, since a heading and its anchor have the same ones.
 pub data Number { id: SectionId, digits: Span }
@@ -34,6 +36,32 @@ fn digit_positions(text: [u8]) -> List<Size> {
 pub fn key(text: [u8]) -> Text {
   words = tokens.split(text, 0).filter(token => token.kind is :word | :number)
   words.map(token => token.folded(text)).join("").replace(".", "")
+}
+
+// Returns a heading's text with spaces in place of its HTML tags, comments and entities, which most
+// renderers leave out of its anchor. Everything else stays where it was.
+pub fn without_html(heading: [u8]) -> List<u8> {
+  var plain = List<u8>()
+  while plain.size < heading.size {
+    match html_size(heading[plain.size..]) {
+      some(size) => plain.grow_by(size, ' ')
+      none => plain.push(heading[plain.size])
+    }
+  }
+
+  plain
+}
+
+// Returns the size of the tag, the comment or the entity that the text begins with, if it does.
+fn html_size(text: [u8]) -> Size? {
+  if text.starts_with("<!--") { return try text.find_bytes("-->") + "-->".size }
+  if text[0] == '<' and text.get(1) is some(next) and (next.is_letter() or next == '/') {
+    return try text.find('>') + 1
+  }
+
+  if text[0] != '&' { return none }
+  end = text.skip(1, entity_name)
+  if text.get(end) == ';' { end + 1 } else { none }
 }
 
 // Returns the slots of each link to a section: the numbers in its anchor, and the number in an

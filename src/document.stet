@@ -130,17 +130,30 @@ fn numbers_by_anchor(
     start = numbered.heading.marks.end
     words = text[start..numbered.heading.title.end]
     own = Span { start: numbered.number.start - start, end: numbered.number.end - start }
-    var numbers: List<anchors.Number> = [anchors.Number(id, words, own)]
+    var numbers: List<(SectionId, Span)> = [(id, own)]
     for mention in references.find(words, tokens.split(words, numbered.heading.line)) {
       if mention.reading is :doubtful or mention.span == own { continue }
       target = ids.get(normalize(excerpt(words, mention.span))) else continue
-      numbers.push(anchors.Number(target, words, mention.span))
+      numbers.push((target, mention.span))
     }
 
-    _ = by_anchor.get_or_insert(anchors.key(words), numbers)
+    add_anchor(edit by_anchor, words, numbers)
+    plain = anchors.without_html(words)
+    if plain != words {
+      add_anchor(edit by_anchor, plain, numbers.filter(((_, span)) => plain[span.start] != ' '))
+    }
   }
 
   by_anchor
+}
+
+fn add_anchor(
+  edit by_anchor: Map<Text, List<anchors.Number>>,
+  words: [u8],
+  numbers: [(SectionId, Span)],
+) {
+  in_anchor = numbers.map(((id, span)) => anchors.Number(id, words, span))
+  _ = by_anchor.get_or_insert(anchors.key(words), in_anchor)
 }
 
 // The whole text while it's being cut up. Its spans count from the start of the file.

@@ -91,6 +91,23 @@ test "a link follows a heading whose title has a reference in it" {
     == "[x](#1-beyond-section-2)\n# 1 Beyond section 2\n# 2 A\n"
 }
 
+test "a link follows a heading that has HTML in it" {
+  (title, anchor) = each(
+    ("Q&amp;A", "qa"),
+    ("Ann&#8217;s <h2>pay</h2>", "anns-pay"),
+    ("Pay <!-- 3 > 2 -->", "pay"),
+    ("R&D; a < b > c", "rd-a--b--c"),
+    ("The `<div>` tag", "the-div-tag"),
+  )
+  expect after("[x](#1-{anchor}-in-1)\n# 1 {title} in §1\n# 2 B\n", 0, :down)
+    == "[x](#2-{anchor}-in-2)\n# 1 B\n# 2 {title} in §2\n"
+}
+
+test "a reference in a heading's comment isn't in its anchor" {
+  expect after("[x](#1-a-7)\n# 1 A <!-- section 2 --> 7\n# 2 B\n", 0, :down)
+    == "[x](#2-a-7)\n# 1 B\n# 2 A <!-- section 1 --> 7\n"
+}
+
 test "a link to a deleted section is marked" {
   document = Document.read("# 1 A\n# 2 A\n[that](#1-a)\n")
   expect new_text(document, document.original_outline().without(0))
@@ -114,6 +131,13 @@ test "any pieces of links can be read, and saved as they were" (choices: List<u8
     "1", "section ", "\n### ", "é",
   ]
   text = "# 1 A\n" + choices.map(choice => pieces[choice % pieces.size]).join("")
+  document = Document.read(text)
+  expect new_text(document, document.original_outline()) == text.bytes
+}
+
+test "any pieces of HTML in a heading can be read, and saved as they were" (choices: List<u8>) {
+  pieces = ["<", ">", "/", "b", "<!-- ", " -->", "&", "#", ";", " 8", " §1 ", "[x](#1-a)"]
+  text = "[y](#1-a)\n# 1 A " + choices.map(choice => pieces[choice % pieces.size]).join("")
   document = Document.read(text)
   expect new_text(document, document.original_outline()) == text.bytes
 }
