@@ -111,6 +111,17 @@ pub fn Outline.place_after(self, start: Size, step: Step) -> Place? {
   require start < @entries.size
   claim if result is some(place) { @without(start).has_room(place) }
 
+  // Only promoting and demoting change a section's level, and by one.
+  spec was = @entries[start].depth
+  claim if result is some(place) {
+    match step {
+      :up => place.depth == was and place.position < start
+      :down => place.depth == was and place.position > start
+      :promote => place.depth == was - 1
+      :demote => place.depth == was + 1 and place.position == start
+    }
+  }
+
   others = @without(start)
   depth = @entries[start].depth
   match step {
@@ -129,6 +140,9 @@ pub fn Outline.place_beside(self, start: Size, target: Size, side: Side) -> Plac
   require start < @entries.size and target < @entries.size
   claim (result is none) == (start <= target < @branch_end(start))
   claim if result is some(place) { @without(start).has_room(place) }
+  claim if result is some(place) {
+    place.depth == @entries[target].depth + if side is :inside { 1 } else { 0 }
+  }
 
   end = @branch_end(start)
   if start <= target < end { return none }
