@@ -38,7 +38,48 @@ fn Numbering.parts(self, id: SectionId) -> Number? { @numbers[try @position(id)]
 
 // Returns a section's number as it's written, or none if it has been deleted.
 pub fn Numbering.number(self, id: SectionId) -> Text? {
+  claim result?.bytes == @written(id)
+
   (try @parts(id)).map(part => "{part}").join(".")
+}
+
+// A section's number in decimal with dots, or none if it has been deleted.
+pub spec fn Numbering.written(self, id: SectionId) -> [u8]? { dotted(try @parts(id)) }
+
+spec fn dotted(parts: [Int]) -> [u8] { parts.map(part => signed_decimal(part)).join(".") }
+
+// No two sections' numbers are written alike.
+pub proof fn written_apart(outline: Outline, first_chapter: Size, i: Size, j: Size) {
+  require j < i < outline.entries.size
+
+  spec numbering = Numbering.new(outline, first_chapter)
+  claim numbering.written(outline.entries[i].id) != numbering.written(outline.entries[j].id)
+
+  if numbering.parts(outline.entries[i].id) is some(a)
+      and numbering.parts(outline.entries[j].id) is some(b) {
+    dotted_apart(a, b)
+  }
+}
+
+proof fn dotted_apart(a: [Int], b: [Int]) {
+  require a.size > 0 and b.size > 0
+  claim if dotted(a) == dotted(b) { a == b }
+
+  splits_back(a.map(part => signed_decimal(part)))
+  splits_back(b.map(part => signed_decimal(part)))
+  prove if dotted(a) == dotted(b) {
+    a.size == b.size and every at in 0..a.size { a[at] == b[at] }
+  }
+}
+
+proof fn splits_back(pieces: [[u8]]) {
+  require pieces.size > 0, every piece in pieces { not piece.has('.') }
+  claim pieces.join(".").parts('.') == pieces
+
+  if pieces.size > 1 {
+    splits_back(pieces[..pieces.size - 1])
+    parts_join(pieces[..pieces.size - 1].join("."), '.', pieces[pieces.size - 1])
+  }
 }
 
 fn numbers_in_order(outline: Outline, first_chapter: Size) -> List<Number> {
