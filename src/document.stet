@@ -41,6 +41,11 @@ pub data Spot { home: Home, line: Size, offset: Size }
 pub data NoSections {}
 
 pub fn Document.read(text: [u8]) -> Document {
+  // Every byte is in exactly one passage, and the passages are in order.
+  claim if succeeds {
+    result.front.bytes + all_bytes(result.sections) + result.back.bytes == text
+  }
+
   structure = markdown.structure(text)
   found = sections.find(text, structure.headings) else fail NoSections {}
   last = found.headings[found.headings.size - 1].heading
@@ -60,6 +65,15 @@ pub fn Document.read(text: [u8]) -> Document {
 
   var all_sections = List<Section>()
   for id, numbered in found.headings {
+    invariant all_sections.size == id
+    invariant id == 0
+      or is_stretch(
+        all_bytes(all_sections),
+        text,
+        found.headings[0].heading.start,
+        found.headings.get(id)?.heading.start else back_start,
+      )
+
     end = found.headings.get(id + 1)?.heading.start else back_start
     all_sections.push(source.section(id, numbered, end))
     first = source.find(all_sections[id].old_number) else panic("every heading's number is listed")
@@ -73,6 +87,14 @@ pub fn Document.read(text: [u8]) -> Document {
     chapter_marks: found.chapter_marks,
     first_chapter: found.first_chapter,
   }
+}
+
+spec fn all_bytes(some_sections: [Section]) -> [u8] {
+  some_sections.flat_map(section => section.passage.bytes)
+}
+
+spec fn is_stretch(part: [u8], text: [u8], start: Int, end: Int) -> Bool {
+  0 <= start <= end <= text.size and part == text[start..end]
 }
 
 pub fn Document.original_outline(self) -> Outline {
@@ -167,6 +189,9 @@ type Source {
 fn Source.find(self, number: Str) -> SectionId? { try @ids.get(normalize(number)) }
 
 fn Source.section(self, id: SectionId, numbered: NumberedHeading, end: Size) -> Section {
+  claim numbered.heading.start <= end <= @text.size
+  claim result.passage.bytes == @text[numbered.heading.start..end]
+
   heading = numbered.heading
   var slots: List<Slot> = [
     Slot { span: heading.marks, line: heading.line, role: :marks },
@@ -201,6 +226,8 @@ fn Source.headings_in(self, span: Span) -> [Heading] {
 }
 
 fn Source.passage(self, span: Span, first_line: Size, heading_slots: [Slot]) -> Passage {
+  claim span.end <= @text.size and result.bytes == @text[span.start..span.end]
+
   bytes = @text[span.start..span.end]
   var slots = heading_slots.map(slot => Slot {
     ..slot,
