@@ -2,18 +2,29 @@
 import ./document { Document, Section }
 import ./markdown { excerpt, max_marks }
 import ./numbering { Numbering }
-import ./outline { Outline }
+import ./outline { Outline, SectionId }
 import ./passage { Passage, Role }
 import ./sections { normalize }
 import ./tokens { broken_mark }
 
-// `taken` has every number that's now in use.
 type Writer { numbering: Numbering, taken: Set<Text> }
+  // `taken` has every number that's now in use, and no other.
+  claim every number: Text { @taken.has(number) == is_in_use(@numbering, number) }
 
-pub fn new_text(document: Document, outline: Outline) -> List<u8> {
+spec fn is_in_use(numbering: Numbering, number: [u8]) -> Bool {
+  any id: SectionId { numbering.written(id) == number }
+}
+
+fn Writer.new(document: Document, outline: Outline) -> Writer {
+  claim identical(result.numbering, Numbering.new(outline, document.first_chapter))
+
   numbering = Numbering.new(outline, document.first_chapter)
   taken = Set.of(outline.entries.filter_map(entry => numbering.number(entry.id)))
-  writer = Writer { numbering, taken }
+  Writer { numbering, taken }
+}
+
+pub fn new_text(document: Document, outline: Outline) -> List<u8> {
+  writer = Writer.new(document, outline)
   var parts = outline.entries.map(entry => {
     section = document.sections[entry.id]
     writer.rewritten(section.passage, added_marks(document, section, entry.depth))
@@ -52,13 +63,29 @@ fn Writer.filling(self, role: Role, was: Str, added_marks: Int) -> Text {
   claim if role is :heading_number(id) { @numbering.number(id) == result }
   claim if role is :reference(reference) {
     if @numbering.position(reference.target) is none {
-      result.starts_with("??")
+      result == "??" + was
     } else {
       @numbering.number(reference.target) == result
     }
   }
 
+  // So does an anchor, with the separator that it had.
+  claim if role is :anchor(id, _) {
+    match @numbering.written(id) {
+      some(number) => result == number.replace(".", separator_in(was))
+      none => result == "??" + was
+    }
+  }
+
+  // A number that meant no section is marked exactly when it would now mean one.
+  claim if role is :dangling {
+    result == if is_in_use(@numbering, normalize(was)) { "??" + was } else { was }
+  }
+
   claim if role is :doubtful(_) { result == was }
+  claim if role is :marks and was.size + added_marks >= 1 {
+    result == repeated_byte('#', min(was.size + added_marks, 6))
+  }
 
   match role {
     // Below Markdown's last level, only the number shows how deep a section is.
@@ -77,6 +104,13 @@ fn Writer.filling(self, role: Role, was: Str, added_marks: Int) -> Text {
 
 // Markdown's renderers differ on what they put between the parts of a number in an anchor.
 fn separator_in(number: Str) -> Str {
+  claim result is "." | "-" | "_" | ""
+  claim if result == "" {
+    not number.bytes.any(byte => byte is '.' | '-' | '_')
+  } else {
+    number.bytes.has(result[0])
+  }
+
   if number.has('.') {
     "."
   } else if number.has('-') {
