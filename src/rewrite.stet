@@ -2,7 +2,7 @@
 import ./document { Document, Section }
 import ./markdown { excerpt, max_marks }
 import ./numbering { Numbering }
-import ./outline { Outline, SectionId }
+import ./outline { Entry, Outline, SectionId }
 import ./passage { Passage, Role }
 import ./sections { normalize }
 import ./tokens { broken_mark }
@@ -19,18 +19,31 @@ fn Writer.new(document: Document, outline: Outline) -> Writer {
   claim identical(result.numbering, Numbering.new(outline, document.first_chapter))
 
   numbering = Numbering.new(outline, document.first_chapter)
-  taken = Set.of(outline.entries.filter_map(entry => numbering.number(entry.id)))
+  var taken = Set<Text>()
+  for at, entry in outline.entries {
+    invariant every number in taken { is_in_use(numbering, number) }
+    invariant every earlier in outline.entries[..at] {
+      numbering.number(earlier.id) is some(number) and taken.has(number)
+    }
+
+    taken.add(numbering.number(entry.id) else panic("every section of the outline has a number"))
+  }
+
   Writer { numbering, taken }
 }
 
 pub fn new_text(document: Document, outline: Outline) -> List<u8> {
-  writer = Writer.new(document, outline)
-  var parts = outline.entries.map(entry => {
-    section = document.sections[entry.id]
-    writer.rewritten(section.passage, added_marks(document, section, entry.depth))
-  })
+  // Between the front and the back, each section is written once, in the outline's order.
+  claim if Writer.new(document, outline) returns expected {
+    result
+      == expected.rewritten(document.front, 0)
+        + with_line_breaks(outline.entries.map(entry => expected.section_text(document, entry)))
+          .join([])
+        + expected.rewritten(document.back, 0)
+  }
 
-  lend_line_break(edit parts)
+  writer = Writer.new(document, outline)
+  parts = with_line_breaks(outline.entries.map(entry => writer.section_text(document, entry)))
   writer.rewritten(document.front, 0) + parts.join([]) + writer.rewritten(document.back, 0)
 }
 
@@ -51,7 +64,20 @@ fn added_marks(document: Document, section: Section, depth: Size) -> Int {
   if depth == section.level { 0 } else { document.chapter_marks + depth - 1 - section.marks }
 }
 
+fn Writer.section_text(self, document: Document, entry: Entry) -> List<u8> {
+  require entry.id < document.sections.size
+  spec own = document.sections[entry.id]
+  claim result == @rewritten(own.passage, added_marks(document, own, entry.depth))
+
+  section = document.sections[entry.id]
+  @rewritten(section.passage, added_marks(document, section, entry.depth))
+}
+
 fn Writer.rewritten(self, passage: Passage, added_marks: Int) -> List<u8> {
+  claim result == passage.filled(passage.slots.map(slot => {
+    @filling(slot.role, passage.original(slot).utf8_lossy(), added_marks)
+  }))
+
   passage.filled(passage.slots.map(slot => {
     @filling(slot.role, excerpt(passage.bytes, slot.span), added_marks)
   }))
@@ -124,11 +150,30 @@ fn separator_in(number: Str) -> Str {
 
 // If the file's last line has no line break and is moved up, the next heading would be joined to
 // it. So it gets the break from the line that's now last, and the file ends as it did.
-fn lend_line_break(edit parts: List<List<u8>>) {
-  unfinished = parts.find_where(part => not part.ends_with("\n")) else return
+fn with_line_breaks(take parts: List<List<u8>>) -> List<List<u8>> {
+  spec given = old parts
+  claim result.size == given.size
+  claim match given.find_where(part => not part.ends_with("\n")) {
+    some(at) if at < given.size - 1 => is_break_lent(given, result, at)
+    else => result == given
+  }
+
+  unfinished = parts.find_where(part => not part.ends_with("\n")) else return parts
   last = parts.size - 1
-  if unfinished == last { return }
+  if unfinished == last { return parts }
+  if not parts[last].ends_with("\n") { panic("only the file's last line can have no line break") }
   break_size = if parts[last].ends_with("\r\n") { 2 } else { 1 }
   line_break = parts[last].split_off(parts[last].size - break_size)
   parts[unfinished].append(line_break)
+  parts
+}
+
+// Whether one whole line break went from the last part to this one, and nothing else changed.
+spec fn is_break_lent(before: [List<u8>], after: [List<u8>], borrower: Size) -> Bool {
+  last = before.size - 1
+  if not borrower < last or after.size != before.size { return false }
+  line_break: [u8] = if before[last].ends_with("\r\n") { "\r\n" } else { "\n" }
+  after[borrower] == before[borrower] + line_break
+    and after[last] + line_break == before[last]
+    and every at in 0..last { at == borrower or after[at] == before[at] }
 }
