@@ -30,7 +30,21 @@ pub data Document {
   back: Passage,
   chapter_marks: Size,
   first_chapter: Size,
-} where sections.size > 0 and sections[0].level == 1
+}
+  where sections.size > 0
+    and sections[0].level == 1
+    and chapter_marks >= 1
+    and every id, section in sections { section.has_heading(id) }
+
+// Whether its first two slots are its own heading's marks and number.
+fn Section.has_heading(self, id: SectionId) -> Bool {
+  [first, second, ..] = @passage.slots else return false
+  first.role is :marks
+    and first.span.size() == @marks
+    and 1 <= @marks <= markdown.max_marks
+    and @passage.original(first).all(byte => byte == '#')
+    and second.role == :heading_number(id)
+}
 
 // Which passage something is in.
 pub type Home = front | section(SectionId) | back

@@ -37,6 +37,9 @@ pub fn Passage.original(self, slot: Slot) -> [u8] { @bytes[slot.span.start..slot
 pub fn Passage.filled(self, fillings: [Text]) -> List<u8> {
   require fillings.size == @slots.size
   claim result == woven(self, fillings, @slots.size) + @bytes[gap_start(@slots, @slots.size)..]
+  claim if @slots.size >= 2 { @opening(fillings[0], fillings[1]).is_prefix_of(result) } by {
+    woven_keeps_opening(self, fillings, @slots.size)
+  }
 
   var text = List<u8>()
   for at, slot in @slots {
@@ -60,6 +63,19 @@ spec fn woven(passage: Passage, fillings: [Text], count: Size) -> [u8] {
   woven(passage, fillings, count - 1)
     + passage.bytes[start..passage.slots[count - 1].span.start]
     + fillings[count - 1].bytes
+}
+
+// The text up to the end of the second slot, with these in the first two.
+pub spec fn Passage.opening(self, first: [u8], second: [u8]) -> [u8] {
+  [one, two, ..] = @slots else return []
+  @bytes[..one.span.start] + first + @bytes[one.span.end..two.span.start] + second
+}
+
+proof fn woven_keeps_opening(passage: Passage, fillings: [Text], count: Size) {
+  require 2 <= count <= fillings.size == passage.slots.size
+  claim passage.opening(fillings[0], fillings[1]).is_prefix_of(woven(passage, fillings, count))
+
+  if count > 2 { woven_keeps_opening(passage, fillings, count - 1) }
 }
 
 // If no slot gets anything new, not a byte is lost, added or moved.

@@ -49,14 +49,33 @@ pub fn new_text(document: Document, outline: Outline) -> List<u8> {
 
 // Has a line for each section in the old order, with tabs between its columns.
 pub fn number_table(document: Document, outline: Outline) -> Text {
+  // Its numbering is the one that `Writer.new` gives the headings.
+  claim if Numbering.new(outline, document.first_chapter) returns in_headings {
+    result.bytes == "old\tnew\ttitle\n" + rows(document.sections, in_headings)
+  }
+
   numbering = Numbering.new(outline, document.first_chapter)
   var text = "old\tnew\ttitle\n"
   for id, section in document.sections {
+    invariant text.bytes == "old\tnew\ttitle\n" + rows(document.sections[..id], numbering)
+
     new_number = numbering.number(id) else "deleted"
     text.add("{section.old_number}\t{new_number}\t{section.title.replace("\t", " ")}\n")
   }
 
   text
+}
+
+spec fn rows(listed: [Section], numbering: Numbering) -> [u8] {
+  section = listed.last() else return []
+  id = SectionId.of(listed.size - 1) else return []
+  rows(listed[..id], numbering)
+    + section.old_number.bytes
+    + "\t"
+    + (numbering.written(id) else "deleted")
+    + "\t"
+    + section.title.bytes.replace("\t", " ")
+    + "\n"
 }
 
 // A heading that stays at its level keeps its marks, even if they're unusual for that level.
@@ -68,6 +87,18 @@ fn Writer.section_text(self, document: Document, entry: Entry) -> List<u8> {
   require entry.id < document.sections.size
   spec own = document.sections[entry.id]
   claim result == @rewritten(own.passage, added_marks(document, own, entry.depth))
+
+  // It begins with its heading, which has the marks for its level and the number in the table.
+  spec marks = if entry.depth == own.level {
+    own.marks
+  } else {
+    min(document.chapter_marks + entry.depth - 1, 6)
+  }
+
+  claim if entry.depth >= 1 {
+    @numbering.written(entry.id) is some(number)
+      and own.passage.opening(repeated_byte('#', marks), number).is_prefix_of(result)
+  }
 
   section = document.sections[entry.id]
   @rewritten(section.passage, added_marks(document, section, entry.depth))
@@ -86,7 +117,7 @@ fn Writer.rewritten(self, passage: Passage, added_marks: Int) -> List<u8> {
 // Returns what's written in a slot that held `was`.
 fn Writer.filling(self, role: Role, was: Str, added_marks: Int) -> Text {
   // A reference gets the number that's in its section's heading, or else one that no heading has.
-  claim if role is :heading_number(id) { @numbering.number(id) == result }
+  claim if role is :heading_number(id) { @numbering.written(id) == result.bytes }
   claim if role is :reference(reference) {
     if @numbering.position(reference.target) is none {
       result == "??" + was
