@@ -123,6 +123,11 @@ pub fn Document.original_outline(self) -> Outline {
 
 // Lists the passages in their original order.
 pub fn Document.homes(self) -> List<Home> {
+  claim result.size == @sections.size + 2
+    and result[0] is :front
+    and result[result.size - 1] is :back
+  claim every id in 0..@sections.size { result[id + 1] == :section(id) }
+
   var homes: List<Home> = [:front]
   for id in 0..@sections.size { homes.push(:section(id)) }
   homes + [:back]

@@ -1,8 +1,8 @@
 // Everything in the text that depends on where another part of it is.
 import ./document { Document, Home, Spot }
 import ./outline { Entry, Outline, SectionId }
-import ./passage { Role, Slot }
-import ./terms
+import ./passage { Reference, Role, Slot }
+import ./terms { Term }
 
 pub type Kind =
   | reference
@@ -19,28 +19,96 @@ pub data Link { spot: Spot, kind: Kind, target: Home }
 
 // Lists the links in the order of the original file.
 pub fn find(document: Document) -> List<Link> {
+  // Nothing that was found in any passage is left out.
+  claim lists_all(result, :front, document.front.slots)
+  claim every id, section in document.sections {
+    lists_all(result, :section(id), section.passage.slots)
+  }
+
+  claim lists_all(result, :back, document.back.slots)
+  claim every term in terms.find(document) {
+    every spot in term.uses {
+      result.has(Link { spot, kind: :term_use(term.name), target: term.definition.home })
+    }
+  }
+
   var links = List<Link>()
-  for home in document.homes() {
-    slots = document.passage(home).slots
-    for at, slot in slots {
-      spot = Spot { home, line: slot.line, offset: slot.span.start }
-      link = link_at(spot, slot.role) else continue
-      if not repeats_label(slots, at) { links.push(link) }
-    }
+  homes = document.homes()
+  for at, home in homes {
+    invariant every done in homes[..at] { lists_all(links, done, document.passage(done).slots) }
+
+    links.append(in_slots(home, document.passage(home).slots))
   }
 
-  for term in terms.find(document) {
-    for spot in term.uses {
-      links.push(Link { spot, kind: :term_use(term.name), target: term.definition.home })
-    }
-  }
-
+  links.append(term_uses(terms.find(document)))
   links.sort_by_int(link => link.spot.line)
   links
 }
 
+// Whether each slot that names a section has its link.
+spec fn lists_all(links: [Link], home: Home, slots: [Slot]) -> Bool {
+  every slot in slots {
+    slot.role is :marks | :heading_number(_)
+      or is_named_in_label(slot, slots)
+      or any link in links { stands_for(link, home, slot) }
+  }
+}
+
+spec fn is_named_in_label(slot: Slot, slots: [Slot]) -> Bool {
+  slot.role is :anchor(id, label) and any other in slots {
+    label.has(other.span.start) and other.role is :reference(reference) and reference.target == id
+  }
+}
+
+spec fn stands_for(link: Link, home: Home, slot: Slot) -> Bool {
+  if link.spot != (Spot { home, line: slot.line, offset: slot.span.start }) { return false }
+  match slot.role {
+    :marks | :heading_number(_) => false
+    :reference(Reference { target, range_start: some(first) }) if first < target =>
+      link.kind == :range_from(first) and link.target == :section(target)
+    :reference(Reference { target, .. }) | :anchor(target, _) =>
+      link.kind is :reference and link.target == :section(target)
+    :doubtful(id) => link.kind is :doubtful and link.target == :section(id)
+    :dangling => link.kind is :dangling
+  }
+}
+
+fn in_slots(home: Home, slots: [Slot]) -> List<Link> {
+  claim lists_all(result, home, slots)
+
+  var links = List<Link>()
+  for at, slot in slots {
+    invariant every done in slots[..at] {
+      done.role is :marks | :heading_number(_)
+        or is_named_in_label(done, slots)
+        or any link in links { stands_for(link, home, done) }
+    }
+
+    spot = Spot { home, line: slot.line, offset: slot.span.start }
+    link = link_at(spot, slot.role) else continue
+    if not repeats_label(slots, at) { links.push(link) }
+  }
+
+  links
+}
+
+fn term_uses(all_terms: [Term]) -> List<Link> {
+  claim every term in all_terms {
+    every spot in term.uses {
+      result.has(Link { spot, kind: :term_use(term.name), target: term.definition.home })
+    }
+  }
+
+  all_terms.flat_map(term => {
+    term.uses.map(spot => Link { spot, kind: :term_use(term.name), target: term.definition.home })
+  })
+}
+
 // An anchor and a reference to the same section in its label are one reference to the writer.
 fn repeats_label(slots: [Slot], at: Size) -> Bool {
+  require at < slots.size
+  claim if result { is_named_in_label(slots[at], slots) }
+
   :anchor(target, label) = slots[at].role else return false
   [at - 1, at + 1].any(beside => {
     slots.get(beside) is some(slot)
