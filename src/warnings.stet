@@ -32,6 +32,17 @@ pub fn Problem.severity(self) -> Severity {
 }
 
 pub fn find(document: Document, links: [Link], numbering: Numbering) -> List<Warning> {
+  // Whatever the rules object to in the text that remains is reported.
+  claim every link in links {
+    if not is_deleted(link.spot.home, numbering)
+        and problem_with(link, document, numbering) returns some(problem) {
+      result.has(Warning { spot: link.spot, problem })
+    }
+  }
+
+  // Nothing is said about text that's gone.
+  claim every warning in result { not is_deleted(warning.spot.home, numbering) }
+
   var warnings = links.filter_map(link => {
     if is_deleted(link.spot.home, numbering) { return none }
     Warning { spot: link.spot, problem: try problem_with(link, document, numbering) }
@@ -49,6 +60,8 @@ pub fn find(document: Document, links: [Link], numbering: Numbering) -> List<War
 }
 
 fn is_deleted(home: Home, numbering: Numbering) -> Bool {
+  claim if home is :section(id) { result == (numbering.written(id) is none) } else { not result }
+
   home is :section(id) and numbering.position(id) is none
 }
 
@@ -57,6 +70,20 @@ fn problem_with(link: Link, document: Document, numbering: Numbering) -> Problem
   claim if link.kind is :doubtful and link.target is :section(id) and result is none {
     not is_deleted(link.target, numbering)
       and numbering.number(id) == normalize(document.number_at(link.spot))
+  }
+
+  // A reference is objected to if its section is gone, or never was, or its range has changed.
+  claim if link.kind is :reference | :range_from(_) and link.target is :section(id) {
+    (result == :target_deleted(id)) == (numbering.position(id) is none)
+  }
+
+  claim if link.kind is :dangling { result == :dangling }
+  claim if link.kind is :range_from(first) and link.target is :section(last) and result is none {
+    covers_the_same(first, last, numbering) or numbering.position(first) is none
+  }
+
+  claim if link.kind is :term_use(term) {
+    result == term_problem(term, link.spot.home, link.target, numbering)
   }
 
   if link.kind is :term_use(term) {
@@ -92,6 +119,7 @@ fn term_problem(term: Str, use: Home, definition: Home, numbering: Numbering) ->
   claim if definition is :front { result is none }
   claim if use is :front and definition is not :front { result is not none }
   claim if definition is :back and use is not :back { result is not none }
+  claim (result == :definition_deleted(term)) == is_deleted(definition, numbering)
 
   if is_deleted(definition, numbering) { return :definition_deleted(term) }
   if not is_ahead(use, definition, id => numbering.position(id) else panic("it isn't deleted")) {
@@ -115,6 +143,10 @@ fn is_ahead(first: Home, second: Home, position: fn(SectionId) -> Size) -> Bool 
 
 // Whether other sections lie between the two ends than did. A deleted end has its own warning.
 fn has_range_changed(first: SectionId, last: SectionId, numbering: Numbering) -> Bool {
+  claim if numbering.position(first) is not none and numbering.position(last) is not none {
+    result == not covers_the_same(first, last, numbering)
+  }
+
   start = numbering.position(first) else return false
   end = numbering.position(last) else return false
   if end - start != last - first { return true }
@@ -123,4 +155,12 @@ fn has_range_changed(first: SectionId, last: SectionId, numbering: Numbering) ->
   }
 
   false
+}
+
+// Whether each section that a range had is still in it, with no room for any other.
+spec fn covers_the_same(first: SectionId, last: SectionId, numbering: Numbering) -> Bool {
+  start = numbering.position(first) else return false
+  end = numbering.position(last) else return false
+  end - start == last - first
+    and every id in first..last { numbering.position(id) is some(at) and start <= at <= end }
 }
