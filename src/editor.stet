@@ -23,7 +23,14 @@ pub type Editor {
   pub readonly referrers: Frozen<List<Link>>? = none,
 }
   claim @selected < @outline.entries.size
-  // That list is never about some other section, or about an earlier outline.
+  // The links, the numbers and the warnings are never out of date.
+  claim @links.value == links.find(@document.value)
+  claim identical(@numbering.value, Numbering.new(@outline.value, @document.first_chapter))
+  claim is_permutation(
+    @warnings.value,
+    warnings.find(@document.value, @links.value, @numbering.value),
+  )
+  // The list of referrers is never about some other section, or about an earlier outline.
   claim if @referrers is some(listed) {
     listed.value == links.referrers(@links.value, @outline.value, @selected)
   }
@@ -56,6 +63,13 @@ pub fn Editor.select(edit self, position: Size) {
 
 // Returns false if the selected section can't go that way.
 pub fn Editor.step(edit self, step: Step) -> Bool {
+  spec before = old self
+  claim match before.outline.value.place_after(before.selected, step) {
+    some(to) =>
+      result and @outline.entries == before.outline.value.moved(before.selected, to).entries
+    none => not result and identical(self, before)
+  }
+
   place = @outline.place_after(@selected, step) else return false
   @move_to(place)
   true
@@ -63,6 +77,14 @@ pub fn Editor.step(edit self, step: Step) -> Bool {
 
 // Returns false if the target is in the selected branch.
 pub fn Editor.put_beside(edit self, target: Size, side: Side) -> Bool {
+  require target < @outline.entries.size
+  spec before = old self
+  claim match before.outline.value.place_beside(before.selected, target, side) {
+    some(to) =>
+      result and @outline.entries == before.outline.value.moved(before.selected, to).entries
+    none => not result and identical(self, before)
+  }
+
   place = @outline.place_beside(@selected, target, side) else return false
   @move_to(place)
   true
@@ -74,6 +96,9 @@ fn Editor.move_to(edit self, place: Place) {
 
 // Returns false if the selected branch is all that's left.
 pub fn Editor.propose_deletion(edit self) -> Bool {
+  claim @outline.entries == old @outline.entries and @selected == old @selected
+  claim if result { @referrers is not none }
+
   if @outline.without(@selected).entries.is_empty() { return false }
   @referrers = Frozen.of(links.referrers(@links.value, @outline.value, @selected))
   true
@@ -83,6 +108,9 @@ pub fn Editor.cancel_deletion(edit self) { @referrers = none }
 
 pub fn Editor.confirm_deletion(edit self) {
   require @referrers is not none
+
+  // Just the branch whose referrers were listed is deleted.
+  claim @outline.entries == (old @outline).value.without(old @selected).entries
 
   rest = @outline.without(@selected)
   if rest.entries.is_empty() { panic("deleting everything is never proposed") }
