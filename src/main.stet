@@ -17,6 +17,9 @@ import ./saving { Files }
 import ./sections
 import ./view
 
+// A file is only ever written by a save, which looks first that it isn't the original.
+claim never uses files except [io.read, io.exists, io.is_same_file, Files.save]
+
 // Rearranges the numbered sections of a Markdown text, and keeps its references right.
 data Options {
   file: cli.File,   // the text to open, which is never changed
@@ -51,6 +54,16 @@ fn save(edit app: App, files: Files) {
 }
 
 fn try_to_save(edit app: App, files: Files) {
+  // The text and the table are both made from the outline that's on the screen.
+  spec shown = old app.editor
+  claim before Files.save(_, text, table) {
+    text == rewrite.new_text(shown.document.value, shown.outline.value)
+      and table == rewrite.number_table(shown.document.value, shown.outline.value)
+  }
+
+  claim before Files.save(_, _, _) { old app.may_replace or Files.has_output returned false }
+  claim before App.mark_saved(_) { Files.save returned _ }
+
   if not app.may_replace and files.has_output() {
     app.mode = :confirming_replace
     return

@@ -28,6 +28,13 @@ pub fn Files.check_apart(self) {
 pub fn Files.has_output(self) -> Bool { io.exists(@text) or io.exists(@table) }
 
 pub fn Files.save(self, text: [u8], table: Str) {
+  // Nothing is written until it's known not to be the original.
+  claim before io.save(path, _) { io.is_same_file(@original, path) returned false }
+  claim never uses files except [io.is_same_file, io.save]
+  claim if succeeds {
+    io.save(@text, text) returned _ and last io.save(@table, table) returned _
+  }
+
   @check_apart()
   io.save(@table, unfinished_table)
   @check_apart()
