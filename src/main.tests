@@ -120,3 +120,13 @@ test "what's left to mend in the saved text is printed at the end" {
   expect main() == 0 and Stdout.out.contains("definition in §2\n    line 4: A shift")
   expect not Stdout.out.contains("shift\x07")
 }
+
+test "so is every other warning, but none from a change that wasn't saved" {
+  io.save("in.md", "# 1 A\nsection 8\nsection 9\n# 2 B\nclause 1\n")
+  type_slowly("sJqy")
+  expect main() == 0
+  expect Stdout.out.ends_with(
+    "§1: refers to a section that doesn't exist\n    line 2: section 8\n"
+      + "§1: refers to a section that doesn't exist\n    line 3: section 9\n"
+  )
+}

@@ -62,6 +62,11 @@ test "a refusal is explained until the next key" {
   expect not screen_after("Hj").contains("top level already")
 }
 
+test "a change of level alone counts as unsaved, until it's undone" {
+  expect screen_after("jL").contains("(not saved)") and screen_after("jLq").contains("Quit anyway?")
+  expect not screen_after("jLu").contains("(not saved)")
+}
+
 test "u undoes and r redoes" {
   expect not screen_after("Ju").contains("was") and screen_after("Jur").contains("2 Pay was 1")
 }
