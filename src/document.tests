@@ -6,6 +6,10 @@ test "a text is cut into its front, its sections and its back" {
   expect document.back.bytes == "## Index\na\n".bytes
 }
 
+test "a heading with fewer marks than the chapters begins the back too" {
+  expect Document.read("## 1 Pay\n# Index\n## Names\n").back.bytes == "# Index\n## Names\n".bytes
+}
+
 test "a text with no numbered heading is refused" {
   expect Document.read(each("", "1. Pay\n", "# Pay\n")) fails NoSections {}
 }

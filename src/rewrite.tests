@@ -21,6 +21,12 @@ test "marks follow the depth, in unnumbered headings too" {
   expect after(shallow, 1, :demote) == deep and after(deep, 1, :promote) == shallow
 }
 
+test "unusual marks are kept while their section stays at its level" {
+  text = "# 1 A\n#### 1.1 B\n##### Example\n# 1.2 C\n"
+  expect after(text, 1, :down) == "# 1 A\n# 1.1 C\n#### 1.2 B\n##### Example\n"
+  expect after(text, 1, :promote) == "# 1 A\n# 1.1 C\n# 2 B\n## Example\n"
+}
+
 test "marks stop at six, and the numbers go on" {
   expect after("###### 1 A\n###### 2 B\n", 1, :demote) == "###### 1 A\n###### 1.1 B\n"
 }
@@ -89,6 +95,11 @@ test "links to headings follow them, with the numbers in their labels" {
 test "a link follows a heading whose title has a reference in it" {
   expect after("[x](#2-beyond-section-1)\n# 1 A\n# 2 Beyond section 1\n", 0, :down)
     == "[x](#1-beyond-section-2)\n# 1 Beyond section 2\n# 2 A\n"
+}
+
+test "a label's number is repaired only if it's the heading's own" {
+  expect after("[1 more](#2-beyond-section-1)\n# 1 A\n# 2 Beyond section 1\n", 0, :down)
+    .starts_with("[1 more](#1-beyond-section-2)\n")
 }
 
 test "a link follows a heading that has HTML in it" {

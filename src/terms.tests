@@ -21,6 +21,11 @@ test "a term that's in bold several times is defined where it's explained, or el
   expect listed("# 1 A\n**pay**\n# 2 B\n**Pay:** money") == ["Pay 4 [2]"]
 }
 
+test "any of the usual words after it explain a term" {
+  words = each("refers to", "is a", "is an", "is the", "are any", "is defined as", ": money")
+  expect listed("# 1 A\n**pay** is late\n# 2 B\n**Pay** {words}") == ["Pay 4 [2]"]
+}
+
 test "a term may be inside another, or have signs or accents" {
   expect listed("# 1 A\n**Été** **été indien** **C++**\n# 2 B\nÉTÉ indien, C\nC++")
     == ["Été 2 [4]", "été indien 2 [4]", "C++ 2 [5]"]

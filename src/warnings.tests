@@ -59,3 +59,9 @@ test "faults in the original are reported" {
     outline => outline,
   ) == [(2, :dangling), (2, :dangling), (3, :dangling), (6, :shared_number(0)), (4, :loose_heading)]
 }
+
+test "each unnumbered heading that isn't below its section's is reported, until that's deleted" {
+  text = "# 1 A\n## 1.1 B\n## Notes\n### Below\n# Part II\n# 2 C\n"
+  expect problems(text, outline => outline) == [(3, :loose_heading), (5, :loose_heading)]
+  expect problems(text, outline => outline.without(1)).is_empty()
+}
