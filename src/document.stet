@@ -112,8 +112,11 @@ spec fn is_stretch(part: [u8], text: [u8], start: Int, end: Int) -> Bool {
 }
 
 pub fn Document.original_outline(self) -> Outline {
-  // Opening a text doesn't make a chapter of any section whose number has more than one part.
+  // It has every section, in the file's order.
   claim result.entries.size == @sections.size
+  claim every at, entry in result.entries { entry.id == at }
+
+  // Opening a text doesn't make a chapter of any section whose number has more than one part.
   claim every at, entry in result.entries {
     if entry.depth == 1 { @sections[at].level <= 1 }
   }

@@ -37,6 +37,7 @@ pub type Editor {
 
 pub fn Editor.new(take document: Document) -> Editor {
   require not document.sections.is_empty()
+  claim result.outline.entries == (old document).original_outline().entries
 
   all_links = links.find(document)
   outline = document.original_outline()
