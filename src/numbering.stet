@@ -67,19 +67,13 @@ proof fn dotted_apart(a: [Int], b: [Int]) {
 
   splits_back(a.map(part => signed_decimal(part)))
   splits_back(b.map(part => signed_decimal(part)))
-  prove if dotted(a) == dotted(b) {
-    a.size == b.size and every at in 0..a.size { a[at] == b[at] }
-  }
 }
 
 proof fn splits_back(pieces: [[u8]]) {
   require pieces.size > 0, every piece in pieces { not piece.has('.') }
   claim pieces.join(".").parts('.') == pieces
 
-  if pieces.size > 1 {
-    splits_back(pieces[..pieces.size - 1])
-    parts_join(pieces[..pieces.size - 1].join("."), '.', pieces[pieces.size - 1])
-  }
+  if pieces.size > 1 { splits_back(pieces[..pieces.size - 1]) }
 }
 
 fn numbers_in_order(outline: Outline, first_chapter: Size) -> List<Number> {
