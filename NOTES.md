@@ -3,6 +3,9 @@
 - **Should a link to an unnumbered heading, such as `#checklist`, count as a link to the section that it's in?** Here it doesn't, since it has no number to repair or to mark. So it isn't listed before that section is deleted.
 - **Should the number in the label of an HTML link or a `[label][r]` link be repaired?** Only inline links were asked for. In the others, a label such as `4.2 Sick leave` is doubtful and gets a warning, but one with no dot, such as `4 Leave`, is passed over.
 - **Is `# 4 Leave` a chapter or a title, if the only numbers below it are steps such as `## 1. Ask`?** It can't be told from `# 10 rules` above chapter 1, so here it's a title, and the steps are the chapters. A text that has been cut down to one such chapter opens that way the next time.
+- **Should deleting the section that holds `[r]: #42-sick-leave` list the `[label][r]` links that use it?** Here only the definition counts as a link, so its uses elsewhere lose their address unseen. Footnotes do too.
+- **Should a link that's tied to no heading get a warning?** Here it's passed over, since it may lead to an unnumbered heading or an id of the writer's own. But so is `#11-rates-1`, a renderer's name for the second of two headings with one anchor, such as `1.1 Rates` and `11 Rates`, and it then goes stale.
+- **Should a link to a heading that has a numbered link in it, as `# 2 Beyond [1 Pay](#1-pay)` has, follow that label too?** Here the label's number is repaired in the heading, but not in links to the heading.
 
 ## What must always hold
 1. Every reference points to the same section after a change as before it. One whose section is gone never points to another. That goes for a link to a numbered heading too, whether it's inline, a definition or HTML.
