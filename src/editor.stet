@@ -99,6 +99,7 @@ fn Editor.move_to(edit self, place: Place) {
 pub fn Editor.propose_deletion(edit self) -> Bool {
   claim @outline.entries == old @outline.entries and @selected == old @selected
   claim if result { @referrers is not none }
+  claim result == (@selected > 0 or @outline.value.branch_end(@selected) < @outline.entries.size)
 
   if @outline.without(@selected).entries.is_empty() { return false }
   @referrers = Frozen.of(links.referrers(@links.value, @outline.value, @selected))

@@ -25,7 +25,13 @@ pub fn Files.check_apart(self) {
   if io.is_same_file(@text, @table) { fail Clash.same_output }
 }
 
-pub fn Files.has_output(self) -> Bool { io.exists(@text) or io.exists(@table) }
+pub fn Files.has_output(self) -> Bool {
+  claim if succeeds and not result {
+    io.exists(@text) returned false and io.exists(@table) returned false
+  }
+
+  io.exists(@text) or io.exists(@table)
+}
 
 pub fn Files.save(self, text: [u8], table: Str) {
   // Nothing is written until it's known not to be the original.
