@@ -221,3 +221,13 @@ test "any number after a word such as clause is doubtful, whatever comes before 
 test "a section is still followed when a clause of it is named" {
   expect_read_as(each("section <1>, paragraph 2¿", "clause 2¿ of section <1>", "a clause. 2 days"))
 }
+
+test "a number in an address, a file's name, a formula or a link's name is kept" {
+  body = each(
+    "https://x.example/chapter_1.html",
+    "if ch > 1: x = section[1]",
+    "[the pay section][1]\n\n[1]: https://a.example\n[2]: https://b.example",
+    "For the study, see [1].",
+  )
+  expect swapped(body).body == body
+}
