@@ -231,3 +231,37 @@ test "a number in an address, a file's name, a formula or a link's name is kept"
   )
   expect swapped(body).body == body
 }
+
+// Whatever has this word and number in it, and isn't a phrase, is kept byte for byte.
+test "a number follows its section only where a reader sees a word, a space and the number" (
+  word_choice: u8,
+  has_dot: Bool,
+) {
+  word = pick(["section", "Sections", "subsection", "chapter", "sec", "ch", "see"], word_choice)
+  number = if has_dot { "1.1" } else { "1" }
+  not_phrases = [
+    "W_N", "my_W_N_notes", "W__N", "W[N]", "W*N", "W * N", "W ** N", "W > N", "W>N", "W >> N",
+    "<W>N</W>", "W N.docx", "ch.N.pdf", "https://x.example/ch.N", "<https://x.example/?q=§N>",
+    "[the W][N]", "[the W] [N]", "W [N]", "W [N][3]", "W [N, 2]", "W [2], [N].", "W\n[N]: a.md",
+  ]
+  for shape in not_phrases {
+    body = shape.replace("N", number).replace("W", word)
+    expect swapped(body).body == body
+  }
+
+  phrases = [
+    "W N.",
+    "_W_ _N_.",
+    "**W** **N**.",
+    "`W` N.",
+    "W\n> N.",
+    "[W N]",
+    "W [N][r].",
+    "§**N**.",
+    "[a](https://x.example) §N.",
+  ]
+  for shape in phrases {
+    expect swapped(shape.replace("N", number).replace("W", word))
+      == Outcome { body: shape.replace("N", "2" + number[1..]).replace("W", word) }
+  }
+}
