@@ -65,6 +65,12 @@ const law_names = [
   "Act", "Code", "Regulation", "Regulations", "Ordinance", "CFR", "C.F.R.", "USC", "U.S.C.",
 ]
 
+// The tokens pass over these, but with no space they make one name of a word and a number.
+const glue = ascii_set("*_[]`")
+
+// How far back the start of an address is looked for, so that a long line isn't read many times.
+const address_reach = 2048
+
 type Word { kind: Kind, text: Text, span: Span, line: Size }
 type Prose { source: [u8], words: List<Word> }
 
@@ -209,7 +215,11 @@ fn Prose.read_list(self, cue: Cue, members: [Member]) -> List<Mention> {
 
 // How many of a list's numbers are sections. In "under section 2, 5 people", only one is.
 fn Prose.sure_count(self, cue: Cue, members: [Member]) -> Size {
-  candidates = members[..members.find_where(member => @is_in_figure(member.at)) else members.size]
+  first_other = members.find_where(member => {
+    @is_in_figure(member.at) or @is_in_name(member.at) or @is_bracketed(member.at)
+  })
+
+  candidates = members[..first_other else members.size]
   last = candidates.last() else return 0
   match cue {
     :unlikely => 0
@@ -242,6 +252,29 @@ fn Prose.is_in_figure(self, number: Size) -> Bool {
     "-" | "/" => @text(number + 3) == @text(number + 1) and @is_number(number + 4)
     else => false
   }
+}
+
+// Whether a number is a part of a name, an address or a formula, as in chapter_1.md or ch > 1.
+fn Prose.is_in_name(self, number: Size) -> Bool {
+  (before, span) = (@words[number - 1], @words[number].span)
+  gap = @source[before.span.end..span.start]
+  is_joined = before.kind is :word and not gap.is_empty() and gap.all(byte => glue.has(byte))
+  first_line = gap.cut('\n').0
+  has_operator = first_line.has('>') or first_line.contains(" * ") or first_line.contains(" ** ")
+
+  lead = @source[..span.start].last_items(address_reach)
+  is_in_address = gap.is_empty()
+    and lead[(lead.find_last_where(byte => byte.is_space()) else 0)..].contains("://")
+  has_extension = @source[span.end..] is ['.', 'a'..='z', 'a'..='z', ..]
+  is_joined or has_operator or is_in_address or has_extension
+}
+
+// Whether a number opens brackets that aren't a link's label, as a citation such as [1] does.
+fn Prose.is_bracketed(self, number: Size) -> Bool {
+  start = @words[number].span.start
+  if @source.get(start - 1) != '[' { return false }
+  after = @source[start..].cut(']').1 else return true
+  not (after.starts_with("(") or (after is ['[', next, ..] and not next.is_digit()))
 }
 
 fn Prose.names_other_work(self, at: Size) -> Bool {

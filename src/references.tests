@@ -256,7 +256,7 @@ test "a number follows its section only where a reader sees a word, a space and 
     "`W` N.",
     "W\n> N.",
     "[W N]",
-    "W [N][r].",
+    "section [N][r].",
     "§**N**.",
     "[a](https://x.example) §N.",
   ]
