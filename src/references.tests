@@ -265,3 +265,11 @@ test "a number follows its section only where a reader sees a word, a space and 
       == Outcome { body: shape.replace("N", "2" + number[1..]).replace("W", word) }
   }
 }
+
+test "the number of a list's item is kept" {
+  expect swapped("1. read section 1.1; and\n2. sign it.").body
+    == "1. read section 2.1; and\n2. sign it."
+
+  body = each("See also\n1. The rota", "For each new section\n1. \"Open\" it")
+  expect swapped(body).body == body
+}
