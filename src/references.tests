@@ -273,3 +273,30 @@ test "the number of a list's item is kept" {
   body = each("See also\n1. The rota", "For each new section\n1. \"Open\" it")
   expect swapped(body).body == body
 }
+
+type Item { ending: u8, opening: u8 }
+
+test "however a list's items begin and end, only the references in them change" (
+  items: List<Item>,
+  style: u8,
+) {
+  endings = [
+    "section @", "section @,", "section @; and", "sections @ or", "§§ @ to", "(see @) or see",
+    "by section", "in sections", "the chapter", "see also", "sec.", "section @ -",
+  ]
+  openings = ["Sign", "**Sign**", `"Sign"`, "(a) Sign", "[ ] Sign", "5 days", "– sign"]
+  marker = pick(["#. ", "#) ", "  #.  ", "> #. "], style)
+  var list: Text = pick(["", "Steps:\n"], style / 4)
+  for index, item in items.first_items(4) {
+    list.add(marker.replace("#", "{index + 1}"))
+    list.add("{pick(openings, item.opening)} it {pick(endings, item.ending)}\n")
+  }
+
+  expect swapped(list.replace("@", "1.1")).body == list.replace("@", "2.1")
+}
+
+test "a wrapped reference isn't taken for an item" {
+  expect_read_as(
+    each("in sections <1> and\n<2>. Then", "1. Look in section\n   <2>. Then", "see\n<2>.")
+  )
+}
