@@ -127,7 +127,7 @@ fn Prose.cue_before(self, number: Size) -> Cue? {
   if cue is :unlikely { return cue }
 
   before = @text(at - 1)
-  if @begins_list_item(number) and not pointers.has(before) and cue is not :weak {
+  if @begins_item(number, is_awaited: pointers.has(before) and cue is not :weak) {
     return :unlikely
   }
 
@@ -161,12 +161,28 @@ fn Prose.follows_law(self, word: Int) -> Bool {
   law_names.any(law => law.bytes == name)
 }
 
-// Whether the number could be the "2." that begins an item of a numbered list.
-fn Prose.begins_list_item(self, number: Size) -> Bool {
-  @words[number - 1].line < @words[number].line
-    and @text(number + 1) is "." | ")"
-    and @words.get(number + 2)?.line == @words[number].line
-    and @words[number + 2].kind is not :punctuation
+// Whether a number is taken for the "2." that begins an item of a numbered list. If the words above
+// await a number, it's an item only in a list that has begun already.
+fn Prose.begins_item(self, number: Size, is_awaited: Bool) -> Bool {
+  indent = @item_indent(number) else return false
+  if not is_awaited { return true }
+  for at in reverse 0..number {
+    if @words[at].kind is :boundary { break }
+    if @item_indent(at) is some(earlier) { return earlier >= indent }
+  }
+
+  false
+}
+
+// Returns how far in a word is on its line, if it looks like an item's number.
+fn Prose.item_indent(self, at: Size) -> Size? {
+  word = @words[at]
+  looks_like_item = word.kind is :number
+    and @source[word.span.end..] is ['.' | ')', ' ' | '\t', ..]
+    and @words.get(at + 2)?.line == word.line
+  if not looks_like_item { return none }
+  above = @source[..word.span.start].trim_end_chars(ascii_set(" \t>"))
+  if above.is_empty() or above.ends_with("\n") { word.span.start - above.size } else { none }
 }
 
 fn Prose.list_from(self, first: Size) -> List<Member> {
@@ -216,7 +232,10 @@ fn Prose.read_list(self, cue: Cue, members: [Member]) -> List<Mention> {
 // How many of a list's numbers are sections. In "under section 2, 5 people", only one is.
 fn Prose.sure_count(self, cue: Cue, members: [Member]) -> Size {
   first_other = members.find_where(member => {
-    @is_in_figure(member.at) or @is_in_name(member.at) or @is_bracketed(member.at)
+    @is_in_figure(member.at)
+      or @is_in_name(member.at)
+      or @is_bracketed(member.at)
+      or (member.joint is not none and @begins_item(member.at, is_awaited: cue is :plural))
   })
 
   candidates = members[..first_other else members.size]
