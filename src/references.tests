@@ -300,3 +300,10 @@ test "a wrapped reference isn't taken for an item" {
     each("in sections <1> and\n<2>. Then", "1. Look in section\n   <2>. Then", "see\n<2>.")
   )
 }
+
+test "the last number of a list isn't left behind unseen" {
+  expect swapped("sections 1.1 (Rates & tax) and 1")
+    == Outcome { body: "sections 2.1 (Rates & tax) and 2" }
+  expect swapped("chapters 2 above and 1 below")
+    == Outcome { body: "chapters 1 above and 1 below", warnings: [(4, :left_alone(pay))] }
+}
