@@ -307,3 +307,39 @@ test "the last number of a list isn't left behind unseen" {
   expect swapped("chapters 2 above and 1 below")
     == Outcome { body: "chapters 1 above and 1 below", warnings: [(4, :left_alone(pay))] }
 }
+
+test "whatever interrupts a list, each of its numbers is repaired or warned of" (
+  choices: List<u8>,
+  joint: u8,
+) {
+  pieces = [
+    " above",
+    ",",
+    ` "Rates,"`,
+    " (Rates & tax)",
+    " (The 7 rules)",
+    " (Misc. Pay)",
+    " – Rates",
+    "\nat page 7",
+    " [Rates]",
+    ": Rates",
+  ]
+  body = each("Sections 1.1", "§§ 1.1", "chapters 2, 1.1")
+    + choices.first_items(3).map(choice => pick(pieces, choice)).join("")
+    + pick([" and ", " or ", " as well as ", " up to ", "—", "‑", ", "], joint)
+    + "1 apply."
+  moved = swapped(body)
+  expect moved.body.ends_with("2 apply.")
+    != moved.warnings.any(((_, problem)) => problem == :left_alone(pay))
+  expect listed_for(pay, body).size == 2
+}
+
+test "the rest of a list is only looked for in its sentence, and until it's complete" {
+  expect_read_as(
+    each(
+      "sections <2> above and 1¿ below. Allow 2 days",
+      "sections <2> and <1> allow 2 days",
+      "section <2> allows 2 days",
+    )
+  )
+}
