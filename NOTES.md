@@ -47,6 +47,7 @@
 - If a heading's title has a reference in it, that number is repaired in links to the heading too, and counts as a reference there.
 - A number is doubtful if it's part of a name, an address or a formula, as in `chapter_1.md`, `section[1]` and `ch > 1`, or opens brackets that aren't a link's label, as in `see [1]`.
 - A number that begins a line as `2. ` or `2) ` does is doubtful. It's a reference only if the line above breaks off at words such as `in section` or `sections 1 and`, and no item of a list lines up with it.
+- If a list breaks off before its "and", "or" or "to", as `chapters 2 above and 1 below` does, the other numbers in its sentence are doubtful.
 - A law's year may have a comma on either side, or on both, as in `Act, 1996, section 1`. The last dot of C.F.R. or U.S.C. is never taken for the end of a sentence.
 - Both ends of a range follow their sections. There's a warning if other sections then lie between them.
 - A term that's in bold several times is defined where "means", "is a" or the like follows it, or else where it's first in bold. Bold words such as Note, Warning and "not" aren't terms.

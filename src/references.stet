@@ -91,14 +91,19 @@ fn mentions_in(text: [u8], all_tokens: [Token], in_titles: Bool) -> List<Mention
     }),
   }
 
-  var mentions = List<Mention>(), at: Size = 0
+  // Until `open_until`, any number may be the rest of a list that broke off.
+  var mentions = List<Mention>(), at: Size = 0, open_until: Size = 0
   while at < prose.words.size {
     word = prose.words[at]
     if word.kind is :number and prose.cue_before(at) is some(cue) {
       members = prose.list_from(at)
       mentions.append(prose.read_list(cue, members))
       at = members[members.size - 1].at
-    } else if word.kind is :number and word.text.has('.') {
+      is_complete = members.any(member => member.joint is some(:conjunction | :range))
+      if cue is :plural and not is_complete and at >= open_until {
+        open_until = prose.sentence_end(at)
+      }
+    } else if word.kind is :number and (word.text.has('.') or at < open_until) {
       mentions.push(Mention { span: word.span, line: word.line, reading: :doubtful })
     }
 
@@ -206,12 +211,31 @@ fn Prose.past_detail(self, number: Size) -> Size {
   while @text(after) == "(" {
     var at = after + 1
     if @touches_next(after - 1) and @is_number(at) and not @text(at).has('.') { at += 1 }
-    while @words.get(at)?.kind == :word or @text(at) is "," | "-" | "'" | "’" { at += 1 }
+    while @words.get(at)?.kind is some(:word | :punctuation) and @text(at) is not "(" | ")" {
+      at += 1
+    }
+
     if @text(at) != ")" { break }
     after = at + 1
   }
 
   after
+}
+
+// Returns the position of the next full stop that's outside parentheses, or of a boundary.
+fn Prose.sentence_end(self, start: Size) -> Size {
+  var depth = 0
+  for at in start..@words.size {
+    match @text(at) {
+      "(" => depth += 1
+      ")" => depth -= 1
+      "." if depth <= 0 => return at
+      "" => return at
+      else => {}
+    }
+  }
+
+  @words.size
 }
 
 fn Prose.read_list(self, cue: Cue, members: [Member]) -> List<Mention> {
