@@ -36,3 +36,8 @@ test "any bytes can be read" (text: List<u8>) {
   found = structure(text) catch _ { return }
   expect found.headings.all(each_one => text[each_one.marks.start] == '#')
 }
+
+test "a fence that's only shown in code doesn't open or close a block" {
+  expect headings("# 1 a\n\n    ```\n\n# 2 b\n\n    ```\n\n# 3 c").size == 3
+  expect headings("# 1 a\n```\n- x\n    ```sh\n    ls\n    ```\n```\n# 2 b").size == 2
+}
