@@ -41,3 +41,26 @@ test "a fence that's only shown in code doesn't open or close a block" {
   expect headings("# 1 a\n\n    ```\n\n# 2 b\n\n    ```\n\n# 3 c").size == 3
   expect headings("# 1 a\n```\n- x\n    ```sh\n    ls\n    ```\n```\n# 2 b").size == 2
 }
+
+type Block { lead: u8, is_fenced: Bool, uses_tildes: Bool, lines: List<u8> }
+
+// Writes a block of code by Markdown's grammar. Its lines may look like headings and fences.
+fn Block.written(self) -> Text {
+  (fence, other) = if @uses_tildes { ("~~~", "```") } else { ("```", "~~~") }
+  contents = ["# 9 code", "", "    {fence}", "\t\t{fence}", "{fence}sh", "{other}", "<!--"]
+  lines = @lines.map(choice => contents[choice % contents.size])
+  if not @is_fenced { return lines.map(line => "    {line}\n").join("") }
+
+  leads = ["", "   ", "- ", "10. ", "- a\n  - "]
+  lead = leads[@lead % leads.size]
+  indent = " ".repeat(lead.size - (lead.find_last('\n') else -1) - 1)
+  "{lead}{fence}\n" + lines.map(line => "{indent}{line}\n").join("") + "{indent}{fence}\n"
+}
+
+test "whatever a block of code holds, just the headings between blocks are found" (
+  blocks: List<Block>,
+) {
+  text = blocks.map(block => "# 1 real\n\n{block.written()}\n").join("")
+  expect headings(text).map(found => copy found.cut_last('|').1 else "")
+    == List.filled(blocks.size, "real")
+}
