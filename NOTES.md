@@ -28,6 +28,7 @@
 - Any other unnumbered heading belongs to the section above it. If it has more marks, they change with that section's. If not, it gets a warning.
 - Marks stop at six, and deeper sections differ only by their numbers.
 - Headings in fenced code and HTML comments don't count, and nor do terms there. References do. A file with such a block left open is refused, as is one with no numbered heading.
+- A fence that's indented four columns more than its block's doesn't close it. A block that's itself indented by four ends at the next line with no indent, if it isn't closed by then.
 - If the last line has no line break and is moved up, it gets the break from the line that's now last.
 
 ### Moving and deleting

@@ -35,20 +35,34 @@ pub data Structure { headings: List<Heading>, blocks: List<Span> }
 pub data UnclosedBlock { line: Size }
 
 type Closer = fence(mark: u8, size: Size) | end_of_comment
-type OpenBlock { line: Size, start: Size, closer: Closer }
+
+// `column` is where its opening mark is.
+type OpenBlock { line: Size, start: Size, column: Size, closer: Closer }
+
+// Markdown takes a line for code if it's indented this much more than the text around it.
+const code_indent = 4
 
 pub fn structure(text: [u8]) -> Structure {
   var found = Structure { headings: [], blocks: [] }, open: OpenBlock? = none
   var start: Size = if text.starts_with(byte_order_mark) { byte_order_mark.size } else { 0 }
   for index, line in text[start..].split_inclusive('\n') {
     end = start + line.size
+    if open is some(block)
+        and block.is_indented()
+        and not line.trim().is_empty()
+        and indent(line) == 0 {
+      found.blocks.push(Span { start: block.start, end: start })
+      open = none
+    }
+
     if open is some(block) {
-      if closes(line.trim(), block.closer) {
+      if block.ends_at(line) {
         found.blocks.push(Span { start: block.start, end })
         open = none
       }
     } else if opens(line.trim()) is some(closer) {
-      open = OpenBlock { line: index + 1, start, closer }
+      column = width(line[..line.find_in_or_end(ascii_set("`~<"))])
+      open = OpenBlock { line: index + 1, start, column, closer }
     } else if heading(text[..start + line.trim_end().size], start, index + 1) is some(next) {
       found.headings.push(next)
     }
@@ -56,8 +70,37 @@ pub fn structure(text: [u8]) -> Structure {
     start = end
   }
 
-  if open is some(block) { fail UnclosedBlock { line: block.line } }
+  if open is some(block) {
+    if not block.is_indented() { fail UnclosedBlock { line: block.line } }
+    found.blocks.push(Span { start: block.start, end: text.size })
+  }
+
   found
+}
+
+// Then it's in a list or in indented code, so it can't go on past a line with no indent.
+fn OpenBlock.is_indented(self) -> Bool { @column >= code_indent }
+
+fn OpenBlock.ends_at(self, line: [u8]) -> Bool {
+  content = line.trim()
+  match @closer {
+    :fence(mark, size) => content.size >= size
+      and content.all(byte => byte == mark)
+      and indent(line) < @column + code_indent
+    :end_of_comment => content.contains("-->")
+  }
+}
+
+fn indent(line: [u8]) -> Size { width(line[..line.skip(0, blanks)]) }
+
+// A tab goes on to the next multiple of four columns.
+fn width(lead: [u8]) -> Size {
+  var columns: Size = 0
+  for byte in lead {
+    columns += if byte == '\t' { 4 - columns % 4 } else { 1 }
+  }
+
+  columns
 }
 
 fn opens(line: [u8]) -> Closer? {
@@ -70,13 +113,6 @@ fn opens(line: [u8]) -> Closer? {
   size = content.find_where(byte => byte != mark) else content.size
   is_inline_code = mark == '`' and content[size..].has('`')
   if is_inline_code { none } else { :fence(mark, size) }
-}
-
-fn closes(line: [u8], closer: Closer) -> Bool {
-  match closer {
-    :fence(mark, size) => line.size >= size and line.all(byte => byte == mark)
-    :end_of_comment => line.contains("-->")
-  }
 }
 
 // Reads the line that runs from `start` to the end of `text`.
