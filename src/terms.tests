@@ -61,3 +61,8 @@ test "any mix of marks can be read" (choices: List<u8>) {
 
   expect found[0].name == "b"
 }
+
+test "a term's plural is a use of it, even if it ends oddly" {
+  expect listed("# 1 A\n**menu**, **ID**, **alias**, **veto**\n# 2 B\nmenus, IDs, aliases, vetoes")
+    == ["menu 2 [4]", "ID 2 [4]", "alias 2 [4]", "veto 2 [4]"]
+}
