@@ -66,3 +66,28 @@ test "a term's plural is a use of it, even if it ends oddly" {
   expect listed("# 1 A\n**menu**, **ID**, **alias**, **veto**\n# 2 B\nmenus, IDs, aliases, vetoes")
     == ["menu 2 [4]", "ID 2 [4]", "alias 2 [4]", "veto 2 [4]"]
 }
+
+// Spells a regular plural, as a grammar book would.
+fn plural(word: Str) -> Text {
+  if ["s", "x", "z", "ch", "sh"].any(ending => word.ends_with(ending)) { return "{word}es" }
+  if word.strip_suffix("y") is some(start) and not "aeiou".has(start[start.size - 1]) {
+    return "{start}ies"
+  }
+
+  "{word}s"
+}
+
+test "the regular plural of any word is a use of it" (start: u8, middle: u8, last: u8) {
+  letters = "aeiousxzchyt"
+  word = ["b", "br", "stat"][start % 3]
+    + "{Char(letters[middle % letters.size])}{Char(letters[last % letters.size])}"
+  initials = word[..2].upper_ascii()
+  (one, many) =
+    each((copy word, plural(word)), (plural(word), copy word), (copy initials, "{initials}s"))
+  expect listed("# 1 A\n**{one}**\n# 2 B\n{many}") == ["{one} 2 [4]"]
+}
+
+test "a short word isn't the plural of a shorter one" {
+  expect listed("# 1 A\n**IT**, **HA**, **loss**\n# 2 B\nIts has lose")
+    == ["IT 2 []", "HA 2 []", "loss 2 []"]
+}
