@@ -143,16 +143,29 @@ fn stems(passage: Passage, home: Home, some_tokens: [Token]) -> List<Stem> {
   some_tokens.filter_map(token => {
     word = token.folded(passage.bytes)
     if token.kind is :bold | :link_target or word == "-" { return none }
-    Stem { text: stem(word), spot: Spot { home, line: token.line, offset: token.span.start } }
+    is_plural_of_initials =
+      passage.bytes[token.span.start..token.span.end] is ['A'..='Z', 'A'..='Z', 's']
+    Stem {
+      text: if is_plural_of_initials { word[..2] } else { stem(word) },
+      spot: Spot { home, line: token.line, offset: token.span.start },
+    }
   })
 }
 
-// Makes a regular English plural equal to its singular. The result needn't be a word.
+// A word this short is left whole, so that "its" isn't the plural of "it".
+const shortest_stem = 3
+
+// Makes a regular English plural equal to its singular. The result needn't be a word, since a
+// singular such as "alias" or "case" loses what looks like a plural's ending too.
 fn stem(word: Str) -> Text {
-  keeps_s = word.size <= 3 or word.ends_with("ss") or word.ends_with("us")
-  singular = if keeps_s { word } else { word.trim_suffix("s") }
-  if singular.size <= 3 { return singular }
-  if singular.strip_suffix("ie") is some(start) { return "{start}y" }
-  drops_e = ["se", "xe", "che", "she"].any(ending => singular.ends_with(ending))
-  if drops_e { singular.trim_suffix("e") } else { singular }
+  var rest = word
+  while rest.size > shortest_stem {
+    if rest.strip_suffix("ie") is some(start) { return "{start}y" }
+    drops_s = rest.ends_with("s") and not rest.ends_with("ss")
+    drops_e = ["se", "xe", "ze", "che", "she", "oe"].any(ending => rest.ends_with(ending))
+    if not drops_s and not drops_e { break }
+    rest = rest[..rest.size - 1]
+  }
+
+  rest
 }
