@@ -141,3 +141,8 @@ test "whatever is pressed, a section leaves only when its deletion is confirmed"
     }
   }
 }
+
+test "a section's unnumbered headings don't crowd out what refers to it" {
+  screen = screen_after("d", "# 1 A\n{"# Part\n".repeat(24)}# 2 B\nsee section 1\n")
+  expect screen.contains("line 27: see section 1")
+}
