@@ -146,3 +146,13 @@ test "a section's unnumbered headings don't crowd out what refers to it" {
   screen = screen_after("d", "# 1 A\n{"# Part\n".repeat(24)}# 2 B\nsee section 1\n")
   expect screen.contains("line 27: see section 1")
 }
+
+test "whatever the section holds, the list before its deletion has room for three places" (
+  headings: u8,
+  title_words: u8,
+) {
+  title = "word ".repeat(title_words % 20)
+  text = "# 1 {title}\n{"# Part {title}\n".repeat(headings)}# 2 B\n{"see section 1\n".repeat(3)}"
+  screen = screen_after("d", text)
+  expect screen.count(": see section 1") == 3 and screen.contains("y yes")
+}
