@@ -144,7 +144,7 @@ test "whatever is pressed, a section leaves only when its deletion is confirmed"
 
 test "a section's unnumbered headings don't crowd out what refers to it" {
   screen = screen_after("d", "# 1 A\n{"# Part\n".repeat(24)}# 2 B\nsee section 1\n")
-  expect screen.contains("line 27: see section 1")
+  expect screen.contains("line 27: see section 1") and screen.contains("21 others go as well.")
 }
 
 test "whatever the section holds, the list before its deletion has room for three places" (

@@ -8,6 +8,9 @@ import ./warnings { Warning }
 // How many bytes are quoted on each side of a spot.
 const quote_reach = 32
 
+// The rest are only counted, to leave room on the screen for what refers to the section.
+const max_quoted_headings = 3
+
 pub fn warning(editor: Editor, found: Warning) -> Text {
   problem = match found.problem {
     :used_early(term, definition) =>
@@ -44,13 +47,21 @@ pub fn referrer(editor: Editor, link: Link) -> Text {
 // Says how much would go with the selected section, since the outline doesn't show it all.
 pub fn branch_contents(editor: Editor) -> Text {
   entries = editor.outline.entries[editor.selected..editor.outline.branch_end(editor.selected)]
-  var line_count = 0, loose = ""
+  var line_count = 0, loose_headings = List<Spot>()
   for entry in entries {
     section = editor.document.sections[entry.id]
     line_count += section.passage.bytes.lines().size
-    for spot in section.loose_headings {
-      loose.add("\nThe unnumbered heading at {quote(editor.document.value, spot)} goes too.")
-    }
+    loose_headings.extend(section.loose_headings)
+  }
+
+  var loose = ""
+  for spot in loose_headings.first_items(max_quoted_headings) {
+    loose.add("\nThe unnumbered heading at {quote(editor.document.value, spot)} goes too.")
+  }
+
+  others = loose_headings.size - max_quoted_headings
+  if others > 0 {
+    loose.add("\n{others.with_noun("other goes", "others go")} as well.")
   }
 
   "It has {line_count.with_noun("line", "lines")}, with {(entries.size - 1).with_noun("subsection", "subsections")}.{loose}"
