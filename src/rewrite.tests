@@ -274,3 +274,8 @@ test "after any moves, each link is to its heading as that now reads" (
 fn encoded(anchor: Str, is_encoded: Bool) -> Text {
   if is_encoded { anchor.percent_encode() } else { anchor }
 }
+
+test "an anchor on the line above a heading moves with it" {
+  expect after("[x](#b)\n<a name=\"a\"></a>\n# 1 A\n<a name=\"b\"></a>\n# 2 B\n", 0, :down)
+    == "[x](#b)\n<a name=\"b\"></a>\n# 1 B\n<a name=\"a\"></a>\n# 2 A\n"
+}
