@@ -279,3 +279,33 @@ test "an anchor on the line above a heading moves with it" {
   expect after("[x](#b)\n<a name=\"a\"></a>\n# 1 A\n<a name=\"b\"></a>\n# 2 B\n", 0, :down)
     == "[x](#b)\n<a name=\"b\"></a>\n# 1 B\n<a name=\"a\"></a>\n# 2 A\n"
 }
+
+test "after any moves, each anchor is still just above its own heading" (
+  styles: List<u8>,
+  steps: List<(u8, Step)>,
+) {
+  if styles.is_empty() { return }
+  tags = [
+    "<a name=\"@\"></a>\n",
+    "<A id='@' />\r\n\r\n",
+    "  <a id=section_1 class=@>\n",
+    "<a id=\"old\"></a>\n\n<a id=\"@\"></a>\n",
+    "<a id=\"old\"></a> <a name=\"@\"></a>\n\n\n",
+  ]
+  endings = ["", "\n", "<a href=\"x\"></a>\n", "<a id=\"x\">text</a>\n", "<a id=\"x\"></a>\ntext\n"]
+  parts = List.filled_by(styles.size, id => {
+    tags[styles[id] % 5].replace("@", "t{id}") + "@ T{id}\n" + endings[styles[id] / 5 % 5]
+  })
+
+  back = "<a id=\"index\"></a>\n# Index\n"
+  numbered = List.filled_by(parts.size, id => parts[id].replace("@", "# {id + 1}"))
+  document = Document.read(numbered.join("") + back)
+  outline = edited(document, steps.map(((choice, step)) => Edit.step(choice, step)))
+  numbering = Numbering.new(outline)
+  moved = outline.entries.map(entry => {
+    heading = "{"#".repeat(min(entry.depth, 6))} {numbering.number(entry.id) else ""}"
+    parts[entry.id].replace("@", heading)
+  })
+
+  expect new_text(document, outline).utf8_lossy() == moved.join("") + back
+}
