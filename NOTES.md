@@ -26,6 +26,7 @@
 - Saving closes gaps in the numbers and drops leading zeros, even if nothing was moved. Chapters count from the lowest chapter number in the file.
 - Text before the first section stays at the front. An unnumbered chapter after the last section stays at the end, with all that follows it.
 - Any other unnumbered heading belongs to the section above it. If it has more marks, they change with that section's. If not, it gets a warning.
+- A line that has only anchors, such as `<a name="pay"></a>`, goes with the heading below it, even across empty lines.
 - Marks stop at six, and deeper sections differ only by their numbers.
 - Headings in fenced code and HTML comments don't count, and nor do terms there. References do. A file with such a block left open is refused, as is one with no numbered heading.
 - A fence that's indented four columns more than its block's doesn't close it. A block that's itself indented by four ends at the next line with no indent, if it isn't closed by then.

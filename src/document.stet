@@ -97,7 +97,11 @@ pub fn Document.read(text: [u8]) -> Document {
   Document {
     front: source.passage(Span { start: 0, end: found.headings[0].heading.start }, 1, []),
     sections: all_sections,
-    back: source.passage(Span { start: back_start, end: text.size }, back_heading?.line else 0, []),
+    back: source.passage(
+      Span { start: back_start, end: text.size },
+      back_heading?.start_line else 0,
+      [],
+    ),
     chapter_marks: found.chapter_marks,
     first_chapter: found.first_chapter,
   }
@@ -227,7 +231,7 @@ fn Source.section(self, id: SectionId, numbered: NumberedHeading, end: Size) -> 
       loose_headings.push(Spot {
         home: :section(id),
         line: inner.line,
-        offset: inner.start - heading.start,
+        offset: inner.marks.start - heading.start,
       })
     }
   }
@@ -237,7 +241,7 @@ fn Source.section(self, id: SectionId, numbered: NumberedHeading, end: Size) -> 
     title: excerpt(@text, heading.title),
     level: numbered.level,
     marks: heading.marks.size(),
-    passage: @passage(Span { start: heading.start, end }, heading.line, slots),
+    passage: @passage(Span { start: heading.start, end }, heading.start_line, slots),
     loose_headings,
   }
 }
@@ -262,6 +266,11 @@ fn Source.passage(self, span: Span, first_line: Size, heading_slots: [Slot]) -> 
   for at, mention in mentions {
     role = @role_of(bytes, mentions, at) else continue
     slots.push(Slot { span: mention.span, line: mention.line, role })
+  }
+
+  // The anchors above a section's heading aren't prose.
+  if heading_slots.first() is some(marks) {
+    slots.retain(slot => span.start + slot.span.start >= marks.span.start)
   }
 
   // A number in a heading or a link may be a mention too. The slot that was added first wins.

@@ -20,8 +20,9 @@ pub fn Span.has(self, at: Size) -> Bool { @start <= at < @end }
 
 pub data Heading {
   line: Size,
-  // Where its line starts.
+  // Where its line starts, or else the anchors above it, such as <a name="pay"></a>.
   start: Size,
+  start_line: Size,
   marks: Span,
   number: Span?,
   // What follows the marks and the number.
@@ -45,6 +46,9 @@ const code_indent = 4
 pub fn structure(text: [u8]) -> Structure {
   var found = Structure { headings: [], blocks: [] }, open: OpenBlock? = none
   var start: Size = if text.starts_with(byte_order_mark) { byte_order_mark.size } else { 0 }
+
+  // Where the anchors that no text has followed yet begin, and their line.
+  var anchors: (Size, Size)? = none
   for index, line in text[start..].split_inclusive('\n') {
     end = start + line.size
     if open is some(block)
@@ -64,7 +68,14 @@ pub fn structure(text: [u8]) -> Structure {
       column = width(line[..line.find_in_or_end(ascii_set("`~<"))])
       open = OpenBlock { line: index + 1, start, column, closer }
     } else if heading(text[..start + line.trim_end().size], start, index + 1) is some(next) {
-      found.headings.push(next)
+      (top, start_line) = anchors else (start, index + 1)
+      found.headings.push(Heading { ..next, start: top, start_line })
+    }
+
+    if open is none and has_only_anchors(line) {
+      anchors = anchors else (start, index + 1)
+    } else if not line.trim().is_empty() {
+      anchors = none
     }
 
     start = end
@@ -115,6 +126,13 @@ fn opens(line: [u8]) -> Closer? {
   if is_inline_code { none } else { :fence(mark, size) }
 }
 
+fn has_only_anchors(line: [u8]) -> Bool {
+  tags = line.trim().strip_suffix(">") else return false
+  indent(line) < code_indent and tags.lower_ascii().split('>').all(tag => {
+    tag == "</a".bytes or (tag.trim_start().starts_with("<a ") and not tag.contains("href"))
+  })
+}
+
 // Reads the line that runs from `start` to the end of `text`.
 fn heading(text: [u8], start: Size, line: Size) -> Heading? {
   indent_end = text.skip(start, " ")
@@ -129,11 +147,18 @@ fn heading(text: [u8], start: Size, line: Size) -> Heading? {
     after = text.skip(number.end, ascii_set(".):*"))
     if after == text.size or blanks.has(text[after]) or text[after..].starts_with("\u{a0}") {
       title = Span { start: text.skip(after, blanks), end: text.size }
-      return Heading { line, start, marks, number, title }
+      return Heading { line, start, start_line: line, marks, number, title }
     }
   }
 
-  Heading { line, start, marks, number: none, title: Span { start: content, end: text.size } }
+  Heading {
+    line,
+    start,
+    start_line: line,
+    marks,
+    number: none,
+    title: Span { start: content, end: text.size },
+  }
 }
 
 // Reads a number such as 4 or 4.2.1. A dot that no digit follows isn't part of it.
