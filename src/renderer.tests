@@ -2,6 +2,7 @@
 // each heading names it, and line k at the top of the text links to the kth heading.
 import ./document { Document }
 import ./editor { Editor }
+import ./outline { Side }
 import ./rewrite
 
 // Lists each heading's anchor and name. As on GitHub, a repeated anchor gets -1, -2 and so on.
@@ -29,6 +30,15 @@ fn saved(editor: Editor) -> Text {
   rewrite.new_text(editor.document.value, editor.outline.value).utf8_lossy()
 }
 
+// Returns the name of the heading that each link leads to in the saved text.
+fn destinations(editor: Editor, dot: Str) -> List<Text?> {
+  text = saved(editor)
+  anchors = anchors_in(text, dot)
+  text.lines().filter(line => line.starts_with("[x]")).map(line => {
+    anchors.first_where(((anchor, _)) => line == "[x](#{anchor})")?.1
+  })
+}
+
 fn has_warning(editor: Editor, link: Size) -> Bool {
   editor.warnings.value.any(warning => warning.spot.line == link + 1)
 }
@@ -46,4 +56,51 @@ test "there's a warning when two headings with one anchor change places" {
   var editor = with_links(named(["# 1 A", "## Example", "# 2 B", "## Example"]), "")
   expect editor.step(:down)
   expect has_warning(editor, 1) and has_warning(editor, 3)
+}
+
+type Moves = List<(u8, u8, Side)> where it.size <= 6
+
+fn move_all(edit editor: Editor, moves: Moves) {
+  for (from, to, side) in moves {
+    editor.select(from % editor.outline.entries.size)
+    _ = editor.put_beside(to % editor.outline.entries.size, side)
+  }
+}
+
+// With twelve chapters and one title, 1.1 and 11 have the same anchor, and so do 1.2 and 12.
+fn alike_headings(extras: [u8]) -> List<Text> {
+  var headings = List<Text>()
+  for chapter in 1..=12 {
+    headings.push("# {chapter} Rates")
+    extra = extras.get(chapter - 1) else 1
+    for section in 1..=extra % 3 { headings.push("## {chapter}.{section} Rates") }
+    if extra / 3 % 3 == 1 { headings.push("### Example") }
+    if extra / 3 % 3 == 2 { headings.push("### 2. Rates") }
+  }
+
+  headings
+}
+
+test "a link gets a warning exactly when it no longer leads to its heading" (
+  extras: List<u8>,
+  moves: Moves,
+) {
+  var editor = with_links(named(alike_headings(extras)), "")
+  move_all(edit editor, moves)
+  for link, name in destinations(editor, "") {
+    expect has_warning(editor, link) == (name != "H{link}")
+  }
+}
+
+test "a link that has its number's dots always leads to its heading" (
+  extras: List<u8>,
+  moves: Moves,
+) {
+  dot = each(".", "-")
+  headings = alike_headings(extras.map(extra => extra % 3))
+  var editor = with_links(named(headings), dot)
+  move_all(edit editor, moves)
+  for link, name in destinations(editor, dot) {
+    if headings[link].has('.') { expect name == "H{link}" and not has_warning(editor, link) }
+  }
 }
