@@ -4,8 +4,9 @@
 - **Should the number in the label of an HTML link or a `[label][r]` link be repaired?** Only inline links were asked for. In the others, a label such as `4.2 Sick leave` is doubtful and gets a warning, but one with no dot, such as `4 Leave`, is passed over.
 - **Is `# 4 Leave` a chapter or a title, if the only numbers below it are steps such as `## 1. Ask`?** It can't be told from `# 10 rules` above chapter 1, so here it's a title, and the steps are the chapters. A text that has been cut down to one such chapter opens that way the next time.
 - **Should deleting the section that holds `[r]: #42-sick-leave` list the `[label][r]` links that use it?** Here only the definition counts as a link, so its uses elsewhere lose their address unseen. Footnotes do too.
-- **Should a link that's tied to no heading get a warning?** Here it's passed over, since it may lead to an unnumbered heading or an id of the writer's own. But so is `#11-rates-1`, a renderer's name for the second of two headings with one anchor, such as `1.1 Rates` and `11 Rates`, and it then goes stale.
+- **Should a link that's tied to no heading get a warning?** Here it's passed over, since it may lead to an unnumbered heading or an id of the writer's own.
 - **Should a link to a heading that has a numbered link in it, as `# 2 Beyond [1 Pay](#1-pay)` has, follow that label too?** Here the label's number is repaired in the heading, but not in links to the heading.
+- **May the `-1` in a link such as `#example-1` be added, changed or dropped?** It tells apart headings with one anchor, by their order. It's neither a mark nor a section's number, so here it's kept, and there's a warning if the link then misses its heading.
 
 ## What must always hold
 1. Every reference points to the same section after a change as before it. One whose section is gone never points to another. That goes for a link to a numbered heading too, whether it's inline, a definition or HTML.
@@ -44,6 +45,7 @@
 - A reference to a number that two sections had follows the first, with a warning.
 - A link's label has its number repaired only in the form `[4.2 Sick leave](#42-sick-leave)`, with or without a title, and then whatever word comes before it. In the other forms it's ordinary text, and so is any title. An address is never read as text.
 - A link finds its heading whether or not the anchor has the letters of the heading's HTML tags, comments and entities, so `#4-qa` leads to `# 4 Q&amp;A`.
+- Where headings have one anchor, as `1.1 Rates` and `11 Rates` do, `#11-rates` means the first and `#11-rates-1` the second, as on GitHub. `#1.1-rates` goes by its dots.
 - An anchor keeps the dots, hyphens or underscores between the parts of its number, as in `#4.2-sick-leave`. One that had none, such as a chapter's, gets none.
 - Before a deletion, a link counts as one place together with a reference to the same section in its label.
 - If a heading's title has a reference in it, that number is repaired in links to the heading too, and counts as a reference there.

@@ -30,6 +30,7 @@ pub data Document {
   back: Passage,
   chapter_marks: Size,
   first_chapter: Size,
+  index: anchors.Index,
 }
   where sections.size > 0
     and sections[0].level == 1
@@ -73,7 +74,7 @@ pub fn Document.read(text: [u8]) -> Document {
   source = Source {
     text,
     headings: structure.headings,
-    anchor_numbers: numbers_by_anchor(text, found.headings, ids),
+    index: anchor_index(text, structure.headings, found.headings, back_start, ids),
     ids,
   }
 
@@ -104,6 +105,7 @@ pub fn Document.read(text: [u8]) -> Document {
     ),
     chapter_marks: found.chapter_marks,
     first_chapter: found.first_chapter,
+    index: source.index,
   }
 }
 
@@ -167,50 +169,44 @@ fn ids_by_number(text: [u8], headings: [NumberedHeading]) -> Map<Text, SectionId
   ids
 }
 
-// Lists the numbers in each heading that a move can change, with its own first.
-fn numbers_by_anchor(
+fn anchor_index(
   text: [u8],
-  headings: [NumberedHeading],
+  headings: [Heading],
+  numbered: [NumberedHeading],
+  back_start: Size,
   ids: Map<Text, SectionId>,
-) -> Map<Text, List<anchors.Number>> {
-  var by_anchor = Map<Text, List<anchors.Number>>()
-  for id, numbered in headings {
-    start = numbered.heading.marks.end
-    words = text[start..numbered.heading.title.end]
-    own = Span { start: numbered.number.start - start, end: numbered.number.end - start }
+) -> anchors.Index {
+  var index = anchors.Index.new()
+  for heading in headings {
+    start = heading.marks.end
+    words = text[start..heading.title.end]
+    last_begun = numbered.partition_point(section => section.heading.start <= heading.start) - 1
+    id = SectionId.of(last_begun) else {
+      index.add(:front, words, none, [])
+      continue
+    }
+
+    if numbered[id].heading.start != heading.start {
+      index.add(if heading.start < back_start { :section(id) } else { :back }, words, none, [])
+      continue
+    }
+
+    own = Span { start: numbered[id].number.start - start, end: numbered[id].number.end - start }
     var numbers: List<(SectionId, Span)> = [(id, own)]
-    for mention in references.find(words, tokens.split(words, numbered.heading.line)) {
+    for mention in references.find(words, tokens.split(words, heading.line)) {
       if mention.reading is :doubtful or mention.span == own { continue }
       target = ids.get(normalize(excerpt(words, mention.span))) else continue
       numbers.push((target, mention.span))
     }
 
-    add_anchor(edit by_anchor, words, numbers)
-    plain = anchors.without_html(words)
-    if plain != words {
-      add_anchor(edit by_anchor, plain, numbers.filter(((_, span)) => plain[span.start] != ' '))
-    }
+    index.add(:section(id), words, excerpt(words, own), numbers)
   }
 
-  by_anchor
-}
-
-fn add_anchor(
-  edit by_anchor: Map<Text, List<anchors.Number>>,
-  words: [u8],
-  numbers: [(SectionId, Span)],
-) {
-  in_anchor = numbers.map(((id, span)) => anchors.Number(id, words, span))
-  _ = by_anchor.get_or_insert(anchors.key(words), in_anchor)
+  index
 }
 
 // The whole text while it's being cut up. Its spans count from the start of the file.
-type Source {
-  text: [u8],
-  headings: [Heading],
-  ids: Map<Text, SectionId>,
-  anchor_numbers: Map<Text, List<anchors.Number>>,
-}
+type Source { text: [u8], headings: [Heading], ids: Map<Text, SectionId>, index: anchors.Index }
 
 fn Source.find(self, number: Str) -> SectionId? { try @ids.get(normalize(number)) }
 
@@ -261,7 +257,7 @@ fn Source.passage(self, span: Span, first_line: Size, heading_slots: [Slot]) -> 
   })
 
   all_tokens = tokens.split(bytes, first_line)
-  slots.append(anchors.slots(bytes, all_tokens, @anchor_numbers))
+  slots.append(anchors.slots(bytes, all_tokens, @index))
   mentions = references.find(bytes, all_tokens)
   for at, mention in mentions {
     role = @role_of(bytes, mentions, at) else continue
@@ -276,7 +272,12 @@ fn Source.passage(self, span: Span, first_line: Size, heading_slots: [Slot]) -> 
   // A number in a heading or a link may be a mention too. The slot that was added first wins.
   slots.sort_by_int(slot => slot.span.start)
   slots.dedup_by(slot => slot.span.start)
-  Passage { bytes: copy bytes, first_line, slots }
+  Passage {
+    bytes: copy bytes,
+    first_line,
+    slots,
+    heading_links: anchors.heading_links(bytes, all_tokens, @index),
+  }
 }
 
 // Returns none for a doubtful number that no section has.

@@ -1,4 +1,5 @@
 // A stretch of the writer's text, with the few places in it that may be rewritten.
+import ./anchors { HeadingLink }
 import ./markdown { Span }
 import ./outline { SectionId }
 
@@ -21,7 +22,12 @@ pub data Reference { target: SectionId, range_start: SectionId? = none }
 // `line` is the line of the original file.
 pub data Slot { span: Span, line: Size, role: Role }
 
-pub data Passage { bytes: List<u8>, first_line: Size, slots: List<Slot> }
+pub data Passage {
+  bytes: List<u8>,
+  first_line: Size,
+  slots: List<Slot>,
+  heading_links: List<HeadingLink> = [],
+}
   where every at, slot in slots {
     gap_start(slots, at) <= slot.span.start and slot.span.end <= bytes.size
   }

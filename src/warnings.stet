@@ -10,6 +10,8 @@ pub type Problem =
   | definition_deleted(term: Text)
   | target_deleted(SectionId)
   | range_changed
+  // Headings with one anchor are told apart by their order, and a link's is no longer where it was.
+  | anchor_shared
   // A doubtful number is the old number of this section.
   | left_alone(SectionId)
   // The rest were there when the file was opened.
@@ -26,6 +28,7 @@ pub type Severity = caused | possible | inherited
 pub fn Problem.severity(self) -> Severity {
   match self {
     :used_early(_, _) | :definition_deleted(_) | :target_deleted(_) | :range_changed => :caused
+    :anchor_shared => :caused
     :left_alone(_) => :possible
     :was_used_early(_, _) | :dangling | :shared_number(_) | :loose_heading => :inherited
   }
@@ -56,7 +59,28 @@ pub fn find(document: Document, links: [Link], numbering: Numbering) -> List<War
     }
   }
 
+  warnings.append(shared_anchors(document, numbering))
   warnings
+}
+
+fn shared_anchors(document: Document, numbering: Numbering) -> List<Warning> {
+  claim every warning in result { not is_deleted(warning.spot.home, numbering) }
+
+  repeats = document.index.repeats(numbering)
+  var found = List<Warning>()
+  for home in document.homes() {
+    if is_deleted(home, numbering) { continue }
+    for link in document.passage(home).heading_links {
+      if link.target.repeats is some(was)
+          and repeats[link.target.anchor] is some(now)
+          and now != was {
+        spot = Spot { home, line: link.line, offset: link.offset }
+        found.push(Warning { spot, problem: :anchor_shared })
+      }
+    }
+  }
+
+  found
 }
 
 fn is_deleted(home: Home, numbering: Numbering) -> Bool {

@@ -20,6 +20,7 @@ pub fn warning(editor: Editor, found: Warning) -> Text {
     :definition_deleted(term) => "\"{term}\" is used, but its definition is deleted"
     :target_deleted(id) => "refers to the deleted {old_name(editor.document.value, id)}"
     :range_changed => "a range no longer covers the same sections"
+    :anchor_shared => "a link misses its heading, since headings with one anchor go by their order"
     :left_alone(id) =>
       "a number is left as it is, but may mean the old {old_name(editor.document.value, id)}"
     :dangling => "refers to a section that doesn't exist"
