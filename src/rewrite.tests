@@ -309,3 +309,10 @@ test "after any moves, each anchor is still just above its own heading" (
 
   expect new_text(document, outline).utf8_lossy() == moved.join("") + back
 }
+
+test "a link follows any heading whose words a move changes" {
+  expect after("[x](#beyond-section-1)\n# 1 A\n# 2 B\n## Beyond section 1\n", 0, :down)
+    == "[x](#beyond-section-2)\n# 1 B\n## Beyond section 2\n# 2 A\n"
+  expect after("[x](#2-beyond-1-a)\n# 1 A\n# 2 Beyond [1 A](#1-a)\n", 0, :down)
+    == "[x](#1-beyond-2-a)\n# 1 Beyond [2 A](#2-a)\n# 2 A\n"
+}
