@@ -11,7 +11,7 @@ fn anchors_in(text: Str, dot: Str) -> List<(Text, Text)> {
   var found = List<(Text, Text)>(), seen = Map<Text, Int>()
   for at, line in lines {
     if not line.starts_with("#") { continue }
-    words = line.trim_start_chars("#").trim().lower_ascii()
+    words = without_links(line.trim_start_chars("#").trim().lower_ascii())
     slug = words.replace(". ", " ").replace(".", dot).replace(" ", "-")
     earlier = seen.get(slug) else 0
     found.push((if earlier == 0 { copy slug } else { "{slug}-{earlier}" }, copy lines[at + 1]))
@@ -19,6 +19,13 @@ fn anchors_in(text: Str, dot: Str) -> List<(Text, Text)> {
   }
 
   found
+}
+
+// Leaves just the label of each link.
+fn without_links(words: Str) -> Text {
+  (before, some(rest)) = words.cut('[') else return words
+  (label, target) = rest.cut(']')
+  before + label + without_links((target else "").cut(')').1 else "")
 }
 
 fn with_links(body: Str, dot: Str) -> Editor {
@@ -102,5 +109,34 @@ test "a link that has its number's dots always leads to its heading" (
   move_all(edit editor, moves)
   for link, name in destinations(editor, dot) {
     if headings[link].has('.') { expect name == "H{link}" and not has_warning(editor, link) }
+  }
+}
+
+test "a link leads to its heading after any moves, whatever references the heading has" (
+  choices: List<u8>,
+  moves: Moves,
+) {
+  wordings = [
+    "",
+    " beyond section 2",
+    " in sections 1.1 to 3",
+    " 24 hours",
+    " clause 2",
+    " as [2 B](#2-b)",
+    " as [section 1.1](#11-c)",
+    ` as [this](#2-b "See section 3") and section 1`,
+  ]
+  shapes = [
+    "# Front@", "# 1 A@", "## Notes@", "## 1.1 C", "## 1.2 D@", "### 2 Step@", "# 2 B", "# 3 E@",
+    "# Back@", "## End@",
+  ]
+  headings = List.filled_by(shapes.size, at => {
+    shapes[at].replace("@", wordings[(choices.get(at) else 0) % wordings.size])
+  })
+
+  var editor = with_links(named(headings), "")
+  move_all(edit editor, moves)
+  for link, name in destinations(editor, "") {
+    expect name == "H{link}" and not has_warning(editor, link)
   }
 }
