@@ -5,7 +5,6 @@
 - **Is `# 4 Leave` a chapter or a title, if the only numbers below it are steps such as `## 1. Ask`?** It can't be told from `# 10 rules` above chapter 1, so here it's a title, and the steps are the chapters. A text that has been cut down to one such chapter opens that way the next time.
 - **Should deleting the section that holds `[r]: #42-sick-leave` list the `[label][r]` links that use it?** Here only the definition counts as a link, so its uses elsewhere lose their address unseen. Footnotes do too.
 - **Should a link that's tied to no heading get a warning?** Here it's passed over, since it may lead to an unnumbered heading or an id of the writer's own.
-- **Should a link to a heading that has a numbered link in it, as `# 2 Beyond [1 Pay](#1-pay)` has, follow that label too?** Here the label's number is repaired in the heading, but not in links to the heading.
 - **May the `-1` in a link such as `#example-1` be added, changed or dropped?** It tells apart headings with one anchor, by their order. It's neither a mark nor a section's number, so here it's kept, and there's a warning if the link then misses its heading.
 
 ## What must always hold
@@ -48,7 +47,7 @@
 - Where headings have one anchor, as `1.1 Rates` and `11 Rates` do, `#11-rates` means the first and `#11-rates-1` the second, as on GitHub. `#1.1-rates` goes by its dots.
 - An anchor keeps the dots, hyphens or underscores between the parts of its number, as in `#4.2-sick-leave`. One that had none, such as a chapter's, gets none.
 - Before a deletion, a link counts as one place together with a reference to the same section in its label.
-- If a heading's title has a reference in it, that number is repaired in links to the heading too, and counts as a reference there.
+- If any heading has a reference or a numbered label in it, that number is repaired in links to the heading too, and counts as a reference there.
 - A number is doubtful if it's part of a name, an address or a formula, as in `chapter_1.md`, `section[1]` and `ch > 1`, or opens brackets that aren't a link's label, as in `see [1]`.
 - A number that begins a line as `2. ` or `2) ` does is doubtful. It's a reference only if the line above breaks off at words such as `in section` or `sections 1 and`, and no item of a list lines up with it.
 - If a list breaks off before its "and", "or" or "to", as `chapters 2 above and 1 below` does, the other numbers in its sentence are doubtful.

@@ -14,15 +14,6 @@ const entity_name = ascii_set_where(c => c.is_letter() or c.is_digit() or c == '
 // `digits` counts only digits, since a heading and its anchor have the same ones.
 pub data Number { id: SectionId, digits: Span }
 
-// `span` is where the number is in the heading's text.
-fn Number.new(id: SectionId, heading: [u8], span: Span) -> Number {
-  start = digit_positions(key(heading[..span.start])).size
-  Number {
-    id,
-    digits: Span { start, end: start + digit_positions(heading[span.start..span.end]).size },
-  }
-}
-
 // One way to name a heading. If it's a section's, its own `number` is the first of its `numbers`.
 pub data Anchor { home: Home, key: Text, number: Text?, numbers: List<Number> }
 
@@ -35,18 +26,33 @@ pub data Target { anchor: Size, repeats: Size? }
 
 pub fn Index.new() -> Index { Index {} }
 
-// `words` is the heading's text, and each span is one of the numbers in it that a move can change.
-pub fn Index.add(edit self, home: Home, words: [u8], number: Text?, numbers: [(SectionId, Span)]) {
-  plain = without_html(words)
-  (whole_key, plain_key) = (key(words), key(plain))
-  in_whole = numbers.map(((id, span)) => Number(id, words, span))
-  @push(Anchor { home, key: whole_key, number, numbers: in_whole })
-  if plain_key != whole_key {
-    in_plain = numbers
-      .filter(((_, span)) => plain[span.start] != ' ')
-      .map(((id, span)) => Number(id, plain, span))
-    @push(Anchor { home, key: plain_key, number, numbers: in_plain })
+// `words` is the heading's text, and `heading_slots` are the places in it that may be rewritten.
+pub fn Index.add(edit self, home: Home, words: [u8], heading_slots: [Slot]) {
+  whole = Anchor(home, words, heading_slots)
+  plain = Anchor(home, without_html(words), heading_slots)
+  @push(whole)
+  if plain.key != whole.key { @push(plain) }
+}
+
+fn Anchor.new(home: Home, words: [u8], heading_slots: [Slot]) -> Anchor {
+  var anchor = Anchor { home, key: "", number: none, numbers: [] }, digit_count: Size = 0
+  for token in key_tokens(words) {
+    piece = token.folded(words).replace(".", "")
+    digits = Span { start: digit_count, end: digit_count + digit_positions(piece).size }
+    match heading_slots.first_where(slot => slot.span == token.span)?.role {
+      some(:heading_number(id)) => {
+        anchor.number = excerpt(words, token.span)
+        anchor.numbers.push(Number { id, digits })
+      }
+      some(:reference(reference)) => anchor.numbers.push(Number { id: reference.target, digits })
+      else => {}
+    }
+
+    anchor.key.add(piece)
+    digit_count = digits.end
   }
+
+  anchor
 }
 
 fn Index.push(edit self, take anchor: Anchor) {
@@ -143,8 +149,11 @@ fn digit_positions(text: [u8]) -> List<Size> {
 // Returns a heading's text or an anchor without its case or its punctuation, since Markdown's
 // renderers differ on what they do with those.
 pub fn key(text: [u8]) -> Text {
-  words = tokens.split(text, 0).filter(token => token.kind is :word | :number)
-  words.map(token => token.folded(text)).join("").replace(".", "")
+  key_tokens(text).map(token => token.folded(text)).join("").replace(".", "")
+}
+
+fn key_tokens(text: [u8]) -> List<Token> {
+  tokens.split(text, 0).filter(token => token.kind is :word | :number and not token.is_in_title)
 }
 
 // Returns a heading's text with spaces in place of its HTML tags, comments and entities, which most
@@ -192,12 +201,14 @@ pub fn slots(text: [u8], all_tokens: [Token], index: Index) -> List<Slot> {
     }
 
     target = index.find(fragment) else continue
-    for at, number in index.anchors[target.anchor].numbers {
+    anchor = index.anchors[target.anchor]
+    for at, number in anchor.numbers {
       within = number.span_in(fragment) else break
       span = Span { start: start + within.start, end: start + within.end }
       found.push(Slot { span, line, role: :anchor(number.id, link.label) })
 
       if at == 0
+          and anchor.number is not none
           and link.form is :inline
           and label_number(text, all_tokens[..token_at(all_tokens, link.target.start)])
             is some(label)

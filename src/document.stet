@@ -70,13 +70,16 @@ pub fn Document.read(text: [u8]) -> Document {
 
   back_start = back_heading?.start else text.size
 
-  ids = ids_by_number(text, found.headings)
-  source = Source {
+  var source = Source {
     text,
     headings: structure.headings,
-    index: anchor_index(text, structure.headings, found.headings, back_start, ids),
-    ids,
+    ids: ids_by_number(text, found.headings),
+    index: anchors.Index.new(),
   }
+
+  // A heading may have a link in it, whose label is only understood once every heading is known.
+  source.index = source.anchor_index(found.headings, back_start)
+  source.index = source.anchor_index(found.headings, back_start)
 
   var all_sections = List<Section>()
   for id, numbered in found.headings {
@@ -169,46 +172,32 @@ fn ids_by_number(text: [u8], headings: [NumberedHeading]) -> Map<Text, SectionId
   ids
 }
 
-fn anchor_index(
-  text: [u8],
-  headings: [Heading],
-  numbered: [NumberedHeading],
-  back_start: Size,
-  ids: Map<Text, SectionId>,
-) -> anchors.Index {
-  var index = anchors.Index.new()
-  for heading in headings {
-    start = heading.marks.end
-    words = text[start..heading.title.end]
-    last_begun = numbered.partition_point(section => section.heading.start <= heading.start) - 1
-    id = SectionId.of(last_begun) else {
-      index.add(:front, words, none, [])
-      continue
-    }
-
-    if numbered[id].heading.start != heading.start {
-      index.add(if heading.start < back_start { :section(id) } else { :back }, words, none, [])
-      continue
-    }
-
-    own = Span { start: numbered[id].number.start - start, end: numbered[id].number.end - start }
-    var numbers: List<(SectionId, Span)> = [(id, own)]
-    for mention in references.find(words, tokens.split(words, heading.line)) {
-      if mention.reading is :doubtful or mention.span == own { continue }
-      target = ids.get(normalize(excerpt(words, mention.span))) else continue
-      numbers.push((target, mention.span))
-    }
-
-    index.add(:section(id), words, excerpt(words, own), numbers)
-  }
-
-  index
-}
-
 // The whole text while it's being cut up. Its spans count from the start of the file.
 type Source { text: [u8], headings: [Heading], ids: Map<Text, SectionId>, index: anchors.Index }
 
 fn Source.find(self, number: Str) -> SectionId? { try @ids.get(normalize(number)) }
+
+// An anchor's numbers are its heading's slots, so that the two change together.
+fn Source.anchor_index(self, numbered: [NumberedHeading], back_start: Size) -> anchors.Index {
+  var index = anchors.Index.new()
+  for heading in @headings {
+    begun = numbered.partition_point(section => section.heading.start <= heading.start)
+    home: Home = match SectionId.of(begun - 1) {
+      none => :front
+      some(id) => if heading.start < back_start { :section(id) } else { :back }
+    }
+
+    var own = List<Slot>()
+    if home is :section(id) and numbered[id].heading == heading {
+      own.push(Slot { span: numbered[id].number, line: heading.line, role: :heading_number(id) })
+    }
+
+    words = @passage(Span { start: heading.marks.end, end: heading.title.end }, heading.line, own)
+    index.add(home, words.bytes, words.slots)
+  }
+
+  index
+}
 
 fn Source.section(self, id: SectionId, numbered: NumberedHeading, end: Size) -> Section {
   claim numbered.heading.start <= end <= @text.size
