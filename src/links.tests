@@ -41,3 +41,22 @@ test "each link is listed, and only a reference in its own label is counted with
   )
   expect trials.listed_for(trials.rates, body) == List.filled(count, 4)
 }
+
+test "a link to anything in a section is listed before it's deleted" {
+  text = """
+    # 1 Pay
+    [form][r]
+    note[^n]
+    [list](#checklist)
+    [own](#mine)
+    # 2 Leave
+    ## Checklist
+    <a id="mine"></a> Here.
+
+    [r]: https://x.example/form
+    [^n]: A note.
+    """
+  document = Document.read(text)
+  expect referrers(find(document), document.original_outline(), 1).map(link => link.spot.line)
+    == [2, 3, 4, 5]
+}
