@@ -1,8 +1,10 @@
 // The text as it was opened, cut into sections. It never changes: an Outline says what's moved.
 import ./anchors
-import ./markdown { Heading, Span, excerpt }
+import ./hyperlinks
+import ./markdown { Heading, Span, Structure, excerpt }
+import ./names { Names }
 import ./outline { Outline, SectionId }
-import ./passage { Passage, Reference, Role, Slot }
+import ./passage { NameUse, Passage, Reference, Role, Slot }
 import ./references { Mention }
 import ./sections { NumberedHeading, normalize }
 import ./tokens
@@ -72,14 +74,17 @@ pub fn Document.read(text: [u8]) -> Document {
 
   var source = Source {
     text,
-    headings: structure.headings,
+    structure,
+    numbered: found.headings,
+    back_start,
+    names: Names(text, structure),
     ids: ids_by_number(text, found.headings),
     index: anchors.Index.new(),
   }
 
   // A heading may have a link in it, whose label is only understood once every heading is known.
-  source.index = source.anchor_index(found.headings, back_start)
-  source.index = source.anchor_index(found.headings, back_start)
+  source.index = source.anchor_index()
+  source.index = source.anchor_index()
 
   var all_sections = List<Section>()
   for id, numbered in found.headings {
@@ -173,23 +178,32 @@ fn ids_by_number(text: [u8], headings: [NumberedHeading]) -> Map<Text, SectionId
 }
 
 // The whole text while it's being cut up. Its spans count from the start of the file.
-type Source { text: [u8], headings: [Heading], ids: Map<Text, SectionId>, index: anchors.Index }
+type Source {
+  text: [u8],
+  structure: read Structure,
+  numbered: [NumberedHeading],
+  back_start: Size,
+  names: Names,
+  ids: Map<Text, SectionId>,
+  index: anchors.Index,
+}
 
 fn Source.find(self, number: Str) -> SectionId? { try @ids.get(normalize(number)) }
 
-// An anchor's numbers are its heading's slots, so that the two change together.
-fn Source.anchor_index(self, numbered: [NumberedHeading], back_start: Size) -> anchors.Index {
-  var index = anchors.Index.new()
-  for heading in @headings {
-    begun = numbered.partition_point(section => section.heading.start <= heading.start)
-    home: Home = match SectionId.of(begun - 1) {
-      none => :front
-      some(id) => if heading.start < back_start { :section(id) } else { :back }
-    }
+fn Source.home_at(self, position: Size) -> Home {
+  if position >= @back_start { return :back }
+  begun = @numbered.partition_point(section => section.heading.start <= position)
+  if begun == 0 { :front } else { :section(begun - 1) }
+}
 
+// An anchor's numbers are its heading's slots, so that the two change together.
+fn Source.anchor_index(self) -> anchors.Index {
+  var index = anchors.Index.new()
+  for heading in @structure.headings {
+    home = @home_at(heading.start)
     var own = List<Slot>()
-    if home is :section(id) and numbered[id].heading == heading {
-      own.push(Slot { span: numbered[id].number, line: heading.line, role: :heading_number(id) })
+    if home is :section(id) and @numbered[id].heading == heading {
+      own.push(Slot { span: @numbered[id].number, line: heading.line, role: :heading_number(id) })
     }
 
     words = @passage(Span { start: heading.marks.end, end: heading.title.end }, heading.line, own)
@@ -232,8 +246,9 @@ fn Source.section(self, id: SectionId, numbered: NumberedHeading, end: Size) -> 
 }
 
 fn Source.headings_in(self, span: Span) -> [Heading] {
-  first = @headings.partition_point(heading => heading.start < span.start)
-  @headings[first..@headings.partition_point(heading => heading.start < span.end)]
+  first = @structure.headings.partition_point(heading => heading.start < span.start)
+  end = @structure.headings.partition_point(heading => heading.start < span.end)
+  @structure.headings[first..end]
 }
 
 fn Source.passage(self, span: Span, first_line: Size, heading_slots: [Slot]) -> Passage {
@@ -266,7 +281,36 @@ fn Source.passage(self, span: Span, first_line: Size, heading_slots: [Slot]) -> 
     first_line,
     slots,
     heading_links: anchors.heading_links(bytes, all_tokens, @index),
+    name_uses: @name_uses(span, first_line),
   }
+}
+
+fn Source.name_uses(self, span: Span, first_line: Size) -> List<NameUse> {
+  bytes = @text[span.start..span.end]
+  var found = List<(Span, Home)>()
+  for link in hyperlinks.find(bytes) {
+    fragment = anchors.fragment_of(bytes, link) else continue
+    anchor = @index.find(fragment).map(target => @index.anchors[target.anchor])
+    if anchor?.number is not none { continue }
+    home = @names.find_id(fragment).map(position => @home_at(position))
+      else anchor?.home
+      else @names.find_title(fragment).map(position => @home_at(position))
+    found.push((link.address, home else continue))
+  }
+
+  for link in @names.links_in(bytes) {
+    if not link.defines {
+      brackets = Span { start: link.name.start - 1, end: link.name.end + 1 }
+      found.push((brackets, @home_at(link.definition.position)))
+    }
+  }
+
+  line_breaks = bytes.find_all_bytes("\n")
+  found.filter_map(((name, home)) => {
+    if @structure.is_in_block(span.start + name.start) { return none }
+    line = first_line + line_breaks.partition_point(at => at < name.start)
+    NameUse { line, offset: name.start, name: excerpt(bytes, name).words().list().join(" "), home }
+  })
 }
 
 // Returns none for a doubtful number that no section has.

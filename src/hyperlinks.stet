@@ -80,12 +80,16 @@ table title_closer(opener: u8) -> u8? {
   else        => none
 }
 
+// Whether this is inside brackets that begin a line, and that a colon follows.
+pub fn begins_definition(text: [u8], label: Span) -> Bool {
+  if not text[label.end..].starts_with("]:") { return false }
+  before = (text[..label.start].strip_suffix("[") else return false).trim_end_chars(line_leads)
+  before.is_empty() or before.ends_with("\n") or before == byte_order_mark.bytes
+}
+
 fn definition(text: [u8], label: Span) -> Hyperlink? {
-  if not text[label.end..].starts_with("]:") { return none }
-  before = (try text[..label.start].strip_suffix("[")).trim_end_chars(line_leads)
-  begins_line = before.is_empty() or before.ends_with("\n") or before == byte_order_mark.bytes
   is_footnote = text[label.start] == '^'
-  if not begins_line or is_footnote { return none }
+  if not begins_definition(text, label) or is_footnote { return none }
 
   // "[Note]: see section 4" and "[Source]: §4" are prose.
   (address, end) = markdown_address(text, label.end + 2, ascii_set(" \t\r\n"))
@@ -108,11 +112,50 @@ fn markdown_address(text: [u8], from: Size, stops: AsciiSet) -> (Span, Size) {
   (if is_quoted { Span { start: start + 1, end: end - 1 } } else { Span { start, end } }, end)
 }
 
-// It goes through the attributes one by one, since "href=" may be a part of some other one.
 fn html_link(text: [u8], start: Size) -> Hyperlink? {
   if not text[start..].starts_with_no_case_ascii("<a") { return none }
-  var at = start + 2
-  if text.get(at) is not some(' ' | '\t' | '\r' | '\n') { return none }
+  (address, end) = try attribute(text, start + 2, "href")
+  if text[address.start..address.end].has('\n') { return none }
+  label = Span { start: end, end: end_of(text, end, ascii_set("<\n")) }
+  Hyperlink { form: :html, label, address, target: address }
+}
+
+// Lists what's inside each innermost pair of brackets, apart from the labels of inline links.
+pub fn brackets(text: [u8]) -> List<Span> {
+  text.find_all_bytes("[").filter_map(opener => {
+    if text.get(opener - 1) == '\\' { return none }
+    var end = end_of(text, opener + 1, ascii_set("[]"))
+    while end < text.size and text[end - 1] == '\\' { end = end_of(text, end + 1, ascii_set("[]")) }
+    is_pair = text.get(end) == ']' and text.get(end + 1) != '('
+    if is_pair { Span { start: opener + 1, end } } else { none }
+  })
+}
+
+// Lists the ids that the writer has given, as in <p id="pay">, <a name="pay"> or {#pay}.
+pub fn ids(text: [u8]) -> List<Span> {
+  var found = List<Span>()
+  for start in text.find_all_bytes("<") {
+    tag_end = text.skip(start + 1, attribute_name)
+    if tag_end == start + 1 { continue }
+    if attribute(text, tag_end, "id") is some((id, _)) { found.push(id) }
+    if text[start + 1..tag_end].equals_no_case_ascii("a")
+        and attribute(text, tag_end, "name") is some((name, _)) {
+      found.push(name)
+    }
+  }
+
+  for start in text.find_all_bytes("\{#") {
+    found.push(Span { start: start + 2, end: end_of(text, start + 2, ascii_set(" \t\r\n\{}")) })
+  }
+
+  found
+}
+
+// Returns an attribute of the tag whose name ends at `tag_end`, and where it ends with its quotes.
+// It goes through them one by one, since "href=" may be a part of some other one.
+fn attribute(text: [u8], tag_end: Size, name: Str) -> (Span, Size)? {
+  if text.get(tag_end) is not some(' ' | '\t' | '\r' | '\n') { return none }
+  var at = tag_end
   loop {
     name_start = past_space(text, at)
     at = text.skip(name_start, attribute_name)
@@ -121,12 +164,7 @@ fn html_link(text: [u8], start: Size) -> Hyperlink? {
     if text.get(equals) != '=' { continue }
 
     (value, end) = try attribute_value(text, past_space(text, equals + 1))
-    if text[name_start..at].equals_no_case_ascii("href") {
-      if text[value.start..value.end].has('\n') { return none }
-      label = Span { start: end, end: end_of(text, end, ascii_set("<\n")) }
-      return Hyperlink { form: :html, label, address: value, target: value }
-    }
-
+    if text[name_start..at].equals_no_case_ascii(name) { return (value, end) }
     at = end
   }
 }

@@ -1,7 +1,7 @@
 // Everything in the text that depends on where another part of it is.
 import ./document { Document, Home, Spot }
 import ./outline { Entry, Outline, SectionId }
-import ./passage { Reference, Role, Slot }
+import ./passage { NameUse, Reference, Role, Slot }
 import ./terms { Term }
 
 pub type Kind =
@@ -12,6 +12,8 @@ pub type Kind =
   | doubtful
   // A use of this term, which the target defines.
   | term_use(Text)
+  // A link to this definition, footnote, id or unnumbered heading, which is in the target.
+  | name_use(Text)
   // A reference to a number that no section had. Its target is the passage that it's in.
   | dangling
 
@@ -40,6 +42,9 @@ pub fn find(document: Document) -> List<Link> {
     links.append(in_slots(home, document.passage(home).slots))
   }
 
+  links.append(
+    homes.flat_map(home => document.passage(home).name_uses.map(use => name_link(home, use)))
+  )
   links.append(term_uses(terms.find(document)))
   links.sort_by_int(link => link.spot.line)
   links
@@ -90,6 +95,14 @@ fn in_slots(home: Home, slots: [Slot]) -> List<Link> {
   }
 
   links
+}
+
+fn name_link(home: Home, use: NameUse) -> Link {
+  Link {
+    spot: Spot { home, line: use.line, offset: use.offset },
+    kind: :name_use(use.name),
+    target: use.home,
+  }
 }
 
 fn term_uses(all_terms: [Term]) -> List<Link> {

@@ -32,6 +32,10 @@ pub data Heading {
 // Headings inside the fenced code and the comments that are in `blocks` don't count.
 pub data Structure { headings: List<Heading>, blocks: List<Span> }
 
+pub fn Structure.is_in_block(self, at: Size) -> Bool {
+  @blocks.get(@blocks.partition_point(block => block.end <= at)) is some(block) and block.has(at)
+}
+
 // A block that never ends would swallow any section that's moved after it.
 pub data UnclosedBlock { line: Size }
 

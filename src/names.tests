@@ -1,5 +1,6 @@
 import ./document { Document }
 import ./editor { Editor }
+import ./wording
 
 // What a section may hold, and a way to link to that. @ is a name.
 const ways = [
@@ -61,4 +62,15 @@ test "just the links that a deletion breaks are listed before it, and warned of 
   editor.confirm_deletion()
   expect editor.warnings.value.map(warning => warning.spot.line) == broken.sorted()
   expect editor.undo() and editor.warnings.value.is_empty()
+}
+
+test "a link by a heading's title alone is listed, in words that name it" {
+  var editor = Editor.new(Document.read("# 1 Sick pay\n# 2 B\n[x](#sick-pay)\n"))
+  expect editor.propose_deletion()
+  expect editor.referrers?.value.map(link => wording.referrer(editor, link))
+    == ["§2: links to #sick-pay, which is in §1"]
+
+  editor.confirm_deletion()
+  expect editor.warnings.value.map(warning => wording.warning(editor, warning))
+    == ["§1: links to #sick-pay, which is deleted"]
 }

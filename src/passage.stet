@@ -1,5 +1,6 @@
 // A stretch of the writer's text, with the few places in it that may be rewritten.
 import ./anchors { HeadingLink }
+import ./document { Home }
 import ./markdown { Span }
 import ./outline { SectionId }
 
@@ -22,11 +23,15 @@ pub data Reference { target: SectionId, range_start: SectionId? = none }
 // `line` is the line of the original file.
 pub data Slot { span: Span, line: Size, role: Role }
 
+// A link that has no section's number to rewrite, and the passage that holds what it names.
+pub data NameUse { line: Size, offset: Size, name: Text, home: Home }
+
 pub data Passage {
   bytes: List<u8>,
   first_line: Size,
   slots: List<Slot>,
   heading_links: List<HeadingLink> = [],
+  name_uses: List<NameUse> = [],
 }
   where every at, slot in slots {
     gap_start(slots, at) <= slot.span.start and slot.span.end <= bytes.size

@@ -79,10 +79,8 @@ fn prose_tokens(passage: Passage) -> List<Token> {
     panic("a block ends in the passage it starts in")
   }
 
-  tokens.split(passage.bytes, passage.first_line).filter(token => {
-    next = structure.blocks.partition_point(block => block.end <= token.span.start)
-    not (structure.blocks.get(next) is some(block) and block.start <= token.span.start)
-  })
+  tokens.split(passage.bytes, passage.first_line)
+    .filter(token => not structure.is_in_block(token.span.start))
 }
 
 fn bold_phrases(passage: Passage, home: Home) -> List<BoldPhrase> {

@@ -9,6 +9,7 @@ pub type Problem =
   | used_early(term: Text, definition: Home)
   | definition_deleted(term: Text)
   | target_deleted(SectionId)
+  | name_deleted(Text)
   | range_changed
   // Headings with one anchor are told apart by their order, and a link's is no longer where it was.
   | anchor_shared
@@ -28,7 +29,7 @@ pub type Severity = caused | possible | inherited
 pub fn Problem.severity(self) -> Severity {
   match self {
     :used_early(_, _) | :definition_deleted(_) | :target_deleted(_) | :range_changed => :caused
-    :anchor_shared => :caused
+    :name_deleted(_) | :anchor_shared => :caused
     :left_alone(_) => :possible
     :was_used_early(_, _) | :dangling | :shared_number(_) | :loose_heading => :inherited
   }
@@ -114,8 +115,12 @@ fn problem_with(link: Link, document: Document, numbering: Numbering) -> Problem
     return term_problem(term, link.spot.home, link.target, numbering)
   }
 
+  if link.kind is :name_use(name) {
+    return if is_deleted(link.target, numbering) { :name_deleted(name) } else { none }
+  }
+
   if link.kind is :dangling { return :dangling }
-  :section(target) = link.target else panic("only a term can be defined outside the sections")
+  :section(target) = link.target else panic("only a term or a name can be outside the sections")
   if link.kind is :doubtful {
     is_still_right = numbering.number(target) == normalize(document.number_at(link.spot))
     return if is_still_right { none } else { :left_alone(target) }

@@ -19,6 +19,7 @@ pub fn warning(editor: Editor, found: Warning) -> Text {
       "\"{term}\" was already used ahead of its definition in {home(editor, definition)}"
     :definition_deleted(term) => "\"{term}\" is used, but its definition is deleted"
     :target_deleted(id) => "refers to the deleted {old_name(editor.document.value, id)}"
+    :name_deleted(name) => "links to {name}, which is deleted"
     :range_changed => "a range no longer covers the same sections"
     :anchor_shared => "a link misses its heading, since headings with one anchor go by their order"
     :left_alone(id) =>
@@ -39,6 +40,7 @@ pub fn referrer(editor: Editor, link: Link) -> Text {
     :range_from(_) => "refers to a range that includes it"
     :doubtful => "has a number that may mean {home(editor, link.target)}"
     :term_use(term) => "uses \"{term}\", which is defined in {home(editor, link.target)}"
+    :name_use(name) => "links to {name}, which is in {home(editor, link.target)}"
     :dangling => panic("a dangling reference points at no other section")
   }
 
