@@ -140,3 +140,8 @@ test "a link leads to its heading after any moves, whatever references the headi
     expect name == "H{link}" and not has_warning(editor, link)
   }
 }
+
+test "a link that's tied to no heading gets a warning" {
+  text = each("[x](#2-ete)\n# 1 A\n# 2 Été\n", "[x](#chapter-??1-pay)\n# Chapter 1 Leave\n")
+  expect has_warning(Editor.new(Document.read(text)), 0)
+}
