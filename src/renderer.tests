@@ -145,3 +145,22 @@ test "a link that's tied to no heading gets a warning" {
   text = each("[x](#2-ete)\n# 1 A\n# 2 Été\n", "[x](#chapter-??1-pay)\n# Chapter 1 Leave\n")
   expect has_warning(Editor.new(Document.read(text)), 0)
 }
+
+test "however a renderer names a heading, its link is repaired or has a warning" {
+  (title, words) = each(
+    ("Pay", "pay"),
+    ("Été", "ete"),
+    ("Größe", "groesse"),
+    ("Pay & tax", "pay-and-tax"),
+    ("Pay \{.wide}", "pay"),
+    ("Pay[^1]", "pay"),
+  )
+  prefix = each("", "_", "user-content-", "markdown-header-")
+  var editor = Editor.new(Document.read("[x](#{prefix}1-{words})\n# 1 {title}\n# 2 B\n"))
+  expect editor.step(:down)
+  expect saved(editor).starts_with("[x](#{prefix}2-{words})") != has_warning(editor, 0)
+}
+
+test "a link to the top of the page needs no heading" {
+  expect not has_warning(Editor.new(Document.read("[x](#{each("", "top", "Top")})\n# 1\n")), 0)
+}
