@@ -2,7 +2,6 @@
 ## Open questions
 - **Should the number in the label of an HTML link or a `[label][r]` link be repaired?** Only inline links were asked for. In the others, a label such as `4.2 Sick leave` is doubtful and gets a warning, but one with no dot, such as `4 Leave`, is passed over.
 - **Is `# 4 Leave` a chapter or a title, if the only numbers below it are steps such as `## 1. Ask`?** It can't be told from `# 10 rules` above chapter 1, so here it's a title, and the steps are the chapters. A text that has been cut down to one such chapter opens that way the next time.
-- **Should a link that's tied to no heading get a warning?** Here it's passed over, since it may lead to an unnumbered heading or an id of the writer's own.
 - **May the `-1` in a link such as `#example-1` be added, changed or dropped?** It tells apart headings with one anchor, by their order. It's neither a mark nor a section's number, so here it's kept, and there's a warning if the link then misses its heading.
 
 ## What must always hold
@@ -45,6 +44,7 @@
 - Where headings have one anchor, as `1.1 Rates` and `11 Rates` do, `#11-rates` means the first and `#11-rates-1` the second, as on GitHub. `#1.1-rates` goes by its dots.
 - An anchor keeps the dots, hyphens or underscores between the parts of its number, as in `#4.2-sick-leave`. One that had none, such as a chapter's, gets none.
 - A link with no section's number in it gets no `??` when what it leads to is deleted, but only a warning. Such links don't count in fenced code and comments. Where a name is defined twice, the first in the original counts.
+- A link such as `#2-ete` that matches no heading or id is left as it is, with a warning. `#` and `#top` get none.
 - Before a deletion, a link counts as one place together with a reference to the same section in its label.
 - If any heading has a reference or a numbered label in it, that number is repaired in links to the heading too, and counts as a reference there.
 - A number is doubtful if it's part of a name, an address or a formula, as in `chapter_1.md`, `section[1]` and `ch > 1`, or opens brackets that aren't a link's label, as in `see [1]`.

@@ -287,15 +287,18 @@ fn Source.passage(self, span: Span, first_line: Size, heading_slots: [Slot]) -> 
 
 fn Source.name_uses(self, span: Span, first_line: Size) -> List<NameUse> {
   bytes = @text[span.start..span.end]
-  var found = List<(Span, Home)>()
+  var found = List<(Span, Home?)>()
   for link in hyperlinks.find(bytes) {
     fragment = anchors.fragment_of(bytes, link) else continue
+    is_top_of_page = fragment.is_empty() or fragment.equals_no_case_ascii("top")
+    if is_top_of_page or fragment.starts_with(tokens.broken_mark) { continue }
+
     anchor = @index.find(fragment).map(target => @index.anchors[target.anchor])
     if anchor?.number is not none { continue }
     home = @names.find_id(fragment).map(position => @home_at(position))
       else anchor?.home
       else @names.find_title(fragment).map(position => @home_at(position))
-    found.push((link.address, home else continue))
+    found.push((link.address, home))
   }
 
   for link in @names.links_in(bytes) {

@@ -16,6 +16,8 @@ pub type Kind =
   | name_use(Text)
   // A reference to a number that no section had. Its target is the passage that it's in.
   | dangling
+  // A link to this name, which nothing has. Its target is the passage that it's in, too.
+  | unknown_name(Text)
 
 pub data Link { spot: Spot, kind: Kind, target: Home }
 
@@ -98,10 +100,10 @@ fn in_slots(home: Home, slots: [Slot]) -> List<Link> {
 }
 
 fn name_link(home: Home, use: NameUse) -> Link {
-  Link {
-    spot: Spot { home, line: use.line, offset: use.offset },
-    kind: :name_use(use.name),
-    target: use.home,
+  spot = Spot { home, line: use.line, offset: use.offset }
+  match use.home {
+    some(target) => Link { spot, kind: :name_use(use.name), target }
+    none => Link { spot, kind: :unknown_name(use.name), target: home }
   }
 }
 

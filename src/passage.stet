@@ -23,8 +23,9 @@ pub data Reference { target: SectionId, range_start: SectionId? = none }
 // `line` is the line of the original file.
 pub data Slot { span: Span, line: Size, role: Role }
 
-// A link that has no section's number to rewrite, and the passage that holds what it names.
-pub data NameUse { line: Size, offset: Size, name: Text, home: Home }
+// A link that has no section's number to rewrite, and the passage that holds what it names, if any
+// was found.
+pub data NameUse { line: Size, offset: Size, name: Text, home: Home? }
 
 pub data Passage {
   bytes: List<u8>,

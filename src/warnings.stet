@@ -18,6 +18,7 @@ pub type Problem =
   // The rest were there when the file was opened.
   | was_used_early(term: Text, definition: Home)
   | dangling
+  | unknown_name(Text)
   | shared_number(SectionId)
   | loose_heading
 
@@ -32,6 +33,7 @@ pub fn Problem.severity(self) -> Severity {
     :name_deleted(_) | :anchor_shared => :caused
     :left_alone(_) => :possible
     :was_used_early(_, _) | :dangling | :shared_number(_) | :loose_heading => :inherited
+    :unknown_name(_) => :inherited
   }
 }
 
@@ -120,6 +122,7 @@ fn problem_with(link: Link, document: Document, numbering: Numbering) -> Problem
   }
 
   if link.kind is :dangling { return :dangling }
+  if link.kind is :unknown_name(name) { return :unknown_name(name) }
   :section(target) = link.target else panic("only a term or a name can be outside the sections")
   if link.kind is :doubtful {
     is_still_right = numbering.number(target) == normalize(document.number_at(link.spot))

@@ -25,6 +25,7 @@ pub fn warning(editor: Editor, found: Warning) -> Text {
     :left_alone(id) =>
       "a number is left as it is, but may mean the old {old_name(editor.document.value, id)}"
     :dangling => "refers to a section that doesn't exist"
+    :unknown_name(name) => "links to {name}, which wasn't found, so the link is left as it is"
     :shared_number(id) =>
       "refers to a number that was used twice, and is tied to {home(editor, :section(id))}"
     :loose_heading => "has an unnumbered heading, which goes wherever this section goes"
@@ -41,7 +42,7 @@ pub fn referrer(editor: Editor, link: Link) -> Text {
     :doubtful => "has a number that may mean {home(editor, link.target)}"
     :term_use(term) => "uses \"{term}\", which is defined in {home(editor, link.target)}"
     :name_use(name) => "links to {name}, which is in {home(editor, link.target)}"
-    :dangling => panic("a dangling reference points at no other section")
+    :dangling | :unknown_name(_) => panic("a dangling reference points at no other section")
   }
 
   "{home(editor, link.spot.home)}: {relation}"
