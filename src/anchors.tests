@@ -128,3 +128,8 @@ test "however a link is written, it follows its section, and is shown before tha
   reopened = swapped(deleted.body)
   expect reopened.body == deleted.body and reopened.warnings.size >= count
 }
+
+test "a link to another work keeps its label" {
+  body = "[Section 1](https://www.rfc-editor.org/rfc/rfc2119#section-1)"
+  expect swapped(body).body == body
+}
