@@ -133,3 +133,28 @@ test "a link to another work keeps its label" {
   body = "[Section 1](https://www.rfc-editor.org/rfc/rfc2119#section-1)"
   expect swapped(body).body == body
 }
+
+test "a number in a link follows its section only if the link is within the text" {
+  form = each(
+    "See [section N](@).",
+    "See section [N](@).",
+    "See [**our**\n§§ N and N](<@>).",
+    `See [this](@ "Section N").`,
+    `See <a href="@">chapter N</a>.`,
+    "See [section N][r].\n\n[r]: @",
+    "See [Section N].\n\n[section N]: @",
+  )
+  theirs = form.replace("N", "1.1").replace("@", each("law.md", "https://x.example/#11-rates"))
+  moved = swapped(theirs)
+  expect moved.body == theirs
+  expect moved.warnings.map(((_, problem)) => problem)
+    == List.filled(form.count("N"), :left_alone(rates))
+
+  expect swapped(form.replace("N", "1.1").replace("@", "#11-rates"))
+    == Outcome { body: form.replace("N", "2.1").replace("@", "#21-rates") }
+}
+
+test "a picture's description and the words around a link are ours" {
+  body = each("![The table in section 1.1](a.png)", "section 1.1 [x](a.md) section 1.1")
+  expect swapped(body) == Outcome { body: body.replace("1.1", "2.1") }
+}
