@@ -1,7 +1,7 @@
 // The text as it was opened, cut into sections. It never changes: an Outline says what's moved.
 import ./anchors
 import ./hyperlinks
-import ./markdown { Heading, Span, Structure, excerpt }
+import ./markdown { Heading, Span, Structure, excerpt, is_in_any }
 import ./names { Names }
 import ./outline { Outline, SectionId }
 import ./passage { NameUse, Passage, Reference, Role, Slot }
@@ -262,7 +262,15 @@ fn Source.passage(self, span: Span, first_line: Size, heading_slots: [Slot]) -> 
 
   all_tokens = tokens.split(bytes, first_line)
   slots.append(anchors.slots(bytes, all_tokens, @index))
-  mentions = references.find(bytes, all_tokens)
+  elsewhere = @words_leading_elsewhere(bytes)
+  mentions = references.find(bytes, all_tokens).map(mention => {
+    if is_in_any(elsewhere, mention.span.start) {
+      Mention { ..mention, reading: :doubtful }
+    } else {
+      mention
+    }
+  })
+
   for at, mention in mentions {
     role = @role_of(bytes, mentions, at) else continue
     slots.push(Slot { span: mention.span, line: mention.line, role })
@@ -283,6 +291,26 @@ fn Source.passage(self, span: Span, first_line: Size, heading_slots: [Slot]) -> 
     heading_links: anchors.heading_links(bytes, all_tokens, @index),
     name_uses: @name_uses(span, first_line),
   }
+}
+
+// Lists in order the labels and the titles of links to other files, whose numbers are likely
+// theirs.
+fn Source.words_leading_elsewhere(self, bytes: [u8]) -> List<Span> {
+  var found = List<Span>()
+  for link in hyperlinks.find(bytes) {
+    if anchors.fragment_of(bytes, link) is none and not hyperlinks.is_picture(bytes, link.label) {
+      found.push(Span { start: link.label.start, end: max(link.label.end, link.target.end) })
+    }
+  }
+
+  for link in @names.links_in(bytes) {
+    address = link.definition.address else continue
+    if @text.get(address.start) != '#' and not hyperlinks.is_picture(bytes, link.label) {
+      found.push(Span { start: link.label.start, end: link.name.end })
+    }
+  }
+
+  found.sorted_by(span => span.start)
 }
 
 fn Source.name_uses(self, span: Span, first_line: Size) -> List<NameUse> {

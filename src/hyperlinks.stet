@@ -80,6 +80,8 @@ table title_closer(opener: u8) -> u8? {
   else        => none
 }
 
+pub fn is_picture(text: [u8], label: Span) -> Bool { text[..label.start].ends_with("![") }
+
 // Whether this is inside brackets that begin a line, and that a colon follows.
 pub fn begins_definition(text: [u8], label: Span) -> Bool {
   if not text[label.end..].starts_with("]:") { return false }

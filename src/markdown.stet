@@ -18,6 +18,11 @@ pub fn Span.size(self) -> Size { @end - @start }
 
 pub fn Span.has(self, at: Size) -> Bool { @start <= at < @end }
 
+// The spans are in order. If they overlap, only the last one that has begun counts.
+pub fn is_in_any(spans: [Span], at: Size) -> Bool {
+  spans.get(spans.partition_point(span => span.start <= at) - 1) is some(span) and span.has(at)
+}
+
 pub data Heading {
   line: Size,
   // Where its line starts, or else the anchors above it, such as <a name="pay"></a>.
@@ -32,9 +37,7 @@ pub data Heading {
 // Headings inside the fenced code and the comments that are in `blocks` don't count.
 pub data Structure { headings: List<Heading>, blocks: List<Span> }
 
-pub fn Structure.is_in_block(self, at: Size) -> Bool {
-  @blocks.get(@blocks.partition_point(block => block.end <= at)) is some(block) and block.has(at)
-}
+pub fn Structure.is_in_block(self, at: Size) -> Bool { is_in_any(@blocks, at) }
 
 // A block that never ends would swallow any section that's moved after it.
 pub data UnclosedBlock { line: Size }
