@@ -158,3 +158,8 @@ test "a picture's description and the words around a link are ours" {
   body = each("![The table in section 1.1](a.png)", "section 1.1 [x](a.md) section 1.1")
   expect swapped(body) == Outcome { body: body.replace("1.1", "2.1") }
 }
+
+test "a link's name still matches its definition" {
+  body = "Read [section 1] of the plan.\n\n[section 1]: #1-pay"
+  expect swapped(body) == Outcome { body: body.replace("1", "2") }
+}
