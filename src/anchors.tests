@@ -163,3 +163,14 @@ test "a link's name still matches its definition" {
   body = "Read [section 1] of the plan.\n\n[section 1]: #1-pay"
   expect swapped(body) == Outcome { body: body.replace("1", "2") }
 }
+
+test "a name is written alike in its definition and its use, whatever is around it" {
+  name = each("section 1.1", "1.1", "1.1 Rates", "§§ 1 to 1.1", "1", "see 1", "^sec 1")
+  use = each("@", "the Code @", "@ of the plan", "this @ days", "see @.", "sections 2 and @", "!@")
+  address = each("#11-rates", "law.md")
+  body = "{use.replace("@", "[{name}]")}\n\n[{name}]: {address}"
+  for outcome in [swapped(body), without_rates(body)] {
+    names = outcome.body.split('[').list()[1..].map(rest => copy rest.cut(']').0)
+    expect names[0] == names[1]
+  }
+}
