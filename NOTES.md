@@ -40,6 +40,7 @@
 - A reference to a number that no section has gets a warning, and is left alone unless a section takes that number. Then it gets `??`.
 - A reference to a number that two sections had follows the first, with a warning.
 - A link's label has its number repaired only in the form `[4.2 Sick leave](#42-sick-leave)`, with or without a title, and then whatever word comes before it. In the other forms it's ordinary text, and so is its title, and a picture's description. An address is never read as text.
+- A name that has a definition, as `[section 4]` may, is read without the words around it, so that the two always change together.
 - A link finds its heading whether or not the anchor has the letters of the heading's HTML tags, comments and entities, so `#4-qa` leads to `# 4 Q&amp;A`.
 - Where headings have one anchor, as `1.1 Rates` and `11 Rates` do, `#11-rates` means the first and `#11-rates-1` the second, as on GitHub. `#1.1-rates` goes by its dots.
 - An anchor keeps the dots, hyphens or underscores between the parts of its number, as in `#4.2-sick-leave`. One that had none, such as a chapter's, gets none.

@@ -7,7 +7,7 @@ import ./outline { Outline, SectionId }
 import ./passage { NameUse, Passage, Reference, Role, Slot }
 import ./references { Mention }
 import ./sections { NumberedHeading, normalize }
-import ./tokens
+import ./tokens { Token }
 
 pub data Section {
   old_number: Text,
@@ -262,19 +262,7 @@ fn Source.passage(self, span: Span, first_line: Size, heading_slots: [Slot]) -> 
 
   all_tokens = tokens.split(bytes, first_line)
   slots.append(anchors.slots(bytes, all_tokens, @index))
-  elsewhere = @words_leading_elsewhere(bytes)
-  mentions = references.find(bytes, all_tokens).map(mention => {
-    if is_in_any(elsewhere, mention.span.start) {
-      Mention { ..mention, reading: :doubtful }
-    } else {
-      mention
-    }
-  })
-
-  for at, mention in mentions {
-    role = @role_of(bytes, mentions, at) else continue
-    slots.push(Slot { span: mention.span, line: mention.line, role })
-  }
+  slots.append(@prose_slots(bytes, all_tokens))
 
   // The anchors above a section's heading aren't prose.
   if heading_slots.first() is some(marks) {
@@ -293,24 +281,49 @@ fn Source.passage(self, span: Span, first_line: Size, heading_slots: [Slot]) -> 
   }
 }
 
-// Lists in order the labels and the titles of links to other files, whose numbers are likely
-// theirs.
-fn Source.words_leading_elsewhere(self, bytes: [u8]) -> List<Span> {
-  var found = List<Span>()
+// Where it returns two slots for one number, the first is right.
+fn Source.prose_slots(self, bytes: [u8], all_tokens: [Token]) -> List<Slot> {
+  var slots = List<Slot>(), doubted = List<Span>()
+
+  // A number in a link to another file is likely one of that file's.
   for link in hyperlinks.find(bytes) {
     if anchors.fragment_of(bytes, link) is none and not hyperlinks.is_picture(bytes, link.label) {
-      found.push(Span { start: link.label.start, end: max(link.label.end, link.target.end) })
+      doubted.push(Span { start: link.label.start, end: max(link.label.end, link.target.end) })
     }
   }
 
+  // A name has to match its definition's, so it's never changed for the words around it.
   for link in @names.links_in(bytes) {
-    address = link.definition.address else continue
-    if @text.get(address.start) != '#' and not hyperlinks.is_picture(bytes, link.label) {
-      found.push(Span { start: link.label.start, end: link.name.end })
+    leads_elsewhere = link.definition.address is some(address) and @text.get(address.start) != '#'
+    has_their_label = leads_elsewhere and not hyperlinks.is_picture(bytes, link.label)
+    doubted.push(
+      if has_their_label { Span { start: link.label.start, end: link.name.end } } else { link.name }
+    )
+    if not leads_elsewhere {
+      slots.append(@slots_of(bytes, references.find(bytes, tokens.within(all_tokens, link.name))))
     }
   }
 
-  found.sorted_by(span => span.start)
+  doubted.sort_by_int(span => span.start)
+  mentions = references.find(bytes, all_tokens).map(mention => {
+    if is_in_any(doubted, mention.span.start) {
+      Mention { ..mention, reading: :doubtful }
+    } else {
+      mention
+    }
+  })
+
+  slots + @slots_of(bytes, mentions)
+}
+
+fn Source.slots_of(self, bytes: [u8], mentions: [Mention]) -> List<Slot> {
+  var slots = List<Slot>()
+  for at, mention in mentions {
+    role = @role_of(bytes, mentions, at) else continue
+    slots.push(Slot { span: mention.span, line: mention.line, role })
+  }
+
+  slots
 }
 
 fn Source.name_uses(self, span: Span, first_line: Size) -> List<NameUse> {

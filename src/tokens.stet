@@ -60,6 +60,12 @@ pub fn split(text: [u8], first_line: Size) -> List<Token> {
   tokens
 }
 
+// Returns the tokens that begin in a span.
+pub fn within(all: [Token], span: Span) -> [Token] {
+  first = all.partition_point(token => token.span.start < span.start)
+  all[first..all.partition_point(token => token.span.start < span.end)]
+}
+
 fn target_piece_end(link: Hyperlink, start: Size) -> Size {
   if link.title is some(title) and start < title.start { title.start } else { link.target.end }
 }
