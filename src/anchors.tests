@@ -1,4 +1,4 @@
-import ./trials { Outcome, listed_for, rates, swapped, unmoved, without_rates }
+import ./trials { Outcome, listed_for, pay, rates, swapped, unmoved, without_rates }
 
 const three_forms = """
   [1.1 Rates](#11-rates "Pay")
@@ -173,4 +173,14 @@ test "a name is written alike in its definition and its use, whatever is around 
     names = outcome.body.split('[').list()[1..].map(rest => copy rest.cut(']').0)
     expect names[0] == names[1]
   }
+}
+
+test "a label's number is its heading's only if it's written as the heading has it" {
+  expect unmoved("[11 tips](#11-rates)") == Outcome { body: "[11 tips](#11-rates)" }
+}
+
+test "a chapter's number in a label that isn't repaired gets a warning" {
+  body = each(`<a href="#1-pay">1 Pay</a>`, "[1 Pay][r]\n\n[r]: #1-pay")
+  expect swapped(body)
+    == Outcome { body: body.replace("#1", "#2"), warnings: [(4, :left_alone(pay))] }
 }
