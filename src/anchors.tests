@@ -1,3 +1,6 @@
+import ./document { Document }
+import ./editor { Editor }
+import ./rewrite
 import ./trials { Outcome, listed_for, pay, rates, swapped, unmoved, without_rates }
 
 const three_forms = """
@@ -183,4 +186,32 @@ test "a chapter's number in a label that isn't repaired gets a warning" {
   body = each(`<a href="#1-pay">1 Pay</a>`, "[1 Pay][r]\n\n[r]: #1-pay")
   expect swapped(body)
     == Outcome { body: body.replace("#1", "#2"), warnings: [(4, :left_alone(pay))] }
+}
+
+test "a label's number is repaired or warned of if it's its heading's, and is otherwise kept" {
+  (number, label, is_own) = each(
+    ("1", "1", true),
+    ("1", "01", true),
+    ("01", "1", true),
+    ("1.0", "1", true),
+    ("1.0", "1.0", true),
+    ("1.0", "10", false),
+    ("1", "2", false),
+  )
+  (form, is_inline) = each(
+    ("[L x](@)", true),
+    ("[**L** x](@ 'y')", true),
+    ("<a href='@'>L x</a>", false),
+    (`<a href="@" class="y">*L*</a>`, false),
+    ("[L x][r]\n\n[r]: @", false),
+    ("[L x]\n\n[L x]: @", false),
+  )
+  link = form.replace("@", "#{number.replace(".", "")}-pay").replace("L", label)
+  var editor = Editor.new(Document.read("{link}\n# {number} Pay\n# 2 B\n"))
+  expect editor.step(:down)
+
+  expected =
+    form.replace("@", "#2-pay").replace("L", if is_own and is_inline { "2" } else { label })
+  expect rewrite.new_text(editor.document.value, editor.outline.value).starts_with(expected)
+  expect editor.warnings.value.any(warning => warning.spot.line == 1) == (is_own and not is_inline)
 }
