@@ -1,6 +1,6 @@
 # Notes
 ## Open questions
-- **Should the number in the label of an HTML link or a `[label][r]` link be repaired?** Only inline links were asked for. In the others, a label such as `4.2 Sick leave` is doubtful and gets a warning, but one with no dot, such as `4 Leave`, is passed over.
+- **Should the number in the label of an HTML link or a `[label][r]` link be repaired?** Only inline links were asked for. In the others, the number in a label such as `4.2 Sick leave` or `4 Leave` is doubtful, and gets a warning.
 - **Is `# 4 Leave` a chapter or a title, if the only numbers below it are steps such as `## 1. Ask`?** It can't be told from `# 10 rules` above chapter 1, so here it's a title, and the steps are the chapters. A text that has been cut down to one such chapter opens that way the next time.
 - **May the `-1` in a link such as `#example-1` be added, changed or dropped?** It tells apart headings with one anchor, by their order. It's neither a mark nor a section's number, so here it's kept, and there's a warning if the link then misses its heading.
 

@@ -6,6 +6,7 @@ import ./markdown { Span, excerpt }
 import ./numbering { Numbering }
 import ./outline { SectionId }
 import ./passage { Reference, Slot }
+import ./sections { normalize }
 import ./tokens { Token, broken_mark }
 
 const entity_name = ascii_set_where(c => c.is_letter() or c.is_digit() or c == '#')
@@ -201,28 +202,34 @@ pub fn slots(text: [u8], all_tokens: [Token], index: Index) -> List<Slot> {
     }
 
     target = index.find(fragment) else continue
-    anchor = index.anchors[target.anchor]
-    for at, number in anchor.numbers {
+    for number in index.anchors[target.anchor].numbers {
       within = number.span_in(fragment) else break
       span = Span { start: start + within.start, end: start + within.end }
       found.push(Slot { span, line, role: :anchor(number.id, link.label) })
+    }
 
-      if at == 0
-          and anchor.number is not none
-          and link.form is :inline
-          and label_number(text, all_tokens[..token_at(all_tokens, link.target.start)])
-            is some(label)
-          and key(excerpt(text, label.span)) == key(excerpt(text, span)) {
-        found.push(Slot {
-          span: label.span,
-          line: label.line,
-          role: :reference(Reference { target: number.id }),
-        })
-      }
+    if link.form is :inline
+        and index.label_number(text, tokens.within(all_tokens, link.label), fragment)
+          is some((id, number)) {
+      found.push(Slot {
+        span: number.span,
+        line: number.line,
+        role: :reference(Reference { target: id }),
+      })
     }
   }
 
   found
+}
+
+// Returns the token that begins a link's label, if it's the number of the section that the link
+// leads to.
+pub fn Index.label_number(self, text: [u8], label: [Token], fragment: [u8]) -> (SectionId, Token)? {
+  first = try label.first_where(token => token.kind is not :bold)
+  if first.kind is not :number { return none }
+  anchor = @anchors[(try @find(fragment)).anchor]
+  (own, written) = (normalize(try anchor.number), normalize(excerpt(text, first.span)))
+  if written == own or "{written}.0" == own { (anchor.numbers[0].id, first) } else { none }
 }
 
 // A link to any heading, numbered or not. `offset` is where its address is in the passage.
@@ -239,17 +246,4 @@ pub fn heading_links(text: [u8], all_tokens: [Token], index: Index) -> List<Head
 // Returns the position of the token that has this byte of a link's target.
 fn token_at(all_tokens: [Token], byte: Size) -> Size {
   all_tokens.partition_point(token => token.span.end <= byte)
-}
-
-// Returns the number that begins the label at the end of these tokens, if one does.
-fn label_number(text: [u8], before: [Token]) -> Token? {
-  for token in reverse before {
-    if token.kind is :link_target | :boundary { return none }
-    if text[..token.span.start].trim_end_chars(ascii_set("*_")).ends_with("[")
-        and token.kind is not :bold {
-      return if token.kind is :number { token } else { none }
-    }
-  }
-
-  none
 }

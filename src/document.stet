@@ -263,6 +263,7 @@ fn Source.passage(self, span: Span, first_line: Size, heading_slots: [Slot]) -> 
   all_tokens = tokens.split(bytes, first_line)
   slots.append(anchors.slots(bytes, all_tokens, @index))
   slots.append(@prose_slots(bytes, all_tokens))
+  slots.append(@label_slots(bytes, all_tokens))
 
   // The anchors above a section's heading aren't prose.
   if heading_slots.first() is some(marks) {
@@ -314,6 +315,23 @@ fn Source.prose_slots(self, bytes: [u8], all_tokens: [Token]) -> List<Slot> {
   })
 
   slots + @slots_of(bytes, mentions)
+}
+
+// Only an inline link's label is repaired. In any other, the section's number is doubtful.
+fn Source.label_slots(self, bytes: [u8], all_tokens: [Token]) -> List<Slot> {
+  var links = hyperlinks.find(bytes).filter_map(link => {
+    if link.form is :html { (link.label, try anchors.fragment_of(bytes, link)) } else { none }
+  })
+
+  for link in @names.links_in(bytes) {
+    address = link.definition.address else continue
+    links.push((link.label, @text[address.start..address.end].strip_prefix("#") else continue))
+  }
+
+  links.filter_map(((label, fragment)) => {
+    (id, number) = try @index.label_number(bytes, tokens.within(all_tokens, label), fragment)
+    Slot { span: number.span, line: number.line, role: :doubtful(id) }
+  })
 }
 
 fn Source.slots_of(self, bytes: [u8], mentions: [Mention]) -> List<Slot> {

@@ -118,7 +118,9 @@ fn html_link(text: [u8], start: Size) -> Hyperlink? {
   if not text[start..].starts_with_no_case_ascii("<a") { return none }
   (address, end) = try attribute(text, start + 2, "href")
   if text[address.start..address.end].has('\n') { return none }
-  label = Span { start: end, end: end_of(text, end, ascii_set("<\n")) }
+  tag_end = end_of(text, end, ascii_set("<>\n"))
+  label_start = if text.get(tag_end) == '>' { tag_end + 1 } else { tag_end }
+  label = Span { start: label_start, end: end_of(text, label_start, ascii_set("<\n")) }
   Hyperlink { form: :html, label, address, target: address }
 }
 
