@@ -185,9 +185,9 @@ fn html_size(text: [u8]) -> Size? {
 
 // Returns the slots of each link to a section: the numbers in its anchor, and the number in an
 // inline link's label if that begins with one.
-pub fn slots(text: [u8], all_tokens: [Token], index: Index) -> List<Slot> {
+pub fn slots(text: [u8], all_tokens: [Token], links: [Hyperlink], index: Index) -> List<Slot> {
   var found = List<Slot>()
-  for link in hyperlinks.find(text) {
+  for link in links {
     fragment = fragment_of(text, link) else continue
     start = link.address.start + 1
     line = all_tokens[token_at(all_tokens, link.address.start)].line
@@ -235,8 +235,13 @@ pub fn Index.label_number(self, text: [u8], label: [Token], fragment: [u8]) -> (
 // A link to any heading, numbered or not. `offset` is where its address is in the passage.
 pub data HeadingLink { line: Size, offset: Size, target: Target }
 
-pub fn heading_links(text: [u8], all_tokens: [Token], index: Index) -> List<HeadingLink> {
-  hyperlinks.find(text).filter_map(link => {
+pub fn heading_links(
+  text: [u8],
+  all_tokens: [Token],
+  links: [Hyperlink],
+  index: Index,
+) -> List<HeadingLink> {
+  links.filter_map(link => {
     target = try index.find(try fragment_of(text, link))
     offset = link.address.start
     HeadingLink { line: all_tokens[token_at(all_tokens, offset)].line, offset, target }

@@ -29,11 +29,11 @@ pub type Severity = caused | possible | inherited
 
 pub fn Problem.severity(self) -> Severity {
   match self {
-    :used_early(_, _) | :definition_deleted(_) | :target_deleted(_) | :range_changed => :caused
-    :name_deleted(_) | :anchor_shared => :caused
+    :used_early(_, _) | :definition_deleted(_) | :range_changed => :caused
+    :target_deleted(_) | :name_deleted(_) | :anchor_shared => :caused
     :left_alone(_) => :possible
-    :was_used_early(_, _) | :dangling | :shared_number(_) | :loose_heading => :inherited
-    :unknown_name(_) => :inherited
+    :was_used_early(_, _) | :shared_number(_) | :loose_heading => :inherited
+    :dangling | :unknown_name(_) => :inherited
   }
 }
 

@@ -1,0 +1,154 @@
+// Finds the places in one passage that may be rewritten, and what its links lead to.
+part of document
+
+// What's been found in a passage's bytes. Its spans count from the start of those.
+type Scan { bytes: [u8], tokens: List<Token>, links: List<Hyperlink>, named_links: List<NamedLink> }
+
+fn Source.passage(self, span: Span, first_line: Size, heading_slots: [Slot]) -> Passage {
+  claim span.end <= @text.size and result.bytes == @text[span.start..span.end]
+
+  bytes = @text[span.start..span.end]
+  var slots = heading_slots.map(slot => Slot {
+    ..slot,
+    span: Span { start: slot.span.start - span.start, end: slot.span.end - span.start },
+  })
+
+  scan = Scan {
+    bytes,
+    tokens: tokens.split(bytes, first_line),
+    links: hyperlinks.find(bytes),
+    named_links: @names.links_in(bytes),
+  }
+
+  slots.append(anchors.slots(bytes, scan.tokens, scan.links, @index))
+  slots.append(@prose_slots(scan))
+  slots.append(@label_slots(scan))
+
+  // The anchors above a section's heading aren't prose.
+  if heading_slots.first() is some(marks) {
+    slots.retain(slot => span.start + slot.span.start >= marks.span.start)
+  }
+
+  // A number in a heading or a link may be a mention too. The slot that was added first wins.
+  slots.sort_by_int(slot => slot.span.start)
+  slots.dedup_by(slot => slot.span.start)
+  Passage {
+    bytes: copy bytes,
+    first_line,
+    slots,
+    heading_links: anchors.heading_links(bytes, scan.tokens, scan.links, @index),
+    name_uses: @name_uses(scan, span.start, first_line),
+  }
+}
+
+// Where it returns two slots for one number, the first is right.
+fn Source.prose_slots(self, scan: Scan) -> List<Slot> {
+  bytes = scan.bytes
+  var slots = List<Slot>(), doubted = List<Span>()
+
+  // A number in a link to another file is likely one of that file's.
+  for link in scan.links {
+    if anchors.fragment_of(bytes, link) is none and not hyperlinks.is_picture(bytes, link.label) {
+      doubted.push(Span { start: link.label.start, end: max(link.label.end, link.target.end) })
+    }
+  }
+
+  // A name has to match its definition's, so it's never changed for the words around it.
+  for link in scan.named_links {
+    leads_elsewhere = link.definition.address is some(address) and @text.get(address.start) != '#'
+    has_their_label = leads_elsewhere and not hyperlinks.is_picture(bytes, link.label)
+    doubted.push(
+      if has_their_label { Span { start: link.label.start, end: link.name.end } } else { link.name }
+    )
+    if not leads_elsewhere {
+      slots.append(@slots_of(bytes, references.find(bytes, tokens.within(scan.tokens, link.name))))
+    }
+  }
+
+  doubted.sort_by_int(span => span.start)
+  mentions = references.find(bytes, scan.tokens).map(mention => {
+    if is_in_any(doubted, mention.span.start) {
+      Mention { ..mention, reading: :doubtful }
+    } else {
+      mention
+    }
+  })
+
+  slots + @slots_of(bytes, mentions)
+}
+
+// Only an inline link's label is repaired. In any other, the section's number is doubtful.
+fn Source.label_slots(self, scan: Scan) -> List<Slot> {
+  bytes = scan.bytes
+  var links = scan.links.filter_map(link => {
+    if link.form is :html { (link.label, try anchors.fragment_of(bytes, link)) } else { none }
+  })
+
+  for link in scan.named_links {
+    address = link.definition.address else continue
+    links.push((link.label, @text[address.start..address.end].strip_prefix("#") else continue))
+  }
+
+  links.filter_map(((label, fragment)) => {
+    (id, number) = try @index.label_number(bytes, tokens.within(scan.tokens, label), fragment)
+    Slot { span: number.span, line: number.line, role: :doubtful(id) }
+  })
+}
+
+fn Source.slots_of(self, bytes: [u8], mentions: [Mention]) -> List<Slot> {
+  var slots = List<Slot>()
+  for at, mention in mentions {
+    role = @role_of(bytes, mentions, at) else continue
+    slots.push(Slot { span: mention.span, line: mention.line, role })
+  }
+
+  slots
+}
+
+// `start` is where the passage is in the file.
+fn Source.name_uses(self, scan: Scan, start: Size, first_line: Size) -> List<NameUse> {
+  bytes = scan.bytes
+  var found = List<(Span, Home?)>()
+  for link in scan.links {
+    fragment = anchors.fragment_of(bytes, link) else continue
+    is_top_of_page = fragment.is_empty() or fragment.equals_no_case_ascii("top")
+    if is_top_of_page or fragment.starts_with(tokens.broken_mark) { continue }
+
+    anchor = @index.find(fragment).map(target => @index.anchors[target.anchor])
+    if anchor?.number is not none { continue }
+    home = @names.find_id(fragment).map(position => @home_at(position))
+      else anchor?.home
+      else @names.find_title(fragment).map(position => @home_at(position))
+    found.push((link.address, home))
+  }
+
+  for link in scan.named_links {
+    if not link.defines {
+      brackets = Span { start: link.name.start - 1, end: link.name.end + 1 }
+      found.push((brackets, @home_at(link.definition.position)))
+    }
+  }
+
+  line_breaks = bytes.find_all_bytes("\n")
+  found.filter_map(((name, home)) => {
+    if @structure.is_in_block(start + name.start) { return none }
+    line = first_line + line_breaks.partition_point(at => at < name.start)
+    NameUse { line, offset: name.start, name: excerpt(bytes, name).words().list().join(" "), home }
+  })
+}
+
+// Returns none for a doubtful number that no section has.
+fn Source.role_of(self, bytes: [u8], mentions: [Mention], at: Size) -> Role? {
+  target = @find(excerpt(bytes, mentions[at].span))
+  match (mentions[at].reading, target) {
+    (:doubtful, _) => :doubtful(try target)
+    (_, none) => :dangling
+    (:reference, some(id)) => :reference(Reference { target: id })
+    (:range_end, some(id)) => {
+      :reference(Reference {
+        target: id,
+        range_start: @find(excerpt(bytes, mentions[at - 1].span)),
+      })
+    }
+  }
+}
