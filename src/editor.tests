@@ -1,3 +1,6 @@
+import ./rewrite
+import ./wording
+
 fn sample() -> Editor {
   Editor.new(Document.read("# 1 A\n**pay**\n# 2 B\npay\n## 2.1 C\n# 3 D\npay\n"))
 }
@@ -30,4 +33,36 @@ test "a deletion is proposed first, and can be undone" {
 test "the last branch can't be deleted" {
   var editor = Editor.new(Document.read("# 1 A\n## 1.1 B"))
   expect not editor.propose_deletion()
+}
+
+test "any pieces of Markdown can be opened, moved, deleted, described and saved" (
+  choices: List<u8>,
+) {
+  lines = ["\n# 2 A", "\n## 1.1 ", "\n### ", "\n# ", "\n", "\n\n", "    ", "```", "<!--", "-->"]
+  marks = ["[", "]", "](", ")", "]:", "[^", "\\", "<a id=", "<a href=", ">", "</a>", "\"", "\{#"]
+  links = ["#1-a", "#2-a-1", "#a", "#??", "%31", "[1]: #1-a", "[section 1]", "[1 A](#1-a)"]
+  numbers = ["1", "1.1", "2. ", "-", "section ", "sections ", " to ", " and ", "(", "§"]
+  words = [" ", "**", "_", "&a;", "é", "a"]
+  pieces = lines[..] + marks[..] + links[..] + numbers[..] + words[..]
+  text = "# 1 A" + choices.map(choice => pieces[choice % pieces.size]).join("") + "\n# 3 B\n"
+  var editor = Editor.new(Document.read(text) catch _ { return })
+  _ = editor.step(each(Step.down, Step.demote))
+  if editor.propose_deletion() {
+    for link in editor.referrers?.value else [] { _ = wording.referrer(editor, link) }
+    if each(true, false) { editor.confirm_deletion() }
+  }
+
+  for warning in editor.warnings.value {
+    _ = wording.warning(editor, warning) + wording.quote(editor.document.value, warning.spot)
+  }
+
+  // If nothing is deleted, only marks and numbers come and go.
+  saved = rewrite.new_text(editor.document.value, editor.outline.value)
+  if editor.outline.entries.size == editor.document.sections.size {
+    expect without_numbers(saved) == without_numbers(text)
+  }
+}
+
+fn without_numbers(text: [u8]) -> List<u8> {
+  text.filter(byte => not byte.is_digit() and byte is not '#' | '.' | '-' | '_' | '?').sorted()
 }
