@@ -343,3 +343,8 @@ test "the rest of a list is only looked for in its sentence, and until it's comp
     )
   )
 }
+
+test "a range that repeats its word gets a warning when it's turned round" {
+  expect swapped("Section 1 through Section 2")
+    == Outcome { body: "Section 2 through Section 1", warnings: [(4, :range_changed)] }
+}
