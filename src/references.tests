@@ -348,3 +348,21 @@ test "a range that repeats its word gets a warning when it's turned round" {
   expect swapped("Section 1 through Section 2")
     == Outcome { body: "Section 2 through Section 1", warnings: [(4, :range_changed)] }
 }
+
+test "a range means the same with its word before one end or both" (word: u8, joint: u8) {
+  (cue, to) = (pick(section_words, word), pick([" to ", " through\n", "–", " - ", " thru "], joint))
+  (short, long) = ("{cue}1{to}2.", "{cue}1{to}{cue}2.")
+  expect swapped(long).warnings.map(((_, problem)) => problem) == [:range_changed]
+  expect listed_for(rates, long).size == 1 and listed_for(rates, short).size == 1
+}
+
+test "two references aren't a range unless both are sure, and only its joint is between them" {
+  expect_read_as(
+    each(
+      "section <1> and section <2>",
+      "section <1> applies to section <2>",
+      "clause 1¿ to section <2>",
+      "section <1> to section 2¿ of the Act",
+    )
+  )
+}
