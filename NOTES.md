@@ -52,7 +52,7 @@
 - A number that begins a line as `2. ` or `2) ` does is doubtful. It's a reference only if the line above breaks off at words such as `in section` or `sections 1 and`, and no item of a list lines up with it.
 - If a list breaks off before its "and", "or" or "to", as `chapters 2 above and 1 below` does, the other numbers in its sentence are doubtful.
 - A law's year may have a comma on either side, or on both, as in `Act, 1996, section 1`. The last dot of C.F.R. or U.S.C. is never taken for the end of a sentence.
-- Both ends of a range follow their sections. There's a warning if other sections then lie between them.
+- Both ends of a range follow their sections, whether it's `sections 2 to 4` or `section 2 to section 4`. There's a warning if other sections then lie between them.
 - A term that's in bold several times is defined where "means", "is a" or the like follows it, or else where it's first in bold. Bold words such as Note, Warning and "not" aren't terms.
 - A term gets one warning for each section that uses it early, and none for the section that defines it. One that was early when the file was opened is listed after the new ones.
 - Titles in the outline and the table, quotes and line numbers are those of the original file.

@@ -97,7 +97,14 @@ fn mentions_in(text: [u8], all_tokens: [Token], in_titles: Bool) -> List<Mention
     word = prose.words[at]
     if word.kind is :number and prose.cue_before(at) is some(cue) {
       members = prose.list_from(at)
-      mentions.append(prose.read_list(cue, members))
+      var list = prose.read_list(cue, members)
+      if list[0].reading is :reference
+          and mentions.last() is some(last)
+          and prose.ends_range(last, at) {
+        list[0].reading = :range_end
+      }
+
+      mentions.append(list)
       at = members[members.size - 1].at
       is_complete = members.any(member => member.joint is some(:conjunction | :range))
       if cue is :plural and not is_complete and at >= open_until {
@@ -202,6 +209,17 @@ fn Prose.list_from(self, first: Size) -> List<Member> {
     if joint is none or not @is_number(at) { return members }
     members.push(Member { at, joint })
   }
+}
+
+// Whether this number ends a range that repeats its word, as "§1 to §3" does.
+fn Prose.ends_range(self, first: Mention, number: Size) -> Bool {
+  if first.reading is :doubtful { return false }
+  var at = @past_detail(@words.partition_point(word => word.span.start < first.span.start))
+  if joint_of(@text(at)) != :range { return false }
+  at < number
+    and @words[at + 1..number].all(
+      word => cue_of(word.text) is some(:singular | :plural) or word.text is "sub" | "-" | "."
+    )
 }
 
 // Steps over a number and what belongs to it, as in "4.2a", "4.2(1)(b)" or "4.2 (Sick leave)".
