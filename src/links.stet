@@ -30,6 +30,10 @@ pub fn find(document: Document) -> List<Link> {
   }
 
   claim lists_all(result, :back, document.back.slots)
+  claim every home in document.homes() {
+    every use in document.passage(home).name_uses { result.has(name_link(home, use)) }
+  }
+
   claim every term in terms.find(document) {
     every spot in term.uses {
       result.has(Link { spot, kind: :term_use(term.name), target: term.definition.home })
@@ -44,9 +48,7 @@ pub fn find(document: Document) -> List<Link> {
     links.append(in_slots(home, document.passage(home).slots))
   }
 
-  links.append(
-    homes.flat_map(home => document.passage(home).name_uses.map(use => name_link(home, use)))
-  )
+  links.append(name_uses(document, homes))
   links.append(term_uses(terms.find(document)))
   links.sort_by_int(link => link.spot.line)
   links
@@ -99,7 +101,19 @@ fn in_slots(home: Home, slots: [Slot]) -> List<Link> {
   links
 }
 
+fn name_uses(document: Document, homes: [Home]) -> List<Link> {
+  claim every home in homes {
+    every use in document.passage(home).name_uses { result.has(name_link(home, use)) }
+  }
+
+  homes.flat_map(home => document.passage(home).name_uses.map(use => name_link(home, use)))
+}
+
 fn name_link(home: Home, use: NameUse) -> Link {
+  claim result.spot.home == home
+  claim if use.home is some(target) { result.kind is :name_use(_) and result.target == target }
+  claim (use.home is none) == (result.kind is :unknown_name(_))
+
   spot = Spot { home, line: use.line, offset: use.offset }
   match use.home {
     some(target) => Link { spot, kind: :name_use(use.name), target }

@@ -105,6 +105,8 @@ fn problem_with(link: Link, document: Document, numbering: Numbering) -> Problem
   }
 
   claim if link.kind is :dangling { result == :dangling }
+  claim if link.kind is :name_use(_) { (result is not none) == is_deleted(link.target, numbering) }
+  claim if link.kind is :unknown_name(_) { result is not none }
   claim if link.kind is :range_from(first) and link.target is :section(last) and result is none {
     covers_the_same(first, last, numbering) or numbering.position(first) is none
   }
