@@ -17,13 +17,23 @@ fn is_ahead(tree: Tree, first: Home, second: Home) -> Bool {
 // The sections that a remark names by their numbers.
 fn named(handbook: Handbook, remark: Remark) -> List<Size> {
   choices: List<u8> = match remark {
-    :reference(to) | :link(to, _) | :code(to) | :doubtful(to) => [to]
+    :reference(to) | :link(to, _) | :code(to) => [to]
     :list(a, b, c) => [a, b, c]
     :range(from, to) => [from, to]
-    :dangling(_) | :defines(_) | :uses(_) | :subheading => []
+    :in_chapter(inside, _, _) => [handbook.chapter_of(inside)]
+    :doubtful(_) | :dangling(_) | :defines(_) | :uses(_) | :subheading => []
   }
 
   choices.map(choice => handbook.pick(choice))
+}
+
+// The section that a remark's doubtful number may mean.
+fn maybe_named(handbook: Handbook, remark: Remark) -> Size? {
+  match remark {
+    :doubtful(to) => handbook.pick(to)
+    :in_chapter(inside, number, _) => handbook.meant_in_chapter(inside, number)
+    else => none
+  }
 }
 
 // The two ends of a range and all between them, or none if it's backwards or an end is deleted.
@@ -48,16 +58,7 @@ fn definition_for(handbook: Handbook, use: Placed) -> Home? {
 }
 
 fn problems_with(handbook: Handbook, tree: Tree, placed: Placed) -> List<Problem> {
-  targets = named(handbook, placed.remark)
-  match placed.remark {
-    :dangling(_) => return [:dangling]
-    :doubtful(_) => {
-      return targets
-        .filter(id => not handbook.keeps_number(tree, id))
-        .map(id => Problem.left_alone(id))
-    }
-    else => {}
-  }
+  if placed.remark is :dangling(_) { return [:dangling] }
 
   if term_in(placed.remark) is some(term) and definition_for(handbook, placed) is some(definition) {
     if not homes(tree).has(definition) { return [:definition_deleted(term)] }
@@ -69,14 +70,19 @@ fn problems_with(handbook: Handbook, tree: Tree, placed: Placed) -> List<Problem
     return [:used_early(term, definition)]
   }
 
-  deleted = targets.filter(id => not tree.order().has(id))
+  deleted = named(handbook, placed.remark).filter(id => not tree.order().has(id))
   if deleted.is_empty()
       and covered(handbook, handbook.original(), placed.remark) is some(was)
       and covered(handbook, tree, placed.remark) != was {
     return [:range_changed]
   }
 
-  deleted.map(id => Problem.target_deleted(id))
+  var problems = deleted.map(id => Problem.target_deleted(id))
+  if maybe_named(handbook, placed.remark) is some(id) and not handbook.keeps_number(tree, id) {
+    problems.push(:left_alone(id))
+  }
+
+  problems
 }
 
 // Lists each warning with its line, in the order of the original.
@@ -99,6 +105,10 @@ pub fn referrers_of(handbook: Handbook, tree: Tree, doomed: Int) -> List<Size> {
       // The end of a range stands for all that the range covers.
       range = if at == 1 { covered(handbook, handbook.original(), placed.remark) } else { none }
       if (range else [id]).any(each_id => branch.has(each_id)) { lines.push(placed.line) }
+    }
+
+    if maybe_named(handbook, placed.remark) is some(id) and branch.has(id) {
+      lines.push(placed.line)
     }
 
     if definition_for(handbook, placed) is some(home) and doomed_homes.has(home) {

@@ -4,6 +4,7 @@ import ./document { Home }
 import ./model { Tree }
 
 pub type Term = shift | rota | leave_year
+type Small = Int where 1 <= it <= 3
 pub type LinkForm = inline | definition | html
 
 // One paragraph. A u8 picks a section by its place in the original, counting round from the top.
@@ -13,6 +14,8 @@ pub type Remark =
   | range(u8, u8)
   | link(u8, LinkForm)
   | doubtful(u8)
+  // A number with no dot, beside the chapter that this section is in.
+  | in_chapter(u8, number: Small, is_chapter_first: Bool)
   // A reference to the number that the section's next subsection would have.
   | dangling(u8)
   | defines(Term)
@@ -58,6 +61,20 @@ pub fn Handbook.keeps_number(self, tree: Tree, id: Int) -> Bool {
   @number(tree, id) == @old_number(id)
 }
 
+// Picks the chapter that a section is in, in the original.
+pub fn Handbook.chapter_of(self, choice: u8) -> u8 {
+  above = @original().order()[..@pick(choice) + 1]
+  u8(above.last_where(id => @original().depth(id) == 1) else panic("section 0 is a chapter"))
+}
+
+// Returns the section that a number with no dot may mean, beside a section's chapter.
+pub fn Handbook.meant_in_chapter(self, choice: u8, number: Int) -> Size? {
+  ids = @original().order()
+  id = ids.first_where(id => @old_number(id) == "{@old_number(@chapter_of(choice))}.{number}")
+    else ids.first_where(id => @old_number(id) == "{number}")
+  Size.of(try id)
+}
+
 fn Handbook.cited(self, tree: Tree, choice: u8) -> Text {
   @number(tree, @pick(choice)) else "??{@old_number(@pick(choice))}"
 }
@@ -81,6 +98,14 @@ fn Handbook.paragraph(self, tree: Tree, remark: Remark, depth: Int?) -> Text {
       }
     }
     :doubtful(to) => "Mind clause {@old_number(@pick(to))}."
+    :in_chapter(inside, number, is_chapter_first) => {
+      chapter = "chapter {@cited(tree, @chapter_of(inside))}"
+      if is_chapter_first {
+        "In {chapter}, section {number}."
+      } else {
+        "In §{number} of {chapter}."
+      }
+    }
     :dangling(parent) => {
       number = "{@old_number(@pick(parent))}.{@original().children[@pick(parent)].size + 1}"
       is_taken = tree.order().any(id => @number(tree, id) == number)

@@ -1,4 +1,4 @@
-import ./trials { Outcome, listed_for, pay, rates, swapped, unmoved, without_rates }
+import ./trials { Outcome, leave, listed_for, pay, rates, swapped, unmoved, without_rates }
 import ./warnings { Problem }
 
 // Puts <> around each reference, with .. if it ends a range, and ? after each doubtful number.
@@ -365,4 +365,59 @@ test "two references aren't a range unless both are sure, and only its joint is 
       "section <1> to section 2¿ of the Act",
     )
   )
+}
+
+const parts_of_chapters = [
+  "section ", "Sections ", "subsection\n", "sub-section ", "sec ", "sec. ", "§", "§§ ",
+  "**section** ",
+]
+
+// Chapter 1 has a section 1 and no section 2, so a 1 may mean Rates and a 2 may mean Leave.
+test "any number with no dot that's counted within a chapter is doubtful" (
+  word: u8,
+  chapter: u8,
+  space: u8,
+) {
+  (list, targets) = each(
+    ("1", List.filled(1, rates)),
+    ("02(a)", [leave]),
+    ("1 and 2", [rates, leave]),
+    ("2, 9 or 1", [leave, rates]),
+    ("1 to 2", [rates, leave]),
+  )
+  shape = each("W of C.", "W IN C.", "C W.", "C, W.", "C (W)", "C [W]", "chapter 7, W of C")
+  body = shape
+    .replace("C", pick(["chapter @", "Chapter **@**", "ch. @", "chap @"], chapter))
+    .replace(" ", pick([" ", "\n  ", "\r\n> "], space))
+    .replace("W", pick(parts_of_chapters, word) + list)
+  inherited = unmoved(body.replace("@", "1")).warnings.map(((_, problem)) => problem)
+  expect inherited == List.filled(shape.count("7"), :dangling)
+
+  moved = swapped(body.replace("@", "1"))
+  expect moved.body == body.replace("@", "2")
+  expect moved.warnings.map(((_, problem)) => problem)
+    == targets.map(id => Problem.left_alone(id)) + inherited
+  expect listed_for(rates, body.replace("@", "1")).size == targets.count(id => id == rates)
+}
+
+test "no other number near a chapter's is counted within it" {
+  expect_read_as(
+    each(
+      "sections <1.1> and 2¿ of chapter <1>",
+      "sections 1¿ to <1.2> of chapter <1>",
+      "section <1> to section 2¿ of chapter <1>",
+      "chapter <1>, sections <1.1> to <..1.2>",
+      "chapter <1>, chapter <2>, ch. <3> in chapter <4>",
+      "chapter <1>; section <2>, chapter <1>: section <2>, chapter <1>, (section <2>)",
+      "chapter <1>. Section <2> and chapter <1>",
+      "# Chapter <1>\nSection <2>\n\nin chapter <1>",
+      "section <2> in this chapter, or section <2> of part 1",
+      "section <??2> of chapter <1>",
+    )
+  )
+}
+
+test "a clause isn't counted within its chapter" {
+  expect swapped("clause 1 of chapter 1")
+    == Outcome { body: "clause 1 of chapter 2", warnings: [(4, :left_alone(pay))] }
 }

@@ -8,6 +8,7 @@ import ./warnings { Problem }
 // The ids of the sections, which are also their positions before any change.
 pub const pay = 0
 pub const rates = 1
+pub const leave = 2
 
 // The piece as it's saved, and the warnings with their lines.
 pub data Outcome { body: Text, warnings: List<(Size, Problem)> = [] }

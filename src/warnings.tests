@@ -65,3 +65,10 @@ test "each unnumbered heading that isn't below its section's is reported, until 
   expect problems(text, outline => outline) == [(3, :loose_heading), (5, :loose_heading)]
   expect problems(text, outline => outline.without(1)).is_empty()
 }
+
+test "a number within a chapter gets a warning even if its section now has just that number" {
+  text = "# 1.0 A\nsection 2 of chapter {each("1", "1.0")}\n## 1.1 B\n## 1.2 C\n"
+  expect problems(text, outline => outline).is_empty()
+  expect problems(text, outline => outline.moved(2, Place { position: 2, depth: 1 }))
+    == [(2, :left_alone(2))]
+}
