@@ -1,7 +1,7 @@
 // Finds the numbers in prose that refer to sections.
 //
-// Whether a number is a reference never depends on its value, so a reference is still one after
-// it has been renumbered and the file is opened again.
+// Whether a number is a reference doesn't depend on its value, so a reference is still one after
+// it has been renumbered and the file is opened again. But beside a chapter, it needs a dot.
 import ./markdown { Span }
 import ./tokens { Kind, Token }
 
@@ -12,7 +12,8 @@ pub type Reading =
   // It might be a reference, or it might be a quantity or a part of some other document.
   | doubtful
 
-pub data Mention { span: Span, line: Size, reading: Reading }
+// In "section 2 of chapter 1", the 2 is doubtful, and its `chapter` is the 1.
+pub data Mention { span: Span, line: Size, reading: Reading, chapter: Span? = none }
 
 // What introduces a number. After "see" or "this section" it could still be a quantity, and an
 // unlikely cue makes its whole list doubtful.
@@ -37,6 +38,8 @@ table joint_of(word: Str) -> Joint? {
   "-" or "–" or "to" or "through" or "thru" => :range
   else                                      => none
 }
+
+const chapter_words = ["chapter", "ch", "chap"]
 
 const abbreviations = ["sec", "secs", "sect", "ch", "chap", "cf", "para", "paras"]
 
@@ -132,9 +135,20 @@ fn Prose.touches_next(self, at: Size) -> Bool {
   @words.get(at + 1) is some(next) and next.span.start == @words[at].span.end
 }
 
-fn Prose.cue_before(self, number: Size) -> Cue? {
+// Returns the position of the word that may introduce a number.
+fn Prose.word_before(self, number: Int) -> Int {
   is_abbreviated = @text(number - 1) == "." and abbreviations.has(@text(number - 2))
-  at = if is_abbreviated or @text(number - 1) == "also" { number - 2 } else { number - 1 }
+  if is_abbreviated or @text(number - 1) == "also" { number - 2 } else { number - 1 }
+}
+
+// Returns the position of what comes before a word for a section, even §§ or sub-section.
+fn Prose.before_word(self, word: Int) -> Int {
+  at = if @text(word - 1) == "§" { word - 2 } else { word - 1 }
+  if @text(at) == "-" and @text(at - 1) == "sub" { at - 2 } else { at }
+}
+
+fn Prose.cue_before(self, number: Size) -> Cue? {
+  at = @word_before(number)
   cue = try cue_of(@text(at))
   if cue is :unlikely { return cue }
 
@@ -152,6 +166,7 @@ fn Prose.cue_before(self, number: Size) -> Cue? {
     return if before == "§" { :plural } else { :singular }
   }
 
+  is_abbreviated = @text(at + 1) == "."
   if @text(at).starts_with("sec") and is_abbreviated and @is_number(at - 1) { return :unlikely }
   if before == "cross" or (before == "-" and @text(at - 2) == "cross") { return :unlikely }
   if determiners.has(before) { :weak } else { cue }
@@ -159,9 +174,7 @@ fn Prose.cue_before(self, number: Size) -> Cue? {
 
 // Whether this word for a section comes straight after a law's name, or after that and its year.
 fn Prose.follows_law(self, word: Int) -> Bool {
-  var at = word - 1
-  if @text(at) == "§" { at -= 1 }
-  if @text(at) == "-" and @text(at - 1) == "sub" { at -= 2 }
+  var at = @before_word(word)
   if @text(at) == "," { at -= 1 }
   if @text(at).size == 4 and @text(at).bytes.all(byte => byte.is_digit()) {
     at -= if @text(at - 1) == "," { 2 } else { 1 }
@@ -259,16 +272,40 @@ fn Prose.sentence_end(self, start: Size) -> Size {
 fn Prose.read_list(self, cue: Cue, members: [Member]) -> List<Mention> {
   sure = @sure_count(cue, members)
   is_ours = sure > 0 and not @names_other_work(@past_detail(members[sure - 1].at))
-  List.filled_by(members.size, index => {
-    word = @words[members[index].at]
-    reading: Reading = match members[index].joint {
-      _ if not is_ours or index >= sure => :doubtful
-      some(:range) => :range_end
+  beside = @chapter_beside(members)
+  var list = List<Mention>()
+  for index, member in members {
+    word = @words[member.at]
+    chapter = if word.text.bytes.all(byte => byte.is_digit()) { beside } else { none }
+    reading: Reading = match member.joint {
+      _ if not is_ours or index >= sure or chapter is not none => :doubtful
+      some(:range) if list[index - 1].reading is not :doubtful => :range_end
       else => :reference
     }
 
-    Mention { span: word.span, line: word.line, reading }
-  })
+    list.push(Mention { span: word.span, line: word.line, reading, chapter })
+  }
+
+  list
+}
+
+// Returns the 1 of "sections 2 and 3 of chapter 1", or else of "chapter 1, sections 2 and 3".
+fn Prose.chapter_beside(self, members: [Member]) -> Span? {
+  at = @word_before(members[0].at)
+  is_for_chapter = chapter_words.has(@text(at).trim_suffix("s"))
+  if cue_of(@text(at)) is not some(:singular | :plural) or is_for_chapter { return none }
+
+  after = @past_detail(members[members.size - 1].at)
+  number = if @text(after + 2) == "." { after + 3 } else { after + 2 }
+  if @text(after) is "of" | "in" and @chapter_at(number) is some(chapter) { return chapter }
+
+  before = @before_word(at)
+  @chapter_at(if @text(before) is "," | "(" { before - 1 } else { before })
+}
+
+fn Prose.chapter_at(self, number: Int) -> Span? {
+  is_chapter = @is_number(number) and chapter_words.has(@text(@word_before(number)))
+  if is_chapter { @words[number].span } else { none }
 }
 
 // How many of a list's numbers are sections. In "under section 2, 5 people", only one is.

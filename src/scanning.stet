@@ -139,7 +139,8 @@ fn Source.name_uses(self, scan: Scan, start: Size, first_line: Size) -> List<Nam
 
 // Returns none for a doubtful number that no section has.
 fn Source.role_of(self, bytes: [u8], mentions: [Mention], at: Size) -> Role? {
-  target = @find(excerpt(bytes, mentions[at].span))
+  number = excerpt(bytes, mentions[at].span)
+  target = @find_in_chapter(bytes, number, mentions[at].chapter) else @find(number)
   match (mentions[at].reading, target) {
     (:doubtful, _) => :doubtful(try target)
     (_, none) => :dangling
@@ -151,4 +152,8 @@ fn Source.role_of(self, bytes: [u8], mentions: [Mention], at: Size) -> Role? {
       })
     }
   }
+}
+
+fn Source.find_in_chapter(self, bytes: [u8], number: Str, chapter: Span?) -> SectionId? {
+  @find("{excerpt(bytes, try chapter).trim_suffix(".0")}.{number}")
 }

@@ -13,7 +13,7 @@ pub type Problem =
   | range_changed
   // Headings with one anchor are told apart by their order, and a link's is no longer where it was.
   | anchor_shared
-  // A doubtful number is the old number of this section.
+  // A doubtful number may mean this section, by its old number.
   | left_alone(SectionId)
   // The rest were there when the file was opened.
   | was_used_early(term: Text, definition: Home)
@@ -96,7 +96,7 @@ fn problem_with(link: Link, document: Document, numbering: Numbering) -> Problem
   // A doubtful number goes unmentioned only while its section is there, and has that number.
   claim if link.kind is :doubtful and link.target is :section(id) and result is none {
     not is_deleted(link.target, numbering)
-      and numbering.number(id) == normalize(document.number_at(link.spot))
+      and numbering.number(id) == normalize(document.number_meant(link.spot, id))
   }
 
   // A reference is objected to if its section is gone, or never was, or its range has changed.
@@ -127,7 +127,7 @@ fn problem_with(link: Link, document: Document, numbering: Numbering) -> Problem
   if link.kind is :unknown_name(name) { return :unknown_name(name) }
   :section(target) = link.target else panic("only a term or a name can be outside the sections")
   if link.kind is :doubtful {
-    is_still_right = numbering.number(target) == normalize(document.number_at(link.spot))
+    is_still_right = numbering.number(target) == normalize(document.number_meant(link.spot, target))
     return if is_still_right { none } else { :left_alone(target) }
   }
 
