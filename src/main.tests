@@ -1,6 +1,7 @@
 // These tests run the real main on a fake terminal. Time is simulated, so waiting takes no time.
 import sockets { FakeSignals }
 import system { FakeDisk, FakeEnv, FakeLog, FakeStdin, FakeStdout }
+import tasks
 import unix { FakeTerminal }
 
 const handbook = "# 1 Pay\nSee section 2.\n# 2 Leave\n"
@@ -129,4 +130,62 @@ test "so is every other warning, but none from a change that wasn't saved" {
     "§1: refers to a section that doesn't exist\n    line 2: section 8\n"
       + "§1: refers to a section that doesn't exist\n    line 3: section 9\n"
   )
+}
+
+// Runs main on the owner's example, while `writer` presses keys and uses the disk.
+fn run_beside<E>(writer: concurrent fn() fails E) {
+  run_as_written()  // If a key were lost, the program would rightly keep running.
+  io.save("in.md", staff)
+  Stdin.after(1s, "")
+  (exit_code, _) = tasks.all(
+    () => main(),
+    () => {
+      writer()
+      Stdin.after(1s, "qy")
+    },
+  )
+
+  expect exit_code == 0
+}
+
+// Returns what's drawn in answer.
+fn press(keys: Str) -> Text {
+  drawn = Stdout.out.size
+  Stdin.after(1s, keys)
+  Stdin.after(3s, "")  // A read that's waiting only wakes for what was scheduled before it began.
+  expect tasks.sleep(2s) is :woke
+  Stdout.out[drawn..].utf8_lossy()
+}
+
+const staff = "# 1 Pay\n## 1.1 Rates\n## 1.2 Payday\n# 2 Leave\nAsk first.\n"
+const output_names = ["out.md", "table.tsv"]
+
+fn outputs() -> List<Text?> {
+  output_names.map(name => Fs.files.get(name).map(bytes => bytes.utf8_lossy()))
+}
+
+test "a later save asks before it replaces a correction" {
+  corrected = each("out.md", "table.tsv")
+  run_beside(() => {
+    _ = press("s")
+    first = outputs()
+    expect not press("Js").contains("Replace") and outputs() != first
+
+    Fs.files[corrected][2] = 'x'
+    before = outputs()
+    expect press("Ks").contains("Replace")
+    _ = press("n")
+    expect outputs() == before and press("q").contains("anyway?")
+
+    _ = press("nsy")
+    expect outputs() == first
+  })
+}
+
+test "an output that was removed is written again without a question" {
+  run_beside(() => {
+    _ = press("s")
+    io.remove("out.md")
+    expect not press("Js").contains("Replace") and io.read_text("out.md").starts_with("# 1 Leave")
+  })
 }
