@@ -189,3 +189,67 @@ test "an output that was removed is written again without a question" {
     expect not press("Js").contains("Replace") and io.read_text("out.md").starts_with("# 1 Leave")
   })
 }
+
+// What another program does to an output.
+type Tampering = change_letter | add_line | empty | remove | write_same
+
+// With room only for the table's notice, a save fails after its first write.
+type Room = plenty | for_notice | nothing
+
+type Event = move | tamper(is_table: Bool, Tampering) | save(Room, says_yes: Bool)
+type Events = List<Event> where it.size <= 10
+
+fn tamper(name: Str, how: Tampering) {
+  had = Fs.files.get(name).map(bytes => bytes.utf8_lossy()) else "mine"
+  match how {
+    :change_letter => io.save("./{name}", had.replace("e", "E"))
+    :add_line => io.save("./{name}", had + "\n")
+    :empty => io.save("./{name}", "")
+    :remove => io.remove("./{name}")
+    :write_same => io.save("./{name}", had)
+  }
+}
+
+test "a save asks exactly when it would replace what it didn't write, and waits for a yes" (
+  events: Events,
+) {
+  run_beside(() => {
+    var written: List<Text?> = [none, none], is_swapped = false
+    for event in events {
+      before = outputs()
+      match event {
+        :move => {
+          _ = press(if is_swapped { "K" } else { "J" })
+          is_swapped = not is_swapped
+        }
+        :tamper(is_table, how) => tamper(output_names[if is_table { 1 } else { 0 }], how)
+        :save(room, says_yes) => {
+          Fs.max_file_size = match room {
+            :plenty => 1000
+            :for_notice => 40
+            :nothing => 0
+          }
+
+          has_others_work = [0, 1].any(at => before[at] is not none and before[at] != written[at])
+          expect press("s").contains("Replace") == has_others_work
+          if has_others_work {
+            expect outputs() == before
+            _ = press(if says_yes { "y" } else { "n" })
+          }
+
+          Fs.max_file_size = 1000
+          if (has_others_work and not says_yes) or room is :nothing {
+            expect outputs() == before
+          } else if room is :for_notice {
+            written[1] = "The last save didn't finish.\n"
+            expect outputs() == [before[0], written[1]]
+          } else {
+            expect io.read_text("out.md").starts_with("# 1 Leave") == is_swapped
+            expect io.read_text("table.tsv").ends_with("\n2\t1\tLeave\n") == is_swapped
+            written = outputs()
+          }
+        }
+      }
+    }
+  })
+}
