@@ -5,7 +5,6 @@
 - **May the `-1` in a link such as `#example-1` be added, changed or dropped?** It tells apart headings with one anchor, by their order. It's neither a mark nor a section's number, so here it's kept, and there's a warning if the link then misses its heading.
 - **Should more wordings be doubtful?** These are taken for references and changed with no warning of their own: the 1 in `section 1, paragraph 2 of the Labour Act` and `section 1 of the OSHA handbook`, the 2 in `30 sec 2 times`, and the 1/2 in `see section 3, 1/2.` Doubting them would also leave some real references for the writer to mend.
 - **Should more wordings count as references?** If the number has no dot, these go stale with no warning: `section <b>4</b>`, `section&#160;4`, `section no. 4`, `s. 4`, and the 5 in `section 4 above or 5 below`. So does `[x](handbook.md#4-leave)` in handbook.md itself, which is taken for a link to another file.
-- **Should a later save ask again, if OUT has been edited since the last one?** Here only the first asks, so mending a `??` in OUT while the program is still open, and saving again, loses that edit.
 - **Should YAML front matter be skipped?** It isn't a part of Markdown, so here a comment in it that begins with a number, such as `# 1 is a draft`, shows in the outline as a chapter.
 
 ## What must always hold
@@ -18,6 +17,7 @@
 7. My original file is never changed.
 8. A doubtful number is never changed, and I'm told when the section that it may mean is renumbered or deleted.
 9. A section becomes a chapter only if I make it one.
+10. A save never replaces anything that the program didn't write itself, unless I've just said yes.
 
 ## Other rules
 ### Headings
@@ -64,5 +64,6 @@
 
 ### Saving
 - The table has the columns old, new and title, with tabs between them, in the old order. A deleted section's new number is `deleted`.
-- The first save asks before it replaces a file. If a save fails partway, the table says so in place of its numbers.
+- A yes is for one save, even if that fails. An output that can't be read back, such as a device, is asked about every time.
+- If a save fails partway, the table says so in place of its numbers. What it did write is the program's own, so trying again doesn't ask about that.
 - `q` and Ctrl-C ask before unsaved changes are lost. A second Ctrl-C or a signal ends the program without saving.

@@ -2,6 +2,7 @@
 import ./editor { Editor }
 import ./folding { Folds }
 import ./outline { Outline, Side, Step }
+import ./saving { Obstacle, Written }
 import ./wording
 
 pub type Mode =
@@ -14,8 +15,11 @@ pub type Mode =
   | confirming_deletion(Size)
   // Asking before changes that aren't saved are lost.
   | confirming_quit
-  // Asking before files from some other session are replaced.
-  | confirming_replace
+  // Asking before a file is replaced that has something that this session didn't write.
+  | confirming_replace(Obstacle)
+
+// A yes is a part of one request, so it can't be used for a later save.
+pub type SaveRequest = ask_first | confirmed
 
 pub type App {
   pub readonly file_name: Text,
@@ -25,8 +29,8 @@ pub type App {
   // What the last command has to say.
   pub notice: Text = "",
   // The interface sets this, and main does the saving.
-  pub wants_save: Bool = false,
-  pub may_replace: Bool = false,
+  pub save_request: SaveRequest? = none,
+  pub written: Written = Written.new(),
   // The outline that was last saved, or else the original.
   saved: Frozen<Outline>,
   // What was still wrong at the last save. It's printed at the end, as a list of things to mend.

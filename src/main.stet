@@ -8,7 +8,7 @@ import printf
 import screen_io { ScreenIo }
 import terminal
 import extra/term_ui as ui
-import ./app { App }
+import ./app { App, SaveRequest }
 import ./document { Document }
 import ./editor { Editor }
 import ./markdown
@@ -18,7 +18,7 @@ import ./sections
 import ./view
 
 // A file is only ever written by a save, which looks first that it isn't the original.
-claim never uses files except [io.read, io.exists, io.is_same_file, Files.save]
+claim never uses files except [io.read, io.exists, io.stat, io.is_same_file, Files.save]
 
 // Rearranges the numbered sections of a Markdown text, and keeps its references right.
 data Options {
@@ -39,7 +39,7 @@ fn run_on_screen(edit app: App, files: Files) -> ui.Ending {
   (ending, received) = terminal.full_screen(time_to_stop, screen => with ScreenIo = screen.io() {
     ui.run(edit app, (edit draft, edit provider) => with ui.View = edit provider {
       view.show(edit draft)
-      if replace(edit draft.wants_save, false) { save(edit draft, files) }
+      if draft.save_request.take() is some(request) { save(edit draft, files, request) }
     })
   })
 
@@ -49,31 +49,35 @@ fn run_on_screen(edit app: App, files: Files) -> ui.Ending {
 }
 
 // A failure is shown and the session goes on, so that the writer can try again.
-fn save(edit app: App, files: Files) {
-  try_to_save(edit app, files) catch e { app.notice = "Not saved: {e}" }
+fn save(edit app: App, files: Files, request: SaveRequest) {
+  try_to_save(edit app, files, request) catch e { app.notice = "Not saved: {e}" }
 }
 
-fn try_to_save(edit app: App, files: Files) {
+fn try_to_save(edit app: App, files: Files, request: SaveRequest) {
   // The text and the table are both made from the outline that's on the screen.
   spec shown = old app.editor
-  claim before Files.save(_, text, table) {
+  claim before Files.save(_, text, table, _) {
     text == rewrite.new_text(shown.document.value, shown.outline.value)
       and table == rewrite.number_table(shown.document.value, shown.outline.value)
   }
 
-  claim before Files.save(_, _, _) { old app.may_replace or Files.has_output returned false }
+  // Without a yes, it replaces only what the session wrote itself.
+  claim before Files.save(_, _, _, _) {
+    request is :confirmed or Files.obstacle(files, old app.written) returned none
+  }
+
   claim before App.mark_saved(_) { Files.save returned _ }
 
-  if not app.may_replace and files.has_output() {
-    app.mode = :confirming_replace
+  if request is :ask_first and files.obstacle(app.written) is some(obstacle) {
+    app.mode = :confirming_replace(obstacle)
     return
   }
 
-  app.may_replace = true
   (source, outline) = (app.editor.document, app.editor.outline)
   files.save(
     rewrite.new_text(source.value, outline.value),
     rewrite.number_table(source.value, outline.value),
+    edit app.written,
   )
   app.mark_saved()
   app.notice = "Saved {files.text.display()} and {files.table.display()}."

@@ -6,6 +6,7 @@ import ./document { Spot }
 import ./editor { Editor }
 import ./folding { Marker, Row }
 import ./outline { Side, Step }
+import ./saving { Obstacle }
 import ./warnings { Severity, Warning }
 import ./wording
 
@@ -25,6 +26,11 @@ table marker_sign(marker: Marker) -> Str {
   :leaf   => " "
   :open   => "▾"
   :closed => "▸"
+}
+
+table replace_question(obstacle: Obstacle) -> Str {
+  :exists_already     => "OUT or TABLE exists already. Replace it?"
+  :changed_since_save => "OUT or TABLE has changed since you saved it. Replace it?"
 }
 
 // A step has a letter as well as Shift and an arrow, which some terminals keep for themselves.
@@ -79,11 +85,9 @@ pub fn show(edit app: App) {
       overview(edit app)
       if is_confirmed(edit app, "Your changes aren't saved. Quit anyway?") { ui.quit() }
     }
-    :confirming_replace => {
+    :confirming_replace(obstacle) => {
       overview(edit app)
-      if is_confirmed(edit app, "OUT or TABLE exists already. Replace it?") {
-        (app.may_replace, app.wants_save) = (true, true)
-      }
+      if is_confirmed(edit app, replace_question(obstacle)) { app.save_request = :confirmed }
     }
   }
 }
@@ -165,7 +169,7 @@ fn outline_keys(edit app: App) {
   if ui.is_pressed(:char('w')) { app.read_warnings() }
   if ui.is_pressed(:char('u')) { app.undo() }
   if ui.is_pressed(:char('r')) { app.redo() }
-  if ui.is_pressed(:char('s')) { app.wants_save = true }
+  if ui.is_pressed(:char('s')) { app.save_request = :ask_first }
   if ui.is_pressed(:char('q')) {
     if app.has_unsaved_changes() { app.mode = :confirming_quit } else { ui.quit() }
   }

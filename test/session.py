@@ -9,6 +9,14 @@ terminal = Terminal("in.md", "out.md", "table.tsv")
 terminal.press("", then_shows="Leave")
 terminal.press("J", then_shows="now")
 terminal.press("s", then_shows="Saved")
+
+# A save goes ahead over its own files, and asks before it replaces a correction.
+terminal.press("K", then_shows="2 is")
+terminal.press("s", then_shows="Saved")
+Path("out.md").write_text("# 1 Pay\nSee section 1.\n# 2 Leave\n")
+terminal.press("Js", then_shows="Replace")
+assert Path("out.md").read_text() == "# 1 Pay\nSee section 1.\n# 2 Leave\n"
+terminal.press("y", then_shows="Saved")
 terminal.quit()
 assert Path("out.md").read_text() == "# 1 Leave\n# 2 Pay\nSee section 1.\n"
 assert Path("table.tsv").read_text() == "old\tnew\ttitle\n1\t2\tPay\n2\t1\tLeave\n"
