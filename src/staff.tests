@@ -59,3 +59,13 @@ test "a number with a dot, or one that's only near a chapter, follows its sectio
     == swapped_with("See section 2.2 of chapter 2. See chapter 2 and section 1.")
   expect told(swapped).is_empty()
 }
+
+test "a comment in front matter isn't a chapter" {
+  front = "---\ntitle: Staff\n# 1 is a draft\n---\n"
+  text = "{front}{headings}See section 1.\n"
+  editor = Editor.new(Document.read(text))
+  expect editor.outline.entries.size == 4 and saved(editor) == text
+
+  swapped = moved_down(pay, editor)
+  expect saved(swapped) == front + swapped_with("See section 2.") and told(swapped).is_empty()
+}
