@@ -34,6 +34,8 @@ pub data Handbook {
   first: Remarks,
   rest: Drafts,
   back: Remarks?,
+  // Whether all of the front is YAML front matter, whose references, links and terms still count.
+  has_front_matter: Bool,
   // With a title, the chapters have two marks. From chapter 9, numbers differ in length.
   has_title: Bool,
   starts_at_nine: Bool,
@@ -128,6 +130,11 @@ fn Handbook.body(self, tree: Tree, remarks: [Remark], depth: Int?) -> List<Text>
 pub fn Handbook.text(self, tree: Tree) -> Text {
   var lines: List<Text> = [if @has_title { "# Handbook" } else { "Welcome." }]
   lines.append(@body(tree, @front, none))
+  if @has_front_matter {
+    lines.insert(0, "---\n# 1 is a draft")
+    lines.push("...")
+  }
+
   for id in tree.order() {
     lines.push("{@marks(tree.depth(id))} {@number(tree, id) else ""} T{id}")
     lines.append(@body(tree, @remarks(id), tree.depth(id)))
@@ -164,7 +171,7 @@ pub fn Handbook.placed(self) -> List<Placed> {
   for id in 0..=@rest.size { passages.push((:section(id), @remarks(id))) }
   passages.push((:back, @back else []))
 
-  var all = List<Placed>(), line: Size = 0
+  var all = List<Placed>(), line: Size = if @has_front_matter { 2 } else { 0 }
   for (home, remarks) in passages {
     line += 1
     for remark in remarks {
@@ -172,6 +179,8 @@ pub fn Handbook.placed(self) -> List<Placed> {
       all.push(Placed { remark, home, line: line + if is_code { 4 } else { 2 } })
       line += if is_code { 5 } else { 2 }
     }
+
+    if home is :front and @has_front_matter { line += 1 }
   }
 
   all

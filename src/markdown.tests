@@ -64,3 +64,30 @@ test "whatever a block of code holds, just the headings between blocks are found
   expect headings(text).map(found => copy found.cut_last('|').1 else "")
     == List.filled(blocks.size, "real")
 }
+
+// Its lines may look like headings, anchors, the start of a block or its own end.
+test "whatever front matter holds, just the headings after it are found" (choices: List<u8>) {
+  contents = [
+    "# 1 is a draft", "## 1.1", "# note", "", "  ```", "<!--", "<a id=x>", "  ---", "----", "... x",
+  ]
+  lines = [each("---", "\u{feff}---", "--- "), each("a: b", "# 7 c")]
+    + choices.map(choice => contents[choice % contents.size])
+    + [each("---", "..."), "# 1 real", "---", "# 2 real", "..."]
+  text = lines.join(each("\n", "\r\n"))
+  expect headings(text) == ["{lines.size - 3}|1|1|real", "{lines.size - 1}|1|2|real"]
+  expect structure(text).headings.all(found => found.start == found.marks.start)
+}
+
+test "other rules and dashes hide no heading" {
+  text = each(
+    "---\n\n# 1 a\n---\n",
+    "---\r\n \r\n# 1 a\r\n---\r\n",
+    "---\nx\n# 1 a\n",
+    "---\n---\n# 1 a\n---\n",
+    "\n---\nx\n# 1 a\n---\n",
+    " ---\nx\n# 1 a\n---\n",
+    "----\nx\n# 1 a\n---\n",
+    "...\nx\n# 1 a\n...\n",
+  )
+  expect headings(text).size == 1
+}
