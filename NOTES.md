@@ -5,7 +5,6 @@
 - **May the `-1` in a link such as `#example-1` be added, changed or dropped?** It tells apart headings with one anchor, by their order. It's neither a mark nor a section's number, so here it's kept, and there's a warning if the link then misses its heading.
 - **Should more wordings be doubtful?** These are taken for references and changed with no warning of their own: the 1 in `section 1, paragraph 2 of the Labour Act` and `section 1 of the OSHA handbook`, the 2 in `30 sec 2 times`, and the 1/2 in `see section 3, 1/2.` Doubting them would also leave some real references for the writer to mend.
 - **Should more wordings count as references?** If the number has no dot, these go stale with no warning: `section <b>4</b>`, `section&#160;4`, `section no. 4`, `s. 4`, and the 5 in `section 4 above or 5 below`. So does `[x](handbook.md#4-leave)` in handbook.md itself, which is taken for a link to another file.
-- **Should YAML front matter be skipped?** It isn't a part of Markdown, so here a comment in it that begins with a number, such as `# 1 is a draft`, shows in the outline as a chapter.
 
 ## What must always hold
 1. Every reference points to the same section after a change as before it. One whose section is gone never points to another. That goes for a link to a numbered heading too, whether it's inline, a definition or HTML.
@@ -30,6 +29,7 @@
 - A line that has only anchors, such as `<a name="pay"></a>`, goes with the heading below it, even across empty lines.
 - Marks stop at six, and deeper sections differ only by their numbers.
 - Headings in fenced code and HTML comments don't count, and nor do terms there. References do. A file with such a block left open is refused, as is one with no numbered heading.
+- The lines that open and close front matter may have blanks after them, and a second line with only blanks is empty. Code or a comment that's left open in it ends with it.
 - A fence that's indented four columns more than its block's doesn't close it. A block that's itself indented by four ends at the next line with no indent, if it isn't closed by then.
 - If the last line has no line break and is moved up, it gets the break from the line that's now last.
 

@@ -53,6 +53,7 @@ const code_indent = 4
 pub fn structure(text: [u8]) -> Structure {
   var found = Structure { headings: [], blocks: [] }, open: OpenBlock? = none
   var start: Size = if text.starts_with(byte_order_mark) { byte_order_mark.size } else { 0 }
+  body_start = start + (front_matter_size(text[start..]) else 0)
 
   // Where the anchors that no text has followed yet begin, and their line.
   var anchors: (Size, Size)? = none
@@ -67,14 +68,15 @@ pub fn structure(text: [u8]) -> Structure {
     }
 
     if open is some(block) {
-      if block.ends_at(line) {
+      if block.ends_at(line) or end == body_start {
         found.blocks.push(Span { start: block.start, end })
         open = none
       }
     } else if opens(line.trim()) is some(closer) {
       column = width(line[..line.find_in_or_end(ascii_set("`~<"))])
       open = OpenBlock { line: index + 1, start, column, closer }
-    } else if heading(text[..start + line.trim_end().size], start, index + 1) is some(next) {
+    } else if start >= body_start
+        and heading(text[..start + line.trim_end().size], start, index + 1) is some(next) {
       (top, start_line) = anchors else (start, index + 1)
       found.headings.push(Heading { ..next, start: top, start_line })
     }
@@ -94,6 +96,19 @@ pub fn structure(text: [u8]) -> Structure {
   }
 
   found
+}
+
+// YAML front matter has no headings, and a block that's opened in it ends with it.
+fn front_matter_size(text: [u8]) -> Size? {
+  var size: Size = 0
+  for index, line in text.split_inclusive('\n') {
+    size += line.size
+    content = line.trim_end()
+    if (index == 0 and content != "---".bytes) or (index == 1 and content.is_empty()) { break }
+    if index > 0 and (content == "---".bytes or content == "...".bytes) { return size }
+  }
+
+  none
 }
 
 // Then it's in a list or in indented code, so it can't go on past a line with no indent.
