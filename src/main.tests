@@ -253,3 +253,24 @@ test "a save asks exactly when it would replace what it didn't write, and waits 
     }
   })
 }
+
+const own_links = "[Pay](staff.md#1-pay) [1.1 Rates](./staff.md#11-rates) [x](old/staff.md#1-pay)"
+
+fn open_own_links(keys: Str) {
+  Fs.files["docs/staff.md"] = copy staff.replace("Ask first.", own_links).bytes
+  Env.arguments[0] = "docs/staff.md"
+  type_slowly(keys)
+  expect main() == 0
+}
+
+test "a link that names the writer's own file follows its section" {
+  open_own_links("Jsq")
+  expect io.read_text("out.md").lines()[1]
+    == "[Pay](staff.md#2-pay) [2.1 Rates](./staff.md#21-rates) [x](old/staff.md#1-pay)"
+  expect not Stdout.out.contains("line 5")
+}
+
+test "it's listed before its section is deleted" {
+  open_own_links("jdnq")
+  expect Stdout.out.contains("1 place refers to it") and Stdout.out.contains("refers to §1.1")
+}
