@@ -1,7 +1,7 @@
 import ./document { Document }
 import ./editor { Editor }
 import ./rewrite
-import ./trials { Outcome, listed_for, pay, rates, swapped, unmoved, without_rates }
+import ./trials { Outcome, file_name, listed_for, pay, rates, swapped, unmoved, without_rates }
 
 const three_forms = """
   [1.1 Rates](#11-rates "Pay")
@@ -214,4 +214,42 @@ test "a label's number is repaired or warned of if it's its heading's, and is ot
     form.replace("@", "#2-pay").replace("L", if is_own and is_inline { "2" } else { label })
   expect rewrite.new_text(editor.document.value, editor.outline.value).starts_with(expected)
   expect editor.warnings.value.any(warning => warning.spot.line == 1) == (is_own and not is_inline)
+}
+
+const link_forms = [
+  "[1.1 Rates](@)",
+  "[x](<@> 'See section 1.1')",
+  "![x](@)",
+  "<a href='@'>section 1.1</a>",
+  "<a href=@>1.1 Rates</a>",
+  "[section 1.1][r]\n\n[r]: @",
+  "[1 Pay][r]\n\n[r]: <@>",
+  "[section 1.1]\n\n[section 1.1]: @",
+]
+
+test "a link does just the same with the file's own name in front of its #" (form: u8) {
+  name = each("", "./") + file_name
+  fragment = each("11-rates", "1.1-rates", "1-pay", "rates", "??11-rates", "9-gone", "top", "")
+  bare = pick(link_forms, form).replace("@", "#{fragment}")
+  named = bare.replace("#", "{name}#")
+  for (with_name, without) in [
+    (unmoved(named), unmoved(bare)),
+    (swapped(named), swapped(bare)),
+    (without_rates(named), without_rates(bare)),
+  ] {
+    expect with_name.body == without.body.replace("#", "{name}#")
+    expect "{with_name.warnings}".replace(name, "") == "{without.warnings}"
+  }
+
+  for section in [pay, rates] {
+    expect listed_for(section, named) == listed_for(section, bare)
+  }
+}
+
+test "any other address is another file's" (form: u8) {
+  address = each("docs/@", "../@", "/@", "././@", "x@", "@x", "@?a", "https://x.example/@", "./")
+  for name in [copy file_name, file_name.upper_ascii()] {
+    theirs = pick(link_forms, form).replace("@", "{address.replace("@", name)}#11-rates")
+    expect swapped(theirs).body == theirs and without_rates(theirs).body == theirs
+  }
 }

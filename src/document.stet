@@ -59,7 +59,7 @@ pub data Spot { home: Home, line: Size, offset: Size }
 
 pub data NoSections {}
 
-pub fn Document.read(text: [u8]) -> Document {
+pub fn Document.read(text: [u8], _file_name: Str? = none) -> Document {
   // Every byte is in exactly one passage, and the passages are in order.
   claim if succeeds {
     result.front.bytes + all_bytes(result.sections) + result.back.bytes == text

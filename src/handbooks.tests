@@ -3,6 +3,8 @@
 import ./document { Home }
 import ./model { Tree }
 
+pub const file_name = "handbook.md"
+
 pub type Term = shift | rota | leave_year
 type Small = Int where 1 <= it <= 3
 pub type LinkForm = inline | definition | html
@@ -39,6 +41,7 @@ pub data Handbook {
   // With a title, the chapters have two marks. From chapter 9, numbers differ in length.
   has_title: Bool,
   starts_at_nine: Bool,
+  links_name_file: Bool,
   uses_crlf: Bool,
   ends_with_break: Bool,
 }
@@ -92,7 +95,8 @@ fn Handbook.paragraph(self, tree: Tree, remark: Remark, depth: Int?) -> Text {
     :list(a, b, c) => "Sections {@cited(tree, a)}, {@cited(tree, b)} and {@cited(tree, c)} apply."
     :range(from, to) => "Read §§ {@cited(tree, from)} to {@cited(tree, to)}."
     :link(to, form) => {
-      address = "#{@cited(tree, to).replace(".", "")}-t{@pick(to)}"
+      file = if @links_name_file { file_name } else { "" }
+      address = "{file}#{@cited(tree, to).replace(".", "")}-t{@pick(to)}"
       match form {
         :inline => "[{@cited(tree, to)} T{@pick(to)}]({address})"
         :definition => "[r]: {address}"

@@ -3,7 +3,7 @@
 import ./advice
 import ./document { Document }
 import ./editor { Editor }
-import ./handbooks { Handbook }
+import ./handbooks { Handbook, file_name }
 import ./model { Action, History, Tree }
 import ./rewrite
 
@@ -66,7 +66,7 @@ test "after each action, the text and the table are the model's" (
 ) {
   if handbook.reads_as_title(handbook.original()) { return }
   var history = History.new(handbook.original())
-  var editor = Editor.new(Document.read(handbook.text(history.tree())))
+  var editor = Editor.new(Document.read(handbook.text(history.tree()), file_name))
   expect_saved_as(editor, handbook, history.tree())
   for action in actions {
     expect perform(edit editor, action) == history.apply(action)
@@ -75,7 +75,7 @@ test "after each action, the text and the table are the model's" (
 
   // The new file opens as the same outline, and saving it again changes nothing.
   if handbook.reads_as_title(history.tree()) { return }
-  reopened = Editor.new(Document.read(saved_text(editor)))
+  reopened = Editor.new(Document.read(saved_text(editor), file_name))
   expect reopened.outline.entries.map(entry => entry.depth)
     == editor.outline.entries.map(entry => entry.depth)
   expect saved_text(reopened) == saved_text(editor)
@@ -100,7 +100,7 @@ test "after each action, the warnings and the list for any deletion are the mode
 ) {
   if handbook.reads_as_title(handbook.original()) { return }
   var history = History.new(handbook.original())
-  var editor = Editor.new(Document.read(handbook.text(history.tree())))
+  var editor = Editor.new(Document.read(handbook.text(history.tree()), file_name))
   expect_told(edit editor, handbook, history.tree())
   for action in actions {
     expect perform(edit editor, action) == history.apply(action)

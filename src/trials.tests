@@ -10,11 +10,14 @@ pub const pay = 0
 pub const rates = 1
 pub const leave = 2
 
+// It would be changed if it were read as prose.
+pub const file_name = "sec.1-staff.md"
+
 // The piece as it's saved, and the warnings with their lines.
 pub data Outcome { body: Text, warnings: List<(Size, Problem)> = [] }
 
 fn open(body: Str) -> Editor {
-  Editor.new(Document.read("# 1 Pay\n## 1.1 Rates\n# 2 Leave\n{body}\n"))
+  Editor.new(Document.read("# 1 Pay\n## 1.1 Rates\n# 2 Leave\n{body}\n", file_name))
 }
 
 fn outcome(editor: Editor, before: Str, after: Str) -> Outcome {
