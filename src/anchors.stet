@@ -19,13 +19,20 @@ pub data Number { id: SectionId, digits: Span }
 pub data Anchor { home: Home, key: Text, number: Text?, numbers: List<Number> }
 
 // The anchors of all the headings, in the file's order.
-pub type Index { pub readonly anchors: List<Anchor> = [], by_key: Map<Text, List<Size>> = Map() }
+pub type Index {
+  pub readonly anchors: List<Anchor> = [],
+  by_key: Map<Text, List<Size>> = Map(),
+  // What the address of a link within the text may begin with.
+  prefixes: List<Text>,
+}
 
 // The anchor that a link names. Renderers add -1, -2 and so on to an anchor that has come before,
 // and `repeats` is what the link has, or 0. It's none if the link has its number's dots to go by.
 pub data Target { anchor: Size, repeats: Size? }
 
-pub fn Index.new() -> Index { Index {} }
+pub fn Index.new(file_name: Str?) -> Index {
+  Index { prefixes: if file_name is some(name) { ["{name}#", "./{name}#", "#"] } else { ["#"] } }
+}
 
 // `words` is the heading's text, and `heading_slots` are the places in it that may be rewritten.
 pub fn Index.add(edit self, home: Home, words: [u8], heading_slots: [Slot]) {
@@ -133,8 +140,10 @@ fn Anchor.renumbered(self, numbering: Numbering) -> List<u8> {
 }
 
 // Returns what follows the # of a link within the text.
-pub fn fragment_of(text: [u8], link: Hyperlink) -> [u8]? {
-  text[link.address.start..link.address.end].strip_prefix("#")
+pub fn Index.fragment_of(self, text: [u8], address: Span) -> [u8]? {
+  written = text[address.start..address.end]
+  prefix = try @prefixes.first_where(prefix => written.starts_with(prefix))
+  written[prefix.size..]
 }
 
 // Leaves out those of an escape such as %20.
@@ -188,8 +197,8 @@ fn html_size(text: [u8]) -> Size? {
 pub fn slots(text: [u8], all_tokens: [Token], links: [Hyperlink], index: Index) -> List<Slot> {
   var found = List<Slot>()
   for link in links {
-    fragment = fragment_of(text, link) else continue
-    start = link.address.start + 1
+    fragment = index.fragment_of(text, link.address) else continue
+    start = link.address.end - fragment.size
     line = all_tokens[token_at(all_tokens, link.address.start)].line
     if fragment.starts_with(broken_mark) {
       found.push(Slot {
@@ -242,7 +251,7 @@ pub fn heading_links(
   index: Index,
 ) -> List<HeadingLink> {
   links.filter_map(link => {
-    target = try index.find(try fragment_of(text, link))
+    target = try index.find(try index.fragment_of(text, link.address))
     offset = link.address.start
     HeadingLink { line: all_tokens[token_at(all_tokens, offset)].line, offset, target }
   })

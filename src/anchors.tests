@@ -253,3 +253,17 @@ test "any other address is another file's" (form: u8) {
     expect swapped(theirs).body == theirs and without_rates(theirs).body == theirs
   }
 }
+
+test "the file's name may have any signs in it" {
+  (name, form) = each(
+    ("staff(1).md", "[x](@)"),
+    ("staff (section 1).md", "[x](<@>)"),
+    ("c#1.md", "[x]: @"),
+    ("#1-pay", "<a href='@'>"),
+  )
+  link = form.replace("@", "{name}#N-pay")
+  var editor = Editor.new(Document.read("{link.replace("N", "1")}\n# 1 Pay\n# 2 B\n", name))
+  expect editor.step(:down) and editor.warnings.value.is_empty()
+  expect rewrite.new_text(editor.document.value, editor.outline.value)
+    .starts_with(link.replace("N", "2"))
+}

@@ -59,7 +59,8 @@ pub data Spot { home: Home, line: Size, offset: Size }
 
 pub data NoSections {}
 
-pub fn Document.read(text: [u8], _file_name: Str? = none) -> Document {
+// `file_name` has no folders. A link that has it in front of its # is a link within the text.
+pub fn Document.read(text: [u8], file_name: Str? = none) -> Document {
   // Every byte is in exactly one passage, and the passages are in order.
   claim if succeeds {
     result.front.bytes + all_bytes(result.sections) + result.back.bytes == text
@@ -81,12 +82,12 @@ pub fn Document.read(text: [u8], _file_name: Str? = none) -> Document {
     back_start,
     names: Names(text, structure),
     ids: ids_by_number(text, found.headings),
-    index: anchors.Index.new(),
+    index: anchors.Index.new(file_name),
   }
 
   // A heading may have a link in it, whose label is only understood once every heading is known.
-  source.index = source.anchor_index()
-  source.index = source.anchor_index()
+  source.index = source.anchor_index(file_name)
+  source.index = source.anchor_index(file_name)
 
   var all_sections = List<Section>()
   for id, numbered in found.headings {
@@ -202,8 +203,8 @@ fn Source.home_at(self, position: Size) -> Home {
 }
 
 // An anchor's numbers are its heading's slots, so that the two change together.
-fn Source.anchor_index(self) -> anchors.Index {
-  var index = anchors.Index.new()
+fn Source.anchor_index(self, file_name: Str?) -> anchors.Index {
+  var index = anchors.Index.new(file_name)
   for heading in @structure.headings {
     home = @home_at(heading.start)
     var own = List<Slot>()

@@ -109,9 +109,25 @@ fn markdown_address(text: [u8], from: Size, stops: AsciiSet) -> (Span, Size) {
     if text.get(close) == '>' { return (Span { start: start + 1, end: close }, close + 1) }
   }
 
-  end = end_of(text, start, stops)
+  end = end_of(text, fragment_start(text, start) else start, stops)
   is_quoted = end - start >= 2 and text[start] is '"' | '\'' and text[end - 1] == text[start]
   (if is_quoted { Span { start: start + 1, end: end - 1 } } else { Span { start, end } }, end)
+}
+
+// Finds an address's #, past any parentheses that are in a file's name, as in staff(1).md#4-leave.
+fn fragment_start(text: [u8], start: Size) -> Size? {
+  var depth = 0
+  for at in start..text.size {
+    match text[at] {
+      '#' if depth == 0 => return at
+      '(' => depth += 1
+      ')' if depth > 0 => depth -= 1
+      ')' | ']' | ' ' | '\t' | '\r' | '\n' => break
+      else => {}
+    }
+  }
+
+  none
 }
 
 fn html_link(text: [u8], start: Size) -> Hyperlink? {

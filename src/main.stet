@@ -83,8 +83,8 @@ fn try_to_save(edit app: App, files: Files, request: SaveRequest) {
   app.notice = "Saved {files.text.display()} and {files.table.display()}."
 }
 
-fn load(path: Path) -> Document {
-  Document.read(io.read(path)) catch e {
+fn load(path: Path, written_as: Str) -> Document {
+  Document.read(io.read(path), written_as.cut_last('/').1 else written_as) catch e {
     message: LogLine = match e {
       io.Error(problem) => "{problem}"
       document.NoSections(_) => "the text has no numbered headings, such as ## 4.2 Sick leave"
@@ -105,7 +105,7 @@ fn run(options: Options) -> ui.Ending {
     table: options.table.path(),
   }
 
-  original = load(files.original)
+  original = load(files.original, options.file.text())
   if options.out.setting() == options.table.setting() {
     fail Failure { message: "{saving.Clash.same_output}" }
   }

@@ -48,14 +48,16 @@ fn Source.prose_slots(self, scan: Scan) -> List<Slot> {
 
   // A number in a link to another file is likely one of that file's.
   for link in scan.links {
-    if anchors.fragment_of(bytes, link) is none and not hyperlinks.is_picture(bytes, link.label) {
+    if @index.fragment_of(bytes, link.address) is none
+        and not hyperlinks.is_picture(bytes, link.label) {
       doubted.push(Span { start: link.label.start, end: max(link.label.end, link.target.end) })
     }
   }
 
   // A name has to match its definition's, so it's never changed for the words around it.
   for link in scan.named_links {
-    leads_elsewhere = link.definition.address is some(address) and @text.get(address.start) != '#'
+    leads_elsewhere =
+      link.definition.address is some(address) and @index.fragment_of(@text, address) is none
     has_their_label = leads_elsewhere and not hyperlinks.is_picture(bytes, link.label)
     doubted.push(
       if has_their_label { Span { start: link.label.start, end: link.name.end } } else { link.name }
@@ -81,12 +83,16 @@ fn Source.prose_slots(self, scan: Scan) -> List<Slot> {
 fn Source.label_slots(self, scan: Scan) -> List<Slot> {
   bytes = scan.bytes
   var links = scan.links.filter_map(link => {
-    if link.form is :html { (link.label, try anchors.fragment_of(bytes, link)) } else { none }
+    if link.form is :html {
+      (link.label, try @index.fragment_of(bytes, link.address))
+    } else {
+      none
+    }
   })
 
   for link in scan.named_links {
     address = link.definition.address else continue
-    links.push((link.label, @text[address.start..address.end].strip_prefix("#") else continue))
+    links.push((link.label, @index.fragment_of(@text, address) else continue))
   }
 
   links.filter_map(((label, fragment)) => {
@@ -110,7 +116,7 @@ fn Source.name_uses(self, scan: Scan, start: Size, first_line: Size) -> List<Nam
   bytes = scan.bytes
   var found = List<(Span, Home?)>()
   for link in scan.links {
-    fragment = anchors.fragment_of(bytes, link) else continue
+    fragment = @index.fragment_of(bytes, link.address) else continue
     is_top_of_page = fragment.is_empty() or fragment.equals_no_case_ascii("top")
     if is_top_of_page or fragment.starts_with(tokens.broken_mark) { continue }
 
