@@ -69,3 +69,18 @@ test "a comment in front matter isn't a chapter" {
   swapped = moved_down(pay, editor)
   expect saved(swapped) == front + swapped_with("See section 2.") and told(swapped).is_empty()
 }
+
+test "the labels of an HTML link and of a link by name are repaired" {
+  body = "<a href=\"#11-rates\">1.1 Rates</a> and [1 Pay][p]\n\n[p]: #1-pay"
+  swapped = moved_down(pay, open(body))
+  expect saved(swapped)
+    == swapped_with("<a href=\"#21-rates\">2.1 Rates</a> and [2 Pay][p]\n\n[p]: #2-pay")
+  expect told(swapped).is_empty()
+
+  var editor = open(body)
+  editor.select(rates)
+  expect editor.propose_deletion()
+  editor.confirm_deletion()
+  expect saved(editor).contains("\n<a href=\"#??11-rates\">??1.1 Rates</a> and [1 Pay][p]\n")
+  expect told(editor) == ["§2: refers to the deleted 1.1 Rates"]
+}
