@@ -58,8 +58,9 @@ test "what only looks like a link is prose" {
   expect swapped(body) == Outcome { body: body.replace("1.1", "2.1") }
 }
 
-test "only an inline link has its label repaired, since a definition's has to match its uses" {
-  body = "[1.1 Rates]\n<a href='#11-rates'>1.1 Rates</a>\n\n[1.1 Rates]: #11-rates"
+test "a label that's also a name isn't repaired, since a definition's has to match its uses" {
+  body = "[1.1 Rates]\n{each("[1.1 Rates][]", "[x][1.1 Rates][r]")}\n\n[1.1 Rates]: #11-rates"
+    + "\n[r]: #11-rates"
   expect swapped(body) == Outcome {
     body: body.replace("#11-", "#21-"),
     warnings: [(4, :left_alone(rates)), (5, :left_alone(rates)), (7, :left_alone(rates))],
@@ -183,9 +184,11 @@ test "a label's number is its heading's only if it's written as the heading has 
 }
 
 test "a chapter's number in a label that isn't repaired gets a warning" {
-  body = each(`<a href="#1-pay">1 Pay</a>`, "[1 Pay][r]\n\n[r]: #1-pay")
-  expect swapped(body)
-    == Outcome { body: body.replace("#1", "#2"), warnings: [(4, :left_alone(pay))] }
+  body = each("[1 Pay]", "[1 Pay][]") + "\n\n[1 Pay]: #1-pay"
+  expect swapped(body) == Outcome {
+    body: body.replace("#1", "#2"),
+    warnings: [(4, :left_alone(pay)), (6, :left_alone(pay))],
+  }
 }
 
 test "a label's number is repaired or warned of if it's its heading's, and is otherwise kept" {
@@ -198,12 +201,12 @@ test "a label's number is repaired or warned of if it's its heading's, and is ot
     ("1.0", "10", false),
     ("1", "2", false),
   )
-  (form, is_inline) = each(
+  (form, is_repaired) = each(
     ("[L x](@)", true),
     ("[**L** x](@ 'y')", true),
-    ("<a href='@'>L x</a>", false),
-    (`<a href="@" class="y">*L*</a>`, false),
-    ("[L x][r]\n\n[r]: @", false),
+    ("<a href='@'>L x</a>", true),
+    (`<a href="@" class="y">*L*</a>`, true),
+    ("[L x][r]\n\n[r]: @", true),
     ("[L x]\n\n[L x]: @", false),
   )
   link = form.replace("@", "#{number.replace(".", "")}-pay").replace("L", label)
@@ -211,9 +214,10 @@ test "a label's number is repaired or warned of if it's its heading's, and is ot
   expect editor.step(:down)
 
   expected =
-    form.replace("@", "#2-pay").replace("L", if is_own and is_inline { "2" } else { label })
+    form.replace("@", "#2-pay").replace("L", if is_own and is_repaired { "2" } else { label })
   expect rewrite.new_text(editor.document.value, editor.outline.value).starts_with(expected)
-  expect editor.warnings.value.any(warning => warning.spot.line == 1) == (is_own and not is_inline)
+  expect editor.warnings.value.any(warning => warning.spot.line == 1)
+    == (is_own and not is_repaired)
 }
 
 const link_forms = [
@@ -266,4 +270,46 @@ test "the file's name may have any signs in it" {
   expect editor.step(:down) and editor.warnings.value.is_empty()
   expect rewrite.new_text(editor.document.value, editor.outline.value)
     .starts_with(link.replace("N", "2"))
+}
+
+// Each has a label L and an address @.
+const labeled_forms = [
+  "<a href='@'>L</a>",
+  "<A title='x > 1 kg' HREF=@ hidden class = \"a > 1 day\">L</A>",
+  "<a href='@'\r\n  class=x>\r\n  L\r\n</a>",
+  "[L][r]",
+  "[L][R][x][s]",
+]
+
+fn problems(outcome: Outcome) -> List<Text> {
+  outcome.warnings.map(((_, problem)) => "{problem}").sorted()
+}
+
+test "in every form of link, a label is treated as an inline link's is" (lead: u8, label: u8) {
+  form = labeled_forms[each(0..labeled_forms.size)]
+  (number, address) = each(("1", "#1-pay"), ("1.1", "#11-rates"), ("2", "#11-rates"))
+  before = pick(["", "clause ", "see ", "the Act, section "], lead)
+  words = pick(["N", "N Rates", "**N** Rates", "N. Our\nrates", "Rates N", "N, §2, or so"], label)
+    .replace("N", number)
+  definitions = "\n\n[r]: @\n[s]: x.md"
+  (shape, inline_shape) = (before + form + definitions, "{before}[L](@){definitions}")
+  body = shape.replace("L", words).replace("@", address)
+  inline_body = inline_shape.replace("L", words).replace("@", address)
+  for (outcome, expected) in [
+    (swapped(body), swapped(inline_body)),
+    (without_rates(body), without_rates(inline_body)),
+  ] {
+    (new_words, rest) = (expected.body.cut('[').1 else "").cut('(')
+    new_address = (rest else "").cut(')').0
+    expect outcome.body == shape.replace("L", new_words.trim_suffix("]")).replace("@", new_address)
+
+    // A link by name has no address of its own to be warned of.
+    if form.has('@') or not new_address.has('?') { expect problems(outcome) == problems(expected) }
+  }
+}
+
+test "a label that ends a range still ends it" {
+  link = each("[2](#2-leave)", "[2][r]")
+  body = "sections 1 to {link}\n\n[r]: #2-leave"
+  expect swapped(body).warnings == [(4, :range_changed)] and listed_for(rates, body) == [4]
 }

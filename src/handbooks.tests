@@ -7,7 +7,7 @@ pub const file_name = "handbook.md"
 
 pub type Term = shift | rota | leave_year
 type Small = Int where 1 <= it <= 3
-pub type LinkForm = inline | definition | html
+pub type LinkForm = inline | definition | html | labeled_html
 
 // One paragraph. A u8 picks a section by its place in the original, counting round from the top.
 pub type Remark =
@@ -97,10 +97,12 @@ fn Handbook.paragraph(self, tree: Tree, remark: Remark, depth: Int?) -> Text {
     :link(to, form) => {
       file = if @links_name_file { file_name } else { "" }
       address = "{file}#{@cited(tree, to).replace(".", "")}-t{@pick(to)}"
+      label = "{@cited(tree, to)} T{@pick(to)}"
       match form {
-        :inline => "[{@cited(tree, to)} T{@pick(to)}]({address})"
+        :inline => "[{label}]({address})"
         :definition => "[r]: {address}"
         :html => "<a href=\"{address}\">there</a>"
+        :labeled_html => "<a href=\"{address}\">{label}</a>"
       }
     }
     :doubtful(to) => "Mind clause {@old_number(@pick(to))}."

@@ -37,6 +37,8 @@ test "each link is listed, and only a reference in its own label is counted with
     (`<a href="#11-rates">a</a> and section 1.1`, 2),
     ("[1.1 Our\nrates](#11-rates)", 1),
     (`<a href="#11-rates">section 1.1</a>`, 1),
+    (`<a href="#11-rates" title="After section 1">1.1 Rates</a>`, 1),
+    ("[1.1 Rates, not section 2](#11-rates)", 1),
     ("[section 1.1]: #11-rates", 1),
   )
   expect trials.listed_for(trials.rates, body) == List.filled(count, 4)
