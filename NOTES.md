@@ -1,6 +1,5 @@
 # Notes
 ## Open questions
-- **Should the number in the label of an HTML link or a `[label][r]` link be repaired?** Only inline links were asked for. In the others, the number in a label such as `4.2 Sick leave` or `4 Leave` is doubtful, and gets a warning.
 - **Is `# 4 Leave` a chapter or a title, if the only numbers below it are steps such as `## 1. Ask`?** It can't be told from `# 10 rules` above chapter 1, so here it's a title, and the steps are the chapters. A text that has been cut down to one such chapter opens that way the next time.
 - **May the `-1` in a link such as `#example-1` be added, changed or dropped?** It tells apart headings with one anchor, by their order. It's neither a mark nor a section's number, so here it's kept, and there's a warning if the link then misses its heading.
 - **Should more wordings be doubtful?** These are taken for references and changed with no warning of their own: the 1 in `section 1, paragraph 2 of the Labour Act` and `section 1 of the OSHA handbook`, the 2 in `30 sec 2 times`, and the 1/2 in `see section 3, 1/2.` Doubting them would also leave some real references for the writer to mend.
@@ -43,14 +42,14 @@
 - A reference to a deleted section is written as `section ??4.2`, and a link to one as `#??42-sick-leave`, for the writer to mend.
 - A reference to a number that no section has gets a warning, and is left alone unless a section takes that number. Then it gets `??`.
 - A reference to a number that two sections had follows the first, with a warning.
-- A link's label has its number repaired only in the form `[4.2 Sick leave](#42-sick-leave)`, with or without a title, and then whatever word comes before it. In the other forms it's ordinary text, and so is its title, and a picture's description. An address is never read as text.
+- The number that begins a link's label is repaired if it's that of the link's section, whatever word comes before it. In a label that's also its link's name, as in `[4.2 Sick leave]` or `[4.2 Sick leave][]`, it's doubtful. The rest of a label is ordinary text, and so is a title, and a picture's description. An address is never read as text.
 - A name that has a definition, as `[section 4]` may, is read without the words around it, so that the two always change together.
 - A link finds its heading whether or not the anchor has the letters of the heading's HTML tags, comments and entities, so `#4-qa` leads to `# 4 Q&amp;A`.
 - Where headings have one anchor, as `1.1 Rates` and `11 Rates` do, `#11-rates` means the first and `#11-rates-1` the second, as on GitHub. `#1.1-rates` goes by its dots.
 - An anchor keeps the dots, hyphens or underscores between the parts of its number, as in `#4.2-sick-leave`. One that had none, such as a chapter's, gets none.
 - A link with no section's number in it gets no `??` when what it leads to is deleted, but only a warning. Such links don't count in fenced code and comments. Where a name is defined twice, the first in the original counts.
 - A link such as `#2-ete` that matches no heading or id is left as it is, with a warning. `#` and `#top` get none.
-- Before a deletion, a link counts as one place together with a reference to the same section in its label.
+- Before a deletion, a link counts as one place together with a reference to the same section in its label. `[4.2 Sick leave][r]` and the definition of r are two places.
 - If any heading has a reference or a numbered label in it, that number is repaired in links to the heading too, and counts as a reference there.
 - A number is doubtful if it's part of a name, an address or a formula, as in `chapter_1.md`, `section[1]` and `ch > 1`, or opens brackets that aren't a link's label, as in `see [1]`.
 - A number that begins a line as `2. ` or `2) ` does is doubtful. It's a reference only if the line above breaks off at words such as `in section` or `sections 1 and`, and no item of a list lines up with it.

@@ -5,7 +5,7 @@ import ./hyperlinks { Hyperlink }
 import ./markdown { Span, excerpt }
 import ./numbering { Numbering }
 import ./outline { SectionId }
-import ./passage { Reference, Slot }
+import ./passage { Slot }
 import ./sections { normalize }
 import ./tokens { Token, broken_mark }
 
@@ -192,8 +192,7 @@ fn html_size(text: [u8]) -> Size? {
   if text.get(end) == ';' { end + 1 } else { none }
 }
 
-// Returns the slots of each link to a section: the numbers in its anchor, and the number in an
-// inline link's label if that begins with one.
+// Returns the slots for the numbers in the anchor of each link to a heading.
 pub fn slots(text: [u8], all_tokens: [Token], links: [Hyperlink], index: Index) -> List<Slot> {
   var found = List<Slot>()
   for link in links {
@@ -215,16 +214,6 @@ pub fn slots(text: [u8], all_tokens: [Token], links: [Hyperlink], index: Index) 
       within = number.span_in(fragment) else break
       span = Span { start: start + within.start, end: start + within.end }
       found.push(Slot { span, line, role: :anchor(number.id, link.label) })
-    }
-
-    if link.form is :inline
-        and index.label_number(text, tokens.within(all_tokens, link.label), fragment)
-          is some((id, number)) {
-      found.push(Slot {
-        span: number.span,
-        line: number.line,
-        role: :reference(Reference { target: id }),
-      })
     }
   }
 

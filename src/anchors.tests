@@ -277,6 +277,7 @@ const labeled_forms = [
   "<a href='@'>L</a>",
   "<A title='x > 1 kg' HREF=@ hidden class = \"a > 1 day\">L</A>",
   "<a href='@'\r\n  class=x>\r\n  L\r\n</a>",
+  "<a href='@'\n  >L</a\n>",
   "[L][r]",
   "[L][R][x][s]",
 ]
@@ -288,7 +289,10 @@ fn problems(outcome: Outcome) -> List<Text> {
 test "in every form of link, a label is treated as an inline link's is" (lead: u8, label: u8) {
   form = labeled_forms[each(0..labeled_forms.size)]
   (number, address) = each(("1", "#1-pay"), ("1.1", "#11-rates"), ("2", "#11-rates"))
-  before = pick(["", "clause ", "see ", "the Act, section "], lead)
+
+  // The 2 isn't its link's number, so it's prose, where an <a> tag parts it from the word before.
+  is_parted = number == "2" and form.has('@')
+  before = if is_parted { "" } else { pick(["", "clause ", "see ", "the Act, section "], lead) }
   words = pick(["N", "N Rates", "**N** Rates", "N. Our\nrates", "Rates N", "N, §2, or so"], label)
     .replace("N", number)
   definitions = "\n\n[r]: @\n[s]: x.md"

@@ -134,9 +134,18 @@ fn html_link(text: [u8], start: Size) -> Hyperlink? {
   if not text[start..].starts_with_no_case_ascii("<a") { return none }
   (address, end) = try attribute(text, start + 2, "href")
   if text[address.start..address.end].has('\n') { return none }
-  tag_end = end_of(text, end, ascii_set("<>\n"))
-  label_start = if text.get(tag_end) == '>' { tag_end + 1 } else { tag_end }
-  label = Span { start: label_start, end: end_of(text, label_start, ascii_set("<\n")) }
+  tag_end = end_of(text, past_attributes(text, end), ascii_set("<>\n"))
+
+  // A > that begins a line has been taken for a quotation's mark, but it ends the tag if none
+  // follows.
+  closer = text[end..].first_items(tag_end + 1 - end).find_last('>')
+  label_start = if closer is some(at) { end + at + 1 } else { tag_end }
+
+  // A label may be wrapped, but one that's never closed mustn't take the lines after it.
+  next_tag = end_of(text, label_start, "<")
+  is_closed = text[next_tag..].starts_with_no_case_ascii("</a>")
+  label_end = if is_closed { next_tag } else { end_of(text, label_start, ascii_set("<\n")) }
+  label = Span { start: label_start, end: label_end }
   Hyperlink { form: :html, label, address, target: address }
 }
 
@@ -186,6 +195,20 @@ fn attribute(text: [u8], tag_end: Size, name: Str) -> (Span, Size)? {
     (value, end) = try attribute_value(text, past_space(text, equals + 1))
     if text[name_start..at].equals_no_case_ascii(name) { return (value, end) }
     at = end
+  }
+}
+
+// Steps over the rest of a tag's attributes, whose values may have a > in them.
+fn past_attributes(text: [u8], from: Size) -> Size {
+  var at = from
+  loop {
+    name_start = past_space(text, at)
+    at = text.skip(name_start, attribute_name)
+    if at == name_start { return at }
+    equals = past_space(text, at)
+    if text.get(equals) == '=' {
+      at = attribute_value(text, past_space(text, equals + 1))?.1 else return at
+    }
   }
 }
 

@@ -139,12 +139,12 @@ fn repeats_label(slots: [Slot], at: Size) -> Bool {
   claim if result { is_named_in_label(slots[at], slots) }
 
   :anchor(target, label) = slots[at].role else return false
-  [at - 1, at + 1].any(beside => {
-    slots.get(beside) is some(slot)
-      and label.has(slot.span.start)
-      and slot.role is :reference(reference)
-      and reference.target == target
-  })
+  for index in slots.partition_point(slot => slot.span.start < label.start)..slots.size {
+    if not label.has(slots[index].span.start) { break }
+    if slots[index].role is :reference(reference) and reference.target == target { return true }
+  }
+
+  false
 }
 
 fn link_at(spot: Spot, role: Role) -> Link? {

@@ -69,8 +69,11 @@ pub fn Names.links_in(self, passage: [u8]) -> List<NamedLink> {
   var found = List<NamedLink>(), previous: Span? = none
   for name in hyperlinks.brackets(passage) {
     if @definitions.get(key(passage, name)) is some(definition) {
+      // In [a][b][c], b is the name of one link, and so it isn't the label of another.
+      follows_name = found.last() is some(last) and last.name == previous and last.label != previous
       var label = name
       if previous is some(before)
+          and not follows_name
           and before.end + 2 == name.start
           and definition.address is not none {
         label = before

@@ -4,6 +4,9 @@ part of document
 // What's been found in a passage's bytes. Its spans count from the start of those.
 type Scan { bytes: [u8], tokens: List<Token>, links: List<Hyperlink>, named_links: List<NamedLink> }
 
+// The 4.2 of [4.2 Sick leave](#42-sick-leave). In [4.2 Sick leave] alone, the label is a name too.
+type LabelNumber { token: Token, id: SectionId, is_name: Bool }
+
 fn Source.passage(self, span: Span, first_line: Size, heading_slots: [Slot]) -> Passage {
   claim span.end <= @text.size and result.bytes == @text[span.start..span.end]
 
@@ -21,8 +24,7 @@ fn Source.passage(self, span: Span, first_line: Size, heading_slots: [Slot]) -> 
   }
 
   slots.append(anchors.slots(bytes, scan.tokens, scan.links, @index))
-  slots.append(@prose_slots(scan))
-  slots.append(@label_slots(scan))
+  slots.append(with_labels(@prose_slots(scan), @label_numbers(scan)))
 
   // The anchors above a section's heading aren't prose.
   if heading_slots.first() is some(marks) {
@@ -79,26 +81,43 @@ fn Source.prose_slots(self, scan: Scan) -> List<Slot> {
   slots + @slots_of(bytes, mentions)
 }
 
-// Only an inline link's label is repaired. In any other, the section's number is doubtful.
-fn Source.label_slots(self, scan: Scan) -> List<Slot> {
-  bytes = scan.bytes
+// Lists each number that begins a link's label and is that of the section that the link leads to.
+fn Source.label_numbers(self, scan: Scan) -> List<LabelNumber> {
   var links = scan.links.filter_map(link => {
-    if link.form is :html {
-      (link.label, try @index.fragment_of(bytes, link.address))
-    } else {
-      none
-    }
+    if link.form is :definition { return none }
+    (link.label, try @index.fragment_of(scan.bytes, link.address), false)
   })
 
   for link in scan.named_links {
-    address = link.definition.address else continue
-    links.push((link.label, @index.fragment_of(@text, address) else continue))
+    fragment = @index.fragment_of(@text, link.definition.address else continue) else continue
+    links.push((link.label, fragment, link.label == link.name))
   }
 
-  links.filter_map(((label, fragment)) => {
-    (id, number) = try @index.label_number(bytes, tokens.within(scan.tokens, label), fragment)
-    Slot { span: number.span, line: number.line, role: :doubtful(id) }
+  links.filter_map(((label, fragment, is_name)) => {
+    (id, token) = try @index.label_number(scan.bytes, tokens.within(scan.tokens, label), fragment)
+    LabelNumber { token, id, is_name }
   })
+}
+
+// A label's number follows its link, whatever the prose makes of it, though it may end a range.
+// But a name has to match its definition's, so its number is doubtful unless the prose is sure.
+fn with_labels(prose: [Slot], labels: [LabelNumber]) -> List<Slot> {
+  range_starts = Map.of_pairs(prose.filter_map(slot => {
+    if slot.role is :reference(reference) { (slot.span, try reference.range_start) } else { none }
+  }))
+
+  var repaired = List<Slot>(), doubtful = List<Slot>()
+  for label in labels {
+    (span, line) = (label.token.span, label.token.line)
+    if label.is_name {
+      doubtful.push(Slot { span, line, role: :doubtful(label.id) })
+    } else {
+      reference = Reference { target: label.id, range_start: range_starts.get(span) }
+      repaired.push(Slot { span, line, role: :reference(reference) })
+    }
+  }
+
+  repaired + prose + doubtful
 }
 
 fn Source.slots_of(self, bytes: [u8], mentions: [Mention]) -> List<Slot> {
