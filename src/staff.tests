@@ -84,3 +84,9 @@ test "the labels of an HTML link and of a link by name are repaired" {
   expect saved(editor).contains("\n<a href=\"#??11-rates\">??1.1 Rates</a> and [1 Pay][p]\n")
   expect told(editor) == ["§2: refers to the deleted 1.1 Rates"]
 }
+
+test "seconds aren't a section" {
+  swapped = moved_down(pay, open("Stir 30 sec 2 times."))
+  expect saved(swapped) == swapped_with("Stir 30 sec 2 times.")
+  expect told(swapped) == [left_alone("1", "2 Leave")]
+}
