@@ -421,3 +421,15 @@ test "a clause isn't counted within its chapter" {
   expect swapped("clause 1 of chapter 1")
     == Outcome { body: "clause 1 of chapter 2", warnings: [(4, :left_alone(pay))] }
 }
+
+test "any number after a count of seconds is doubtful" (count: u8, gap: u8, list: u8) {
+  lead = pick(["Stir 30 ", "30", "0.5\n", "**30** ", "20-30\u{a0}", "1,000 "], count)
+  unit = each("sec", "sec.", "SEC", "secs", "Secs.")
+  expect_doubtful(lead + unit + pick([" ", "\n", "\u{a0}"], gap), pick(lists, list))
+}
+
+test "sec is a section if no number comes straight before it" {
+  expect_read_as(
+    each("sec <2>", "30, sec <2>", "1. sec <2>", "30\n\nsec <2>", "30 section <2>", "v30 sec <2>")
+  )
+}
