@@ -166,8 +166,8 @@ fn Prose.cue_before(self, number: Size) -> Cue? {
     return if before == "§" { :plural } else { :singular }
   }
 
-  is_abbreviated = @text(at + 1) == "."
-  if @text(at).starts_with("sec") and is_abbreviated and @is_number(at - 1) { return :unlikely }
+  may_be_seconds = @text(at) is "sec" | "secs" or (@text(at) == "sect" and @text(at + 1) == ".")
+  if may_be_seconds and @is_number(at - 1) { return :unlikely }
   if before == "cross" or (before == "-" and @text(at - 2) == "cross") { return :unlikely }
   if determiners.has(before) { :weak } else { cue }
 }
