@@ -90,3 +90,11 @@ test "seconds aren't a section" {
   expect saved(swapped) == swapped_with("Stir 30 sec 2 times.")
   expect told(swapped) == [left_alone("1", "2 Leave")]
 }
+
+test "a reference is read through a tag for bold, and through a space that's written as a number" {
+  body = "Stir 30 sec 2 times. See section <b>1</b>. See section&#160;1."
+  swapped = moved_down(pay, open(body))
+  expect saved(swapped)
+    == swapped_with("Stir 30 sec 2 times. See section <b>2</b>. See section&#160;2.")
+  expect told(swapped) == [left_alone("1", "2 Leave")]
+}
