@@ -17,7 +17,7 @@ fn is_ahead(tree: Tree, first: Home, second: Home) -> Bool {
 // The sections that a remark names by their numbers.
 fn named(handbook: Handbook, remark: Remark) -> List<Size> {
   choices: List<u8> = match remark {
-    :reference(to) | :link(to, _) | :code(to) => [to]
+    :reference(to) | :in_html(to) | :link(to, _) | :code(to) => [to]
     :list(a, b, c) => [a, b, c]
     :range(from, to) => [from, to]
     :in_chapter(inside, _, _) => [handbook.chapter_of(inside)]

@@ -13,6 +13,7 @@ pub type LinkForm = inline | definition | html | labeled_html
 pub type Remark =
   | reference(u8)
   | list(u8, u8, u8)
+  | in_html(u8)
   | range(u8, u8)
   | link(u8, LinkForm)
   | doubtful(u8)
@@ -93,6 +94,7 @@ fn Handbook.paragraph(self, tree: Tree, remark: Remark, depth: Int?) -> Text {
   match remark {
     :reference(to) => "It weighs 0.5 kg,  see section {@cited(tree, to)}\t"
     :list(a, b, c) => "Sections {@cited(tree, a)}, {@cited(tree, b)} and {@cited(tree, c)} apply."
+    :in_html(to) => "<i>Section</i>&#160;<b>{@cited(tree, to)}</b> applies."
     :range(from, to) => "Read §§ {@cited(tree, from)} to {@cited(tree, to)}."
     :link(to, form) => {
       file = if @links_name_file { file_name } else { "" }

@@ -433,3 +433,62 @@ test "sec is a section if no number comes straight before it" {
     each("sec <2>", "30, sec <2>", "1. sec <2>", "30\n\nsec <2>", "30 section <2>", "v30 sec <2>")
   )
 }
+
+// ( and ) stand for the two ends of an emphasis, and ~ for a space that doesn't break.
+test "however emphasis and spaces are spelled, a number is read the same" (tag: u8, space: u8) {
+  shape = each(
+    "section (@)",
+    "(section) @",
+    "(section @) of the Act",
+    "(section )@",
+    "section(@)",
+    "§(@)",
+    "sections (@.1),~(7) and\n(@)",
+    "see~(@).",
+    "see (@) days",
+    "clause~(@)",
+    "(Act) section~@",
+    "(30)~sec~@",
+    "(chapter @),~section (1)",
+    "section~(1)~of~chapter~@",
+    "section (@) to (2)",
+    "[(@) Pay]<#@-pay>",
+    "<a href='#@-pay'>~(@) Pay</a>",
+  )
+  tags = [
+    ("<b>", "</b>"),
+    ("<i>", "</i>"),
+    ("<em>", "</em>"),
+    ("<STRONG>", "</Strong >"),
+    ("<b><i>", "</i></b>"),
+    ("<b id=x1 style='font-weight: 700'>", "</b>"),
+  ]
+  (opener, closer) = tags[tag % tags.size]
+  entity = pick(["&#160;", "&#xA0;", "&#xa0;"], space)
+  plain = spelled(shape, "**", "**", "&nbsp;")
+  body = spelled(shape, opener, closer, entity)
+  for (outcome, expected) in [
+    (swapped(body), swapped(plain)),
+    (without_rates(body), without_rates(plain)),
+  ] {
+    expect outcome.warnings == expected.warnings
+    expect outcome.body.replace(opener, "**").replace(closer, "**").replace(entity, "&nbsp;")
+      == expected.body
+  }
+
+  expect listed_for(pay, body) == listed_for(pay, plain)
+}
+
+fn spelled(shape: Str, opener: Str, closer: Str, space: Str) -> Text {
+  marked_up = shape.replace("(", opener).replace(")", closer).replace("~", space)
+  marked_up.replace("<#@-pay>", "(#@-pay)").replace("@", "1")
+}
+
+test "no other tag or entity is read through" {
+  body = each("section <br>1", "section <img>1", "section </li><li>1", "section&#1600;1")
+  expect swapped(body) == Outcome { body }
+}
+
+test "a reference in a tag's attribute is still repaired" {
+  expect swapped("<em title='See section 1'>x</em>").body == "<em title='See section 2'>x</em>"
+}

@@ -106,6 +106,8 @@ test "a link follows a heading that has HTML in it" {
   (title, anchor) = each(
     ("Q&amp;A", "qa"),
     ("Ann&#8217;s <h2>pay</h2>", "anns-pay"),
+    ("<b>Sick</b>&#160;pay", "sickpay"),
+    ("<b>Sick</b>&#160;pay", "bsickb160pay"),
     ("Pay <!-- 3 > 2 -->", "pay"),
     ("R&D; a < b > c", "rd-a--b--c"),
     ("The `<div>` tag", "the-div-tag"),

@@ -72,3 +72,9 @@ test "a number within a chapter gets a warning even if its section now has just 
   expect problems(text, outline => outline.moved(2, Place { position: 2, depth: 1 }))
     == [(2, :left_alone(2))]
 }
+
+test "a term is used however its space is spelled, and no tag defines one" {
+  use = "sick{each("&nbsp;", "&#160;", "&#xA0;")}leave"
+  expect problems("# 1 A\n{use} rota\n# 2 B\n**sick leave** <b>rota</b>\n", outline => outline)
+    == [(2, :was_used_early("sick leave", :section(1)))]
+}
