@@ -3,7 +3,7 @@
 - **Is `# 4 Leave` a chapter or a title, if the only numbers below it are steps such as `## 1. Ask`?** It can't be told from `# 10 rules` above chapter 1, so here it's a title, and the steps are the chapters. A text that has been cut down to one such chapter opens that way the next time.
 - **May the `-1` in a link such as `#example-1` be added, changed or dropped?** It tells apart headings with one anchor, by their order. It's neither a mark nor a section's number, so here it's kept, and there's a warning if the link then misses its heading.
 - **Should more wordings be doubtful?** These are taken for references and changed with no warning of their own: the 1 in `section 1, paragraph 2 of the Labour Act` and `section 1 of the OSHA handbook`, and the 1/2 in `see section 3, 1/2.` Doubting them would also leave some real references for the writer to mend.
-- **Should more wordings count as references?** If the number has no dot, these go stale with no warning: `section <b>4</b>`, `section&#160;4`, `section no. 4`, `s. 4`, and the 5 in `section 4 above or 5 below`.
+- **Should more wordings count as references?** If the number has no dot, these go stale with no warning: `section no. 4`, `s. 4`, and the 5 in `section 4 above or 5 below`.
 
 ## What must always hold
 1. Every reference points to the same section after a change as before it. One whose section is gone never points to another. That goes for a link to a numbered heading too, whether it's inline, a definition or HTML, and for one that names my own file.
@@ -55,6 +55,7 @@
 - A number that begins a line as `2. ` or `2) ` does is doubtful. It's a reference only if the line above breaks off at words such as `in section` or `sections 1 and`, and no item of a list lines up with it.
 - If a list breaks off before its "and", "or" or "to", as `chapters 2 above and 1 below` does, the other numbers in its sentence are doubtful.
 - `ch.` and `chap.` count as "chapter", so the 2 in `ch. 1, sec. 2` may mean 1.2. A detail such as `(a)` belongs to its number, so the 2 in `section 2(a) of chapter 1` may too.
+- The tags b, i, em and strong define no terms. One is read as `**` in a reference or a label even with attributes, unless it's wrapped or has a reference of its own in them.
 - A law's year may have a comma on either side, or on both, as in `Act, 1996, section 1`. The last dot of C.F.R. or U.S.C. is never taken for the end of a sentence.
 - Both ends of a range follow their sections, whether it's `sections 2 to 4` or `section 2 to section 4`. There's a warning if other sections then lie between them.
 - A term that's in bold several times is defined where "means", "is a" or the like follows it, or else where it's first in bold. Bold words such as Note, Warning and "not" aren't terms.

@@ -8,6 +8,7 @@ import ./names { NamedLink, Names }
 import ./outline { Outline, SectionId }
 import ./passage { NameUse, Passage, Reference, Role, Slot }
 import ./references { Mention }
+import ./respelling { with_nbsp, with_stars }
 import ./sections { NumberedHeading, normalize }
 import ./tokens { Token }
 

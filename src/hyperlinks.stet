@@ -199,7 +199,7 @@ fn attribute(text: [u8], tag_end: Size, name: Str) -> (Span, Size)? {
 }
 
 // Steps over the rest of a tag's attributes, whose values may have a > in them.
-fn past_attributes(text: [u8], from: Size) -> Size {
+pub fn past_attributes(text: [u8], from: Size) -> Size {
   var at = from
   loop {
     name_start = past_space(text, at)

@@ -1,7 +1,7 @@
 // Finds the places in one passage that may be rewritten, and what its links lead to.
 part of document
 
-// What's been found in a passage's bytes. Its spans count from the start of those.
+// What's been found in a passage's bytes, as they're respelled. Its spans count from their start.
 type Scan { bytes: [u8], tokens: List<Token>, links: List<Hyperlink>, named_links: List<NamedLink> }
 
 // The 4.2 of [4.2 Sick leave](#42-sick-leave). In [4.2 Sick leave] alone, the label is a name too.
@@ -16,14 +16,15 @@ fn Source.passage(self, span: Span, first_line: Size, heading_slots: [Slot]) -> 
     span: Span { start: slot.span.start - span.start, end: slot.span.end - span.start },
   })
 
+  plain = with_stars(with_nbsp(bytes))
   scan = Scan {
-    bytes,
-    tokens: tokens.split(bytes, first_line),
-    links: hyperlinks.find(bytes),
+    bytes: plain,
+    tokens: tokens.split(plain, first_line),
+    links: hyperlinks.find(plain),
     named_links: @names.links_in(bytes),
   }
 
-  slots.append(anchors.slots(bytes, scan.tokens, scan.links, @index))
+  slots.append(anchors.slots(plain, scan.tokens, scan.links, @index))
   slots.append(with_labels(@prose_slots(scan), @label_numbers(scan)))
 
   // The anchors above a section's heading aren't prose.
@@ -38,7 +39,7 @@ fn Source.passage(self, span: Span, first_line: Size, heading_slots: [Slot]) -> 
     bytes: copy bytes,
     first_line,
     slots,
-    heading_links: anchors.heading_links(bytes, scan.tokens, scan.links, @index),
+    heading_links: anchors.heading_links(plain, scan.tokens, scan.links, @index),
     name_uses: @name_uses(scan, span.start, first_line),
   }
 }

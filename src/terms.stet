@@ -2,6 +2,7 @@
 import ./document { Document, Home, Spot }
 import ./markdown { Span, excerpt }
 import ./passage { Passage }
+import ./respelling
 import ./tokens { Token }
 
 // `uses` has the first use in each passage, apart from the one that defines the term.
@@ -79,7 +80,7 @@ fn prose_tokens(passage: Passage) -> List<Token> {
     panic("a block ends in the passage it starts in")
   }
 
-  tokens.split(passage.bytes, passage.first_line)
+  tokens.split(respelling.with_nbsp(passage.bytes), passage.first_line)
     .filter(token => not structure.is_in_block(token.span.start))
 }
 
