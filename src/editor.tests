@@ -43,9 +43,11 @@ test "any pieces of Markdown can be opened, moved, deleted, described and saved"
   links = ["#1-a", "#2-a-1", "#a", "#??", "%31", "[1]: #1-a", "[section 1]", "[1 A](#1-a)"]
   numbers = ["1", "1.1", "2. ", "-", "section ", "sections ", " to ", " and ", "(", "§"]
   words = [" ", "**", "_", "&a;", "é", "a"]
-  pieces = lines[..] + marks[..] + links[..] + numbers[..] + words[..]
-  text = "# 1 A" + choices.map(choice => pieces[choice % pieces.size]).join("") + "\n# 3 B\n"
-  var editor = Editor.new(Document.read(text) catch _ { return })
+  others = ["\n---\n", "<b", "</b>", "&#160;", "a.md#1-a", " of chapter ", "chapter ", "[1][1]"]
+  pieces = lines[..] + marks[..] + links[..] + numbers[..] + words[..] + others[..]
+  start = each("# 1 A", "---\n# 1 A")
+  text = start + choices.map(choice => pieces[choice % pieces.size]).join("") + "\n# 3 B\n"
+  var editor = Editor.new(Document.read(text, "a.md") catch _ { return })
   _ = editor.step(each(Step.down, Step.demote))
   if editor.propose_deletion() {
     for link in editor.referrers?.value else [] { _ = wording.referrer(editor, link) }
