@@ -1,9 +1,6 @@
 # Notes
 ## Open questions
-- **Is `# 4 Leave` a chapter or a title, if the only numbers below it are steps such as `## 1. Ask`?** It can't be told from `# 10 rules` above chapter 1, so here it's a title, and the steps are the chapters. A text that has been cut down to one such chapter opens that way the next time.
-- **May the `-1` in a link such as `#example-1` be added, changed or dropped?** It tells apart headings with one anchor, by their order. It's neither a mark nor a section's number, so here it's kept, and there's a warning if the link then misses its heading.
-- **Should more wordings be doubtful?** These are taken for references and changed with no warning of their own: the 1 in `section 1, paragraph 2 of the Labour Act` and `section 1 of the OSHA handbook`, and the 1/2 in `see section 3, 1/2.` Doubting them would also leave some real references for the writer to mend.
-- **Should more wordings count as references?** If the number has no dot, these go stale with no warning: `section no. 4`, `s. 4`, and the 5 in `section 4 above or 5 below`.
+None.
 
 ## What must always hold
 1. Every reference points to the same section after a change as before it. One whose section is gone never points to another. That goes for a link to a numbered heading too, whether it's inline, a definition or HTML, and for one that names my own file.
