@@ -163,8 +163,7 @@ pub fn Document.passage(self, home: Home) -> read Passage {
 }
 
 // Returns the whole number that the one at a spot stands for, if it means this section. That's 1.2
-// for the 2 of "section 2 of chapter 1". A chapter's is as it's written, since that may be 4 or
-// 4.0.
+// for the 2 of "section 2 of chapter 1". A chapter's is kept as written, be it 4 or 4.0.
 pub fn Document.number_meant(self, spot: Spot, id: SectionId) -> Text {
   if @sections[id].level > 1 { return @sections[id].old_number }
   bytes = @passage(spot.home).bytes

@@ -136,8 +136,7 @@ fn html_link(text: [u8], start: Size) -> Hyperlink? {
   if text[address.start..address.end].has('\n') { return none }
   tag_end = end_of(text, past_attributes(text, end), ascii_set("<>\n"))
 
-  // A > that begins a line has been taken for a quotation's mark, but it ends the tag if none
-  // follows.
+  // A > that begins a line may be a quotation's mark, so it ends the tag only if it's the last.
   closer = text[end..].first_items(tag_end + 1 - end).find_last('>')
   label_start = if closer is some(at) { end + at + 1 } else { tag_end }
 

@@ -136,19 +136,19 @@ fn Prose.touches_next(self, at: Size) -> Bool {
 }
 
 // Returns the position of the word that may introduce a number.
-fn Prose.word_before(self, number: Int) -> Int {
+fn Prose.cue_position(self, number: Int) -> Int {
   is_abbreviated = @text(number - 1) == "." and abbreviations.has(@text(number - 2))
   if is_abbreviated or @text(number - 1) == "also" { number - 2 } else { number - 1 }
 }
 
 // Returns the position of what comes before a word for a section, even §§ or sub-section.
-fn Prose.before_word(self, word: Int) -> Int {
+fn Prose.before_cue(self, word: Int) -> Int {
   at = if @text(word - 1) == "§" { word - 2 } else { word - 1 }
   if @text(at) == "-" and @text(at - 1) == "sub" { at - 2 } else { at }
 }
 
 fn Prose.cue_before(self, number: Size) -> Cue? {
-  at = @word_before(number)
+  at = @cue_position(number)
   cue = try cue_of(@text(at))
   if cue is :unlikely { return cue }
 
@@ -174,7 +174,7 @@ fn Prose.cue_before(self, number: Size) -> Cue? {
 
 // Whether this word for a section comes straight after a law's name, or after that and its year.
 fn Prose.follows_law(self, word: Int) -> Bool {
-  var at = @before_word(word)
+  var at = @before_cue(word)
   if @text(at) == "," { at -= 1 }
   if @text(at).size == 4 and @text(at).bytes.all(byte => byte.is_digit()) {
     at -= if @text(at - 1) == "," { 2 } else { 1 }
@@ -291,7 +291,7 @@ fn Prose.read_list(self, cue: Cue, members: [Member]) -> List<Mention> {
 
 // Returns the 1 of "sections 2 and 3 of chapter 1", or else of "chapter 1, sections 2 and 3".
 fn Prose.chapter_beside(self, members: [Member]) -> Span? {
-  at = @word_before(members[0].at)
+  at = @cue_position(members[0].at)
   is_for_chapter = chapter_words.has(@text(at).trim_suffix("s"))
   if cue_of(@text(at)) is not some(:singular | :plural) or is_for_chapter { return none }
 
@@ -299,12 +299,12 @@ fn Prose.chapter_beside(self, members: [Member]) -> Span? {
   number = if @text(after + 2) == "." { after + 3 } else { after + 2 }
   if @text(after) is "of" | "in" and @chapter_at(number) is some(chapter) { return chapter }
 
-  before = @before_word(at)
+  before = @before_cue(at)
   @chapter_at(if @text(before) is "," | "(" { before - 1 } else { before })
 }
 
 fn Prose.chapter_at(self, number: Int) -> Span? {
-  is_chapter = @is_number(number) and chapter_words.has(@text(@word_before(number)))
+  is_chapter = @is_number(number) and chapter_words.has(@text(@cue_position(number)))
   if is_chapter { @words[number].span } else { none }
 }
 
