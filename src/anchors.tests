@@ -1,7 +1,9 @@
 import ./document { Document }
 import ./editor { Editor }
 import ./rewrite
-import ./trials { Outcome, file_name, listed_for, pay, rates, swapped, unmoved, without_rates }
+import ./trials {
+  Outcome, file_name, leave, listed_for, pay, rates, swapped, unmoved, without_rates,
+}
 
 const three_forms = """
   [1.1 Rates](#11-rates "Pay")
@@ -290,9 +292,9 @@ test "in every form of link, a label is treated as an inline link's is" (lead: u
   form = labeled_forms[each(0..labeled_forms.size)]
   (number, address) = each(("1", "#1-pay"), ("1.1", "#11-rates"), ("2", "#11-rates"))
 
-  // The 2 isn't its link's number, so it's prose, where an <a> tag parts it from the word before.
-  is_parted = number == "2" and form.has('@')
-  before = if is_parted { "" } else { pick(["", "clause ", "see ", "the Act, section "], lead) }
+  // The 2 isn't its link's number, so it's prose. The next test has the two ways that can differ.
+  drawn = pick(["", "clause ", "see ", "the Act, section "], lead)
+  before = if number == "2" and (form.has('@') or drawn == "see ") { "" } else { drawn }
   words = pick(["N", "N Rates", "**N** Rates", "N. Our\nrates", "Rates N", "N, §2, or so"], label)
     .replace("N", number)
   definitions = "\n\n[r]: @\n[s]: x.md"
@@ -310,6 +312,13 @@ test "in every form of link, a label is treated as an inline link's is" (lead: u
     // A link by name has no address of its own to be warned of.
     if form.has('@') or not new_address.has('?') { expect problems(outcome) == problems(expected) }
   }
+}
+
+test "in prose, a link's tag or name counts as words beside its label" {
+  expect swapped("clause <a href='#11-rates'>2</a>")
+    == Outcome { body: "clause <a href='#21-rates'>2</a>" }
+  expect swapped("see [2][r]\n\n[r]: #11-rates")
+    == Outcome { body: "see [2][r]\n\n[r]: #21-rates", warnings: [(4, :left_alone(leave))] }
 }
 
 test "a label that ends a range still ends it" {
