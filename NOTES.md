@@ -1,18 +1,21 @@
 # Notes
 ## Open questions
-None.
+- Settling a number in a link's name could make it read like another name, so that one of the two links would break. While it would, the number is kept behind `??`, with a warning. Would you rather have the answer refused?
+- The ticket has me stay in the list after an answer, and also has `q` ask about unsaved changes after the last one. So the list stays open when it's empty, and there `q` quits. In a list with warnings, `q` still goes back to the outline.
 
 ## What must always hold
-1. Every reference points to the same section after a change as before it. One whose section is gone never points to another. That goes for a link to a numbered heading too, whether it's inline, a definition or HTML, and for one that names my own file.
-2. Apart from heading marks and section numbers, my text is kept byte for byte.
+1. Every reference points to the same section after a change as before it, unless I've pointed it at another or said that it isn't one. One whose section is gone never points to another, unless I chose that one. That goes for a link to a numbered heading too, whether it's inline, a definition or HTML, and for one that names my own file.
+2. Apart from heading marks, section numbers and the anchors of links that my choices change, my text is kept byte for byte.
 3. A section moves with all of its subsections, and no section is lost or doubled.
 4. Nothing is deleted until I've been shown everything that still refers to it.
 5. I'm warned when a marked term is used ahead of its definition.
 6. The table of old and new numbers tells the truth about the new document.
 7. My original file is never changed.
-8. A doubtful number is never changed, and I'm told when the section that it may mean is renumbered or deleted.
+8. Until I answer for it, a doubtful number is never changed, and I'm told when the section that it may mean is renumbered or deleted.
 9. A section becomes a chapter only if I make it one.
 10. A save never replaces anything that the program didn't write itself, unless I've just said yes.
+11. A number or a link gets a new meaning only by my own choice. From then on it follows the section that I chose, through every move, deletion, undo and redo.
+12. Settling one place never breaks another reference or link.
 
 ## Other rules
 ### Headings
@@ -36,9 +39,9 @@ None.
 - The last remaining chapter can't be deleted.
 
 ### References and terms
-- A reference to a deleted section is written as `section ??4.2`, and a link to one as `#??42-sick-leave`, for the writer to mend.
+- A reference to a deleted section is written as `section ??4.2`, and a link to one as `#??42-sick-leave`, for the writer to mend or to point at another section.
 - A reference to a number that no section has gets a warning, and is left alone unless a section takes that number. Then it gets `??`.
-- A reference to a number that two sections had follows the first, with a warning.
+- A reference to a number that two sections had follows the first, with a warning until it's answered.
 - The number that begins a link's label is repaired if it's that of the link's section, whatever word comes before it. In a label that's also its link's name, as in `[4.2 Sick leave]` or `[4.2 Sick leave][]`, it's doubtful. The rest of a label is ordinary text, and so is a title, and a picture's description. An address is never read as text.
 - A name that has a definition, as `[section 4]` may, is read without the words around it, so that the two always change together.
 - A link finds its heading whether or not the anchor has the letters of the heading's HTML tags, comments and entities, so `#4-qa` leads to `# 4 Q&amp;A`.
@@ -58,6 +61,21 @@ None.
 - A term that's in bold several times is defined where "means", "is a" or the like follows it, or else where it's first in bold. Bold words such as Note, Warning and "not" aren't terms.
 - A term gets one warning for each section that uses it early, and none for the section that defines it. One that was early when the file was opened is listed after the new ones.
 - Titles in the outline and the table, quotes and line numbers are those of the original file.
+
+### Answers and successors
+- After an answer, the warnings keep their order, and the next one is selected, or the last if none follows. Undo and redo in the list select a warning that they bring back.
+- Esc goes back to the list from choosing a section, and to the outline from choosing a successor.
+- `y` on a number whose section is deleted makes it follow that section's successor, or gives it `??` if there's none. If two sections had the number, it then gets the warning for that.
+- A successor takes over only from the sections that go in that deletion.
+- `t` also applies to a link to a section whose number was used twice, and to a `??4.2` or a `#??42-sick-leave` from an earlier session. A `??4.2` that begins such a link's label follows it. Nothing gets `??` twice.
+- A reference in a link's label or name, to the link's own section, is a part of the link. So `t` on either points both, with every other label of the same definition, and `n` doesn't apply.
+- A number that a link has from its heading's words is the heading's. `t` on its warning settles it in the heading, and the link still leads there. A link by the heading's title alone changes with a settled number too.
+- A link that's pointed at another section gets GitHub's `-1` if an earlier heading has the same anchor. Its separator goes only in the section's own number. Letters of a heading that isn't UTF-8 are written as `%C3%A9` is.
+- Where a heading shares its anchor with one that has a settled number, or did in FILE, the `-1` of links to either is kept right.
+- A label's words are just the old title if they differ from it only in case, punctuation, and a number or a `section 4.2` in front.
+- A number within a chapter goes by the section that the chapter's number now means, even if that's no longer a chapter. If that number means none, it's written whole.
+- A range with a doubtful end counts as a range once either end is answered, and stops being one if either gets `n`. It's compared with what it covered in FILE, where an end that no section had counts as the first section chosen for it.
+- Two names may be written alike if both lead to the same section. If a name that got `n` would read like another, the other's number is the one that's kept behind `??`.
 
 ### Saving
 - The table has the columns old, new and title, with tabs between them, in the old order. A deleted section's new number is `deleted`.
