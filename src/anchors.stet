@@ -200,12 +200,8 @@ pub fn slots(text: [u8], all_tokens: [Token], links: [Hyperlink], index: Index) 
     start = link.address.end - fragment.size
     line = all_tokens[token_at(all_tokens, link.address.start)].line
     if fragment.starts_with(broken_mark) {
-      found.push(Slot {
-        span: Span { start, end: start + broken_mark.size },
-        line,
-        role: :dangling,
-      })
-
+      span = Span { start, end: start + marked_number_size(fragment) }
+      found.push(Slot { span, line, role: :dangling })
       continue
     }
 
@@ -218,6 +214,16 @@ pub fn slots(text: [u8], all_tokens: [Token], links: [Hyperlink], index: Index) 
   }
 
   found
+}
+
+// Measures the ??4.2 or the ??4-2 that a link to a deleted section begins with.
+fn marked_number_size(fragment: [u8]) -> Size {
+  var end = fragment.skip(broken_mark.size, markdown.digits)
+  while fragment[end..] is ['.' | '-' | '_', '0'..='9', ..] {
+    end = fragment.skip(end + 1, markdown.digits)
+  }
+
+  end
 }
 
 // Returns the token that begins a link's label, if it's the number of the section that the link

@@ -5,7 +5,7 @@
 pub const max_marks = 6
 
 pub const blanks = ascii_set(" \t")
-const digits = ascii_set("0123456789")
+pub const digits = ascii_set("0123456789")
 pub const byte_order_mark = "\u{feff}"
 
 // What may stand between a heading's marks and its number.

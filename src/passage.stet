@@ -45,6 +45,12 @@ fn gap_start(slots: [Slot], at: Size) -> Size {
 
 pub fn Passage.original(self, slot: Slot) -> [u8] { @bytes[slot.span.start..slot.span.end] }
 
+// Returns the slot that begins at an offset.
+pub fn Passage.slot_at(self, offset: Size) -> Slot? {
+  slot = try @slots.get(@slots.partition_point(slot => slot.span.start < offset))
+  if slot.span.start == offset { slot } else { none }
+}
+
 // Returns the text with a filling in the place of each slot.
 pub fn Passage.filled(self, fillings: [Text]) -> List<u8> {
   require fillings.size == @slots.size

@@ -11,6 +11,7 @@ import ./warnings { Severity, Warning }
 import ./wording
 
 const muted = Style { dim: true }
+const marked = Style { bold: true, underline: true }
 const quote_note = "Quotes are from the original file, so they have the old numbers."
 
 // How many warnings are shown below the outline.
@@ -232,7 +233,14 @@ fn warnings_page(edit app: App, selected: Size) {
 
 fn warning_item(editor: Editor, warning: Warning) {
   ui.text(wording.warning(editor, warning), style: severity_style(warning.problem.severity()))
-  quote_row(editor, warning.spot)
+  quote = wording.quote_parts(editor.document.value, warning.spot)
+  runs: List<Run> = [
+    Run { text: "    {quote.before}", style: muted },
+    Run { text: if quote.number.is_empty() { "" } else { "»{quote.number}«" }, style: marked },
+    Run { text: quote.after, style: muted },
+  ]
+
+  ui.styled_text(runs, wraps: false)
 }
 
 fn deletion_page(edit app: App, selected: Size) {

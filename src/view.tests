@@ -83,6 +83,13 @@ test "w quotes each warning, and Enter goes to its section" {
   expect ui.highlighted_text(frame_after("Jw\x1b")).contains("2 Pay")
 }
 
+test "each quote in the list marks the number that its warning is about" {
+  screen = screen_after("Jw", "# 1 A\n## 1.1 B\n# 2 C\n  As in 1.1, it weighs 1.1\n[x](#??11-b)")
+  expect screen.contains("line 4: As in »1.1«, it weighs 1.1 ")
+  expect screen.contains("line 4: As in 1.1, it weighs »1.1« ")
+  expect screen.contains("line 5: [x](#»??11«-b)")
+}
+
 test "d first shows what refers to a section and its subsections" {
   expect screen_after("jd").contains("1 place refers to it")
   expect screen_after("jd").contains("§1: refers to §2.1 line 2: …is eight hours. See section 2.1.")

@@ -87,6 +87,14 @@ fn old_name(document: Document, id: SectionId) -> Text {
 
 // Quotes the words around a spot, as they are in the original file.
 pub fn quote(document: Document, spot: Spot) -> Text {
+  parts = quote_parts(document, spot)
+  parts.before + parts.number + parts.after
+}
+
+// `number` is empty if the spot isn't a section's number.
+pub data Quote { before: Text, number: Text, after: Text }
+
+pub fn quote_parts(document: Document, spot: Spot) -> Quote {
   bytes = document.passage(spot.home).bytes
   before = bytes[..spot.offset].last_items(quote_reach)
   after = bytes[spot.offset..].first_items(quote_reach)
@@ -104,5 +112,9 @@ pub fn quote(document: Document, spot: Spot) -> Text {
     none => "{after.cut_last(' ').0.trim_partial_char().utf8_lossy()}…"
   }
 
-  "line {spot.line}: {(start + end).trim()}"
+  words = (start + end).trim()
+  lead = words.first_bytes(start.trim_start().size)
+  rest = words[lead.size..]
+  number = rest.first_bytes(document.passage(spot.home).slot_at(spot.offset)?.span.size() else 0)
+  Quote { before: "line {spot.line}: {lead}", number, after: rest[number.size..] }
 }
