@@ -1,20 +1,31 @@
-// A document that's being rearranged: its outline now, the selected section, and the way back.
+// A document that's being rearranged: its outline now, the writer's answers, the selected section,
+// and the way back.
 // The interface copies its state at each key, so whatever is large is Frozen.
 import ./document { Document, Section }
 import ./links { Link }
 import ./numbering { Numbering }
 import ./outline { Outline, Place, SectionId, Side, Step }
+import ./questions { Reply }
+import ./settling { Choices }
+import ./terms { Term }
 import ./warnings { Warning }
 
-type Version { outline: Frozen<Outline>, selected: Size }
+type Version { outline: Frozen<Outline>, choices: Frozen<Choices>, selected: Size }
   claim @selected < @outline.entries.size
 
 pub type Editor {
+  original: Frozen<Document>,
+  // No answer changes these, and they're slow to find.
+  terms: Frozen<List<Term>>,
+  pub readonly choices: Frozen<Choices>,
+  // The original as it reads with those choices.
   pub readonly document: Frozen<Document>,
   pub readonly links: Frozen<List<Link>>,
   pub readonly outline: Frozen<Outline>,
   pub readonly numbering: Frozen<Numbering>,
   pub readonly warnings: Frozen<List<Warning>>,
+  // The warnings that were there before the last change that wasn't an answer.
+  earlier_warnings: Frozen<List<Warning>>,
   // A position in the outline, which is never empty.
   pub readonly selected: Size = 0,
   past: List<Version> = [],
@@ -23,8 +34,10 @@ pub type Editor {
   pub readonly referrers: Frozen<List<Link>>? = none,
 }
   claim @selected < @outline.entries.size
-  // The links, the numbers and the warnings are never out of date.
-  claim @links.value == links.find(@document.value)
+  // The document, the links, the numbers and the warnings are never out of date.
+  claim identical(@document, @choices.value.applied_to(@original))
+  claim @terms.value == terms.find(@original.value)
+  claim @links.value == links.find(@document.value, @terms.value)
   claim identical(@numbering.value, Numbering.new(@outline.value, @document.first_chapter))
   claim is_permutation(
     @warnings.value,
@@ -39,12 +52,19 @@ pub fn Editor.new(take document: Document) -> Editor {
   require not document.sections.is_empty()
   claim result.outline.entries == (old document).original_outline().entries
 
-  all_links = links.find(document)
+  all_terms = terms.find(document)
+  all_links = links.find(document, all_terms)
   outline = document.original_outline()
   numbering = Numbering.new(outline, document.first_chapter)
+  found = Frozen.of(warnings.find(document, all_links, numbering))
+  original = Frozen.of(document)
   Editor {
-    warnings: Frozen.of(warnings.find(document, all_links, numbering)),
-    document: Frozen.of(document),
+    original,
+    terms: Frozen.of(all_terms),
+    choices: Frozen.of(Choices.new()),
+    document: original,
+    warnings: found,
+    earlier_warnings: found,
     links: Frozen.of(all_links),
     outline: Frozen.of(outline),
     numbering: Frozen.of(numbering),
@@ -92,7 +112,11 @@ pub fn Editor.put_beside(edit self, target: Size, side: Side) -> Bool {
 }
 
 fn Editor.move_to(edit self, place: Place) {
-  @change(@outline.moved(@selected, place), place.position)
+  @change(Version {
+    outline: Frozen.of(@outline.moved(@selected, place)),
+    choices: @choices,
+    selected: place.position,
+  })
 }
 
 // Returns false if the selected branch is all that's left.
@@ -116,7 +140,18 @@ pub fn Editor.confirm_deletion(edit self) {
 
   rest = @outline.without(@selected)
   if rest.entries.is_empty() { panic("deleting everything is never proposed") }
-  @change(rest, min(@selected, rest.entries.size - 1))
+  selected = min(@selected, rest.entries.size - 1)
+  @change(Version { outline: Frozen.of(rest), choices: @choices, selected })
+}
+
+// Answers the warning at this position. Returns false if the reply doesn't apply to it.
+pub fn Editor.answer(edit self, index: Size, reply: Reply) -> Bool {
+  require index < @warnings.value.size
+
+  question = questions.about(@document.value, @warnings.value[index]) else return false
+  choices = question.answered(reply, @choices.value) else return false
+  @change(Version { ..@version(), choices: Frozen.of(choices) })
+  true
 }
 
 // Returns false if there's nothing to undo.
@@ -135,24 +170,34 @@ pub fn Editor.redo(edit self) -> Bool {
   true
 }
 
-fn Editor.version(self) -> Version { Version { outline: @outline, selected: @selected } }
+fn Editor.version(self) -> Version {
+  Version { outline: @outline, choices: @choices, selected: @selected }
+}
 
-fn Editor.change(edit self, take outline: Outline, selected: Size) {
-  require selected < outline.entries.size
-
+fn Editor.change(edit self, version: Version) {
   @past.push(@version())
   @future.clear()
-  @switch_to(Version { outline: Frozen.of(outline), selected })
+  @switch_to(version)
 }
 
 fn Editor.switch_to(edit self, version: Version) {
+  // The list keeps its order while the writer works through it.
+  is_answer = version.choices != @choices and version.outline.entries == @outline.entries
+  if not is_answer { @earlier_warnings = @warnings }
+
+  if version.choices != @choices {
+    @choices = version.choices
+    @document = @choices.value.applied_to(@original)
+    @links = Frozen.of(links.find(@document.value, @terms.value))
+  }
+
   @referrers = none
   @outline = version.outline
   @selected = version.selected
   @numbering = Frozen.of(Numbering.new(@outline.value, @document.first_chapter))
 
   // Among warnings that are equally severe, the writer sees first what this change has caused.
-  known = Set.of(@warnings.value)
+  known = Set.of(@earlier_warnings.value)
   var found = warnings.find(@document.value, @links.value, @numbering.value)
   found.sort_by(warning => (Int(warning.problem.severity()), known.has(warning)))
   @warnings = Frozen.of(found)

@@ -19,10 +19,11 @@ pub type Kind =
   // A link to this name, which nothing has. Its target is the passage that it's in, too.
   | unknown_name(Text)
 
-pub data Link { spot: Spot, kind: Kind, target: Home }
+// `is_chosen` means that the writer chose its target.
+pub data Link { spot: Spot, kind: Kind, target: Home, is_chosen: Bool = false }
 
 // Lists the links in the order of the original file.
-pub fn find(document: Document) -> List<Link> {
+pub fn find(document: Document, all_terms: [Term]) -> List<Link> {
   // Nothing that was found in any passage is left out.
   claim lists_all(result, :front, document.front.slots)
   claim every id, section in document.sections {
@@ -34,7 +35,7 @@ pub fn find(document: Document) -> List<Link> {
     every use in document.passage(home).name_uses { result.has(name_link(home, use)) }
   }
 
-  claim every term in terms.find(document) {
+  claim every term in all_terms {
     every spot in term.uses {
       result.has(Link { spot, kind: :term_use(term.name), target: term.definition.home })
     }
@@ -49,7 +50,7 @@ pub fn find(document: Document) -> List<Link> {
   }
 
   links.append(name_uses(document, homes))
-  links.append(term_uses(terms.find(document)))
+  links.append(term_uses(all_terms))
   links.sort_by_int(link => link.spot.line)
   links
 }
@@ -57,7 +58,7 @@ pub fn find(document: Document) -> List<Link> {
 // Whether each slot that names a section has its link.
 spec fn lists_all(links: [Link], home: Home, slots: [Slot]) -> Bool {
   every slot in slots {
-    slot.role is :marks | :heading_number(_)
+    slot.role is :marks | :heading_number(_) | :dismissed
       or is_named_in_label(slot, slots)
       or any link in links { stands_for(link, home, slot) }
   }
@@ -72,8 +73,8 @@ spec fn is_named_in_label(slot: Slot, slots: [Slot]) -> Bool {
 spec fn stands_for(link: Link, home: Home, slot: Slot) -> Bool {
   if link.spot != (Spot { home, line: slot.line, offset: slot.span.start }) { return false }
   match slot.role {
-    :marks | :heading_number(_) => false
-    :reference(Reference { target, range_start: some(first) }) if first < target =>
+    :marks | :heading_number(_) | :dismissed => false
+    :reference(Reference { target, range_start: some(first), .. }) if first < target =>
       link.kind == :range_from(first) and link.target == :section(target)
     :reference(Reference { target, .. }) | :anchor(target, _) =>
       link.kind is :reference and link.target == :section(target)
@@ -88,7 +89,7 @@ fn in_slots(home: Home, slots: [Slot]) -> List<Link> {
   var links = List<Link>()
   for at, slot in slots {
     invariant every done in slots[..at] {
-      done.role is :marks | :heading_number(_)
+      done.role is :marks | :heading_number(_) | :dismissed
         or is_named_in_label(done, slots)
         or any link in links { stands_for(link, home, done) }
     }
@@ -149,7 +150,7 @@ fn repeats_label(slots: [Slot], at: Size) -> Bool {
 
 fn link_at(spot: Spot, role: Role) -> Link? {
   match role {
-    :marks | :heading_number(_) => none
+    :marks | :heading_number(_) | :dismissed => none
     :reference(reference) => {
       kind: Kind = if reference.range_start is some(first) and first < reference.target {
         :range_from(first)
@@ -157,7 +158,12 @@ fn link_at(spot: Spot, role: Role) -> Link? {
         :reference
       }
 
-      Link { spot, kind, target: :section(reference.target) }
+      Link {
+        spot,
+        kind,
+        target: :section(reference.target),
+        is_chosen: reference.origin is :chosen,
+      }
     }
     :anchor(id, _) => Link { spot, kind: :reference, target: :section(id) }
     :doubtful(id) => Link { spot, kind: :doubtful, target: :section(id) }

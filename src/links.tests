@@ -12,8 +12,10 @@ const sample = """
   See section 1.
   """
 
+fn all_in(document: Document) -> List<Link> { find(document, terms.find(document)) }
+
 fn referring_to(start: Size, outline: Outline) -> List<(Size, Kind)> {
-  referrers(find(Document.read(sample)), outline, start).map(link => (link.spot.line, link.kind))
+  referrers(all_in(Document.read(sample)), outline, start).map(link => (link.spot.line, link.kind))
 }
 
 test "whatever points into a branch from outside it is found, once" {
@@ -59,6 +61,6 @@ test "a link to anything in a section is listed before it's deleted" {
     [^n]: A note.
     """
   document = Document.read(text)
-  expect referrers(find(document), document.original_outline(), 1).map(link => link.spot.line)
+  expect referrers(all_in(document), document.original_outline(), 1).map(link => link.spot.line)
     == [2, 3, 4, 5]
 }

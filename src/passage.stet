@@ -16,12 +16,24 @@ pub type Role =
   | dangling
   // The number of this section, in a place where it may mean something else. It's left as it is.
   | doubtful(SectionId)
+  // A number that the writer has said isn't her section's.
+  | dismissed
+
+// How a number came to mean its section: by its wording, by the writer's yes, or by her choice.
+pub type Origin = worded | confirmed | chosen
 
 // In "sections 2 to 4", the reference to 4 has section 2 as its `range_start`.
-pub data Reference { target: SectionId, range_start: SectionId? = none }
+pub data Reference { target: SectionId, range_start: SectionId? = none, origin: Origin = :worded }
+
+// What an answer is about.
+pub type NumberId =
+  // No answer is about a heading's own marks or number.
+  | fixed
+  // A position in the original file.
+  | at(Size)
 
 // `line` is the line of the original file.
-pub data Slot { span: Span, line: Size, role: Role }
+pub data Slot { span: Span, line: Size, role: Role, id: NumberId = :fixed }
 
 // A link that has no section's number to rewrite, and the passage that holds what it names, if any
 // was found.

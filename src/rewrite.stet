@@ -120,7 +120,7 @@ fn Writer.filling(self, role: Role, was: Str, added_marks: Int) -> Text {
   claim if role is :heading_number(id) { @numbering.written(id) == result.bytes }
   claim if role is :reference(reference) {
     if @numbering.position(reference.target) is none {
-      result == "??" + was
+      result == if was.starts_with("??") { was } else { "??" + was }
     } else {
       @numbering.number(reference.target) == result
     }
@@ -139,7 +139,7 @@ fn Writer.filling(self, role: Role, was: Str, added_marks: Int) -> Text {
     result == if is_in_use(@numbering, normalize(was)) { "??" + was } else { was }
   }
 
-  claim if role is :doubtful(_) { result == was }
+  claim if role is :doubtful(_) | :dismissed { result == was }
   claim if role is :marks and was.size + added_marks >= 1 {
     result == repeated_byte('#', min(was.size + added_marks, 6))
   }
@@ -148,16 +148,19 @@ fn Writer.filling(self, role: Role, was: Str, added_marks: Int) -> Text {
     // Below Markdown's last level, only the number shows how deep a section is.
     :marks => "#".repeat(min(was.size + added_marks, max_marks))
     :heading_number(id) => @numbering.number(id) else panic("a deleted section isn't written")
-    :reference(reference) => @numbering.number(reference.target) else "{broken_mark}{was}"
+    :reference(reference) => @numbering.number(reference.target) else marked(was)
     :anchor(id, _) => {
       number = @numbering.number(id) else return "{broken_mark}{was}"
       number.replace(".", separator_in(was))
     }
     // It pointed nowhere, so it mustn't start to point at a section that has taken its number.
     :dangling => if @taken.has(normalize(was)) { "{broken_mark}{was}" } else { was }
-    :doubtful(_) => was
+    :doubtful(_) | :dismissed => was
   }
 }
+
+// A number may have its mark already, from an earlier session.
+fn marked(number: Str) -> Text { "{broken_mark}{number.trim_prefix(broken_mark)}" }
 
 // Markdown's renderers differ on what they put between the parts of a number in an anchor.
 fn separator_in(number: Str) -> Str {

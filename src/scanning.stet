@@ -25,7 +25,9 @@ fn Source.passage(self, span: Span, first_line: Size, heading_slots: [Slot]) -> 
   }
 
   slots.append(anchors.slots(plain, scan.tokens, scan.links, @index))
-  slots.append(with_labels(@prose_slots(scan), @label_numbers(scan)))
+  for slot in with_labels(@prose_slots(scan), @label_numbers(scan)) {
+    slots.push(Slot { ..slot, id: :at(span.start + slot.span.start) })
+  }
 
   // The anchors above a section's heading aren't prose.
   if heading_slots.first() is some(marks) {

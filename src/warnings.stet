@@ -136,7 +136,8 @@ fn problem_with(link: Link, document: Document, numbering: Numbering) -> Problem
     return :range_changed
   }
 
-  if document.sections[target].shares_number { :shared_number(target) } else { none }
+  is_in_doubt = document.sections[target].shares_number and not link.is_chosen
+  if is_in_doubt { :shared_number(target) } else { none }
 }
 
 fn term_problem(term: Str, use: Home, definition: Home, numbering: Numbering) -> Problem? {

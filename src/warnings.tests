@@ -1,9 +1,10 @@
 import ./outline { Outline, Place }
+import ./terms
 
 fn problems(text: Str, change: fn(Outline) -> Outline) -> List<(Size, Problem)> {
   document = Document.read(text)
   numbering = Numbering.new(change(document.original_outline()))
-  find(document, links.find(document), numbering)
+  find(document, links.find(document, terms.find(document)), numbering)
     .map(warning => (warning.spot.line, warning.problem))
 }
 
