@@ -2,7 +2,10 @@
 import ./editor { Editor }
 import ./folding { Folds }
 import ./outline { Outline, Side, Step }
+import ./questions { Reply, Subject }
 import ./saving { Obstacle, Written }
+import ./settling { Choices }
+import ./warnings { Warning }
 import ./wording
 
 pub type Mode =
@@ -11,6 +14,8 @@ pub type Mode =
   | placing(Size)
   // The selected position in the list of warnings.
   | reading_warnings(Size)
+  // Choosing a section for the warning at that position in the list.
+  | pointing(warning: Size, cursor: Size)
   // The selected position in the list of what refers to the section.
   | confirming_deletion(Size)
   // Asking before changes that aren't saved are lost.
@@ -31,17 +36,26 @@ pub type App {
   // The interface sets this, and main does the saving.
   pub save_request: SaveRequest? = none,
   pub written: Written = Written.new(),
-  // The outline that was last saved, or else the original.
+  // The outline and the choices that were last saved, or else the first ones.
   saved: Frozen<Outline>,
+  saved_choices: Frozen<Choices>,
   // What was still wrong at the last save. It's printed at the end, as a list of things to mend.
   pub readonly saved_warnings: Frozen<List<Text>>,
 }
 
 pub fn App.new(file_name: Str, take editor: Editor) -> App {
-  App { file_name, saved: editor.outline, saved_warnings: Frozen.of([]), editor }
+  App {
+    file_name,
+    saved: editor.outline,
+    saved_choices: editor.choices,
+    saved_warnings: Frozen.of([]),
+    editor,
+  }
 }
 
-pub fn App.has_unsaved_changes(self) -> Bool { @editor.outline.entries != @saved.entries }
+pub fn App.has_unsaved_changes(self) -> Bool {
+  @editor.outline.entries != @saved.entries or @editor.choices != @saved_choices
+}
 
 table refusal(step: Step) -> Str {
   :up      => "There's no earlier place for it at this level."
@@ -67,11 +81,15 @@ pub fn App.put_beside(edit self, target: Size, side: Side) {
 
 // The position of the highlighted section.
 pub fn App.cursor(self) -> Size {
-  if @mode is :placing(target) { target } else { @editor.selected }
+  if @mode is :placing(target) | :pointing(_, target) { target } else { @editor.selected }
 }
 
 pub fn App.move_cursor(edit self, position: Size) {
-  if @mode is :placing(_) { @mode = :placing(position) } else { @editor.select(position) }
+  match @mode {
+    :placing(_) => @mode = :placing(position)
+    :pointing(warning, _) => @mode = :pointing(warning, position)
+    else => @editor.select(position)
+  }
 }
 
 pub fn App.propose_deletion(edit self) {
@@ -88,11 +106,26 @@ pub fn App.confirm_deletion(edit self) {
 }
 
 pub fn App.undo(edit self) {
+  before = @editor.warnings
   @notice = if @editor.undo() { "Undone." } else { "There's nothing to undo." }
+  @select_new_warning(before.value)
 }
 
 pub fn App.redo(edit self) {
+  before = @editor.warnings
   @notice = if @editor.redo() { "Redone." } else { "There's nothing to redo." }
+  @select_new_warning(before.value)
+}
+
+fn App.select_new_warning(edit self, before: [Warning]) {
+  :reading_warnings(index) = @mode else return
+  known = Set.of(before)
+  @select_warning(@editor.warnings.value.find_where(warning => not known.has(warning)) else index)
+}
+
+// Selects the last if the list no longer reaches that far.
+fn App.select_warning(edit self, index: Size) {
+  @mode = :reading_warnings(min(index, max(@editor.warnings.value.size - 1, 0)))
 }
 
 pub fn App.selected_name(self) -> Text { "{@selected_number()} {@editor.selected_section().title}" }
@@ -103,6 +136,7 @@ fn App.selected_number(self) -> Text {
 
 pub fn App.mark_saved(edit self) {
   @saved = @editor.outline
+  @saved_choices = @editor.choices
   @saved_warnings = Frozen.of(@editor.warnings.value.map(warning => {
     "{wording.warning(@editor, warning)}\n    {wording.quote(@editor.document.value, warning.spot)}"
   }))
@@ -121,5 +155,36 @@ pub fn App.visit_warning(edit self, index: Size) {
   @mode = :browsing
   if @editor.warnings.value[index].spot.home is :section(id) {
     @editor.select(@editor.numbering.position(id) else panic("a deleted section has no warnings"))
+  }
+}
+
+// Says why a reply was refused. Pointing is refused only where every reply is.
+table objection(subject: Subject?, reply: Reply) -> Str {
+  none | _        => "This warning takes no answer. Mend it with a move, or in the saved text."
+  _    | :confirm => "y is only for a doubtful number. Press t to point this at a section."
+  _    | _        => "n isn't for a link, which has to lead somewhere. Press t to point it at a section."
+}
+
+fn App.subject(self, index: Size) -> Subject? {
+  questions.about(@editor.document.value, @editor.warnings.value[index])?.subject
+}
+
+pub fn App.answer(edit self, index: Size, reply: Reply) {
+  later = Set.of(@editor.warnings.value[index + 1..])
+  if not @editor.answer(index, reply) {
+    @notice = objection(@subject(index), reply)
+    return
+  }
+
+  @notice = "Answered. Press u to take that back."
+  now = @editor.warnings.value
+  @select_warning(now.find_where(warning => later.has(warning)) else now.size)
+}
+
+pub fn App.start_pointing(edit self, index: Size) {
+  if @subject(index) is none {
+    @notice = objection(none, :point_at(@editor.selected_id()))
+  } else {
+    @mode = :pointing(index, @editor.selected)
   }
 }

@@ -132,6 +132,13 @@ test "so is every other warning, but none from a change that wasn't saved" {
   )
 }
 
+test "the printed warnings go by the answers that were saved, and have no marks" {
+  io.save("in.md", "# 1 A\nsection 8\nsection 9\n")
+  type_slowly("wnwswnwqy")
+  expect main() == 0 and not Stdout.out.contains("line 2: section 8\n")
+  expect Stdout.out.ends_with("§1: refers to a section that doesn't exist\n    line 3: section 9\n")
+}
+
 // Runs main on the owner's example, while `writer` presses keys and uses the disk.
 fn run_beside<E>(writer: concurrent fn() fails E) {
   run_as_written()  // If a key were lost, the program would rightly keep running.

@@ -56,6 +56,16 @@ const outline_help = [
   ("q", "quit"),
 ]
 
+const warnings_help = [
+  ("↑↓", "select"),
+  ("y", "it means that section"),
+  ("t", "point it at a section"),
+  ("n", "it isn't my section's number"),
+  ("Enter", "go to its section"),
+  ("u r", "undo, redo"),
+  ("Esc", "back"),
+]
+
 // This runs several times for each key, so it changes the state only inside a handler.
 pub fn show(edit app: App) {
   ui.intercept_keys(_ => {
@@ -81,6 +91,10 @@ pub fn show(edit app: App) {
       placing_keys(edit app)
     }
     :reading_warnings(selected) => warnings_page(edit app, selected)
+    :pointing(warning, _) => {
+      overview(edit app)
+      pointing_keys(edit app, warning)
+    }
     :confirming_deletion(selected) => deletion_page(edit app, selected)
     :confirming_quit => {
       overview(edit app)
@@ -168,22 +182,24 @@ fn outline_keys(edit app: App) {
   if ui.is_pressed(:char('m')) { app.mode = :placing(app.editor.selected) }
   if ui.is_pressed(:char('d')) { app.propose_deletion() }
   if ui.is_pressed(:char('w')) { app.read_warnings() }
+  if ui.is_pressed(:char('s')) { app.save_request = :ask_first }
+  undo_keys(edit app)
+  quit_key(edit app)
+}
+
+fn undo_keys(edit app: App) {
   if ui.is_pressed(:char('u')) { app.undo() }
   if ui.is_pressed(:char('r')) { app.redo() }
-  if ui.is_pressed(:char('s')) { app.save_request = :ask_first }
+}
+
+fn quit_key(edit app: App) {
   if ui.is_pressed(:char('q')) {
     if app.has_unsaved_changes() { app.mode = :confirming_quit } else { ui.quit() }
   }
 }
 
 fn placing_keys(edit app: App) {
-  question = if app.notice.is_empty() {
-    "Where should {app.selected_name()} go?"
-  } else {
-    app.notice
-  }
-
-  footer(question, [
+  footer(notice_or(app, "Where should {app.selected_name()} go?"), [
     ("↑↓", "choose a section"),
     ("b", "before it"),
     ("a", "after it"),
@@ -195,6 +211,20 @@ fn placing_keys(edit app: App) {
   }
 
   if is_leaving() { app.mode = :browsing }
+}
+
+fn pointing_keys(edit app: App, warning: Size) {
+  quote_with_mark(app.editor, app.editor.warnings.value[warning].spot)
+  footer("Which section does it mean?", [
+    ("↑↓", "choose a section"),
+    ("Enter", "point at it"),
+    ("Esc", "cancel"),
+  ])
+  if ui.is_pressed(:enter) {
+    app.answer(warning, :point_at(app.editor.outline.entries[app.cursor()].id))
+  }
+
+  if is_leaving() { app.mode = :reading_warnings(warning) }
 }
 
 fn warnings_panel(editor: Editor) {
@@ -224,16 +254,35 @@ fn warnings_page(edit app: App, selected: Size) {
       index => warning_item(app.editor, app.editor.warnings.value[index]),
     )
     app.mode = :reading_warnings(row)
-    if ui.is_pressed(:enter) { app.visit_warning(row) }
+    if count > 0 { warning_keys(edit app, row) }
   })
 
-  if is_leaving() or ui.is_pressed(:char('w')) { app.mode = :browsing }
-  footer(quote_note, [("↑↓", "select"), ("Enter", "go to its section"), ("Esc", "back")])
+  undo_keys(edit app)
+  if count == 0 {
+    footer("There are no warnings.", [("u r", "undo, redo"), ("Esc", "back"), ("q", "quit")])
+    quit_key(edit app)
+  } else {
+    footer(notice_or(app, quote_note), warnings_help)
+    if ui.is_pressed(:char('q')) { app.mode = :browsing }
+  }
+
+  if ui.is_pressed(:escape) or ui.is_pressed(:char('w')) { app.mode = :browsing }
+}
+
+fn warning_keys(edit app: App, row: Size) {
+  if ui.is_pressed(:enter) { app.visit_warning(row) }
+  if ui.is_pressed(:char('y')) { app.answer(row, :confirm) }
+  if ui.is_pressed(:char('t')) { app.start_pointing(row) }
+  if ui.is_pressed(:char('n')) { app.answer(row, :dismiss) }
 }
 
 fn warning_item(editor: Editor, warning: Warning) {
   ui.text(wording.warning(editor, warning), style: severity_style(warning.problem.severity()))
-  quote = wording.quote_parts(editor.document.value, warning.spot)
+  quote_with_mark(editor, warning.spot)
+}
+
+fn quote_with_mark(editor: Editor, spot: Spot) {
+  quote = wording.quote_parts(editor.document.value, spot)
   runs: List<Run> = [
     Run { text: "    {quote.before}", style: muted },
     Run { text: if quote.number.is_empty() { "" } else { "»{quote.number}«" }, style: marked },
@@ -270,6 +319,10 @@ fn deletion_page(edit app: App, selected: Size) {
 
 fn quote_row(editor: Editor, spot: Spot) {
   ui.label("    {wording.quote(editor.document.value, spot)}", style: muted)
+}
+
+fn notice_or(app: App, message: Str) -> Text {
+  if app.notice.is_empty() { message } else { app.notice }
 }
 
 fn is_leaving() -> Bool { ui.is_pressed(:escape) or ui.is_pressed(:char('q')) }
