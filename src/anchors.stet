@@ -5,15 +5,15 @@ import ./hyperlinks { Hyperlink }
 import ./markdown { Span, excerpt }
 import ./numbering { Numbering }
 import ./outline { SectionId }
-import ./passage { Slot }
+import ./passage { NumberId, Passage, Reference, Role, Slot }
 import ./sections { normalize }
 import ./tokens { Token, broken_mark }
 
 const entity_name = ascii_set_where(c => c.is_letter() or c.is_digit() or c == '#')
 
-// A section's number in a heading, which is the heading's own or one that its title refers to.
+// A number in a heading, which is the heading's own or one that its title may refer to.
 // `digits` counts only digits, since a heading and its anchor have the same ones.
-pub data Number { id: SectionId, digits: Span }
+pub data Number { role: Role, id: NumberId, digits: Span }
 
 // One way to name a heading. If it's a section's, its own `number` is the first of its `numbers`.
 pub data Anchor { home: Home, key: Text, number: Text?, numbers: List<Number> }
@@ -22,6 +22,8 @@ pub data Anchor { home: Home, key: Text, number: Text?, numbers: List<Number> }
 pub type Index {
   pub readonly anchors: List<Anchor> = [],
   by_key: Map<Text, List<Size>> = Map(),
+  // The numbers in the titles of numbered headings, by where those titles are in the file.
+  in_titles: Map<Size, List<Number>> = Map(),
   // What the address of a link within the text may begin with.
   prefixes: List<Text>,
 }
@@ -42,18 +44,30 @@ pub fn Index.add(edit self, home: Home, words: [u8], heading_slots: [Slot]) {
   if plain.key != whole.key { @push(plain) }
 }
 
+// The title begins at `offset` in the heading's words, and at `position` in the file.
+pub fn Index.add_title(edit self, words: Passage, offset: Size, position: Size) {
+  if not words.slots.any(slot => slot.span.start >= offset) { return }
+  title = List.filled(offset, u8(' ')) + words.bytes[offset..]
+  @in_titles[position] = Anchor(:front, title, words.slots).numbers
+}
+
+// Returns the index in which each number has the role that's given for it.
+pub fn Index.with_roles(take self, role: fn(Number) -> Role) -> Index {
+  for edit anchor in @anchors {
+    for edit number in anchor.numbers { number.role = role(number) }
+  }
+
+  self
+}
+
 fn Anchor.new(home: Home, words: [u8], heading_slots: [Slot]) -> Anchor {
   var anchor = Anchor { home, key: "", number: none, numbers: [] }, digit_count: Size = 0
   for token in key_tokens(words) {
     piece = token.folded(words).replace(".", "")
     digits = Span { start: digit_count, end: digit_count + digit_positions(piece).size }
-    match heading_slots.first_where(slot => slot.span == token.span)?.role {
-      some(:heading_number(id)) => {
-        anchor.number = excerpt(words, token.span)
-        anchor.numbers.push(Number { id, digits })
-      }
-      some(:reference(reference)) => anchor.numbers.push(Number { id: reference.target, digits })
-      else => {}
+    if heading_slots.first_where(slot => slot.span == token.span) is some(slot) {
+      if slot.role is :heading_number(_) { anchor.number = excerpt(words, token.span) }
+      anchor.numbers.push(Number { role: slot.role, id: slot.id, digits })
     }
 
     anchor.key.add(piece)
@@ -62,6 +76,15 @@ fn Anchor.new(home: Home, words: [u8], heading_slots: [Slot]) -> Anchor {
 
   anchor
 }
+
+// Returns the section whose heading it is.
+fn Anchor.section(self) -> SectionId? {
+  if @numbers.first()?.role is some(:heading_number(id)) { id } else { none }
+}
+
+fn Anchor.is_settled(self) -> Bool { @numbers.any(number => number.role.is_settled()) }
+
+pub fn Index.has_settled_heading(self) -> Bool { @anchors.any(anchor => anchor.is_settled()) }
 
 fn Index.push(edit self, take anchor: Anchor) {
   @by_key.get_or_insert(anchor.key, []).push(@anchors.size)
@@ -99,7 +122,16 @@ fn Anchor.has_dots_as_in(self, fragment: [u8]) -> Bool? {
 fn Number.span_in(self, fragment: [u8]) -> Span? {
   positions = digit_positions(fragment)
   last = try positions.get(@digits.end - 1)
-  Span { start: positions[@digits.start], end: last + 1 }
+  first = positions[@digits.start]
+  Span { start: fragment[..first].strip_suffix(broken_mark)?.size else first, end: last + 1 }
+}
+
+fn Number.reference(self) -> Reference? {
+  match @role {
+    :heading_number(target) => Reference { target }
+    :reference(reference) => reference
+    else => none
+  }
 }
 
 // Returns how many headings ahead of each anchor will share it, or none if its heading is deleted.
@@ -125,11 +157,35 @@ pub fn Index.repeats(self, numbering: Numbering) -> List<Size?> {
   repeats
 }
 
+// Returns the repeats of each anchor that's shared with a heading that has a settled number, or was
+// in the original. An answer may have changed those, so links to them are kept right.
+pub fn Index.recounts(self, numbering: Numbering) -> Map<Size, Size> {
+  var recounts = Map<Size, Size>()
+  if not @has_settled_heading() { return recounts }
+
+  repeats = @repeats(numbering)
+  var old_keys = Set<Text>(), new_keys = Set<List<u8>>()
+  for at, anchor in @anchors {
+    if anchor.is_settled() and repeats[at] is not none {
+      old_keys.add(anchor.key)
+      new_keys.add(anchor.renumbered(numbering))
+    }
+  }
+
+  for at, anchor in @anchors {
+    if old_keys.has(anchor.key) or new_keys.has(anchor.renumbered(numbering)) {
+      recounts[at] = repeats[at] else continue
+    }
+  }
+
+  recounts
+}
+
 // Returns the key that it will have in the saved text.
 fn Anchor.renumbered(self, numbering: Numbering) -> List<u8> {
   var new_key = List<u8>(), done: Size = 0
   for number in @numbers {
-    written = numbering.number(number.id) else continue
+    written = numbering.number(number.reference()?.target else continue) else continue
     span = number.span_in(@key) else continue
     new_key.extend(@key.bytes[done..span.start])
     new_key.extend(written.replace(".", ""))
@@ -198,7 +254,7 @@ pub fn slots(text: [u8], all_tokens: [Token], links: [Hyperlink], index: Index) 
   for link in links {
     fragment = index.fragment_of(text, link.address) else continue
     start = link.address.end - fragment.size
-    line = all_tokens[token_at(all_tokens, link.address.start)].line
+    line = tokens.line_at(all_tokens, link.address.start)
     if fragment.starts_with(broken_mark) {
       span = Span { start, end: start + marked_number_size(fragment) }
       found.push(Slot { span, line, role: :dangling })
@@ -209,11 +265,34 @@ pub fn slots(text: [u8], all_tokens: [Token], links: [Hyperlink], index: Index) 
     for number in index.anchors[target.anchor].numbers {
       within = number.span_in(fragment) else break
       span = Span { start: start + within.start, end: start + within.end }
-      found.push(Slot { span, line, role: :anchor(number.id, link.label) })
+      role: Role = match number.reference() {
+        some(reference) => :anchor(reference, link.label)
+        none => :echo(link.label)
+      }
+
+      found.push(Slot { span, line, role, id: number.id })
     }
   }
 
   found
+}
+
+pub fn Index.has_numbers_in_titles(self) -> Bool { not @in_titles.is_empty() }
+
+// Returns the slots in a link that names a heading by the title at this position in the file.
+pub fn Index.title_slots(
+  self,
+  title: Size,
+  fragment: [u8],
+  link: Hyperlink,
+  line: Size,
+) -> List<Slot> {
+  start = link.address.end - fragment.size
+  (@in_titles.get(title) else return []).filter_map(number => {
+    within = try number.span_in(fragment)
+    span = Span { start: start + within.start, end: start + within.end }
+    Slot { span, line, role: :echo(link.label), id: number.id }
+  })
 }
 
 // Measures the ??4.2 or the ??4-2 that a link to a deleted section begins with.
@@ -233,11 +312,11 @@ pub fn Index.label_number(self, text: [u8], label: [Token], fragment: [u8]) -> (
   if first.kind is not :number { return none }
   anchor = @anchors[(try @find(fragment)).anchor]
   (own, written) = (normalize(try anchor.number), normalize(excerpt(text, first.span)))
-  if written == own or "{written}.0" == own { (anchor.numbers[0].id, first) } else { none }
+  if written == own or "{written}.0" == own { (try anchor.section(), first) } else { none }
 }
 
 // A link to any heading, numbered or not. `offset` is where its address is in the passage.
-pub data HeadingLink { line: Size, offset: Size, target: Target }
+pub data HeadingLink { line: Size, offset: Size, target: Target, suffix: Span }
 
 pub fn heading_links(
   text: [u8],
@@ -246,13 +325,11 @@ pub fn heading_links(
   index: Index,
 ) -> List<HeadingLink> {
   links.filter_map(link => {
-    target = try index.find(try index.fragment_of(text, link.address))
-    offset = link.address.start
-    HeadingLink { line: all_tokens[token_at(all_tokens, offset)].line, offset, target }
+    fragment = try index.fragment_of(text, link.address)
+    target = try index.find(fragment)
+    (offset, end) = (link.address.start, link.address.end)
+    name = if target.repeats is some(1..) { fragment.cut_last('-').0 } else { fragment }
+    suffix = Span { start: end - (fragment.size - name.size), end }
+    HeadingLink { line: tokens.line_at(all_tokens, offset), offset, target, suffix }
   })
-}
-
-// Returns the position of the token that has this byte of a link's target.
-fn token_at(all_tokens: [Token], byte: Size) -> Size {
-  all_tokens.partition_point(token => token.span.end <= byte)
 }

@@ -214,6 +214,9 @@ fn Source.anchor_index(self, file_name: Str?) -> anchors.Index {
 
     words = @passage(Span { start: heading.marks.end, end: heading.title.end }, heading.line, own)
     index.add(home, words.bytes, words.slots)
+    if heading.number is not none {
+      index.add_title(words, heading.title.start - heading.marks.end, heading.title.start)
+    }
   }
 
   index

@@ -11,7 +11,11 @@ pub type Role =
   | heading_number(SectionId)
   | reference(Reference)
   // The section's number in a link such as (#42-sick-leave) or (#4.2-sick-leave).
-  | anchor(target: SectionId, label: Span)
+  | anchor(Reference, label: Span)
+  // A number in a link's anchor that's left as it is until it's settled in the link's heading.
+  | echo(label: Span)
+  // The -1 of a link to this anchor of the index, or the empty place where one would go.
+  | suffix(anchor: Size)
   // A reference to a number that no section had.
   | dangling
   // The number of this section, in a place where it may mean something else. It's left as it is.
@@ -25,7 +29,12 @@ pub type Origin = worded | confirmed | chosen
 // In "sections 2 to 4", the reference to 4 has section 2 as its `range_start`.
 pub data Reference { target: SectionId, range_start: SectionId? = none, origin: Origin = :worded }
 
-// What an answer is about.
+// Whether the writer has had her say about it.
+pub fn Role.is_settled(self) -> Bool {
+  self is :dismissed or (self is :reference(reference) and reference.origin is not :worded)
+}
+
+// What an answer is about. Slots that have to change together have the same one.
 pub type NumberId =
   // No answer is about a heading's own marks or number.
   | fixed

@@ -22,7 +22,8 @@ pub fn about(document: Document, warning: Warning) -> Question? {
     else panic("these warnings are about a slot")
   match slot.role {
     :doubtful(target) => Question { subject: :doubtful(target), ids: [slot.id] }
-    :anchor(_, _) => none
+    :anchor(_, _) if slot.id is :fixed => none
+    :anchor(_, _) => Question { subject: :link, ids: [slot.id] }
     else => Question { subject: :reference, ids: [slot.id] }
   }
 }

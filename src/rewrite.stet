@@ -7,7 +7,7 @@ import ./passage { Passage, Role }
 import ./sections { normalize }
 import ./tokens { broken_mark }
 
-type Writer { numbering: Numbering, taken: Set<Text> }
+type Writer { numbering: Numbering, taken: Set<Text>, recounts: Map<Size, Size> }
   // `taken` has every number that's now in use, and no other.
   claim every number: Text { @taken.has(number) == is_in_use(@numbering, number) }
 
@@ -29,7 +29,7 @@ fn Writer.new(document: Document, outline: Outline) -> Writer {
     taken.add(numbering.number(entry.id) else panic("every section of the outline has a number"))
   }
 
-  Writer { numbering, taken }
+  Writer { recounts: document.index.recounts(numbering), numbering, taken }
 }
 
 pub fn new_text(document: Document, outline: Outline) -> List<u8> {
@@ -127,10 +127,10 @@ fn Writer.filling(self, role: Role, was: Str, added_marks: Int) -> Text {
   }
 
   // So does an anchor, with the separator that it had.
-  claim if role is :anchor(id, _) {
-    match @numbering.written(id) {
+  claim if role is :anchor(reference, _) {
+    match @numbering.written(reference.target) {
       some(number) => result == number.replace(".", separator_in(was))
-      none => result == "??" + was
+      none => result == if was.starts_with("??") { was } else { "??" + was }
     }
   }
 
@@ -139,7 +139,7 @@ fn Writer.filling(self, role: Role, was: Str, added_marks: Int) -> Text {
     result == if is_in_use(@numbering, normalize(was)) { "??" + was } else { was }
   }
 
-  claim if role is :doubtful(_) | :dismissed { result == was }
+  claim if role is :doubtful(_) | :dismissed | :echo(_) { result == was }
   claim if role is :marks and was.size + added_marks >= 1 {
     result == repeated_byte('#', min(was.size + added_marks, 6))
   }
@@ -149,13 +149,18 @@ fn Writer.filling(self, role: Role, was: Str, added_marks: Int) -> Text {
     :marks => "#".repeat(min(was.size + added_marks, max_marks))
     :heading_number(id) => @numbering.number(id) else panic("a deleted section isn't written")
     :reference(reference) => @numbering.number(reference.target) else marked(was)
-    :anchor(id, _) => {
-      number = @numbering.number(id) else return "{broken_mark}{was}"
+    :anchor(reference, _) => {
+      number = @numbering.number(reference.target) else return marked(was)
       number.replace(".", separator_in(was))
+    }
+    :suffix(anchor) => match @recounts.get(anchor) {
+      none => was
+      some(0) => ""
+      some(repeats) => "-{repeats}"
     }
     // It pointed nowhere, so it mustn't start to point at a section that has taken its number.
     :dangling => if @taken.has(normalize(was)) { "{broken_mark}{was}" } else { was }
-    :doubtful(_) | :dismissed => was
+    :doubtful(_) | :dismissed | :echo(_) => was
   }
 }
 

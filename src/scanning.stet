@@ -25,6 +25,7 @@ fn Source.passage(self, span: Span, first_line: Size, heading_slots: [Slot]) -> 
   }
 
   slots.append(anchors.slots(plain, scan.tokens, scan.links, @index))
+  slots.append(@title_slots(scan))
   for slot in with_labels(@prose_slots(scan), @label_numbers(scan)) {
     slots.push(Slot { ..slot, id: :at(span.start + slot.span.start) })
   }
@@ -44,6 +45,22 @@ fn Source.passage(self, span: Span, first_line: Size, heading_slots: [Slot]) -> 
     heading_links: anchors.heading_links(plain, scan.tokens, scan.links, @index),
     name_uses: @name_uses(scan, span.start, first_line),
   }
+}
+
+// A link by a heading's title alone is never repaired, but it changes with a settled number.
+fn Source.title_slots(self, scan: Scan) -> List<Slot> {
+  var slots = List<Slot>()
+  if not @index.has_numbers_in_titles() { return slots }
+  for link in scan.links {
+    fragment = @index.fragment_of(scan.bytes, link.address) else continue
+    title = @names.find_title(fragment) else continue
+    if @index.find(fragment) is none and @names.find_id(fragment) is none {
+      line = tokens.line_at(scan.tokens, link.address.start)
+      slots.append(@index.title_slots(title, fragment, link, line))
+    }
+  }
+
+  slots
 }
 
 // Where it returns two slots for one number, the first is right.

@@ -25,25 +25,37 @@ pub fn Choices.dismiss(edit self, id: NumberId) { @answers[id] = :not_ours }
 
 pub fn Choices.applied_to(self, original: Frozen<Document>) -> Frozen<Document> {
   if @answers.is_empty() { return original }
+  index = original.index.with_roles(number => @role(number.id, number.role))
+  has_suffixes = index.has_settled_heading()
   Frozen.of(Document {
     ..original.value,
-    front: @passage(original.front),
+    front: @passage(original.front, has_suffixes),
     sections: original.sections.map(section => Section {
       ..section,
-      passage: @passage(section.passage),
+      passage: @passage(section.passage, has_suffixes),
     }),
-    back: @passage(original.back),
+    back: @passage(original.back, has_suffixes),
+    index,
   })
 }
 
-fn Choices.passage(self, passage: Passage) -> Passage {
-  Passage { ..passage, slots: passage.slots.map(slot => Slot { ..slot, role: @role(slot) }) }
+fn Choices.passage(self, passage: Passage, has_suffixes: Bool) -> Passage {
+  var slots = passage.slots.map(slot => Slot { ..slot, role: @role(slot.id, slot.role) })
+  for link in passage.heading_links {
+    if has_suffixes and link.target.repeats is not none {
+      slots.push(Slot { span: link.suffix, line: link.line, role: :suffix(link.target.anchor) })
+    }
+  }
+
+  slots.sort_by_int(slot => slot.span.start)
+  Passage { ..passage, slots }
 }
 
-fn Choices.role(self, slot: Slot) -> Role {
-  match @answers.get(slot.id) {
-    some(:means(reference)) => :reference(reference)
-    some(:not_ours) => :dismissed
-    none => slot.role
+fn Choices.role(self, id: NumberId, was: Role) -> Role {
+  match (@answers.get(id), was) {
+    (some(:means(reference)), :anchor(_, label) | :echo(label)) => :anchor(reference, label)
+    (some(:means(reference)), _) => :reference(reference)
+    (some(:not_ours), _) => :dismissed
+    (none, _) => was
   }
 }

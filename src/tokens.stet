@@ -66,6 +66,11 @@ pub fn within(all: [Token], span: Span) -> [Token] {
   all[first..all.partition_point(token => token.span.start < span.end)]
 }
 
+// Returns the line of the token that has this byte of a link's target.
+pub fn line_at(all: [Token], byte: Size) -> Size {
+  all[all.partition_point(token => token.span.end <= byte)].line
+}
+
 fn target_piece_end(link: Hyperlink, start: Size) -> Size {
   if link.title is some(title) and start < title.start { title.start } else { link.target.end }
 }

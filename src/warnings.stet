@@ -70,13 +70,15 @@ fn shared_anchors(document: Document, numbering: Numbering) -> List<Warning> {
   claim every warning in result { not is_deleted(warning.spot.home, numbering) }
 
   repeats = document.index.repeats(numbering)
+  recounts = document.index.recounts(numbering)
   var found = List<Warning>()
   for home in document.homes() {
     if is_deleted(home, numbering) { continue }
     for link in document.passage(home).heading_links {
       if link.target.repeats is some(was)
           and repeats[link.target.anchor] is some(now)
-          and now != was {
+          and now != was
+          and not recounts.has(link.target.anchor) {
         spot = Spot { home, line: link.line, offset: link.offset }
         found.push(Warning { spot, problem: :anchor_shared })
       }

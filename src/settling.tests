@@ -1,0 +1,70 @@
+// Settling one place mustn't break another that's written to match it.
+import ./answers { Desk, escape, leave, pay, rates, sick_pay, sickness }
+
+test "a link to a heading changes with a number that's settled in it" {
+  (number, anchor) = each(("1.2", "12"), ("1.2", "1.2"), ("section 9", "section-9"))
+  form = each("[x](#after-@)", "[x]: staff.md#after-@", "<a href='#after-@'>x</a>")
+  var desk = Desk("### After {number}\n{form.replace("@", anchor)}")
+  desk.swap()
+  expect desk.problems().size == 1 and desk.listed_for(sick_pay) == number.count(".")
+
+  desk.point(rates)
+  written = if anchor.has('.') { "2.1" } else { "21" }
+  word = if number == "1.2" { "" } else { "section " }
+  expect desk.outcome()
+    == ("### After {word}2.1\n{form.replace("@", word.replace(" ", "-") + written)}", [])
+  expect desk.listed_for(rates) == 2
+}
+
+test "so does a link by the heading's title alone" {
+  var desk = Desk("## 2.2 After 1.2\n[x](#after-12) [y](#22-after-12)")
+  desk.swap()
+  desk.answer("y")
+  expect desk.saved().contains("## 1.2 After 2.2\n[x](#after-22) [y](#12-after-22)\n")
+  expect desk.problems().is_empty()
+}
+
+test "a number that a link has from its heading is settled in both, from either warning" {
+  var desk = Desk("[x](#after-section-11)\n### After section 1.1")
+  desk.at(rates, "dy")
+  expect desk.shows("wn").contains("n isn't for a link") and desk.problems().size == 2
+  desk.press(escape)
+
+  desk.point(leave, warning: each(0, 1))
+  expect desk.outcome() == ("[x](#after-section-2)\n### After section 2", [])
+  desk.press("u")
+  desk.answer("jn")
+  expect desk.outcome() == ("[x](#after-section-11)\n### After section 1.1", [])
+}
+
+test "a heading and its link lose the marks of an earlier session together" {
+  var desk = Desk("### After section ??1.3\n[x](#after-section-??13)")
+  desk.point(sickness)
+  expect desk.outcome() == ("### After section 2.1\n[x](#after-section-21)", [])
+}
+
+// Each is a heading's number, and the link to that heading has the anchor that's given.
+fn twins(first: Str, second: Str, anchors: (Str, Str)) -> Text {
+  "### After {first}\n### After {second}\n[a](#after-{anchors.0}) [b](#after-{anchors.1})"
+}
+
+test "links still tell two headings apart when an answer gives them different anchors" {
+  var desk = Desk(twins("1.2", "1.2", ("12", "12-1")))
+  desk.swap()
+  desk.answer("y")
+  expect desk.outcome() == (twins("2.2", "1.2", ("22", "12")), [:left_alone(sick_pay)])
+  desk.answer("y")
+  expect desk.outcome() == (twins("2.2", "2.2", ("22", "22-1")), [])
+  desk.press("uu")
+  desk.answer("jy")
+  expect desk.body() == twins("1.2", "2.2", ("12", "22"))
+}
+
+test "and when an answer, or a later move, gives them the same one" {
+  var desk = Desk(twins("1.2", "2.2", ("12", "22")))
+  desk.swap()
+  desk.answer("y")
+  expect desk.outcome() == (twins("2.2", "2.2", ("22", "22-1")), [])
+  desk.at(pay, "K")
+  expect desk.outcome() == (twins("1.2", "2.2", ("12", "22")), [])
+}
