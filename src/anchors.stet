@@ -248,16 +248,24 @@ fn html_size(text: [u8]) -> Size? {
   if text.get(end) == ';' { end + 1 } else { none }
 }
 
-// Returns the slots for the numbers in the anchor of each link to a heading.
-pub fn slots(text: [u8], all_tokens: [Token], links: [Hyperlink], index: Index) -> List<Slot> {
+// Returns the slots for the numbers in the anchor of each link to a heading. `position` is where
+// the text is in the file.
+pub fn slots(
+  text: [u8],
+  position: Size,
+  all_tokens: [Token],
+  links: [Hyperlink],
+  index: Index,
+) -> List<Slot> {
   var found = List<Slot>()
   for link in links {
+    own_id: NumberId = :at(position + link.address.start)
     fragment = index.fragment_of(text, link.address) else continue
     start = link.address.end - fragment.size
     line = tokens.line_at(all_tokens, link.address.start)
     if fragment.starts_with(broken_mark) {
       span = Span { start, end: start + marked_number_size(fragment) }
-      found.push(Slot { span, line, role: :dangling })
+      found.push(Slot { span, line, role: :dangling, id: own_id })
       continue
     }
 
@@ -270,11 +278,17 @@ pub fn slots(text: [u8], all_tokens: [Token], links: [Hyperlink], index: Index) 
         none => :echo(link.label)
       }
 
-      found.push(Slot { span, line, role, id: number.id })
+      id = if number.role is :heading_number(_) { own_id } else { number.id }
+      found.push(Slot { span, line, role, id })
     }
   }
 
   found
+}
+
+// Returns the section whose own heading a link leads to.
+pub fn Index.section_named(self, fragment: [u8]) -> SectionId? {
+  @anchors[(try @find(fragment)).anchor].section()
 }
 
 pub fn Index.has_numbers_in_titles(self) -> Bool { not @in_titles.is_empty() }

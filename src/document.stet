@@ -6,11 +6,11 @@ import ./hyperlinks { Hyperlink }
 import ./markdown { Heading, Span, Structure, excerpt, is_in_any }
 import ./names { NamedLink, Names }
 import ./outline { Outline, SectionId }
-import ./passage { NameUse, Passage, Reference, Role, Slot }
+import ./passage { NameUse, NumberId, Passage, Reference, Role, SectionLink, Slot }
 import ./references { Mention }
 import ./respelling { with_nbsp, with_stars }
 import ./sections { NumberedHeading, normalize }
-import ./tokens { Token }
+import ./tokens { Token, broken_mark }
 
 pub data Section {
   old_number: Text,

@@ -58,14 +58,14 @@ pub fn find(document: Document, all_terms: [Term]) -> List<Link> {
 // Whether each slot that names a section has its link.
 spec fn lists_all(links: [Link], home: Home, slots: [Slot]) -> Bool {
   every slot in slots {
-    slot.role is :marks | :heading_number(_) | :dismissed | :echo(_) | :suffix(_)
+    slot.role is :marks | :heading_number(_) | :plain | :dismissed | :echo(_) | :suffix(_)
       or is_named_in_label(slot, slots)
       or any link in links { stands_for(link, home, slot) }
   }
 }
 
 spec fn is_named_in_label(slot: Slot, slots: [Slot]) -> Bool {
-  slot.role is :anchor(own, label) and any other in slots {
+  slot.role is :anchor(own, label) | :address(own, label, _) and any other in slots {
     label.has(other.span.start)
       and other.role is :reference(reference)
       and reference.target == own.target
@@ -75,11 +75,13 @@ spec fn is_named_in_label(slot: Slot, slots: [Slot]) -> Bool {
 spec fn stands_for(link: Link, home: Home, slot: Slot) -> Bool {
   if link.spot != (Spot { home, line: slot.line, offset: slot.span.start }) { return false }
   match slot.role {
-    :marks | :heading_number(_) | :dismissed | :echo(_) | :suffix(_) => false
+    :marks | :heading_number(_) | :plain | :dismissed | :echo(_) | :suffix(_) => false
     :reference(Reference { target, range_start: some(first), .. }) if first < target =>
       link.kind == :range_from(first) and link.target == :section(target)
-    :reference(Reference { target, .. }) | :anchor(Reference { target, .. }, _) =>
-      link.kind is :reference and link.target == :section(target)
+    :reference(Reference { target, .. })
+      | :anchor(Reference { target, .. }, _)
+      | :address(Reference { target, .. }, _, _) =>
+        link.kind is :reference and link.target == :section(target)
     :doubtful(id) => link.kind is :doubtful and link.target == :section(id)
     :dangling => link.kind is :dangling
   }
@@ -91,7 +93,7 @@ fn in_slots(home: Home, slots: [Slot]) -> List<Link> {
   var links = List<Link>()
   for at, slot in slots {
     invariant every done in slots[..at] {
-      done.role is :marks | :heading_number(_) | :dismissed | :echo(_) | :suffix(_)
+      done.role is :marks | :heading_number(_) | :plain | :dismissed | :echo(_) | :suffix(_)
         or is_named_in_label(done, slots)
         or any link in links { stands_for(link, home, done) }
     }
@@ -141,10 +143,10 @@ fn repeats_label(slots: [Slot], at: Size) -> Bool {
   require at < slots.size
   claim if result { is_named_in_label(slots[at], slots) }
 
-  :anchor(Reference { target, .. }, label) = slots[at].role else return false
+  :anchor(own, label) | :address(own, label, _) = slots[at].role else return false
   for index in slots.partition_point(slot => slot.span.start < label.start)..slots.size {
     if not label.has(slots[index].span.start) { break }
-    if slots[index].role is :reference(reference) and reference.target == target { return true }
+    if slots[index].role is :reference(reference) and reference.target == own.target { return true }
   }
 
   false
@@ -152,7 +154,7 @@ fn repeats_label(slots: [Slot], at: Size) -> Bool {
 
 fn link_at(spot: Spot, role: Role) -> Link? {
   match role {
-    :marks | :heading_number(_) | :dismissed | :echo(_) | :suffix(_) => none
+    :marks | :heading_number(_) | :plain | :dismissed | :echo(_) | :suffix(_) => none
     :reference(reference) => {
       kind: Kind = if reference.range_start is some(first) and first < reference.target {
         :range_from(first)
@@ -167,11 +169,11 @@ fn link_at(spot: Spot, role: Role) -> Link? {
         is_chosen: reference.origin is :chosen,
       }
     }
-    :anchor(Reference { target, origin, .. }, _) => Link {
+    :anchor(own, _) | :address(own, _, _) => Link {
       spot,
       kind: :reference,
-      target: :section(target),
-      is_chosen: origin is :chosen,
+      target: :section(own.target),
+      is_chosen: own.origin is :chosen,
     }
     :doubtful(id) => Link { spot, kind: :doubtful, target: :section(id) }
     :dangling => Link { spot, kind: :dangling, target: spot.home }

@@ -12,6 +12,9 @@ pub type Role =
   | reference(Reference)
   // The section's number in a link such as (#42-sick-leave) or (#4.2-sick-leave).
   | anchor(Reference, label: Span)
+  // All that follows the # of a link that's pointed at another section than it named. `number` is
+  // where the old section's number is in that.
+  | address(Reference, label: Span, number: Span)
   // A number in a link's anchor that's left as it is until it's settled in the link's heading.
   | echo(label: Span)
   // The -1 of a link to this anchor of the index, or the empty place where one would go.
@@ -20,6 +23,8 @@ pub type Role =
   | dangling
   // The number of this section, in a place where it may mean something else. It's left as it is.
   | doubtful(SectionId)
+  // A number that means nothing until it's settled, along with another that has its id.
+  | plain
   // A number that the writer has said isn't her section's.
   | dismissed
 
@@ -48,11 +53,23 @@ pub data Slot { span: Span, line: Size, role: Role, id: NumberId = :fixed }
 // was found.
 pub data NameUse { line: Size, offset: Size, name: Text, home: Home? }
 
+// A link to a section's heading, or a use of that link's name. They have the id of its number.
+pub data SectionLink {
+  id: NumberId,
+  // It's none for a link that was marked in an earlier session, such as #??42-sick-leave.
+  section: SectionId?,
+  // Its label and its name.
+  words: Span,
+  // What follows its #, unless it goes by a name.
+  fragment: Span?,
+}
+
 pub data Passage {
   bytes: List<u8>,
   first_line: Size,
   slots: List<Slot>,
   heading_links: List<HeadingLink> = [],
+  section_links: List<SectionLink> = [],
   name_uses: List<NameUse> = [],
 }
   where every at, slot in slots {
@@ -72,8 +89,14 @@ pub fn Passage.slot_at(self, offset: Size) -> Slot? {
   if slot.span.start == offset { slot } else { none }
 }
 
+// Returns the slots that begin in a span.
+pub fn Passage.slots_in(self, span: Span) -> [Slot] {
+  first = @slots.partition_point(slot => slot.span.start < span.start)
+  @slots[first..@slots.partition_point(slot => slot.span.start < span.end)]
+}
+
 // Returns the text with a filling in the place of each slot.
-pub fn Passage.filled(self, fillings: [Text]) -> List<u8> {
+pub fn Passage.filled(self, fillings: [List<u8>]) -> List<u8> {
   require fillings.size == @slots.size
   claim result == woven(self, fillings, @slots.size) + @bytes[gap_start(@slots, @slots.size)..]
   claim if @slots.size >= 2 { @opening(fillings[0], fillings[1]).is_prefix_of(result) } by {
@@ -94,14 +117,14 @@ pub fn Passage.filled(self, fillings: [Text]) -> List<u8> {
 }
 
 // The first `count` fillings, each after the original bytes that lead up to its slot.
-spec fn woven(passage: Passage, fillings: [Text], count: Size) -> [u8] {
+spec fn woven(passage: Passage, fillings: [List<u8>], count: Size) -> [u8] {
   require count <= passage.slots.size and count <= fillings.size
 
   if count == 0 { return [] }
   start = if count == 1 { 0 } else { passage.slots[count - 2].span.end }
   woven(passage, fillings, count - 1)
     + passage.bytes[start..passage.slots[count - 1].span.start]
-    + fillings[count - 1].bytes
+    + fillings[count - 1]
 }
 
 // The text up to the end of the second slot, with these in the first two.
@@ -110,7 +133,7 @@ pub spec fn Passage.opening(self, first: [u8], second: [u8]) -> [u8] {
   @bytes[..one.span.start] + first + @bytes[one.span.end..two.span.start] + second
 }
 
-proof fn woven_keeps_opening(passage: Passage, fillings: [Text], count: Size) {
+proof fn woven_keeps_opening(passage: Passage, fillings: [List<u8>], count: Size) {
   require 2 <= count <= fillings.size == passage.slots.size
   claim passage.opening(fillings[0], fillings[1]).is_prefix_of(woven(passage, fillings, count))
 
@@ -118,17 +141,17 @@ proof fn woven_keeps_opening(passage: Passage, fillings: [Text], count: Size) {
 }
 
 // If no slot gets anything new, not a byte is lost, added or moved.
-pub proof fn only_slots_change(passage: Passage, fillings: [Text]) {
+pub proof fn only_slots_change(passage: Passage, fillings: [List<u8>]) {
   require fillings.size == passage.slots.size
-  require every at, slot in passage.slots { fillings[at].bytes == passage.original(slot) }
+  require every at, slot in passage.slots { fillings[at] == passage.original(slot) }
   claim passage.filled(fillings) == passage.bytes
 
   woven_as_it_was(passage, fillings, fillings.size)
 }
 
-proof fn woven_as_it_was(passage: Passage, fillings: [Text], count: Size) {
+proof fn woven_as_it_was(passage: Passage, fillings: [List<u8>], count: Size) {
   require count <= fillings.size == passage.slots.size
-  require every at, slot in passage.slots { fillings[at].bytes == passage.original(slot) }
+  require every at, slot in passage.slots { fillings[at] == passage.original(slot) }
   claim woven(passage, fillings, count) == passage.bytes[..gap_start(passage.slots, count)]
 
   if count > 0 { woven_as_it_was(passage, fillings, count - 1) }

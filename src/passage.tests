@@ -8,5 +8,5 @@ test "only the slots are replaced" {
     ],
   }
 
-  expect passage.filled(["##", "4.2"]) == "## 4.2 Pay\r\n".bytes
+  expect passage.filled([copy "##".bytes, copy "4.2".bytes]) == "## 4.2 Pay\r\n".bytes
 }

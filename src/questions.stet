@@ -1,7 +1,7 @@
 // Which replies a warning takes, and which numbers a reply settles.
 import ./document { Document }
 import ./outline { SectionId }
-import ./passage { NumberId }
+import ./passage { NumberId, Passage, SectionLink }
 import ./settling { Choices }
 import ./warnings { Warning }
 
@@ -20,12 +20,35 @@ pub fn about(document: Document, warning: Warning) -> Question? {
 
   slot = document.passage(warning.spot.home).slot_at(warning.spot.offset)
     else panic("these warnings are about a slot")
-  match slot.role {
-    :doubtful(target) => Question { subject: :doubtful(target), ids: [slot.id] }
-    :anchor(_, _) if slot.id is :fixed => none
-    :anchor(_, _) => Question { subject: :link, ids: [slot.id] }
-    else => Question { subject: :reference, ids: [slot.id] }
+  if slot.role is :doubtful(target) {
+    return Question { subject: :doubtful(target), ids: [slot.id] }
   }
+
+  if link_with(document, slot.id) is some(ids) { return Question { subject: :link, ids } }
+  Question { subject: if slot.role is :anchor(_, _) { :link } else { :reference }, ids: [slot.id] }
+}
+
+// Lists the numbers of the link that this one is a part of, in its anchor and in all its labels.
+fn link_with(document: Document, id: NumberId) -> List<NumberId>? {
+  parts = document.homes().flat_map(home => {
+    passage = document.passage(home)
+    passage.section_links.flat_map(link => numbers_of(link, passage).map(part => (link.id, part)))
+  })
+
+  (found, _) = try parts.first_where(((_, part)) => part == id)
+  parts.filter_map(((link, part)) => if link == found { part } else { none })
+}
+
+fn numbers_of(link: SectionLink, passage: Passage) -> List<NumberId> {
+  in_words = passage.slots_in(link.words).filter_map(slot => {
+    if slot.role is :reference(reference) and reference.target == link.section {
+      slot.id
+    } else {
+      none
+    }
+  })
+
+  [link.id] + in_words
 }
 
 // Returns none if the reply doesn't apply.

@@ -1,13 +1,23 @@
 // Writes a document in the order of an outline, and the table of its old and new numbers.
-import ./document { Document, Section }
-import ./markdown { excerpt, max_marks }
+import ./document { Document, Home, Section }
+import ./markdown { Span, max_marks }
 import ./numbering { Numbering }
 import ./outline { Entry, Outline, SectionId }
 import ./passage { Passage, Role }
 import ./sections { normalize }
+import ./slugs
 import ./tokens { broken_mark }
 
-type Writer { numbering: Numbering, taken: Set<Text>, recounts: Map<Size, Size> }
+// A heading's anchor in the new text, and how many headings ahead of it have the same one.
+data Slug { text: Text, repeats: Size }
+
+type Writer {
+  numbering: Numbering,
+  taken: Set<Text>,
+  recounts: Map<Size, Size>,
+  // These are only made if a link is pointed at another section than it named.
+  slugs: Map<SectionId, Slug> = Map(),
+}
   // `taken` has every number that's now in use, and no other.
   claim every number: Text { @taken.has(number) == is_in_use(@numbering, number) }
 
@@ -29,7 +39,34 @@ fn Writer.new(document: Document, outline: Outline) -> Writer {
     taken.add(numbering.number(entry.id) else panic("every section of the outline has a number"))
   }
 
-  Writer { recounts: document.index.recounts(numbering), numbering, taken }
+  var writer = Writer { recounts: document.index.recounts(numbering), numbering, taken }
+  if has_new_addresses(document) { writer.slugs = writer.all_slugs(document, outline) }
+  writer
+}
+
+fn has_new_addresses(document: Document) -> Bool {
+  document.homes()
+    .any(home => document.passage(home).slots.any(slot => slot.role is :address(_, _, _)))
+}
+
+// No heading's anchor depends on the addresses of the links in it, so those needn't be known yet.
+fn Writer.all_slugs(self, document: Document, outline: Outline) -> Map<SectionId, Slug> {
+  var found = Map<SectionId, Slug>(), seen = Map<Text, Size>()
+  for home in [Home.front] + outline.entries.map(entry => Home.section(entry.id)) {
+    written = @rewritten(document.passage(home), 0)
+    structure = markdown.structure(written) catch _ {
+      panic("a block ends in the passage it starts in")
+    }
+
+    for at, heading in structure.headings {
+      text = slugs.of_heading(written[heading.marks.end..heading.title.end])
+      edit earlier = seen.get_or_insert(text, 0)
+      if at == 0 and home is :section(id) { found[id] = Slug { text, repeats: earlier } }
+      earlier += 1
+    }
+  }
+
+  found
 }
 
 pub fn new_text(document: Document, outline: Outline) -> List<u8> {
@@ -106,74 +143,89 @@ fn Writer.section_text(self, document: Document, entry: Entry) -> List<u8> {
 
 fn Writer.rewritten(self, passage: Passage, added_marks: Int) -> List<u8> {
   claim result == passage.filled(passage.slots.map(slot => {
-    @filling(slot.role, passage.original(slot).utf8_lossy(), added_marks)
+    @filling(slot.role, passage.original(slot), added_marks)
   }))
 
   passage.filled(passage.slots.map(slot => {
-    @filling(slot.role, excerpt(passage.bytes, slot.span), added_marks)
+    @filling(slot.role, passage.original(slot), added_marks)
   }))
 }
 
 // Returns what's written in a slot that held `was`.
-fn Writer.filling(self, role: Role, was: Str, added_marks: Int) -> Text {
+fn Writer.filling(self, role: Role, was: [u8], added_marks: Int) -> List<u8> {
   // A reference gets the number that's in its section's heading, or else one that no heading has.
-  claim if role is :heading_number(id) { @numbering.written(id) == result.bytes }
+  spec broken = if was.starts_with("??") { was } else { "??" + was }
+  claim if role is :heading_number(id) { @numbering.written(id) == result }
   claim if role is :reference(reference) {
-    if @numbering.position(reference.target) is none {
-      result == if was.starts_with("??") { was } else { "??" + was }
-    } else {
-      @numbering.number(reference.target) == result
-    }
+    result == (@numbering.written(reference.target) else broken)
   }
 
   // So does an anchor, with the separator that it had.
   claim if role is :anchor(reference, _) {
     match @numbering.written(reference.target) {
       some(number) => result == number.replace(".", separator_in(was))
-      none => result == if was.starts_with("??") { was } else { "??" + was }
+      none => result == broken
     }
   }
 
   // A number that meant no section is marked exactly when it would now mean one.
   claim if role is :dangling {
-    result == if is_in_use(@numbering, normalize(was)) { "??" + was } else { was }
+    result == if is_in_use(@numbering, normalize(was.utf8_lossy())) { broken } else { was }
   }
 
-  claim if role is :doubtful(_) | :dismissed | :echo(_) { result == was }
+  claim if role is :doubtful(_) | :plain | :dismissed | :echo(_) { result == was }
   claim if role is :marks and was.size + added_marks >= 1 {
     result == repeated_byte('#', min(was.size + added_marks, 6))
   }
 
   match role {
     // Below Markdown's last level, only the number shows how deep a section is.
-    :marks => "#".repeat(min(was.size + added_marks, max_marks))
-    :heading_number(id) => @numbering.number(id) else panic("a deleted section isn't written")
-    :reference(reference) => @numbering.number(reference.target) else marked(was)
+    :marks => "#".repeat(min(was.size + added_marks, max_marks)).into_bytes()
+    :heading_number(id) =>
+      (@numbering.number(id) else panic("a deleted section isn't written")).into_bytes()
+    :reference(reference) => @numbering.number(reference.target)?.into_bytes() else marked(was)
     :anchor(reference, _) => {
       number = @numbering.number(reference.target) else return marked(was)
-      number.replace(".", separator_in(was))
+      number.replace(".", separator_in(was)).into_bytes()
     }
-    :suffix(anchor) => match @recounts.get(anchor) {
-      none => was
-      some(0) => ""
-      some(repeats) => "-{repeats}"
+    :address(reference, _, number) => {
+      separator = separator_in(was[number.start..number.end])
+      @address(reference.target, separator)?.into_bytes()
+        else concat([was[..number.start], marked(was[number.start..])])
     }
+    :suffix(anchor) => suffix(@recounts.get(anchor) else return was).into_bytes()
     // It pointed nowhere, so it mustn't start to point at a section that has taken its number.
-    :dangling => if @taken.has(normalize(was)) { "{broken_mark}{was}" } else { was }
-    :doubtful(_) | :dismissed | :echo(_) => was
+    :dangling => if @taken.has(normalize(was.utf8_lossy())) { marked(was) } else { was }
+    :doubtful(_) | :plain | :dismissed | :echo(_) => was
   }
 }
 
 // A number may have its mark already, from an earlier session.
-fn marked(number: Str) -> Text { "{broken_mark}{number.trim_prefix(broken_mark)}" }
+fn marked(number: [u8]) -> List<u8> {
+  if number.starts_with(broken_mark) { number } else { concat([broken_mark, number]) }
+}
+
+// Returns what follows the # of a link to a section, or none if that's deleted.
+fn Writer.address(self, id: SectionId, separator: Str) -> Text? {
+  (number, slug) = (try @numbering.number(id), try @slugs.get(id))
+  if separator.is_empty() or not number.has('.') { return slug.text + suffix(slug.repeats) }
+
+  // With its parts kept apart, the number is no other heading's.
+  (before, after) = slug.text.cut_text(number.replace(".", ""))
+  before + number.replace(".", separator) + (after else panic("an anchor has its heading's number"))
+}
+
+fn suffix(repeats: Size) -> Text {
+  if repeats == 0 { "" } else { "-{repeats}" }
+}
 
 // Markdown's renderers differ on what they put between the parts of a number in an anchor.
-fn separator_in(number: Str) -> Str {
+fn separator_in(number: [u8]) -> Str {
   claim result is "." | "-" | "_" | ""
   claim if result == "" {
-    not number.bytes.any(byte => byte is '.' | '-' | '_')
+    not number.any(byte => byte is '.' | '-' | '_')
   } else {
-    number.bytes.has(result[0])
+    number.has(result[0])
   }
 
   if number.has('.') {

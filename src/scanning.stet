@@ -24,11 +24,15 @@ fn Source.passage(self, span: Span, first_line: Size, heading_slots: [Slot]) -> 
     named_links: @names.links_in(bytes),
   }
 
-  slots.append(anchors.slots(plain, scan.tokens, scan.links, @index))
+  anchor_slots = anchors.slots(plain, span.start, scan.tokens, scan.links, @index)
+  section_links = @addressed_links(scan, span.start, anchor_slots) + @named_section_links(scan)
+  slots.extend(anchor_slots)
   slots.append(@title_slots(scan))
   for slot in with_labels(@prose_slots(scan), @label_numbers(scan)) {
     slots.push(Slot { ..slot, id: :at(span.start + slot.span.start) })
   }
+
+  slots.append(marked_labels(scan, section_links))
 
   // The anchors above a section's heading aren't prose.
   if heading_slots.first() is some(marks) {
@@ -43,8 +47,63 @@ fn Source.passage(self, span: Span, first_line: Size, heading_slots: [Slot]) -> 
     first_line,
     slots,
     heading_links: anchors.heading_links(plain, scan.tokens, scan.links, @index),
+    section_links,
     name_uses: @name_uses(scan, span.start, first_line),
   }
+}
+
+// `start` is where the passage is in the file.
+fn Source.addressed_links(
+  self,
+  scan: Scan,
+  start: Size,
+  anchor_slots: [Slot],
+) -> List<SectionLink> {
+  scan.links.filter_map(link => {
+    id: NumberId = :at(start + link.address.start)
+    own = try anchor_slots.get(
+      anchor_slots.partition_point(slot => slot.span.start < link.address.start)
+    )
+    if own.id != id { return none }
+    size = (try @index.fragment_of(scan.bytes, link.address)).size
+    SectionLink {
+      id,
+      section: if own.role is :anchor(reference, _) { reference.target } else { none },
+      words: link.label,
+      fragment: Span { start: link.address.end - size, end: link.address.end },
+    }
+  })
+}
+
+fn Source.named_section_links(self, scan: Scan) -> List<SectionLink> {
+  scan.named_links.filter_map(link => {
+    address = try link.definition.address
+    fragment = try @index.fragment_of(@text, address)
+    SectionLink {
+      id: :at(address.start),
+      section: if fragment.starts_with(broken_mark) {
+        none
+      } else {
+        try @index.section_named(fragment)
+      },
+      words: Span { start: link.label.start, end: link.name.end },
+      fragment: none,
+    }
+  })
+}
+
+// The ??4.2 of [??4.2 Sick leave](#??42-sick-leave) is settled with its link.
+fn marked_labels(scan: Scan, links: [SectionLink]) -> List<Slot> {
+  links.filter_map(link => {
+    if link.section is not none { return none }
+    first = try tokens.within(scan.tokens, link.words).first_where(token => token.kind is not :bold)
+    is_marked = first.kind is :number and scan.bytes[first.span.start..].starts_with(broken_mark)
+    if is_marked {
+      Slot { span: first.span, line: first.line, role: :plain, id: link.id }
+    } else {
+      none
+    }
+  })
 }
 
 // A link by a heading's title alone is never repaired, but it changes with a settled number.

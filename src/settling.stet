@@ -1,8 +1,9 @@
 // What the writer has said that her numbers mean, and the document as it reads with that. The
 // settled document has the original's bytes, and differs in what its slots stand for.
 import ./document { Document, Section }
+import ./markdown { Span, is_in_any }
 import ./outline { SectionId }
-import ./passage { NumberId, Passage, Reference, Role, Slot }
+import ./passage { NumberId, Passage, Reference, Role, SectionLink, Slot }
 
 type Answer = means(Reference) | not_ours
 
@@ -40,15 +41,40 @@ pub fn Choices.applied_to(self, original: Frozen<Document>) -> Frozen<Document> 
 }
 
 fn Choices.passage(self, passage: Passage, has_suffixes: Bool) -> Passage {
-  var slots = passage.slots.map(slot => Slot { ..slot, role: @role(slot.id, slot.role) })
-  for link in passage.heading_links {
+  addresses = passage.section_links.filter_map(link => @new_address(passage, link))
+  replaced = addresses.map(address => address.span)
+  heading_links = passage.heading_links.filter(link => not is_in_any(replaced, link.suffix.end - 1))
+  var slots = addresses
+    + passage.slots
+      .filter(slot => not is_in_any(replaced, slot.span.start))
+      .map(slot => Slot { ..slot, role: @role(slot.id, slot.role) })
+  for link in heading_links {
     if has_suffixes and link.target.repeats is not none {
       slots.push(Slot { span: link.suffix, line: link.line, role: :suffix(link.target.anchor) })
     }
   }
 
   slots.sort_by_int(slot => slot.span.start)
-  Passage { ..passage, slots }
+  section_links = passage.section_links.map(link => SectionLink {
+    ..link,
+    section: @new_target(link)?.target else link.section,
+  })
+
+  Passage { ..passage, slots, heading_links, section_links }
+}
+
+// Returns none while a link leads to the section that it named.
+fn Choices.new_target(self, link: SectionLink) -> Reference? {
+  :means(reference) = (try @answers.get(link.id)) else return none
+  if reference.target == link.section { none } else { reference }
+}
+
+// Returns the slot that takes the place of all those in a link's anchor.
+fn Choices.new_address(self, passage: Passage, link: SectionLink) -> Slot? {
+  (span, reference) = (try link.fragment, try @new_target(link))
+  own = passage.slots_in(span)[0]
+  number = Span { start: own.span.start - span.start, end: own.span.end - span.start }
+  Slot { ..own, span, role: :address(reference, link.words, number) }
 }
 
 fn Choices.role(self, id: NumberId, was: Role) -> Role {

@@ -1,0 +1,76 @@
+// Points links at other sections than they named.
+import ./answers { Desk, escape, leave, pay, rates, sick_pay, sickness }
+
+test "a link gets its new heading's anchor, with the separator that it had, and follows that" {
+  form = each(
+    "[N Ill](#@)",
+    "[see section N](staff.md#@ 'Title')",
+    "<a href='#@'>**N**</a>",
+    "[N Ill][r] and [§N][r]\n\n[r]: <#@>",
+  )
+  dot = each("", ".", "-", "_")
+  var desk = Desk(form.replace("N", "1.2").replace("@", "1{dot}2-Sick%20pay"))
+  desk.at(sick_pay, "dy")
+  expect desk.shows("wn").contains("n isn't for a link")
+  desk.press(escape)
+
+  desk.point(leave, warning: each(0..desk.problems().size))
+  expect desk.outcome() == (form.replace("N", "2").replace("@", "2-leave"), [])
+  desk.at(leave, "L")
+  expect desk.outcome() == (form.replace("N", "1.2").replace("@", "1{dot}2-leave"), [])
+}
+
+test "if that's deleted too, the link is as it was in the file, behind ??" {
+  accent: List<u8> = [0xe9]
+  text = concat(["[1 x](#chapter-1-caf", accent, ")\n# Chapter 1 Caf", accent, "\n# 2 B\n# 3 C\n"])
+  var desk = Desk.open(text)
+  desk.at(0, "dy")
+  desk.point(2)
+  expect desk.outcome() == ("[2 x](#2-c)", []) and desk.listed_for(2) == 1
+  desk.at(2, "dy")
+  expect desk.saved() == concat(["[??1 x](#chapter-??1-caf", accent, ")\n# 1 B\n"])
+  expect desk.problems() == [:target_deleted(2)]
+}
+
+test "the anchor is that of the heading as it's saved" {
+  var desk = Desk("## 2.2 After section 1.2, *at 1.2* kg\n[x](#11-rates)")
+  desk.at(rates, "dy")
+  desk.point(5)
+  expect desk.body() == "[x](#22-after-section-11-at-12-kg)"
+  desk.answer("y")
+  expect desk.outcome() == ("[x](#22-after-section-11-at-11-kg)", [])
+}
+
+test "it's told apart from an earlier heading's, unless its separator does that" {
+  (was, now) = each(("12-gone", "11-rates-1"), ("1.2-gone", "1.1-rates"))
+  var desk = Desk("[x](#{was})", "# 1 A\n### 11 Rates\n## 1.1 Rates\n## 1.2 Gone\n# 2 B\n")
+  desk.at(2, "dy")
+  desk.point(1)
+  expect desk.outcome() == ("[x](#{now})", [])
+}
+
+test "a link that was marked in an earlier session can be pointed too" {
+  body = "[??1.3 x](#??1.3-gone)"
+  var desk = Desk(body)
+  desk.answer("n")
+  expect desk.outcome() == (body, [:dangling])
+  desk.point(rates)
+  expect desk.outcome() == ("[1.1 x](#1.1-rates)", [])
+  desk.at(rates, "dy")
+  expect desk.outcome() == (body, [:target_deleted(rates)])
+}
+
+test "a link that's pointed at the section that it named keeps its spelling" {
+  var desk = Desk("[1 A](#1-A)", "# 1 A\n# 1 B\n")
+  desk.point(0)
+  expect desk.outcome() == ("[1 A](#1-A)", [])
+}
+
+test "a reference in a label to some other section is settled by itself" {
+  var desk = Desk("[not section 1.1](#12-sick-pay)")
+  desk.at(pay, "dy")
+  desk.point(leave, warning: 1)
+  expect desk.body() == "[not section ??1.1](#1-leave)"
+  desk.point(sickness)
+  expect desk.outcome() == ("[not section 1.1](#1-leave)", [])
+}
