@@ -275,7 +275,7 @@ pub fn slots(
       span = Span { start: start + within.start, end: start + within.end }
       role: Role = match number.reference() {
         some(reference) => :anchor(reference, link.label)
-        none => :echo(link.label)
+        none => :echo(none, link.label)
       }
 
       id = if number.role is :heading_number(_) { own_id } else { number.id }
@@ -305,7 +305,7 @@ pub fn Index.title_slots(
   (@in_titles.get(title) else return []).filter_map(number => {
     within = try number.span_in(fragment)
     span = Span { start: start + within.start, end: start + within.end }
-    Slot { span, line, role: :echo(link.label), id: number.id }
+    Slot { span, line, role: :echo(number.reference()?.target, link.label), id: number.id }
   })
 }
 

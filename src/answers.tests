@@ -55,6 +55,11 @@ pub fn Desk.point(edit self, id: Size, warning: Size = 0) {
   @at(id, "\r{escape}")
 }
 
+pub fn Desk.replace(edit self, id: Size, successor: Size) {
+  @at(id, "dt")
+  @at(successor, "\r")
+}
+
 // Counts the places that are listed before a section is deleted.
 pub fn Desk.listed_for(edit self, id: Size) -> Size? {
   @at(id, "d")

@@ -18,6 +18,8 @@ pub type Mode =
   | pointing(warning: Size, cursor: Size)
   // The selected position in the list of what refers to the section.
   | confirming_deletion(Size)
+  // Choosing what's to be referred to in place of the selected section, once that's deleted.
+  | choosing_successor(Size)
   // Asking before changes that aren't saved are lost.
   | confirming_quit
   // Asking before a file is replaced that has something that this session didn't write.
@@ -81,13 +83,18 @@ pub fn App.put_beside(edit self, target: Size, side: Side) {
 
 // The position of the highlighted section.
 pub fn App.cursor(self) -> Size {
-  if @mode is :placing(target) | :pointing(_, target) { target } else { @editor.selected }
+  if @mode is :placing(target) | :pointing(_, target) | :choosing_successor(target) {
+    target
+  } else {
+    @editor.selected
+  }
 }
 
 pub fn App.move_cursor(edit self, position: Size) {
   match @mode {
     :placing(_) => @mode = :placing(position)
     :pointing(warning, _) => @mode = :pointing(warning, position)
+    :choosing_successor(_) => @mode = :choosing_successor(position)
     else => @editor.select(position)
   }
 }
@@ -103,6 +110,16 @@ pub fn App.propose_deletion(edit self) {
 pub fn App.confirm_deletion(edit self) {
   @notice = "Deleted {@selected_name()}. Press u to bring it back."
   @editor.confirm_deletion()
+}
+
+pub fn App.confirm_deletion_for(edit self, successor: Size) {
+  name = @selected_name()
+  if @editor.confirm_deletion_for(successor) {
+    @notice = "Deleted {name}, with a successor. Press u to bring it back."
+    @mode = :browsing
+  } else {
+    @notice = "Choose a section outside the one that's going."
+  }
 }
 
 pub fn App.undo(edit self) {

@@ -138,10 +138,38 @@ pub fn Editor.confirm_deletion(edit self) {
   // Just the branch whose referrers were listed is deleted.
   claim @outline.entries == (old @outline).value.without(old @selected).entries
 
+  @delete(@choices)
+}
+
+// Deletes the branch, and points what refers into it at the section at this position. Returns false
+// if that's in the branch.
+pub fn Editor.confirm_deletion_for(edit self, successor: Size) -> Bool {
+  require @referrers is not none and successor < @outline.entries.size
+  spec before = old self
+  claim result
+    == not before.selected <= successor < before.outline.value.branch_end(before.selected)
+  claim if result {
+    @outline.entries == before.outline.value.without(before.selected).entries
+  } else {
+    identical(self, before)
+  }
+
+  end = @outline.branch_end(@selected)
+  if @selected <= successor < end { return false }
+  var choices = @choices.value
+  choices.succeed(
+    Set.of(@outline.entries[@selected..end].map(entry => entry.id)),
+    @outline.entries[successor].id,
+  )
+  @delete(Frozen.of(choices))
+  true
+}
+
+fn Editor.delete(edit self, choices: Frozen<Choices>) {
   rest = @outline.without(@selected)
   if rest.entries.is_empty() { panic("deleting everything is never proposed") }
   selected = min(@selected, rest.entries.size - 1)
-  @change(Version { outline: Frozen.of(rest), choices: @choices, selected })
+  @change(Version { outline: Frozen.of(rest), choices, selected })
 }
 
 // Answers the warning at this position. Returns false if the reply doesn't apply to it.

@@ -58,7 +58,7 @@ pub fn find(document: Document, all_terms: [Term]) -> List<Link> {
 // Whether each slot that names a section has its link.
 spec fn lists_all(links: [Link], home: Home, slots: [Slot]) -> Bool {
   every slot in slots {
-    slot.role is :marks | :heading_number(_) | :plain | :dismissed | :echo(_) | :suffix(_)
+    slot.role is :marks | :heading_number(_) | :plain | :dismissed | :echo(_, _) | :suffix(_)
       or is_named_in_label(slot, slots)
       or any link in links { stands_for(link, home, slot) }
   }
@@ -75,7 +75,7 @@ spec fn is_named_in_label(slot: Slot, slots: [Slot]) -> Bool {
 spec fn stands_for(link: Link, home: Home, slot: Slot) -> Bool {
   if link.spot != (Spot { home, line: slot.line, offset: slot.span.start }) { return false }
   match slot.role {
-    :marks | :heading_number(_) | :plain | :dismissed | :echo(_) | :suffix(_) => false
+    :marks | :heading_number(_) | :plain | :dismissed | :echo(_, _) | :suffix(_) => false
     :reference(Reference { target, range_start: some(first), .. }) if first < target =>
       link.kind == :range_from(first) and link.target == :section(target)
     :reference(Reference { target, .. })
@@ -93,7 +93,7 @@ fn in_slots(home: Home, slots: [Slot]) -> List<Link> {
   var links = List<Link>()
   for at, slot in slots {
     invariant every done in slots[..at] {
-      done.role is :marks | :heading_number(_) | :plain | :dismissed | :echo(_) | :suffix(_)
+      done.role is :marks | :heading_number(_) | :plain | :dismissed | :echo(_, _) | :suffix(_)
         or is_named_in_label(done, slots)
         or any link in links { stands_for(link, home, done) }
     }
@@ -154,7 +154,7 @@ fn repeats_label(slots: [Slot], at: Size) -> Bool {
 
 fn link_at(spot: Spot, role: Role) -> Link? {
   match role {
-    :marks | :heading_number(_) | :plain | :dismissed | :echo(_) | :suffix(_) => none
+    :marks | :heading_number(_) | :plain | :dismissed | :echo(_, _) | :suffix(_) => none
     :reference(reference) => {
       kind: Kind = if reference.range_start is some(first) and first < reference.target {
         :range_from(first)

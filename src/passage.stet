@@ -15,8 +15,9 @@ pub type Role =
   // All that follows the # of a link that's pointed at another section than it named. `number` is
   // where the old section's number is in that.
   | address(Reference, label: Span, number: Span)
-  // A number in a link's anchor that's left as it is until it's settled in the link's heading.
-  | echo(label: Span)
+  // A number in a link's anchor that's left as it is until it's settled in the link's heading,
+  // where it may be a reference to this section.
+  | echo(SectionId?, label: Span)
   // The -1 of a link to this anchor of the index, or the empty place where one would go.
   | suffix(anchor: Size)
   // A reference to a number that no section had.

@@ -173,7 +173,7 @@ fn Writer.filling(self, role: Role, was: [u8], added_marks: Int) -> List<u8> {
     result == if is_in_use(@numbering, normalize(was.utf8_lossy())) { broken } else { was }
   }
 
-  claim if role is :doubtful(_) | :plain | :dismissed | :echo(_) { result == was }
+  claim if role is :doubtful(_) | :plain | :dismissed | :echo(_, _) { result == was }
   claim if role is :marks and was.size + added_marks >= 1 {
     result == repeated_byte('#', min(was.size + added_marks, 6))
   }
@@ -196,7 +196,7 @@ fn Writer.filling(self, role: Role, was: [u8], added_marks: Int) -> List<u8> {
     :suffix(anchor) => suffix(@recounts.get(anchor) else return was).into_bytes()
     // It pointed nowhere, so it mustn't start to point at a section that has taken its number.
     :dangling => if @taken.has(normalize(was.utf8_lossy())) { marked(was) } else { was }
-    :doubtful(_) | :plain | :dismissed | :echo(_) => was
+    :doubtful(_) | :plain | :dismissed | :echo(_, _) => was
   }
 }
 

@@ -7,7 +7,11 @@ import ./passage { NumberId, Passage, Reference, Role, SectionLink, Slot }
 
 type Answer = means(Reference) | not_ours
 
-pub type Choices { answers: Map<NumberId, Answer> = Map() }
+pub type Choices {
+  answers: Map<NumberId, Answer> = Map(),
+  // For each section that was deleted with a successor, the last in its line of successors.
+  successors: Map<SectionId, SectionId> = Map(),
+}
 
 pub Choices is Equal
 
@@ -24,8 +28,16 @@ pub fn Choices.point(edit self, id: NumberId, target: SectionId) {
 
 pub fn Choices.dismiss(edit self, id: NumberId) { @answers[id] = :not_ours }
 
+pub fn Choices.succeed(edit self, deleted: Set<SectionId>, successor: SectionId) {
+  for _, edit last in @successors {
+    if deleted.has(last) { last = successor }
+  }
+
+  for id in deleted { @successors[id] = successor }
+}
+
 pub fn Choices.applied_to(self, original: Frozen<Document>) -> Frozen<Document> {
-  if @answers.is_empty() { return original }
+  if @answers.is_empty() and @successors.is_empty() { return original }
   index = original.index.with_roles(number => @role(number.id, number.role))
   has_suffixes = index.has_settled_heading()
   Frozen.of(Document {
@@ -65,7 +77,7 @@ fn Choices.passage(self, passage: Passage, has_suffixes: Bool) -> Passage {
 
 // Returns none while a link leads to the section that it named.
 fn Choices.new_target(self, link: SectionLink) -> Reference? {
-  :means(reference) = (try @answers.get(link.id)) else return none
+  reference = try @meaning(link.id, link.section.map(target => Reference { target }))
   if reference.target == link.section { none } else { reference }
 }
 
@@ -78,10 +90,23 @@ fn Choices.new_address(self, passage: Passage, link: SectionLink) -> Slot? {
 }
 
 fn Choices.role(self, id: NumberId, was: Role) -> Role {
-  match (@answers.get(id), was) {
-    (some(:means(reference)), :anchor(_, label) | :echo(label)) => :anchor(reference, label)
-    (some(:means(reference)), _) => :reference(reference)
-    (some(:not_ours), _) => :dismissed
-    (none, _) => was
+  if @answers.get(id) == :not_ours { return :dismissed }
+  match was {
+    :anchor(reference, label) => :anchor(@meaning(id, reference) else return was, label)
+    :echo(section, label) => {
+      reference = @meaning(id, section.map(target => Reference { target })) else return was
+      :anchor(reference, label)
+    }
+    :reference(reference) => :reference(@meaning(id, reference) else return was)
+    else => :reference(@meaning(id, none) else return was)
   }
+}
+
+// Returns what the writer's choices make of a number, or none if they don't touch it. `worded` is
+// what it refers to by its wording, if that's sure.
+fn Choices.meaning(self, id: NumberId, worded: Reference?) -> Reference? {
+  answered: Reference? = if @answers.get(id) is some(:means(reference)) { reference } else { none }
+  reference = try (answered else worded)
+  successor = @successors.get(reference.target) else return answered
+  Reference { ..reference, target: successor, origin: :chosen }
 }

@@ -96,6 +96,10 @@ pub fn show(edit app: App) {
       pointing_keys(edit app, warning)
     }
     :confirming_deletion(selected) => deletion_page(edit app, selected)
+    :choosing_successor(_) => {
+      overview(edit app)
+      successor_keys(edit app)
+    }
     :confirming_quit => {
       overview(edit app)
       if is_confirmed(edit app, "Your changes aren't saved. Quit anyway?") { ui.quit() }
@@ -108,8 +112,8 @@ pub fn show(edit app: App) {
 }
 
 // Asks a question, and goes back to the outline once it has been answered.
-fn is_confirmed(edit app: App, question: Str) -> Bool {
-  footer(question, [("y", "yes"), ("n", "no")])
+fn is_confirmed(edit app: App, question: Str, other_keys: [(Str, Str)] = []) -> Bool {
+  footer(question, [("y", "yes"), ("n", "no")] + other_keys)
   is_yes = ui.is_pressed(:char('y'))
   if is_yes or ui.is_pressed(:char('n')) or ui.is_pressed(:escape) { app.mode = :browsing }
   is_yes
@@ -165,6 +169,10 @@ fn heading_row(app: App, row: Row) {
     )
     if app.mode is :placing(_) and row.position == app.editor.selected {
       ui.label("moving", style: Style { color: :magenta, bold: true })
+    }
+
+    if app.mode is :choosing_successor(_) and row.position == app.editor.selected {
+      ui.label("going", style: Style { color: :magenta, bold: true })
     }
 
     if number != section.old_number {
@@ -313,7 +321,22 @@ fn deletion_page(edit app: App, selected: Size) {
 
   if count > 0 { ui.text(quote_note, style: muted) }
   ui.text(wording.branch_contents(app.editor))
-  if is_confirmed(edit app, "Delete {app.selected_name()}?") { app.confirm_deletion() }
+  if is_confirmed(edit app, "Delete {app.selected_name()}?", [("t", "choose a successor")]) {
+    app.confirm_deletion()
+  }
+
+  if ui.is_pressed(:char('t')) { app.mode = :choosing_successor(app.editor.selected) }
+  if app.mode is :browsing { app.editor.cancel_deletion() }
+}
+
+fn successor_keys(edit app: App) {
+  footer(notice_or(app, "Which section takes over the references to {app.selected_name()}?"), [
+    ("↑↓", "choose a section"),
+    ("Enter", "delete, and point them at it"),
+    ("Esc", "cancel"),
+  ])
+  if ui.is_pressed(:enter) { app.confirm_deletion_for(app.cursor()) }
+  if is_leaving() { app.mode = :browsing }
   if app.mode is :browsing { app.editor.cancel_deletion() }
 }
 

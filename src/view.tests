@@ -144,7 +144,8 @@ test "whatever is pressed, a section leaves only when its deletion is confirmed"
     session.send_event(event)
     _ = render(edit session, edit app)
     if app.editor.outline.entries.size < count and event is not :key(:char('r'), _) {
-      expect mode is :confirming_deletion(_) and event is :key(:char('y'), _)
+      expect (mode is :confirming_deletion(_) and event is :key(:char('y'), _))
+        or (mode is :choosing_successor(_) and event is :key(:enter, _))
     }
   }
 }
