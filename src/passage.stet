@@ -46,6 +46,8 @@ pub type NumberId =
   | fixed
   // A position in the original file.
   | at(Size)
+  // One of the numbers in a link's name, in every place that has the name that's defined here.
+  | in_name(definition: Size, ordinal: Size)
 
 // `line` is the line of the original file.
 pub data Slot { span: Span, line: Size, role: Role, id: NumberId = :fixed }

@@ -28,11 +28,14 @@ fn Source.passage(self, span: Span, first_line: Size, heading_slots: [Slot]) -> 
   section_links = @addressed_links(scan, span.start, anchor_slots) + @named_section_links(scan)
   slots.extend(anchor_slots)
   slots.append(@title_slots(scan))
+
+  in_names = name_slots(scan)
+  name_ids = Map.of(in_names, slot => (slot.span, slot.id))
   for slot in with_labels(@prose_slots(scan), @label_numbers(scan)) {
-    slots.push(Slot { ..slot, id: :at(span.start + slot.span.start) })
+    slots.push(Slot { ..slot, id: name_ids.get(slot.span) else :at(span.start + slot.span.start) })
   }
 
-  slots.append(marked_labels(scan, section_links))
+  slots.append(in_names + marked_labels(scan, section_links))
 
   // The anchors above a section's heading aren't prose.
   if heading_slots.first() is some(marks) {
@@ -90,6 +93,20 @@ fn Source.named_section_links(self, scan: Scan) -> List<SectionLink> {
       fragment: none,
     }
   })
+}
+
+// A number that's doubtful in one place with a name may not look like a section's in another.
+fn name_slots(scan: Scan) -> List<Slot> {
+  var slots = List<Slot>()
+  for link in scan.named_links {
+    numbers = tokens.within(scan.tokens, link.name).filter(token => token.kind is :number)
+    for ordinal, token in numbers {
+      id: NumberId = :in_name(link.definition.position, ordinal)
+      slots.push(Slot { span: token.span, line: token.line, role: :plain, id })
+    }
+  }
+
+  slots
 }
 
 // The ??4.2 of [??4.2 Sick leave](#??42-sick-leave) is settled with its link.

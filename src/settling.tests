@@ -68,3 +68,39 @@ test "and when an answer, or a later move, gives them the same one" {
   desk.at(pay, "K")
   expect desk.outcome() == (twins("1.2", "2.2", ("12", "22")), [])
 }
+
+test "one answer settles a heading's number, and one settles a name in every place" {
+  body = "### After 1.2\n[x](#after-12) and [1.2 Sick pay]\n\n[1.2 Sick pay]: #12-sick-pay"
+  var desk = Desk(body)
+  desk.swap()
+  expect desk.problems().size == 3
+  desk.answer("yy")
+  expect desk.outcome() == (body.replace("1.2", "2.2").replace("12", "22"), [])
+}
+
+test "a name is settled even where it has no warning, and however it's spelled" {
+  body = "clause [@, a], [x][@,\n A], ![@, a][] and [1]\n\n[@, a]: law.md"
+  var desk = Desk(body.replace("@", "1"))
+  desk.swap()
+  expect desk.problems() == [:left_alone(pay)]
+  desk.answer("y")
+  expect desk.outcome() == (body.replace("@", "2"), [])
+}
+
+test "a name that refers to its link's section is a part of the link" {
+  body = "[Section N] [x][section N]\n\n[section N]: #@"
+  var desk = Desk(body.replace("N", "1.1").replace("@", "11-rates"))
+  desk.at(rates, "dy")
+  desk.answer("n")
+  expect desk.problems().size == 3
+  desk.point(sickness, warning: each(0..3))
+  expect desk.outcome() == (body.replace("N", "2.1").replace("@", "21-sickness"), [])
+}
+
+test "n keeps a name as it's written in every place" {
+  body = "[^sec 1.1]\n\n[^sec 1.1]: A note."
+  var desk = Desk(body)
+  desk.at(rates, "dy")
+  desk.answer(each("n", "jn"))
+  expect desk.outcome() == (body, [])
+}
