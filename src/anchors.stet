@@ -6,6 +6,7 @@ import ./markdown { Span, excerpt }
 import ./numbering { Numbering }
 import ./outline { SectionId }
 import ./passage { NumberId, Passage, Reference, Role, Slot }
+import ./references
 import ./sections { normalize }
 import ./tokens { Token, broken_mark }
 
@@ -306,6 +307,28 @@ pub fn Index.title_slots(
     within = try number.span_in(fragment)
     span = Span { start: start + within.start, end: start + within.end }
     Slot { span, line, role: :echo(number.reference()?.target, link.label), id: number.id }
+  })
+}
+
+// Returns the words in a link to a section that was deleted in an earlier session, or else nothing.
+pub fn lost_title(fragment: [u8]) -> Text {
+  if not fragment.starts_with(broken_mark) { return "" }
+  fragment[marked_number_size(fragment)..].percent_decode_lenient().utf8_lossy()
+}
+
+// Whether a label's words are just this title, after any number such as 4.2 or "Section 4.2".
+pub fn is_just_title(label: Str, title: Str) -> Bool {
+  words = key_tokens(without_html(label))
+  number_size = match words {
+    [first, ..] if first.kind is :number => 1
+    [first, second, ..]
+      if second.kind is :number and references.is_word_for_section(first.folded(label)) => 2
+    else => 0
+  }
+
+  wanted = key(without_html(title))
+  not wanted.is_empty() and [0, number_size].any(skipped => {
+    words[skipped..].map(word => word.folded(label)).join("").replace(".", "") == wanted
   })
 }
 

@@ -65,7 +65,16 @@ pub data SectionLink {
   words: Span,
   // What follows its #, unless it goes by a name.
   fragment: Span?,
+  // A definition has none.
+  label: Label?,
+  // For a marked link, the rest of its anchor, which is all that's known of its section.
+  lost_title: Text = "",
+  // Whether it's pointed at another section, and its label still has just the old one's title.
+  has_old_title: Bool = false,
 }
+
+// `span` begins at its first word, which is on this line.
+pub data Label { span: Span, line: Size }
 
 pub data Passage {
   bytes: List<u8>,

@@ -74,3 +74,30 @@ test "a reference in a label to some other section is settled by itself" {
   desk.point(sickness)
   expect desk.outcome() == ("[not section 1.1](#1-leave)", [])
 }
+
+test "there's a warning if a label's words are just the old section's title" {
+  (label, is_title) = each(
+    ("Sick pay", true),
+    ("**1.2** sick\nPAY.", true),
+    ("Section 1.2: *Sick pay*", true),
+    ("§1.2 Sick pay", true),
+    ("1.2", false),
+    ("our sick pay", false),
+    ("1.2 Sick pay rules", false),
+    ("", false),
+  )
+  form = each("[L](#12-sick-pay)", "<a href='#12-sick-pay'>L</a>", "[L][r]\n\n[r]: #12-sick-pay")
+  var desk = Desk(form.replace("L", label))
+  desk.replace(sick_pay, rates)
+  expect desk.body()
+    == form.replace("L", label.replace("1.2", "1.1")).replace("12-sick-pay", "11-rates")
+  expect desk.problems() == List.filled(if is_title { 1 } else { 0 }, :old_title(rates))
+}
+
+test "that warning is for a name's uses, and for a link that was marked, and takes no answer" {
+  var desk = Desk(each("[Sick pay]\n\n[Sick pay]: #12-sick-pay", "[??1.3 Gone](#??13-gone)"))
+  desk.at(sick_pay, "dy")
+  desk.point(rates)
+  expect desk.shows("wynt").contains("§2.1: a link now leads to §1.1, but its label has the old")
+  expect desk.problems() == [:old_title(rates)] and desk.app.mode == :reading_warnings(0)
+}

@@ -32,6 +32,8 @@ table cue_of(word: Str) -> Cue? {
   else                              => none
 }
 
+pub fn is_word_for_section(word: Str) -> Bool { cue_of(word) == :singular }
+
 table joint_of(word: Str) -> Joint? {
   "," or ";"                                => :comma
   "and" or "or" or "&" or "/"               => :conjunction

@@ -68,12 +68,14 @@ fn Source.addressed_links(
       anchor_slots.partition_point(slot => slot.span.start < link.address.start)
     )
     if own.id != id { return none }
-    size = (try @index.fragment_of(scan.bytes, link.address)).size
+    fragment = try @index.fragment_of(scan.bytes, link.address)
     SectionLink {
       id,
       section: if own.role is :anchor(reference, _) { reference.target } else { none },
       words: link.label,
-      fragment: Span { start: link.address.end - size, end: link.address.end },
+      fragment: Span { start: link.address.end - fragment.size, end: link.address.end },
+      label: if link.form is :definition { none } else { label_in(scan, link.label) },
+      lost_title: anchors.lost_title(fragment),
     }
   })
 }
@@ -91,8 +93,15 @@ fn Source.named_section_links(self, scan: Scan) -> List<SectionLink> {
       },
       words: Span { start: link.label.start, end: link.name.end },
       fragment: none,
+      label: if link.defines { none } else { label_in(scan, link.label) },
+      lost_title: anchors.lost_title(fragment),
     }
   })
+}
+
+fn label_in(scan: Scan, span: Span) -> Label? {
+  first = try tokens.within(scan.tokens, span).first_where(token => token.kind is :word | :number)
+  Label { span: Span { start: first.span.start, end: span.end }, line: first.line }
 }
 
 // A number that's doubtful in one place with a name may not look like a section's in another.
@@ -112,14 +121,13 @@ fn name_slots(scan: Scan) -> List<Slot> {
 // The ??4.2 of [??4.2 Sick leave](#??42-sick-leave) is settled with its link.
 fn marked_labels(scan: Scan, links: [SectionLink]) -> List<Slot> {
   links.filter_map(link => {
-    if link.section is not none { return none }
-    first = try tokens.within(scan.tokens, link.words).first_where(token => token.kind is not :bold)
-    is_marked = first.kind is :number and scan.bytes[first.span.start..].starts_with(broken_mark)
-    if is_marked {
-      Slot { span: first.span, line: first.line, role: :plain, id: link.id }
-    } else {
-      none
+    label = try link.label
+    first = tokens.within(scan.tokens, label.span)[0]
+    if link.section is not none or not scan.bytes[first.span.start..].starts_with(broken_mark) {
+      return none
     }
+
+    Slot { span: first.span, line: first.line, role: :plain, id: link.id }
   })
 }
 

@@ -1,7 +1,8 @@
 // What the writer has said that her numbers mean, and the document as it reads with that. The
 // settled document has the original's bytes, and differs in what its slots stand for.
+import ./anchors
 import ./document { Document, Section }
-import ./markdown { Span, is_in_any }
+import ./markdown { Span, excerpt, is_in_any }
 import ./outline { SectionId }
 import ./passage { NumberId, Passage, Reference, Role, SectionLink, Slot }
 
@@ -42,17 +43,17 @@ pub fn Choices.applied_to(self, original: Frozen<Document>) -> Frozen<Document> 
   has_suffixes = index.has_settled_heading()
   Frozen.of(Document {
     ..original.value,
-    front: @passage(original.front, has_suffixes),
+    front: @passage(original.front, original.sections, has_suffixes),
     sections: original.sections.map(section => Section {
       ..section,
-      passage: @passage(section.passage, has_suffixes),
+      passage: @passage(section.passage, original.sections, has_suffixes),
     }),
-    back: @passage(original.back, has_suffixes),
+    back: @passage(original.back, original.sections, has_suffixes),
     index,
   })
 }
 
-fn Choices.passage(self, passage: Passage, has_suffixes: Bool) -> Passage {
+fn Choices.passage(self, passage: Passage, sections: [Section], has_suffixes: Bool) -> Passage {
   addresses = passage.section_links.filter_map(link => @new_address(passage, link))
   replaced = addresses.map(address => address.span)
   heading_links = passage.heading_links.filter(link => not is_in_any(replaced, link.suffix.end - 1))
@@ -67,12 +68,21 @@ fn Choices.passage(self, passage: Passage, has_suffixes: Bool) -> Passage {
   }
 
   slots.sort_by_int(slot => slot.span.start)
-  section_links = passage.section_links.map(link => SectionLink {
-    ..link,
-    section: @new_target(link)?.target else link.section,
-  })
-
+  section_links = passage.section_links.map(link => @section_link(link, passage, sections))
   Passage { ..passage, slots, heading_links, section_links }
+}
+
+fn Choices.section_link(
+  self,
+  link: SectionLink,
+  passage: Passage,
+  sections: [Section],
+) -> SectionLink {
+  reference = @new_target(link) else return link
+  title = if link.section is some(id) { sections[id].title } else { link.lost_title }
+  has_old_title =
+    link.label is some(label) and anchors.is_just_title(excerpt(passage.bytes, label.span), title)
+  SectionLink { ..link, section: reference.target, has_old_title }
 }
 
 // Returns none while a link leads to the section that it named.

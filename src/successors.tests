@@ -28,17 +28,18 @@ test "Esc deletes nothing" {
 }
 
 test "what went to a successor goes on to the next, or is as it was in the file" {
-  var desk = Desk("See section 1.2. See [1.2 Ill](#1.2-sick-pay).")
+  var desk = Desk("See section 1.2. See [1.2 Sick pay](#1.2-sick-pay).")
   desk.replace(sick_pay, rates)
-  expect desk.outcome() == ("See section 1.1. See [1.1 Ill](#1.1-rates).", [])
+  expect desk.outcome() == ("See section 1.1. See [1.1 Sick pay](#1.1-rates).", [:old_title(rates)])
   expect desk.listed_for(rates) == 2
 
   desk.replace(rates, leave)
-  expect desk.outcome() == ("See section 2. See [2 Ill](#2-leave).", [])
+  expect desk.outcome() == ("See section 2. See [2 Sick pay](#2-leave).", [:old_title(leave)])
   desk.press("u")
   desk.at(rates, "dy")
-  expect desk.body() == "See section ??1.2. See [??1.2 Ill](#??1.2-sick-pay)."
+  expect desk.body() == "See section ??1.2. See [??1.2 Sick pay](#??1.2-sick-pay)."
   expect desk.problems() == [:target_deleted(rates), :target_deleted(rates)]
+  expect desk.shows("wjn").contains("n isn't for a link") and desk.problems().size == 2
 }
 
 test "a successor takes over nothing else" {

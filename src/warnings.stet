@@ -13,6 +13,8 @@ pub type Problem =
   | range_changed
   // Headings with one anchor are told apart by their order, and a link's is no longer where it was.
   | anchor_shared
+  // A link is pointed at this section, and its label has another's title.
+  | old_title(SectionId)
   // A doubtful number may mean this section, by its old number.
   | left_alone(SectionId)
   // The rest were there when the file was opened.
@@ -31,6 +33,7 @@ pub fn Problem.severity(self) -> Severity {
   match self {
     :used_early(_, _) | :definition_deleted(_) | :range_changed => :caused
     :target_deleted(_) | :name_deleted(_) | :anchor_shared => :caused
+    :old_title(_) => :caused
     :left_alone(_) => :possible
     :was_used_early(_, _) | :shared_number(_) | :loose_heading => :inherited
     :dangling | :unknown_name(_) => :inherited
@@ -63,6 +66,7 @@ pub fn find(document: Document, links: [Link], numbering: Numbering) -> List<War
   }
 
   warnings.append(shared_anchors(document, numbering))
+  warnings.append(left_by_choices(document, numbering))
   warnings
 }
 
@@ -81,6 +85,27 @@ fn shared_anchors(document: Document, numbering: Numbering) -> List<Warning> {
           and not recounts.has(link.target.anchor) {
         spot = Spot { home, line: link.line, offset: link.offset }
         found.push(Warning { spot, problem: :anchor_shared })
+      }
+    }
+  }
+
+  found
+}
+
+// Finds the words that no longer fit a number or a link that the writer has settled.
+fn left_by_choices(document: Document, numbering: Numbering) -> List<Warning> {
+  claim every warning in result { not is_deleted(warning.spot.home, numbering) }
+
+  var found = List<Warning>()
+  for home in document.homes() {
+    if is_deleted(home, numbering) { continue }
+    for link in document.passage(home).section_links {
+      if link.has_old_title
+          and link.label is some(label)
+          and link.section is some(id)
+          and numbering.position(id) is not none {
+        spot = Spot { home, line: label.line, offset: label.span.start }
+        found.push(Warning { spot, problem: :old_title(id) })
       }
     }
   }

@@ -22,6 +22,8 @@ pub fn warning(editor: Editor, found: Warning) -> Text {
     :name_deleted(name) => "links to {name}, which is deleted"
     :range_changed => "a range no longer covers the same sections"
     :anchor_shared => "a link misses its heading, since headings with one anchor go by their order"
+    :old_title(id) =>
+      "a link now leads to {home(editor, :section(id))}, but its label has the old section's title"
     :left_alone(id) =>
       "a number is left as it is, but may mean the old {old_name(editor.document.value, id)}"
     :dangling => "refers to a section that doesn't exist"
