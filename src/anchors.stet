@@ -186,7 +186,7 @@ pub fn Index.recounts(self, numbering: Numbering) -> Map<Size, Size> {
 fn Anchor.renumbered(self, numbering: Numbering) -> List<u8> {
   var new_key = List<u8>(), done: Size = 0
   for number in @numbers {
-    written = numbering.number(number.reference()?.target else continue) else continue
+    written = number.reference()?.number(numbering) else continue
     span = number.span_in(@key) else continue
     new_key.extend(@key.bytes[done..span.start])
     new_key.extend(written.replace(".", ""))

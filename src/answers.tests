@@ -184,3 +184,44 @@ test "the list shows its keys, and says why one doesn't apply" {
   expect desk.shows(each("y", "t", "n")).contains("This warning takes no answer")
   expect desk.app.mode == :reading_warnings(0) and not desk.app.has_unsaved_changes()
 }
+
+test "a number stays counted within its chapter while its section is directly in that" {
+  var desk = Desk("See section 2 of chapter 1.")
+  desk.at(sick_pay, "K")
+  desk.answer("y")
+  expect desk.outcome() == ("See section 1 of chapter 1.", [])
+  desk.at(sick_pay, "m")
+  desk.at(sickness, "a")
+  expect desk.outcome() == ("See section 2.2 of chapter 1.", [:written_whole(sick_pay)])
+  expect desk.shows("wynt").contains("written whole, since §2.2 isn't directly in the chapter")
+
+  desk.press("{escape}uuu")
+  desk.swap()
+  desk.answer("y")
+  expect desk.outcome() == ("See section 2 of chapter 2.", [])
+  desk.at(sick_pay, "L")
+  expect desk.outcome() == ("See section 2.1.1 of chapter 2.", [:written_whole(sick_pay)])
+}
+
+test "it goes by what its chapter's number means, through any answers" {
+  body = "### In chapter C, section S\n[x](#in-chapter-C-section-A)"
+  var desk = Desk(body.replace("C", "1").replace("S", "2").replace("A", "2"))
+  desk.at(pay, "dy")
+  desk.point(sickness, warning: 2)
+  expect desk.body() == body.replace("C", "??1").replace("S", "1.1").replace("A", "11")
+  desk.point(leave)
+  expect desk.outcome() == (body.replace("C", "1").replace("S", "1").replace("A", "1"), [])
+  desk.press("u")
+  desk.answer("n")
+  expect desk.outcome()
+    == (body.replace("C", "1").replace("S", "1.1").replace("A", "11"), [:written_whole(sickness)])
+}
+
+test "it's still counted within its chapter when it's answered a second time" {
+  var desk = Desk("See section 2 of chapter 1.")
+  desk.at(sick_pay, "dy")
+  desk.answer("y")
+  expect desk.outcome() == ("See section ??2 of chapter 1.", [:target_deleted(sick_pay)])
+  desk.point(rates)
+  expect desk.outcome() == ("See section 1 of chapter 1.", [])
+}

@@ -82,7 +82,7 @@ spec fn stands_for(link: Link, home: Home, slot: Slot) -> Bool {
       | :anchor(Reference { target, .. }, _)
       | :address(Reference { target, .. }, _, _) =>
         link.kind is :reference and link.target == :section(target)
-    :doubtful(id) => link.kind is :doubtful and link.target == :section(id)
+    :doubtful(id, _) => link.kind is :doubtful and link.target == :section(id)
     :dangling => link.kind is :dangling
   }
 }
@@ -175,7 +175,7 @@ fn link_at(spot: Spot, role: Role) -> Link? {
       target: :section(own.target),
       is_chosen: own.origin is :chosen,
     }
-    :doubtful(id) => Link { spot, kind: :doubtful, target: :section(id) }
+    :doubtful(id, _) => Link { spot, kind: :doubtful, target: :section(id) }
     :dangling => Link { spot, kind: :dangling, target: spot.home }
   }
 }

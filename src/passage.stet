@@ -2,6 +2,7 @@
 import ./anchors { HeadingLink }
 import ./document { Home }
 import ./markdown { Span }
+import ./numbering { Numbering }
 import ./outline { SectionId }
 
 pub type Role =
@@ -23,7 +24,7 @@ pub type Role =
   // A reference to a number that no section had.
   | dangling
   // The number of this section, in a place where it may mean something else. It's left as it is.
-  | doubtful(SectionId)
+  | doubtful(SectionId, Chapter?)
   // A number that means nothing until it's settled, along with another that has its id.
   | plain
   // A number that the writer has said isn't her section's.
@@ -33,7 +34,28 @@ pub type Role =
 pub type Origin = worded | confirmed | chosen
 
 // In "sections 2 to 4", the reference to 4 has section 2 as its `range_start`.
-pub data Reference { target: SectionId, range_start: SectionId? = none, origin: Origin = :worded }
+pub data Reference {
+  target: SectionId,
+  range_start: SectionId? = none,
+  origin: Origin = :worded,
+  chapter: Chapter? = none,
+}
+
+// The 1 that the 2 of "section 2 of chapter 1" is counted within, and the section that it means.
+pub data Chapter { id: NumberId, section: SectionId? }
+
+// Returns the number as it's written, or none if its section is deleted.
+pub fn Reference.number(self, numbering: Numbering) -> Text? {
+  @within_chapter(numbering) else numbering.number(@target)
+}
+
+// Returns the last part of the section's number, while the section is directly in the chapter.
+pub fn Reference.within_chapter(self, numbering: Numbering) -> Text? {
+  parent = try numbering.number(try @chapter?.section)
+  whole = try numbering.number(@target)
+  last = try whole.strip_prefix("{parent}.")
+  if last.has('.') { none } else { last }
+}
 
 // Whether the writer has had her say about it.
 pub fn Role.is_settled(self) -> Bool {

@@ -1,14 +1,14 @@
 // Which replies a warning takes, and which numbers a reply settles.
 import ./document { Document }
 import ./outline { SectionId }
-import ./passage { NumberId, Passage, SectionLink }
+import ./passage { Chapter, NumberId, Passage, SectionLink }
 import ./settling { Choices }
 import ./warnings { Warning }
 
 pub type Reply = confirm | point_at(SectionId) | dismiss
 
 // What a warning is about. A doubtful number may mean this section.
-pub type Subject = doubtful(SectionId) | reference | link
+pub type Subject = doubtful(SectionId, Chapter?) | reference | link
 
 pub type Question { pub readonly subject: Subject, ids: List<NumberId> }
 
@@ -20,8 +20,8 @@ pub fn about(document: Document, warning: Warning) -> Question? {
 
   slot = document.passage(warning.spot.home).slot_at(warning.spot.offset)
     else panic("these warnings are about a slot")
-  if slot.role is :doubtful(target) {
-    return Question { subject: :doubtful(target), ids: [slot.id] }
+  if slot.role is :doubtful(target, chapter) {
+    return Question { subject: :doubtful(target, chapter), ids: [slot.id] }
   }
 
   if link_with(document, slot.id) is some(ids) { return Question { subject: :link, ids } }
@@ -55,9 +55,10 @@ fn numbers_of(link: SectionLink, passage: Passage) -> List<NumberId> {
 pub fn Question.answered(self, reply: Reply, take choices: Choices) -> Choices? {
   for id in @ids {
     match (reply, @subject) {
-      (:confirm, :doubtful(target)) => choices.confirm(id, target)
-      (:point_at(target), _) => choices.point(id, target)
-      (:dismiss, :doubtful(_) | :reference) => choices.dismiss(id)
+      (:confirm, :doubtful(target, chapter)) => choices.confirm(id, target, chapter)
+      (:point_at(target), :doubtful(_, chapter)) => choices.point(id, target, chapter)
+      (:point_at(target), :reference | :link) => choices.point(id, target, none)
+      (:dismiss, :doubtful(_, _) | :reference) => choices.dismiss(id)
       (:confirm, :reference | :link) | (:dismiss, :link) => return none
     }
   }

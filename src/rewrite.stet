@@ -173,7 +173,7 @@ fn Writer.filling(self, role: Role, was: [u8], added_marks: Int) -> List<u8> {
     result == if is_in_use(@numbering, normalize(was.utf8_lossy())) { broken } else { was }
   }
 
-  claim if role is :doubtful(_) | :plain | :dismissed | :echo(_, _) { result == was }
+  claim if role is :doubtful(_, _) | :plain | :dismissed | :echo(_, _) { result == was }
   claim if role is :marks and was.size + added_marks >= 1 {
     result == repeated_byte('#', min(was.size + added_marks, 6))
   }
@@ -183,9 +183,9 @@ fn Writer.filling(self, role: Role, was: [u8], added_marks: Int) -> List<u8> {
     :marks => "#".repeat(min(was.size + added_marks, max_marks)).into_bytes()
     :heading_number(id) =>
       (@numbering.number(id) else panic("a deleted section isn't written")).into_bytes()
-    :reference(reference) => @numbering.number(reference.target)?.into_bytes() else marked(was)
+    :reference(reference) => reference.number(@numbering)?.into_bytes() else marked(was)
     :anchor(reference, _) => {
-      number = @numbering.number(reference.target) else return marked(was)
+      number = reference.number(@numbering) else return marked(was)
       number.replace(".", separator_in(was)).into_bytes()
     }
     :address(reference, _, number) => {
@@ -196,7 +196,7 @@ fn Writer.filling(self, role: Role, was: [u8], added_marks: Int) -> List<u8> {
     :suffix(anchor) => suffix(@recounts.get(anchor) else return was).into_bytes()
     // It pointed nowhere, so it mustn't start to point at a section that has taken its number.
     :dangling => if @taken.has(normalize(was.utf8_lossy())) { marked(was) } else { was }
-    :doubtful(_) | :plain | :dismissed | :echo(_, _) => was
+    :doubtful(_, _) | :plain | :dismissed | :echo(_, _) => was
   }
 }
 

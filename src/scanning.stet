@@ -2,7 +2,19 @@
 part of document
 
 // What's been found in a passage's bytes, as they're respelled. Its spans count from their start.
-type Scan { bytes: [u8], tokens: List<Token>, links: List<Hyperlink>, named_links: List<NamedLink> }
+type Scan {
+  bytes: [u8],
+  // Where the passage is in the file.
+  start: Size,
+  tokens: List<Token>,
+  links: List<Hyperlink>,
+  named_links: List<NamedLink>,
+  name_ids: Map<Span, NumberId>,
+}
+
+fn Scan.id_of(self, number: Span) -> NumberId {
+  @name_ids.get(number) else :at(@start + number.start)
+}
 
 // The 4.2 of [4.2 Sick leave](#42-sick-leave). In [4.2 Sick leave] alone, the label is a name too.
 type LabelNumber { token: Token, id: SectionId, is_name: Bool }
@@ -17,22 +29,24 @@ fn Source.passage(self, span: Span, first_line: Size, heading_slots: [Slot]) -> 
   })
 
   plain = with_stars(with_nbsp(bytes))
+  all_tokens = tokens.split(plain, first_line)
+  named_links = @names.links_in(bytes)
+  in_names = name_slots(all_tokens, named_links)
   scan = Scan {
     bytes: plain,
-    tokens: tokens.split(plain, first_line),
+    start: span.start,
+    tokens: all_tokens,
     links: hyperlinks.find(plain),
-    named_links: @names.links_in(bytes),
+    named_links,
+    name_ids: Map.of(in_names, slot => (slot.span, slot.id)),
   }
 
   anchor_slots = anchors.slots(plain, span.start, scan.tokens, scan.links, @index)
-  section_links = @addressed_links(scan, span.start, anchor_slots) + @named_section_links(scan)
+  section_links = @addressed_links(scan, anchor_slots) + @named_section_links(scan)
   slots.extend(anchor_slots)
   slots.append(@title_slots(scan))
-
-  in_names = name_slots(scan)
-  name_ids = Map.of(in_names, slot => (slot.span, slot.id))
   for slot in with_labels(@prose_slots(scan), @label_numbers(scan)) {
-    slots.push(Slot { ..slot, id: name_ids.get(slot.span) else :at(span.start + slot.span.start) })
+    slots.push(Slot { ..slot, id: scan.id_of(slot.span) })
   }
 
   slots.append(in_names + marked_labels(scan, section_links))
@@ -51,19 +65,13 @@ fn Source.passage(self, span: Span, first_line: Size, heading_slots: [Slot]) -> 
     slots,
     heading_links: anchors.heading_links(plain, scan.tokens, scan.links, @index),
     section_links,
-    name_uses: @name_uses(scan, span.start, first_line),
+    name_uses: @name_uses(scan, first_line),
   }
 }
 
-// `start` is where the passage is in the file.
-fn Source.addressed_links(
-  self,
-  scan: Scan,
-  start: Size,
-  anchor_slots: [Slot],
-) -> List<SectionLink> {
+fn Source.addressed_links(self, scan: Scan, anchor_slots: [Slot]) -> List<SectionLink> {
   scan.links.filter_map(link => {
-    id: NumberId = :at(start + link.address.start)
+    id: NumberId = :at(scan.start + link.address.start)
     own = try anchor_slots.get(
       anchor_slots.partition_point(slot => slot.span.start < link.address.start)
     )
@@ -105,10 +113,10 @@ fn label_in(scan: Scan, span: Span) -> Label? {
 }
 
 // A number that's doubtful in one place with a name may not look like a section's in another.
-fn name_slots(scan: Scan) -> List<Slot> {
+fn name_slots(all_tokens: [Token], named_links: [NamedLink]) -> List<Slot> {
   var slots = List<Slot>()
-  for link in scan.named_links {
-    numbers = tokens.within(scan.tokens, link.name).filter(token => token.kind is :number)
+  for link in named_links {
+    numbers = tokens.within(all_tokens, link.name).filter(token => token.kind is :number)
     for ordinal, token in numbers {
       id: NumberId = :in_name(link.definition.position, ordinal)
       slots.push(Slot { span: token.span, line: token.line, role: :plain, id })
@@ -169,7 +177,7 @@ fn Source.prose_slots(self, scan: Scan) -> List<Slot> {
       if has_their_label { Span { start: link.label.start, end: link.name.end } } else { link.name }
     )
     if not leads_elsewhere {
-      slots.append(@slots_of(bytes, references.find(bytes, tokens.within(scan.tokens, link.name))))
+      slots.append(@slots_of(scan, references.find(bytes, tokens.within(scan.tokens, link.name))))
     }
   }
 
@@ -182,7 +190,7 @@ fn Source.prose_slots(self, scan: Scan) -> List<Slot> {
     }
   })
 
-  slots + @slots_of(bytes, mentions)
+  slots + @slots_of(scan, mentions)
 }
 
 // Lists each number that begins a link's label and is that of the section that the link leads to.
@@ -214,7 +222,7 @@ fn with_labels(prose: [Slot], labels: [LabelNumber]) -> List<Slot> {
   for label in labels {
     (span, line) = (label.token.span, label.token.line)
     if label.is_name {
-      doubtful.push(Slot { span, line, role: :doubtful(label.id) })
+      doubtful.push(Slot { span, line, role: :doubtful(label.id, none) })
     } else {
       reference = Reference { target: label.id, range_start: range_starts.get(span) }
       repaired.push(Slot { span, line, role: :reference(reference) })
@@ -224,18 +232,17 @@ fn with_labels(prose: [Slot], labels: [LabelNumber]) -> List<Slot> {
   repaired + prose + doubtful
 }
 
-fn Source.slots_of(self, bytes: [u8], mentions: [Mention]) -> List<Slot> {
+fn Source.slots_of(self, scan: Scan, mentions: [Mention]) -> List<Slot> {
   var slots = List<Slot>()
   for at, mention in mentions {
-    role = @role_of(bytes, mentions, at) else continue
+    role = @role_of(scan, mentions, at) else continue
     slots.push(Slot { span: mention.span, line: mention.line, role })
   }
 
   slots
 }
 
-// `start` is where the passage is in the file.
-fn Source.name_uses(self, scan: Scan, start: Size, first_line: Size) -> List<NameUse> {
+fn Source.name_uses(self, scan: Scan, first_line: Size) -> List<NameUse> {
   bytes = scan.bytes
   var found = List<(Span, Home?)>()
   for link in scan.links {
@@ -260,18 +267,26 @@ fn Source.name_uses(self, scan: Scan, start: Size, first_line: Size) -> List<Nam
 
   line_breaks = bytes.find_all_bytes("\n")
   found.filter_map(((name, home)) => {
-    if @structure.is_in_block(start + name.start) { return none }
+    if @structure.is_in_block(scan.start + name.start) { return none }
     line = first_line + line_breaks.partition_point(at => at < name.start)
     NameUse { line, offset: name.start, name: excerpt(bytes, name).words().list().join(" "), home }
   })
 }
 
 // Returns none for a doubtful number that no section has.
-fn Source.role_of(self, bytes: [u8], mentions: [Mention], at: Size) -> Role? {
+fn Source.role_of(self, scan: Scan, mentions: [Mention], at: Size) -> Role? {
+  bytes = scan.bytes
   number = excerpt(bytes, mentions[at].span)
   target = @find_in_chapter(bytes, number, mentions[at].chapter) else @find(number)
   match (mentions[at].reading, target) {
-    (:doubtful, _) => :doubtful(try target)
+    (:doubtful, _) => {
+      chapter = mentions[at].chapter.map(span => Chapter {
+        id: scan.id_of(span),
+        section: @find(excerpt(bytes, span)),
+      })
+
+      :doubtful(try target, chapter)
+    }
     (_, none) => :dangling
     (:reference, some(id)) => :reference(Reference { target: id })
     (:range_end, some(id)) => {

@@ -4,7 +4,7 @@ import ./anchors
 import ./document { Document, Section }
 import ./markdown { Span, excerpt, is_in_any }
 import ./outline { SectionId }
-import ./passage { NumberId, Passage, Reference, Role, SectionLink, Slot }
+import ./passage { Chapter, NumberId, Passage, Reference, Role, SectionLink, Slot }
 
 type Answer = means(Reference) | not_ours
 
@@ -19,12 +19,14 @@ pub Choices is Equal
 pub fn Choices.new() -> Choices { Choices {} }
 
 // Takes a doubtful number for a reference to the section that it may mean.
-pub fn Choices.confirm(edit self, id: NumberId, target: SectionId) {
-  @answers[id] = :means(Reference { target, origin: :confirmed })
+pub fn Choices.confirm(edit self, id: NumberId, target: SectionId, chapter: Chapter?) {
+  @answers[id] = :means(Reference { target, origin: :confirmed, chapter })
 }
 
-pub fn Choices.point(edit self, id: NumberId, target: SectionId) {
-  @answers[id] = :means(Reference { target, origin: :chosen })
+pub fn Choices.point(edit self, id: NumberId, target: SectionId, chapter: Chapter?) {
+  // A number that's answered again is still counted within its chapter.
+  @answers[id] =
+    :means(Reference { target, origin: :chosen, chapter: @answered(id)?.chapter else chapter })
 }
 
 pub fn Choices.dismiss(edit self, id: NumberId) { @answers[id] = :not_ours }
@@ -115,8 +117,22 @@ fn Choices.role(self, id: NumberId, was: Role) -> Role {
 // Returns what the writer's choices make of a number, or none if they don't touch it. `worded` is
 // what it refers to by its wording, if that's sure.
 fn Choices.meaning(self, id: NumberId, worded: Reference?) -> Reference? {
-  answered: Reference? = if @answers.get(id) is some(:means(reference)) { reference } else { none }
-  reference = try (answered else worded)
-  successor = @successors.get(reference.target) else return answered
+  reference = try @followed(id, worded)
+  Reference { ..reference, chapter: reference.chapter.map(chapter => @chapter(chapter)) }
+}
+
+fn Choices.followed(self, id: NumberId, worded: Reference?) -> Reference? {
+  reference = try (@answered(id) else worded)
+  successor = @successors.get(reference.target) else return @answered(id)
   Reference { ..reference, target: successor, origin: :chosen }
+}
+
+fn Choices.answered(self, id: NumberId) -> Reference? {
+  if @answers.get(id) is some(:means(reference)) { reference } else { none }
+}
+
+fn Choices.chapter(self, was: Chapter) -> Chapter {
+  if @answers.get(was.id) == :not_ours { return Chapter { ..was, section: none } }
+  worded = was.section.map(target => Reference { target })
+  Chapter { ..was, section: @followed(was.id, worded)?.target else was.section }
 }

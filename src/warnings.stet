@@ -15,6 +15,8 @@ pub type Problem =
   | anchor_shared
   // A link is pointed at this section, and its label has another's title.
   | old_title(SectionId)
+  // A number was counted within a chapter that this section isn't directly in.
+  | written_whole(SectionId)
   // A doubtful number may mean this section, by its old number.
   | left_alone(SectionId)
   // The rest were there when the file was opened.
@@ -33,7 +35,7 @@ pub fn Problem.severity(self) -> Severity {
   match self {
     :used_early(_, _) | :definition_deleted(_) | :range_changed => :caused
     :target_deleted(_) | :name_deleted(_) | :anchor_shared => :caused
-    :old_title(_) => :caused
+    :old_title(_) | :written_whole(_) => :caused
     :left_alone(_) => :possible
     :was_used_early(_, _) | :shared_number(_) | :loose_heading => :inherited
     :dangling | :unknown_name(_) => :inherited
@@ -99,6 +101,16 @@ fn left_by_choices(document: Document, numbering: Numbering) -> List<Warning> {
   var found = List<Warning>()
   for home in document.homes() {
     if is_deleted(home, numbering) { continue }
+    for slot in document.passage(home).slots {
+      if slot.role is :reference(reference)
+          and reference.chapter is not none
+          and numbering.position(reference.target) is not none
+          and reference.within_chapter(numbering) is none {
+        spot = Spot { home, line: slot.line, offset: slot.span.start }
+        found.push(Warning { spot, problem: :written_whole(reference.target) })
+      }
+    }
+
     for link in document.passage(home).section_links {
       if link.has_old_title
           and link.label is some(label)
