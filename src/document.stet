@@ -6,7 +6,9 @@ import ./hyperlinks { Hyperlink }
 import ./markdown { Heading, Span, Structure, excerpt, is_in_any }
 import ./names { NamedLink, Names }
 import ./outline { Outline, SectionId }
-import ./passage { Chapter, Label, NameUse, NumberId, Passage, Reference, Role, SectionLink, Slot }
+import ./passage {
+  Chapter, Label, NameUse, NumberId, Passage, Range, Reference, Role, SectionLink, Slot,
+}
 import ./references { Mention }
 import ./respelling { with_nbsp, with_stars }
 import ./sections { NumberedHeading, normalize }

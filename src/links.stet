@@ -1,13 +1,11 @@
 // Everything in the text that depends on where another part of it is.
 import ./document { Document, Home, Spot }
 import ./outline { Entry, Outline, SectionId }
-import ./passage { NameUse, Reference, Role, Slot }
+import ./passage { NameUse, Range, Slot }
 import ./terms { Term }
 
 pub type Kind =
   | reference
-  // It runs from this section to the link's target, as in "sections 2 to 4".
-  | range_from(SectionId)
   // A number that may or may not mean the target.
   | doubtful
   // A use of this term, which the target defines.
@@ -19,8 +17,14 @@ pub type Kind =
   // A link to this name, which nothing has. Its target is the passage that it's in, too.
   | unknown_name(Text)
 
-// `is_chosen` means that the writer chose its target.
-pub data Link { spot: Spot, kind: Kind, target: Home, is_chosen: Bool = false }
+// `is_chosen` means that the writer chose its target. The 4 of "sections 2 to 4" has a `range`.
+pub data Link {
+  spot: Spot,
+  kind: Kind,
+  target: Home,
+  is_chosen: Bool = false,
+  range: Range? = none,
+}
 
 // Lists the links in the order of the original file.
 pub fn find(document: Document, all_terms: [Term]) -> List<Link> {
@@ -74,14 +78,14 @@ spec fn is_named_in_label(slot: Slot, slots: [Slot]) -> Bool {
 
 spec fn stands_for(link: Link, home: Home, slot: Slot) -> Bool {
   if link.spot != (Spot { home, line: slot.line, offset: slot.span.start }) { return false }
+  if slot.range is some(range) and range.old_first < range.old_last and link.range != range {
+    return false
+  }
+
   match slot.role {
     :marks | :heading_number(_) | :plain | :dismissed | :echo(_, _) | :suffix(_) => false
-    :reference(Reference { target, range_start: some(first), .. }) if first < target =>
-      link.kind == :range_from(first) and link.target == :section(target)
-    :reference(Reference { target, .. })
-      | :anchor(Reference { target, .. }, _)
-      | :address(Reference { target, .. }, _, _) =>
-        link.kind is :reference and link.target == :section(target)
+    :reference(own) | :anchor(own, _) | :address(own, _, _) =>
+      link.kind is :reference and link.target == :section(own.target)
     :doubtful(id, _) => link.kind is :doubtful and link.target == :section(id)
     :dangling => link.kind is :dangling
   }
@@ -99,7 +103,7 @@ fn in_slots(home: Home, slots: [Slot]) -> List<Link> {
     }
 
     spot = Spot { home, line: slot.line, offset: slot.span.start }
-    link = link_at(spot, slot.role) else continue
+    link = link_at(spot, slot) else continue
     if not repeats_label(slots, at) { links.push(link) }
   }
 
@@ -152,31 +156,25 @@ fn repeats_label(slots: [Slot], at: Size) -> Bool {
   false
 }
 
-fn link_at(spot: Spot, role: Role) -> Link? {
-  match role {
-    :marks | :heading_number(_) | :plain | :dismissed | :echo(_, _) | :suffix(_) => none
-    :reference(reference) => {
-      kind: Kind = if reference.range_start is some(first) and first < reference.target {
-        :range_from(first)
-      } else {
-        :reference
-      }
+fn link_at(spot: Spot, slot: Slot) -> Link? {
+  // A range that's written backwards covers nothing.
+  range = if slot.range is some(ends) and ends.old_first < ends.old_last {
+    slot.range
+  } else {
+    none
+  }
 
-      Link {
-        spot,
-        kind,
-        target: :section(reference.target),
-        is_chosen: reference.origin is :chosen,
-      }
-    }
-    :anchor(own, _) | :address(own, _, _) => Link {
+  match slot.role {
+    :marks | :heading_number(_) | :plain | :dismissed | :echo(_, _) | :suffix(_) => none
+    :reference(own) | :anchor(own, _) | :address(own, _, _) => Link {
       spot,
       kind: :reference,
       target: :section(own.target),
       is_chosen: own.origin is :chosen,
+      range,
     }
-    :doubtful(id, _) => Link { spot, kind: :doubtful, target: :section(id) }
-    :dangling => Link { spot, kind: :dangling, target: spot.home }
+    :doubtful(id, _) => Link { spot, kind: :doubtful, target: :section(id), range }
+    :dangling => Link { spot, kind: :dangling, target: spot.home, range }
   }
 }
 
@@ -203,19 +201,28 @@ fn points_into(link: Link, sections: Set<SectionId>) -> Bool {
   claim result == any id in sections { points_at(link, id) }
 
   :section(target) = link.target else return false
-  :range_from(first) = link.kind else return sections.has(target)
-  for id in first..target {
+  if sections.has(target) { return true }
+  range = link.range else return false
+  has_any(sections, range.old_first, range.old_last) or has_any(sections, range.first, range.last)
+}
+
+fn has_any(sections: Set<SectionId>, first: SectionId, last: SectionId) -> Bool {
+  claim result == any id in sections { first <= id <= last }
+
+  for id in first..last {
     invariant every other in sections { not first <= other < id }
 
     if sections.has(id) { return true }
   }
 
-  sections.has(target)
+  first <= last and sections.has(last)
 }
 
 spec fn points_at(link: Link, id: SectionId) -> Bool {
   link.target is :section(target)
-    and (id == target or (link.kind is :range_from(first) and first <= id < target))
+    and (id == target
+      or (link.range is some(range)
+        and (range.old_first <= id <= range.old_last or range.first <= id <= range.last)))
 }
 
 // The front and the back are in every outline.

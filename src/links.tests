@@ -14,22 +14,24 @@ const sample = """
 
 fn all_in(document: Document) -> List<Link> { find(document, terms.find(document)) }
 
-fn referring_to(start: Size, outline: Outline) -> List<(Size, Kind)> {
-  referrers(all_in(Document.read(sample)), outline, start).map(link => (link.spot.line, link.kind))
+fn referring_to(start: Size, outline: Outline) -> List<(Size, Kind, Range?)> {
+  referrers(all_in(Document.read(sample)), outline, start)
+    .map(link => (link.spot.line, link.kind, link.range))
 }
 
 test "whatever points into a branch from outside it is found, once" {
   expect referring_to(1, Document.read(sample).original_outline()) == [
-    (1, :reference),
-    (3, :range_from(0)),
-    (3, :reference),
-    (3, :doubtful),
-    (3, :term_use("Pay")),
+    (1, :reference, none),
+    (3, :reference, Range(0, 3)),
+    (3, :reference, none),
+    (3, :doubtful, none),
+    (3, :term_use("Pay"), none),
   ]
 }
 
 test "links from sections that were deleted earlier don't count" {
-  expect referring_to(0, Document.read(sample).original_outline().without(0)) == [(1, :reference)]
+  expect referring_to(0, Document.read(sample).original_outline().without(0))
+    == [(1, :reference, none)]
 }
 
 test "each link is listed, and only a reference in its own label is counted with it" {

@@ -33,13 +33,7 @@ pub type Role =
 // How a number came to mean its section: by its wording, by the writer's yes, or by her choice.
 pub type Origin = worded | confirmed | chosen
 
-// In "sections 2 to 4", the reference to 4 has section 2 as its `range_start`.
-pub data Reference {
-  target: SectionId,
-  range_start: SectionId? = none,
-  origin: Origin = :worded,
-  chapter: Chapter? = none,
-}
+pub data Reference { target: SectionId, origin: Origin = :worded, chapter: Chapter? = none }
 
 // The 1 that the 2 of "section 2 of chapter 1" is counted within, and the section that it means.
 pub data Chapter { id: NumberId, section: SectionId? }
@@ -62,6 +56,15 @@ pub fn Role.is_settled(self) -> Bool {
   self is :dismissed or (self is :reference(reference) and reference.origin is not :worded)
 }
 
+// Returns the section that a number in prose means, or may mean.
+pub fn Role.section(self) -> SectionId? {
+  match self {
+    :reference(reference) => reference.target
+    :doubtful(id, _) => id
+    else => none
+  }
+}
+
 // What an answer is about. Slots that have to change together have the same one.
 pub type NumberId =
   // No answer is about a heading's own marks or number.
@@ -72,7 +75,23 @@ pub type NumberId =
   | in_name(definition: Size, ordinal: Size)
 
 // `line` is the line of the original file.
-pub data Slot { span: Span, line: Size, role: Role, id: NumberId = :fixed }
+pub data Slot {
+  span: Span,
+  line: Size,
+  role: Role,
+  id: NumberId = :fixed,
+  // The 4 of "sections 2 to 4" has the offset of the 2, even if either is doubtful. It has the
+  // range only while that counts as one.
+  range_start: Size? = none,
+  range: Range? = none,
+}
+
+// The sections at a range's two ends now, and those that were at its ends in the original.
+pub data Range { first: SectionId, last: SectionId, old_first: SectionId, old_last: SectionId }
+
+pub fn Range.new(first: SectionId, last: SectionId) -> Range {
+  Range { first, last, old_first: first, old_last: last }
+}
 
 // A link that has no section's number to rewrite, and the passage that holds what it names, if any
 // was found.

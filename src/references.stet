@@ -12,8 +12,15 @@ pub type Reading =
   // It might be a reference, or it might be a quantity or a part of some other document.
   | doubtful
 
-// In "section 2 of chapter 1", the 2 is doubtful, and its `chapter` is the 1.
-pub data Mention { span: Span, line: Size, reading: Reading, chapter: Span? = none }
+// In "section 2 of chapter 1", the 2 is doubtful, and its `chapter` is the 1. `ends_range`
+// goes by the wording alone, so it's true of the 4 in "clauses 2 to 4" too.
+pub data Mention {
+  span: Span,
+  line: Size,
+  reading: Reading,
+  chapter: Span? = none,
+  ends_range: Bool = false,
+}
 
 // What introduces a number. After "see" or "this section" it could still be a quantity, and an
 // unlikely cue makes its whole list doubtful.
@@ -105,7 +112,9 @@ fn mentions_in(text: [u8], all_tokens: [Token], in_titles: Bool) -> List<Mention
       var list = prose.read_list(cue, members)
       if list[0].reading is :reference
           and mentions.last() is some(last)
-          and prose.ends_range(last, at) {
+          and last.reading is not :doubtful
+          and prose.range_gap(last, word.span) is some(gap)
+          and gap.all(cue_word => cue_of(cue_word.text) != :unlikely) {
         list[0].reading = :range_end
       }
 
@@ -120,6 +129,11 @@ fn mentions_in(text: [u8], all_tokens: [Token], in_titles: Bool) -> List<Mention
     }
 
     at += 1
+  }
+
+  for index in 1..mentions.size {
+    mentions[index].ends_range = mentions[index].reading is :range_end
+      or prose.range_gap(mentions[index - 1], mentions[index].span) is not none
   }
 
   mentions
@@ -226,15 +240,20 @@ fn Prose.list_from(self, first: Size) -> List<Member> {
   }
 }
 
-// Whether this number ends a range that repeats its word, as "§1 to §3" does.
-fn Prose.ends_range(self, first: Mention, number: Size) -> Bool {
-  if first.reading is :doubtful { return false }
-  var at = @past_detail(@words.partition_point(word => word.span.start < first.span.start))
-  if joint_of(@text(at)) != :range { return false }
-  at < number
-    and @words[at + 1..number].all(
-      word => cue_of(word.text) is some(:singular | :plural) or word.text is "sub" | "-" | "."
-    )
+// If two numbers are a range, returns any word that it repeats, as "§1 to §3" does.
+fn Prose.range_gap(self, first: Mention, last: Span) -> [Word]? {
+  at = @past_detail(@position(first.span))
+  if joint_of(@text(at)) != :range or at >= @position(last) { return none }
+  gap = @words[at + 1..@position(last)]
+  is_cue = gap.all(
+    word => cue_of(word.text) is some(:singular | :plural | :unlikely)
+      or word.text is "sub" | "-" | "."
+  )
+  if is_cue { gap } else { none }
+}
+
+fn Prose.position(self, word: Span) -> Size {
+  @words.partition_point(other => other.span.start < word.start)
 }
 
 // Steps over a number and what belongs to it, as in "4.2a", "4.2(1)(b)" or "4.2 (Sick leave)".

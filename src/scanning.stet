@@ -214,18 +214,20 @@ fn Source.label_numbers(self, scan: Scan) -> List<LabelNumber> {
 // A label's number follows its link, whatever the prose makes of it, though it may end a range.
 // But a name has to match its definition's, so its number is doubtful unless the prose is sure.
 fn with_labels(prose: [Slot], labels: [LabelNumber]) -> List<Slot> {
-  range_starts = Map.of_pairs(prose.filter_map(slot => {
-    if slot.role is :reference(reference) { (slot.span, try reference.range_start) } else { none }
-  }))
-
+  range_ends = Map.of(prose.filter(slot => slot.range_start is not none), slot => (slot.span, slot))
   var repaired = List<Slot>(), doubtful = List<Slot>()
   for label in labels {
     (span, line) = (label.token.span, label.token.line)
     if label.is_name {
       doubtful.push(Slot { span, line, role: :doubtful(label.id, none) })
     } else {
-      reference = Reference { target: label.id, range_start: range_starts.get(span) }
-      repaired.push(Slot { span, line, role: :reference(reference) })
+      repaired.push(Slot {
+        span,
+        line,
+        role: :reference(Reference { target: label.id }),
+        range_start: range_ends.get(span)?.range_start,
+        range: range_ends.get(span)?.range.map(range => Range(range.first, label.id)),
+      })
     }
   }
 
@@ -235,8 +237,15 @@ fn with_labels(prose: [Slot], labels: [LabelNumber]) -> List<Slot> {
 fn Source.slots_of(self, scan: Scan, mentions: [Mention]) -> List<Slot> {
   var slots = List<Slot>()
   for at, mention in mentions {
-    role = @role_of(scan, mentions, at) else continue
-    slots.push(Slot { span: mention.span, line: mention.line, role })
+    role = @role_of(scan, mention) else continue
+    var slot = Slot { span: mention.span, line: mention.line, role }
+    if mention.ends_range { slot.range_start = mentions[at - 1].span.start }
+    if mention.reading is :range_end and role is :reference(last) {
+      slot.range =
+        @find(excerpt(scan.bytes, mentions[at - 1].span)).map(first => Range(first, last.target))
+    }
+
+    slots.push(slot)
   }
 
   slots
@@ -274,13 +283,13 @@ fn Source.name_uses(self, scan: Scan, first_line: Size) -> List<NameUse> {
 }
 
 // Returns none for a doubtful number that no section has.
-fn Source.role_of(self, scan: Scan, mentions: [Mention], at: Size) -> Role? {
+fn Source.role_of(self, scan: Scan, mention: Mention) -> Role? {
   bytes = scan.bytes
-  number = excerpt(bytes, mentions[at].span)
-  target = @find_in_chapter(bytes, number, mentions[at].chapter) else @find(number)
-  match (mentions[at].reading, target) {
+  number = excerpt(bytes, mention.span)
+  target = @find_in_chapter(bytes, number, mention.chapter) else @find(number)
+  match (mention.reading, target) {
     (:doubtful, _) => {
-      chapter = mentions[at].chapter.map(span => Chapter {
+      chapter = mention.chapter.map(span => Chapter {
         id: scan.id_of(span),
         section: @find(excerpt(bytes, span)),
       })
@@ -288,13 +297,7 @@ fn Source.role_of(self, scan: Scan, mentions: [Mention], at: Size) -> Role? {
       :doubtful(try target, chapter)
     }
     (_, none) => :dangling
-    (:reference, some(id)) => :reference(Reference { target: id })
-    (:range_end, some(id)) => {
-      :reference(Reference {
-        target: id,
-        range_start: @find(excerpt(bytes, mentions[at - 1].span)),
-      })
-    }
+    (:reference | :range_end, some(id)) => :reference(Reference { target: id })
   }
 }
 

@@ -4,9 +4,10 @@ import ./anchors
 import ./document { Document, Section }
 import ./markdown { Span, excerpt, is_in_any }
 import ./outline { SectionId }
-import ./passage { Chapter, NumberId, Passage, Reference, Role, SectionLink, Slot }
+import ./passage { Chapter, NumberId, Passage, Range, Reference, Role, SectionLink, Slot }
 
-type Answer = means(Reference) | not_ours
+// `first_target` is the section in the first answer for that number.
+type Answer = means(Reference, first_target: SectionId) | not_ours
 
 pub type Choices {
   answers: Map<NumberId, Answer> = Map(),
@@ -20,13 +21,15 @@ pub fn Choices.new() -> Choices { Choices {} }
 
 // Takes a doubtful number for a reference to the section that it may mean.
 pub fn Choices.confirm(edit self, id: NumberId, target: SectionId, chapter: Chapter?) {
-  @answers[id] = :means(Reference { target, origin: :confirmed, chapter })
+  @answers[id] = :means(Reference { target, origin: :confirmed, chapter }, target)
 }
 
 pub fn Choices.point(edit self, id: NumberId, target: SectionId, chapter: Chapter?) {
-  // A number that's answered again is still counted within its chapter.
-  @answers[id] =
-    :means(Reference { target, origin: :chosen, chapter: @answered(id)?.chapter else chapter })
+  @answers[id] = match @answers.get(id) {
+    some(:means(earlier, first_target)) =>
+      :means(Reference { ..earlier, target, origin: :chosen }, first_target)
+    else => :means(Reference { target, origin: :chosen, chapter }, target)
+  }
 }
 
 pub fn Choices.dismiss(edit self, id: NumberId) { @answers[id] = :not_ours }
@@ -62,7 +65,7 @@ fn Choices.passage(self, passage: Passage, sections: [Section], has_suffixes: Bo
   var slots = addresses
     + passage.slots
       .filter(slot => not is_in_any(replaced, slot.span.start))
-      .map(slot => Slot { ..slot, role: @role(slot.id, slot.role) })
+      .map(slot => Slot { ..slot, role: @role(slot.id, slot.role), range: @range(slot, passage) })
   for link in heading_links {
     if has_suffixes and link.target.repeats is not none {
       slots.push(Slot { span: link.suffix, line: link.line, role: :suffix(link.target.anchor) })
@@ -72,6 +75,26 @@ fn Choices.passage(self, passage: Passage, sections: [Section], has_suffixes: Bo
   slots.sort_by_int(slot => slot.span.start)
   section_links = passage.section_links.map(link => @section_link(link, passage, sections))
   Passage { ..passage, slots, heading_links, section_links }
+}
+
+// Returns the range that a slot of the original ends, once both ends are settled as far as they
+// are.
+fn Choices.range(self, last: Slot, passage: Passage) -> Range? {
+  first = passage.slot_at(try last.range_start) else return last.range
+  (start, end) = (@role(first.id, first.role), @role(last.id, last.role))
+  if not start.is_settled() and not end.is_settled() { return last.range }
+  Range {
+    first: try start.section(),
+    last: try end.section(),
+    old_first: try @old_section(first),
+    old_last: try @old_section(last),
+  }
+}
+
+// A number that no section had counts as if it had always been what it was first pointed at.
+fn Choices.old_section(self, slot: Slot) -> SectionId? {
+  if slot.role.section() is some(id) { return id }
+  if @answers.get(slot.id) is some(:means(_, first_target)) { first_target } else { none }
 }
 
 fn Choices.section_link(
@@ -128,7 +151,7 @@ fn Choices.followed(self, id: NumberId, worded: Reference?) -> Reference? {
 }
 
 fn Choices.answered(self, id: NumberId) -> Reference? {
-  if @answers.get(id) is some(:means(reference)) { reference } else { none }
+  if @answers.get(id) is some(:means(reference, _)) { reference } else { none }
 }
 
 fn Choices.chapter(self, was: Chapter) -> Chapter {

@@ -3,6 +3,7 @@ import ./document { Document, Home, Spot }
 import ./links { Link }
 import ./numbering { Numbering }
 import ./outline { SectionId }
+import ./passage { Range }
 import ./sections { normalize }
 
 pub type Problem =
@@ -139,15 +140,17 @@ fn problem_with(link: Link, document: Document, numbering: Numbering) -> Problem
   }
 
   // A reference is objected to if its section is gone, or never was, or its range has changed.
-  claim if link.kind is :reference | :range_from(_) and link.target is :section(id) {
+  claim if link.kind is :reference and link.target is :section(id) {
     (result == :target_deleted(id)) == (numbering.position(id) is none)
   }
 
   claim if link.kind is :dangling { result == :dangling }
   claim if link.kind is :name_use(_) { (result is not none) == is_deleted(link.target, numbering) }
   claim if link.kind is :unknown_name(_) { result is not none }
-  claim if link.kind is :range_from(first) and link.target is :section(last) and result is none {
-    covers_the_same(first, last, numbering) or numbering.position(first) is none
+  claim if link.kind is :reference | :doubtful and link.range is some(range) and result is none {
+    covers_the_same(range, numbering)
+      or numbering.position(range.first) is none
+      or numbering.position(range.last) is none
   }
 
   claim if link.kind is :term_use(term) {
@@ -165,17 +168,15 @@ fn problem_with(link: Link, document: Document, numbering: Numbering) -> Problem
   if link.kind is :dangling { return :dangling }
   if link.kind is :unknown_name(name) { return :unknown_name(name) }
   :section(target) = link.target else panic("only a term or a name can be outside the sections")
-  if link.kind is :doubtful {
-    is_still_right = numbering.number(target) == normalize(document.number_meant(link.spot, target))
-    return if is_still_right { none } else { :left_alone(target) }
+  if link.kind is :doubtful
+      and numbering.number(target) != normalize(document.number_meant(link.spot, target)) {
+    return :left_alone(target)
   }
 
   if is_deleted(link.target, numbering) { return :target_deleted(target) }
-  if link.kind is :range_from(first) and has_range_changed(first, target, numbering) {
-    return :range_changed
-  }
-
-  is_in_doubt = document.sections[target].shares_number and not link.is_chosen
+  if link.range is some(range) and has_range_changed(range, numbering) { return :range_changed }
+  is_in_doubt =
+    link.kind is :reference and document.sections[target].shares_number and not link.is_chosen
   if is_in_doubt { :shared_number(target) } else { none }
 }
 
@@ -216,15 +217,16 @@ fn is_ahead(first: Home, second: Home, position: fn(SectionId) -> Size) -> Bool 
 }
 
 // Whether other sections lie between the two ends than did. A deleted end has its own warning.
-fn has_range_changed(first: SectionId, last: SectionId, numbering: Numbering) -> Bool {
-  claim if numbering.position(first) is not none and numbering.position(last) is not none {
-    result == not covers_the_same(first, last, numbering)
+fn has_range_changed(range: Range, numbering: Numbering) -> Bool {
+  claim if numbering.position(range.first) is not none
+      and numbering.position(range.last) is not none {
+    result == not covers_the_same(range, numbering)
   }
 
-  start = numbering.position(first) else return false
-  end = numbering.position(last) else return false
-  if end - start != last - first { return true }
-  for id in first..last {
+  start = numbering.position(range.first) else return false
+  end = numbering.position(range.last) else return false
+  if end - start != range.old_last - range.old_first { return true }
+  for id in range.old_first..range.old_last + 1 {
     if not (numbering.position(id) is some(position) and start <= position <= end) { return true }
   }
 
@@ -232,9 +234,11 @@ fn has_range_changed(first: SectionId, last: SectionId, numbering: Numbering) ->
 }
 
 // Whether each section that a range had is still in it, with no room for any other.
-spec fn covers_the_same(first: SectionId, last: SectionId, numbering: Numbering) -> Bool {
-  start = numbering.position(first) else return false
-  end = numbering.position(last) else return false
-  end - start == last - first
-    and every id in first..last { numbering.position(id) is some(at) and start <= at <= end }
+spec fn covers_the_same(range: Range, numbering: Numbering) -> Bool {
+  start = numbering.position(range.first) else return false
+  end = numbering.position(range.last) else return false
+  end - start == range.old_last - range.old_first
+    and every id in range.old_first..range.old_last + 1 {
+      numbering.position(id) is some(at) and start <= at <= end
+    }
 }

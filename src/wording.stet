@@ -40,8 +40,8 @@ pub fn warning(editor: Editor, found: Warning) -> Text {
 // Says how a link depends on a section that's about to be deleted.
 pub fn referrer(editor: Editor, link: Link) -> Text {
   relation = match link.kind {
+    :reference | :doubtful if link.range is not none => "refers to a range that includes it"
     :reference => "refers to {home(editor, link.target)}"
-    :range_from(_) => "refers to a range that includes it"
     :doubtful => "has a number that may mean {home(editor, link.target)}"
     :term_use(term) => "uses \"{term}\", which is defined in {home(editor, link.target)}"
     :name_use(name) => "links to {name}, which is in {home(editor, link.target)}"
