@@ -51,7 +51,7 @@ fn Names.define(edit self, text: [u8], structure: Structure, name: Span, address
 }
 
 // Markdown compares names without their case, and takes any run of spaces for one.
-fn key(text: [u8], name: Span) -> Text {
+pub fn key(text: [u8], name: Span) -> Text {
   unicode.lower(excerpt(text, name)).words().list().join(" ")
 }
 

@@ -123,6 +123,8 @@ pub data Passage {
   slots: List<Slot>,
   heading_links: List<HeadingLink> = [],
   section_links: List<SectionLink> = [],
+  // Each place with a link's name that has a number in it.
+  numbered_names: List<Span> = [],
   name_uses: List<NameUse> = [],
 }
   where every at, slot in slots {

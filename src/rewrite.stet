@@ -1,9 +1,10 @@
 // Writes a document in the order of an outline, and the table of its old and new numbers.
+import ./clashes
 import ./document { Document, Home, Section }
 import ./markdown { Span, max_marks }
 import ./numbering { Numbering }
 import ./outline { Entry, Outline, SectionId }
-import ./passage { Passage, Role }
+import ./passage { NumberId, Passage, Reference, Role }
 import ./sections { normalize }
 import ./slugs
 import ./tokens { broken_mark }
@@ -15,6 +16,7 @@ type Writer {
   numbering: Numbering,
   taken: Set<Text>,
   recounts: Map<Size, Size>,
+  held: Set<NumberId>,
   // These are only made if a link is pointed at another section than it named.
   slugs: Map<SectionId, Slug> = Map(),
 }
@@ -39,7 +41,13 @@ fn Writer.new(document: Document, outline: Outline) -> Writer {
     taken.add(numbering.number(entry.id) else panic("every section of the outline has a number"))
   }
 
-  var writer = Writer { recounts: document.index.recounts(numbering), numbering, taken }
+  var writer = Writer {
+    recounts: document.index.recounts(numbering),
+    held: clashes.find(document, numbering),
+    numbering,
+    taken,
+  }
+
   if has_new_addresses(document) { writer.slugs = writer.all_slugs(document, outline) }
   writer
 }
@@ -143,16 +151,16 @@ fn Writer.section_text(self, document: Document, entry: Entry) -> List<u8> {
 
 fn Writer.rewritten(self, passage: Passage, added_marks: Int) -> List<u8> {
   claim result == passage.filled(passage.slots.map(slot => {
-    @filling(slot.role, passage.original(slot), added_marks)
+    @filling(slot.role, slot.id, passage.original(slot), added_marks)
   }))
 
   passage.filled(passage.slots.map(slot => {
-    @filling(slot.role, passage.original(slot), added_marks)
+    @filling(slot.role, slot.id, passage.original(slot), added_marks)
   }))
 }
 
 // Returns what's written in a slot that held `was`.
-fn Writer.filling(self, role: Role, was: [u8], added_marks: Int) -> List<u8> {
+fn Writer.filling(self, role: Role, number_id: NumberId, was: [u8], added_marks: Int) -> List<u8> {
   // A reference gets the number that's in its section's heading, or else one that no heading has.
   spec broken = if was.starts_with("??") { was } else { "??" + was }
   claim if role is :heading_number(id) { @numbering.written(id) == result }
@@ -183,9 +191,9 @@ fn Writer.filling(self, role: Role, was: [u8], added_marks: Int) -> List<u8> {
     :marks => "#".repeat(min(was.size + added_marks, max_marks)).into_bytes()
     :heading_number(id) =>
       (@numbering.number(id) else panic("a deleted section isn't written")).into_bytes()
-    :reference(reference) => reference.number(@numbering)?.into_bytes() else marked(was)
+    :reference(reference) => @number(reference, number_id)?.into_bytes() else marked(was)
     :anchor(reference, _) => {
-      number = reference.number(@numbering) else return marked(was)
+      number = @number(reference, number_id) else return marked(was)
       number.replace(".", separator_in(was)).into_bytes()
     }
     :address(reference, _, number) => {
@@ -198,6 +206,11 @@ fn Writer.filling(self, role: Role, was: [u8], added_marks: Int) -> List<u8> {
     :dangling => if @taken.has(normalize(was.utf8_lossy())) { marked(was) } else { was }
     :doubtful(_, _) | :plain | :dismissed | :echo(_, _) => was
   }
+}
+
+// Returns none if the number has to be kept as it was.
+fn Writer.number(self, reference: Reference, id: NumberId) -> Text? {
+  if @held.has(id) { none } else { reference.number(@numbering) }
 }
 
 // A number may have its mark already, from an earlier session.

@@ -65,6 +65,9 @@ fn Source.passage(self, span: Span, first_line: Size, heading_slots: [Slot]) -> 
     slots,
     heading_links: anchors.heading_links(plain, scan.tokens, scan.links, @index),
     section_links,
+    numbered_names: scan.named_links.map(link => link.name).filter(name => {
+      tokens.within(scan.tokens, name).any(token => token.kind is :number)
+    }),
     name_uses: @name_uses(scan, first_line),
   }
 }

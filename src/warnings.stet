@@ -1,4 +1,5 @@
 // What the writer has to look at, with the sections in a given order.
+import ./clashes
 import ./document { Document, Home, Spot }
 import ./links { Link }
 import ./numbering { Numbering }
@@ -18,6 +19,8 @@ pub type Problem =
   | old_title(SectionId)
   // A number was counted within a chapter that this section isn't directly in.
   | written_whole(SectionId)
+  // With this section's number, a link's name would read like another's.
+  | name_clash(SectionId)
   // A doubtful number may mean this section, by its old number.
   | left_alone(SectionId)
   // The rest were there when the file was opened.
@@ -36,7 +39,7 @@ pub fn Problem.severity(self) -> Severity {
   match self {
     :used_early(_, _) | :definition_deleted(_) | :range_changed => :caused
     :target_deleted(_) | :name_deleted(_) | :anchor_shared => :caused
-    :old_title(_) | :written_whole(_) => :caused
+    :old_title(_) | :written_whole(_) | :name_clash(_) => :caused
     :left_alone(_) => :possible
     :was_used_early(_, _) | :shared_number(_) | :loose_heading => :inherited
     :dangling | :unknown_name(_) => :inherited
@@ -99,15 +102,18 @@ fn shared_anchors(document: Document, numbering: Numbering) -> List<Warning> {
 fn left_by_choices(document: Document, numbering: Numbering) -> List<Warning> {
   claim every warning in result { not is_deleted(warning.spot.home, numbering) }
 
+  held = clashes.find(document, numbering)
   var found = List<Warning>()
   for home in document.homes() {
     if is_deleted(home, numbering) { continue }
     for slot in document.passage(home).slots {
-      if slot.role is :reference(reference)
-          and reference.chapter is not none
-          and numbering.position(reference.target) is not none
-          and reference.within_chapter(numbering) is none {
-        spot = Spot { home, line: slot.line, offset: slot.span.start }
+      :reference(reference) = slot.role else continue
+      if numbering.position(reference.target) is none { continue }
+
+      spot = Spot { home, line: slot.line, offset: slot.span.start }
+      if held.has(slot.id) {
+        found.push(Warning { spot, problem: :name_clash(reference.target) })
+      } else if reference.chapter is not none and reference.within_chapter(numbering) is none {
         found.push(Warning { spot, problem: :written_whole(reference.target) })
       }
     }
