@@ -1,8 +1,8 @@
 // What the writer of a generated handbook should be told, by README.md and NOTES.md. It works from
 // the remarks that the handbook was made of, and calls none of the program's functions.
 import ./document { Home }
-import ./handbooks { Handbook, Placed, Remark }
-import ./model { Tree }
+import ./handbooks { Handbook, Placed, Remark, is_in_its_chapter }
+import ./model { Number, Tree }
 import ./warnings { Problem }
 
 // Lists the passages in reading order.
@@ -14,34 +14,42 @@ fn is_ahead(tree: Tree, first: Home, second: Home) -> Bool {
   homes(tree)[..homes(tree).find(second) else panic("it's deleted")].has(first)
 }
 
-// The sections that a remark names by their numbers.
-fn named(handbook: Handbook, remark: Remark) -> List<Size> {
-  choices: List<u8> = match remark {
-    :reference(to) | :in_html(to) | :link(to, _) | :code(to) => [to]
-    :list(a, b, c) => [a, b, c]
-    :range(from, to) => [from, to]
-    :in_chapter(inside, _, _) => [handbook.chapter_of(inside)]
-    :doubtful(_) | :dangling(_) | :defines(_) | :uses(_) | :subheading => []
-  }
-
-  choices.map(choice => handbook.pick(choice))
-}
-
-// The section that a remark's doubtful number may mean.
-fn maybe_named(handbook: Handbook, remark: Remark) -> Size? {
-  match remark {
-    :doubtful(to) => handbook.pick(to)
-    :in_chapter(inside, number, _) => handbook.meant_in_chapter(inside, number)
-    else => none
+// The two ends and all between them, or nothing if they're backwards.
+fn between(tree: Tree, first: Int, last: Int) -> List<Int> {
+  (start, end) = (tree.order().find(first), tree.order().find(last))
+  if start is some(from) and end is some(to) and from <= to {
+    tree.order()[from..to + 1].sorted()
+  } else {
+    []
   }
 }
 
-// The two ends of a range and all between them, or none if it's backwards or an end is deleted.
-fn covered(handbook: Handbook, tree: Tree, remark: Remark) -> List<Int>? {
-  :range(from, to) = remark else return none
-  first = try tree.order().find(handbook.pick(from))
-  last = try tree.order().find(handbook.pick(to))
-  if first < last { tree.order()[first..last + 1].sorted() } else { none }
+// What a range covered in the original, and its two ends now. It's none if it was never a range, or
+// is one no longer.
+fn range_in(handbook: Handbook, tree: Tree, placed: Placed) -> (List<Int>, Int, Int)? {
+  if placed.remark is not :range(_, _) { return none }
+  [first, last] = handbook.numbers(placed) else panic("a range has two ends")
+  was = between(handbook.original(), try first.named, try last.named)
+  if was.size < 2 { none } else { (was, try tree.meant(first), try tree.meant(last)) }
+}
+
+// Returns the warning that a key may answer.
+fn question_on(handbook: Handbook, tree: Tree, number: Number) -> Problem? {
+  if tree.is_in_doubt(number) {
+    id = try number.named
+    return if handbook.keeps_number(tree, id) { none } else { :left_alone(id) }
+  }
+
+  if number.named is none and not tree.answers.has(number) { return :dangling }
+  meant = try tree.meant(number)
+  if tree.order().has(meant) { none } else { :target_deleted(meant) }
+}
+
+pub fn open_numbers(handbook: Handbook, tree: Tree) -> List<Number> {
+  handbook.placed()
+    .filter(placed => homes(tree).has(placed.home))
+    .flat_map(placed => handbook.numbers(placed))
+    .filter(number => question_on(handbook, tree, number) is not none)
 }
 
 fn term_in(remark: Remark) -> Text? {
@@ -58,8 +66,6 @@ fn definition_for(handbook: Handbook, use: Placed) -> Home? {
 }
 
 fn problems_with(handbook: Handbook, tree: Tree, placed: Placed) -> List<Problem> {
-  if placed.remark is :dangling(_) { return [:dangling] }
-
   if term_in(placed.remark) is some(term) and definition_for(handbook, placed) is some(definition) {
     if not homes(tree).has(definition) { return [:definition_deleted(term)] }
     if not is_ahead(tree, placed.home, definition) { return [] }
@@ -70,16 +76,26 @@ fn problems_with(handbook: Handbook, tree: Tree, placed: Placed) -> List<Problem
     return [:used_early(term, definition)]
   }
 
-  deleted = named(handbook, placed.remark).filter(id => not tree.order().has(id))
-  if deleted.is_empty()
-      and covered(handbook, handbook.original(), placed.remark) is some(was)
-      and covered(handbook, tree, placed.remark) != was {
+  numbers = handbook.numbers(placed)
+  var problems = numbers.filter_map(number => question_on(handbook, tree, number))
+  if problems.is_empty()
+      and range_in(handbook, tree, placed) is some((was, first, last))
+      and between(tree, first, last) != was {
     return [:range_changed]
   }
 
-  var problems = deleted.map(id => Problem.target_deleted(id))
-  if maybe_named(handbook, placed.remark) is some(id) and not handbook.keeps_number(tree, id) {
-    problems.push(:left_alone(id))
+  for number in numbers {
+    id = tree.meant(number) else continue
+    if not tree.order().has(id) { continue }
+    if placed.remark is :link(_, :inline | :labeled_html) and id != number.named {
+      problems.push(:old_title(id))
+    }
+
+    if placed.remark is :in_chapter(_, _, _)
+        and number.sort is :doubtful
+        and not is_in_its_chapter(tree, numbers) {
+      problems.push(:written_whole(id))
+    }
   }
 
   problems
@@ -101,14 +117,17 @@ pub fn referrers_of(handbook: Handbook, tree: Tree, doomed: Int) -> List<Size> {
   var lines = List<Size>()
   for placed in handbook.placed() {
     if not homes(tree).has(placed.home) or doomed_homes.has(placed.home) { continue }
-    for at, id in named(handbook, placed.remark) {
-      // The end of a range stands for all that the range covers.
-      range = if at == 1 { covered(handbook, handbook.original(), placed.remark) } else { none }
-      if (range else [id]).any(each_id => branch.has(each_id)) { lines.push(placed.line) }
-    }
+    for number in handbook.numbers(placed) {
+      var ids: List<Int> = [
+        (if tree.is_in_doubt(number) { number.named } else { tree.meant(number) }) else continue,
+      ]
 
-    if maybe_named(handbook, placed.remark) is some(id) and branch.has(id) {
-      lines.push(placed.line)
+      // The end of a range stands for all that the range covers.
+      if number.nth == 1 and range_in(handbook, tree, placed) is some((was, first, last)) {
+        ids.append(was + between(handbook.original(), first, last))
+      }
+
+      if ids.any(id => branch.has(id)) { lines.push(placed.line) }
     }
 
     if definition_for(handbook, placed) is some(home) and doomed_homes.has(home) {

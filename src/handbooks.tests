@@ -1,7 +1,7 @@
 // Writes a generated handbook with its sections in any order, as README.md and NOTES.md say that it
 // should be saved. It reads no text, and calls none of the program's functions.
 import ./document { Home }
-import ./model { Tree }
+import ./model { Number, Sort, Tree }
 
 pub const file_name = "handbook.md"
 
@@ -53,7 +53,7 @@ fn Handbook.remarks(self, id: Int) -> List<Remark> {
 
 pub fn Handbook.original(self) -> Tree { Tree.nested(@rest.map(draft => draft.nesting)) }
 
-pub fn Handbook.pick(self, choice: u8) -> Size { choice % (@rest.size + 1) }
+fn Handbook.pick(self, choice: u8) -> Size { choice % (@rest.size + 1) }
 
 fn Handbook.number(self, tree: Tree, id: Int) -> Text? {
   tree.number(id, if @starts_at_nine { 9 } else { 1 })
@@ -68,21 +68,63 @@ pub fn Handbook.keeps_number(self, tree: Tree, id: Int) -> Bool {
 }
 
 // Picks the chapter that a section is in, in the original.
-pub fn Handbook.chapter_of(self, choice: u8) -> u8 {
+fn Handbook.chapter_of(self, choice: u8) -> u8 {
   above = @original().order()[..@pick(choice) + 1]
   u8(above.last_where(id => @original().depth(id) == 1) else panic("section 0 is a chapter"))
 }
 
 // Returns the section that a number with no dot may mean, beside a section's chapter.
-pub fn Handbook.meant_in_chapter(self, choice: u8, number: Int) -> Size? {
+fn Handbook.meant_in_chapter(self, choice: u8, number: Int) -> Size? {
   ids = @original().order()
   id = ids.first_where(id => @old_number(id) == "{@old_number(@chapter_of(choice))}.{number}")
     else ids.first_where(id => @old_number(id) == "{number}")
   Size.of(try id)
 }
 
-fn Handbook.cited(self, tree: Tree, choice: u8) -> Text {
-  @number(tree, @pick(choice)) else "??{@old_number(@pick(choice))}"
+// Lists a remark's numbers from left to right. A link and its label have one between them.
+pub fn Handbook.numbers(self, placed: Placed) -> List<Number> {
+  found: List<(Sort, Size?)> = match placed.remark {
+    :reference(to) | :in_html(to) | :code(to) => [(:reference, @pick(to))]
+    :list(a, b, c) => [(:reference, @pick(a)), (:reference, @pick(b)), (:reference, @pick(c))]
+    :range(from, to) => [(:reference, @pick(from)), (:reference, @pick(to))]
+    :link(to, _) => [(:link, @pick(to))]
+    :doubtful(to) => [(:doubtful, @pick(to))]
+    :in_chapter(inside, number, is_chapter_first) => {
+      chapter: (Sort, Size?) = (:reference, @pick(@chapter_of(inside)))
+      counted: (Sort, Size?) = (:doubtful, @meant_in_chapter(inside, number))
+      if is_chapter_first { [chapter, counted] } else { [counted, chapter] }
+    }
+    :dangling(_) => [(:reference, none)]
+    :defines(_) | :uses(_) | :subheading => []
+  }
+
+  List.filled_by(found.size, nth => Number {
+    line: placed.line,
+    nth,
+    sort: found[nth].0,
+    named: found[nth].1.map(id => Int(id)),
+  })
+}
+
+// Whether the number that's beside a chapter means a section directly in what that one means.
+pub fn is_in_its_chapter(tree: Tree, numbers: [Number]) -> Bool {
+  (counted, chapter) = if numbers[0].sort is :doubtful {
+    (numbers[0], numbers[1])
+  } else {
+    (numbers[1], numbers[0])
+  }
+
+  tree.meant(counted) is some(id)
+    and tree.order().has(id)
+    and tree.meant(chapter) == tree.parent(id)
+}
+
+fn Handbook.written(self, tree: Tree, number: Number, was: Str) -> Text {
+  @number(tree, tree.meant(number) else return was) else "??{was}"
+}
+
+fn Handbook.cited(self, tree: Tree, number: Number) -> Text {
+  @written(tree, number, @old_number(number.named else panic("it names a section")))
 }
 
 fn Handbook.marks(self, depth: Int) -> Text {
@@ -90,16 +132,26 @@ fn Handbook.marks(self, depth: Int) -> Text {
 }
 
 // `depth` is that of the section that it's in, or none at the front and the back.
-fn Handbook.paragraph(self, tree: Tree, remark: Remark, depth: Int?) -> Text {
-  match remark {
-    :reference(to) => "It weighs 0.5 kg,  see section {@cited(tree, to)}\t"
-    :list(a, b, c) => "Sections {@cited(tree, a)}, {@cited(tree, b)} and {@cited(tree, c)} apply."
-    :in_html(to) => "<i>Section</i>&#160;<b>{@cited(tree, to)}</b> applies."
-    :range(from, to) => "Read §§ {@cited(tree, from)} to {@cited(tree, to)}."
+fn Handbook.paragraph(self, tree: Tree, placed: Placed, depth: Int?) -> Text {
+  numbers = @numbers(placed)
+  match placed.remark {
+    :reference(_) => "It weighs 0.5 kg,  see section {@cited(tree, numbers[0])}\t"
+    :list(_, _, _) => {
+      cited = numbers.map(number => @cited(tree, number))
+      "Sections {cited[0]}, {cited[1]} and {cited[2]} apply."
+    }
+    :in_html(_) => "<i>Section</i>&#160;<b>{@cited(tree, numbers[0])}</b> applies."
+    :range(_, _) => "Read §§ {@cited(tree, numbers[0])} to {@cited(tree, numbers[1])}."
     :link(to, form) => {
       file = if @links_name_file { file_name } else { "" }
-      address = "{file}#{@cited(tree, to).replace(".", "")}-t{@pick(to)}"
-      label = "{@cited(tree, to)} T{@pick(to)}"
+      target = if tree.meant(numbers[0]) is some(id) and tree.order().has(id) {
+        id
+      } else {
+        @pick(to)
+      }
+
+      address = "{file}#{@cited(tree, numbers[0]).replace(".", "")}-t{target}"
+      label = "{@cited(tree, numbers[0])} T{@pick(to)}"
       match form {
         :inline => "[{label}]({address})"
         :definition => "[r]: {address}"
@@ -107,9 +159,16 @@ fn Handbook.paragraph(self, tree: Tree, remark: Remark, depth: Int?) -> Text {
         :labeled_html => "<a href=\"{address}\">{label}</a>"
       }
     }
-    :doubtful(to) => "Mind clause {@old_number(@pick(to))}."
-    :in_chapter(inside, number, is_chapter_first) => {
-      chapter = "chapter {@cited(tree, @chapter_of(inside))}"
+    :doubtful(_) => "Mind clause {@cited(tree, numbers[0])}."
+    :in_chapter(_, was, is_chapter_first) => {
+      chapter = "chapter {@cited(tree, numbers[if is_chapter_first { 0 } else { 1 }])}"
+      whole = @written(tree, numbers[if is_chapter_first { 1 } else { 0 }], "{was}")
+      number = if is_in_its_chapter(tree, numbers) {
+        whole.cut_last('.').1 else ""
+      } else {
+        whole[..]
+      }
+
       if is_chapter_first {
         "In {chapter}, section {number}."
       } else {
@@ -118,26 +177,32 @@ fn Handbook.paragraph(self, tree: Tree, remark: Remark, depth: Int?) -> Text {
     }
     :dangling(parent) => {
       number = "{@old_number(@pick(parent))}.{@original().children[@pick(parent)].size + 1}"
+      if tree.answers.has(numbers[0]) {
+        return "There was a section {@written(tree, numbers[0], number)}."
+      }
+
       is_taken = tree.order().any(id => @number(tree, id) == number)
       "There was a section {if is_taken { "??" } else { "" }}{number}."
     }
     :defines(term) => "A **{term.words()}** is a thing."
     :uses(term) => "Check your {term.words().upper_ascii()}s."
     :subheading => "{@marks((depth else 6) + 1)} 1. First"
-    :code(to) => "```\n# 1 **shift**\nsection {@cited(tree, to)}\n```"
+    :code(_) => "```\n# 1 **shift**\nsection {@cited(tree, numbers[0])}\n```"
   }
 }
 
 pub fn Term.words(self) -> Text { @name.replace("_", " ") }
 
 // Each paragraph has an empty line above it.
-fn Handbook.body(self, tree: Tree, remarks: [Remark], depth: Int?) -> List<Text> {
-  remarks.map(remark => "\n{@paragraph(tree, remark, depth)}")
+fn Handbook.body(self, tree: Tree, home: Home, depth: Int?) -> List<Text> {
+  @placed()
+    .filter(placed => placed.home == home)
+    .map(placed => "\n{@paragraph(tree, placed, depth)}")
 }
 
 pub fn Handbook.text(self, tree: Tree) -> Text {
   var lines: List<Text> = [if @has_title { "# Handbook" } else { "Welcome." }]
-  lines.append(@body(tree, @front, none))
+  lines.append(@body(tree, :front, none))
   if @has_front_matter {
     lines.insert(0, "---\n# 1 is a draft")
     lines.push("...")
@@ -145,12 +210,12 @@ pub fn Handbook.text(self, tree: Tree) -> Text {
 
   for id in tree.order() {
     lines.push("{@marks(tree.depth(id))} {@number(tree, id) else ""} T{id}")
-    lines.append(@body(tree, @remarks(id), tree.depth(id)))
+    lines.append(@body(tree, :section(id), tree.depth(id)))
   }
 
-  if @back is some(remarks) {
+  if @back is not none {
     lines.push("{@marks(1)} Index")
-    lines.append(@body(tree, remarks, none))
+    lines.append(@body(tree, :back, none))
   }
 
   keeps_last_line = @back is not none or tree.order().has(@rest.size)

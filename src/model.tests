@@ -3,10 +3,30 @@
 import ./outline { Side, Step }
 
 // A section is picked by its position in the outline, counting round again from the top.
-pub type Action = step(u8, Step) | move_far(u8, target: u8, Side) | delete(u8) | undo | redo
+pub type Action =
+  | step(u8, Step)
+  | move_far(u8, target: u8, Side)
+  | delete(u8)
+  | replace(u8, successor: u8)
+  // It picks one of the numbers that have a warning in the same way, in the original's order.
+  | answer(u8, Key)
+  | undo
+  | redo
+
+pub type Key = y | t(u8) | n
+
+pub type Sort = reference | link | doubtful
+
+// A number in the text, which is the `nth` on its line. `named` is the section that had it.
+pub data Number { line: Size, nth: Size, sort: Sort, named: Int? }
 
 // The subsections of each section, in order. The chapters are those of `root`.
-pub data Tree { children: Map<Int, List<Int>> }
+pub data Tree {
+  children: Map<Int, List<Int>>,
+  // The section that the writer gave for each number, or none if she said that it has none.
+  answers: Map<Number, Int?> = Map(),
+  successors: Map<Int, Int> = Map(),
+}
 
 const root = -1
 
@@ -45,7 +65,7 @@ pub fn Tree.number(self, id: Int, first_chapter: Int) -> Text? {
   "{try @number(@parent(id), first_chapter)}.{@rank(id) + 1}"
 }
 
-fn Tree.parent(self, id: Int) -> Int {
+pub fn Tree.parent(self, id: Int) -> Int {
   @children.keys().first_where(parent => @children[parent].has(id)) else panic("it's deleted")
 }
 
@@ -55,7 +75,38 @@ fn Tree.rank(self, id: Int) -> Int { @children[@parent(id)].find(id) else panic(
 fn Tree.without(self, id: Int) -> Tree {
   var children = copy @children
   children[@parent(id)].retain(child => child != id)
-  Tree { children }
+  Tree { ..self, children }
+}
+
+fn Tree.replaced(self, id: Int, successor: Int) -> Tree? {
+  if @branch(id).has(successor) { return none }
+  var tree = @without(id)
+  for gone in @branch(id) { tree.successors[gone] = successor }
+  tree
+}
+
+fn Tree.answered(self, number: Number, key: Key) -> Tree? {
+  var tree = copy self
+  tree.answers[number] = match key {
+    :y if @is_in_doubt(number) => number.named
+    :t(choice) => @pick(choice)
+    :n if number.sort is not :link => none
+    else => return none
+  }
+
+  tree
+}
+
+pub fn Tree.is_in_doubt(self, number: Number) -> Bool {
+  number.sort is :doubtful and not @answers.has(number)
+}
+
+// Returns the section that a number is sure to mean, even if that's deleted.
+pub fn Tree.meant(self, number: Number) -> Int? {
+  if @is_in_doubt(number) { return none }
+  var id = try (if @answers.has(number) { @answers[number] } else { number.named })
+  while @successors.get(id) is some(next) { id = next }
+  id
 }
 
 // `rank` counts the siblings that come before it once it's there.
@@ -100,13 +151,16 @@ pub fn History.new(tree: Tree) -> History { History { versions: [tree] } }
 
 pub fn History.tree(self) -> Tree { @versions[@now] }
 
-// Returns false if the action is refused.
-pub fn History.apply(edit self, action: Action) -> Bool {
+// Returns false if the action is refused. `open` has the numbers that a key may answer.
+pub fn History.apply(edit self, action: Action, open: [Number] = []) -> Bool {
   tree = @tree()
   match action {
     :step(choice, step) => @add(tree.stepped(tree.pick(choice), step))
     :move_far(choice, target, side) => @add(tree.beside(tree.pick(choice), tree.pick(target), side))
     :delete(choice) => @add(tree.without(tree.pick(choice)))
+    :replace(choice, successor) => @add(tree.replaced(tree.pick(choice), tree.pick(successor)))
+    :answer(choice, key) =>
+      not open.is_empty() and @add(tree.answered(open[choice % open.size], key))
     :undo => @go_to(@now - 1)
     :redo => @go_to(@now + 1)
   }

@@ -4,7 +4,8 @@ import ./advice
 import ./document { Document }
 import ./editor { Editor }
 import ./handbooks { Handbook, file_name }
-import ./model { Action, History, Tree }
+import ./model { Action, History, Key, Tree }
+import ./questions { Reply }
 import ./rewrite
 
 fn select(edit editor: Editor, choice: u8) { editor.select(choice % editor.outline.entries.size) }
@@ -26,9 +27,32 @@ fn perform(edit editor: Editor, action: Action) -> Bool {
       editor.confirm_deletion()
       true
     }
+    :replace(choice, successor) => {
+      select(edit editor, choice)
+      editor.propose_deletion()
+        and editor.confirm_deletion_for(successor % editor.outline.entries.size)
+    }
+    :answer(choice, key) => answer(edit editor, choice, key)
     :undo => editor.undo()
     :redo => editor.redo()
   }
+}
+
+fn answer(edit editor: Editor, choice: u8, key: Key) -> Bool {
+  open = editor.warnings.value
+    .filter(warning => warning.problem is :left_alone(_) | :dangling | :target_deleted(_))
+    .sorted_by(warning => (warning.spot.line, warning.spot.offset))
+  if open.is_empty() { return false }
+  reply: Reply = match key {
+    :y => :confirm
+    :t(target) => :point_at(editor.outline.entries[target % editor.outline.entries.size].id)
+    :n => :dismiss
+  }
+
+  editor.answer(
+    editor.warnings.value.find(open[choice % open.size]) else panic("it's listed"),
+    reply,
+  )
 }
 
 type Choices = List<u8> where it.size <= 12
@@ -69,7 +93,8 @@ test "after each action, the text and the table are the model's" (
   var editor = Editor.new(Document.read(handbook.text(history.tree()), file_name))
   expect_saved_as(editor, handbook, history.tree())
   for action in actions {
-    expect perform(edit editor, action) == history.apply(action)
+    expect perform(edit editor, action)
+      == history.apply(action, advice.open_numbers(handbook, history.tree()))
     expect_saved_as(editor, handbook, history.tree())
   }
 
@@ -103,7 +128,8 @@ test "after each action, the warnings and the list for any deletion are the mode
   var editor = Editor.new(Document.read(handbook.text(history.tree()), file_name))
   expect_told(edit editor, handbook, history.tree())
   for action in actions {
-    expect perform(edit editor, action) == history.apply(action)
+    expect perform(edit editor, action)
+      == history.apply(action, advice.open_numbers(handbook, history.tree()))
     expect_told(edit editor, handbook, history.tree())
   }
 }
