@@ -35,9 +35,8 @@ test "the last branch can't be deleted" {
   expect not editor.propose_deletion()
 }
 
-test "any pieces of Markdown can be opened, moved, deleted, described and saved" (
-  choices: List<u8>,
-) {
+// The first chapter's heading is followed by any of these pieces.
+fn jumble(choices: [u8]) -> Text {
   lines = ["\n# 2 A", "\n## 1.1 ", "\n### ", "\n# ", "\n", "\n\n", "    ", "```", "<!--", "-->"]
   marks = ["[", "]", "](", ")", "]:", "[^", "\\", "<a id=", "<a href=", ">", "</a>", "\"", "\{#"]
   links = ["#1-a", "#2-a-1", "#a", "#??", "%31", "[1]: #1-a", "[section 1]", "[1 A](#1-a)"]
@@ -46,7 +45,13 @@ test "any pieces of Markdown can be opened, moved, deleted, described and saved"
   others = ["\n---\n", "<b", "</b>", "&#160;", "a.md#1-a", " of chapter ", "chapter ", "[1][1]"]
   pieces = lines[..] + marks[..] + links[..] + numbers[..] + words[..] + others[..]
   start = each("# 1 A", "---\n# 1 A")
-  text = start + choices.map(choice => pieces[choice % pieces.size]).join("") + "\n# 3 B\n"
+  start + choices.map(choice => pieces[choice % pieces.size]).join("") + "\n# 3 B\n"
+}
+
+test "any pieces of Markdown can be opened, moved, deleted, described and saved" (
+  choices: List<u8>,
+) {
+  text = jumble(choices)
   var editor = Editor.new(Document.read(text, "a.md") catch _ { return })
   _ = editor.step(each(Step.down, Step.demote))
   if editor.propose_deletion() {
@@ -67,4 +72,31 @@ test "any pieces of Markdown can be opened, moved, deleted, described and saved"
 
 fn without_numbers(text: [u8]) -> List<u8> {
   text.filter(byte => not byte.is_digit() and byte is not '#' | '.' | '-' | '_' | '?').sorted()
+}
+
+type Replies = List<(u8, u8)> where it.size <= 6
+
+test "any warnings about them can be answered, and undo brings back the same bytes" (
+  choices: List<u8>,
+  replies: Replies,
+) {
+  // The pieces come after the first chapter, so that they outlive it.
+  text = "# 1 A\n## 1.1\n# 2 C\n# 4 D {jumble(choices).cut_text("# 1 A").1 else ""}"
+  var editor = Editor.new(Document.read(text, "a.md") catch _ { return })
+  unchanged = rewrite.new_text(editor.document.value, editor.outline.value)
+  expect editor.propose_deletion()
+  if each(true, false) { editor.confirm_deletion() } else { expect editor.confirm_deletion_for(2) }
+
+  for (index, key) in replies {
+    if editor.warnings.value.is_empty() { break }
+    reply: Reply = [Reply.confirm, :dismiss, :point_at(2), :point_at(3)][key % 4]
+    _ = editor.answer(index % editor.warnings.value.size, reply)
+    _ = rewrite.new_text(editor.document.value, editor.outline.value)
+    for warning in editor.warnings.value {
+      _ = wording.warning(editor, warning) + wording.quote(editor.document.value, warning.spot)
+    }
+  }
+
+  while editor.undo() {}
+  expect rewrite.new_text(editor.document.value, editor.outline.value) == unchanged
 }

@@ -3,6 +3,7 @@
 import ./document { Document }
 import ./editor { Editor }
 import ./outline { Side }
+import ./questions { Reply }
 import ./rewrite
 
 // Lists each heading's anchor and name. As on GitHub, a repeated anchor gets -1, -2 and so on.
@@ -12,7 +13,7 @@ fn anchors_in(text: Str, dot: Str) -> List<(Text, Text)> {
   for at, line in lines {
     if not line.starts_with("#") { continue }
     words = without_links(line.trim_start_chars("#").trim().lower_ascii())
-    slug = words.replace(". ", " ").replace(".", dot).replace(" ", "-")
+    slug = words.replace("?", "").replace(". ", " ").replace(".", dot).replace(" ", "-")
     earlier = seen.get(slug) else 0
     found.push((if earlier == 0 { copy slug } else { "{slug}-{earlier}" }, copy lines[at + 1]))
     seen.increment(slug)
@@ -163,4 +164,81 @@ test "however a renderer names a heading, its link is repaired or has a warning"
 
 test "a link to the top of the page needs no heading" {
   expect not has_warning(Editor.new(Document.read("[x](#{each("", "top", "Top")})\n# 1\n")), 0)
+}
+
+type Turn = move(u8, u8, Side) | yes(u8) | no(u8) | point(u8, target: u8) | undo
+type Turns = List<Turn> where it.size <= 12
+
+fn take_turn(edit editor: Editor, turn: Turn) {
+  (choice, reply): (u8, Reply) = match turn {
+    :move(from, to, side) => return move_all(edit editor, [(from, to, side)])
+    :undo => {
+      _ = editor.undo()
+      return
+    }
+    :yes(index) => (index, :confirm)
+    :no(index) => (index, :dismiss)
+    :point(index, target) => (index, :point_at(target % editor.outline.entries.size))
+  }
+
+  count = editor.warnings.value.size
+  if count > 0 { _ = editor.answer(choice % count, reply) }
+}
+
+test "no answer takes a link from its heading, whatever numbers the headings have" (
+  choices: List<u8>,
+  turns: Turns,
+) {
+  wordings = ["1.1", "1.2", "2.1", "clause 2", "section 9", "section 2 of chapter 1", "1.1 to 1.2"]
+  shapes = [
+    "# 1 A", "### Past @", "### Past @", "### Past @", "## 1.1 B @", "## 1.2 C", "# 2 D @",
+    "## 2.1 E",
+  ]
+  headings = List.filled_by(shapes.size, at => {
+    shapes[at].replace("@", wordings[(choices.get(at) else 0) % wordings.size])
+  })
+
+  var editor = with_links(named(headings), "")
+  expect editor.step(:down)
+  for turn in turns {
+    take_turn(edit editor, turn)
+    for link, name in destinations(editor, "") {
+      expect name == "H{link}" and not has_warning(editor, link)
+    }
+  }
+}
+
+// Whether the name that's used on line k still has the definition whose title is Dk, or one that
+// leads to the same heading.
+fn has_its_definition(text: Str, k: Size) -> Bool {
+  lines = text.lines()
+  name = lines[k].trim_prefix("See ").trim_suffix(".")
+  own = lines.first_where(line => line.ends_with("'D{k}'")) else panic("it's kept")
+  first = lines.first_where(line => line.starts_with("{name}: ")) else return false
+  is_same_heading = not name.has('^') and own.has('#') and first.has('#')
+  own.starts_with("{name}: ") and (first == own or is_same_heading)
+}
+
+// A move alone can give a name the spelling of one that has a doubtful number, as README.md says.
+test "no answer takes a name from its definition" (choices: List<u8>, turns: Turns) {
+  all = [
+    "1.1", "1.2", "2.1", "1", "2", "section 1", "section 2", "section 3", "1.1 B", "^1.1", "^1.2",
+  ]
+  var names = List<Str>()
+  for choice in choices { names.push_unique(all[choice % all.size]) }
+  uses = names.map(name => "See [{name}].\n").join("")
+  definitions = List.filled_by(names.size, at => {
+    "\n[{names[at]}]: {if at % 2 == 0 { "d{at}.md" } else { "#11-b" }} 'D{at}'"
+  })
+
+  text = "{uses}# 1 A\n## 1.1 B\n## 1.2 C\n# 2 D\n## 2.1 E\n# Index\n{definitions.join("")}\n"
+  var editor = Editor.new(Document.read(text))
+  expect editor.step(:down)
+  for turn in turns {
+    take_turn(edit editor, turn)
+    unanswered = rewrite.new_text(Document.read(text), editor.outline.value).utf8_lossy()
+    for k in 0..names.size {
+      expect has_its_definition(saved(editor), k) or not has_its_definition(unanswered, k)
+    }
+  }
 }

@@ -135,7 +135,8 @@ test "a section that goes into a fold stays in sight" {
 test "whatever is pressed, a section leaves only when its deletion is confirmed" (
   choices: List<u8>,
 ) {
-  var app = open(handbook), session = ui.Session.new(each((80, 24), (12, 5)))
+  var app = open(handbook + each("", "\nsection 9, 2.1"))
+  var session = ui.Session.new(each((80, 24), (12, 5)))
   _ = render(edit session, edit app)
   for choice in choices.first_items(40) {
     events = session.active_events()
