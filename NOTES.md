@@ -75,6 +75,7 @@
 - A label's words are just the old title if they differ from it only in case, punctuation, and a number or a `section 4.2` in front.
 - A number within a chapter goes by the section that the chapter's number now means, even if that's no longer a chapter. If that number means none, it's written whole.
 - A range with a doubtful end counts as a range once either end is answered, and stops being one if either gets `n`. It's compared with what it covered in FILE, where an end that no section had counts as the first section chosen for it.
+- An id such as `{#rule-4.2}` counts as a name, so the links to it change with a number that's settled in it.
 - Two names may be written alike if both lead to the same section. If a name that got `n` would read like another, the other's number is the one that's kept behind `??`.
 
 ### Saving

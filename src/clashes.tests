@@ -55,3 +55,13 @@ test "a link to a heading that has the name changes along with it" {
   desk.answer("y")
   expect desk.body() == with_names(body, "??1.1", "1.2").replace("C", "??11")
 }
+
+test "two ids aren't made alike either" {
+  body = "<p id='r-A'> <p id='r-B'> [x](#r-A) [y](#r-B)"
+  var desk = Desk(with_names(body, "1.1", "1.2"))
+  desk.at(rates, "J")
+  desk.answer("y")
+  expect desk.body() == with_names(body, "??1.1", "1.2")
+  desk.answer("jjy")
+  expect desk.outcome() == (with_names(body, "1.2", "1.1"), [])
+}

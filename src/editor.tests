@@ -43,7 +43,8 @@ fn jumble(choices: [u8]) -> Text {
   numbers = ["1", "1.1", "2. ", "-", "section ", "sections ", " to ", " and ", "(", "§"]
   words = [" ", "**", "_", "&a;", "é", "a"]
   others = ["\n---\n", "<b", "</b>", "&#160;", "a.md#1-a", " of chapter ", "chapter ", "[1][1]"]
-  pieces = lines[..] + marks[..] + links[..] + numbers[..] + words[..] + others[..]
+  ids = ["\{#r-1.1}", "#r-1.1", "<a id=1-1>", "#1-1"]
+  pieces = lines[..] + marks[..] + links[..] + numbers[..] + words[..] + others[..] + ids[..]
   start = each("# 1 A", "---\n# 1 A")
   start + choices.map(choice => pieces[choice % pieces.size]).join("") + "\n# 3 B\n"
 }

@@ -123,7 +123,7 @@ pub data Passage {
   slots: List<Slot>,
   heading_links: List<HeadingLink> = [],
   section_links: List<SectionLink> = [],
-  // Each place with a link's name that has a number in it.
+  // Each place with a link's name, or an id, that has a number in it.
   numbered_names: List<Span> = [],
   name_uses: List<NameUse> = [],
 }

@@ -19,6 +19,9 @@ fn Scan.id_of(self, number: Span) -> NumberId {
 // The 4.2 of [4.2 Sick leave](#42-sick-leave). In [4.2 Sick leave] alone, the label is a name too.
 type LabelNumber { token: Token, id: SectionId, is_name: Bool }
 
+// One of the places with a name or an id, and a slot for each number in that.
+type NumberedName { span: Span, slots: List<Slot> }
+
 fn Source.passage(self, span: Span, first_line: Size, heading_slots: [Slot]) -> Passage {
   claim span.end <= @text.size and result.bytes == @text[span.start..span.end]
 
@@ -31,12 +34,16 @@ fn Source.passage(self, span: Span, first_line: Size, heading_slots: [Slot]) -> 
   plain = with_stars(with_nbsp(bytes))
   all_tokens = tokens.split(plain, first_line)
   named_links = @names.links_in(bytes)
-  in_names = name_slots(all_tokens, named_links)
+  links = hyperlinks.find(plain)
+  numbered_names = named_links.filter_map(
+    link => numbered_name(link.name, link.definition.position, tokens.within(all_tokens, link.name))
+  ) + @numbered_ids(plain, all_tokens, links)
+  in_names = numbered_names.flat_map(name => name.slots)
   scan = Scan {
     bytes: plain,
     start: span.start,
     tokens: all_tokens,
-    links: hyperlinks.find(plain),
+    links,
     named_links,
     name_ids: Map.of(in_names, slot => (slot.span, slot.id)),
   }
@@ -65,9 +72,7 @@ fn Source.passage(self, span: Span, first_line: Size, heading_slots: [Slot]) -> 
     slots,
     heading_links: anchors.heading_links(plain, scan.tokens, scan.links, @index),
     section_links,
-    numbered_names: scan.named_links.map(link => link.name).filter(name => {
-      tokens.within(scan.tokens, name).any(token => token.kind is :number)
-    }),
+    numbered_names: numbered_names.map(name => name.span),
     name_uses: @name_uses(scan, first_line),
   }
 }
@@ -116,17 +121,43 @@ fn label_in(scan: Scan, span: Span) -> Label? {
 }
 
 // A number that's doubtful in one place with a name may not look like a section's in another.
-fn name_slots(all_tokens: [Token], named_links: [NamedLink]) -> List<Slot> {
+fn numbered_name(span: Span, definition: Size, words: [Token]) -> NumberedName? {
   var slots = List<Slot>()
-  for link in named_links {
-    numbers = tokens.within(all_tokens, link.name).filter(token => token.kind is :number)
-    for ordinal, token in numbers {
-      id: NumberId = :in_name(link.definition.position, ordinal)
-      slots.push(Slot { span: token.span, line: token.line, role: :plain, id })
-    }
+  for token in words {
+    if token.kind is not :number { continue }
+    id: NumberId = :in_name(definition, slots.size)
+    slots.push(Slot { span: token.span, line: token.line, role: :plain, id })
   }
 
-  slots
+  if slots.is_empty() { none } else { NumberedName { span, slots } }
+}
+
+// An id such as {#rule-4.2} is a name too, which the links to it have in their addresses.
+fn Source.numbered_ids(
+  self,
+  bytes: [u8],
+  all_tokens: [Token],
+  links: [Hyperlink],
+) -> List<NumberedName> {
+  in_ids = hyperlinks.ids(bytes).filter_map(id => {
+    numbered_name(id, try @names.find_id(bytes[id.start..id.end]), tokens.within(all_tokens, id))
+  })
+
+  in_ids + links.filter_map(link => {
+    fragment = try @index.fragment_of(bytes, link.address)
+    definition = try @names.find_id(fragment)
+    if fragment.starts_with(broken_mark) or @index.find(fragment) is not none { return none }
+
+    start = link.address.end - fragment.size
+    words = tokens.split(fragment, tokens.line_at(all_tokens, link.address.start))
+      .filter(token => not fragment[..token.span.start].ends_with("%"))
+      .map(token => Token {
+        ..token,
+        span: Span { start: start + token.span.start, end: start + token.span.end },
+      })
+
+    numbered_name(Span { start, end: link.address.end }, definition, words)
+  })
 }
 
 // The ??4.2 of [??4.2 Sick leave](#??42-sick-leave) is settled with its link.

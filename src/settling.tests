@@ -104,3 +104,12 @@ test "n keeps a name as it's written in every place" {
   desk.answer(each("n", "jn"))
   expect desk.outcome() == (body, [])
 }
+
+test "a link to an id changes with a number that's settled in it" {
+  body = each("<a id='é-rule-N'></a> Text.", "### Rule \{#é-rule-N}")
+    + "\n[x](#{each("é", "%C3%A9")}-rule-N)"
+  var desk = Desk(body.replace("N", "1.2"))
+  desk.swap()
+  desk.answer("y")
+  expect desk.outcome() == (body.replace("N", "2.2"), [])
+}
