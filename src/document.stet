@@ -1,4 +1,5 @@
-// The text as it was opened, cut into sections. It never changes: an Outline says what's moved.
+// The text as it was opened, cut into sections. It never changes: an Outline says what's moved,
+// and the writer's Choices make a settled copy of it.
 part scanning
 
 import ./anchors
@@ -38,6 +39,8 @@ pub data Document {
   chapter_marks: Size,
   first_chapter: Size,
   index: anchors.Index,
+  // Whether the writer has settled anything. Until then, nothing has to be searched for it.
+  is_settled: Bool = false,
 }
   where sections.size > 0
     and sections[0].level == 1

@@ -15,8 +15,8 @@ data Slug { text: Text, repeats: Size }
 type Writer {
   numbering: Numbering,
   taken: Set<Text>,
-  recounts: Map<Size, Size>,
-  held: Set<NumberId>,
+  recounts: Map<Size, Size> = Map(),
+  held: Set<NumberId> = Set(),
   // These are only made if a link is pointed at another section than it named.
   slugs: Map<SectionId, Slug> = Map(),
 }
@@ -41,13 +41,10 @@ fn Writer.new(document: Document, outline: Outline) -> Writer {
     taken.add(numbering.number(entry.id) else panic("every section of the outline has a number"))
   }
 
-  var writer = Writer {
-    recounts: document.index.recounts(numbering),
-    held: clashes.find(document, numbering),
-    numbering,
-    taken,
-  }
-
+  var writer = Writer { numbering, taken }
+  if not document.is_settled { return writer }
+  writer.recounts = document.index.recounts(writer.numbering)
+  writer.held = clashes.find(document, writer.numbering)
   if has_new_addresses(document) { writer.slugs = writer.all_slugs(document, outline) }
   writer
 }

@@ -55,6 +55,7 @@ pub fn Choices.applied_to(self, original: Frozen<Document>) -> Frozen<Document> 
     }),
     back: @passage(original.back, original.sections, has_suffixes),
     index,
+    is_settled: true,
   })
 }
 

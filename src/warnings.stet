@@ -72,7 +72,7 @@ pub fn find(document: Document, links: [Link], numbering: Numbering) -> List<War
   }
 
   warnings.append(shared_anchors(document, numbering))
-  warnings.append(left_by_choices(document, numbering))
+  if document.is_settled { warnings.append(left_by_choices(document, numbering)) }
   warnings
 }
 

@@ -1,5 +1,8 @@
 #!/usr/bin/env python3
-"""Moves the first chapter of a long handbook to its end, and checks every byte of the result."""
+"""Moves the first chapter of a long handbook to its end, and then deletes it with a successor.
+
+It checks every byte of both results.
+"""
 import sys
 import time
 from pathlib import Path
@@ -11,15 +14,20 @@ SECTIONS = 50
 FILLER = "The rest of this paragraph is here to give the section a likely length.\r\n" * 6
 
 
-def handbook(order):
+def handbook(order, successor=None):
     """Each section refers and links to one in the next chapter, and uses a term from the one before."""
     number = {chapter: place + 1 for place, chapter in enumerate(order)}
     parts = []
     for chapter in order:
         parts.append(f"# {number[chapter]} Chapter{chapter}\r\n\r\n")
         for section in range(1, SECTIONS + 1):
-            target = f"{number[(chapter + 1) % CHAPTERS]}.{section}"
-            anchor = f"#{target.replace('.', '')}-rule-c{(chapter + 1) % CHAPTERS}c"
+            following = (chapter + 1) % CHAPTERS
+            if following in number:
+                target = f"{number[following]}.{section}"
+                anchor = f"#{target.replace('.', '')}-rule-c{following}c"
+            else:
+                target = number[successor]
+                anchor = f"#{target}-chapter{successor}"
             parts.append(
                 f"## {number[chapter]}.{section} Rule c{chapter}c\r\n\r\n"
                 f"A **term{chapter}x{section}** is like a term{chapter - 1}x{section}, "
@@ -44,8 +52,14 @@ timed("list referrers", "d", then_shows="250 places")
 timed("fold and go to the end", "nzm\x1b[F", then_shows=f"Chapter{CHAPTERS - 1}")
 timed("move", "a", then_shows="50 warnings")
 timed("save", "s", then_shows="Saved")
-terminal.quit()
 
 assert Path("out.md").read_bytes() == handbook([*range(1, CHAPTERS), 0])
 table = Path("table.tsv").read_text().splitlines()
 assert len(table) == 1 + CHAPTERS * (SECTIONS + 1) and table[1] == f"1\t{CHAPTERS}\tChapter0"
+
+timed("choose a successor", "dt", then_shows="takes")
+timed("delete", "\x1b[H\r", then_shows="Deleted")
+# Only what differs from "Deleted" is drawn.
+timed("save", "s", then_shows="Sav")
+terminal.quit()
+assert Path("out.md").read_bytes() == handbook(range(1, CHAPTERS), successor=1)
