@@ -91,6 +91,8 @@ pub fn Editor.step(edit self, step: Step) -> Bool {
     none => not result and identical(self, before)
   }
 
+  claim @choices == before.choices
+
   place = @outline.place_after(@selected, step) else return false
   @move_to(place)
   true
@@ -105,6 +107,8 @@ pub fn Editor.put_beside(edit self, target: Size, side: Side) -> Bool {
       result and @outline.entries == before.outline.value.moved(before.selected, to).entries
     none => not result and identical(self, before)
   }
+
+  claim @choices == before.choices
 
   place = @outline.place_beside(@selected, target, side) else return false
   @move_to(place)
@@ -137,6 +141,7 @@ pub fn Editor.confirm_deletion(edit self) {
 
   // Just the branch whose referrers were listed is deleted.
   claim @outline.entries == (old @outline).value.without(old @selected).entries
+  claim @choices == old @choices
 
   @delete(@choices)
 }
@@ -175,6 +180,8 @@ fn Editor.delete(edit self, choices: Frozen<Choices>) {
 // Answers the warning at this position. Returns false if the reply doesn't apply to it.
 pub fn Editor.answer(edit self, index: Size, reply: Reply) -> Bool {
   require index < @warnings.value.size
+  claim @outline.entries == old @outline.entries
+  claim result or identical(self, old self)
 
   question = questions.about(@document.value, @warnings.value[index]) else return false
   choices = question.answered(reply, @choices.value) else return false

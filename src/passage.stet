@@ -40,7 +40,19 @@ pub data Chapter { id: NumberId, section: SectionId? }
 
 // Returns the number as it's written, or none if its section is deleted.
 pub fn Reference.number(self, numbering: Numbering) -> Text? {
+  claim (result is none) == (numbering.written(@target) is none)
+  claim if result is some(number) { @is_written_as(number, numbering) }
+
   @within_chapter(numbering) else numbering.number(@target)
+}
+
+// Whether a reader who meets this number, beside its chapter's if it has one, finds its section.
+pub spec fn Reference.is_written_as(self, number: [u8], numbering: Numbering) -> Bool {
+  numbering.written(@target) == number
+    or (@chapter?.section is some(id)
+      and numbering.written(id) is some(parent)
+      and numbering.written(@target) == parent + "." + number
+      and not number.has('.'))
 }
 
 // Returns the last part of the section's number, while the section is directly in the chapter.

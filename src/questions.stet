@@ -53,6 +53,17 @@ fn numbers_of(link: SectionLink, passage: Passage) -> List<NumberId> {
 
 // Returns none if the reply doesn't apply.
 pub fn Question.answered(self, reply: Reply, take choices: Choices) -> Choices? {
+  // Its own numbers mean what the writer said, and no other is touched.
+  claim if result is some(after) {
+    after.differs_only_in(old choices, @ids) and every id in @ids {
+      match reply {
+        :confirm => @subject is :doubtful(target, _) and after.given(id) == target
+        :point_at(target) => after.given(id) == target
+        :dismiss => @subject is not :link and after.is_dismissed(id)
+      }
+    }
+  }
+
   for id in @ids {
     match (reply, @subject) {
       (:confirm, :doubtful(target, chapter)) => choices.confirm(id, target, chapter)

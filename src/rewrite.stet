@@ -29,6 +29,7 @@ spec fn is_in_use(numbering: Numbering, number: [u8]) -> Bool {
 
 fn Writer.new(document: Document, outline: Outline) -> Writer {
   claim identical(result.numbering, Numbering.new(outline, document.first_chapter))
+  claim document.is_settled or result.held.is_empty()
 
   numbering = Numbering.new(outline, document.first_chapter)
   var taken = Set<Text>()
@@ -161,16 +162,31 @@ fn Writer.filling(self, role: Role, number_id: NumberId, was: [u8], added_marks:
   // A reference gets the number that's in its section's heading, or else one that no heading has.
   spec broken = if was.starts_with("??") { was } else { "??" + was }
   claim if role is :heading_number(id) { @numbering.written(id) == result }
+  spec is_held = number_id is :in_name(_, _) and @held.has(number_id)
   claim if role is :reference(reference) {
-    result == (@numbering.written(reference.target) else broken)
+    if @numbering.written(reference.target) is none or is_held {
+      result == broken
+    } else {
+      reference.is_written_as(result, @numbering)
+    }
   }
 
   // So does an anchor, with the separator that it had.
   claim if role is :anchor(reference, _) {
-    match @numbering.written(reference.target) {
-      some(number) => result == number.replace(".", separator_in(was))
-      none => result == broken
+    match reference.number(@numbering) {
+      some(number) if not is_held => result == number.bytes.replace(".", separator_in(was))
+      else => result == broken
     }
+  }
+
+  // A link that was pointed at a section that's now deleted is as it was, with its number marked.
+  claim if role is :address(reference, _, number) and @numbering.written(reference.target) is none {
+    result
+      == if was[number.start..].starts_with("??") {
+        was
+      } else {
+        was[..number.start] + "??" + was[number.start..]
+      }
   }
 
   // A number that meant no section is marked exactly when it would now mean one.
@@ -207,7 +223,7 @@ fn Writer.filling(self, role: Role, number_id: NumberId, was: [u8], added_marks:
 
 // Returns none if the number has to be kept as it was.
 fn Writer.number(self, reference: Reference, id: NumberId) -> Text? {
-  if @held.has(id) { none } else { reference.number(@numbering) }
+  if id is :in_name(_, _) and @held.has(id) { none } else { reference.number(@numbering) }
 }
 
 // A number may have its mark already, from an earlier session.

@@ -19,6 +19,22 @@ pub Choices is Equal
 
 pub fn Choices.new() -> Choices { Choices {} }
 
+// The section that now stands for this one.
+pub spec fn Choices.heir(self, id: SectionId) -> SectionId { @successors.get(id) else id }
+
+// The section that the writer gave in her answer for a number.
+pub spec fn Choices.given(self, id: NumberId) -> SectionId? {
+  if @answers.get(id) is some(:means(reference, _)) { reference.target } else { none }
+}
+
+pub spec fn Choices.is_dismissed(self, id: NumberId) -> Bool { @answers.get(id) == :not_ours }
+
+// Whether no other number's answer has changed, and no section's successor.
+pub spec fn Choices.differs_only_in(self, before: Choices, ids: [NumberId]) -> Bool {
+  identical(@successors, before.successors)
+    and every id: NumberId { ids.has(id) or @answers.get(id) == before.answers.get(id) }
+}
+
 // Takes a doubtful number for a reference to the section that it may mean.
 pub fn Choices.confirm(edit self, id: NumberId, target: SectionId, chapter: Chapter?) {
   @answers[id] = :means(Reference { target, origin: :confirmed, chapter }, target)
@@ -35,6 +51,18 @@ pub fn Choices.point(edit self, id: NumberId, target: SectionId, chapter: Chapte
 pub fn Choices.dismiss(edit self, id: NumberId) { @answers[id] = :not_ours }
 
 pub fn Choices.succeed(edit self, deleted: Set<SectionId>, successor: SectionId) {
+  // Whatever led into the deleted part now leads to the successor, and nothing else has changed.
+  claim every id: SectionId {
+    @heir(id)
+      == if deleted.has(id) or deleted.has((old self).heir(id)) {
+        successor
+      } else {
+        (old self).heir(id)
+      }
+  }
+
+  claim identical(@answers, old @answers)
+
   for _, edit last in @successors {
     if deleted.has(last) { last = successor }
   }
@@ -43,6 +71,17 @@ pub fn Choices.succeed(edit self, deleted: Set<SectionId>, successor: SectionId)
 }
 
 pub fn Choices.applied_to(self, original: Frozen<Document>) -> Frozen<Document> {
+  claim if identical(self, Choices.new()) { identical(result, original) }
+
+  // Every passage keeps its bytes, and every section what the table says of it.
+  claim @settles(original.front, result.front) and @settles(original.back, result.back)
+  claim result.sections.size == original.sections.size
+  claim every id, was in original.sections {
+    @settles(was.passage, result.sections[id].passage)
+      and result.sections[id].old_number == was.old_number
+      and result.sections[id].title == was.title
+  }
+
   if @answers.is_empty() and @successors.is_empty() { return original }
   index = original.index.with_roles(number => @role(number.id, number.role))
   has_suffixes = index.has_settled_heading()
@@ -59,7 +98,31 @@ pub fn Choices.applied_to(self, original: Frozen<Document>) -> Frozen<Document> 
   })
 }
 
+// Whether a passage has the same bytes, and each of its numbers means what the choices say.
+spec fn Choices.settles(self, was: Passage, now: Passage) -> Bool {
+  now.bytes == was.bytes and every slot in now.slots {
+    slot.role is :address(_, _, _) | :suffix(_) or any earlier in was.slots {
+      slot.span == earlier.span and @makes(earlier.id, earlier.role, slot.role)
+    }
+  }
+}
+
+// A number gets a new meaning only from its own answer, or from its section's successor.
+spec fn Choices.makes(self, id: NumberId, was: Role, now: Role) -> Bool {
+  if @is_dismissed(id) { return now is :dismissed }
+  worded: SectionId? = match was {
+    :reference(reference) | :anchor(reference, _) => reference.target
+    :echo(some(target), _) if @successors.has(target) => target
+    else => none
+  }
+
+  meant = (@given(id) else worded) else return now == was
+  now is :reference(settled) | :anchor(settled, _) and settled.target == @heir(meant)
+}
+
 fn Choices.passage(self, passage: Passage, sections: [Section], has_suffixes: Bool) -> Passage {
+  claim @settles(passage, result)
+
   addresses = passage.section_links.filter_map(link => @new_address(passage, link))
   replaced = addresses.map(address => address.span)
   heading_links = passage.heading_links.filter(link => not is_in_any(replaced, link.suffix.end - 1))
@@ -113,6 +176,9 @@ fn Choices.section_link(
 
 // Returns none while a link leads to the section that it named.
 fn Choices.new_target(self, link: SectionLink) -> Reference? {
+  spec chosen = (@given(link.id) else link.section).map(id => @heir(id))
+  claim result?.target == if chosen == link.section { none } else { chosen }
+
   reference = try @meaning(link.id, link.section.map(target => Reference { target }))
   if reference.target == link.section { none } else { reference }
 }
@@ -126,6 +192,8 @@ fn Choices.new_address(self, passage: Passage, link: SectionLink) -> Slot? {
 }
 
 fn Choices.role(self, id: NumberId, was: Role) -> Role {
+  claim @makes(id, was, result)
+
   if @answers.get(id) == :not_ours { return :dismissed }
   match was {
     :anchor(reference, label) => :anchor(@meaning(id, reference) else return was, label)
