@@ -159,6 +159,12 @@ pub fn Editor.confirm_deletion_for(edit self, successor: Size) -> Bool {
     identical(self, before)
   }
 
+  claim if result {
+    every at in before.selected..before.outline.value.branch_end(before.selected) {
+      @choices.value.heir(before.outline.entries[at].id) == before.outline.entries[successor].id
+    }
+  }
+
   end = @outline.branch_end(@selected)
   if @selected <= successor < end { return false }
   var choices = @choices.value

@@ -20,6 +20,8 @@ pub fn Span.has(self, at: Size) -> Bool { @start <= at < @end }
 
 // The spans are in order. If they overlap, only the last one that has begun counts.
 pub fn is_in_any(spans: [Span], at: Size) -> Bool {
+  claim if result { spans.any(span => span.has(at)) }
+
   spans.get(spans.partition_point(span => span.start <= at) - 1) is some(span) and span.has(at)
 }
 

@@ -100,10 +100,30 @@ pub fn Choices.applied_to(self, original: Frozen<Document>) -> Frozen<Document> 
 
 // Whether a passage has the same bytes, and each of its numbers means what the choices say.
 spec fn Choices.settles(self, was: Passage, now: Passage) -> Bool {
-  now.bytes == was.bytes and every slot in now.slots {
-    slot.role is :address(_, _, _) | :suffix(_) or any earlier in was.slots {
-      slot.span == earlier.span and @makes(earlier.id, earlier.role, slot.role)
+  now.bytes == was.bytes
+    and (every slot in now.slots {
+      slot.role is :suffix(_)
+        or @is_pointed_link(slot, was)
+        or any earlier in was.slots { @turns(earlier, slot) }
+    })
+    and every earlier in was.slots {
+      any slot in now.slots {
+        @turns(earlier, slot) or (@is_pointed_link(slot, was) and slot.span.has(earlier.span.start))
+      }
     }
+}
+
+spec fn Choices.turns(self, was: Slot, now: Slot) -> Bool {
+  now.span == was.span and @makes(was.id, was.role, now.role)
+}
+
+// Whether a slot is the anchor of a link that the writer has pointed away from its own section.
+spec fn Choices.is_pointed_link(self, slot: Slot, passage: Passage) -> Bool {
+  slot.role is :address(reference, _, _) and any link in passage.section_links {
+    link.fragment == slot.span
+      and reference.target != link.section
+      and (@given(link.id) else link.section) is some(chosen)
+      and reference.target == @heir(chosen)
   }
 }
 
@@ -126,17 +146,32 @@ fn Choices.passage(self, passage: Passage, sections: [Section], has_suffixes: Bo
   addresses = passage.section_links.filter_map(link => @new_address(passage, link))
   replaced = addresses.map(address => address.span)
   heading_links = passage.heading_links.filter(link => not is_in_any(replaced, link.suffix.end - 1))
-  var slots = addresses
-    + passage.slots
-      .filter(slot => not is_in_any(replaced, slot.span.start))
-      .map(slot => Slot { ..slot, role: @role(slot.id, slot.role), range: @range(slot, passage) })
-  for link in heading_links {
-    if has_suffixes and link.target.repeats is not none {
-      slots.push(Slot { span: link.suffix, line: link.line, role: :suffix(link.target.anchor) })
-    }
+  kept = passage.slots.filter_map(slot => {
+    if is_in_any(replaced, slot.span.start) { return none }
+    Slot { ..slot, role: @role(slot.id, slot.role), range: @range(slot, passage) }
+  })
+
+  suffixes = heading_links.filter_map(link => {
+    if not has_suffixes or link.target.repeats is none { return none }
+    Slot { span: link.suffix, line: link.line, role: :suffix(link.target.anchor) }
+  })
+
+  prove every slot in addresses { @is_pointed_link(slot, passage) }
+  prove every slot in kept {
+    any earlier in passage.slots { @turns(earlier, slot) }
   }
 
+  prove every earlier in passage.slots {
+    (any slot in kept { @turns(earlier, slot) })
+      or any slot in addresses { slot.span.has(earlier.span.start) }
+  }
+
+  spec all_kept = kept
+  spec all_addresses = addresses
+  var slots = addresses + kept + suffixes
   slots.sort_by_int(slot => slot.span.start)
+  prove every slot in all_kept { slots.has(slot) }
+  prove every slot in all_addresses { slots.has(slot) }
   section_links = passage.section_links.map(link => @section_link(link, passage, sections))
   Passage { ..passage, slots, heading_links, section_links }
 }
