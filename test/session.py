@@ -20,3 +20,12 @@ terminal.press("y", then_shows="Saved")
 terminal.quit()
 assert Path("out.md").read_text() == "# 1 Leave\n# 2 Pay\nSee section 1.\n"
 assert Path("table.tsv").read_text() == "old\tnew\ttitle\n1\t2\tPay\n2\t1\tLeave\n"
+
+# A doubtful number is settled in the list of warnings.
+Path("in.md").write_text("# 1 Pay\nSee clause 2.\n# 2 Leave\n")
+terminal = Terminal("in.md", "settled.md", "settled.tsv")
+terminal.press("", then_shows="Leave")
+terminal.press("Jw", then_shows="»2«")
+terminal.press("yws", then_shows="settled.tsv")
+terminal.quit()
+assert Path("settled.md").read_text() == "# 1 Leave\n# 2 Pay\nSee clause 1.\n"
