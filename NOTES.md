@@ -1,5 +1,7 @@
 # Notes
 ## Open questions
+- Rule 12 has a known gap. A number that's settled in a heading can give it the anchor of an id, or of another heading's title alone, and a link to one may then lead to the other, with no warning. Should that get a warning, or should the number stop following its section?
+- `y` on a heading's number whose section is deleted gives it `??`, and gives links to that heading `??` too, as if it had been a reference all along. Those links have a warning, and don't work until it's answered. Does rule 12 mean that they should go without the `??`?
 - Settling a number in a link's name could make it read like another name, so that one of the two links would break. While it would, the number is kept behind `??`, with a warning. Would you rather have the answer refused?
 - The ticket has me stay in the list after an answer, and also has `q` ask about unsaved changes after the last one. So the list stays open when it's empty, and there `q` quits. In a list with warnings, `q` still goes back to the outline.
 
