@@ -1,13 +1,11 @@
 # Notes
 ## Open questions
-- Rule 12 has a known gap. A number that's settled in a heading can give it the anchor of an id, or of another heading's title alone, and a link to one may then lead to the other, with no warning. Should that get a warning, or should the number stop following its section?
-- `y` on a heading's number whose section is deleted gives it `??`, and gives links to that heading `??` too, as if it had been a reference all along. Those links have a warning, and don't work until it's answered. Does rule 12 mean that they should go without the `??`?
-- Settling a number in a link's name could make it read like another name, so that one of the two links would break. While it would, the number is kept behind `??`, with a warning. Would you rather have the answer refused?
-- The ticket has me stay in the list after an answer, and also has `q` ask about unsaved changes after the last one. So the list stays open when it's empty, and there `q` quits. In a list with warnings, `q` still goes back to the outline.
+- The ticket on titles doesn't mention links, but a heading's anchor is made from its title. To keep rule 1, links to the heading get its new anchor, and a title is refused if a link would still be lost. Would you rather have the title taken then, with a warning?
+- A link whose label is just the old title, as in a table of contents, keeps its words and gets a warning, as it does when it's pointed at another section. Do you want that warning?
 
 ## What must always hold
 1. Every reference points to the same section after a change as before it, unless I've pointed it at another or said that it isn't one. One whose section is gone never points to another, unless I chose that one. That goes for a link to a numbered heading too, whether it's inline, a definition or HTML, and for one that names my own file.
-2. Apart from heading marks, section numbers and the anchors of links that my choices change, my text is kept byte for byte.
+2. Apart from heading marks, section numbers, the titles that I enter and the anchors of links that my choices change, my text is kept byte for byte.
 3. A section moves with all of its subsections, and no section is lost or doubled.
 4. Nothing is deleted until I've been shown everything that still refers to it.
 5. I'm warned when a marked term is used ahead of its definition.
@@ -17,7 +15,9 @@
 9. A section becomes a chapter only if I make it one.
 10. A save never replaces anything that the program didn't write itself, unless I've just said yes.
 11. A number or a link gets a new meaning only by my own choice. From then on it follows the section that I chose, through every move, deletion, undo and redo.
-12. Settling one place never breaks another reference or link.
+12. Settling one place never breaks another reference or link, apart from the limit that README.md gives for ids and titles.
+13. A title's words change only when I enter new ones, and then stay with their section through every move, undo and redo.
+14. Changing a title never changes any section's number or place.
 
 ## Other rules
 ### Headings
@@ -62,12 +62,14 @@
 - Both ends of a range follow their sections, whether it's `sections 2 to 4` or `section 2 to section 4`. There's a warning if other sections then lie between them.
 - A term that's in bold several times is defined where "means", "is a" or the like follows it, or else where it's first in bold. Bold words such as Note, Warning and "not" aren't terms.
 - A term gets one warning for each section that uses it early, and none for the section that defines it. One that was early when the file was opened is listed after the new ones.
-- Titles in the outline and the table, quotes and line numbers are those of the original file.
+- Quotes and line numbers are those of the original file. The outline and the table have each title as it was read or last entered, even if a reference in it has been renumbered since.
 
 ### Answers and successors
 - After an answer, the warnings keep their order, and the next one is selected, or the last if none follows. Undo and redo in the list select a warning that they bring back.
+- The list stays open when it's empty, and there `q` quits. In a list with warnings, `q` goes back to the outline.
 - Esc goes back to the list from choosing a section, and to the outline from choosing a successor.
 - `y` on a number whose section is deleted makes it follow that section's successor, or gives it `??` if there's none. If two sections had the number, it then gets the warning for that.
+- A heading's number that gets `??` that way gives it to the links to that heading too, with warnings.
 - A successor takes over only from the sections that go in that deletion.
 - `t` also applies to a link to a section whose number was used twice, and to a `??4.2` or a `#??42-sick-leave` from an earlier session. A `??4.2` that begins such a link's label follows it. Nothing gets `??` twice.
 - A reference in a link's label or name, to the link's own section, is a part of the link. So `t` on either points both, with every other label of the same definition, and `n` doesn't apply.
@@ -79,6 +81,16 @@
 - A range with a doubtful end counts as a range once either end is answered, and stops being one if either gets `n`. It's compared with what it covered in FILE, where an end that no section had counts as the first section chosen for it.
 - An id such as `{#rule-4.2}` counts as a name, so the links to it change with a number that's settled in it.
 - Two names may be written alike if both lead to the same section. If a name that got `n` would read like another, the other's number is the one that's kept behind `??`.
+
+### Titles
+- A title is opened as it would be saved, with the numbers that its references have now. A space that doesn't break after the heading's number, and closing marks such as ` ##`, aren't part of it, and stay.
+- Backspace removes a letter together with its accents. A paste's line breaks become spaces. Enter on a heading that had no title, with nothing typed, leaves it as it was.
+- A number that's left in place at the start of a title keeps its meaning and its answer, unless the new words change how it's read. One that's typed goes by the outline as it is then. If its section is deleted, it's as it was typed, behind `??`.
+- A warning about words that were typed quotes the new title, since FILE doesn't have them.
+- A link by the heading's title alone gets the new title's anchor, and the `-1` of links to other headings is kept right. If the section is then deleted, links to it are written from what FILE had.
+- A new title uses and defines terms like any other text. If it drops a term's only definition, the uses get the warning for a deleted one.
+- A title is refused if it adds a control character, a link to a heading, or a link's name that has a reference in it. In a FILE that isn't UTF-8 it can add only ASCII, so that the text doesn't get a second encoding.
+- It's also refused if a link would lose its place or have a second one: if it drops an id that a link leads to, or repeats an id or a title that a link goes by.
 
 ### Saving
 - The table has the columns old, new and title, with tabs between them, in the old order. A deleted section's new number is `deleted`.
