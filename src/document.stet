@@ -1,6 +1,6 @@
 // The text as it was opened, cut into sections. It never changes: an Outline says what's moved,
-// and the writer's Choices make a settled copy of it.
-part scanning
+// and the writer's Titles and Choices make copies of it.
+part retitling, scanning
 
 import ./anchors
 import ./hyperlinks { Hyperlink }
@@ -13,6 +13,7 @@ import ./passage {
 import ./references { Mention }
 import ./respelling { with_nbsp, with_stars }
 import ./sections { NumberedHeading, normalize }
+import ./splicing
 import ./tokens { Token, broken_mark }
 
 pub data Section {
@@ -27,6 +28,7 @@ pub data Section {
   passage: Passage,
   // Unnumbered headings in that text that aren't below its own, such as "# Part II".
   loose_headings: List<Spot>,
+  retitling: Retitling? = none,
 }
 
 pub data Document {

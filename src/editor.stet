@@ -1,5 +1,5 @@
-// A document that's being rearranged: its outline now, the writer's answers, the selected section,
-// and the way back.
+// A document that's being rearranged: its outline now, the writer's titles and answers, the
+// selected section, and the way back.
 // The interface copies its state at each key, so whatever is large is Frozen.
 import ./document { Document, Section }
 import ./links { Link }
@@ -8,17 +8,26 @@ import ./outline { Outline, Place, SectionId, Side, Step }
 import ./questions { Reply }
 import ./settling { Choices }
 import ./terms { Term }
+import ./titles { Titles, Written }
 import ./warnings { Warning }
 
-type Version { outline: Frozen<Outline>, choices: Frozen<Choices>, selected: Size }
+type Version {
+  outline: Frozen<Outline>,
+  titles: Frozen<Titles>,
+  choices: Frozen<Choices>,
+  selected: Size,
+}
   claim @selected < @outline.entries.size
 
 pub type Editor {
   original: Frozen<Document>,
+  pub readonly titles: Frozen<Titles>,
+  // The original with those titles.
+  titled: Frozen<Document>,
   // No answer changes these, and they're slow to find.
   terms: Frozen<List<Term>>,
   pub readonly choices: Frozen<Choices>,
-  // The original as it reads with those choices.
+  // The original as it reads with those titles and choices.
   pub readonly document: Frozen<Document>,
   pub readonly links: Frozen<List<Link>>,
   pub readonly outline: Frozen<Outline>,
@@ -35,8 +44,9 @@ pub type Editor {
 }
   claim @selected < @outline.entries.size
   // The document, the links, the numbers and the warnings are never out of date.
-  claim identical(@document, @choices.value.applied_to(@original))
-  claim @terms.value == terms.find(@original.value)
+  claim identical(@titled, @titles.value.applied_to(@original))
+  claim identical(@document, @choices.value.applied_to(@titled))
+  claim @terms.value == terms.find(@titled.value)
   claim @links.value == links.find(@document.value, @terms.value)
   claim identical(@numbering.value, Numbering.new(@outline.value, @document.first_chapter))
   claim is_permutation(
@@ -60,6 +70,8 @@ pub fn Editor.new(take document: Document) -> Editor {
   original = Frozen.of(document)
   Editor {
     original,
+    titles: Frozen.of(Titles.new()),
+    titled: original,
     terms: Frozen.of(all_terms),
     choices: Frozen.of(Choices.new()),
     document: original,
@@ -117,8 +129,8 @@ pub fn Editor.put_beside(edit self, target: Size, side: Side) -> Bool {
 
 fn Editor.move_to(edit self, place: Place) {
   @change(Version {
+    ..@version(),
     outline: Frozen.of(@outline.moved(@selected, place)),
-    choices: @choices,
     selected: place.position,
   })
 }
@@ -180,7 +192,7 @@ fn Editor.delete(edit self, choices: Frozen<Choices>) {
   rest = @outline.without(@selected)
   if rest.entries.is_empty() { panic("deleting everything is never proposed") }
   selected = min(@selected, rest.entries.size - 1)
-  @change(Version { outline: Frozen.of(rest), choices, selected })
+  @change(Version { ..@version(), outline: Frozen.of(rest), choices, selected })
 }
 
 // Answers the warning at this position. Returns false if the reply doesn't apply to it.
@@ -192,6 +204,15 @@ pub fn Editor.answer(edit self, index: Size, reply: Reply) -> Bool {
   question = questions.about(@document.value, @warnings.value[index]) else return false
   choices = question.answered(reply, @choices.value) else return false
   @change(Version { ..@version(), choices: Frozen.of(choices) })
+  true
+}
+
+pub fn Editor.written_title(self) -> Written { Written(@document.value, @selected_id()) }
+
+// Gives the selected section a title. Returns false if it has that one already.
+pub fn Editor.retitle(edit self, title: Str) -> Bool {
+  new_titles = @titles.value.with_title(@original.value, @written_title(), title) else return false
+  @change(Version { ..@version(), titles: Frozen.of(new_titles) })
   true
 }
 
@@ -212,7 +233,7 @@ pub fn Editor.redo(edit self) -> Bool {
 }
 
 fn Editor.version(self) -> Version {
-  Version { outline: @outline, choices: @choices, selected: @selected }
+  Version { outline: @outline, titles: @titles, choices: @choices, selected: @selected }
 }
 
 fn Editor.change(edit self, version: Version) {
@@ -226,9 +247,16 @@ fn Editor.switch_to(edit self, version: Version) {
   is_answer = version.choices != @choices and version.outline.entries == @outline.entries
   if not is_answer { @earlier_warnings = @warnings }
 
-  if version.choices != @choices {
+  has_other_titles = version.titles != @titles
+  if has_other_titles {
+    @titles = version.titles
+    @titled = @titles.value.applied_to(@original)
+    @terms = Frozen.of(terms.find(@titled.value))
+  }
+
+  if has_other_titles or version.choices != @choices {
     @choices = version.choices
-    @document = @choices.value.applied_to(@original)
+    @document = @choices.value.applied_to(@titled)
     @links = Frozen.of(links.find(@document.value, @terms.value))
   }
 

@@ -185,6 +185,18 @@ fn heading(text: [u8], start: Size, line: Size) -> Heading? {
   }
 }
 
+// Returns a numbered heading's title without any spaces that don't break before it, and without any
+// closing marks after it. If that leaves nothing, it's where a title would go.
+pub fn title_words(text: [u8], numbered: Heading) -> Span {
+  unclosed = text[..numbered.title.end].trim_end_chars("#")
+  is_closed = unclosed.last() is some(byte) and blanks.has(byte)
+  end = if is_closed { unclosed.trim_end_chars(blanks).size } else { numbered.title.end }
+
+  var words = text[min(numbered.title.start, end)..end]
+  while words.strip_prefix("\u{a0}") is some(rest) { words = rest.trim_start_chars(blanks) }
+  Span { start: end - words.size, end }
+}
+
 // Reads a number such as 4 or 4.2.1. A dot that no digit follows isn't part of it.
 pub fn number_at(text: [u8], start: Size) -> Span? {
   require start <= text.size

@@ -89,7 +89,7 @@ fn old_name(document: Document, id: SectionId) -> Text {
   "{document.sections[id].old_number} {document.sections[id].title}"
 }
 
-// Quotes the words around a spot, as they are in the original file.
+// Quotes the words around a spot, as they are in the original file if it has them.
 pub fn quote(document: Document, spot: Spot) -> Text {
   parts = quote_parts(document, spot)
   parts.before + parts.number + parts.after
@@ -99,20 +99,21 @@ pub fn quote(document: Document, spot: Spot) -> Text {
 pub data Quote { before: Text, number: Text, after: Text }
 
 pub fn quote_parts(document: Document, spot: Spot) -> Quote {
-  bytes = document.passage(spot.home).bytes
-  before = bytes[..spot.offset].last_items(quote_reach)
-  after = bytes[spot.offset..].first_items(quote_reach)
+  in_file = document.in_file(spot)
+  (bytes, offset) = in_file else (document.passage(spot.home).bytes[..], spot.offset)
+  before = bytes[..offset].last_items(quote_reach)
+  after = bytes[offset..].first_items(quote_reach)
 
   // Each side stops at the end of the line, or else at a whole word if there is one.
   start = match before.find_last('\n') {
     some(at) => before[at + 1..].utf8_lossy()
-    none if before.size == spot.offset => before.utf8_lossy()
+    none if before.size == offset => before.utf8_lossy()
     none => "…{(before.cut(' ').1 else before).utf8_lossy()}"
   }
 
   end = match after.find('\n') {
     some(at) => after[..at].utf8_lossy()
-    none if spot.offset + after.size == bytes.size => after.utf8_lossy()
+    none if offset + after.size == bytes.size => after.utf8_lossy()
     none => "{after.cut_last(' ').0.trim_partial_char().utf8_lossy()}…"
   }
 
@@ -120,5 +121,6 @@ pub fn quote_parts(document: Document, spot: Spot) -> Quote {
   lead = words.first_bytes(start.trim_start().size)
   rest = words[lead.size..]
   number = rest.first_bytes(document.passage(spot.home).slot_at(spot.offset)?.span.size() else 0)
-  Quote { before: "line {spot.line}: {lead}", number, after: rest[number.size..] }
+  source = if in_file is none { ", with its new title" } else { "" }
+  Quote { before: "line {spot.line}{source}: {lead}", number, after: rest[number.size..] }
 }
