@@ -18,6 +18,8 @@ pub const leave = 3
 pub const sickness = 4
 
 pub const escape = "\x1b"
+pub const clear = "\x15"
+pub const backspace = "\x7f"
 const home = "\x1b[H"
 
 pub type Desk { pub app: App, session: ui.Session }
@@ -60,6 +62,8 @@ pub fn Desk.replace(edit self, id: Size, successor: Size) {
   @at(successor, "\r")
 }
 
+pub fn Desk.retitle(edit self, id: Size, title: Str) { @at(id, "e{clear}{title}\r") }
+
 // Counts the places that are listed before a section is deleted.
 pub fn Desk.listed_for(edit self, id: Size) -> Size? {
   @at(id, "d")
@@ -70,6 +74,10 @@ pub fn Desk.listed_for(edit self, id: Size) -> Size? {
 
 pub fn Desk.saved(self) -> List<u8> {
   rewrite.new_text(@app.editor.document.value, @app.editor.outline.value)
+}
+
+pub fn Desk.table(self) -> Text {
+  rewrite.number_table(@app.editor.document.value, @app.editor.outline.value)
 }
 
 // Returns what a save writes, without the lines that are sections' headings.

@@ -1,10 +1,12 @@
 // The state of the interface, and what each command does to it. It knows nothing of the screen.
+import unicode
 import ./editor { Editor }
 import ./folding { Folds }
 import ./outline { Outline, Side, Step }
 import ./questions { Reply, Subject }
 import ./saving { Obstacle, Written }
 import ./settling { Choices }
+import ./titles { Titles }
 import ./warnings { Warning }
 import ./wording
 
@@ -12,6 +14,7 @@ pub type Mode =
   | browsing
   // Choosing where the selected section is to go. This is the position of the cursor.
   | placing(Size)
+  | editing_title
   // The selected position in the list of warnings.
   | reading_warnings(Size)
   // Choosing a section for the warning at that position in the list.
@@ -33,13 +36,16 @@ pub type App {
   pub editor: Editor,
   pub folds: Folds = Folds.new(),
   pub mode: Mode = :browsing,
+  // The selected section's title as far as it's typed, while that's edited.
+  pub draft: Text = "",
   // What the last command has to say.
   pub notice: Text = "",
   // The interface sets this, and main does the saving.
   pub save_request: SaveRequest? = none,
   pub written: Written = Written.new(),
-  // The outline and the choices that were last saved, or else the first ones.
+  // The outline, the titles and the choices that were last saved, or else the first ones.
   saved: Frozen<Outline>,
+  saved_titles: Frozen<Titles>,
   saved_choices: Frozen<Choices>,
   // What was still wrong at the last save. It's printed at the end, as a list of things to mend.
   pub readonly saved_warnings: Frozen<List<Text>>,
@@ -49,6 +55,7 @@ pub fn App.new(file_name: Str, take editor: Editor) -> App {
   App {
     file_name,
     saved: editor.outline,
+    saved_titles: editor.titles,
     saved_choices: editor.choices,
     saved_warnings: Frozen.of([]),
     editor,
@@ -56,7 +63,9 @@ pub fn App.new(file_name: Str, take editor: Editor) -> App {
 }
 
 pub fn App.has_unsaved_changes(self) -> Bool {
-  @editor.outline.entries != @saved.entries or @editor.choices != @saved_choices
+  @editor.outline.entries != @saved.entries
+    or @editor.titles != @saved_titles
+    or @editor.choices != @saved_choices
 }
 
 table refusal(step: Step) -> Str {
@@ -95,7 +104,34 @@ pub fn App.move_cursor(edit self, position: Size) {
     :placing(_) => @mode = :placing(position)
     :pointing(warning, _) => @mode = :pointing(warning, position)
     :choosing_successor(_) => @mode = :choosing_successor(position)
+    // A click mustn't give the title to another section.
+    :editing_title => {}
     else => @editor.select(position)
+  }
+}
+
+pub fn App.edit_title(edit self) {
+  @draft = @editor.written_title().text()
+  @mode = :editing_title
+}
+
+pub fn App.type_in_title(edit self, text: Str) {
+  @draft.add(text.replace("\r\n", " ").replace("\r", " ").replace("\n", " "))
+}
+
+pub fn App.erase_in_title(edit self) {
+  @draft.truncate(unicode.grapheme_start(@draft, max(@draft.size - 1, 0)))
+}
+
+pub fn App.enter_title(edit self) {
+  is_new = @editor.retitle(@draft) catch refused {
+    @notice = refused.reason
+    return
+  }
+
+  @mode = :browsing
+  if is_new {
+    @notice = "It's now {@selected_name()}. Press u to take that back."
   }
 }
 
@@ -153,6 +189,7 @@ fn App.selected_number(self) -> Text {
 
 pub fn App.mark_saved(edit self) {
   @saved = @editor.outline
+  @saved_titles = @editor.titles
   @saved_choices = @editor.choices
   @saved_warnings = Frozen.of(@editor.warnings.value.map(warning => {
     "{wording.warning(@editor, warning)}\n    {wording.quote(@editor.document.value, warning.spot)}"

@@ -281,3 +281,10 @@ test "it's listed before its section is deleted" {
   open_own_links("jdnq")
   expect Stdout.out.contains("1 place refers to it") and Stdout.out.contains("refers to §1.1")
 }
+
+test "a new title is saved, and is then no longer an unsaved change" {
+  type_slowly("e days\rsq")
+  expect main() == 0 and io.read_text("out.md") == handbook.replace("Pay", "Pay days")
+  expect io.read_text("table.tsv") == "old\tnew\ttitle\n1\t1\tPay days\n2\t2\tLeave\n"
+  expect io.read_text("in.md") == handbook
+}

@@ -49,6 +49,7 @@ const outline_help = [
   ("H", "promote"),
   ("L", "demote"),
   ("m", "move far"),
+  ("e", "edit title"),
   ("d", "delete"),
   ("w", "warnings"),
   ("u r", "undo, redo"),
@@ -89,6 +90,10 @@ pub fn show(edit app: App) {
     :placing(_) => {
       overview(edit app)
       placing_keys(edit app)
+    }
+    :editing_title => {
+      overview(edit app)
+      title_line(edit app)
     }
     :reading_warnings(selected) => warnings_page(edit app, selected)
     :pointing(warning, _) => {
@@ -188,6 +193,7 @@ fn outline_keys(edit app: App) {
   }
 
   if ui.is_pressed(:char('m')) { app.mode = :placing(app.editor.selected) }
+  if ui.is_pressed(:char('e')) { app.edit_title() }
   if ui.is_pressed(:char('d')) { app.propose_deletion() }
   if ui.is_pressed(:char('w')) { app.read_warnings() }
   if ui.is_pressed(:char('s')) { app.save_request = :ask_first }
@@ -219,6 +225,31 @@ fn placing_keys(edit app: App) {
   }
 
   if is_leaving() { app.mode = :browsing }
+}
+
+// The input only shows the title, since its own keys would move the cursor from the end.
+fn title_line(edit app: App) {
+  ui.intercept_keys(event => title_key(edit app, event))
+  var draft = copy app.draft
+  ui.panel("Title", padding: (1, 0), () => { _ = ui.text_input("title", edit draft) })
+  ui.autofocus("title")
+  footer(app.notice, [("Enter", "take it"), ("Ctrl-U", "clear"), ("Esc", "cancel")])
+}
+
+// Returns false for the keys that still quit, redraw and suspend.
+fn title_key(edit app: App, event: tui.Event) -> Bool {
+  match event {
+    :key(:char('c' | 'l' | 'z'), :ctrl) => return false
+    :key(:char(char), :plain) => app.type_in_title("{char}")
+    :paste(text) => app.type_in_title(text)
+    :key(:backspace, _) | :key(:char('h'), :ctrl) => app.erase_in_title()
+    :key(:char('u'), :ctrl) => app.draft.clear()
+    :key(:enter, _) => app.enter_title()
+    :key(:escape, _) => app.mode = :browsing
+    else => {}
+  }
+
+  true
 }
 
 fn pointing_keys(edit app: App, warning: Size) {

@@ -165,3 +165,17 @@ test "whatever the section holds, the list before its deletion has room for thre
   screen = screen_after("d", text)
   expect screen.count(": see section 1") == 3 and screen.contains("y yes")
 }
+
+test "a title is edited on one line, with the cursor at its end, however long it is" {
+  expect screen_after("").contains("e edit title")
+  typed = each("", " and é", " {"word ".repeat(40)}end")
+  frame = frame_after("e{typed}\x1b[D\x1b[H\x01")
+  (column, row) = frame.cursor else panic("the cursor is shown")
+  before_cursor = frame.text().lines()[row].char_list()[..column].map(char => "{char}").join("")
+  expect before_cursor.ends_with("Pay{typed}".last_bytes(20))
+}
+
+test "neither keys nor clicks choose another section while a title is edited" {
+  screen = screen_after("e{each(down, "\t{down}", "\x1b[<0;8;3M\x1b[<0;8;3m")}s\r")
+  expect screen.contains("1 Pays 2 Leave")
+}

@@ -1,0 +1,80 @@
+// Changes titles with the keys. It begins with the owner's examples.
+import ./answers { Desk, backspace, clear, escape, rates, sick_pay }
+
+const sentences = "See section 1.1. Rates are paid monthly."
+
+fn with_hourly_wages() -> Desk {
+  var desk = Desk(sentences)
+  desk.retitle(rates, "Hourly wages")
+  desk
+}
+
+fn line(desk: Desk, number: Size) -> Text { desk.saved().utf8_lossy().lines()[number - 1] }
+
+test "a new title is in the outline, the text and the table, and nothing else changes" {
+  var desk = with_hourly_wages()
+  expect desk.shows("j").contains("1.1 Hourly wages") and desk.problems().is_empty()
+  expect desk.saved() == Desk(sentences).saved().replace("1.1 Rates", "1.1 Hourly wages")
+  expect desk.table().contains("\n1.1\t1.1\tHourly wages\n")
+}
+
+test "it stays with its section through a move, undo and redo" {
+  var desk = with_hourly_wages()
+  desk.swap()
+  moved = desk.saved()
+  expect line(desk, 5) == "## 2.1 Hourly wages"
+  expect desk.body() == "See section 2.1. Rates are paid monthly."
+  expect desk.table().contains("\n1.1\t2.1\tHourly wages\n")
+  desk.press("u")
+  expect desk.saved() == with_hourly_wages().saved()
+  desk.press("u")
+  expect desk.saved() == Desk(sentences).saved() and not desk.app.has_unsaved_changes()
+  desk.press("rr")
+  expect desk.saved() == moved
+}
+
+test "no letter is a command in a title, which is an unsaved change" {
+  var desk = Desk(sentences)
+  desk.at(sick_pay, "e{backspace.repeat(3)}days and queries\r")
+  expect desk.saved() == Desk(sentences).saved().replace("Sick pay", "Sick days and queries")
+  expect desk.app.save_request is none and desk.shows("q").contains("Quit anyway?")
+}
+
+test "Esc, and Enter on a title as it was, are no change" {
+  var desk = Desk(sentences)
+  desk.at(rates, "ex{escape}e\r")
+  expect desk.shows("u").contains("There's nothing to undo.")
+  expect not desk.shows("q").contains("Quit anyway?")
+}
+
+test "an empty title is refused, and typing goes on" {
+  var desk = Desk(sentences)
+  desk.at(rates, "e{clear}{backspace}  ")
+  expect desk.shows("\r").contains("A title can't be empty.")
+  desk.press("Wages \r")
+  expect line(desk, 2) == "## 1.1 Wages"
+}
+
+test "a heading keeps its label and its line break, and Backspace takes a whole letter" {
+  var desk = Desk.open("# Chapter 1: Pay\r\n## 1.1\r\n# Chapter 2: Leave\r\n")
+  desk.at(1, "eBonuses\r")
+  desk.retitle(2, "Congé{each("é", "e\u{301}")}{backspace}s")
+  expect desk.saved() == "# Chapter 1: Pay\r\n## 1.1 Bonuses\r\n# Chapter 2: Congés\r\n".bytes
+}
+
+test "a deletion's question, its warning and the table have the latest title" {
+  var desk = with_hourly_wages()
+  question = desk.shows("d")
+  expect question.contains("Delete 1.1 Hourly wages?") and question.contains("1 place refers")
+  expect desk.shows("y").contains("refers to the deleted 1.1 Hourly wages")
+  expect desk.outcome() == ("See section ??1.1. Rates are paid monthly.", [:target_deleted(rates)])
+  expect desk.table().contains("\n1.1\tdeleted\tHourly wages\n")
+  desk.press("u")
+  expect desk.saved() == with_hourly_wages().saved()
+}
+
+test "a paste stays on the heading's line" {
+  var desk = Desk(sentences)
+  desk.retitle(rates, "\x1b[200~Wages{each("\n", "\r\n", "\r")}# 3 Tips\n\x1b[201~")
+  expect desk.saved() == Desk(sentences).saved().replace("1.1 Rates", "1.1 Wages # 3 Tips")
+}
