@@ -41,7 +41,8 @@ pub data Document {
   chapter_marks: Size,
   first_chapter: Size,
   index: anchors.Index,
-  // Whether the writer has settled anything. Until then, nothing has to be searched for it.
+  // Whether the writer has settled or retitled anything. Until then, nothing has to be searched
+  // for it.
   is_settled: Bool = false,
 }
   where sections.size > 0
@@ -148,6 +149,8 @@ pub fn Document.original_outline(self) -> Outline {
 
   Outline.from_levels(@sections.map(section => Int(section.level)))
 }
+
+pub fn Document.has_new_titles(self) -> Bool { @sections.any(section => section.is_retitled()) }
 
 // Lists the passages in their original order.
 pub fn Document.homes(self) -> List<Home> {

@@ -13,8 +13,8 @@ pub type Role =
   | reference(Reference)
   // The section's number in a link such as (#42-sick-leave) or (#4.2-sick-leave).
   | anchor(Reference, label: Span)
-  // All that follows the # of a link that's pointed at another section than it named. `number` is
-  // where the old section's number is in that.
+  // All that follows the # of a link that's pointed at another section than it named, or whose
+  // section has a new title. `number` is where the old section's number is in that.
   | address(Reference, label: Span, number: Span)
   // A number in a link's anchor that's left as it is until it's settled in the link's heading,
   // where it may be a reference to this section.
@@ -122,7 +122,7 @@ pub data SectionLink {
   label: Label?,
   // For a marked link, the rest of its anchor, which is all that's known of its section.
   lost_title: Text = "",
-  // Whether it's pointed at another section, and its label still has just the old one's title.
+  // Whether it's pointed at another section or a retitled one, and its label is just the old title.
   has_old_title: Bool = false,
 }
 

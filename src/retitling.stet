@@ -11,6 +11,12 @@ pub data Retitling {
   typed_start: Size,
 }
 
+pub fn Section.is_retitled(self) -> Bool { @retitling is not none }
+
+pub fn Section.old_title(self) -> Str {
+  if @retitling is some(retitling) { retitling.old_title } else { @title }
+}
+
 fn Section.heading(self) -> Heading {
   structure = markdown.structure(@passage.bytes) catch _ {
     panic("a block ends in the passage it starts in")
@@ -42,7 +48,7 @@ pub fn Section.retitled(self, title: Str, cut: Size, other: Passage, typed: Span
       offset: spot.offset - words.end + end,
     }),
     retitling: Retitling {
-      old_title: @retitling?.old_title else @title,
+      old_title: @old_title(),
       old_bytes: @retitling?.old_bytes else Frozen.of(@passage.bytes),
       // A heading that had no title gets a space before its new one.
       words: Span { start: if words.size() == 0 { words.start + 1 } else { words.start }, end },

@@ -1,5 +1,5 @@
 // Changes titles with the keys. It begins with the owner's examples.
-import ./answers { Desk, backspace, clear, escape, rates, sick_pay }
+import ./answers { Desk, backspace, clear, escape, pay, rates, sick_pay, sickness }
 
 const sentences = "See section 1.1. Rates are paid monthly."
 
@@ -77,4 +77,45 @@ test "a paste stays on the heading's line" {
   var desk = Desk(sentences)
   desk.retitle(rates, "\x1b[200~Wages{each("\n", "\r\n", "\r")}# 3 Tips\n\x1b[201~")
   expect desk.saved() == Desk(sentences).saved().replace("1.1 Rates", "1.1 Wages # 3 Tips")
+}
+
+test "a link gets its heading's new anchor, with the separator that it had, and follows that" {
+  form = each("[N x](#@ 'Rates')", "<a href='staff.md#@'>§N</a>", "[N x][r]\n\n[r]: <#@>")
+  dot = each("", ".", "-")
+  body = form.replace("N", "1.1").replace("@", "1{dot}1-rates")
+  var desk = Desk(body)
+  desk.retitle(rates, "Pay & *tips*")
+  expect desk.outcome() == (body.replace("-rates", "-pay--tips"), [])
+  desk.swap()
+  expect desk.outcome() == (form.replace("N", "2.1").replace("@", "2{dot}1-pay--tips"), [])
+  expect desk.listed_for(rates) == Desk(body).listed_for(rates)
+  desk.at(rates, "dy")
+  expect desk.body() == form.replace("N", "??1.1").replace("@", "??1{dot}1-rates")
+  desk.press("uuu")
+  expect desk.outcome() == (body, [])
+}
+
+test "so does a link that's pointed at the section, before or after" {
+  var desk = Desk("[x](#12-sick-pay) [y](#21-sickness)")
+  is_first = each(true, false)
+  if is_first { desk.retitle(sickness, "Illness") }
+  desk.replace(sick_pay, sickness)
+  if not is_first { desk.retitle(sickness, "Illness") }
+  expect desk.outcome() == ("[x](#21-illness) [y](#21-illness)", [])
+}
+
+test "a label that's just the old title keeps its words, with a warning" {
+  var desk = Desk("[1.1 Rates](#11-rates)")
+  desk.retitle(rates, "Wages")
+  expect desk.outcome() == ("[1.1 Rates](#11-wages)", [:old_title(rates)])
+  expect desk.shows().contains("a link leads to §1.1, but its label has an old title")
+  desk.retitle(rates, "RATES")
+  expect desk.outcome() == ("[1.1 Rates](#11-rates)", [])
+}
+
+test "a successor that takes the old title makes such a label right again" {
+  var desk = Desk("[Sick pay](#12-sick-pay)")
+  desk.replace(sick_pay, sickness)
+  desk.retitle(sickness, "Sick pay")
+  expect desk.outcome() == ("[Sick pay](#21-sick-pay)", [])
 }

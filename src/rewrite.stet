@@ -17,7 +17,7 @@ type Writer {
   taken: Set<Text>,
   recounts: Map<Size, Size> = Map(),
   held: Set<NumberId> = Set(),
-  // These are only made if a link is pointed at another section than it named.
+  // These are only made if a link needs a new anchor.
   slugs: Map<SectionId, Slug> = Map(),
 }
   // `taken` has every number that's now in use, and no other.

@@ -71,18 +71,24 @@ pub fn Choices.succeed(edit self, deleted: Set<SectionId>, successor: SectionId)
 }
 
 pub fn Choices.applied_to(self, original: Frozen<Document>) -> Frozen<Document> {
-  claim if identical(self, Choices.new()) { identical(result, original) }
+  claim if identical(self, Choices.new()) and not original.has_new_titles() {
+    identical(result, original)
+  }
 
   // Every passage keeps its bytes, and every section what the table says of it.
-  claim @settles(original.front, result.front) and @settles(original.back, result.back)
+  claim @settles(original.front, result.front, original.sections)
+    and @settles(original.back, result.back, original.sections)
   claim result.sections.size == original.sections.size
   claim every id, was in original.sections {
-    @settles(was.passage, result.sections[id].passage)
+    @settles(was.passage, result.sections[id].passage, original.sections)
       and result.sections[id].old_number == was.old_number
       and result.sections[id].title == was.title
   }
 
-  if @answers.is_empty() and @successors.is_empty() { return original }
+  if @answers.is_empty() and @successors.is_empty() and not original.has_new_titles() {
+    return original
+  }
+
   index = original.index.with_roles(number => @role(number.id, number.role))
   has_suffixes = index.has_settled_heading()
   Frozen.of(Document {
@@ -99,16 +105,17 @@ pub fn Choices.applied_to(self, original: Frozen<Document>) -> Frozen<Document> 
 }
 
 // Whether a passage has the same bytes, and each of its numbers means what the choices say.
-spec fn Choices.settles(self, was: Passage, now: Passage) -> Bool {
+spec fn Choices.settles(self, was: Passage, now: Passage, sections: [Section]) -> Bool {
   now.bytes == was.bytes
     and (every slot in now.slots {
       slot.role is :suffix(_)
-        or @is_pointed_link(slot, was)
+        or @is_new_address(slot, was, sections)
         or any earlier in was.slots { @turns(earlier, slot) }
     })
     and every earlier in was.slots {
       any slot in now.slots {
-        @turns(earlier, slot) or (@is_pointed_link(slot, was) and slot.span.has(earlier.span.start))
+        @turns(earlier, slot)
+          or (@is_new_address(slot, was, sections) and slot.span.has(earlier.span.start))
       }
     }
 }
@@ -117,11 +124,12 @@ spec fn Choices.turns(self, was: Slot, now: Slot) -> Bool {
   now.span == was.span and @makes(was.id, was.role, now.role)
 }
 
-// Whether a slot is the anchor of a link that the writer has pointed away from its own section.
-spec fn Choices.is_pointed_link(self, slot: Slot, passage: Passage) -> Bool {
+// Whether a slot is the anchor of a link that the writer has pointed away from its own section,
+// or whose section she has retitled.
+spec fn Choices.is_new_address(self, slot: Slot, passage: Passage, sections: [Section]) -> Bool {
   slot.role is :address(reference, _, _) and any link in passage.section_links {
     link.fragment == slot.span
-      and reference.target != link.section
+      and (reference.target != link.section or sections[reference.target].is_retitled())
       and (@given(link.id) else link.section) is some(chosen)
       and reference.target == @heir(chosen)
   }
@@ -141,9 +149,9 @@ spec fn Choices.makes(self, id: NumberId, was: Role, now: Role) -> Bool {
 }
 
 fn Choices.passage(self, passage: Passage, sections: [Section], has_suffixes: Bool) -> Passage {
-  claim @settles(passage, result)
+  claim @settles(passage, result, sections)
 
-  addresses = passage.section_links.filter_map(link => @new_address(passage, link))
+  addresses = passage.section_links.filter_map(link => @new_address(passage, link, sections))
   replaced = addresses.map(address => address.span)
   heading_links = passage.heading_links.filter(link => not is_in_any(replaced, link.suffix.end - 1))
   kept = passage.slots.filter_map(slot => {
@@ -156,7 +164,7 @@ fn Choices.passage(self, passage: Passage, sections: [Section], has_suffixes: Bo
     Slot { span: link.suffix, line: link.line, role: :suffix(link.target.anchor) }
   })
 
-  prove every slot in addresses { @is_pointed_link(slot, passage) }
+  prove every slot in addresses { @is_new_address(slot, passage, sections) }
   prove every slot in kept {
     any earlier in passage.slots { @turns(earlier, slot) }
   }
@@ -202,25 +210,31 @@ fn Choices.section_link(
   passage: Passage,
   sections: [Section],
 ) -> SectionLink {
-  reference = @new_target(link) else return link
-  title = if link.section is some(id) { sections[id].title } else { link.lost_title }
-  has_old_title =
-    link.label is some(label) and anchors.is_just_title(excerpt(passage.bytes, label.span), title)
+  reference = @new_target(link, sections) else return link
+  label = link.label.map(found => excerpt(passage.bytes, found.span)) else ""
+  title = if link.section is some(id) { sections[id].old_title() } else { link.lost_title[..] }
+  target = sections[reference.target]
+  has_old_title = anchors.is_just_title(label, title)
+    and not (target.is_retitled() and anchors.is_just_title(label, target.title))
   SectionLink { ..link, section: reference.target, has_old_title }
 }
 
-// Returns none while a link leads to the section that it named.
-fn Choices.new_target(self, link: SectionLink) -> Reference? {
+// Returns none while a link leads to the section that it named, and that has the title that it had.
+fn Choices.new_target(self, link: SectionLink, sections: [Section]) -> Reference? {
   spec chosen = (@given(link.id) else link.section).map(id => @heir(id))
-  claim result?.target == if chosen == link.section { none } else { chosen }
+  spec is_as_it_was =
+    chosen == link.section and not (chosen is some(id) and sections[id].is_retitled())
+  claim result?.target == if is_as_it_was { none } else { chosen }
 
-  reference = try @meaning(link.id, link.section.map(target => Reference { target }))
-  if reference.target == link.section { none } else { reference }
+  worded = link.section.map(target => Reference { target })
+  reference = try (@meaning(link.id, worded) else worded)
+  is_new = reference.target != link.section or sections[reference.target].is_retitled()
+  if is_new { reference } else { none }
 }
 
 // Returns the slot that takes the place of all those in a link's anchor.
-fn Choices.new_address(self, passage: Passage, link: SectionLink) -> Slot? {
-  (span, reference) = (try link.fragment, try @new_target(link))
+fn Choices.new_address(self, passage: Passage, link: SectionLink, sections: [Section]) -> Slot? {
+  (span, reference) = (try link.fragment, try @new_target(link, sections))
   own = passage.slots_in(span)[0]
   number = Span { start: own.span.start - span.start, end: own.span.end - span.start }
   Slot { ..own, span, role: :address(reference, link.words, number) }

@@ -15,7 +15,7 @@ pub type Problem =
   | range_changed
   // Headings with one anchor are told apart by their order, and a link's is no longer where it was.
   | anchor_shared
-  // A link is pointed at this section, and its label has another's title.
+  // A link leads to this section, and its label has another's title, or one that this had.
   | old_title(SectionId)
   // A number was counted within a chapter that this section isn't directly in.
   | written_whole(SectionId)

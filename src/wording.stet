@@ -22,6 +22,8 @@ pub fn warning(editor: Editor, found: Warning) -> Text {
     :name_deleted(name) => "links to {name}, which is deleted"
     :range_changed => "a range no longer covers the same sections"
     :anchor_shared => "a link misses its heading, since headings with one anchor go by their order"
+    :old_title(id) if editor.document.sections[id].is_retitled() =>
+      "a link leads to {home(editor, :section(id))}, but its label has an old title"
     :old_title(id) =>
       "a link now leads to {home(editor, :section(id))}, but its label has the old section's title"
     :written_whole(id) => "a number is written whole, since {home(editor, :section(id))} isn't directly in the chapter that's named"
