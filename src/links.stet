@@ -62,7 +62,13 @@ pub fn find(document: Document, all_terms: [Term]) -> List<Link> {
 // Whether each slot that names a section has its link.
 spec fn lists_all(links: [Link], home: Home, slots: [Slot]) -> Bool {
   every slot in slots {
-    slot.role is :marks | :heading_number(_) | :plain | :dismissed | :echo(_, _) | :suffix(_)
+    slot.role is :marks
+        | :heading_number(_)
+        | :plain
+        | :dismissed
+        | :echo(_, _)
+        | :suffix(_)
+        | :title_address(_)
       or is_named_in_label(slot, slots)
       or any link in links { stands_for(link, home, slot) }
   }
@@ -83,7 +89,13 @@ spec fn stands_for(link: Link, home: Home, slot: Slot) -> Bool {
   }
 
   match slot.role {
-    :marks | :heading_number(_) | :plain | :dismissed | :echo(_, _) | :suffix(_) => false
+    :marks
+      | :heading_number(_)
+      | :plain
+      | :dismissed
+      | :echo(_, _)
+      | :suffix(_)
+      | :title_address(_) => false
     :reference(own) | :anchor(own, _) | :address(own, _, _) =>
       link.kind is :reference and link.target == :section(own.target)
     :doubtful(id, _) => link.kind is :doubtful and link.target == :section(id)
@@ -97,7 +109,13 @@ fn in_slots(home: Home, slots: [Slot]) -> List<Link> {
   var links = List<Link>()
   for at, slot in slots {
     invariant every done in slots[..at] {
-      done.role is :marks | :heading_number(_) | :plain | :dismissed | :echo(_, _) | :suffix(_)
+      done.role is :marks
+          | :heading_number(_)
+          | :plain
+          | :dismissed
+          | :echo(_, _)
+          | :suffix(_)
+          | :title_address(_)
         or is_named_in_label(done, slots)
         or any link in links { stands_for(link, home, done) }
     }
@@ -165,7 +183,13 @@ fn link_at(spot: Spot, slot: Slot) -> Link? {
   }
 
   match slot.role {
-    :marks | :heading_number(_) | :plain | :dismissed | :echo(_, _) | :suffix(_) => none
+    :marks
+      | :heading_number(_)
+      | :plain
+      | :dismissed
+      | :echo(_, _)
+      | :suffix(_)
+      | :title_address(_) => none
     :reference(own) | :anchor(own, _) | :address(own, _, _) => Link {
       spot,
       kind: :reference,

@@ -16,6 +16,8 @@ pub type Role =
   // All that follows the # of a link that's pointed at another section than it named, or whose
   // section has a new title. `number` is where the old section's number is in that.
   | address(Reference, label: Span, number: Span)
+  // All that follows the # of a link by a heading's title alone, once that section has a new one.
+  | title_address(SectionId)
   // A number in a link's anchor that's left as it is until it's settled in the link's heading,
   // where it may be a reference to this section.
   | echo(SectionId?, label: Span)
@@ -106,8 +108,8 @@ pub fn Range.new(first: SectionId, last: SectionId) -> Range {
 }
 
 // A link that has no section's number to rewrite, and the passage that holds what it names, if any
-// was found.
-pub data NameUse { line: Size, offset: Size, name: Text, home: Home? }
+// was found. If it goes by a section's title alone, `title` is what follows its #.
+pub data NameUse { line: Size, offset: Size, name: Text, home: Home?, title: Span? }
 
 // A link to a section's heading, or a use of that link's name. They have the id of its number.
 pub data SectionLink {

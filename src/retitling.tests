@@ -119,3 +119,22 @@ test "a successor that takes the old title makes such a label right again" {
   desk.retitle(sickness, "Sick pay")
   expect desk.outcome() == ("[Sick pay](#21-sick-pay)", [])
 }
+
+test "a link by the title alone gets the new title, and is as it was once that's deleted" {
+  body = "[a](#rates) [b](#11-rates) <a href='staff.md#Rates'>c</a> [d](#sick-pay)"
+  var desk = Desk(body)
+  desk.retitle(rates, "Hourly wages")
+  desk.swap()
+  expect desk.outcome()
+    == (body.replace("11", "21").replace("rates", "Rates").replace("Rates", "hourly-wages"), [])
+  expect desk.listed_for(rates) == 3
+  desk.at(rates, "dy")
+  expect desk.body() == body.replace("11", "??11") and desk.problems().size == 3
+}
+
+test "a link by the title of a step below the heading stays" {
+  body = "### 1. Ask\n[x](#ask)"
+  var desk = Desk(body)
+  desk.retitle(sickness, "Illness")
+  expect desk.saved().ends_with("Illness\n{body}\n")
+}

@@ -9,8 +9,9 @@ import ./sections { normalize }
 import ./slugs
 import ./tokens { broken_mark }
 
-// A heading's anchor in the new text, and how many headings ahead of it have the same one.
-data Slug { text: Text, repeats: Size }
+// A heading's anchor in the new text, and how many headings ahead of it have the same one. Some
+// renderers make it of the title alone.
+data Slug { text: Text, repeats: Size, of_title: Text }
 
 type Writer {
   numbering: Numbering,
@@ -51,8 +52,10 @@ fn Writer.new(document: Document, outline: Outline) -> Writer {
 }
 
 fn has_new_addresses(document: Document) -> Bool {
-  document.homes()
-    .any(home => document.passage(home).slots.any(slot => slot.role is :address(_, _, _)))
+  document.homes().any(
+    home => document.passage(home).slots
+      .any(slot => slot.role is :address(_, _, _) | :title_address(_))
+  )
 }
 
 // No heading's anchor depends on the addresses of the links in it, so those needn't be known yet.
@@ -67,7 +70,15 @@ fn Writer.all_slugs(self, document: Document, outline: Outline) -> Map<SectionId
     for at, heading in structure.headings {
       text = slugs.of_heading(written[heading.marks.end..heading.title.end])
       edit earlier = seen.get_or_insert(text, 0)
-      if at == 0 and home is :section(id) { found[id] = Slug { text, repeats: earlier } }
+      if at == 0 and home is :section(id) {
+        words = markdown.title_words(written, heading)
+        found[id] = Slug {
+          text,
+          repeats: earlier,
+          of_title: slugs.of_heading(written[words.start..words.end]),
+        }
+      }
+
       earlier += 1
     }
   }
@@ -214,6 +225,7 @@ fn Writer.filling(self, role: Role, number_id: NumberId, was: [u8], added_marks:
       @address(reference.target, separator)?.into_bytes()
         else concat([was[..number.start], marked(was[number.start..])])
     }
+    :title_address(id) => (@slugs.get(id) else return was).of_title.bytes
     :suffix(anchor) => suffix(@recounts.get(anchor) else return was).into_bytes()
     // It pointed nowhere, so it mustn't start to point at a section that has taken its number.
     :dangling => if @taken.has(normalize(was.utf8_lossy())) { marked(was) } else { was }

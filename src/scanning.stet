@@ -287,7 +287,7 @@ fn Source.slots_of(self, scan: Scan, mentions: [Mention]) -> List<Slot> {
 
 fn Source.name_uses(self, scan: Scan, first_line: Size) -> List<NameUse> {
   bytes = scan.bytes
-  var found = List<(Span, Home?)>()
+  var found = List<(Span, Home?, Span?)>()
   for link in scan.links {
     fragment = @index.fragment_of(bytes, link.address) else continue
     is_top_of_page = fragment.is_empty() or fragment.equals_no_case_ascii("top")
@@ -295,24 +295,35 @@ fn Source.name_uses(self, scan: Scan, first_line: Size) -> List<NameUse> {
 
     anchor = @index.find(fragment).map(target => @index.anchors[target.anchor])
     if anchor?.number is not none { continue }
-    home = @names.find_id(fragment).map(position => @home_at(position))
-      else anchor?.home
-      else @names.find_title(fragment).map(position => @home_at(position))
-    found.push((link.address, home))
+    home = @names.find_id(fragment).map(position => @home_at(position)) else anchor?.home
+    if home is none and @names.find_title(fragment) is some(position) {
+      titled = @home_at(position)
+      is_own = titled is :section(id) and @numbered[id].heading.title.start == position
+      span = Span { start: link.address.end - fragment.size, end: link.address.end }
+      found.push((link.address, titled, if is_own { span } else { none }))
+    } else {
+      found.push((link.address, home, none))
+    }
   }
 
   for link in scan.named_links {
     if not link.defines {
       brackets = Span { start: link.name.start - 1, end: link.name.end + 1 }
-      found.push((brackets, @home_at(link.definition.position)))
+      found.push((brackets, @home_at(link.definition.position), none))
     }
   }
 
   line_breaks = bytes.find_all_bytes("\n")
-  found.filter_map(((name, home)) => {
+  found.filter_map(((name, home, title)) => {
     if @structure.is_in_block(scan.start + name.start) { return none }
     line = first_line + line_breaks.partition_point(at => at < name.start)
-    NameUse { line, offset: name.start, name: excerpt(bytes, name).words().list().join(" "), home }
+    NameUse {
+      line,
+      offset: name.start,
+      name: excerpt(bytes, name).words().list().join(" "),
+      home,
+      title,
+    }
   })
 }
 

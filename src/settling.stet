@@ -4,7 +4,7 @@ import ./anchors
 import ./document { Document, Section }
 import ./markdown { Span, excerpt, is_in_any }
 import ./outline { SectionId }
-import ./passage { Chapter, NumberId, Passage, Range, Reference, Role, SectionLink, Slot }
+import ./passage { Chapter, NameUse, NumberId, Passage, Range, Reference, Role, SectionLink, Slot }
 
 // `first_target` is the section in the first answer for that number.
 type Answer = means(Reference, first_target: SectionId) | not_ours
@@ -127,6 +127,11 @@ spec fn Choices.turns(self, was: Slot, now: Slot) -> Bool {
 // Whether a slot is the anchor of a link that the writer has pointed away from its own section,
 // or whose section she has retitled.
 spec fn Choices.is_new_address(self, slot: Slot, passage: Passage, sections: [Section]) -> Bool {
+  if slot.role is :title_address(id) {
+    return sections[id].is_retitled()
+      and any use in passage.name_uses { use.title == slot.span and use.home == :section(id) }
+  }
+
   slot.role is :address(reference, _, _) and any link in passage.section_links {
     link.fragment == slot.span
       and (reference.target != link.section or sections[reference.target].is_retitled())
@@ -151,7 +156,9 @@ spec fn Choices.makes(self, id: NumberId, was: Role, now: Role) -> Bool {
 fn Choices.passage(self, passage: Passage, sections: [Section], has_suffixes: Bool) -> Passage {
   claim @settles(passage, result, sections)
 
-  addresses = passage.section_links.filter_map(link => @new_address(passage, link, sections))
+  var addresses = passage.section_links.filter_map(link => @new_address(passage, link, sections))
+    + passage.name_uses.filter_map(use => title_address(use, sections))
+  addresses.sort_by_int(address => address.span.start)
   replaced = addresses.map(address => address.span)
   heading_links = passage.heading_links.filter(link => not is_in_any(replaced, link.suffix.end - 1))
   kept = passage.slots.filter_map(slot => {
@@ -238,6 +245,12 @@ fn Choices.new_address(self, passage: Passage, link: SectionLink, sections: [Sec
   own = passage.slots_in(span)[0]
   number = Span { start: own.span.start - span.start, end: own.span.end - span.start }
   Slot { ..own, span, role: :address(reference, link.words, number) }
+}
+
+fn title_address(use: NameUse, sections: [Section]) -> Slot? {
+  :section(id) = try use.home else return none
+  if not sections[id].is_retitled() { return none }
+  Slot { span: try use.title, line: use.line, role: :title_address(id) }
 }
 
 fn Choices.role(self, id: NumberId, was: Role) -> Role {
