@@ -16,10 +16,20 @@ const entity_name = ascii_set_where(c => c.is_letter() or c.is_digit() or c == '
 // `digits` counts only digits, since a heading and its anchor have the same ones.
 pub data Number { role: Role, id: NumberId, digits: Span }
 
-// One way to name a heading. If it's a section's, its own `number` is the first of its `numbers`.
-pub data Anchor { home: Home, key: Text, number: Text?, numbers: List<Number> }
+// A new title replaces its heading's anchors. The old ones stay listed, since links are tied to
+// them.
+pub type Age = original | replaced | new
 
-// The anchors of all the headings, in the file's order.
+// One way to name a heading. If it's a section's, its own `number` is the first of its `numbers`.
+pub data Anchor {
+  home: Home,
+  key: Text,
+  number: Text?,
+  numbers: List<Number>,
+  age: Age = :original,
+}
+
+// The anchors of all the headings, in the file's order, and then those of new titles.
 pub type Index {
   pub readonly anchors: List<Anchor> = [],
   by_key: Map<Text, List<Size>> = Map(),
@@ -50,6 +60,18 @@ pub fn Index.add_title(edit self, words: Passage, offset: Size, position: Size) 
   if not words.slots.any(slot => slot.span.start >= offset) { return }
   title = List.filled(offset, u8(' ')) + words.bytes[offset..]
   @in_titles[position] = Anchor(:front, title, words.slots).numbers
+}
+
+// `headings` has the words of each heading that has a new title.
+pub fn Index.with_titles(take self, headings: Map<SectionId, Passage>) -> Index {
+  for edit anchor in @anchors {
+    if anchor.section() is some(id) and headings.has(id) { anchor.age = :replaced }
+  }
+
+  first_new = @anchors.size
+  for id, words in headings { @add(:section(id), words.bytes, words.slots) }
+  for edit anchor in @anchors[first_new..] { anchor.age = :new }
+  self
 }
 
 // Returns the index in which each number has the role that's given for it.
@@ -83,7 +105,9 @@ fn Anchor.section(self) -> SectionId? {
   if @numbers.first()?.role is some(:heading_number(id)) { id } else { none }
 }
 
-fn Anchor.is_settled(self) -> Bool { @numbers.any(number => number.role.is_settled()) }
+fn Anchor.is_settled(self) -> Bool {
+  @age is not :original or @numbers.any(number => number.role.is_settled())
+}
 
 pub fn Index.has_settled_heading(self) -> Bool { @anchors.any(anchor => anchor.is_settled()) }
 
@@ -135,21 +159,24 @@ fn Number.reference(self) -> Reference? {
   }
 }
 
-// Returns how many headings ahead of each anchor will share it, or none if its heading is deleted.
+// Returns how many headings ahead of each anchor will share it, or none if it's deleted or
+// replaced.
 pub fn Index.repeats(self, numbering: Numbering) -> List<Size?> {
-  var remaining = List<(Int, Size)>()
+  var remaining = List<(Int, Bool, Size)>()
   for at, anchor in @anchors {
+    if anchor.age is :replaced { continue }
     position = match anchor.home {
       :front => -1
       :section(id) => numbering.position(id) else continue
       :back => Int.max_value()
     }
 
-    remaining.push((position, at))
+    // A section's own heading comes before the others in it.
+    remaining.push((position, anchor.age is :original, at))
   }
 
   var repeats = List<Size?>.filled(@anchors.size, none), seen = Map<List<u8>, Size>()
-  for (_, at) in remaining.sorted() {
+  for (_, _, at) in remaining.sorted() {
     edit earlier = seen.get_or_insert(@anchors[at].renumbered(numbering), 0)
     repeats[at] = earlier
     earlier += 1
@@ -158,8 +185,9 @@ pub fn Index.repeats(self, numbering: Numbering) -> List<Size?> {
   repeats
 }
 
-// Returns the repeats of each anchor that's shared with a heading that has a settled number, or was
-// in the original. An answer may have changed those, so links to them are kept right.
+// Returns the repeats of each anchor that's shared with a heading that has a settled number or a
+// new title, or was in the original. The writer may have changed those, so links to them are kept
+// right.
 pub fn Index.recounts(self, numbering: Numbering) -> Map<Size, Size> {
   var recounts = Map<Size, Size>()
   if not @has_settled_heading() { return recounts }
@@ -167,7 +195,9 @@ pub fn Index.recounts(self, numbering: Numbering) -> Map<Size, Size> {
   repeats = @repeats(numbering)
   var old_keys = Set<Text>(), new_keys = Set<List<u8>>()
   for at, anchor in @anchors {
-    if anchor.is_settled() and repeats[at] is not none {
+    if anchor.age is :replaced {
+      old_keys.add(anchor.key)
+    } else if anchor.is_settled() and repeats[at] is not none {
       old_keys.add(anchor.key)
       new_keys.add(anchor.renumbered(numbering))
     }

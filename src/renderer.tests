@@ -166,12 +166,19 @@ test "a link to the top of the page needs no heading" {
   expect not has_warning(Editor.new(Document.read("[x](#{each("", "top", "Top")})\n# 1\n")), 0)
 }
 
-type Turn = move(u8, u8, Side) | yes(u8) | no(u8) | point(u8, target: u8) | undo
+type Turn = move(u8, u8, Side) | yes(u8) | no(u8) | point(u8, target: u8) | retitle(u8, u8) | undo
 type Turns = List<Turn> where it.size <= 12
+
+const new_titles = ["Rates", "Example", "Past", "B 1.1", "Past section 2", "Past section 2 too"]
 
 fn take_turn(edit editor: Editor, turn: Turn) {
   (choice, reply): (u8, Reply) = match turn {
     :move(from, to, side) => return move_all(edit editor, [(from, to, side)])
+    :retitle(section, title) => {
+      editor.select(section % editor.outline.entries.size)
+      _ = editor.retitle(new_titles[title % new_titles.size])
+      return
+    }
     :undo => {
       _ = editor.undo()
       return
@@ -185,7 +192,7 @@ fn take_turn(edit editor: Editor, turn: Turn) {
   if count > 0 { _ = editor.answer(choice % count, reply) }
 }
 
-test "no answer takes a link from its heading, whatever numbers the headings have" (
+test "no answer or title takes a link from its heading, whatever numbers the headings have" (
   choices: List<u8>,
   turns: Turns,
 ) {
@@ -203,6 +210,22 @@ test "no answer takes a link from its heading, whatever numbers the headings hav
   for turn in turns {
     take_turn(edit editor, turn)
     for link, name in destinations(editor, "") {
+      expect name == "H{link}" and not has_warning(editor, link)
+    }
+  }
+}
+
+test "a new title takes no link from its heading, however many headings are alike" (
+  extras: List<u8>,
+  titles: List<(u8, Bool)>,
+) {
+  (dot, headings) = (each("", "."), alike_headings(extras))
+  var editor = with_links(named(headings), dot)
+  for (section, is_alike) in titles.first_items(6) {
+    take_turn(edit editor, :retitle(section, if is_alike { 0 } else { 1 }))
+    for link, name in destinations(editor, dot) {
+      // A link with no dots is read as on GitHub, where #11-rates means 1.1 and not 11.
+      if dot == "." and not headings[link].starts_with("## ") { continue }
       expect name == "H{link}" and not has_warning(editor, link)
     }
   }

@@ -25,6 +25,12 @@ fn Section.heading(self) -> Heading {
   structure.headings[0]
 }
 
+// Returns all that follows its heading's marks.
+pub fn Section.heading_words(self) -> Passage {
+  heading = @heading()
+  splicing.part_of(@passage, Span { start: heading.marks.end, end: heading.title.end })
+}
+
 // Returns the part of its passage that a new title takes the place of.
 pub fn Section.title_words(self) -> Span {
   @retitling?.words else markdown.title_words(@passage.bytes, @heading())

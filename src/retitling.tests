@@ -138,3 +138,9 @@ test "a link by the title of a step below the heading stays" {
   desk.retitle(sickness, "Illness")
   expect desk.saved().ends_with("Illness\n{body}\n")
 }
+
+test "links still tell two headings apart when a title gives them one anchor, or parts them" {
+  var desk = Desk("### 21 Sickness\n### 21 Illness\n[a](#21-sickness-1) [b](#21-illness)")
+  desk.retitle(sickness, "Illness")
+  expect desk.outcome() == ("[a](#21-sickness) [b](#21-illness-1)", [])
+}

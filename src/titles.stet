@@ -21,7 +21,8 @@ pub fn Titles.new() -> Titles { Titles {} }
 pub fn Titles.applied_to(self, original: Frozen<Document>) -> Frozen<Document> {
   if @sections.is_empty() { return original }
   sections = List.filled_by(original.sections.size, id => copy @section(id, original.value))
-  Frozen.of(Document { ..original.value, sections })
+  headings = Map.of_pairs(@sections.map((id, section) => (id, section.value.heading_words())))
+  Frozen.of(Document { ..original.value, sections, index: original.index.with_titles(headings) })
 }
 
 fn Titles.section(self, id: SectionId, original: Document) -> read Section {
