@@ -111,7 +111,7 @@ pub fn App.move_cursor(edit self, position: Size) {
 }
 
 pub fn App.edit_title(edit self) {
-  @draft = @editor.written_title().text()
+  @draft = @editor.selected_heading().title()
   @mode = :editing_title
 }
 

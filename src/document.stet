@@ -6,6 +6,7 @@ import ./anchors
 import ./hyperlinks { Hyperlink }
 import ./markdown { Heading, Span, Structure, excerpt, is_in_any }
 import ./names { NamedLink, Names }
+import ./numbering { Numbering }
 import ./outline { Outline, SectionId }
 import ./passage {
   Chapter, Label, NameUse, NumberId, Passage, Range, Reference, Role, SectionLink, Slot,
@@ -175,6 +176,12 @@ pub fn Document.passage(self, home: Home) -> read Passage {
 // Returns the whole number that the one at a spot stands for, if it means this section. That's 1.2
 // for the 2 of "section 2 of chapter 1". A chapter's is kept as written, be it 4 or 4.0.
 pub fn Document.number_meant(self, spot: Spot, id: SectionId) -> Text {
+  if spot.home is :section(home)
+      and @sections[home].retitling is some(retitling)
+      and retitling.numbers_meant.get(spot.offset) is some(number) {
+    return number
+  }
+
   if @sections[id].level > 1 { return @sections[id].old_number }
   bytes = @passage(spot.home).bytes
   excerpt(bytes, markdown.number_at(bytes, spot.offset) else panic("the spot is a number's"))

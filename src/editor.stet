@@ -2,13 +2,14 @@
 // selected section, and the way back.
 // The interface copies its state at each key, so whatever is large is Frozen.
 import ./document { Document, Section }
+import ./headings { WrittenHeading }
 import ./links { Link }
 import ./numbering { Numbering }
 import ./outline { Outline, Place, SectionId, Side, Step }
 import ./questions { Reply }
 import ./settling { Choices }
 import ./terms { Term }
-import ./titles { Titles, Written }
+import ./titles { Titles }
 import ./warnings { Warning }
 
 type Version {
@@ -24,6 +25,8 @@ pub type Editor {
   pub readonly titles: Frozen<Titles>,
   // The original with those titles.
   titled: Frozen<Document>,
+  // It only grows, so that an answer is never taken for one about a number that's typed later.
+  typed_size: Size = 0,
   // No answer changes these, and they're slow to find.
   terms: Frozen<List<Term>>,
   pub readonly choices: Frozen<Choices>,
@@ -207,11 +210,16 @@ pub fn Editor.answer(edit self, index: Size, reply: Reply) -> Bool {
   true
 }
 
-pub fn Editor.written_title(self) -> Written { Written(@document.value, @selected_id()) }
+pub fn Editor.selected_heading(self) -> WrittenHeading {
+  WrittenHeading(@document.value, @outline.value, @selected_id())
+}
 
 // Gives the selected section a title. Returns false if it has that one already.
 pub fn Editor.retitle(edit self, title: Str) -> Bool {
-  new_titles = @titles.value.with_title(@original.value, @written_title(), title) else return false
+  was = @selected_heading()
+  new_titles = @titles.value.with_title(@original.value, was, title, @numbering.value, @typed_size)
+    else return false
+  @typed_size += was.title_start + 1 + title.size
   @change(Version { ..@version(), titles: Frozen.of(new_titles) })
   true
 }

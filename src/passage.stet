@@ -83,7 +83,7 @@ pub fn Role.section(self) -> SectionId? {
 pub type NumberId =
   // No answer is about a heading's own marks or number.
   | fixed
-  // A position in the original file.
+  // A position in the original file. What's typed in titles is counted on from its end.
   | at(Size)
   // One of the numbers in a link's name, in every place that has the name that's defined here.
   | in_name(definition: Size, ordinal: Size)

@@ -9,6 +9,8 @@ pub data Retitling {
   words: Span,
   // The bytes from here to the end of the words aren't the file's.
   typed_start: Size,
+  // For each doubtful number among them, the one that its section had when it was typed.
+  numbers_meant: Map<Size, Text>,
 }
 
 pub fn Section.is_retitled(self) -> Bool { @retitling is not none }
@@ -17,7 +19,7 @@ pub fn Section.old_title(self) -> Str {
   if @retitling is some(retitling) { retitling.old_title } else { @title }
 }
 
-fn Section.heading(self) -> Heading {
+pub fn Section.heading(self) -> Heading {
   structure = markdown.structure(@passage.bytes) catch _ {
     panic("a block ends in the passage it starts in")
   }
@@ -36,19 +38,33 @@ pub fn Section.title_words(self) -> Span {
   @retitling?.words else markdown.title_words(@passage.bytes, @heading())
 }
 
-// Returns the section with the `typed` part of another passage in place of its title's bytes from
-// `cut` on. `title` is the whole title, as it's shown.
-pub fn Section.retitled(self, title: Str, cut: Size, other: Passage, typed: Span) -> Section {
+// Returns the section with `typed` in place of its title's bytes from `cut` on. `title` is the
+// whole title, as it's shown.
+pub fn Section.retitled(
+  self,
+  title: Str,
+  cut: Size,
+  typed: Passage,
+  numbering: Numbering,
+) -> Section {
   words = @title_words()
   kept = splicing.part_of(@passage, Span { start: 0, end: cut })
-  end = cut + typed.size()
+  end = cut + typed.bytes.size
+  var numbers_meant = @retitling?.numbers_meant else Map()
+  numbers_meant.retain((offset, _) => offset < cut)
+  for slot in typed.slots {
+    :doubtful(id, _) = slot.role else continue
+    numbers_meant[cut + slot.span.start] = numbering.number(id) else panic("it was found by that")
+  }
+
   Section {
     ..self,
     title,
-    passage: splicing.with_part(splicing.with_part(kept, other, typed), @passage, Span {
-      start: words.end,
-      end: @passage.bytes.size,
-    }),
+    passage: splicing.with_part(
+      splicing.with_part(kept, typed, Span { start: 0, end: typed.bytes.size }),
+      @passage,
+      Span { start: words.end, end: @passage.bytes.size },
+    ),
     loose_headings: @loose_headings.map(spot => Spot {
       ..spot,
       offset: spot.offset - words.end + end,
@@ -59,8 +75,47 @@ pub fn Section.retitled(self, title: Str, cut: Size, other: Passage, typed: Span
       // A heading that had no title gets a space before its new one.
       words: Span { start: if words.size() == 0 { words.start + 1 } else { words.start }, end },
       typed_start: min(@retitling?.typed_start else cut, cut),
+      numbers_meant,
     },
   }
+}
+
+// Reads a line that the writer has typed, with the original's names and the numbers that the
+// sections have now. `typed_before` counts the bytes of all such lines so far.
+pub fn Document.read_typed(
+  self,
+  line: [u8],
+  line_number: Size,
+  numbering: Numbering,
+  typed_before: Size,
+) -> Passage {
+  claim result.bytes == line
+
+  var text = List<u8>(), ids = Map<Text, SectionId>()
+  for home in @homes() { text.extend(@passage(home).bytes) }
+  for id in 0..@sections.size { ids[numbering.number(id) else continue] = id }
+  structure = markdown.structure(text) catch _ { panic("it has been read before") }
+  found =
+    (sections.find(text, structure.headings) catch _ { none }) else panic("it has been read before")
+  source = Source {
+    text,
+    structure,
+    numbered: found.headings,
+    back_start: text.size - @back.bytes.size,
+    names: Names(text, structure),
+    ids,
+    index: @index,
+  }
+
+  var typed = source.scanned(line, text.size + typed_before, line_number, [])
+
+  // No two sections have one number now, so there's no doubt which she means.
+  typed.slots = typed.slots.map(slot => {
+    :reference(reference) = slot.role else return slot
+    Slot { ..slot, role: :reference(Reference { ..reference, origin: :chosen }) }
+  })
+
+  typed
 }
 
 // Returns a spot's passage as the file has it, and where the spot is in that. It's none for a spot

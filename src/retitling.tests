@@ -144,3 +144,88 @@ test "links still tell two headings apart when a title gives them one anchor, or
   desk.retitle(sickness, "Illness")
   expect desk.outcome() == ("[a](#21-sickness) [b](#21-illness-1)", [])
 }
+
+test "a reference that's left in a title goes on following its section, as does a link to it" {
+  var desk = Desk("## 2.2 After section 1.2\n[x](#22-after-section-12)")
+  desk.swap()
+  expect desk.shows("\x1b[Hjje").contains("After section 2.2")
+  desk.press("\r")
+  desk.at(5, "e ends\r")
+  expect line(desk, 3) == "## 1.2 After section 2.2 ends"
+  desk.at(sick_pay, "K")
+  expect line(desk, 3) == "## 1.2 After section 2.1 ends"
+  expect desk.outcome() == ("[x](#12-after-section-21-ends)", [])
+  desk.at(sick_pay, "dy")
+  expect line(desk, 3) == "## 1.2 After section ??1.2 ends"
+  expect desk.shows("w").contains("line 6: ## 2.2 After section »1.2« ")
+}
+
+test "a reference that's typed goes by the outline as it is, and follows its section" {
+  var desk = Desk("")
+  desk.swap()
+  desk.retitle(rates, "Unlike section 1.1")
+  expect desk.problems().is_empty() and desk.listed_for(sickness) == 1
+  desk.at(pay, "K")
+  expect line(desk, 2) == "## 1.1 Unlike section 2.1"
+  desk.at(sickness, "dy")
+  expect line(desk, 2) == "## 1.1 Unlike section ??1.1"
+  expect desk.shows("w").contains("line 2, with its new title: ## 1.1 Unlike section »1.1«")
+  desk.press(escape)
+  desk.point(sick_pay)
+  expect line(desk, 2) == "## 1.1 Unlike section 1.2" and desk.problems().is_empty()
+}
+
+test "a reference that's taken out of a title no longer counts" {
+  var desk = Desk("## 2.2 After section 1.2\n[x](#22-after-section-12)")
+  desk.retitle(5, "Afterwards")
+  expect desk.listed_for(sick_pay) == 0 and desk.outcome() == ("[x](#22-afterwards)", [])
+}
+
+test "a doubtful number that's typed gets a warning once its section has another number" {
+  var desk = Desk("")
+  desk.swap()
+  desk.retitle(rates, "Clause 1.1")
+  expect desk.problems().is_empty()
+  desk.at(pay, "K")
+  desk.at(rates, "e too\r")
+  expect line(desk, 2) == "## 1.1 Clause 1.1 too" and desk.problems() == [:left_alone(sickness)]
+  desk.answer("y")
+  expect line(desk, 2) == "## 1.1 Clause 2.1 too" and desk.problems().is_empty()
+
+  // That answer isn't for a number that's typed in its place.
+  desk.retitle(rates, "Clause 1.2")
+  desk.swap()
+  expect line(desk, 5) == "## 2.1 Clause 1.2" and desk.problems() == [:left_alone(sick_pay)]
+}
+
+test "a number that's left in a title keeps its answer" {
+  var desk = Desk("## 2.2 Clause 1.2, section 3")
+  desk.swap()
+  desk.answer("yn")
+  desk.at(5, "e here\r")
+  desk.at(sick_pay, "H")
+  expect line(desk, 3) == "## 1.2 Clause 3, section 3 here" and desk.problems().is_empty()
+}
+
+test "a number is read again if the new words change it, or how it's read" {
+  (typed, title) = each(
+    (".1", "Section 1.1"),
+    (" of the Labour Act", "Section 2 of the Labour Act"),
+    (" rules", "Section 1 rules"),
+  )
+  var desk = Desk("## 2.2 Section 1")
+  desk.swap()
+  desk.at(5, "e{typed}\r")
+  desk.at(pay, "K")
+  expect desk.saved().contains("\n## 2.2 {title}\n")
+}
+
+test "a link that's left in a title is still repaired, and a new one to a heading is refused" {
+  var desk = Desk("## 2.2 Like [1.1 x](#11-rates)\n\n[r]: #1-pay\n[section 1]: #top\n[^1]: A note.")
+  desk.at(5, "e[^1] and [law](a.md)\r")
+  desk.retitle(rates, "Wages")
+  desk.swap()
+  expect line(desk, 3) == "## 1.2 Like [2.1 x](#21-wages)[^1] and [law](a.md)"
+  desk.at(rates, "e {each("[x](#1-pay)", "[x](#pay)", "[x][r]", "[section 1]")}")
+  expect desk.shows("\r").contains("can't add a link")
+}

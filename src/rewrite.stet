@@ -101,6 +101,20 @@ pub fn new_text(document: Document, outline: Outline) -> List<u8> {
   writer.rewritten(document.front, 0) + parts.join([]) + writer.rewritten(document.back, 0)
 }
 
+// Returns what's saved in each of the slots that begin in a span. None of them is a heading's
+// marks.
+pub fn fillings(
+  document: Document,
+  outline: Outline,
+  passage: Passage,
+  span: Span,
+) -> List<(Span, List<u8>)> {
+  writer = Writer.new(document, outline)
+  passage.slots_in(span).map(slot => {
+    (slot.span, writer.filling(slot.role, slot.id, passage.original(slot), 0))
+  })
+}
+
 // Has a line for each section in the old order, with tabs between its columns.
 pub fn number_table(document: Document, outline: Outline) -> Text {
   // Its numbering is the one that `Writer.new` gives the headings.

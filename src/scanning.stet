@@ -25,10 +25,22 @@ type NumberedName { span: Span, slots: List<Slot> }
 fn Source.passage(self, span: Span, first_line: Size, heading_slots: [Slot]) -> Passage {
   claim span.end <= @text.size and result.bytes == @text[span.start..span.end]
 
-  bytes = @text[span.start..span.end]
+  @scanned(@text[span.start..span.end], span.start, first_line, heading_slots)
+}
+
+// `start` is where the bytes are in the file.
+fn Source.scanned(
+  self,
+  bytes: [u8],
+  start: Size,
+  first_line: Size,
+  heading_slots: [Slot],
+) -> Passage {
+  claim result.bytes == bytes
+
   var slots = heading_slots.map(slot => Slot {
     ..slot,
-    span: Span { start: slot.span.start - span.start, end: slot.span.end - span.start },
+    span: Span { start: slot.span.start - start, end: slot.span.end - start },
   })
 
   plain = with_stars(with_nbsp(bytes))
@@ -41,14 +53,14 @@ fn Source.passage(self, span: Span, first_line: Size, heading_slots: [Slot]) -> 
   in_names = numbered_names.flat_map(name => name.slots)
   scan = Scan {
     bytes: plain,
-    start: span.start,
+    start,
     tokens: all_tokens,
     links,
     named_links,
     name_ids: Map.of(in_names, slot => (slot.span, slot.id)),
   }
 
-  anchor_slots = anchors.slots(plain, span.start, scan.tokens, scan.links, @index)
+  anchor_slots = anchors.slots(plain, start, scan.tokens, scan.links, @index)
   section_links = @addressed_links(scan, anchor_slots) + @named_section_links(scan)
   slots.extend(anchor_slots)
   slots.append(@title_slots(scan))
@@ -60,7 +72,7 @@ fn Source.passage(self, span: Span, first_line: Size, heading_slots: [Slot]) -> 
 
   // The anchors above a section's heading aren't prose.
   if heading_slots.first() is some(marks) {
-    slots.retain(slot => span.start + slot.span.start >= marks.span.start)
+    slots.retain(slot => start + slot.span.start >= marks.span.start)
   }
 
   // A number in a heading or a link may be a mention too. The slot that was added first wins.

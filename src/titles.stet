@@ -1,14 +1,18 @@
 // The titles that the writer has entered, and the document as it reads with them.
 import unicode
 import ./document { Document, Section }
+import ./headings { WrittenHeading, common_size }
 import ./markdown { Span }
+import ./numbering { Numbering }
 import ./outline { SectionId }
 import ./passage { Passage }
+import ./splicing
 
 pub table Refusal | reason: Str {
   empty           | "A title can't be empty."
   unprintable     | "A title can't have a control character in it."
   second_encoding | "FILE isn't UTF-8, so a title can add only ASCII characters."
+  new_link        | "A title can't add a link to a heading, or a link's name with a reference in it."
 }
 
 // Each section that has a new title, before anything in it is settled.
@@ -21,48 +25,29 @@ pub fn Titles.new() -> Titles { Titles {} }
 pub fn Titles.applied_to(self, original: Frozen<Document>) -> Frozen<Document> {
   if @sections.is_empty() { return original }
   sections = List.filled_by(original.sections.size, id => copy @section(id, original.value))
-  headings = Map.of_pairs(@sections.map((id, section) => (id, section.value.heading_words())))
-  Frozen.of(Document { ..original.value, sections, index: original.index.with_titles(headings) })
+  words = Map.of_pairs(@sections.map((id, section) => (id, section.value.heading_words())))
+  Frozen.of(Document { ..original.value, sections, index: original.index.with_titles(words) })
 }
 
 fn Titles.section(self, id: SectionId, original: Document) -> read Section {
   if @sections.get(id) is some(section) { section.value } else { original.sections[id] }
 }
 
-// A section's title as it would be saved now.
-pub type Written { id: SectionId, bytes: List<u8> }
-
-pub fn Written.new(document: Document, id: SectionId) -> Written {
-  section = document.sections[id]
-  words = section.title_words()
-  Written { id, bytes: copy section.passage.bytes[words.start..words.end] }
-}
-
-// A title that isn't UTF-8 is read as Latin-1, so that each byte comes back as it was.
-pub fn Written.text(self) -> Text {
-  if @bytes.utf8() is some(text) { text } else { @bytes.map(byte => "{Char(byte)}").join("") }
-}
-
-fn Written.encoded(self, title: Str) -> List<u8>? {
-  if @bytes.utf8() is not none { return copy title.bytes }
-  var bytes = List<u8>()
-  for char in title.chars { bytes.push(try u8.of(Int(char))) }
-  bytes
-}
-
 fn without_blanks(title: Str) -> Str {
   unicode.trim_where(title, char => char == '\t' or unicode.category(char).label == "Zs")
 }
 
-fn common_size(first: [u8], second: [u8]) -> Size {
-  var size: Size = 0
-  while size < first.size and second.get(size) == first[size] { size += 1 }
-  size
-}
-
-// Returns the titles with this one in place of `was`, or none if it's the same.
-pub fn Titles.with_title(self, original: Document, was: Written, entered: Str) -> Titles? {
-  (old_title, title) = (was.text(), without_blanks(entered))
+// Returns the titles with this one in place of `was`, or none if it's the same. `typed_before` is
+// as in `Document.read_typed`.
+pub fn Titles.with_title(
+  self,
+  original: Document,
+  was: WrittenHeading,
+  entered: Str,
+  numbering: Numbering,
+  typed_before: Size,
+) -> Titles? {
+  (old_title, title) = (was.title(), without_blanks(entered))
   if title == without_blanks(old_title) { return none }
   if title.is_empty() { fail Refusal.empty }
 
@@ -74,17 +59,15 @@ pub fn Titles.with_title(self, original: Document, was: Written, entered: Str) -
   is_utf8 = original.homes().all(home => original.passage(home).bytes.utf8() is not none)
   if not is_utf8 and not added.bytes.is_ascii() { fail Refusal.second_encoding }
 
-  bytes = was.encoded(title) else panic("it has the old title's letters, and ASCII")
-  section = @section(was.id, original)
-  typed = Passage {
-    bytes: if was.bytes.is_empty() { concat([" ", bytes]) } else { bytes },
-    first_line: 0,
-    slots: [],
-  }
+  line = was.line_with(title)
+  (cut, typed_start) = was.kept_by(line)
+  typed = splicing.part_of(
+    original.read_typed(line, was.line_number, numbering, typed_before),
+    Span { start: typed_start, end: line.size },
+  )
+  if has_link_to_repair(typed) { fail Refusal.new_link }
 
-  whole = Span { start: 0, end: typed.bytes.size }
-  retitled = section.retitled(title, section.title_words().start, typed, whole)
-
+  retitled = @section(was.id, original).retitled(title, cut, typed, numbering)
   var sections = copy @sections
   if retitled.passage == original.sections[was.id].passage {
     _ = sections.swap_remove(was.id)
@@ -93,4 +76,12 @@ pub fn Titles.with_title(self, original: Document, was: Written, entered: Str) -
   }
 
   Titles { sections }
+}
+
+// The program knows anchors and names only as the file has them, so it couldn't keep these right.
+fn has_link_to_repair(typed: Passage) -> Bool {
+  not typed.section_links.is_empty()
+    or not typed.heading_links.is_empty()
+    or typed.name_uses.any(use => use.title is not none)
+    or typed.slots.any(slot => slot.id is :in_name(_, _) and slot.role is :reference(_) | :dangling)
 }

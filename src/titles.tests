@@ -19,9 +19,9 @@ test "a heading keeps all but its title" {
   )
   ending = each("", "\r\nPay.\n# 2 Pay\n")
   var editor = open(form.replace("@", title) + ending)
-  expect editor.written_title().text() == title
+  expect editor.selected_heading().title() == title
   for next in ["5 days", "Item #", "x"] {
-    expect editor.retitle(" {next}\t\u{a0}") and editor.written_title().text() == next
+    expect editor.retitle(" {next}\t\u{a0}") and editor.selected_heading().title() == next
     expect saved(editor) == (form.replace("@", next) + ending).bytes
   }
 }
@@ -45,7 +45,7 @@ test "a title that can't be taken changes nothing" {
 test "a file that isn't UTF-8 keeps its letters, and gets no second encoding" {
   accent: List<u8> = [0xe9]
   var editor = open(concat(["# 1 Caf", accent, "s\n# 2 B\n"]))
-  expect editor.written_title().text() == "Cafés" and not editor.retitle("Cafés")
+  expect editor.selected_heading().title() == "Cafés" and not editor.retitle("Cafés")
   expect editor.retitle("Café rules")
   expect saved(editor) == concat(["# 1 Caf", accent, " rules\n# 2 B\n"])
   editor.select(each(0, 1))
