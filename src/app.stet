@@ -6,7 +6,7 @@ import ./outline { Outline, Side, Step }
 import ./questions { Reply, Subject }
 import ./saving { Obstacle, Written }
 import ./settling { Choices }
-import ./titles { Titles }
+import ./titles { Refusal, Titles }
 import ./warnings { Warning }
 import ./wording
 
@@ -123,9 +123,20 @@ pub fn App.erase_in_title(edit self) {
   @draft.truncate(unicode.grapheme_start(@draft, max(@draft.size - 1, 0)))
 }
 
+fn why_not(refused: Refusal) -> Text {
+  match refused {
+    :empty => "A title can't be empty."
+    :unprintable => "A title can't have a control character in it."
+    :second_encoding => "FILE isn't UTF-8, so a title can add only ASCII characters."
+    :new_link => "A title can't add a link to a heading, or a link's name with a reference in it."
+    :lost_link(address) =>
+      "With that title, the link to {address} might not lead where it does now."
+  }
+}
+
 pub fn App.enter_title(edit self) {
   is_new = @editor.retitle(@draft) catch refused {
-    @notice = refused.reason
+    @notice = why_not(refused)
     return
   }
 

@@ -1,6 +1,7 @@
 // A document that's being rearranged: its outline now, the writer's titles and answers, the
 // selected section, and the way back.
 // The interface copies its state at each key, so whatever is large is Frozen.
+import ./destinations { Destinations }
 import ./document { Document, Section }
 import ./headings { WrittenHeading }
 import ./links { Link }
@@ -9,7 +10,7 @@ import ./outline { Outline, Place, SectionId, Side, Step }
 import ./questions { Reply }
 import ./settling { Choices }
 import ./terms { Term }
-import ./titles { Titles }
+import ./titles { Refusal, Titles }
 import ./warnings { Warning }
 
 type Version {
@@ -219,9 +220,21 @@ pub fn Editor.retitle(edit self, title: Str) -> Bool {
   was = @selected_heading()
   new_titles = @titles.value.with_title(@original.value, was, title, @numbering.value, @typed_size)
     else return false
+  if @link_lost_with(new_titles) is some(address) { fail Refusal.lost_link(address) }
+
   @typed_size += was.title_start + 1 + title.size
   @change(Version { ..@version(), titles: Frozen.of(new_titles) })
   true
+}
+
+fn Editor.link_lost_with(self, new_titles: Titles) -> Text? {
+  broken = @warnings.value.filter_map(warning => {
+    if warning.problem is :name_deleted(name) | :unknown_name(name) { copy name } else { none }
+  })
+
+  retitled = @choices.value.applied_to(new_titles.applied_to(@original))
+  Destinations(@document.value, @outline.value, @selected_id())
+    .lost_in(Destinations(retitled.value, @outline.value, @selected_id()), Set.of(broken))
 }
 
 // Returns false if there's nothing to undo.

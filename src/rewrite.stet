@@ -101,6 +101,13 @@ pub fn new_text(document: Document, outline: Outline) -> List<u8> {
   writer.rewritten(document.front, 0) + parts.join([]) + writer.rewritten(document.back, 0)
 }
 
+// Lists the passages as they're saved, but with the marks that they had.
+pub fn written_passages(document: Document, outline: Outline) -> List<(Home, List<u8>)> {
+  writer = Writer.new(document, outline)
+  homes = [Home.front] + outline.entries.map(entry => Home.section(entry.id)) + [Home.back]
+  homes.map(home => (home, writer.rewritten(document.passage(home), 0)))
+}
+
 // Returns what's saved in each of the slots that begin in a span. None of them is a heading's
 // marks.
 pub fn fillings(

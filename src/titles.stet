@@ -8,12 +8,7 @@ import ./outline { SectionId }
 import ./passage { Passage }
 import ./splicing
 
-pub table Refusal | reason: Str {
-  empty           | "A title can't be empty."
-  unprintable     | "A title can't have a control character in it."
-  second_encoding | "FILE isn't UTF-8, so a title can add only ASCII characters."
-  new_link        | "A title can't add a link to a heading, or a link's name with a reference in it."
-}
+pub type Refusal = empty | unprintable | second_encoding | new_link | lost_link(address: Text)
 
 // Each section that has a new title, before anything in it is settled.
 pub type Titles { sections: Map<SectionId, Frozen<Section>> = Map() }
