@@ -23,6 +23,7 @@ type Version {
 
 pub type Editor {
   original: Frozen<Document>,
+  original_terms: Frozen<List<Term>>,
   pub readonly titles: Frozen<Titles>,
   // The original with those titles.
   titled: Frozen<Document>,
@@ -50,7 +51,8 @@ pub type Editor {
   // The document, the links, the numbers and the warnings are never out of date.
   claim identical(@titled, @titles.value.applied_to(@original))
   claim identical(@document, @choices.value.applied_to(@titled))
-  claim @terms.value == terms.find(@titled.value)
+  claim @original_terms.value == terms.find(@original.value)
+  claim @terms.value == terms_with(@titled.value, @original_terms).value
   claim @links.value == links.find(@document.value, @terms.value)
   claim identical(@numbering.value, Numbering.new(@outline.value, @document.first_chapter))
   claim is_permutation(
@@ -63,11 +65,11 @@ pub type Editor {
   }
 
 pub fn Editor.new(take document: Document) -> Editor {
-  require not document.sections.is_empty()
+  require not document.sections.is_empty() and not document.has_new_titles()
   claim result.outline.entries == (old document).original_outline().entries
 
-  all_terms = terms.find(document)
-  all_links = links.find(document, all_terms)
+  all_terms = Frozen.of(terms.find(document))
+  all_links = links.find(document, all_terms.value)
   outline = document.original_outline()
   numbering = Numbering.new(outline, document.first_chapter)
   found = Frozen.of(warnings.find(document, all_links, numbering))
@@ -76,7 +78,8 @@ pub fn Editor.new(take document: Document) -> Editor {
     original,
     titles: Frozen.of(Titles.new()),
     titled: original,
-    terms: Frozen.of(all_terms),
+    original_terms: all_terms,
+    terms: all_terms,
     choices: Frozen.of(Choices.new()),
     document: original,
     warnings: found,
@@ -85,6 +88,10 @@ pub fn Editor.new(take document: Document) -> Editor {
     outline: Frozen.of(outline),
     numbering: Frozen.of(numbering),
   }
+}
+
+fn terms_with(titled: Document, in_file: Frozen<List<Term>>) -> Frozen<List<Term>> {
+  if titled.has_new_titles() { Frozen.of(terms.find(titled, in_file.value)) } else { in_file }
 }
 
 pub fn Editor.selected_id(self) -> SectionId { @outline.entries[@selected].id }
@@ -272,7 +279,7 @@ fn Editor.switch_to(edit self, version: Version) {
   if has_other_titles {
     @titles = version.titles
     @titled = @titles.value.applied_to(@original)
-    @terms = Frozen.of(terms.find(@titled.value))
+    @terms = terms_with(@titled.value, @original_terms)
   }
 
   if has_other_titles or version.choices != @choices {

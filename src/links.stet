@@ -10,6 +10,8 @@ pub type Kind =
   | doubtful
   // A use of this term, which the target defines.
   | term_use(Text)
+  // A use of this term, whose definition a new title has dropped. Its target is its own passage.
+  | lost_term(Text)
   // A link to this definition, footnote, id or unnumbered heading, which is in the target.
   | name_use(Text)
   // A reference to a number that no section had. Its target is the passage that it's in.
@@ -18,11 +20,13 @@ pub type Kind =
   | unknown_name(Text)
 
 // `is_chosen` means that the writer chose its target. The 4 of "sections 2 to 4" has a `range`.
+// `is_new` is for a term's use that depends on its target only because of a new title.
 pub data Link {
   spot: Spot,
   kind: Kind,
   target: Home,
   is_chosen: Bool = false,
+  is_new: Bool = false,
   range: Range? = none,
 }
 
@@ -40,9 +44,7 @@ pub fn find(document: Document, all_terms: [Term]) -> List<Link> {
   }
 
   claim every term in all_terms {
-    every spot in term.uses {
-      result.has(Link { spot, kind: :term_use(term.name), target: term.definition.home })
-    }
+    every spot in term.uses { result.has(term_link(term, spot)) }
   }
 
   var links = List<Link>()
@@ -150,14 +152,26 @@ fn name_link(home: Home, use: NameUse) -> Link {
 
 fn term_uses(all_terms: [Term]) -> List<Link> {
   claim every term in all_terms {
-    every spot in term.uses {
-      result.has(Link { spot, kind: :term_use(term.name), target: term.definition.home })
-    }
+    every spot in term.uses { result.has(term_link(term, spot)) }
   }
 
-  all_terms.flat_map(term => {
-    term.uses.map(spot => Link { spot, kind: :term_use(term.name), target: term.definition.home })
-  })
+  all_terms.flat_map(term => term.uses.map(spot => term_link(term, spot)))
+}
+
+fn term_link(term: Term, spot: Spot) -> Link {
+  claim result.spot == spot
+  claim if term.is_lost {
+    result.kind == :lost_term(term.name)
+  } else {
+    result.kind == :term_use(term.name) and result.target == term.definition.home
+  }
+
+  if term.is_lost {
+    return Link { spot, kind: :lost_term(term.name), target: spot.home }
+  }
+
+  is_new = term.new_users.has(spot.home)
+  Link { spot, kind: :term_use(term.name), target: term.definition.home, is_new }
 }
 
 // An anchor and a reference to the same section in its label are one reference to the writer.

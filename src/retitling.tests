@@ -1,5 +1,6 @@
 // Changes titles with the keys. It begins with the owner's examples.
 import ./answers { Desk, backspace, clear, escape, pay, rates, sick_pay, sickness }
+import ./warnings { Problem }
 
 const sentences = "See section 1.1. Rates are paid monthly."
 
@@ -228,4 +229,32 @@ test "a link that's left in a title is still repaired, and a new one to a headin
   expect line(desk, 3) == "## 1.2 Like [2.1 x](#21-wages)[^1] and [law](a.md)"
   desk.at(rates, "e {each("[x](#1-pay)", "[x](#pay)", "[x][r]", "[section 1]")}")
   expect desk.shows("\r").contains("can't add a link")
+}
+
+test "a term that's typed ahead of its definition gets a warning, until it's taken out" {
+  var desk = Desk("A **shift** is eight hours. A **rate** is a price.")
+  inherited: Problem = :was_used_early("rate", :section(sickness))
+  desk.retitle(rates, "Rates for shifts")
+  expect desk.problems() == [:used_early("shift", :section(sickness)), inherited]
+  expect desk.listed_for(sickness) == 2
+  desk.retitle(rates, "Wages")
+  expect desk.problems().is_empty() and desk.listed_for(sickness) == 0
+  desk.press("uu")
+  expect desk.problems() == [inherited]
+}
+
+test "a title can define a term" {
+  var desk = Desk("")
+  desk.retitle(sickness, "**Leave** for illness")
+  expect desk.problems() == [:used_early("Leave", :section(sickness))]
+}
+
+test "the uses of a term get a warning when a title drops its definition" {
+  var desk = Desk("## 2.2 **Shifts**\n## 2.3 Rota\nYour shift.")
+  desk.at(5, "e and breaks\r")
+  expect desk.problems().is_empty()
+  desk.retitle(5, "Hours")
+  expect desk.problems() == [:definition_deleted("Shifts")] and desk.listed_for(5) == 0
+  desk.retitle(pay, "Pay for **shifts**")
+  expect desk.problems().is_empty() and desk.listed_for(pay) == 1
 }

@@ -6,7 +6,16 @@ import ./respelling
 import ./tokens { Token }
 
 // `uses` has the first use in each passage, apart from the one that defines the term.
-pub data Term { name: Text, definition: Spot, uses: List<Spot> }
+pub data Term {
+  name: Text,
+  stems: List<Text>,
+  definition: Spot,
+  uses: List<Spot>,
+  // Whether a new title has taken the place of its only definition.
+  is_lost: Bool = false,
+  // The passages that depend on that definition only because of a new title.
+  new_users: Set<Home> = Set(),
+}
 
 // Bold text that's there for emphasis, and defines nothing.
 const emphasis = [
@@ -23,7 +32,8 @@ type Stem { text: Text, spot: Spot }
 // Node 0 is the root.
 type PhraseTree { children: Map<(Size, Text), Size> = Map(), terms: Map<Size, Size> = Map() }
 
-pub fn find(document: Document) -> List<Term> {
+// For a document with new titles, `in_file` has the terms of the original.
+pub fn find(document: Document, in_file: [Term] = []) -> List<Term> {
   var definitions = Map<List<Text>, BoldPhrase>()
   for home in document.homes() {
     for phrase in bold_phrases(document.passage(home), home) {
@@ -32,11 +42,19 @@ pub fn find(document: Document) -> List<Term> {
     }
   }
 
-  var terms = List<Term>(), tree = PhraseTree {}
-  for phrase_stems, phrase in definitions {
-    tree.add(phrase_stems, terms.size)
-    terms.push(Term { name: phrase.name, definition: phrase.spot, uses: [] })
+  var terms = definitions.map((phrase_stems, phrase) => Term {
+    name: phrase.name,
+    stems: phrase_stems,
+    definition: phrase.spot,
+    uses: [],
+  })
+
+  for term in in_file {
+    if not definitions.has(term.stems) { terms.push(Term { ..term, uses: [], is_lost: true }) }
   }
+
+  var tree = PhraseTree {}
+  for index, term in terms { tree.add(term.stems, index) }
 
   for home in document.homes() {
     passage = document.passage(home)
@@ -51,7 +69,19 @@ pub fn find(document: Document) -> List<Term> {
     }
   }
 
+  if document.has_new_titles() { mark_new_users(edit terms, in_file) }
   terms
+}
+
+fn mark_new_users(edit terms: [Term], in_file: [Term]) {
+  positions = Map.of_pairs(List.filled_by(in_file.size, at => (copy in_file[at].stems, at)))
+  for edit term in terms {
+    term.new_users = Set.of(term.uses.map(use => use.home))
+    was = in_file[positions.get(term.stems) else continue]
+    if was.definition.home == term.definition.home {
+      for use in was.uses { _ = term.new_users.swap_remove(use.home) }
+    }
+  }
 }
 
 fn PhraseTree.add(edit self, phrase: [Text], term: Size) {

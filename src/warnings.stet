@@ -160,11 +160,14 @@ fn problem_with(link: Link, document: Document, numbering: Numbering) -> Problem
   }
 
   claim if link.kind is :term_use(term) {
-    result == term_problem(term, link.spot.home, link.target, numbering)
+    result == term_problem(term, link.spot.home, link.target, numbering, link.is_new)
   }
 
+  claim if link.kind is :lost_term(term) { result == :definition_deleted(term) }
+
+  if link.kind is :lost_term(term) { return :definition_deleted(term) }
   if link.kind is :term_use(term) {
-    return term_problem(term, link.spot.home, link.target, numbering)
+    return term_problem(term, link.spot.home, link.target, numbering, link.is_new)
   }
 
   if link.kind is :name_use(name) {
@@ -186,7 +189,13 @@ fn problem_with(link: Link, document: Document, numbering: Numbering) -> Problem
   if is_in_doubt { :shared_number(target) } else { none }
 }
 
-fn term_problem(term: Str, use: Home, definition: Home, numbering: Numbering) -> Problem? {
+fn term_problem(
+  term: Str,
+  use: Home,
+  definition: Home,
+  numbering: Numbering,
+  is_new: Bool,
+) -> Problem? {
   require not is_deleted(use, numbering)
 
   // There's a warning exactly when a reader would meet the term without having met its definition.
@@ -207,7 +216,7 @@ fn term_problem(term: Str, use: Home, definition: Home, numbering: Numbering) ->
     return none
   }
 
-  if is_ahead(use, definition, id => id) {
+  if not is_new and is_ahead(use, definition, id => id) {
     :was_used_early(term, definition)
   } else {
     :used_early(term, definition)

@@ -48,7 +48,8 @@ pub fn referrer(editor: Editor, link: Link) -> Text {
     :doubtful => "has a number that may mean {home(editor, link.target)}"
     :term_use(term) => "uses \"{term}\", which is defined in {home(editor, link.target)}"
     :name_use(name) => "links to {name}, which is in {home(editor, link.target)}"
-    :dangling | :unknown_name(_) => panic("a dangling reference points at no other section")
+    :dangling | :unknown_name(_) | :lost_term(_) =>
+      panic("a dangling reference points at no other section")
   }
 
   "{home(editor, link.spot.home)}: {relation}"
