@@ -87,7 +87,7 @@ fn problems_with(handbook: Handbook, tree: Tree, placed: Placed) -> List<Problem
   for number in numbers {
     id = tree.meant(number) else continue
     if not tree.order().has(id) { continue }
-    if placed.remark is :link(_, :inline | :labeled_html) and id != number.named {
+    if placed.remark is :link(_, :inline | :labeled_html) and tree.title(id) != number.named {
       problems.push(:old_title(id))
     }
 

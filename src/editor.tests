@@ -35,8 +35,10 @@ test "the last branch can't be deleted" {
   expect not editor.propose_deletion()
 }
 
-// The first chapter's heading is followed by any of these pieces.
-fn jumble(choices: [u8]) -> Text {
+// The first chapter's heading is followed by any pieces.
+fn jumble(choices: [u8]) -> Text { "{each("# 1 A", "---\n# 1 A")}{pieces_of(choices)}\n# 3 B\n" }
+
+fn pieces_of(choices: [u8]) -> Text {
   lines = ["\n# 2 A", "\n## 1.1 ", "\n### ", "\n# ", "\n", "\n\n", "    ", "```", "<!--", "-->"]
   marks = ["[", "]", "](", ")", "]:", "[^", "\\", "<a id=", "<a href=", ">", "</a>", "\"", "\{#"]
   links = ["#1-a", "#2-a-1", "#a", "#??", "%31", "[1]: #1-a", "[section 1]", "[1 A](#1-a)"]
@@ -45,8 +47,7 @@ fn jumble(choices: [u8]) -> Text {
   others = ["\n---\n", "<b", "</b>", "&#160;", "a.md#1-a", " of chapter ", "chapter ", "[1][1]"]
   ids = ["\{#r-1.1}", "#r-1.1", "<a id=1-1>", "#1-1"]
   pieces = lines[..] + marks[..] + links[..] + numbers[..] + words[..] + others[..] + ids[..]
-  start = each("# 1 A", "---\n# 1 A")
-  start + choices.map(choice => pieces[choice % pieces.size]).join("") + "\n# 3 B\n"
+  choices.map(choice => pieces[choice % pieces.size]).join("")
 }
 
 test "any pieces of Markdown can be opened, moved, deleted, described and saved" (
@@ -100,4 +101,48 @@ test "any warnings about them can be answered, and undo brings back the same byt
 
   while editor.undo() {}
   expect rewrite.new_text(editor.document.value, editor.outline.value) == unchanged
+}
+
+type Few = List<u8> where it.size <= 8
+type Edits = List<(u8, Few, Step)> where it.size <= 4
+
+// A number may lose its leading zeros, or get a mark, and a link's anchor may get the new title.
+fn plain_words(title: Str) -> List<u8> {
+  title.cut('#').0.bytes.filter(byte => not byte.is_digit() and byte is not '.' | '?')
+}
+
+test "any pieces can be erased from a title or added to it, and no section moves for that" (
+  choices: List<u8>,
+  edits: Edits,
+) {
+  text = "# 1 C\n## 1.1\n# 2 D{pieces_of(choices)}\n# 3 B\n"
+  var editor = Editor.new(Document.read(text, "a.md") catch _ { return })
+  unchanged = rewrite.new_text(editor.document.value, editor.outline.value)
+  editor.select(2)
+  for (erased, added, step) in edits {
+    was = editor.selected_heading().title()
+    title = was.first_bytes(max(was.size - erased % 8, 0)) + pieces_of(added).replace("\n", " ")
+    (outline, numbers) = (editor.outline, saved_numbers(editor))
+    if editor.retitle(title) catch _ { false } {
+      expect editor.selected_section().title == title.trim()
+      expect plain_words(editor.selected_heading().title()) == plain_words(title.trim())
+    }
+
+    expect editor.outline.entries == outline.entries and saved_numbers(editor) == numbers
+    for warning in editor.warnings.value {
+      _ = wording.warning(editor, warning) + wording.quote(editor.document.value, warning.spot)
+    }
+
+    _ = editor.step(step)
+  }
+
+  while editor.undo() {}
+  expect rewrite.new_text(editor.document.value, editor.outline.value) == unchanged
+}
+
+// Lists the number and the level of each section that's found when the saved text is opened.
+fn saved_numbers(editor: Editor) -> List<(Text, Size)>? {
+  saved = rewrite.new_text(editor.document.value, editor.outline.value)
+  reopened = Document.read(saved) catch _ { return none }
+  reopened.sections.map(section => (copy section.old_number, section.level))
 }

@@ -144,13 +144,13 @@ fn Handbook.paragraph(self, tree: Tree, placed: Placed, depth: Int?) -> Text {
     :range(_, _) => "Read §§ {@cited(tree, numbers[0])} to {@cited(tree, numbers[1])}."
     :link(to, form) => {
       file = if @links_name_file { file_name } else { "" }
-      target = if tree.meant(numbers[0]) is some(id) and tree.order().has(id) {
-        id
+      title = if tree.meant(numbers[0]) is some(id) and tree.order().has(id) {
+        tree.title(id)
       } else {
         @pick(to)
       }
 
-      address = "{file}#{@cited(tree, numbers[0]).replace(".", "")}-t{target}"
+      address = "{file}#{@cited(tree, numbers[0]).replace(".", "")}-t{title}"
       label = "{@cited(tree, numbers[0])} T{@pick(to)}"
       match form {
         :inline => "[{label}]({address})"
@@ -209,7 +209,7 @@ pub fn Handbook.text(self, tree: Tree) -> Text {
   }
 
   for id in tree.order() {
-    lines.push("{@marks(tree.depth(id))} {@number(tree, id) else ""} T{id}")
+    lines.push("{@marks(tree.depth(id))} {@number(tree, id) else ""} T{tree.title(id)}")
     lines.append(@body(tree, :section(id), tree.depth(id)))
   }
 
@@ -225,7 +225,7 @@ pub fn Handbook.text(self, tree: Tree) -> Text {
 
 pub fn Handbook.table(self, tree: Tree) -> Text {
   rows = @original().order().map(id => {
-    "{@old_number(id)}\t{@number(tree, id) else "deleted"}\tT{id}\n"
+    "{@old_number(id)}\t{@number(tree, id) else "deleted"}\tT{tree.title(id)}\n"
   })
 
   "old\tnew\ttitle\n" + rows.join("")

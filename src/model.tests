@@ -10,6 +10,8 @@ pub type Action =
   | replace(u8, successor: u8)
   // It picks one of the numbers that have a warning in the same way, in the original's order.
   | answer(u8, Key)
+  // The titles are T0 to T11, so one may be another section's, or the one that it has.
+  | retitle(u8, title: u8)
   | undo
   | redo
 
@@ -26,6 +28,7 @@ pub data Tree {
   // The section that the writer gave for each number, or none if she said that it has none.
   answers: Map<Number, Int?> = Map(),
   successors: Map<Int, Int> = Map(),
+  titles: Map<Int, Int> = Map(),
 }
 
 const root = -1
@@ -82,6 +85,16 @@ fn Tree.replaced(self, id: Int, successor: Int) -> Tree? {
   if @branch(id).has(successor) { return none }
   var tree = @without(id)
   for gone in @branch(id) { tree.successors[gone] = successor }
+  tree
+}
+
+// Section k begins with the title Tk.
+pub fn Tree.title(self, id: Int) -> Int { @titles.get(id) else id }
+
+fn Tree.retitled(self, id: Int, title: Int) -> Tree? {
+  if title == @title(id) { return none }
+  var tree = copy self
+  tree.titles[id] = title
   tree
 }
 
@@ -161,6 +174,7 @@ pub fn History.apply(edit self, action: Action, open: [Number] = []) -> Bool {
     :replace(choice, successor) => @add(tree.replaced(tree.pick(choice), tree.pick(successor)))
     :answer(choice, key) =>
       not open.is_empty() and @add(tree.answered(open[choice % open.size], key))
+    :retitle(choice, title) => @add(tree.retitled(tree.pick(choice), title % 12))
     :undo => @go_to(@now - 1)
     :redo => @go_to(@now + 1)
   }

@@ -33,6 +33,10 @@ fn perform(edit editor: Editor, action: Action) -> Bool {
         and editor.confirm_deletion_for(successor % editor.outline.entries.size)
     }
     :answer(choice, key) => answer(edit editor, choice, key)
+    :retitle(choice, title) => {
+      select(edit editor, choice)
+      editor.retitle("T{title % 12}")
+    }
     :undo => editor.undo()
     :redo => editor.redo()
   }
@@ -69,7 +73,7 @@ test "each action takes a section where the model does" (choices: Choices, actio
     tree = history.tree()
     expect editor.outline.entries.map(entry => Int(entry.id)) == tree.order()
     for id in start.order() { expect editor.numbering.number(id) == tree.number(id, 1) }
-    if action is :step(choice, _) | :move_far(choice, _, _) {
+    if action is :step(choice, _) | :move_far(choice, _, _) | :retitle(choice, _) {
       expect editor.selected_id() == before.pick(choice)
     }
   }
