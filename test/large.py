@@ -1,7 +1,7 @@
 #!/usr/bin/env python3
-"""Moves the first chapter of a long handbook to its end, and then deletes it with a successor.
+"""Moves the first chapter of a long handbook to its end, deletes it with a successor, and retitles that.
 
-It checks every byte of both results.
+It checks every byte of each result.
 """
 import sys
 import time
@@ -61,5 +61,13 @@ timed("choose a successor", "dt", then_shows="takes")
 timed("delete", "\x1b[H\r", then_shows="Deleted")
 # Only what differs from "Deleted" is drawn.
 timed("save", "s", then_shows="Sav")
+shortened = handbook(range(1, CHAPTERS), successor=1)
+assert Path("out.md").read_bytes() == shortened
+
+timed("open a title", "\x1b[He", then_shows="Ctrl-U")
+timed("retitle", "\x15Été\r", then_shows="back.")
+timed("save", "s", then_shows="Sav")
 terminal.quit()
-assert Path("out.md").read_bytes() == handbook(range(1, CHAPTERS), successor=1)
+retitled = shortened.replace(b"# 1 Chapter1\r", "# 1 Été\r".encode())
+assert Path("out.md").read_bytes() == retitled.replace(b"#1-chapter1", "#1-été".encode())
+assert Path("table.tsv").read_text("utf-8").splitlines()[SECTIONS + 2] == "2\t1\tÉté"
