@@ -55,6 +55,7 @@ pub type Editor {
   claim @terms.value == terms_with(@titled.value, @original_terms).value
   claim @links.value == links.find(@document.value, @terms.value)
   claim identical(@numbering.value, Numbering.new(@outline.value, @document.first_chapter))
+  claim @document.first_chapter == @titled.first_chapter == @original.first_chapter
   claim is_permutation(
     @warnings.value,
     warnings.find(@document.value, @links.value, @numbering.value),
@@ -114,7 +115,7 @@ pub fn Editor.step(edit self, step: Step) -> Bool {
     none => not result and identical(self, before)
   }
 
-  claim @choices == before.choices
+  claim @choices == before.choices and @titles == before.titles
 
   place = @outline.place_after(@selected, step) else return false
   @move_to(place)
@@ -131,7 +132,7 @@ pub fn Editor.put_beside(edit self, target: Size, side: Side) -> Bool {
     none => not result and identical(self, before)
   }
 
-  claim @choices == before.choices
+  claim @choices == before.choices and @titles == before.titles
 
   place = @outline.place_beside(@selected, target, side) else return false
   @move_to(place)
@@ -164,7 +165,7 @@ pub fn Editor.confirm_deletion(edit self) {
 
   // Just the branch whose referrers were listed is deleted.
   claim @outline.entries == (old @outline).value.without(old @selected).entries
-  claim @choices == old @choices
+  claim @choices == old @choices and @titles == old @titles
 
   @delete(@choices)
 }
@@ -182,6 +183,7 @@ pub fn Editor.confirm_deletion_for(edit self, successor: Size) -> Bool {
     identical(self, before)
   }
 
+  claim @titles == before.titles
   claim if result {
     every at in before.selected..before.outline.value.branch_end(before.selected) {
       @choices.value.heir(before.outline.entries[at].id) == before.outline.entries[successor].id
@@ -209,7 +211,7 @@ fn Editor.delete(edit self, choices: Frozen<Choices>) {
 // Answers the warning at this position. Returns false if the reply doesn't apply to it.
 pub fn Editor.answer(edit self, index: Size, reply: Reply) -> Bool {
   require index < @warnings.value.size
-  claim @outline.entries == old @outline.entries
+  claim @outline.entries == old @outline.entries and @titles == old @titles
   claim result or identical(self, old self)
 
   question = questions.about(@document.value, @warnings.value[index]) else return false
@@ -224,6 +226,21 @@ pub fn Editor.selected_heading(self) -> WrittenHeading {
 
 // Gives the selected section a title. Returns false if it has that one already.
 pub fn Editor.retitle(edit self, title: Str) -> Bool {
+  spec before = old self
+  claim (succeeds and result) or identical(self, before)
+
+  // No section gets another place or number, no number another meaning, and no other section a
+  // title.
+  claim @outline.entries == before.outline.entries and @selected == before.selected
+  claim every id: SectionId {
+    @numbering.value.written(id) == before.numbering.value.written(id)
+  }
+
+  claim @choices == before.choices
+  claim every id: SectionId {
+    id == before.selected_id() or @titles.value.entered(id) == before.titles.value.entered(id)
+  }
+
   was = @selected_heading()
   new_titles = @titles.value.with_title(@original.value, was, title, @numbering.value, @typed_size)
     else return false
@@ -271,6 +288,10 @@ fn Editor.change(edit self, version: Version) {
 }
 
 fn Editor.switch_to(edit self, version: Version) {
+  claim identical(@outline, version.outline) and @selected == version.selected
+  claim @titles == version.titles and @choices == version.choices
+  claim identical(@original, old @original)
+
   // The list keeps its order while the writer works through it.
   is_answer = version.choices != @choices and version.outline.entries == @outline.entries
   if not is_answer { @earlier_warnings = @warnings }

@@ -21,6 +21,8 @@ pub type WrittenHeading {
 }
 
 pub fn WrittenHeading.new(document: Document, outline: Outline, id: SectionId) -> WrittenHeading {
+  claim result.id == id
+
   section = document.sections[id]
   (marks, words) = (section.passage.slots[0], section.title_words())
   var line = List<u8>(), places = List<Place>(), done = marks.span.end - 1, title_start: Size = 0

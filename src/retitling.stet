@@ -47,7 +47,18 @@ pub fn Section.retitled(
   typed: Passage,
   numbering: Numbering,
 ) -> Section {
+  claim result.title == title and result.old_number == @old_number
+
+  // The rest of the heading, and all the text below it, are kept byte for byte.
+  claim if @title_words() returns replaced {
+    replaced.start <= cut <= replaced.end <= @passage.bytes.size
+      and result.passage.bytes
+        == @passage.bytes[..cut] + typed.bytes + @passage.bytes[replaced.end..]
+  }
+
   words = @title_words()
+  if not words.start <= cut <= words.end { panic("only the title is replaced") }
+
   kept = splicing.part_of(@passage, Span { start: 0, end: cut })
   end = cut + typed.bytes.size
   var numbers_meant = @retitling?.numbers_meant else Map()

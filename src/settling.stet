@@ -79,6 +79,7 @@ pub fn Choices.applied_to(self, original: Frozen<Document>) -> Frozen<Document> 
   claim @settles(original.front, result.front, original.sections)
     and @settles(original.back, result.back, original.sections)
   claim result.sections.size == original.sections.size
+    and result.first_chapter == original.first_chapter
   claim every id, was in original.sections {
     @settles(was.passage, result.sections[id].passage, original.sections)
       and result.sections[id].old_number == was.old_number
@@ -128,16 +129,20 @@ spec fn Choices.turns(self, was: Slot, now: Slot) -> Bool {
 // or whose section she has retitled.
 spec fn Choices.is_new_address(self, slot: Slot, passage: Passage, sections: [Section]) -> Bool {
   if slot.role is :title_address(id) {
-    return sections[id].is_retitled()
+    return has_new_title(id, sections)
       and any use in passage.name_uses { use.title == slot.span and use.home == :section(id) }
   }
 
   slot.role is :address(reference, _, _) and any link in passage.section_links {
     link.fragment == slot.span
-      and (reference.target != link.section or sections[reference.target].is_retitled())
+      and (reference.target != link.section or has_new_title(reference.target, sections))
       and (@given(link.id) else link.section) is some(chosen)
       and reference.target == @heir(chosen)
   }
+}
+
+spec fn has_new_title(id: SectionId, sections: [Section]) -> Bool {
+  sections.get(id) is some(section) and section.is_retitled()
 }
 
 // A number gets a new meaning only from its own answer, or from its section's successor.
@@ -230,7 +235,7 @@ fn Choices.section_link(
 fn Choices.new_target(self, link: SectionLink, sections: [Section]) -> Reference? {
   spec chosen = (@given(link.id) else link.section).map(id => @heir(id))
   spec is_as_it_was =
-    chosen == link.section and not (chosen is some(id) and sections[id].is_retitled())
+    chosen == link.section and not (chosen is some(id) and has_new_title(id, sections))
   claim result?.target == if is_as_it_was { none } else { chosen }
 
   worded = link.section.map(target => Reference { target })

@@ -17,7 +17,16 @@ pub Titles is Equal
 
 pub fn Titles.new() -> Titles { Titles {} }
 
+// A section with its new title, if it has one.
+pub spec fn Titles.entered(self, id: SectionId) -> Section? { (try @sections.get(id)).value }
+
 pub fn Titles.applied_to(self, original: Frozen<Document>) -> Frozen<Document> {
+  // Each section is in its own place, with its own title, and the rest is as it was.
+  claim result.sections.size == original.sections.size
+    and result.first_chapter == original.first_chapter
+  claim identical(result.front, original.front) and identical(result.back, original.back)
+  claim every id, was in original.sections { identical(result.sections[id], @entered(id) else was) }
+
   if @sections.is_empty() { return original }
   sections = List.filled_by(original.sections.size, id => copy @section(id, original.value))
   words = Map.of_pairs(@sections.map((id, section) => (id, section.value.heading_words())))
@@ -42,6 +51,10 @@ pub fn Titles.with_title(
   numbering: Numbering,
   typed_before: Size,
 ) -> Titles? {
+  claim if succeeds and result is some(after) {
+    every id: SectionId { id == was.id or identical(after.entered(id), @entered(id)) }
+  }
+
   (old_title, title) = (was.title(), without_blanks(entered))
   if title == without_blanks(old_title) { return none }
   if title.is_empty() { fail Refusal.empty }
