@@ -84,13 +84,13 @@
 
 ### Titles
 - A title is opened as it would be saved, with the numbers that its references have now. A space that doesn't break after the heading's number, and closing marks such as ` ##`, aren't part of it, and stay.
-- Backspace removes a letter together with its accents. A paste's line breaks become spaces. Enter on a heading that had no title, with nothing typed, leaves it as it was.
+- Backspace removes a letter together with its accents. A paste's line breaks become spaces. The arrows, Tab and the mouse do nothing. Enter on a heading that had no title, with nothing typed, leaves it as it was.
 - A number that's left in place at the start of a title keeps its meaning and its answer, unless the new words change how it's read. One that's typed goes by the outline as it is then. If its section is deleted, it's as it was typed, behind `??`.
 - A warning about words that were typed quotes the new title, since FILE doesn't have them.
 - A link by the heading's title alone gets the new title's anchor, and the `-1` of links to other headings is kept right. If the section is then deleted, links to it are written from what FILE had.
 - A new title uses and defines terms like any other text. If it drops a term's only definition, the uses get the warning for a deleted one.
 - A title is refused if it adds a control character, a link to a heading, or a link's name that has a reference in it. In a FILE that isn't UTF-8 it can add only ASCII, so that the text doesn't get a second encoding.
-- It's also refused if a link would lose its place or have a second one: if it drops an id that a link leads to, or repeats an id or a title that a link goes by.
+- It's also refused if a link would lose its place or have a second one: if it drops an id that a link leads to, or repeats an id or a title that a link goes by. A link that has a warning for leading nowhere doesn't count, and keeps its warning even if the new title is the one that it names.
 
 ### Saving
 - The table has the columns old, new and title, with tabs between them, in the old order. A deleted section's new number is `deleted`.

@@ -19,7 +19,7 @@ pub fn Section.old_title(self) -> Str {
   if @retitling is some(retitling) { retitling.old_title } else { @title }
 }
 
-pub fn Section.heading(self) -> Heading {
+fn Section.heading(self) -> Heading {
   structure = markdown.structure(@passage.bytes) catch _ {
     panic("a block ends in the passage it starts in")
   }

@@ -29,3 +29,12 @@ terminal.press("Jw", then_shows="»2«")
 terminal.press("yws", then_shows="settled.tsv")
 terminal.quit()
 assert Path("settled.md").read_text() == "# 1 Leave\n# 2 Pay\nSee clause 1.\n"
+
+# A title is typed, and its link follows.
+Path("in.md").write_bytes(b"# 1 Pay\r\n[x](#2-leave)\r\n# 2 Leave\r\n")
+terminal = Terminal("in.md", "titled.md", "titled.tsv")
+terminal.press("", then_shows="Leave")
+terminal.press("je\x15\r", then_shows="empty")
+terminal.press("Congéé\x7fs\rs", then_shows="titled.tsv")
+terminal.quit()
+assert Path("titled.md").read_bytes() == "# 1 Pay\r\n[x](#2-congés)\r\n# 2 Congés\r\n".encode()
