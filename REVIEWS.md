@@ -55,3 +55,68 @@ These may be deliberate, and most are in README.md or NOTES.md. Each was seen, a
 - **Should the outline and TABLE have a title as it's saved?** After a move, TABLE can say `Pay, see section 2.2` where the heading says `Pay, see section 1.2`.
 - **Should a successor's reference be warned of if it names the old title?** `section 1.2 (Sick pay)` becomes `section 2.1 (Sick pay)`, though 2.1 is Sickness. A link's label would get a warning.
 - **Should a save say that FILE has changed since it was opened?** OUT is written without the newer edits, and it's meant to take FILE's place.
+
+## 2027-01-07, a second review, at 57bd90a
+The code is the same as above, so those bugs and questions stand and aren't repeated. "What's proved" wasn't checked again.
+
+### What was tried
+All of it went through the built program, on a pseudo-terminal.
+
+- About 130 short sessions written by hand: ordinary words and file names that resemble a reference, links and anchors in other spellings, comments, terms, ranges, odd headings, and the gaps in README.md that the first review doesn't mention. A few results were rendered with rustdoc.
+- Opening OUT again after a move, a deletion or an answer. A text joined to itself, one cut short inside a fence, an empty one, UTF-16, and NUL bytes. FILE removed or renamed during a session, and a folder in OUT's place. Nothing was replaced without a yes.
+- The mouse, a paste in the outline, keys typed ahead, Ctrl-C in a title and at a deletion's question, and titles with Persian, emoji, quotes or a lone `#`. No bug was found there, and nothing panicked.
+- Handbooks of 1,000 sections, with a glossary of 1,000 terms, 240,000 decimals in tables, an index of 24,000 links, or 10,000 footnotes. Opening, moving, retitling, deleting and saving each took under a second.
+
+### Bugs, worst first
+Each input has ` / ` for a line break. **The three chapters** are `# 1 Pay` / `# 2 Leave` / `# 3 Help`, with the given text below them. The keys start from the first section, and then the text is saved. None of these gives a warning.
+
+1. **A move changes a quantity, and so changes what the handbook says.**
+   - Input: the three chapters, `Under section 3, 2 or more absences lead to a warning.`, and `J`.
+   - Right: the 2 counts absences, so it's kept (rule 2), with at most a doubtful number's warning.
+   - Seen: `Under section 3, 1 or more absences lead to a warning.` The 2 also becomes 1 in `Under section 3, 2 (two) days of notice are due`, in `You get the leave in sections 1 and 3, and 2 extra days`, and in `After a C-section 2 more weeks are paid`.
+2. **A promotion makes a reference mean another section, if it names its chapter too.**
+   - Input: `# 1 Pay` / `## 1.1 Rates` / `## 1.2 Bonus` / `## 1.3 Tips` / `# 2 Help` / `See chapter 1, section 1.2.`, and `j`, `j`, `H`.
+   - Right: it still means Bonus (rule 1), or there's a warning that Bonus has left the chapter that's named, as there is for a settled `section 2 of chapter 1`.
+   - Seen: `See chapter 1, section 2.`, which a reader takes for 1.2, and that's now Tips. `section 1.2 of chapter 1` goes the same way, and when that OUT is opened the program itself takes it for Tips. With `J`, `J` in place of `H`, it's `chapter 1, section 2.1`, which contradicts itself.
+3. **A move changes a picture's address, a file's name or an id.**
+   - Input: the three chapters, `<img src="Chapter 2/oven.png">`, and `J`.
+   - Right: it's kept (rule 2). NOTES.md says that an address is never read as text, and that a number in a name is doubtful.
+   - Seen: `<img src="Chapter 1/oven.png">`, so the picture is lost. `Chapter 2.PDF` becomes `Chapter 1.PDF`, though `Chapter 2.pdf` is kept. In `# 2 Leave <a id="sec.2"></a>` the id becomes `sec.1`, while `[leave](#sec.2)` stays and leads nowhere. `{#ch.2}` does the same.
+4. **An anchor above a heading is left behind, unless its line has only `<a>` tags.**
+   - Input: `# 1 Pay` / `<span id="leave"></span>` / `# 2 Leave` / `# 3 Help` / `See [leave](#leave).`, with empty lines around the span, and `J`.
+   - Right: the link still leads to Leave (rule 1). NOTES.md says that a line with only anchors goes with the heading below it.
+   - Seen: the span goes with Pay, so the link lands on Help's heading. Deleting Leave instead says "Nothing refers to it" (rule 4). `<div id="leave"></div>` and `<!-- TOC --><a name="leave"></a>` are left behind too.
+5. **A move changes the number in a link to another file.**
+   - Input: the three chapters, `[section 2](act(1).pdf)`, and `J`.
+   - Right: README.md says that links to other files stay as they are, and that a reference in their label or title is doubtful. That's what happens with `act.pdf`.
+   - Seen: `[section 1](act(1).pdf)`. The 2 is also changed in `[section 2 [PDF]](act.pdf)`, `<a href="act.pdf"><span>section 2</span></a>`, `<a href="act.pdf" title="section 2">` and `[r]: act.pdf "section 2"`.
+6. **A chapter's number in a link's label goes stale, if the link goes by a title or an id.**
+   - Input: the three chapters, `[2 Leave](#leave)`, and `J`.
+   - Right: `[1 Leave](#leave)`. NOTES.md says that the number that begins a label is repaired if it's that of the link's section.
+   - Seen: it stays `[2 Leave]`, and 2 is now Pay. So does `[2 Leave](#hol)`, with `<a id="hol"></a>` above the heading. `<a href="#2-leave"><span>2</span> Leave</a>` gets its new address and keeps its 2.
+7. **A comment on one line counts as text, and hides a term's warnings.**
+   - Input: `<!-- TODO: check **shift** -->` / `# 1 Hours` / `A **shift** lasts eight hours.` / `# 2 Pay` / `Each shift is paid.`, and `J`.
+   - Right: a warning that "shift" is used ahead of its definition (rule 5), since terms in comments don't count (NOTES.md). It's given if the `-->` is on the next line.
+   - Seen: no warning, and deleting Hours instead says "Nothing refers to it". An earlier `<!-- was <a id="f"></a> -->` likewise hides a link to `#f` when the section with the real id is deleted.
+8. **A term is missed because of its quotation marks or its apostrophe.**
+   - Input: `# 1 Intro` / `Be on time for your **shift**.` / `# 2 Words` / `"**Shift**" means eight hours.` / `# 3 Pay` / `Each shift is paid.`, and `j`, `d`, `y`.
+   - Right: both uses are listed, and warned of afterwards (rule 4), since a term is defined where "means" follows it (NOTES.md). They are without the quotes.
+   - Seen: "Nothing refers to it". It says so too when the definition of `**day's pay**` is deleted and the use is `day’s pay`, with a curly apostrophe. Moving that use ahead of it gives no warning.
+9. **A new number turns the end of a wrapped paragraph into a list.**
+   - Input: the three chapters, `For that, see section` / `2. Then ask us.`, and `J`.
+   - Right: it still reads as a reference to Leave (rule 1), or there's a warning.
+   - Seen: the second line is `1. Then ask us.`, and Markdown lets a 1 begin a list there. Rendered, it was one paragraph, and is now "For that, see section" above a list of one item.
+
+### For the owner to decide
+These may be deliberate. Each was seen, and could hurt a writer. There's no warning, unless that's said.
+
+- **Should a heading that begins with a quantity or a date be a section?** With nothing moved, a save turns `### 1.5 times pay on Sundays` below 1.1 into `### 1.2 times pay on Sundays`. Under a closing `# Changes`, `## 7.1.2027` becomes `## 2.1`, and the only warning is for the unnumbered heading. The outline does show both, with "was".
+- **Should a heading that's nearly a section's get a warning?** `## 1.1—Rates` and `## <a id="s"></a>2.1 Sick`, each straight below its chapter, aren't in the outline and keep their numbers when the chapters are swapped. The other way round, `# 1. Log in` inside `<pre>` is taken for a chapter and renumbered.
+- **Should numbered paragraphs follow their section?** When 1.1 becomes 2.1, its paragraphs stay `1.1.1` and `1.1.2`. Deleting it says "Nothing refers to it", though another chapter has `See paragraph 1.1.2`.
+- **Should a range take in its last section's subsections?** For `chapters 1 to 2`, deleting 1.1 lists the range, but deleting 2.1 doesn't. Nor is there a warning when 2.1 leaves chapter 2, or chapter 3 is demoted into it.
+- **Should more wordings be ranges?** A move can leave `between sections 1.3 and 1.2`, `from section 1.3 up to section 1.2` and `[1.3 Rates](#13-rates) to [1.2 Tips](#12-tips)`.
+- **Should `section 2 of this chapter` and `subsection 2 of section 1` be doubtful?** The 2 is taken for chapter 2 and changed. README.md's limit covers them, but they're everyday wordings. Its other examples were seen too: `see section 3, 1/2` becomes `2/1`, and the 2 in `section 3 above or 2 below` goes stale, as does `&sect;2`.
+- **Should a move be refused, or the number held, if it makes two links' names alike?** With `[section 1]: #1-pay` and `[section 2]: act.pdf`, both become `[section 2]`, so the link to the Act leads to Pay. As README.md says, the only warning is the doubtful number's.
+- **Should "above", "below" and a list of contents be warned of?** `See section 3 above` can end up ahead of section 3. The list `1. [Pay](#1-pay)` / `2. [Leave](#2-leave)` gets its new addresses, but still shows Pay as 1.
+- **Should `t` mend `#chapter-??2-leave` in a later session?** That's what a deletion leaves of a link to `# Chapter 2: Leave`. Unlike `#??2-leave`, only its label can be pointed elsewhere, and the link keeps a warning.
+- **Should a chapter keep its `.0`?** With nothing moved, a save turns `# 1.0 Pay` into `# 1 Pay`, and `section 1.0` into `section 1`.
