@@ -1,7 +1,6 @@
 # Notes
 ## Open questions
-- The ticket on titles doesn't mention links, but a heading's anchor is made from its title. To keep rule 1, links to the heading get its new anchor, and a title is refused if a link would still be lost. Would you rather have the title taken then, with a warning?
-- A link whose label is just the old title, as in a table of contents, keeps its words and gets a warning, as it does when it's pointed at another section. Do you want that warning?
+None.
 
 ## What must always hold
 1. Every reference points to the same section after a change as before it, unless I've pointed it at another or said that it isn't one. One whose section is gone never points to another, unless I chose that one. That goes for a link to a numbered heading too, whether it's inline, a definition or HTML, and for one that names my own file.
