@@ -17,6 +17,8 @@ pub type Remark =
   | range(u8, u8)
   | link(u8, LinkForm)
   | doubtful(u8)
+  // A reference, and a quantity after its comma.
+  | quantity(u8, Small)
   // A number with no dot, beside the chapter that this section is in.
   | in_chapter(u8, number: Small, is_chapter_first: Bool)
   // A reference to the number that the section's next subsection would have.
@@ -75,10 +77,11 @@ fn Handbook.chapter_of(self, choice: u8) -> u8 {
 
 // Returns the section that a number with no dot may mean, beside a section's chapter.
 fn Handbook.meant_in_chapter(self, choice: u8, number: Int) -> Size? {
-  ids = @original().order()
-  id = ids.first_where(id => @old_number(id) == "{@old_number(@chapter_of(choice))}.{number}")
-    else ids.first_where(id => @old_number(id) == "{number}")
-  Size.of(try id)
+  @with_number("{@old_number(@chapter_of(choice))}.{number}") else @with_number("{number}")
+}
+
+fn Handbook.with_number(self, number: Str) -> Size? {
+  Size.of(try @original().order().first_where(id => @old_number(id) == number))
 }
 
 // Lists a remark's numbers from left to right. A link and its label have one between them.
@@ -89,6 +92,7 @@ pub fn Handbook.numbers(self, placed: Placed) -> List<Number> {
     :range(from, to) => [(:reference, @pick(from)), (:reference, @pick(to))]
     :link(to, _) => [(:link, @pick(to))]
     :doubtful(to) => [(:doubtful, @pick(to))]
+    :quantity(to, count) => [(:reference, @pick(to)), (:doubtful, @with_number("{count}"))]
     :in_chapter(inside, number, is_chapter_first) => {
       chapter: (Sort, Size?) = (:reference, @pick(@chapter_of(inside)))
       counted: (Sort, Size?) = (:doubtful, @meant_in_chapter(inside, number))
@@ -160,6 +164,8 @@ fn Handbook.paragraph(self, tree: Tree, placed: Placed, depth: Int?) -> Text {
       }
     }
     :doubtful(_) => "Mind clause {@cited(tree, numbers[0])}."
+    :quantity(_, count) =>
+      "In section {@cited(tree, numbers[0])}, {@written(tree, numbers[1], "{count}")} or more do."
     :in_chapter(_, was, is_chapter_first) => {
       chapter = "chapter {@cited(tree, numbers[if is_chapter_first { 0 } else { 1 }])}"
       whole = @written(tree, numbers[if is_chapter_first { 1 } else { 0 }], "{was}")
