@@ -55,6 +55,7 @@ None.
 - A number is doubtful if it's part of a name, an address or a formula, as in `chapter_1.md`, `section[1]` and `ch > 1`, or opens brackets that aren't a link's label, as in `see [1]`.
 - A number that begins a line as `2. ` or `2) ` does is doubtful. It's a reference only if the line above breaks off at words such as `in section` or `sections 1 and`, and no item of a list lines up with it.
 - If a list breaks off before its "and", "or" or "to", as `chapters 2 above and 1 below` does, the other numbers in its sentence are doubtful.
+- A number follows a comma even with an "and" or an "or" between them. `§` is singular and `§§` plural, while "see" is neither. A semicolon isn't a comma, `&` and `/` aren't "and" or "or", and a `??2` is never taken for a quantity.
 - `ch.` and `chap.` count as "chapter", so the 2 in `ch. 1, sec. 2` may mean 1.2. A detail such as `(a)` belongs to its number, so the 2 in `section 2(a) of chapter 1` may too.
 - The tags b, i, em and strong define no terms. One is read as `**` in a reference or a label even with attributes, unless it's wrapped or has a reference of its own in them.
 - A law's year may have a comma on either side, or on both, as in `Act, 1996, section 1`. The last dot of C.F.R. or U.S.C. is never taken for the end of a sentence.

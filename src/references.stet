@@ -1,7 +1,8 @@
 // Finds the numbers in prose that refer to sections.
 //
 // Whether a number is a reference doesn't depend on its value, so a reference is still one after
-// it has been renumbered and the file is opened again. But beside a chapter, it needs a dot.
+// it has been renumbered and the file is opened again. But beside a chapter, and after some commas,
+// it needs a dot.
 import ./markdown { Span }
 import ./tokens { Kind, Token }
 
@@ -145,6 +146,10 @@ fn Prose.text(self, at: Int) -> Str {
 }
 
 fn Prose.is_number(self, at: Int) -> Bool { @words.get(at)?.kind == :number }
+
+fn Prose.is_whole_number(self, at: Size) -> Bool {
+  @is_number(at) and @text(at).bytes.all(byte => byte.is_digit())
+}
 
 // Whether there's no space between this word and the next.
 fn Prose.touches_next(self, at: Size) -> Bool {
@@ -293,13 +298,14 @@ fn Prose.sentence_end(self, start: Size) -> Size {
 fn Prose.read_list(self, cue: Cue, members: [Member]) -> List<Mention> {
   sure = @sure_count(cue, members)
   is_ours = sure > 0 and not @names_other_work(@past_detail(members[sure - 1].at))
+  first_doubtful = min(sure, @first_quantity(members) else sure)
   beside = @chapter_beside(members)
   var list = List<Mention>()
   for index, member in members {
     word = @words[member.at]
-    chapter = if word.text.bytes.all(byte => byte.is_digit()) { beside } else { none }
+    chapter = if @is_whole_number(member.at) { beside } else { none }
     reading: Reading = match member.joint {
-      _ if not is_ours or index >= sure or chapter is not none => :doubtful
+      _ if not is_ours or index >= first_doubtful or chapter is not none => :doubtful
       some(:range) if list[index - 1].reading is not :doubtful => :range_end
       else => :reference
     }
@@ -308,6 +314,23 @@ fn Prose.read_list(self, cue: Cue, members: [Member]) -> List<Mention> {
   }
 
   list
+}
+
+// Finds the 2 of "section 3, 2 or more" or "sections 1 and 3, and 2 days". Its comma comes where
+// the list may be over, so it may be a quantity whatever follows it.
+fn Prose.first_quantity(self, members: [Member]) -> Size? {
+  word = @cue_position(members[0].at)
+  is_doubled = @text(word) == "§" and @text(word - 1) == "§"
+  var may_be_over = is_word_for_section(@text(word)) and not is_doubled
+  for index in 1..members.size {
+    number = members[index].at
+    for at in @past_detail(members[index - 1].at)..number {
+      if @text(at) == "," and may_be_over and @is_whole_number(number) { return index }
+      if @text(at) is "and" | "or" { may_be_over = true }
+    }
+  }
+
+  none
 }
 
 // Returns the 1 of "sections 2 and 3 of chapter 1", or else of "chapter 1, sections 2 and 3".
