@@ -27,6 +27,8 @@ pub type Remark =
   | uses(Term)
   // An unnumbered heading, a level below its section's.
   | subheading
+  // Such a heading that's a date.
+  | date
   // A block with a reference in it, and with a heading and a term that don't count.
   | code(u8)
 
@@ -99,7 +101,7 @@ pub fn Handbook.numbers(self, placed: Placed) -> List<Number> {
       if is_chapter_first { [chapter, counted] } else { [counted, chapter] }
     }
     :dangling(_) => [(:reference, none)]
-    :defines(_) | :uses(_) | :subheading => []
+    :defines(_) | :uses(_) | :subheading | :date => []
   }
 
   List.filled_by(found.size, nth => Number {
@@ -193,6 +195,7 @@ fn Handbook.paragraph(self, tree: Tree, placed: Placed, depth: Int?) -> Text {
     :defines(term) => "A **{term.words()}** is a thing."
     :uses(term) => "Check your {term.words().upper_ascii()}s."
     :subheading => "{@marks((depth else 6) + 1)} 1. First"
+    :date => "{@marks((depth else 6) + 1)} 7.1.2027"
     :code(_) => "```\n# 1 **shift**\nsection {@cited(tree, numbers[0])}\n```"
   }
 }
