@@ -17,12 +17,15 @@ None.
 12. Settling one place never breaks another reference or link, apart from the limit that README.md gives for ids and titles.
 13. A title's words change only when I enter new ones, and then stay with their section through every move, undo and redo.
 14. Changing a title never changes any section's number or place.
+15. A number that's set aside as a quantity or a date, never changes unless I answer for it.
 
 ## Other rules
 ### Headings
 - The text is Markdown. A heading with no `#` isn't recognized, since it can't be told from an item of a numbered list.
 - A section's level comes from its number, and not from its marks. `4.0` with a chapter's marks is chapter 4.
 - A heading whose number has no dot is a section only if it has as few marks as the chapters, so `### 1. First step` is ordinary text. So are a title such as `# 10 rules` above the chapters, and a year such as `# 2027 plans`. A heading with a subsection of its own, as `# 4 Leave` has in `4.1`, is never a title.
+- The number that would come next goes by the last section's number in FILE, so after 1.5 it's 1.6, 1.5.1 or 2. A chapter's `4.0` has one part here too.
+- A heading's date or quantity is never a reference or a doubtful number, even in `### Section 1.5`, and has no say in which marks are the chapters'. A date's day and month aren't checked, and it gets only the warning that any unnumbered heading would. A quantity gets its own in place of that one, at the back too.
 - Saving closes gaps in the numbers and drops leading zeros, even if nothing was moved. Chapters count from the lowest chapter number in the file.
 - Text before the first section stays at the front. An unnumbered chapter after the last section stays at the end, with all that follows it.
 - Any other unnumbered heading belongs to the section above it. If it has more marks, they change with that section's. If not, it gets a warning.

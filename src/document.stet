@@ -13,7 +13,7 @@ import ./passage {
 }
 import ./references { Mention }
 import ./respelling { with_nbsp, with_stars }
-import ./sections { NumberedHeading, normalize }
+import ./sections { Figure, NumberedHeading, normalize }
 import ./splicing
 import ./tokens { Token, broken_mark }
 
@@ -89,6 +89,7 @@ pub fn Document.read(text: [u8], file_name: Str? = none) -> Document {
     text,
     structure,
     numbered: found.headings,
+    figures: found.figures,
     back_start,
     names: Names(text, structure),
     ids: ids_by_number(text, found.headings),
@@ -205,6 +206,7 @@ type Source {
   text: [u8],
   structure: read Structure,
   numbered: [NumberedHeading],
+  figures: [Figure],
   back_start: Size,
   names: Names,
   ids: Map<Text, SectionId>,

@@ -1,5 +1,5 @@
 // A heading that begins with a quantity or a date mustn't be taken for a section.
-import ./answers { Desk }
+import ./answers { Desk, leave, sickness }
 import ./outline { Step }
 
 fn warned_lines(desk: Desk) -> List<Size> {
@@ -90,4 +90,23 @@ test "just the dates and the numbers that are set too low are kept, through any 
     warning => warning.problem is not :loose_heading or all.suspects.has(warning.spot.line)
   )
   expect warnings.map(warning => warning.spot.line).sorted() == all.suspects
+}
+
+test "such a heading has one warning wherever it is, and its links and its number stay" {
+  heading = "### Section 1.2 again\n[x](#section-12-again)"
+  (body, line) = each(("{heading}", 6), ("### 2.1.1 A\n{heading}", 7), ("# Index\n{heading}", 7))
+  var desk = Desk(body)
+  desk.swap()
+  expect desk.saved().contains(heading) and warned_lines(desk) == [line]
+  expect desk.shows("w").contains("taken for unnumbered") and desk.shows().contains("»1.2« again")
+}
+
+test "it belongs to the section above it, as any unnumbered heading does" {
+  var desk = Desk("### 1.5 times\n## 7.1.2027\n## 2.2 Tips")
+  desk.retitle(sickness, "Illness")
+  desk.at(leave, "L")
+  expect desk.saved().contains("### 1.3.1 Illness\n#### 1.5 times\n## 7.1.2027\n")
+  expect desk.problems() == [:stray_number, :loose_heading]
+  desk.at(sickness, "dy")
+  expect desk.problems().is_empty() and not desk.saved().contains("times")
 }

@@ -18,6 +18,8 @@ pub type Kind =
   | dangling
   // A link to this name, which nothing has. Its target is the passage that it's in, too.
   | unknown_name(Text)
+  // A heading's number that isn't taken for a section's. Its target is its own passage.
+  | stray
 
 // `is_chosen` means that the writer chose its target. The 4 of "sections 2 to 4" has a `range`.
 // `is_new` is for a term's use that depends on its target only because of a new title.
@@ -102,6 +104,7 @@ spec fn stands_for(link: Link, home: Home, slot: Slot) -> Bool {
       link.kind is :reference and link.target == :section(own.target)
     :doubtful(id, _) => link.kind is :doubtful and link.target == :section(id)
     :dangling => link.kind is :dangling
+    :stray => link.kind is :stray
   }
 }
 
@@ -213,6 +216,7 @@ fn link_at(spot: Spot, slot: Slot) -> Link? {
     }
     :doubtful(id, _) => Link { spot, kind: :doubtful, target: :section(id), range }
     :dangling => Link { spot, kind: :dangling, target: spot.home, range }
+    :stray => Link { spot, kind: :stray, target: spot.home }
   }
 }
 

@@ -107,7 +107,7 @@ fn numbers_in_order(outline: Outline, first_chapter: Size) -> List<Number> {
 }
 
 // Returns the number of a section at this depth that comes straight after `previous`.
-fn next_number(previous: [Int], depth: Size) -> Number {
+pub fn next_number(previous: [Int], depth: Size) -> Number {
   require 1 <= depth <= previous.size + 1
 
   var number = copy previous[..depth - 1]

@@ -27,6 +27,8 @@ pub type Role =
   | dangling
   // The number of this section, in a place where it may mean something else. It's left as it is.
   | doubtful(SectionId, Chapter?)
+  // The number in a heading that counts as unnumbered, though it may be a mistyped section's.
+  | stray
   // A number that means nothing until it's settled, along with another that has its id.
   | plain
   // A number that the writer has said isn't her section's.

@@ -112,6 +112,7 @@ pub fn Document.read_typed(
     text,
     structure,
     numbered: found.headings,
+    figures: found.figures,
     back_start: text.size - @back.bytes.size,
     names: Names(text, structure),
     ids,

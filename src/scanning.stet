@@ -38,7 +38,8 @@ fn Source.scanned(
 ) -> Passage {
   claim result.bytes == bytes
 
-  var slots = heading_slots.map(slot => Slot {
+  in_headings = heading_slots + @figure_slots(Span { start, end: start + bytes.size })
+  var slots = in_headings.map(slot => Slot {
     ..slot,
     span: Span { start: slot.span.start - start, end: slot.span.end - start },
   })
@@ -87,6 +88,19 @@ fn Source.scanned(
     numbered_names: numbered_names.map(name => name.span),
     name_uses: @name_uses(scan, first_line),
   }
+}
+
+// These keep the 1.5 of "### Section 1.5" from being read as a reference. No answer is about them.
+fn Source.figure_slots(self, span: Span) -> List<Slot> {
+  first = @figures.partition_point(figure => figure.span.start < span.start)
+  end = @figures.partition_point(figure => figure.span.start < span.end)
+  @figures[first..end].map(figure => {
+    Slot {
+      span: figure.span,
+      line: figure.line,
+      role: if figure.is_date { :plain } else { :stray },
+    }
+  })
 }
 
 fn Source.addressed_links(self, scan: Scan, anchor_slots: [Slot]) -> List<SectionLink> {

@@ -1,5 +1,6 @@
 // Decides which headings begin numbered sections, and what their numbers say.
 import ./markdown { Heading, Span, excerpt }
+import ./numbering { next_number }
 
 // A plain number from here up is taken for a year, unless the chapters have counted up to it.
 const first_year = 1000
@@ -11,8 +12,13 @@ pub data NumberedHeading {
   level: Size,
 }
 
+// A dotted number that begins a heading and isn't a section's. Unless it's a date, it may be a
+// quantity or a mistyped section's number.
+pub data Figure { span: Span, line: Size, is_date: Bool }
+
 pub data Sections {
   headings: List<NumberedHeading>,
+  figures: List<Figure>,
   // How many marks a chapter's heading has.
   chapter_marks: Size,
   // The lowest number of any chapter, which is where numbering starts.
@@ -34,20 +40,12 @@ pub fn normalize(number: Str) -> Text {
 
 // Returns none if there's no numbered section.
 pub fn find(text: [u8], all_headings: [Heading]) -> Sections? {
-  chapter_marks = try find_chapter_marks(text, all_headings)
-  var headings = List<NumberedHeading>(), chapters = List<Size>()
-  for heading in all_headings {
-    span = heading.number else continue
-    number = excerpt(text, span)
-    has_chapter_marks = heading.marks.size() == chapter_marks
-    whole = if has_chapter_marks { number.trim_suffix(".0") } else { number[..] }
-    if whole.has('.') {
-      headings.push(NumberedHeading { heading, number: span, level: whole.count(".") + 1 })
-    } else if has_chapter_marks and chapter_number(whole, chapters.last()) is some(chapter) {
-      chapters.push(chapter)
-      headings.push(NumberedHeading { heading, number: span, level: 1 })
-    }
-  }
+  // A figure has no say in which marks are the chapters', but it takes a first reading to know one.
+  guess = try find_chapter_marks(text, all_headings)
+  figure_lines = Set.of(sort_out(text, all_headings, guess).1.map(figure => figure.line))
+  chapter_marks =
+    try find_chapter_marks(text, all_headings.filter(heading => not figure_lines.has(heading.line)))
+  (headings, figures, chapters) = sort_out(text, all_headings, chapter_marks)
 
   first = try headings.first()
   if first.level != 1 {
@@ -56,9 +54,59 @@ pub fn find(text: [u8], all_headings: [Heading]) -> Sections? {
 
   Sections {
     headings,
+    figures,
     chapter_marks,
     first_chapter: chapters.min() else panic("the first section is a chapter"),
   }
+}
+
+// Returns the sections' headings, the figures and the chapters' numbers.
+fn sort_out(
+  text: [u8],
+  all_headings: [Heading],
+  chapter_marks: Size,
+) -> (List<NumberedHeading>, List<Figure>, List<Size>) {
+  var headings = List<NumberedHeading>(), figures = List<Figure>(), chapters = List<Size>()
+
+  // The last section's number, and the marks of the last section at each level.
+  var previous = "", marks_by_level = Map<Size, Size>()
+  for heading in all_headings {
+    span = heading.number else continue
+    (number, marks) = (excerpt(text, span), heading.marks.size())
+    whole = if marks == chapter_marks { number.trim_suffix(".0") } else { number[..] }
+    level: Size = whole.count(".") + 1
+    if level == 1 {
+      if marks != chapter_marks { continue }
+      chapters.push(chapter_number(whole, chapters.last()) else continue)
+    } else if (is_date(whole) or (marks_by_level.get(level) is some(above) and marks > above))
+        and not comes_next(whole, previous) {
+      figures.push(Figure { span, line: heading.line, is_date: is_date(whole) })
+      continue
+    }
+
+    headings.push(NumberedHeading { heading, number: span, level })
+    marks_by_level[level] = marks
+    previous = whole
+  }
+
+  (headings, figures, chapters)
+}
+
+fn is_date(number: Str) -> Bool {
+  number.split('.').list() is [first, _, last] and (first.size == 4 or last.size == 4)
+}
+
+fn comes_next(number: Str, previous: Str) -> Bool {
+  parts = parts_of(number) else return false
+  earlier = parts_of(previous) else return false
+  parts.size <= earlier.size + 1 and parts == next_number(earlier, parts.size)
+}
+
+// Returns none if a part is missing, or is too large to count on from.
+fn parts_of(number: Str) -> List<Int>? {
+  var parts = List<Int>()
+  for digits in number.split('.') { parts.push(try Size.of(try digits.parse_digits(10))) }
+  parts
 }
 
 fn chapter_number(digits: Str, previous: Size?) -> Size? {

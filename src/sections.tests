@@ -52,3 +52,22 @@ test "the first section has to be a chapter, even if one comes later" {
 }
 
 expect normalize("04.00.10") == "4.0.10"
+
+test "a date is a section only if it comes next" {
+  expect listed("# 999 a\n# 1000 b\n## 1000.1 c\n### 1000.1.1 d\n### 1000.1.3 e")
+    == "999/1 1000/1 1000.1/2 1000.1.1/3"
+  expect listed("# 1 a\n## 7.1.27 b\n## 1.2027.1 c\n## 1.2027 d")
+    == "1/1 7.1.27/3 1.2027.1/3 1.2027/2"
+}
+
+test "what comes next goes by the file's own numbers, however they're written" {
+  expect listed("# 1.0 a\n## 1.5 b\n### 1.2 c\n### 01.06 d\n# 2.0 e\n#### 2.1 f")
+    == "1.0/1 1.5/2 01.06/2 2.0/1 2.1/2"
+  expect listed("# 1 a\n## 1.1 b\n### 1.{"9".repeat(30)} c") == "1/1 1.1/2"
+}
+
+test "a date or a quantity has no say in which headings are chapters" {
+  expect listed("# 7.1.2027\n## 1 a\n## 2 b") == "1/1 2/1"
+  expect listed("# 10 rules\n## 7.1.2027\n## 1 a\n### 1.1 b\n#### 10.5 hours") == "1/1 1.1/2"
+  expect listed("# 7.1.2027") is none
+}

@@ -29,6 +29,8 @@ pub type Problem =
   | unknown_name(Text)
   | shared_number(SectionId)
   | loose_heading
+  // A heading counts as unnumbered, though its number may be a mistyped section's.
+  | stray_number
 
 pub data Warning { spot: Spot, problem: Problem }
 
@@ -42,7 +44,7 @@ pub fn Problem.severity(self) -> Severity {
     :old_title(_) | :written_whole(_) | :name_clash(_) => :caused
     :left_alone(_) => :possible
     :was_used_early(_, _) | :shared_number(_) | :loose_heading => :inherited
-    :dangling | :unknown_name(_) => :inherited
+    :dangling | :unknown_name(_) | :stray_number => :inherited
   }
 }
 
@@ -63,9 +65,11 @@ pub fn find(document: Document, links: [Link], numbering: Numbering) -> List<War
     Warning { spot: link.spot, problem: try problem_with(link, document, numbering) }
   })
 
+  // A heading gets one warning at most.
+  stray_lines = Set.of(links.filter(link => link.kind is :stray).map(link => link.spot.line))
   for section in document.sections {
     for spot in section.loose_headings {
-      if not is_deleted(spot.home, numbering) {
+      if not is_deleted(spot.home, numbering) and not stray_lines.has(spot.line) {
         warnings.push(Warning { spot, problem: :loose_heading })
       }
     }
@@ -151,6 +155,7 @@ fn problem_with(link: Link, document: Document, numbering: Numbering) -> Problem
   }
 
   claim if link.kind is :dangling { result == :dangling }
+  claim if link.kind is :stray { result == :stray_number }
   claim if link.kind is :name_use(_) { (result is not none) == is_deleted(link.target, numbering) }
   claim if link.kind is :unknown_name(_) { result is not none }
   claim if link.kind is :reference | :doubtful and link.range is some(range) and result is none {
@@ -175,6 +180,7 @@ fn problem_with(link: Link, document: Document, numbering: Numbering) -> Problem
   }
 
   if link.kind is :dangling { return :dangling }
+  if link.kind is :stray { return :stray_number }
   if link.kind is :unknown_name(name) { return :unknown_name(name) }
   :section(target) = link.target else panic("only a term or a name can be outside the sections")
   if link.kind is :doubtful
