@@ -65,6 +65,28 @@ fn definition_for(handbook: Handbook, use: Placed) -> Home? {
   if is_first and definition.home != use.home { definition.home } else { none }
 }
 
+fn is_inside(tree: Tree, id: Int, chapter: Int) -> Bool {
+  tree.order().has(chapter) and tree.branch(chapter)[1..].has(id)
+}
+
+// Returns the warning for a section that's no longer in the chapter that it's named with.
+fn left_chapter(handbook: Handbook, tree: Tree, placed: Placed) -> Problem? {
+  :in_chapter(_, _, is_chapter_first) | :with_chapter(_, _, is_chapter_first) =
+    placed.remark else return none
+  [first, second] = handbook.numbers(placed) else return none
+  (section, chapter) = if is_chapter_first { (second, first) } else { (first, second) }
+  if not is_inside(handbook.original(), try section.named, try chapter.named) { return none }
+
+  // A number with no dot has other warnings, unless it's unanswered and still its section's.
+  id = try (if section.sort is :doubtful { section.named } else { tree.meant(section) })
+  is_unnoticed = tree.is_in_doubt(section) and handbook.keeps_number(tree, id)
+  if section.sort is :doubtful and not is_unnoticed { return none }
+
+  named = try tree.meant(chapter)
+  both_remain = tree.order().has(id) and tree.order().has(named)
+  if both_remain and not is_inside(tree, id, named) { :left_chapter(id, named) } else { none }
+}
+
 fn problems_with(handbook: Handbook, tree: Tree, placed: Placed) -> List<Problem> {
   if term_in(placed.remark) is some(term) and definition_for(handbook, placed) is some(definition) {
     if not homes(tree).has(definition) { return [:definition_deleted(term)] }
@@ -84,6 +106,7 @@ fn problems_with(handbook: Handbook, tree: Tree, placed: Placed) -> List<Problem
     return [:range_changed]
   }
 
+  if left_chapter(handbook, tree, placed) is some(problem) { problems.push(problem) }
   for number in numbers {
     id = tree.meant(number) else continue
     if not tree.order().has(id) { continue }

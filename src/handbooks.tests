@@ -21,6 +21,8 @@ pub type Remark =
   | quantity(u8, Small)
   // A number with no dot, beside the chapter that this section is in.
   | in_chapter(u8, number: Small, is_chapter_first: Bool)
+  // A subsection's whole number, beside its own chapter's or else any section's.
+  | with_chapter(u8, other: u8?, is_chapter_first: Bool)
   // A reference to the number that the section's next subsection would have.
   | dangling(u8)
   | defines(Term)
@@ -99,6 +101,14 @@ pub fn Handbook.numbers(self, placed: Placed) -> List<Number> {
       chapter: (Sort, Size?) = (:reference, @pick(@chapter_of(inside)))
       counted: (Sort, Size?) = (:doubtful, @meant_in_chapter(inside, number))
       if is_chapter_first { [chapter, counted] } else { [counted, chapter] }
+    }
+    :with_chapter(choice, other, is_chapter_first) => {
+      subsections = @original().order().filter(id => @original().depth(id) > 1)
+      if subsections.is_empty() { return [] }
+      id = u8(subsections[choice % subsections.size])
+      chapter: (Sort, Size?) = (:reference, @pick(other else @chapter_of(id)))
+      section: (Sort, Size?) = (:reference, @pick(id))
+      if is_chapter_first { [chapter, section] } else { [section, chapter] }
     }
     :dangling(_) => [(:reference, none)]
     :defines(_) | :uses(_) | :subheading | :date => []
@@ -181,6 +191,14 @@ fn Handbook.paragraph(self, tree: Tree, placed: Placed, depth: Int?) -> Text {
         "In {chapter}, section {number}."
       } else {
         "In §{number} of {chapter}."
+      }
+    }
+    :with_chapter(_, _, is_chapter_first) => {
+      [first, second] = numbers.map(number => @cited(tree, number)) else return "It's flat."
+      if is_chapter_first {
+        "In chapter {first} (section {second})."
+      } else {
+        "See §{first} in chapter {second}."
       }
     }
     :dangling(parent) => {

@@ -19,6 +19,8 @@ pub type Problem =
   | old_title(SectionId)
   // A number was counted within a chapter that this section isn't directly in.
   | written_whole(SectionId)
+  // A reference names this section with a chapter that it was in, and is in no longer.
+  | left_chapter(SectionId, chapter: SectionId)
   // With this section's number, a link's name would read like another's.
   | name_clash(SectionId)
   // A doubtful number may mean this section, by its old number.
@@ -41,7 +43,7 @@ pub fn Problem.severity(self) -> Severity {
   match self {
     :used_early(_, _) | :definition_deleted(_) | :range_changed => :caused
     :target_deleted(_) | :name_deleted(_) | :anchor_shared => :caused
-    :old_title(_) | :written_whole(_) | :name_clash(_) => :caused
+    :old_title(_) | :written_whole(_) | :left_chapter(_, _) | :name_clash(_) => :caused
     :left_alone(_) => :possible
     :was_used_early(_, _) | :shared_number(_) | :loose_heading => :inherited
     :dangling | :unknown_name(_) | :stray_number => :inherited

@@ -27,6 +27,7 @@ pub fn warning(editor: Editor, found: Warning) -> Text {
     :old_title(id) =>
       "a link now leads to {home(editor, :section(id))}, but its label has the old section's title"
     :written_whole(id) => "a number is written whole, since {home(editor, :section(id))} isn't directly in the chapter that's named"
+    :left_chapter(id, chapter) => "{home(editor, :section(id))} is no longer in {home(editor, :section(chapter))}, which a reference names as its chapter"
     :name_clash(id) => "a link's name is kept behind ??, since with the number of {home(editor, :section(id))} it would be another's"
     :left_alone(id) =>
       "a number is left as it is, but may mean the old {old_name(editor.document.value, id)}"
