@@ -18,6 +18,7 @@ None.
 13. A title's words change only when I enter new ones, and then stay with their section through every move, undo and redo.
 14. Changing a title never changes any section's number or place.
 15. A number that's set aside as a quantity or a date, never changes unless I answer for it.
+16. If a section leaves the chapter that a reference names it with, I'm warned.
 
 ## Other rules
 ### Headings
@@ -81,6 +82,7 @@ None.
 - Where a heading shares its anchor with one that has a settled number, or did in FILE, the `-1` of links to either is kept right.
 - A label's words are just the old title if they differ from it only in case, punctuation, and a number or a `section 4.2` in front.
 - A number within a chapter goes by the section that the chapter's number now means, even if that's no longer a chapter. If that number means none, it's written whole.
+- Whether a section has left the chapter that it's named with goes by what the two numbers mean now, so a successor can bring that warning or end it. Any depth counts as inside. A doubtful number gets it only while it has no warning of its own. In a typed title, the outline as it is then stands for FILE.
 - A range with a doubtful end counts as a range once either end is answered, and stops being one if either gets `n`. It's compared with what it covered in FILE, where an end that no section had counts as the first section chosen for it.
 - An id such as `{#rule-4.2}` counts as a name, so the links to it change with a number that's settled in it.
 - Two names may be written alike if both lead to the same section. If a name that got `n` would read like another, the other's number is the one that's kept behind `??`.

@@ -1,10 +1,12 @@
 // A reference that names its chapter too, as "chapter 1, section 1.2" does.
-import ./answers { Desk }
+import ./answers { Desk, backspace, escape }
 import ./warnings { Problem }
 
 const headings = "# 1 Pay\n## 1.1 Rates\n## 1.2 Bonus\n## 1.3 Tips\n# 2 Help\n"
 const pay = 0
 const bonus = 2
+const tips = 3
+const help = 4
 
 fn both_ways(chapter: Str, section: Str) -> Text {
   "See chapter {chapter}, section {section}.\nSee section {section} of chapter {chapter}."
@@ -55,6 +57,62 @@ test "the warning is given in any wording that names the two together" (word: u8
   var desk = Desk(body.replace("N", "1.2").replace("A", "12"), headings)
   expect desk.problems().is_empty()
   desk.at(bonus, "JJ")
+
+  // "Of ch." may name another work and "1 sec." may be a time, so there the number waits for a yes.
+  plain = body.replace("*", "").replace("[", "")
+  if ["of ch. ", "of chap\n", "1 sec. "].any(lead => plain.contains(lead)) {
+    expect desk.problems() == [:left_alone(bonus)]
+    desk.answer("y")
+  }
+
   expect desk.outcome()
     == (body.replace("N", "2.1").replace("A", "21"), [Problem.left_chapter(bonus, pay)])
+}
+
+test "it names both sections, and isn't given if either is deleted or they never matched" {
+  var desk = Desk("See chapter 1, section 1.2, and chapter 2, section 1.3.", headings)
+  desk.at(tips, "H")
+  desk.at(bonus, "H")
+  expect desk.problems() == [:left_chapter(bonus, pay)]
+  expect desk.shows("w")
+    .contains("§4: §2 is no longer in §1, which a reference names as its chapter")
+
+  gone = each(pay, bonus)
+  desk.press(escape)
+  desk.at(gone, "dy")
+  expect desk.problems() == [:target_deleted(gone)]
+}
+
+test "it goes by what the two numbers mean now" {
+  var desk = Desk("See chapter 1, section 1.2.", headings + "## 2.1 Desk\n")
+  desk.replace(bonus, tips)
+  expect desk.outcome() == ("See chapter 1, section 1.2.", [])
+  desk.replace(tips, 5)
+  expect desk.outcome() == ("See chapter 1, section 2.1.", [:left_chapter(5, pay)])
+  desk.replace(pay, help)
+  expect desk.outcome() == ("See chapter 1, section 1.1.", [])
+}
+
+test "a doubtful number gets it if its section leaves and still has that number" {
+  var desk = Desk("See section 2 of chapter 1.", headings + "## 2.1 Desk\n")
+  desk.at(bonus, "JJJ")
+  expect desk.problems() == [:left_alone(bonus)]
+  desk.swap()
+  expect desk.outcome() == ("See section 2 of chapter 2.", [:left_chapter(bonus, pay)])
+}
+
+test "a title's chapter is the one that it has after an edit, by the outline as it was then" {
+  (was, keys, is_warned) = each(
+    ("Like section 1.2 of chapter 1", " too", true),
+    ("Like section 1.2", " of chapter 2", true),
+    ("Like chapter 1", ", section 2.2", true),
+    ("Like section 1.2 of chapter 1", backspace.repeat(13), false),
+    ("Like section 1.2 of chapter 1", "{backspace}1", false),
+  )
+  var desk = Desk("## 2.1 {was}", headings)
+  desk.swap()
+  desk.at(5, "e{keys}\r")
+  expect desk.problems().is_empty()
+  desk.at(bonus, "H")
+  expect desk.problems() == List.filled(if is_warned { 1 } else { 0 }, :left_chapter(bonus, pay))
 }

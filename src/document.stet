@@ -93,6 +93,7 @@ pub fn Document.read(text: [u8], file_name: Str? = none) -> Document {
     back_start,
     names: Names(text, structure),
     ids: ids_by_number(text, found.headings),
+    numbering: Numbering.new(Outline.from_levels(found.headings.map(each => Int(each.level)))),
     index: anchors.Index.new(file_name),
   }
 
@@ -210,6 +211,8 @@ type Source {
   back_start: Size,
   names: Names,
   ids: Map<Text, SectionId>,
+  // It says which section is inside which, for the words that are being read.
+  numbering: Numbering,
   index: anchors.Index,
 }
 

@@ -93,7 +93,15 @@ fn pieces(line: [u8]) -> Set<(Span, Reading?)> {
 
   var found = Set<(Span, Reading?)>()
   for span in spans { found.add((span, none)) }
-  for mention in references.find(plain, all_tokens) { found.add((mention.span, mention.reading)) }
+  for mention in references.find(plain, all_tokens) {
+    found.add((mention.span, mention.reading))
+
+    // What's found of a number takes in the chapter that's named after it.
+    if mention.chapter is some(chapter) and chapter.start > mention.span.start {
+      found.add((Span { start: mention.span.start, end: chapter.end }, none))
+    }
+  }
+
   found
 }
 

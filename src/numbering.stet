@@ -43,6 +43,14 @@ pub fn Numbering.number(self, id: SectionId) -> Text? {
   (try @parts(id)).map(part => "{part}").join(".")
 }
 
+// Whether a section is below another, at any depth. It's false if either has been deleted.
+pub fn Numbering.is_inside(self, id: SectionId, outer: SectionId) -> Bool {
+  claim result
+    == (@written(id) is some(own) and @written(outer) is some(lead) and own.starts_with(lead + "."))
+
+  @number(id) is some(own) and @number(outer) is some(lead) and own.starts_with(lead + ".")
+}
+
 // A section's number in decimal with dots, or none if it has been deleted.
 pub spec fn Numbering.written(self, id: SectionId) -> [u8]? { dotted(try @parts(id)) }
 

@@ -39,7 +39,7 @@ pub type Origin = worded | confirmed | chosen
 
 pub data Reference { target: SectionId, origin: Origin = :worded, chapter: Chapter? = none }
 
-// The 1 that the 2 of "section 2 of chapter 1" is counted within, and the section that it means.
+// The 1 of "section 2 of chapter 1" or "section 1.2 of chapter 1", and the section that it means.
 pub data Chapter { id: NumberId, section: SectionId? }
 
 // Returns the number as it's written, or none if its section is deleted.
@@ -100,6 +100,8 @@ pub data Slot {
   // range only while that counts as one.
   range_start: Size? = none,
   range: Range? = none,
+  // The chapter that's named beside the number, if its section was inside that when it was read.
+  enclosing: Chapter? = none,
 }
 
 // The sections at a range's two ends now, and those that were at its ends in the original.

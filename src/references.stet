@@ -13,13 +13,15 @@ pub type Reading =
   // It might be a reference, or it might be a quantity or a part of some other document.
   | doubtful
 
-// In "section 2 of chapter 1", the 2 is doubtful, and its `chapter` is the 1. `ends_range`
-// goes by the wording alone, so it's true of the 4 in "clauses 2 to 4" too.
+// In "section 1.2 of chapter 1", the `chapter` of the 1.2 is the 1. In "section 2 of chapter 1" the
+// 2 is also counted within that, and so is doubtful. `ends_range` goes by the wording alone, so
+// it's true of the 4 in "clauses 2 to 4" too.
 pub data Mention {
   span: Span,
   line: Size,
   reading: Reading,
   chapter: Span? = none,
+  is_counted: Bool = false,
   ends_range: Bool = false,
 }
 
@@ -299,18 +301,18 @@ fn Prose.read_list(self, cue: Cue, members: [Member]) -> List<Mention> {
   sure = @sure_count(cue, members)
   is_ours = sure > 0 and not @names_other_work(@past_detail(members[sure - 1].at))
   first_doubtful = min(sure, @first_quantity(members) else sure)
-  beside = @chapter_beside(members)
+  chapter = @chapter_beside(members)
   var list = List<Mention>()
   for index, member in members {
     word = @words[member.at]
-    chapter = if @is_whole_number(member.at) { beside } else { none }
+    is_counted = chapter is not none and @is_whole_number(member.at)
     reading: Reading = match member.joint {
-      _ if not is_ours or index >= first_doubtful or chapter is not none => :doubtful
+      _ if not is_ours or index >= first_doubtful or is_counted => :doubtful
       some(:range) if list[index - 1].reading is not :doubtful => :range_end
       else => :reference
     }
 
-    list.push(Mention { span: word.span, line: word.line, reading, chapter })
+    list.push(Mention { span: word.span, line: word.line, reading, chapter, is_counted })
   }
 
   list

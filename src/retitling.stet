@@ -116,6 +116,7 @@ pub fn Document.read_typed(
     back_start: text.size - @back.bytes.size,
     names: Names(text, structure),
     ids,
+    numbering,
     index: @index,
   }
 

@@ -7,6 +7,9 @@ type Scan {
   // Where the passage is in the file.
   start: Size,
   tokens: List<Token>,
+  mentions: List<Mention>,
+  // For each of those that has a chapter's number beside it, where that is.
+  chapters: Map<Span, Span>,
   links: List<Hyperlink>,
   named_links: List<NamedLink>,
   name_ids: Map<Span, NumberId>,
@@ -52,10 +55,13 @@ fn Source.scanned(
     link => numbered_name(link.name, link.definition.position, tokens.within(all_tokens, link.name))
   ) + @numbered_ids(plain, all_tokens, links)
   in_names = numbered_names.flat_map(name => name.slots)
+  mentions = references.find(plain, all_tokens)
   scan = Scan {
     bytes: plain,
     start,
     tokens: all_tokens,
+    mentions,
+    chapters: Map.of_pairs(mentions.filter_map(mention => (mention.span, try mention.chapter))),
     links,
     named_links,
     name_ids: Map.of(in_names, slot => (slot.span, slot.id)),
@@ -66,7 +72,7 @@ fn Source.scanned(
   slots.extend(anchor_slots)
   slots.append(@title_slots(scan))
   for slot in with_labels(@prose_slots(scan), @label_numbers(scan)) {
-    slots.push(Slot { ..slot, id: scan.id_of(slot.span) })
+    slots.push(Slot { ..slot, id: scan.id_of(slot.span), enclosing: @enclosing(scan, slot) })
   }
 
   slots.append(in_names + marked_labels(scan, section_links))
@@ -242,7 +248,7 @@ fn Source.prose_slots(self, scan: Scan) -> List<Slot> {
   }
 
   doubted.sort_by_int(span => span.start)
-  mentions = references.find(bytes, scan.tokens).map(mention => {
+  mentions = scan.mentions.map(mention => {
     if is_in_any(doubted, mention.span.start) {
       Mention { ..mention, reading: :doubtful }
     } else {
@@ -357,19 +363,23 @@ fn Source.name_uses(self, scan: Scan, first_line: Size) -> List<NameUse> {
 fn Source.role_of(self, scan: Scan, mention: Mention) -> Role? {
   bytes = scan.bytes
   number = excerpt(bytes, mention.span)
-  target = @find_in_chapter(bytes, number, mention.chapter) else @find(number)
+  within = if mention.is_counted { mention.chapter } else { none }
+  target = @find_in_chapter(bytes, number, within) else @find(number)
   match (mention.reading, target) {
-    (:doubtful, _) => {
-      chapter = mention.chapter.map(span => Chapter {
-        id: scan.id_of(span),
-        section: @find(excerpt(bytes, span)),
-      })
-
-      :doubtful(try target, chapter)
-    }
+    (:doubtful, _) => :doubtful(try target, within.map(span => @chapter(scan, span)))
     (_, none) => :dangling
     (:reference | :range_end, some(id)) => :reference(Reference { target: id })
   }
+}
+
+fn Source.chapter(self, scan: Scan, number: Span) -> Chapter {
+  Chapter { id: scan.id_of(number), section: @find(excerpt(scan.bytes, number)) }
+}
+
+// It goes by the words around the number, even if that's in a link's label or name.
+fn Source.enclosing(self, scan: Scan, slot: Slot) -> Chapter? {
+  chapter = @chapter(scan, try scan.chapters.get(slot.span))
+  if @numbering.is_inside(try slot.role.section(), try chapter.section) { chapter } else { none }
 }
 
 fn Source.find_in_chapter(self, bytes: [u8], number: Str, chapter: Span?) -> SectionId? {

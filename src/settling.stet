@@ -168,7 +168,12 @@ fn Choices.passage(self, passage: Passage, sections: [Section], has_suffixes: Bo
   heading_links = passage.heading_links.filter(link => not is_in_any(replaced, link.suffix.end - 1))
   kept = passage.slots.filter_map(slot => {
     if is_in_any(replaced, slot.span.start) { return none }
-    Slot { ..slot, role: @role(slot.id, slot.role), range: @range(slot, passage) }
+    Slot {
+      ..slot,
+      role: @role(slot.id, slot.role),
+      range: @range(slot, passage),
+      enclosing: slot.enclosing.map(chapter => @chapter(chapter)),
+    }
   })
 
   suffixes = heading_links.filter_map(link => {

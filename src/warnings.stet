@@ -4,7 +4,7 @@ import ./document { Document, Home, Spot }
 import ./links { Link }
 import ./numbering { Numbering }
 import ./outline { SectionId }
-import ./passage { Range }
+import ./passage { Range, Slot }
 import ./sections { normalize }
 
 pub type Problem =
@@ -59,6 +59,9 @@ pub fn find(document: Document, links: [Link], numbering: Numbering) -> List<War
     }
   }
 
+  // So is each section that has left the chapter that a reference names it with.
+  claim every warning in left_chapters(document, numbering) { result.has(warning) }
+
   // Nothing is said about text that's gone.
   claim every warning in result { not is_deleted(warning.spot.home, numbering) }
 
@@ -77,9 +80,55 @@ pub fn find(document: Document, links: [Link], numbering: Numbering) -> List<War
     }
   }
 
+  warnings.append(left_chapters(document, numbering))
   warnings.append(shared_anchors(document, numbering))
   if document.is_settled { warnings.append(left_by_choices(document, numbering)) }
   warnings
+}
+
+fn left_chapters(document: Document, numbering: Numbering) -> List<Warning> {
+  claim every warning in result { not is_deleted(warning.spot.home, numbering) }
+  claim every home in document.homes() {
+    every slot in document.passage(home).slots {
+      if not is_deleted(home, numbering)
+          and slot.role is :reference(reference)
+          and reference.chapter is none
+          and slot.enclosing?.section is some(chapter)
+          and numbering.written(reference.target) is some(number)
+          and numbering.written(chapter) is some(lead)
+          and not number.starts_with(lead + ".") {
+        result.has(Warning {
+          spot: Spot { home, line: slot.line, offset: slot.span.start },
+          problem: :left_chapter(reference.target, chapter),
+        })
+      }
+    }
+  }
+
+  document.homes().flat_map(home => {
+    document.passage(home).slots.filter_map(slot => left_chapter(home, slot, document, numbering))
+  })
+}
+
+fn left_chapter(home: Home, slot: Slot, document: Document, numbering: Numbering) -> Warning? {
+  chapter = try slot.enclosing?.section
+  spot = Spot { home, line: slot.line, offset: slot.span.start }
+
+  // A number that's written whole has a warning for that, as has a doubtful one that's out of date.
+  id = match slot.role {
+    :reference(reference) if reference.chapter is none => reference.target
+    :doubtful(meant, _) if has_number_meant(meant, spot, document, numbering) => meant
+    else => return none
+  }
+
+  has_gone = [home, :section(id), :section(chapter)].any(place => is_deleted(place, numbering))
+  if has_gone or numbering.is_inside(id, chapter) { return none }
+  Warning { spot, problem: :left_chapter(id, chapter) }
+}
+
+// Whether a section still has the number that the doubtful one at a spot may stand for.
+fn has_number_meant(id: SectionId, spot: Spot, document: Document, numbering: Numbering) -> Bool {
+  numbering.number(id) == normalize(document.number_meant(spot, id))
 }
 
 fn shared_anchors(document: Document, numbering: Numbering) -> List<Warning> {
@@ -185,8 +234,7 @@ fn problem_with(link: Link, document: Document, numbering: Numbering) -> Problem
   if link.kind is :stray { return :stray_number }
   if link.kind is :unknown_name(name) { return :unknown_name(name) }
   :section(target) = link.target else panic("only a term or a name can be outside the sections")
-  if link.kind is :doubtful
-      and numbering.number(target) != normalize(document.number_meant(link.spot, target)) {
+  if link.kind is :doubtful and not has_number_meant(target, link.spot, document, numbering) {
     return :left_alone(target)
   }
 
