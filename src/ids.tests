@@ -1,5 +1,6 @@
 // Links to the writer's own ids, even those that are spelled like a heading's anchor.
 import ./answers { Desk }
+import ./outline { Side }
 
 const rates = 1
 
@@ -33,4 +34,90 @@ test "such a link is listed before its id is deleted, and has a warning afterwar
   expect desk.listed_for(rates) == 1
   desk.at(rates, "dy")
   expect desk.outcome() == (sentence.replace("[1.1", "[??1.1"), [:target_deleted(rates)])
+}
+
+const sections = [("1", "Pay"), ("1.1", "Rates"), ("1.2", "Tips"), ("2", "Leave"), ("2.1", "Days")]
+
+// N is a section's number, D that without its dots, and T its title.
+const spellings = ["D-T", "N-T", "N-T-1", "D%20T", "T", "own-T"]
+const tags = ["<a id='@'></a>", `<A NAME="@"></A>`]
+
+const link_forms = [
+  "[L](#@)",
+  "<a href='staff.md#@'>L</a>",
+  "[L](<#@> 'Title')",
+  "[L][r@]\n\n[r@]: #@",
+]
+
+type Position = above | in_heading | in_text
+
+// An id in section `holder`, which is spelled after that section or else after `namesake`.
+type Id { holder: u8, namesake: u8?, spelling: u8, tag: u8, position: Position, form: u8 }
+type Ids = List<Id> where it.size <= 4
+type Moves = List<(u8, u8, Side)> where it.size <= 4
+
+fn Id.section(self) -> Size { @holder % sections.size }
+
+fn Id.name(self) -> Text {
+  (number, title) = sections[(@namesake else @holder) % sections.size]
+  spellings[@spelling % spellings.size]
+    .replace("N", number)
+    .replace("D", number.replace(".", ""))
+    .replace("T", title.lower_ascii())
+}
+
+fn Id.written(self) -> Text { tags[@tag % tags.size].replace("@", @name()) }
+
+fn Id.link(self) -> Text {
+  link_forms[@form % link_forms.size]
+    .replace("r@", "r{@name().replace("1", "a").replace("2", "b")}")
+    .replace("L", "x")
+    .replace("@", @name())
+}
+
+// The links are at the front.
+fn handbook(ids: [Id]) -> Text {
+  var text = ids.map(id => "{id.link()}\n\n").join("")
+  for at, (number, title) in sections {
+    [above, in_heading, in_text] = Position.all.map(position => {
+      ids
+        .filter(id => id.section() == at and id.position == position)
+        .map(id => id.written())
+        .join("")
+    }) else panic("there are three")
+
+    text.add("{above}\n#{"#".repeat(number.count("."))} {number} {title}{in_heading}\n")
+    text.add("Text.{in_text}\n")
+  }
+
+  text
+}
+
+test "no move or deletion changes an id or a link to it, and a deletion tells of those it breaks" (
+  drawn: Ids,
+  moves: Moves,
+  doomed: u8,
+) {
+  var ids = List<Id>()
+  for id in drawn {
+    if not ids.any(other => other.name() == id.name()) { ids.push(id) }
+  }
+
+  var desk = Desk.open(handbook(ids))
+  for (from, to, side) in moves {
+    desk.app.editor.select(from % sections.size)
+    _ = desk.app.editor.put_beside(to % sections.size, side)
+  }
+
+  for id in ids {
+    expect desk.saved().contains(id.written()) and desk.saved().contains(id.link())
+  }
+
+  desk.app.editor.select(doomed % sections.size)
+  if not desk.app.editor.propose_deletion() { return }
+  listed = desk.app.editor.referrers?.value.count(link => link.spot.home is :front)
+  desk.app.editor.confirm_deletion()
+  lost = ids.filter(id => not desk.saved().contains(id.written()))
+  expect listed == lost.size and ids.all(id => desk.saved().contains(id.link()))
+  expect desk.problems().filter(problem => problem is :name_deleted(_)).size == lost.size
 }
