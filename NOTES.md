@@ -19,6 +19,7 @@ None.
 14. Changing a title never changes any section's number or place.
 15. A number that's set aside as a quantity or a date, never changes unless I answer for it.
 16. If a section leaves the chapter that a reference names it with, I'm warned.
+17. No move changes an id of mine, or the address of a link to it, unless I've answered for a number in it.
 
 ## Other rules
 ### Headings
@@ -53,6 +54,9 @@ None.
 - Where headings have one anchor, as `1.1 Rates` and `11 Rates` do, `#11-rates` means the first and `#11-rates-1` the second, as on GitHub. `#1.1-rates` goes by its dots.
 - An anchor keeps the dots, hyphens or underscores between the parts of its number, as in `#4.2-sick-leave`. One that had none, such as a chapter's, gets none.
 - A link with no section's number in it gets no `??` when what it leads to is deleted, but only a warning. Such links don't count in fenced code and comments. Where a name is defined twice, the first in the original counts.
+- An id in code or in a comment isn't one of mine, even within a line.
+- The label of a link to an id is repaired if the id is spelled like that section's anchor. So it is if the id is in or above the section's heading and is spelled as that begins, but for some number, as `1.1-rates` is once Rates is 2.1. Such a label gets the warning for an old title too.
+- When that id's section is deleted, the label's `??` and its warning stand for the link. If `t` or a successor gives the label another section, the address stays and gets a warning of its own.
 - A link such as `#2-ete` that matches no heading or id is left as it is, with a warning. `#` and `#top` get none.
 - Before a deletion, a link counts as one place together with a reference to the same section in its label. `[4.2 Sick leave][r]` and the definition of r are two places.
 - If any heading has a reference or a numbered label in it, that number is repaired in links to the heading too, and counts as a reference there.

@@ -7,7 +7,6 @@ import ./numbering { Numbering }
 import ./outline { SectionId }
 import ./passage { NumberId, Passage, Reference, Role, Slot }
 import ./references
-import ./sections { normalize }
 import ./tokens { Token, broken_mark }
 
 const entity_name = ascii_set_where(c => c.is_letter() or c.is_digit() or c == '#')
@@ -372,14 +371,13 @@ fn marked_number_size(fragment: [u8]) -> Size {
   end
 }
 
-// Returns the token that begins a link's label, if it's the number of the section that the link
-// leads to.
-pub fn Index.label_number(self, text: [u8], label: [Token], fragment: [u8]) -> (SectionId, Token)? {
-  first = try label.first_where(token => token.kind is not :bold)
-  if first.kind is not :number { return none }
-  anchor = @anchors[(try @find(fragment)).anchor]
-  (own, written) = (normalize(try anchor.number), normalize(excerpt(text, first.span)))
-  if written == own or "{written}.0" == own { (try anchor.section(), first) } else { none }
+// Whether an id has a number, and otherwise is spelled as a heading's words begin.
+pub fn is_named_after(id: [u8], heading: [u8]) -> Bool {
+  own = key(id.percent_decode_lenient()).bytes
+  own.any(byte => byte.is_digit())
+    and key(heading).bytes
+      .filter(byte => not byte.is_digit())
+      .starts_with(own.filter(byte => not byte.is_digit()))
 }
 
 // A link to any heading, numbered or not. `offset` is where its address is in the passage.

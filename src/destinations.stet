@@ -4,6 +4,7 @@ import ./anchors
 import ./document { Document, Home }
 import ./hyperlinks
 import ./markdown { Heading, Span, excerpt }
+import ./names
 import ./outline { Outline, SectionId }
 import ./rewrite
 import ./slugs
@@ -12,7 +13,7 @@ import ./slugs
 type Place = (Home, Size)
 
 // Every place that a renderer might take a link to.
-data Destination { address: Text, places: List<Place>, is_by_anchor: Bool }
+data Destination { address: Text, places: List<Place>, is_by_id: Bool, is_by_anchor: Bool }
 
 // A link is known by its passage, and by how many come before it there.
 pub type Destinations { by_link: Map<(Home, Size), Destination> }
@@ -34,8 +35,7 @@ pub fn Destinations.new(document: Document, outline: Outline, retitled: SectionI
     }
 
     for at, heading in structure.headings { targets.add_heading(text, heading, (home, at + 1)) }
-    for id in hyperlinks.ids(text) {
-      if structure.is_in_block(id.start) { continue }
+    for id in names.own_ids(text, structure) {
       begun = structure.headings.partition_point(heading => heading.start <= id.start)
       targets.ids.get_or_insert(text[id.start..id.end], []).push((home, begun))
     }
@@ -74,7 +74,7 @@ fn Targets.find(self, address: Str, fragment: [u8]) -> Destination {
   is_by_anchor = places.is_empty() and anchored is not none
   if anchored is some(place) { places.push(place) }
   if places.is_empty() { places = @titles.get(anchors.key(fragment)) else [] }
-  Destination { address, places, is_by_anchor }
+  Destination { address, places, is_by_id: @ids.has(fragment), is_by_anchor }
 }
 
 // Returns the address of a link that will lead nowhere, or may lead elsewhere. Those in `broken`
@@ -83,6 +83,9 @@ pub fn Destinations.lost_in(self, later: Destinations, broken: Set<Text>) -> Tex
   for link, was in @by_link {
     if was.places.is_empty() or broken.has(was.address) { continue }
     now = later.by_link.get(link) else return was.address
+
+    // A link to an id keeps its address, so the next move would part it from an anchor like that.
+    if was.is_by_id and now.is_by_anchor { return was.address }
 
     // Recounting a -1 may bring a link back to a heading that it was missing.
     if was.is_by_anchor and now.is_by_anchor { continue }

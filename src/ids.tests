@@ -1,8 +1,9 @@
 // Links to the writer's own ids, even those that are spelled like a heading's anchor.
-import ./answers { Desk }
+import ./answers { Desk, clear }
 import ./outline { Side }
 
 const rates = 1
+const tips = 2
 
 const headings = """
   # 1 Pay
@@ -120,4 +121,69 @@ test "no move or deletion changes an id or a link to it, and a deletion tells of
   lost = ids.filter(id => not desk.saved().contains(id.written()))
   expect listed == lost.size and ids.all(id => desk.saved().contains(id.link()))
   expect desk.problems().filter(problem => problem is :name_deleted(_)).size == lost.size
+}
+
+test "the label is repaired in any form of link, and again once the saved text is opened" {
+  form = each("[N Rates](#@)", "<a href='#@'>**N**</a>", "[N x][r]\n\n[r]: #@", "[§N](#@)")
+  var desk = Desk(form.replace("N", "1.1").replace("@", "1.1-rates"), headings)
+  before = desk.saved()
+  desk.swap()
+  expect desk.saved().contains(form.replace("N", "2.1").replace("@", "1.1-rates"))
+
+  var reopened = Desk.open(desk.saved())
+  reopened.swap()
+  expect reopened.saved() == before and reopened.problems().is_empty()
+}
+
+test "a quantity in the label of a link to an id in a chapter's text stays" {
+  body = "Give notice. <a id='2'></a> [2 days](#2)"
+  var desk = Desk(body, headings)
+  desk.swap()
+  expect desk.saved().contains(body)
+}
+
+test "once its label is pointed elsewhere, the link has a warning of its own" {
+  var desk = Desk("[1.1 Rates](#1.1-rates)", headings)
+  if each(true, false) {
+    desk.replace(rates, tips)
+  } else {
+    desk.at(rates, "dy")
+    desk.point(tips)
+  }
+
+  expect desk.outcome() == ("[1.1 Rates](#1.1-rates)", [:name_deleted("#1.1-rates")])
+}
+
+test "a yes for the number in an id changes the links to it too" {
+  body = "<a id='N-rates'></a> Text. [x](#N-rates) <a id='a%20-N'></a> [y](#a%20-N)"
+  var desk = Desk(body.replace("N", "1.1"))
+  desk.swap()
+  expect desk.body() == body.replace("N", "1.1")
+  desk.answer("yy")
+  expect desk.outcome() == (body.replace("N", "2.1"), [])
+}
+
+test "an id that's only quoted doesn't take a link from its heading" {
+  form = each("`@`", "`` a ` @ ``", "<!-- was @ -->", "Text <!-- @\n-->", "```\n@\n```")
+  quoted = form.replace("@", each("<a id='11-rates'></a>", "\{#11-rates}"))
+  var desk = Desk("{quoted}\n[x](#11-rates)")
+  desk.swap()
+  expect desk.outcome() == ("{quoted}\n[x](#21-rates)", [])
+}
+
+test "an id between two pieces of code or two comments counts" {
+  body = each("`a` @ `b`", "<!-- a --> @ <!-- b -->", "\\` @ `b`", "a ` @\n`b`")
+      .replace("@", "<a id='11-rates'></a>")
+    + " [x](#11-rates)"
+  var desk = Desk(body)
+  desk.swap()
+  expect desk.outcome() == (body, [])
+}
+
+test "a new title keeps the address, warns of the label, and can't drop the id" {
+  var desk = Desk(sentence, headings)
+  desk.retitle(rates, "Wages")
+  expect desk.saved().contains(sentence) and desk.problems() == [:old_title(rates)]
+  desk.at(tips, "e{clear}Tips")
+  expect desk.shows("\r").contains("With that title, the link to #12-tips")
 }

@@ -1,5 +1,6 @@
 // Everything in the text that depends on where another part of it is.
 import ./document { Document, Home, Spot }
+import ./markdown { Span }
 import ./outline { Entry, Outline, SectionId }
 import ./passage { NameUse, Range, Slot }
 import ./terms { Term }
@@ -42,7 +43,9 @@ pub fn find(document: Document, all_terms: [Term]) -> List<Link> {
 
   claim lists_all(result, :back, document.back.slots)
   claim every home in document.homes() {
-    every use in document.passage(home).name_uses { result.has(name_link(home, use)) }
+    every use in document.passage(home).name_uses {
+      result.has(name_link(home, use)) or is_referred_to_in_label(use, document.passage(home).slots)
+    }
   }
 
   claim every term in all_terms {
@@ -79,10 +82,13 @@ spec fn lists_all(links: [Link], home: Home, slots: [Slot]) -> Bool {
 }
 
 spec fn is_named_in_label(slot: Slot, slots: [Slot]) -> Bool {
-  slot.role is :anchor(own, label) | :address(own, label, _) and any other in slots {
-    label.has(other.span.start)
-      and other.role is :reference(reference)
-      and reference.target == own.target
+  slot.role is :anchor(own, label) | :address(own, label, _)
+    and has_reference(slots, label, own.target)
+}
+
+spec fn has_reference(slots: [Slot], label: Span, id: SectionId) -> Bool {
+  any slot in slots {
+    label.has(slot.span.start) and slot.role is :reference(reference) and reference.target == id
   }
 }
 
@@ -135,10 +141,24 @@ fn in_slots(home: Home, slots: [Slot]) -> List<Link> {
 
 fn name_uses(document: Document, homes: [Home]) -> List<Link> {
   claim every home in homes {
-    every use in document.passage(home).name_uses { result.has(name_link(home, use)) }
+    every use in document.passage(home).name_uses {
+      result.has(name_link(home, use)) or is_referred_to_in_label(use, document.passage(home).slots)
+    }
   }
 
-  homes.flat_map(home => document.passage(home).name_uses.map(use => name_link(home, use)))
+  homes.flat_map(home => {
+    passage = document.passage(home)
+    passage.name_uses.filter_map(use => {
+      is_repeat = use.label is some(label)
+        and use.home is some(:section(id))
+        and refers_to(passage.slots, label, id)
+      if is_repeat { none } else { name_link(home, use) }
+    })
+  })
+}
+
+spec fn is_referred_to_in_label(use: NameUse, slots: [Slot]) -> Bool {
+  use.label is some(label) and use.home is some(:section(id)) and has_reference(slots, label, id)
 }
 
 fn name_link(home: Home, use: NameUse) -> Link {
@@ -183,9 +203,15 @@ fn repeats_label(slots: [Slot], at: Size) -> Bool {
   claim if result { is_named_in_label(slots[at], slots) }
 
   :anchor(own, label) | :address(own, label, _) = slots[at].role else return false
+  refers_to(slots, label, own.target)
+}
+
+fn refers_to(slots: [Slot], label: Span, id: SectionId) -> Bool {
+  claim if result { has_reference(slots, label, id) }
+
   for index in slots.partition_point(slot => slot.span.start < label.start)..slots.size {
     if not label.has(slots[index].span.start) { break }
-    if slots[index].role is :reference(reference) and reference.target == own.target { return true }
+    if slots[index].role is :reference(reference) and reference.target == id { return true }
   }
 
   false

@@ -100,6 +100,32 @@ pub fn structure(text: [u8]) -> Structure {
   found
 }
 
+// Lists the code between backticks, and the comments, that are within a line.
+pub fn inline_blocks(text: [u8]) -> List<Span> {
+  var found = List<Span>(), at: Size = 0
+  for line in text.split_inclusive('\n') {
+    end = at + line.size
+    while text[at..end].find_in(ascii_set("`<")) is some(gap) {
+      start = at + gap
+      at = max(text.skip(start, "`"), start + 1)
+      if text[start..].starts_with("<!--") {
+        at = text[at..end].find_bytes("-->").map(close => at + close + "-->".size) else end
+      } else if text[start] == '`' and text.get(start - 1) != '\\' {
+        ticks = text[start..at]
+        at += (text[at..end].find_bytes(ticks) else continue) + ticks.size
+      } else {
+        continue
+      }
+
+      found.push(Span { start, end: at })
+    }
+
+    at = end
+  }
+
+  found
+}
+
 // YAML front matter has no headings, and a block that's opened in it ends with it.
 fn front_matter_size(text: [u8]) -> Size? {
   var size: Size = 0

@@ -3,7 +3,7 @@
 import unicode
 import ./anchors
 import ./hyperlinks
-import ./markdown { Span, Structure, excerpt }
+import ./markdown { Span, Structure, excerpt, is_in_any }
 
 // Its positions count from the start of the file. A footnote has no address.
 pub data Definition { position: Size, address: Span? }
@@ -31,8 +31,7 @@ pub fn Names.new(text: [u8], structure: Structure) -> Names {
     }
   }
 
-  for id in hyperlinks.ids(text) {
-    if structure.is_in_block(id.start) { continue }
+  for id in own_ids(text, structure) {
     _ = names.ids.get_or_insert(text[id.start..id.end], id.start)
   }
 
@@ -43,6 +42,13 @@ pub fn Names.new(text: [u8], structure: Structure) -> Names {
   }
 
   names
+}
+
+// An id comes before a heading's anchor, so one that's only quoted would take a heading's links.
+pub fn own_ids(text: [u8], structure: Structure) -> List<Span> {
+  quoted = markdown.inline_blocks(text)
+  hyperlinks.ids(text)
+    .filter(id => not structure.is_in_block(id.start) and not is_in_any(quoted, id.start))
 }
 
 fn Names.define(edit self, text: [u8], structure: Structure, name: Span, address: Span?) {
@@ -57,7 +63,7 @@ pub fn key(text: [u8], name: Span) -> Text {
 
 // These two return a position in the file. `fragment` is what follows a link's #.
 pub fn Names.find_id(self, fragment: [u8]) -> Size? {
-  try @ids.get(fragment.percent_decode_lenient())
+  try (@ids.get(fragment) else @ids.get(fragment.percent_decode_lenient()))
 }
 
 pub fn Names.find_title(self, fragment: [u8]) -> Size? {

@@ -112,8 +112,9 @@ pub fn Range.new(first: SectionId, last: SectionId) -> Range {
 }
 
 // A link that has no section's number to rewrite, and the passage that holds what it names, if any
-// was found. If it goes by a section's title alone, `title` is what follows its #.
-pub data NameUse { line: Size, offset: Size, name: Text, home: Home?, title: Span? }
+// was found. If it goes by a section's title alone, `title` is what follows its #. If it goes by an
+// id that's named after a section, it has its `label`.
+pub data NameUse { line: Size, offset: Size, name: Text, home: Home?, title: Span?, label: Span? }
 
 // A link to a section's heading, or a use of that link's name. They have the id of its number.
 pub data SectionLink {
@@ -122,8 +123,10 @@ pub data SectionLink {
   section: SectionId?,
   // Its label and its name.
   words: Span,
-  // What follows its #, unless it goes by a name.
+  // What follows its #, unless it goes by a name or an id.
   fragment: Span?,
+  // Whether it leads to an id that's named after the section. Then no choice changes its address.
+  is_to_id: Bool = false,
   // A definition has none.
   label: Label?,
   // For a marked link, the rest of its anchor, which is all that's known of its section.

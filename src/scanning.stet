@@ -67,8 +67,10 @@ fn Source.scanned(
     name_ids: Map.of(in_names, slot => (slot.span, slot.id)),
   }
 
-  anchor_slots = anchors.slots(plain, start, scan.tokens, scan.links, @index)
-  section_links = @addressed_links(scan, anchor_slots) + @named_section_links(scan)
+  not_to_ids = links.filter(link => not @is_to_id(plain, link.address))
+  anchor_slots = anchors.slots(plain, start, scan.tokens, not_to_ids, @index)
+  section_links =
+    @addressed_links(scan, anchor_slots) + @id_links(scan) + @named_section_links(scan)
   slots.extend(anchor_slots)
   slots.append(@title_slots(scan))
   for slot in with_labels(@prose_slots(scan), @label_numbers(scan)) {
@@ -89,7 +91,7 @@ fn Source.scanned(
     bytes: copy bytes,
     first_line,
     slots,
-    heading_links: anchors.heading_links(plain, scan.tokens, scan.links, @index),
+    heading_links: anchors.heading_links(plain, scan.tokens, not_to_ids, @index),
     section_links,
     numbered_names: numbered_names.map(name => name.span),
     name_uses: @name_uses(scan, first_line),
@@ -105,6 +107,41 @@ fn Source.figure_slots(self, span: Span) -> List<Slot> {
       span: figure.span,
       line: figure.line,
       role: if figure.is_date { :plain } else { :stray },
+    }
+  })
+}
+
+// An id comes before a heading's anchor that's spelled the same.
+fn Source.is_to_id(self, text: [u8], address: Span) -> Bool {
+  @index.fragment_of(text, address) is some(fragment)
+    and not fragment.starts_with(broken_mark)
+    and @names.find_id(fragment) is not none
+}
+
+// Lists the sections that a link's anchor or id is spelled after, the likelier first. An id keeps
+// its spelling when its heading gets another number.
+fn Source.sections_named(self, fragment: [u8]) -> List<SectionId> {
+  var found = List<SectionId>()
+  if @names.find_id(fragment) is some(position) and @home_at(position) is :section(id) {
+    heading = @numbered[id].heading
+    words = @text[heading.marks.end..heading.title.end]
+    if position < heading.title.end and anchors.is_named_after(fragment, words) { found.push(id) }
+  }
+
+  if @index.section_named(fragment) is some(id) { found.push(id) }
+  found
+}
+
+fn Source.id_links(self, scan: Scan) -> List<SectionLink> {
+  scan.links.filter_map(link => {
+    if link.form is :definition or not @is_to_id(scan.bytes, link.address) { return none }
+    SectionLink {
+      id: :at(scan.start + link.address.start),
+      section: try @sections_named(try @index.fragment_of(scan.bytes, link.address)).first(),
+      words: link.label,
+      fragment: none,
+      is_to_id: true,
+      label: label_in(scan, link.label),
     }
   })
 }
@@ -137,10 +174,11 @@ fn Source.named_section_links(self, scan: Scan) -> List<SectionLink> {
       section: if fragment.starts_with(broken_mark) {
         none
       } else {
-        try @index.section_named(fragment)
+        try @sections_named(fragment).first()
       },
       words: Span { start: link.label.start, end: link.name.end },
       fragment: none,
+      is_to_id: @is_to_id(@text, address),
       label: if link.defines { none } else { label_in(scan, link.label) },
       lost_title: anchors.lost_title(fragment),
     }
@@ -172,24 +210,29 @@ fn Source.numbered_ids(
   links: [Hyperlink],
 ) -> List<NumberedName> {
   in_ids = hyperlinks.ids(bytes).filter_map(id => {
-    numbered_name(id, try @names.find_id(bytes[id.start..id.end]), tokens.within(all_tokens, id))
+    words = without_escapes(bytes, tokens.within(all_tokens, id))
+    numbered_name(id, try @names.find_id(bytes[id.start..id.end]), words)
   })
 
   in_ids + links.filter_map(link => {
     fragment = try @index.fragment_of(bytes, link.address)
     definition = try @names.find_id(fragment)
-    if fragment.starts_with(broken_mark) or @index.find(fragment) is not none { return none }
+    if fragment.starts_with(broken_mark) { return none }
 
     start = link.address.end - fragment.size
     words = tokens.split(fragment, tokens.line_at(all_tokens, link.address.start))
-      .filter(token => not fragment[..token.span.start].ends_with("%"))
       .map(token => Token {
         ..token,
         span: Span { start: start + token.span.start, end: start + token.span.end },
       })
 
-    numbered_name(Span { start, end: link.address.end }, definition, words)
+    numbered_name(Span { start, end: link.address.end }, definition, without_escapes(bytes, words))
   })
+}
+
+// Leaves out the digits of an escape such as %20.
+fn without_escapes(bytes: [u8], words: [Token]) -> List<Token> {
+  words.filter(token => bytes.get(token.span.start - 1) != '%')
 }
 
 // The ??4.2 of [??4.2 Sick leave](#??42-sick-leave) is settled with its link.
@@ -272,7 +315,14 @@ fn Source.label_numbers(self, scan: Scan) -> List<LabelNumber> {
   }
 
   links.filter_map(((label, fragment, is_name)) => {
-    (id, token) = try @index.label_number(scan.bytes, tokens.within(scan.tokens, label), fragment)
+    token = try tokens.within(scan.tokens, label).first_where(first => first.kind is not :bold)
+    if token.kind is not :number { return none }
+    written = normalize(excerpt(scan.bytes, token.span))
+    id = try @sections_named(fragment).first_where(named => {
+      own = normalize(excerpt(@text, @numbered[named].number))
+      own == written or own == "{written}.0"
+    })
+
     LabelNumber { token, id, is_name }
   })
 }
@@ -319,34 +369,43 @@ fn Source.slots_of(self, scan: Scan, mentions: [Mention]) -> List<Slot> {
 
 fn Source.name_uses(self, scan: Scan, first_line: Size) -> List<NameUse> {
   bytes = scan.bytes
-  var found = List<(Span, Home?, Span?)>()
+
+  // Each is a name, where it leads, and a NameUse's `title` and `label`.
+  var found = List<(Span, Home?, Span?, Span?)>()
   for link in scan.links {
     fragment = @index.fragment_of(bytes, link.address) else continue
     is_top_of_page = fragment.is_empty() or fragment.equals_no_case_ascii("top")
     if is_top_of_page or fragment.starts_with(tokens.broken_mark) { continue }
 
+    if @names.find_id(fragment) is some(position) {
+      has_label = link.form is not :definition and not @sections_named(fragment).is_empty()
+      found.push(
+        (link.address, @home_at(position), none, if has_label { link.label } else { none })
+      )
+      continue
+    }
+
     anchor = @index.find(fragment).map(target => @index.anchors[target.anchor])
     if anchor?.number is not none { continue }
-    home = @names.find_id(fragment).map(position => @home_at(position)) else anchor?.home
-    if home is none and @names.find_title(fragment) is some(position) {
+    if anchor is none and @names.find_title(fragment) is some(position) {
       titled = @home_at(position)
       is_own = titled is :section(id) and @numbered[id].heading.title.start == position
       span = Span { start: link.address.end - fragment.size, end: link.address.end }
-      found.push((link.address, titled, if is_own { span } else { none }))
+      found.push((link.address, titled, if is_own { span } else { none }, none))
     } else {
-      found.push((link.address, home, none))
+      found.push((link.address, anchor?.home, none, none))
     }
   }
 
   for link in scan.named_links {
     if not link.defines {
       brackets = Span { start: link.name.start - 1, end: link.name.end + 1 }
-      found.push((brackets, @home_at(link.definition.position), none))
+      found.push((brackets, @home_at(link.definition.position), none, none))
     }
   }
 
   line_breaks = bytes.find_all_bytes("\n")
-  found.filter_map(((name, home, title)) => {
+  found.filter_map(((name, home, title, label)) => {
     if @structure.is_in_block(scan.start + name.start) { return none }
     line = first_line + line_breaks.partition_point(at => at < name.start)
     NameUse {
@@ -355,6 +414,7 @@ fn Source.name_uses(self, scan: Scan, first_line: Size) -> List<NameUse> {
       name: excerpt(bytes, name).words().list().join(" "),
       home,
       title,
+      label,
     }
   })
 }

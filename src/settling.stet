@@ -228,6 +228,7 @@ fn Choices.section_link(
   sections: [Section],
 ) -> SectionLink {
   reference = @new_target(link, sections) else return link
+  if link.is_to_id and reference.target != link.section { return link }
   label = link.label.map(found => excerpt(passage.bytes, found.span)) else ""
   title = if link.section is some(id) { sections[id].old_title() } else { link.lost_title[..] }
   target = sections[reference.target]

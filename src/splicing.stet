@@ -46,7 +46,12 @@ fn Shift.section_link(self, link: SectionLink) -> SectionLink? {
 
 fn Shift.name_use(self, use: NameUse) -> NameUse? {
   if not @part.has(use.offset) { return none }
-  NameUse { ..use, offset: @offset(use.offset), title: use.title.map(span => @span(span)) }
+  NameUse {
+    ..use,
+    offset: @offset(use.offset),
+    title: use.title.map(span => @span(span)),
+    label: use.label.map(span => @span(span)),
+  }
 }
 
 pub fn part_of(whole: Passage, part: Span) -> Passage {
