@@ -19,6 +19,8 @@ pub type Remark =
   | doubtful(u8)
   // A reference, and a quantity after its comma.
   | quantity(u8, Small)
+  // It has one section's number in its address, and refers to another in its description.
+  | picture(u8, u8)
   // A number with no dot, beside the chapter that this section is in.
   | in_chapter(u8, number: Small, is_chapter_first: Bool)
   // A subsection's whole number, beside its own chapter's or else any section's.
@@ -96,6 +98,7 @@ pub fn Handbook.numbers(self, placed: Placed) -> List<Number> {
     :range(from, to) => [(:reference, @pick(from)), (:reference, @pick(to))]
     :link(to, _) => [(:link, @pick(to))]
     :doubtful(to) => [(:doubtful, @pick(to))]
+    :picture(folder, to) => [(:doubtful, @pick(folder)), (:reference, @pick(to))]
     :quantity(to, count) => [(:reference, @pick(to)), (:doubtful, @with_number("{count}"))]
     :in_chapter(inside, number, is_chapter_first) => {
       chapter: (Sort, Size?) = (:reference, @pick(@chapter_of(inside)))
@@ -176,6 +179,10 @@ fn Handbook.paragraph(self, tree: Tree, placed: Placed, depth: Int?) -> Text {
       }
     }
     :doubtful(_) => "Mind clause {@cited(tree, numbers[0])}."
+    :picture(_, _) => {
+      cited = numbers.map(number => @cited(tree, number))
+      "<img src='Chapter {cited[0]} photos' alt='As in section {cited[1]}'>"
+    }
     :quantity(_, count) =>
       "In section {@cited(tree, numbers[0])}, {@written(tree, numbers[1], "{count}")} or more do."
     :in_chapter(_, was, is_chapter_first) => {
