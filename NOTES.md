@@ -17,7 +17,7 @@ None.
 12. Settling one place never breaks another reference or link, apart from the limit that README.md gives for ids and titles.
 13. A title's words change only when I enter new ones, and then stay with their section through every move, undo and redo.
 14. Changing a title never changes any section's number or place.
-15. A number that's set aside as a quantity or a date, never changes unless I answer for it.
+15. A number in a picture's address, or one that's set aside as a quantity or a date, never changes unless I answer for it.
 16. If a section leaves the chapter that a reference names it with, I'm warned.
 17. No move changes an id of mine, or the address of a link to it, unless I've answered for a number in it.
 
@@ -48,7 +48,7 @@ None.
 - A reference to a deleted section is written as `section ??4.2`, and a link to one as `#??42-sick-leave`, for the writer to mend or to point at another section.
 - A reference to a number that no section has gets a warning, and is left alone unless a section takes that number. Then it gets `??`.
 - A reference to a number that two sections had follows the first, with a warning until it's answered.
-- The number that begins a link's label is repaired if it's that of the link's section, whatever word comes before it. In a label that's also its link's name, as in `[4.2 Sick leave]` or `[4.2 Sick leave][]`, it's doubtful. The rest of a label is ordinary text, and so is a title, and a picture's description. An address is never read as text.
+- The number that begins a link's label is repaired if it's that of the link's section, whatever word comes before it. In a label that's also its link's name, as in `[4.2 Sick leave]` or `[4.2 Sick leave][]`, it's doubtful. The rest of a label is ordinary text, and so is a title, and a picture's description. A link's address is never read as text.
 - A name that has a definition, as `[section 4]` may, is read without the words around it, so that the two always change together.
 - A link finds its heading whether or not the anchor has the letters of the heading's HTML tags, comments and entities, so `#4-qa` leads to `# 4 Q&amp;A`.
 - Where headings have one anchor, as `1.1 Rates` and `11 Rates` do, `#11-rates` means the first and `#11-rates-1` the second, as on GitHub. `#1.1-rates` goes by its dots.
@@ -60,7 +60,8 @@ None.
 - A link such as `#2-ete` that matches no heading or id is left as it is, with a warning. `#` and `#top` get none.
 - Before a deletion, a link counts as one place together with a reference to the same section in its label. `[4.2 Sick leave][r]` and the definition of r are two places.
 - If any heading has a reference or a numbered label in it, that number is repaired in links to the heading too, and counts as a reference there.
-- A number is doubtful if it's part of a name, an address or a formula, as in `chapter_1.md`, `section[1]` and `ch > 1`, or opens brackets that aren't a link's label, as in `see [1]`.
+- A number is doubtful if it's part of a name, an address or a formula, as in `chapter_1.md`, `#sec.1`, `section[1]` and `ch > 1`, or opens brackets that aren't a link's label, as in `see [1]`.
+- A picture's address is what's in `![x](…)`, even with spaces in it, in a style's `url(…)`, in the `href` of an `<image>`, or in any tag's src, srcset, data-src, data-srcset, poster, background, data or xlink:href.
 - A number that begins a line as `2. ` or `2) ` does is doubtful. It's a reference only if the line above breaks off at words such as `in section` or `sections 1 and`, and no item of a list lines up with it.
 - If a list breaks off before its "and", "or" or "to", as `chapters 2 above and 1 below` does, the other numbers in its sentence are doubtful.
 - A number follows a comma even with an "and" or an "or" between them. `§` is singular and `§§` plural, while "see" is neither. A semicolon isn't a comma, `&` and `/` aren't "and" or "or", and a `??2` is never taken for a quantity.

@@ -79,7 +79,7 @@ pub fn WrittenHeading.kept_by(self, line: [u8]) -> (Size, Size) {
 fn pieces(line: [u8]) -> Set<(Span, Reading?)> {
   plain = with_stars(with_nbsp(line))
   all_tokens = tokens.split(plain, 0)
-  var spans = all_tokens.map(token => token.span) + hyperlinks.ids(plain)
+  var spans = all_tokens.map(token => token.span) + hyperlinks.verbatim(plain)
   for link in hyperlinks.find(plain) {
     spans.push(Span {
       start: min(link.label.start, link.target.start),

@@ -24,6 +24,10 @@ const line_leads = ascii_set(" \t>-*+.)0123456789")
 
 const attribute_name = ascii_set_where(c => c.is_letter() or c.is_digit() or c is '-' | '_' | ':')
 
+const picture_attributes = [
+  "src", "srcset", "data-src", "data-srcset", "poster", "background", "data", "xlink:href",
+]
+
 // Lists the links in order. Their targets don't overlap.
 pub fn find(text: [u8]) -> List<Hyperlink> {
   var found = List<Hyperlink>(), at: Size = 0, label_start: Size = 0
@@ -177,6 +181,78 @@ pub fn ids(text: [u8]) -> List<Span> {
   }
 
   found
+}
+
+// Lists in order the ids and the pictures' addresses, which aren't prose though they're in no
+// link's target. They don't overlap.
+pub fn verbatim(text: [u8]) -> List<Span> {
+  all = ids(text) + html_pictures(text) + malformed_pictures(text)
+  var found = List<Span>()
+  for span in all.sorted_by(each => each.start) {
+    if found.last() is some(last) and span.start < last.end {
+      found[found.size - 1].end = max(last.end, span.end)
+    } else {
+      found.push(span)
+    }
+  }
+
+  found
+}
+
+// Lists the addresses in tags such as <img src="a.png">, and in a style's url(a.png).
+fn html_pictures(text: [u8]) -> List<Span> {
+  var found = List<Span>()
+  for start in text.find_all_bytes("<") {
+    tag_end = text.skip(start + 1, attribute_name)
+    if tag_end == start + 1 { continue }
+    found.append(picture_attributes.filter_map(name => attribute(text, tag_end, name)?.0))
+    if text[start + 1..tag_end].equals_no_case_ascii("image")
+        and attribute(text, tag_end, "href") is some((address, _)) {
+      found.push(address)
+    }
+  }
+
+  for opener in text.find_all_bytes("url(") {
+    start = opener + "url(".size
+    quoted = if text.get(start) is some('"' | '\'') {
+      attribute_value(text, start)?.0
+    } else {
+      none
+    }
+
+    found.push(quoted else Span { start, end: end_of(text, start, ascii_set("()\n")) })
+  }
+
+  found
+}
+
+// Lists the addresses such as that of ![x](Chapter 2/oven (1).png), which `find` passes over.
+fn malformed_pictures(text: [u8]) -> List<Span> {
+  starts = text.find_all_bytes("![")
+  var found = List<Span>()
+  for at, start in starts {
+    own = text[..starts.get(at + 1) else text.size]
+    label = Span { start: start + 2, end: past_pairs(own, start + 2, '[', ']') }
+    if not own[label.end..].starts_with("](") or inline_link(text, label) is not none { continue }
+
+    from = label.end + 2
+    inside = own[from..past_pairs(own[..end_of(own, from, "\n")], from, '(', ')')]
+    size = inside.find_bytes(` "`) else inside.find_bytes(" '") else inside.size
+    found.push(Span { start: from, end: from + size })
+  }
+
+  found
+}
+
+// Returns where the first closer is that has no opener of its own, or else the end of the text.
+fn past_pairs(text: [u8], start: Size, opener: u8, closer: u8) -> Size {
+  var depth = 0
+  for at in start..text.size {
+    if text[at] == closer and depth == 0 { return at }
+    if text[at] == closer { depth -= 1 } else if text[at] == opener { depth += 1 }
+  }
+
+  text.size
 }
 
 // Returns an attribute of the tag whose name ends at `tag_end`, and where it ends with its quotes.

@@ -93,3 +93,10 @@ test "a reference that's only near one of those still follows its section" {
   )
   expect swapped(body.replace("@", "1")) == Outcome { body: body.replace("@", "2") }
 }
+
+test "a number that's left in a title is read again if it becomes a part of an address" {
+  var desk = Desk("## 2.2 <img src='Chapter 1")
+  desk.at(5, "e photos'>\r")
+  desk.swap()
+  expect desk.saved().contains("## 1.2 <img src='Chapter 1 photos'>")
+}

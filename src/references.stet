@@ -83,7 +83,10 @@ const law_names = [
 // The tokens pass over these, but with no space they make one name of a word and a number.
 const glue = ascii_set("*_[]`")
 
-// How far back the start of an address is looked for, so that a long line isn't read many times.
+// What the rest of a file's name, with its folders, is written with.
+const path_bytes = ascii_set_where(c => c.is_letter() or c.is_digit() or c is '-' | '_' | '.' | '/')
+
+// How far either end of an address is looked for, so that a long line isn't read many times.
 const address_reach = 2048
 
 type Word { kind: Kind, text: Text, span: Span, line: Size }
@@ -409,8 +412,25 @@ fn Prose.is_in_name(self, number: Size) -> Bool {
   lead = @source[..span.start].last_items(address_reach)
   is_in_address = gap.is_empty()
     and lead[(lead.find_last_where(byte => byte.is_space()) else 0)..].contains("://")
-  has_extension = @source[span.end..] is ['.', 'a'..='z', 'a'..='z', ..]
-  is_joined or has_operator or is_in_address or has_extension
+  is_in_fragment =
+    gap.is_empty() and (lead.strip_suffix("§") else lead).trim_end_chars(path_bytes).ends_with("#")
+
+  // It's taken from the last digit, so that a dot straight after the number has something before
+  // it.
+  rest = @source[span.end - 1..].first_items(address_reach)
+  is_joined
+    or has_operator
+    or is_in_address
+    or is_in_fragment
+    or has_extension(rest[..rest.skip(0, path_bytes)])
+}
+
+// Whether a name has a part such as .pdf, .PDF or .m4a, and not just the dots of an ellipsis.
+fn has_extension(name: [u8]) -> Bool {
+  name.find_all_bytes(".").any(dot => {
+    name.get(dot - 1) != '.'
+      and name[dot + 1..] is ['a'..='z' | 'A'..='Z', 'a'..='z' | 'A'..='Z' | '0'..='9', ..]
+  })
 }
 
 // Whether a number opens brackets that aren't a link's label, as a citation such as [1] does.

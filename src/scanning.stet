@@ -291,8 +291,9 @@ fn Source.prose_slots(self, scan: Scan) -> List<Slot> {
   }
 
   doubted.sort_by_int(span => span.start)
+  verbatim = hyperlinks.verbatim(bytes)
   mentions = scan.mentions.map(mention => {
-    if is_in_any(doubted, mention.span.start) {
+    if is_in_any(doubted, mention.span.start) or is_in_any(verbatim, mention.span.start) {
       Mention { ..mention, reading: :doubtful }
     } else {
       mention
