@@ -242,7 +242,7 @@ fn link_at(spot: Spot, slot: Slot) -> Link? {
     }
     :doubtful(id, _) => Link { spot, kind: :doubtful, target: :section(id), range }
     :dangling => Link { spot, kind: :dangling, target: spot.home, range }
-    :stray => Link { spot, kind: :stray, target: spot.home }
+    :stray => Link { spot, kind: :stray, target: spot.home, range }
   }
 }
 
