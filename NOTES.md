@@ -1,6 +1,7 @@
 # Notes
 ## Open questions
-None.
+- Should `;` count as a comma, and `&` as "and", in the rule for quantities? It's built to the ticket's words, so the 2 of `sections 1 & 3, 2 or more` is still changed.
+- Should a picture whose address is one of your headings, as in `![x](#11-rates)`, keep its number? Rules 1 and 15 clash there. It follows the heading, as it did, since it would otherwise lead nowhere.
 
 ## What must always hold
 1. Every reference points to the same section after a change as before it, unless I've pointed it at another or said that it isn't one. One whose section is gone never points to another, unless I chose that one. That goes for a link to a numbered heading too, whether it's inline, a definition or HTML, and for one that names my own file.
@@ -17,7 +18,7 @@ None.
 12. Settling one place never breaks another reference or link, apart from the limit that README.md gives for ids and titles.
 13. A title's words change only when I enter new ones, and then stay with their section through every move, undo and redo.
 14. Changing a title never changes any section's number or place.
-15. A number in a picture's address, or one that's set aside as a quantity or a date, never changes unless I answer for it.
+15. A number in a picture's address, or one that's set aside as a quantity or a date, never changes unless I answer for it. An address that's a link to one of my headings goes by rule 1.
 16. If a section leaves the chapter that a reference names it with, I'm warned.
 17. No move changes an id of mine, or the address of a link to it, unless I've answered for a number in it.
 
