@@ -1,26 +1,15 @@
 # Notes
-## Open questions
-- Should `;` count as a comma, and `&` as "and", in the rule for quantities? It's built to the ticket's words, so the 2 of `sections 1 & 3, 2 or more` is still changed.
-- Should a picture whose address is one of your headings, as in `![x](#11-rates)`, keep its number? Rules 1 and 15 clash there. It follows the heading, as it did, since it would otherwise lead nowhere.
-
 ## What must always hold
-1. Every reference points to the same section after a change as before it, unless I've pointed it at another or said that it isn't one. One whose section is gone never points to another, unless I chose that one. That goes for a link to a numbered heading too, whether it's inline, a definition or HTML, and for one that names my own file.
-2. Apart from heading marks, section numbers, the titles that I enter and the anchors of links that my choices change, my text is kept byte for byte.
-3. A section moves with all of its subsections, and no section is lost or doubled.
-4. Nothing is deleted until I've been shown everything that still refers to it.
-5. I'm warned when a marked term is used ahead of its definition.
-6. The table of old and new numbers tells the truth about the new document.
-7. My original file is never changed.
-8. Until I answer for it, a doubtful number is never changed, and I'm told when the section that it may mean is renumbered or deleted.
-9. A section becomes a chapter only if I make it one.
-10. A save never replaces anything that the program didn't write itself, unless I've just said yes.
-11. A number or a link gets a new meaning only by my own choice. From then on it follows the section that I chose, through every move, deletion, undo and redo.
-12. Settling one place never breaks another reference or link, apart from the limit that README.md gives for ids and titles.
-13. A title's words change only when I enter new ones, and then stay with their section through every move, undo and redo.
-14. Changing a title never changes any section's number or place.
-15. A number in a picture's address, or one that's set aside as a quantity or a date, never changes unless I answer for it. An address that's a link to one of my headings goes by rule 1.
-16. If a section leaves the chapter that a reference names it with, I'm warned.
-17. No move changes an id of mine, or the address of a link to it, unless I've answered for a number in it.
+1. Every reference points to the same section after a change as before it, through every move, deletion, undo and redo. So does a link to a numbered heading, whether it's inline, a definition, HTML or a picture, and even if it names my own file. Only my own choice gives one a new meaning or says that it has none, even once its section is gone.
+2. Settling one place never breaks another reference or link, apart from the limit that README.md gives for ids and titles.
+3. Apart from heading marks, section numbers, the titles that I enter and the anchors of links that my choices change, my text is kept byte for byte.
+4. Until I answer for it, no doubtful number changes, and nor does a quantity or a date that's set aside, a number in a picture's address, an id of mine or the address of a link to one. A picture whose address is one of my headings, as in `![x](#11-rates)`, goes by rule 1.
+5. A section moves with all of its subsections, and becomes a chapter only if I make it one. No section is lost or doubled.
+6. A title's words change only when I enter new ones, which never changes any section's number or place. They then stay with their section through every move, undo and redo.
+7. Nothing is deleted until I've been shown everything that still refers to it.
+8. I'm warned when a marked term is used ahead of its definition, when the section that a doubtful number may mean is renumbered or deleted, and when a section leaves the chapter that a reference names it with.
+9. The table of old and new numbers tells the truth about the new document.
+10. My original file is never changed, and a save never replaces anything that the program didn't write itself, unless I've just said yes.
 
 ## Other rules
 ### Headings
@@ -65,7 +54,7 @@
 - A picture's address is what's in `![x](…)`, even with spaces in it, in a style's `url(…)`, in the `href` of an `<image>`, or in any tag's src, srcset, data-src, data-srcset, poster, background, data or xlink:href.
 - A number that begins a line as `2. ` or `2) ` does is doubtful. It's a reference only if the line above breaks off at words such as `in section` or `sections 1 and`, and no item of a list lines up with it.
 - If a list breaks off before its "and", "or" or "to", as `chapters 2 above and 1 below` does, the other numbers in its sentence are doubtful.
-- A number follows a comma even with an "and" or an "or" between them. `§` is singular and `§§` plural, while "see" is neither. A semicolon isn't a comma, `&` and `/` aren't "and" or "or", and a `??2` is never taken for a quantity.
+- In the rule for quantities, a number follows a comma even with an "and" or an "or" between them. `§` is singular and `§§` plural, while "see" is neither. `;` isn't a comma, `&` and `/` aren't "and" or "or", and a `??2` is never taken for a quantity.
 - `ch.` and `chap.` count as "chapter", so the 2 in `ch. 1, sec. 2` may mean 1.2. A detail such as `(a)` belongs to its number, so the 2 in `section 2(a) of chapter 1` may too.
 - The tags b, i, em and strong define no terms. One is read as `**` in a reference or a label even with attributes, unless it's wrapped or has a reference of its own in them.
 - A law's year may have a comma on either side, or on both, as in `Act, 1996, section 1`. The last dot of C.F.R. or U.S.C. is never taken for the end of a sentence.
