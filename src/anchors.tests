@@ -1,6 +1,4 @@
-import ./document { Document }
-import ./editor { Editor }
-import ./rewrite
+import ./harness { open, pick, saved }
 import ./trials {
   Outcome, file_name, leave, listed_for, pay, rates, swapped, unmoved, without_rates,
 }
@@ -79,8 +77,6 @@ test "one definition doesn't run into the next" {
 type Form = inline | definition | html
 type Destination = to_rates | to_another_file
 type Drawn { form: Form, to: Destination, lead: u8, space: u8, quotes: u8, extra: u8 }
-
-fn pick(options: [Str], choice: u8) -> Str { options[choice % options.size] }
 
 // `number` is the number that Rates has.
 fn Drawn.written(self, number: Str) -> Text {
@@ -212,12 +208,12 @@ test "a label's number is repaired or warned of if it's its heading's, and is ot
     ("[L x]\n\n[L x]: @", false),
   )
   link = form.replace("@", "#{number.replace(".", "")}-pay").replace("L", label)
-  var editor = Editor.new(Document.read("{link}\n# {number} Pay\n# 2 B\n"))
+  var editor = open("{link}\n# {number} Pay\n# 2 B\n")
   expect editor.step(:down)
 
   expected =
     form.replace("@", "#2-pay").replace("L", if is_own and is_repaired { "2" } else { label })
-  expect rewrite.new_text(editor.document.value, editor.outline.value).starts_with(expected)
+  expect saved(editor).starts_with(expected)
   expect editor.warnings.value.any(warning => warning.spot.line == 1)
     == (is_own and not is_repaired)
 }
@@ -268,10 +264,9 @@ test "the file's name may have any signs in it" {
     ("#1-pay", "<a href='@'>"),
   )
   link = form.replace("@", "{name}#N-pay")
-  var editor = Editor.new(Document.read("{link.replace("N", "1")}\n# 1 Pay\n# 2 B\n", name))
+  var editor = open("{link.replace("N", "1")}\n# 1 Pay\n# 2 B\n", name)
   expect editor.step(:down) and editor.warnings.value.is_empty()
-  expect rewrite.new_text(editor.document.value, editor.outline.value)
-    .starts_with(link.replace("N", "2"))
+  expect saved(editor).starts_with(link.replace("N", "2"))
 }
 
 // Each has a label L and an address @.

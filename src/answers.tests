@@ -1,99 +1,6 @@
-// Settles references with the keys, as the owner does in her examples. Each is a body below the
-// five headings of her handbook, and begins at line 6.
-import extra/term_ui as ui
-import ./app { App }
-import ./document { Document }
-import ./editor { Editor }
-import ./rewrite
-import ./view
+// Settles references with the keys.
+import ./harness { Desk, escape, leave, pay, rates, sick_pay, sickness }
 import ./warnings { Problem }
-
-const headings = "# 1 Pay\n## 1.1 Rates\n## 1.2 Sick pay\n# 2 Leave\n## 2.1 Sickness\n"
-
-// The ids of the sections.
-pub const pay = 0
-pub const rates = 1
-pub const sick_pay = 2
-pub const leave = 3
-pub const sickness = 4
-
-pub const escape = "\x1b"
-pub const clear = "\x15"
-pub const backspace = "\x7f"
-const home = "\x1b[H"
-
-pub type Desk { pub app: App, session: ui.Session }
-
-pub fn Desk.new(body: Str, above: Str = headings) -> Desk { Desk.open("{above}{body}\n") }
-
-pub fn Desk.open(text: [u8]) -> Desk {
-  app = App.new("staff.md", Editor.new(Document.read(text, "staff.md")))
-  Desk { app, session: ui.Session.new((100, 24)) }
-}
-
-// Returns the words on the screen afterwards.
-pub fn Desk.shows(edit self, keys: Str = "") -> Text {
-  @session.send_keys(keys, uses_alt: false)
-  frame = @session.render((edit provider) => with ui.View = edit provider { view.show(edit @app) })
-  frame.text().replace("\u{a0}", " ").words().list().join(" ")
-}
-
-pub fn Desk.press(edit self, keys: Str) { _ = @shows(keys) }
-
-// Moves the cursor to a section in the outline, and then presses the keys.
-pub fn Desk.at(edit self, id: Size, keys: Str) {
-  position = @app.editor.numbering.position(id) else panic("that section is deleted")
-  @press("{home}{"j".repeat(position)}{keys}")
-}
-
-pub fn Desk.swap(edit self) { @at(pay, "J") }
-
-// Opens the list, presses the keys and leaves it again.
-pub fn Desk.answer(edit self, keys: Str) { @press("w{keys}{escape}") }
-
-// Points the warning at this position in the list at a section.
-pub fn Desk.point(edit self, id: Size, warning: Size = 0) {
-  @press("w{"j".repeat(warning)}t")
-  @at(id, "\r{escape}")
-}
-
-pub fn Desk.replace(edit self, id: Size, successor: Size) {
-  @at(id, "dt")
-  @at(successor, "\r")
-}
-
-pub fn Desk.retitle(edit self, id: Size, title: Str) { @at(id, "e{clear}{title}\r") }
-
-// Counts the places that are listed before a section is deleted.
-pub fn Desk.listed_for(edit self, id: Size) -> Size? {
-  @at(id, "d")
-  count = @app.editor.referrers?.value.size
-  @press("n")
-  count
-}
-
-pub fn Desk.saved(self) -> List<u8> {
-  rewrite.new_text(@app.editor.document.value, @app.editor.outline.value)
-}
-
-pub fn Desk.table(self) -> Text {
-  rewrite.number_table(@app.editor.document.value, @app.editor.outline.value)
-}
-
-// Returns what a save writes, without the lines that are sections' headings.
-pub fn Desk.body(self) -> Text {
-  @saved()
-    .utf8_lossy()
-    .lines()
-    .filter(line => line.trim_start_chars("#").bytes is not [' ', '0'..='9', ..])
-    .join("\n")
-}
-
-pub fn Desk.problems(self) -> List<Problem> {
-  @app.editor.warnings.value.map(warning => warning.problem)
-}
-
-pub fn Desk.outcome(self) -> (Text, List<Problem>) { (@body(), @problems()) }
 
 test "y and n tell two doubtful numbers apart, and are undone one at a time" {
   var desk = Desk("As in 1.2, it weighs 1.2 kg.")

@@ -1,5 +1,5 @@
 // A reference that names its chapter too, as "chapter 1, section 1.2" does.
-import ./answers { Desk, backspace, escape }
+import ./harness { Desk, backspace, escape }
 import ./warnings { Problem }
 
 const headings = "# 1 Pay\n## 1.1 Rates\n## 1.2 Bonus\n## 1.3 Tips\n# 2 Help\n"

@@ -1,4 +1,4 @@
-import ./answers { Desk, leave, rates, sick_pay }
+import ./harness { Desk, leave, rates, sick_pay }
 
 const notes = "[^A] [^B]\n\n[^A]: One.\n[^B]: Two."
 

@@ -1,4 +1,4 @@
-import ./answers { Desk, clear, escape, rates, sick_pay, sickness }
+import ./harness { Desk, clear, escape, rates, sick_pay, sickness }
 
 // The section at the end of the owner's handbook, if the body begins with its heading.
 const added = 5

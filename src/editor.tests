@@ -1,9 +1,7 @@
-import ./rewrite
+import ./harness { open, saved }
 import ./wording
 
-fn sample() -> Editor {
-  Editor.new(Document.read("# 1 A\n**pay**\n# 2 B\npay\n## 2.1 C\n# 3 D\npay\n"))
-}
+fn sample() -> Editor { open("# 1 A\n**pay**\n# 2 B\npay\n## 2.1 C\n# 3 D\npay\n") }
 
 fn order(editor: Editor) -> List<SectionId> { editor.outline.entries.map(entry => entry.id) }
 
@@ -31,7 +29,7 @@ test "a deletion is proposed first, and can be undone" {
 }
 
 test "the last branch can't be deleted" {
-  var editor = Editor.new(Document.read("# 1 A\n## 1.1 B"))
+  var editor = open("# 1 A\n## 1.1 B")
   expect not editor.propose_deletion()
 }
 
@@ -54,7 +52,7 @@ test "any pieces of Markdown can be opened, moved, deleted, described and saved"
   choices: List<u8>,
 ) {
   text = jumble(choices)
-  var editor = Editor.new(Document.read(text, "a.md") catch _ { return })
+  var editor = open(text, "a.md") catch _ { return }
   _ = editor.step(each(Step.down, Step.demote))
   if editor.propose_deletion() {
     for link in editor.referrers?.value else [] { _ = wording.referrer(editor, link) }
@@ -66,9 +64,8 @@ test "any pieces of Markdown can be opened, moved, deleted, described and saved"
   }
 
   // If nothing is deleted, only marks and numbers come and go.
-  saved = rewrite.new_text(editor.document.value, editor.outline.value)
   if editor.outline.entries.size == editor.document.sections.size {
-    expect without_numbers(saved) == without_numbers(text)
+    expect without_numbers(saved(editor)) == without_numbers(text)
   }
 }
 
@@ -84,8 +81,8 @@ test "any warnings about them can be answered, and undo brings back the same byt
 ) {
   // The pieces come after the first chapter, so that they outlive it.
   text = "# 1 A\n## 1.1\n# 2 C\n# 4 D {jumble(choices).cut_text("# 1 A").1 else ""}"
-  var editor = Editor.new(Document.read(text, "a.md") catch _ { return })
-  unchanged = rewrite.new_text(editor.document.value, editor.outline.value)
+  var editor = open(text, "a.md") catch _ { return }
+  unchanged = saved(editor)
   expect editor.propose_deletion()
   if each(true, false) { editor.confirm_deletion() } else { expect editor.confirm_deletion_for(2) }
 
@@ -93,14 +90,14 @@ test "any warnings about them can be answered, and undo brings back the same byt
     if editor.warnings.value.is_empty() { break }
     reply: Reply = [Reply.confirm, :dismiss, :point_at(2), :point_at(3)][key % 4]
     _ = editor.answer(index % editor.warnings.value.size, reply)
-    _ = rewrite.new_text(editor.document.value, editor.outline.value)
+    _ = saved(editor)
     for warning in editor.warnings.value {
       _ = wording.warning(editor, warning) + wording.quote(editor.document.value, warning.spot)
     }
   }
 
   while editor.undo() {}
-  expect rewrite.new_text(editor.document.value, editor.outline.value) == unchanged
+  expect saved(editor) == unchanged
 }
 
 type Few = List<u8> where it.size <= 8
@@ -116,8 +113,8 @@ test "any pieces can be erased from a title or added to it, and no section moves
   edits: Edits,
 ) {
   text = "# 1 C\n## 1.1\n# 2 D{pieces_of(choices)}\n# 3 B\n"
-  var editor = Editor.new(Document.read(text, "a.md") catch _ { return })
-  unchanged = rewrite.new_text(editor.document.value, editor.outline.value)
+  var editor = open(text, "a.md") catch _ { return }
+  unchanged = saved(editor)
   editor.select(2)
   for (erased, added, step) in edits {
     was = editor.selected_heading().title()
@@ -137,12 +134,11 @@ test "any pieces can be erased from a title or added to it, and no section moves
   }
 
   while editor.undo() {}
-  expect rewrite.new_text(editor.document.value, editor.outline.value) == unchanged
+  expect saved(editor) == unchanged
 }
 
 // Lists the number and the level of each section that's found when the saved text is opened.
 fn saved_numbers(editor: Editor) -> List<(Text, Size)>? {
-  saved = rewrite.new_text(editor.document.value, editor.outline.value)
-  reopened = Document.read(saved) catch _ { return none }
+  reopened = Document.read(saved(editor)) catch _ { return none }
   reopened.sections.map(section => (copy section.old_number, section.level))
 }

@@ -1,5 +1,5 @@
 // A heading that begins with a quantity or a date mustn't be taken for a section.
-import ./answers { Desk, leave, sickness }
+import ./harness { Desk, leave, sickness }
 import ./outline { Step }
 
 fn warned_lines(desk: Desk) -> List<Size> {

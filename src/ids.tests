@@ -1,5 +1,5 @@
 // Links to the writer's own ids, even those that are spelled like a heading's anchor.
-import ./answers { Desk, clear }
+import ./harness { Desk, clear }
 import ./outline { Side }
 
 const rates = 1

@@ -1,5 +1,4 @@
-import ./document { Document }
-import ./editor { Editor }
+import ./harness { open }
 import ./wording
 
 // What a section may hold, and a way to link to that. @ is a name.
@@ -53,7 +52,7 @@ test "just the links that a deletion breaks are listed before it, and warned of 
     }
   }
 
-  var editor = Editor.new(Document.read(text))
+  var editor = open(text)
   expect editor.warnings.value.is_empty()
   editor.select(doomed)
   expect editor.propose_deletion()
@@ -65,7 +64,7 @@ test "just the links that a deletion breaks are listed before it, and warned of 
 }
 
 test "a link by a heading's title alone is listed, in words that name it" {
-  var editor = Editor.new(Document.read("# 1 Sick pay\n# 2 B\n[x](#sick-pay)\n"))
+  var editor = open("# 1 Sick pay\n# 2 B\n[x](#sick-pay)\n")
   expect editor.propose_deletion()
   expect editor.referrers?.value.map(link => wording.referrer(editor, link))
     == ["§2: links to #sick-pay, which is in §1"]

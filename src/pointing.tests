@@ -1,5 +1,5 @@
 // Points links at other sections than they named.
-import ./answers { Desk, escape, leave, pay, rates, sick_pay, sickness }
+import ./harness { Desk, escape, leave, pay, rates, sick_pay, sickness }
 
 test "a link gets its new heading's anchor, with the separator that it had, and follows that" {
   form = each(

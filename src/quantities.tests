@@ -1,5 +1,5 @@
 // A quantity that comes after a reference mustn't be taken for the rest of its list.
-import ./answers { Desk }
+import ./harness { Desk }
 import ./trials { swapped }
 import ./warnings { Problem }
 

@@ -1,5 +1,5 @@
 // Settles the ends of ranges.
-import ./answers { Desk, pay, rates, sick_pay, sickness }
+import ./harness { Desk, pay, rates, sick_pay, sickness }
 
 test "a range gets its warning when an end is pointed elsewhere, and that takes no answer" {
   var desk = Desk("See sections 1.1 to 1.2.")

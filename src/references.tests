@@ -1,3 +1,4 @@
+import ./harness { pick }
 import ./trials { Outcome, leave, listed_for, pay, rates, swapped, unmoved, without_rates }
 import ./warnings { Problem }
 
@@ -138,8 +139,6 @@ const section_words = [
   "section ", "Sections ", "subsection\n", "sub-section ", "CHAPTER ", "chapters ", "sec. ", "ch ",
   "§", "§ ", "§§ ", "**section** ",
 ]
-
-fn pick(options: [Str], choice: u8) -> Str { options[choice % options.size] }
 
 // The numbers are never changed, and the writer is told whenever their sections are.
 fn expect_doubtful(lead: Str, list: Str) {

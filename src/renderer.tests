@@ -2,6 +2,7 @@
 // each heading names it, and line k at the top of the text links to the kth heading.
 import ./document { Document }
 import ./editor { Editor }
+import ./harness { open, saved_text }
 import ./outline { Side }
 import ./questions { Reply }
 import ./rewrite
@@ -31,16 +32,12 @@ fn without_links(words: Str) -> Text {
 
 fn with_links(body: Str, dot: Str) -> Editor {
   links = anchors_in(body, dot).map(((anchor, _)) => "[x](#{anchor})\n")
-  Editor.new(Document.read(links.join("") + body))
-}
-
-fn saved(editor: Editor) -> Text {
-  rewrite.new_text(editor.document.value, editor.outline.value).utf8_lossy()
+  open(links.join("") + body)
 }
 
 // Returns the name of the heading that each link leads to in the saved text.
 fn destinations(editor: Editor, dot: Str) -> List<Text?> {
-  text = saved(editor)
+  text = saved_text(editor)
   anchors = anchors_in(text, dot)
   text.lines().filter(line => line.starts_with("[x]")).map(line => {
     anchors.first_where(((anchor, _)) => line == "[x](#{anchor})")?.1
@@ -57,7 +54,7 @@ fn named(headings: [Text]) -> Text {
 
 test "a link to 11.1 isn't taken for one to 1.11" {
   text = "[x](#11.1-rates)\n# 1 A\n## 1.11 Rates\n# 11 B\n## 11.1 Rates\n"
-  expect saved(Editor.new(Document.read(text))).starts_with("[x](#2.1-rates)")
+  expect saved_text(open(text)).starts_with("[x](#2.1-rates)")
 }
 
 test "there's a warning when two headings with one anchor change places" {
@@ -144,7 +141,7 @@ test "a link leads to its heading after any moves, whatever references the headi
 
 test "a link that's tied to no heading gets a warning" {
   text = each("[x](#2-ete)\n# 1 A\n# 2 Été\n", "[x](#chapter-??1-pay)\n# Chapter 1 Leave\n")
-  expect has_warning(Editor.new(Document.read(text)), 0)
+  expect has_warning(open(text), 0)
 }
 
 test "however a renderer names a heading, its link is repaired or has a warning" {
@@ -157,13 +154,13 @@ test "however a renderer names a heading, its link is repaired or has a warning"
     ("Pay[^1]", "pay"),
   )
   prefix = each("", "_", "user-content-", "markdown-header-")
-  var editor = Editor.new(Document.read("[x](#{prefix}1-{words})\n# 1 {title}\n# 2 B\n"))
+  var editor = open("[x](#{prefix}1-{words})\n# 1 {title}\n# 2 B\n")
   expect editor.step(:down)
-  expect saved(editor).starts_with("[x](#{prefix}2-{words})") != has_warning(editor, 0)
+  expect saved_text(editor).starts_with("[x](#{prefix}2-{words})") != has_warning(editor, 0)
 }
 
 test "a link to the top of the page needs no heading" {
-  expect not has_warning(Editor.new(Document.read("[x](#{each("", "top", "Top")})\n# 1\n")), 0)
+  expect not has_warning(open("[x](#{each("", "top", "Top")})\n# 1\n"), 0)
 }
 
 type Turn = move(u8, u8, Side) | yes(u8) | no(u8) | point(u8, target: u8) | retitle(u8, u8) | undo
@@ -255,13 +252,13 @@ test "no answer takes a name from its definition" (choices: List<u8>, turns: Tur
   })
 
   text = "{uses}# 1 A\n## 1.1 B\n## 1.2 C\n# 2 D\n## 2.1 E\n# Index\n{definitions.join("")}\n"
-  var editor = Editor.new(Document.read(text))
+  var editor = open(text)
   expect editor.step(:down)
   for turn in turns {
     take_turn(edit editor, turn)
     unanswered = rewrite.new_text(Document.read(text), editor.outline.value).utf8_lossy()
     for k in 0..names.size {
-      expect has_its_definition(saved(editor), k) or not has_its_definition(unanswered, k)
+      expect has_its_definition(saved_text(editor), k) or not has_its_definition(unanswered, k)
     }
   }
 }

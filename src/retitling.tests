@@ -1,5 +1,5 @@
 // Changes titles with the keys. It begins with the owner's examples.
-import ./answers { Desk, backspace, clear, escape, pay, rates, sick_pay, sickness }
+import ./harness { Desk, backspace, clear, escape, pay, rates, sick_pay, sickness }
 import ./warnings { Problem }
 
 const sentences = "See section 1.1. Rates are paid monthly."

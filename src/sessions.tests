@@ -1,12 +1,11 @@
 // Runs generated sessions through both the editor and the model, and compares them after each
 // action.
 import ./advice
-import ./document { Document }
 import ./editor { Editor }
 import ./handbooks { Handbook, file_name }
+import ./harness { open, saved_table, saved_text }
 import ./model { Action, History, Key, Tree }
 import ./questions { Reply }
-import ./rewrite
 
 fn select(edit editor: Editor, choice: u8) { editor.select(choice % editor.outline.entries.size) }
 
@@ -43,10 +42,10 @@ fn perform(edit editor: Editor, action: Action) -> Bool {
 }
 
 fn answer(edit editor: Editor, choice: u8, key: Key) -> Bool {
-  open = editor.warnings.value
+  answerable = editor.warnings.value
     .filter(warning => warning.problem is :left_alone(_) | :dangling | :target_deleted(_))
     .sorted_by(warning => (warning.spot.line, warning.spot.offset))
-  if open.is_empty() { return false }
+  if answerable.is_empty() { return false }
   reply: Reply = match key {
     :y => :confirm
     :t(target) => :point_at(editor.outline.entries[target % editor.outline.entries.size].id)
@@ -54,7 +53,7 @@ fn answer(edit editor: Editor, choice: u8, key: Key) -> Bool {
   }
 
   editor.answer(
-    editor.warnings.value.find(open[choice % open.size]) else panic("it's listed"),
+    editor.warnings.value.find(answerable[choice % answerable.size]) else panic("it's listed"),
     reply,
   )
 }
@@ -65,7 +64,7 @@ type Actions = List<Action> where it.size <= 16
 test "each action takes a section where the model does" (choices: Choices, actions: Actions) {
   start = Tree.nested(choices)
   text = start.order().map(id => "# {start.number(id, 1) else ""} T{id}\n").join("")
-  var editor = Editor.new(Document.read(text)), history = History.new(start)
+  var editor = open(text), history = History.new(start)
   for action in actions {
     before = history.tree()
     expect perform(edit editor, action) == history.apply(action)
@@ -79,13 +78,9 @@ test "each action takes a section where the model does" (choices: Choices, actio
   }
 }
 
-fn saved_text(editor: Editor) -> Text {
-  rewrite.new_text(editor.document.value, editor.outline.value).utf8_lossy()
-}
-
 fn expect_saved_as(editor: Editor, handbook: Handbook, tree: Tree) {
   expect saved_text(editor) == handbook.text(tree)
-  expect rewrite.number_table(editor.document.value, editor.outline.value) == handbook.table(tree)
+  expect saved_table(editor) == handbook.table(tree)
 }
 
 test "after each action, the text and the table are the model's" (
@@ -94,7 +89,7 @@ test "after each action, the text and the table are the model's" (
 ) {
   if handbook.reads_as_title(handbook.original()) { return }
   var history = History.new(handbook.original())
-  var editor = Editor.new(Document.read(handbook.text(history.tree()), file_name))
+  var editor = open(handbook.text(history.tree()), file_name)
   expect_saved_as(editor, handbook, history.tree())
   for action in actions {
     expect perform(edit editor, action)
@@ -104,7 +99,7 @@ test "after each action, the text and the table are the model's" (
 
   // The new file opens as the same outline, and saving it again changes nothing.
   if handbook.reads_as_title(history.tree()) { return }
-  reopened = Editor.new(Document.read(saved_text(editor), file_name))
+  reopened = open(saved_text(editor), file_name)
   expect reopened.outline.entries.map(entry => entry.depth)
     == editor.outline.entries.map(entry => entry.depth)
   expect saved_text(reopened) == saved_text(editor)
@@ -129,7 +124,7 @@ test "after each action, the warnings and the list for any deletion are the mode
 ) {
   if handbook.reads_as_title(handbook.original()) { return }
   var history = History.new(handbook.original())
-  var editor = Editor.new(Document.read(handbook.text(history.tree()), file_name))
+  var editor = open(handbook.text(history.tree()), file_name)
   expect_told(edit editor, handbook, history.tree())
   for action in actions {
     expect perform(edit editor, action)

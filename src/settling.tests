@@ -1,5 +1,5 @@
 // Settling one place mustn't break another that's written to match it.
-import ./answers { Desk, escape, leave, pay, rates, sick_pay, sickness }
+import ./harness { Desk, escape, leave, pay, rates, sick_pay, sickness }
 
 test "a link to a heading changes with a number that's settled in it" {
   (number, anchor) = each(("1.2", "12"), ("1.2", "1.2"), ("section 9", "section-9"))

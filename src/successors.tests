@@ -1,6 +1,5 @@
 // Deletes sections with a successor.
-import ./answers { Desk, escape, leave, pay, rates, sick_pay, sickness }
-import ./rewrite
+import ./harness { Desk, escape, leave, pay, rates, sick_pay, sickness }
 
 test "references and numbered links go to the successor, and doubtful numbers wait" {
   var desk = Desk("See section 1. See section 1.2. See [the rules](#12-sick-pay). See clause 1.2.")
@@ -11,7 +10,7 @@ test "references and numbered links go to the successor, and doubtful numbers wa
   desk.at(sickness, "\r")
   settled = "See section 1.1. See section 1.1. See [the rules](#11-sickness). See clause"
   expect desk.outcome() == ("{settled} 1.2.", [:left_alone(sick_pay)])
-  expect rewrite.number_table(desk.app.editor.document.value, desk.app.editor.outline.value)
+  expect desk.table()
     .contains("\n1\tdeleted\tPay\n1.1\tdeleted\tRates\n1.2\tdeleted\tSick pay\n2\t1\t")
 
   desk.answer("y")

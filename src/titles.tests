@@ -1,12 +1,5 @@
-import ./editor { Editor }
-import ./rewrite
+import ./harness { open, saved }
 import ./wording
-
-fn open(text: [u8]) -> Editor { Editor.new(Document.read(text)) }
-
-fn saved(editor: Editor) -> List<u8> {
-  rewrite.new_text(editor.document.value, editor.outline.value)
-}
 
 test "a heading keeps all but its title" {
   (form, title) = each(

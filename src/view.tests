@@ -1,5 +1,4 @@
-// A Session runs the view with no terminal.
-import ./document { Document }
+import ./harness { Desk }
 
 const down = "\x1b[B"
 
@@ -13,16 +12,9 @@ const handbook = """
   # 3 Conduct
   """
 
-fn render(edit session: ui.Session, edit app: App) -> tui.Frame {
-  session.render((edit provider) => with ui.View = edit provider { show(edit app) })
-}
-
-fn open(text: Str) -> App { App.new("handbook.md", Editor.new(Document.read(text))) }
-
 fn frame_after(keys: Str, text: Str = handbook) -> tui.Frame {
-  var app = open(text), session = ui.Session.new((100, 24))
-  session.send_keys(keys, uses_alt: false)
-  render(edit session, edit app)
+  var desk = Desk.open(text)
+  desk.frame(keys)
 }
 
 // Returns the words on the screen, with no borders or marks of open folds, and single spaces.
@@ -135,16 +127,15 @@ test "a section that goes into a fold stays in sight" {
 test "whatever is pressed, a section leaves only when its deletion is confirmed" (
   choices: List<u8>,
 ) {
-  var app = open(handbook + each("", "\nsection 9, 2.1"))
-  var session = ui.Session.new(each((80, 24), (12, 5)))
-  _ = render(edit session, edit app)
+  var desk = Desk.open(handbook + each("", "\nsection 9, 2.1"), each((80, 24), (12, 5)))
+  _ = desk.frame()
   for choice in choices.first_items(40) {
-    events = session.active_events()
+    events = desk.session.active_events()
     event = events[choice % events.size]
-    (mode, count) = (app.mode, app.editor.outline.entries.size)
-    session.send_event(event)
-    _ = render(edit session, edit app)
-    if app.editor.outline.entries.size < count and event is not :key(:char('r'), _) {
+    (mode, count) = (desk.app.mode, desk.app.editor.outline.entries.size)
+    desk.session.send_event(event)
+    _ = desk.frame()
+    if desk.app.editor.outline.entries.size < count and event is not :key(:char('r'), _) {
       expect (mode is :confirming_deletion(_) and event is :key(:char('y'), _))
         or (mode is :choosing_successor(_) and event is :key(:enter, _))
     }

@@ -1,5 +1,7 @@
+import ./harness { open }
+
 fn first_quote(text: Str) -> Text {
-  editor = Editor.new(Document.read(text))
+  editor = open(text)
   quote(editor.document.value, editor.warnings.value[0].spot)
 }
 
@@ -10,7 +12,7 @@ test "a quote is one line, or a part of it in whole words" {
 }
 
 test "a warning uses the numbers that the sections have now" {
-  var editor = Editor.new(Document.read("# 1 A\n**shift**\n# 2 B\nshift"))
+  var editor = open("# 1 A\n**shift**\n# 2 B\nshift")
   _ = editor.step(:down)
   expect warning(editor, editor.warnings.value[0])
     == "§1: \"shift\" is now used ahead of its definition in §2"
@@ -31,7 +33,7 @@ const with_everything = """
   """
 
 test "each kind of warning says what's wrong, and where" {
-  var editor = Editor.new(Document.read(with_everything))
+  var editor = open(with_everything)
   expect editor.warnings.value.map(found => warning(editor, found)) == [
     "the front matter: refers to a number that was used twice, and is tied to §3",
     `the front matter: "rota" was already used ahead of its definition in §2`,
@@ -54,7 +56,7 @@ test "each kind of warning says what's wrong, and where" {
 }
 
 test "each kind of referrer says how it depends on the section" {
-  var editor = Editor.new(Document.read(with_everything))
+  var editor = open(with_everything)
   expect editor.propose_deletion()
   expect editor.referrers?.value.map(link => referrer(editor, link)) == [
     "the front matter: refers to §1",

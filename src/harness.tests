@@ -1,0 +1,114 @@
+// What the tests open a text with, and how they see what the writer gets. A test of the editor
+// calls `open`, and one that presses keys uses a Desk.
+import extra/term_ui as ui
+import extra/tui
+import ./app { App }
+import ./document { Document }
+import ./editor { Editor }
+import ./rewrite
+import ./view
+import ./warnings { Problem }
+
+// The owner's handbook. A body below it begins at line 6.
+const handbook = "# 1 Pay\n## 1.1 Rates\n## 1.2 Sick pay\n# 2 Leave\n## 2.1 Sickness\n"
+
+// The ids of its sections.
+pub const pay = 0
+pub const rates = 1
+pub const sick_pay = 2
+pub const leave = 3
+pub const sickness = 4
+
+pub const escape = "\x1b"
+pub const clear = "\x15"
+pub const backspace = "\x7f"
+const home = "\x1b[H"
+
+pub fn pick(options: [Str], choice: u8) -> Str { options[choice % options.size] }
+
+pub fn open(text: [u8], file_name: Str? = none) -> Editor {
+  Editor.new(Document.read(text, file_name))
+}
+
+pub fn saved(editor: Editor) -> List<u8> {
+  rewrite.new_text(editor.document.value, editor.outline.value)
+}
+
+pub fn saved_text(editor: Editor) -> Text { saved(editor).utf8_lossy() }
+
+pub fn saved_table(editor: Editor) -> Text {
+  rewrite.number_table(editor.document.value, editor.outline.value)
+}
+
+// The whole interface, with no terminal.
+pub type Desk { pub app: App, pub session: ui.Session }
+
+pub fn Desk.new(body: Str, above: Str = handbook) -> Desk { Desk.open("{above}{body}\n") }
+
+pub fn Desk.open(text: [u8], screen: (Size, Size) = (100, 24)) -> Desk {
+  Desk { app: App.new("staff.md", open(text, "staff.md")), session: ui.Session.new(screen) }
+}
+
+// Presses the keys, and returns the screen afterwards.
+pub fn Desk.frame(edit self, keys: Str = "") -> tui.Frame {
+  @session.send_keys(keys, uses_alt: false)
+  @session.render((edit provider) => with ui.View = edit provider { view.show(edit @app) })
+}
+
+// The same, with just the screen's words.
+pub fn Desk.shows(edit self, keys: Str = "") -> Text {
+  @frame(keys).text().replace("\u{a0}", " ").words().list().join(" ")
+}
+
+pub fn Desk.press(edit self, keys: Str) { _ = @shows(keys) }
+
+// Moves the cursor to a section in the outline, and then presses the keys.
+pub fn Desk.at(edit self, id: Size, keys: Str) {
+  position = @app.editor.numbering.position(id) else panic("that section is deleted")
+  @press("{home}{"j".repeat(position)}{keys}")
+}
+
+pub fn Desk.swap(edit self) { @at(pay, "J") }
+
+// Opens the list, presses the keys and leaves it again.
+pub fn Desk.answer(edit self, keys: Str) { @press("w{keys}{escape}") }
+
+// Points the warning at this position in the list at a section.
+pub fn Desk.point(edit self, id: Size, warning: Size = 0) {
+  @press("w{"j".repeat(warning)}t")
+  @at(id, "\r{escape}")
+}
+
+pub fn Desk.replace(edit self, id: Size, successor: Size) {
+  @at(id, "dt")
+  @at(successor, "\r")
+}
+
+pub fn Desk.retitle(edit self, id: Size, title: Str) { @at(id, "e{clear}{title}\r") }
+
+// Counts the places that are listed before a section is deleted.
+pub fn Desk.listed_for(edit self, id: Size) -> Size? {
+  @at(id, "d")
+  count = @app.editor.referrers?.value.size
+  @press("n")
+  count
+}
+
+pub fn Desk.saved(self) -> List<u8> { saved(@app.editor) }
+
+pub fn Desk.table(self) -> Text { saved_table(@app.editor) }
+
+// Returns what a save writes, without the lines that are sections' headings.
+pub fn Desk.body(self) -> Text {
+  @saved()
+    .utf8_lossy()
+    .lines()
+    .filter(line => line.trim_start_chars("#").bytes is not [' ', '0'..='9', ..])
+    .join("\n")
+}
+
+pub fn Desk.problems(self) -> List<Problem> {
+  @app.editor.warnings.value.map(warning => warning.problem)
+}
+
+pub fn Desk.outcome(self) -> (Text, List<Problem>) { (@body(), @problems()) }
