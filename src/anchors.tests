@@ -1,6 +1,6 @@
-import ./harness { open, pick, saved }
-import ./trials {
-  Outcome, file_name, leave, listed_for, pay, rates, swapped, unmoved, without_rates,
+import ./harness {
+  Outcome, file_name, id_in, listed_for, open, pay, pick, rates, saved, short_handbook, swapped,
+  unmoved, without_rates,
 }
 
 const three_forms = """
@@ -312,8 +312,10 @@ test "in every form of link, a label is treated as an inline link's is" (lead: u
 test "in prose, a link's tag or name counts as words beside its label" {
   expect swapped("clause <a href='#11-rates'>2</a>")
     == Outcome { body: "clause <a href='#21-rates'>2</a>" }
-  expect swapped("see [2][r]\n\n[r]: #11-rates")
-    == Outcome { body: "see [2][r]\n\n[r]: #21-rates", warnings: [(4, :left_alone(leave))] }
+  expect swapped("see [2][r]\n\n[r]: #11-rates") == Outcome {
+    body: "see [2][r]\n\n[r]: #21-rates",
+    warnings: [(4, :left_alone(id_in(short_handbook, "Leave")))],
+  }
 }
 
 test "a label that ends a range still ends it" {

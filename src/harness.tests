@@ -1,5 +1,6 @@
 // What the tests open a text with, and how they see what the writer gets. A test of the editor
-// calls `open`, and one that presses keys uses a Desk.
+// calls `open`, one that presses keys uses a Desk, and one of a wording calls `swapped` or its
+// like.
 import extra/term_ui as ui
 import extra/tui
 import ./app { App }
@@ -12,12 +13,25 @@ import ./warnings { Problem }
 // The owner's handbook. A body below it begins at line 6.
 const handbook = "# 1 Pay\n## 1.1 Rates\n## 1.2 Sick pay\n# 2 Leave\n## 2.1 Sickness\n"
 
-// The ids of its sections.
+// The same with only Pay, Rates and Leave. A body below it begins at line 4.
+pub const short_handbook = "# 1 Pay\n## 1.1 Rates\n# 2 Leave\n"
+
+// It would be changed if it were read as prose.
+pub const file_name = "sec.1-staff.md"
+
+// The ids of the handbook's sections. The short one has the first two as well.
 pub const pay = 0
 pub const rates = 1
 pub const sick_pay = 2
 pub const leave = 3
 pub const sickness = 4
+
+// Returns the id of a section in any other text, by how its title begins.
+pub fn id_in(text: [u8], title: Str) -> Size {
+  document = Document.read(text) catch _ { panic("the text can't be opened") }
+  document.sections.find_where(section => section.title.starts_with(title))
+    else panic("no section has that title")
+}
 
 pub const escape = "\x1b"
 pub const clear = "\x15"
@@ -26,15 +40,21 @@ const home = "\x1b[H"
 
 pub fn pick(options: [Str], choice: u8) -> Str { options[choice % options.size] }
 
-pub fn open(text: [u8], file_name: Str? = none) -> Editor {
-  Editor.new(Document.read(text, file_name))
-}
+pub fn open(text: [u8], name: Str? = none) -> Editor { Editor.new(Document.read(text, name)) }
 
 pub fn saved(editor: Editor) -> List<u8> {
   rewrite.new_text(editor.document.value, editor.outline.value)
 }
 
 pub fn saved_text(editor: Editor) -> Text { saved(editor).utf8_lossy() }
+
+// Returns what a save writes, without the lines that are sections' headings.
+pub fn saved_body(editor: Editor) -> Text {
+  saved_text(editor)
+    .lines()
+    .filter(line => line.trim_start_chars("#").bytes is not [' ', '0'..='9', ..])
+    .join("\n")
+}
 
 pub fn saved_table(editor: Editor) -> Text {
   rewrite.number_table(editor.document.value, editor.outline.value)
@@ -98,17 +118,59 @@ pub fn Desk.saved(self) -> List<u8> { saved(@app.editor) }
 
 pub fn Desk.table(self) -> Text { saved_table(@app.editor) }
 
-// Returns what a save writes, without the lines that are sections' headings.
-pub fn Desk.body(self) -> Text {
-  @saved()
-    .utf8_lossy()
-    .lines()
-    .filter(line => line.trim_start_chars("#").bytes is not [' ', '0'..='9', ..])
-    .join("\n")
-}
+pub fn Desk.body(self) -> Text { saved_body(@app.editor) }
 
 pub fn Desk.problems(self) -> List<Problem> {
   @app.editor.warnings.value.map(warning => warning.problem)
 }
 
 pub fn Desk.outcome(self) -> (Text, List<Problem>) { (@body(), @problems()) }
+
+// What follows tries a body below the short handbook. It presses no keys, so it's quick enough for
+// thousands of wordings.
+
+// The body as it's saved, and the warnings with their lines.
+pub data Outcome { body: Text, warnings: List<(Size, Problem)> = [] }
+
+pub fn open_short(body: Str) -> Editor { open("{short_handbook}{body}\n", file_name) }
+
+// Moves chapter 1 down, so that Pay is 2, Rates is 2.1 and Leave is 1.
+pub fn open_swapped(body: Str) -> Editor {
+  var editor = open_short(body)
+  expect editor.step(:down)
+  editor
+}
+
+fn proposing(section: Size, body: Str) -> Editor {
+  var editor = open_short(body)
+  editor.select(section)
+  expect editor.propose_deletion()
+  editor
+}
+
+fn outcome_between(editor: Editor, before: Str, after: Str) -> Outcome {
+  text = saved_text(editor)
+  expect text.starts_with(before) and text.ends_with(after)
+  Outcome {
+    body: text[before.size..text.size - after.size],
+    warnings: editor.warnings.value.map(warning => (warning.spot.line, warning.problem)),
+  }
+}
+
+pub fn unmoved(body: Str) -> Outcome { outcome_between(open_short(body), short_handbook, "\n") }
+
+pub fn swapped(body: Str) -> Outcome {
+  outcome_between(open_swapped(body), "# 1 Leave\n", "\n# 2 Pay\n## 2.1 Rates\n")
+}
+
+pub fn without_rates(body: Str) -> Outcome {
+  var editor = proposing(rates, body)
+  editor.confirm_deletion()
+  outcome_between(editor, "# 1 Pay\n# 2 Leave\n", "\n")
+}
+
+// Returns the line of each place that's shown before a section is deleted.
+pub fn listed_for(section: Size, body: Str) -> List<Size> {
+  editor = proposing(section, body)
+  (editor.referrers else panic("a deletion is proposed")).value.map(link => link.spot.line)
+}

@@ -1,4 +1,4 @@
-import ./trials
+import ./harness { listed_for, rates }
 
 const sample = """
   Start at section 2.1.
@@ -45,7 +45,7 @@ test "each link is listed, and only a reference in its own label is counted with
     ("[1.1 Rates, not section 2](#11-rates)", 1),
     ("[section 1.1]: #11-rates", 1),
   )
-  expect trials.listed_for(trials.rates, body) == List.filled(count, 4)
+  expect listed_for(rates, body) == List.filled(count, 4)
 }
 
 test "a link to anything in a section is listed before it's deleted" {

@@ -1,6 +1,5 @@
 // A number in a picture's address, a file's name or an id is never taken for a reference.
-import ./harness { Desk }
-import ./trials { Outcome, swapped, without_rates }
+import ./harness { Desk, Outcome, swapped, without_rates }
 
 test "a move changes a picture's description, and not its address or a file's name" {
   body = `<img src="Chapter 2/oven.png" alt="The oven in chapter @">`

@@ -1,10 +1,8 @@
 // A quantity that comes after a reference mustn't be taken for the rest of its list.
-import ./harness { Desk }
-import ./trials { swapped }
+import ./harness { Desk, id_in, swapped }
 import ./warnings { Problem }
 
 const three_chapters = "# 1 Pay\n# 2 Leave\n# 3 Help\n"
-const leave = 1
 
 test "a quantity after a reference's comma is kept, with a warning that n settles" {
   body = """
@@ -14,7 +12,8 @@ test "a quantity after a reference's comma is kept, with a warning that n settle
     """
   var desk = Desk(body.replace("@", "1"), three_chapters)
   desk.swap()
-  expect desk.outcome() == (body.replace("@", "2"), List.filled(3, Problem.left_alone(leave)))
+  doubt = Problem.left_alone(id_in(three_chapters, "Leave"))
+  expect desk.outcome() == (body.replace("@", "2"), List.filled(3, doubt))
   desk.answer("nnn")
   expect desk.outcome() == (body.replace("@", "2"), [])
 }

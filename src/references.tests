@@ -1,5 +1,6 @@
-import ./harness { pick }
-import ./trials { Outcome, leave, listed_for, pay, rates, swapped, unmoved, without_rates }
+import ./harness {
+  Outcome, id_in, listed_for, pay, pick, rates, short_handbook, swapped, unmoved, without_rates,
+}
 import ./warnings { Problem }
 
 // Puts <> around each reference, with .. if it ends a range, and ? after each doubtful number.
@@ -377,12 +378,13 @@ test "any number with no dot that's counted within a chapter is doubtful" (
   chapter: u8,
   space: u8,
 ) {
-  (list, targets) = each(
-    ("1", List.filled(1, rates)),
-    ("02(a)", [leave]),
-    ("1 and 2", [rates, leave]),
-    ("2, 9 or 1", [leave, rates]),
-    ("1 to 2", [rates, leave]),
+  second_chapter = id_in(short_handbook, "Leave")
+  (list, targets): (Str, List<Size>) = each(
+    ("1", [rates]),
+    ("02(a)", [second_chapter]),
+    ("1 and 2", [rates, second_chapter]),
+    ("2, 9 or 1", [second_chapter, rates]),
+    ("1 to 2", [rates, second_chapter]),
   )
   shape = each("W of C.", "W IN C.", "C W.", "C, W.", "C (W)", "C [W]", "chapter 7, W of C")
   body = shape
