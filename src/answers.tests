@@ -1,5 +1,5 @@
 // Settles references with the keys.
-import ./harness { Desk, escape, leave, pay, rates, sick_pay, sickness }
+import ./harness { Desk, escape, id_in, leave, pay, rates, sick_pay, sickness }
 import ./warnings { Problem }
 
 test "y and n tell two doubtful numbers apart, and are undone one at a time" {
@@ -62,13 +62,15 @@ test "n keeps a reference to a deleted section as it was in the file" {
 }
 
 test "a number that two sections had is in doubt until one of them is chosen" {
-  var desk = Desk("See section 1, not clause 1.", "# 1 A\n# 1 B\n# 2 C\n")
-  chosen = each(0, 1)
+  headings = "# 1 A\n# 1 B\n# 2 C\n"
+  var desk = Desk("See section 1, not clause 1.", headings)
+  first = id_in(headings, "A")
+  chosen = each(first, id_in(headings, "B"))
   desk.point(chosen)
   expect desk.outcome() == ("See section {chosen + 1}, not clause 1.", [])
-  desk.at(0, "J")
+  desk.at(first, "J")
   desk.answer("y")
-  expect desk.outcome() == ("See section {2 - chosen}, not clause 2.", [:shared_number(0)])
+  expect desk.outcome() == ("See section {2 - chosen}, not clause 2.", [:shared_number(first)])
 }
 
 test "a number that was marked in an earlier session loses its mark, and never has two" {

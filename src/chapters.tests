@@ -1,12 +1,15 @@
 // A reference that names its chapter too, as "chapter 1, section 1.2" does.
-import ./harness { Desk, backspace, escape }
+import ./harness { Desk, backspace, escape, id_in, pay }
 import ./warnings { Problem }
 
 const headings = "# 1 Pay\n## 1.1 Rates\n## 1.2 Bonus\n## 1.3 Tips\n# 2 Help\n"
-const pay = 0
-const bonus = 2
-const tips = 3
-const help = 4
+const bonus = id_in(headings, "Bonus")
+const tips = id_in(headings, "Tips")
+const help = id_in(headings, "Help")
+
+// The same, with a subsection in Help.
+const longer = "{headings}## 2.1 Desk\n"
+const help_desk = id_in(longer, "Desk")
 
 fn both_ways(chapter: Str, section: Str) -> Text {
   "See chapter {chapter}, section {section}.\nSee section {section} of chapter {chapter}."
@@ -84,17 +87,17 @@ test "it names both sections, and isn't given if either is deleted or they never
 }
 
 test "it goes by what the two numbers mean now" {
-  var desk = Desk("See chapter 1, section 1.2.", headings + "## 2.1 Desk\n")
+  var desk = Desk("See chapter 1, section 1.2.", longer)
   desk.replace(bonus, tips)
   expect desk.outcome() == ("See chapter 1, section 1.2.", [])
-  desk.replace(tips, 5)
-  expect desk.outcome() == ("See chapter 1, section 2.1.", [:left_chapter(5, pay)])
+  desk.replace(tips, help_desk)
+  expect desk.outcome() == ("See chapter 1, section 2.1.", [:left_chapter(help_desk, pay)])
   desk.replace(pay, help)
   expect desk.outcome() == ("See chapter 1, section 1.1.", [])
 }
 
 test "a doubtful number gets it if its section leaves and still has that number" {
-  var desk = Desk("See section 2 of chapter 1.", headings + "## 2.1 Desk\n")
+  var desk = Desk("See section 2 of chapter 1.", longer)
   desk.at(bonus, "JJJ")
   expect desk.problems() == [:left_alone(bonus)]
   desk.swap()
@@ -110,8 +113,9 @@ test "a title's chapter is the one that it has after an edit, by the outline as 
     ("Like section 1.2 of chapter 1", "{backspace}1", false),
   )
   var desk = Desk("## 2.1 {was}", headings)
+  edited = id_in(desk.saved(), "Like")
   desk.swap()
-  desk.at(5, "e{keys}\r")
+  desk.at(edited, "e{keys}\r")
   expect desk.problems().is_empty()
   desk.at(bonus, "H")
   expect desk.problems() == List.filled(if is_warned { 1 } else { 0 }, :left_chapter(bonus, pay))

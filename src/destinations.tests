@@ -1,7 +1,4 @@
-import ./harness { Desk, clear, escape, rates, sick_pay, sickness }
-
-// The section at the end of the owner's handbook, if the body begins with its heading.
-const added = 5
+import ./harness { Desk, added, clear, escape, rates, sick_pay, sickness }
 
 fn is_refused(edit desk: Desk, id: Size, title: Str) -> Bool {
   before = desk.saved()

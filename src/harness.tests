@@ -19,12 +19,15 @@ pub const short_handbook = "# 1 Pay\n## 1.1 Rates\n# 2 Leave\n"
 // It would be changed if it were read as prose.
 pub const file_name = "sec.1-staff.md"
 
-// The ids of the handbook's sections. The short one has the first two as well.
+// The ids of the handbook's sections. The first two hold for any text that begins as it does.
 pub const pay = 0
 pub const rates = 1
 pub const sick_pay = 2
 pub const leave = 3
 pub const sickness = 4
+
+// The section that a body adds to the handbook, if it has a numbered heading.
+pub const added = 5
 
 // Returns the id of a section in any other text, by how its title begins.
 pub fn id_in(text: [u8], title: Str) -> Size {

@@ -1,9 +1,6 @@
 // Links to the writer's own ids, even those that are spelled like a heading's anchor.
-import ./harness { Desk, clear }
+import ./harness { Desk, clear, id_in, rates }
 import ./outline { Side }
-
-const rates = 1
-const tips = 2
 
 const headings = """
   # 1 Pay
@@ -145,10 +142,10 @@ test "a quantity in the label of a link to an id in a chapter's text stays" {
 test "once its label is pointed elsewhere, the link has a warning of its own" {
   var desk = Desk("[1.1 Rates](#1.1-rates)", headings)
   if each(true, false) {
-    desk.replace(rates, tips)
+    desk.replace(rates, id_in(headings, "Tips"))
   } else {
     desk.at(rates, "dy")
-    desk.point(tips)
+    desk.point(id_in(headings, "Tips"))
   }
 
   expect desk.outcome() == ("[1.1 Rates](#1.1-rates)", [:name_deleted("#1.1-rates")])
@@ -184,6 +181,6 @@ test "a new title keeps the address, warns of the label, and can't drop the id" 
   var desk = Desk(sentence, headings)
   desk.retitle(rates, "Wages")
   expect desk.saved().contains(sentence) and desk.problems() == [:old_title(rates)]
-  desk.at(tips, "e{clear}Tips")
+  desk.at(id_in(headings, "Tips"), "e{clear}Tips")
   expect desk.shows("\r").contains("With that title, the link to #12-tips")
 }

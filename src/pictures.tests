@@ -1,5 +1,5 @@
 // A number in a picture's address, a file's name or an id is never taken for a reference.
-import ./harness { Desk, Outcome, swapped, without_rates }
+import ./harness { Desk, Outcome, added, swapped, without_rates }
 
 test "a move changes a picture's description, and not its address or a file's name" {
   body = `<img src="Chapter 2/oven.png" alt="The oven in chapter @">`
@@ -95,7 +95,7 @@ test "a reference that's only near one of those still follows its section" {
 
 test "a number that's left in a title is read again if it becomes a part of an address" {
   var desk = Desk("## 2.2 <img src='Chapter 1")
-  desk.at(5, "e photos'>\r")
+  desk.at(added, "e photos'>\r")
   desk.swap()
   expect desk.saved().contains("## 1.2 <img src='Chapter 1 photos'>")
 }

@@ -1,5 +1,5 @@
 // Points links at other sections than they named.
-import ./harness { Desk, escape, leave, pay, rates, sick_pay, sickness }
+import ./harness { Desk, added, escape, id_in, leave, pay, rates, sick_pay, sickness }
 
 test "a link gets its new heading's anchor, with the separator that it had, and follows that" {
   form = each(
@@ -22,20 +22,21 @@ test "a link gets its new heading's anchor, with the separator that it had, and 
 
 test "if that's deleted too, the link is as it was in the file, behind ??" {
   accent: List<u8> = [0xe9]
-  text = concat(["[1 x](#chapter-1-caf", accent, ")\n# Chapter 1 Caf", accent, "\n# 2 B\n# 3 C\n"])
+  text = concat(["[1 x](#chapter-1-caf", accent, ")\n# Chapter 1 Caf", accent, "\n# 2 B\n# 3 D\n"])
   var desk = Desk.open(text)
-  desk.at(0, "dy")
-  desk.point(2)
-  expect desk.outcome() == ("[2 x](#2-c)", []) and desk.listed_for(2) == 1
-  desk.at(2, "dy")
+  (first, last) = (id_in(text, "Caf"), id_in(text, "D"))
+  desk.at(first, "dy")
+  desk.point(last)
+  expect desk.outcome() == ("[2 x](#2-d)", []) and desk.listed_for(last) == 1
+  desk.at(last, "dy")
   expect desk.saved() == concat(["[??1 x](#chapter-??1-caf", accent, ")\n# 1 B\n"])
-  expect desk.problems() == [:target_deleted(2)]
+  expect desk.problems() == [:target_deleted(last)]
 }
 
 test "the anchor is that of the heading as it's saved" {
   var desk = Desk("## 2.2 After section 1.2, *at 1.2* kg\n[x](#11-rates)")
   desk.at(rates, "dy")
-  desk.point(5)
+  desk.point(added)
   expect desk.body() == "[x](#22-after-section-11-at-12-kg)"
   desk.answer("y")
   expect desk.outcome() == ("[x](#22-after-section-11-at-11-kg)", [])
@@ -43,9 +44,10 @@ test "the anchor is that of the heading as it's saved" {
 
 test "it's told apart from an earlier heading's, unless its separator does that" {
   (was, now) = each(("12-gone", "11-rates-1"), ("1.2-gone", "1.1-rates"))
-  var desk = Desk("[x](#{was})", "# 1 A\n### 11 Rates\n## 1.1 Rates\n## 1.2 Gone\n# 2 B\n")
-  desk.at(2, "dy")
-  desk.point(1)
+  headings = "# 1 A\n### 11 Rates\n## 1.1 Rates\n## 1.2 Gone\n# 2 B\n"
+  var desk = Desk("[x](#{was})", headings)
+  desk.at(id_in(headings, "Gone"), "dy")
+  desk.point(id_in(headings, "Rates"))
   expect desk.outcome() == ("[x](#{now})", [])
 }
 
@@ -61,8 +63,9 @@ test "a link that was marked in an earlier session can be pointed too" {
 }
 
 test "a link that's pointed at the section that it named keeps its spelling" {
-  var desk = Desk("[1 A](#1-A)", "# 1 A\n# 1 B\n")
-  desk.point(0)
+  headings = "# 1 A\n# 1 B\n"
+  var desk = Desk("[1 A](#1-A)", headings)
+  desk.point(id_in(headings, "A"))
   expect desk.outcome() == ("[1 A](#1-A)", [])
 }
 

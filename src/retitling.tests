@@ -1,5 +1,5 @@
 // Changes titles with the keys. It begins with the owner's examples.
-import ./harness { Desk, backspace, clear, escape, pay, rates, sick_pay, sickness }
+import ./harness { Desk, added, backspace, clear, escape, id_in, pay, rates, sick_pay, sickness }
 import ./warnings { Problem }
 
 const sentences = "See section 1.1. Rates are paid monthly."
@@ -57,9 +57,10 @@ test "an empty title is refused, and typing goes on" {
 }
 
 test "a heading keeps its label and its line break, and Backspace takes a whole letter" {
-  var desk = Desk.open("# Chapter 1: Pay\r\n## 1.1\r\n# Chapter 2: Leave\r\n")
-  desk.at(1, "eBonuses\r")
-  desk.retitle(2, "Congé{each("é", "e\u{301}")}{backspace}s")
+  text = "# Chapter 1: Pay\r\n## 1.1\r\n# Chapter 2: Leave\r\n"
+  var desk = Desk.open(text)
+  desk.press("jeBonuses\r")
+  desk.retitle(id_in(text, "Leave"), "Congé{each("é", "e\u{301}")}{backspace}s")
   expect desk.saved() == "# Chapter 1: Pay\r\n## 1.1 Bonuses\r\n# Chapter 2: Congés\r\n".bytes
 }
 
@@ -151,7 +152,7 @@ test "a reference that's left in a title goes on following its section, as does 
   desk.swap()
   expect desk.shows("\x1b[Hjje").contains("After section 2.2")
   desk.press("\r")
-  desk.at(5, "e ends\r")
+  desk.at(added, "e ends\r")
   expect line(desk, 3) == "## 1.2 After section 2.2 ends"
   desk.at(sick_pay, "K")
   expect line(desk, 3) == "## 1.2 After section 2.1 ends"
@@ -178,7 +179,7 @@ test "a reference that's typed goes by the outline as it is, and follows its sec
 
 test "a reference that's taken out of a title no longer counts" {
   var desk = Desk("## 2.2 After section 1.2\n[x](#22-after-section-12)")
-  desk.retitle(5, "Afterwards")
+  desk.retitle(added, "Afterwards")
   expect desk.listed_for(sick_pay) == 0 and desk.outcome() == ("[x](#22-afterwards)", [])
 }
 
@@ -203,7 +204,7 @@ test "a number that's left in a title keeps its answer" {
   var desk = Desk("## 2.2 Clause 1.2, section 3")
   desk.swap()
   desk.answer("yn")
-  desk.at(5, "e here\r")
+  desk.at(added, "e here\r")
   desk.at(sick_pay, "H")
   expect line(desk, 3) == "## 1.2 Clause 3, section 3 here" and desk.problems().is_empty()
 }
@@ -216,14 +217,14 @@ test "a number is read again if the new words change it, or how it's read" {
   )
   var desk = Desk("## 2.2 Section 1")
   desk.swap()
-  desk.at(5, "e{typed}\r")
+  desk.at(added, "e{typed}\r")
   desk.at(pay, "K")
   expect desk.saved().contains("\n## 2.2 {title}\n")
 }
 
 test "a link that's left in a title is still repaired, and a new one to a heading is refused" {
   var desk = Desk("## 2.2 Like [1.1 x](#11-rates)\n\n[r]: #1-pay\n[section 1]: #top\n[^1]: A note.")
-  desk.at(5, "e[^1] and [law](a.md)\r")
+  desk.at(added, "e[^1] and [law](a.md)\r")
   desk.retitle(rates, "Wages")
   desk.swap()
   expect line(desk, 3) == "## 1.2 Like [2.1 x](#21-wages)[^1] and [law](a.md)"
@@ -251,10 +252,10 @@ test "a title can define a term" {
 
 test "the uses of a term get a warning when a title drops its definition" {
   var desk = Desk("## 2.2 **Shifts**\n## 2.3 Rota\nYour shift.")
-  desk.at(5, "e and breaks\r")
+  desk.at(added, "e and breaks\r")
   expect desk.problems().is_empty()
-  desk.retitle(5, "Hours")
-  expect desk.problems() == [:definition_deleted("Shifts")] and desk.listed_for(5) == 0
+  desk.retitle(added, "Hours")
+  expect desk.problems() == [:definition_deleted("Shifts")] and desk.listed_for(added) == 0
   desk.retitle(pay, "Pay for **shifts**")
   expect desk.problems().is_empty() and desk.listed_for(pay) == 1
 }
