@@ -1,6 +1,6 @@
 import ./harness {
-  Outcome, file_name, id_in, listed_for, open, pay, pick, rates, saved, short_handbook, swapped,
-  unmoved, without_rates,
+  Outcome, file_name, id_in, listed_for, open, pay, pick, proposing, rates, saved, short_handbook,
+  swapped, told, unmoved, without_rates,
 }
 
 const three_forms = """
@@ -26,6 +26,17 @@ test "they're listed before it's deleted, and marked afterwards" {
       (8, :target_deleted(rates)),
     ],
   }
+}
+
+test "the labels of an HTML link and of a link by name are repaired" {
+  body = "<a href=\"#11-rates\">1.1 Rates</a> and [1 Pay][p]\n\n[p]: #1-pay"
+  expect swapped(body)
+    == Outcome { body: "<a href=\"#21-rates\">2.1 Rates</a> and [2 Pay][p]\n\n[p]: #2-pay" }
+
+  var editor = proposing(rates, body)
+  editor.confirm_deletion()
+  expect saved(editor).contains("\n<a href=\"#??11-rates\">??1.1 Rates</a> and [1 Pay][p]\n")
+  expect told(editor) == ["§2: refers to the deleted 1.1 Rates"]
 }
 
 test "an anchor keeps what it has between the parts of its number" {

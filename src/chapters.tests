@@ -1,5 +1,5 @@
 // A reference that names its chapter too, as "chapter 1, section 1.2" does.
-import ./harness { Desk, backspace, escape, id_in, pay }
+import ./harness { Desk, backspace, escape, id_in, pay, rates }
 import ./warnings { Problem }
 
 const headings = "# 1 Pay\n## 1.1 Rates\n## 1.2 Bonus\n## 1.3 Tips\n# 2 Help\n"
@@ -119,4 +119,37 @@ test "a title's chapter is the one that it has after an edit, by the outline as 
   expect desk.problems().is_empty()
   desk.at(bonus, "H")
   expect desk.problems() == List.filled(if is_warned { 1 } else { 0 }, :left_chapter(bonus, pay))
+}
+
+fn swapped_with(body: Str) -> Text {
+  "# 1 Help\n{body}\n# 2 Pay\n## 2.1 Rates\n## 2.2 Bonus\n## 2.3 Tips\n"
+}
+
+fn doubts_in(home: Str) -> List<Text> {
+  ["1.2 Bonus", "1.1 Rates"].map(
+    name => "§{home}: a number is left as it is, but may mean the old {name}"
+  )
+}
+
+test "section 2 of chapter 1 is left as it is, and may mean 1.2" {
+  body = "See section 2 of chapter 1. See chapter 1, section 1."
+  var desk = Desk(body, headings)
+  expect desk.saved() == "{headings}{body}\n".bytes and desk.told().is_empty()
+  expect desk.listed_for(bonus) == 1
+
+  desk.swap()
+  expect desk.saved() == swapped_with("See section 2 of chapter 2. See chapter 2, section 1.").bytes
+  expect desk.told() == doubts_in("1")
+
+  desk.press("u")
+  desk.at(rates, "J")
+  expect desk.saved().ends_with("\n{body}\n") and desk.told() == doubts_in("2")
+}
+
+test "a number with a dot, or one that's only near a chapter, follows its section" {
+  var desk = Desk("See section 1.2 of chapter 1. See chapter 1 and section 2.", headings)
+  desk.swap()
+  expect desk.saved()
+    == swapped_with("See section 2.2 of chapter 2. See chapter 2 and section 1.").bytes
+  expect desk.told().is_empty()
 }

@@ -9,6 +9,7 @@ import ./editor { Editor }
 import ./rewrite
 import ./view
 import ./warnings { Problem }
+import ./wording
 
 // The owner's handbook. A body below it begins at line 6.
 const handbook = "# 1 Pay\n## 1.1 Rates\n## 1.2 Sick pay\n# 2 Leave\n## 2.1 Sickness\n"
@@ -61,6 +62,11 @@ pub fn saved_body(editor: Editor) -> Text {
 
 pub fn saved_table(editor: Editor) -> Text {
   rewrite.number_table(editor.document.value, editor.outline.value)
+}
+
+// Returns the warnings in the words that the writer reads.
+pub fn told(editor: Editor) -> List<Text> {
+  editor.warnings.value.map(warning => wording.warning(editor, warning))
 }
 
 // The whole interface, with no terminal.
@@ -127,6 +133,8 @@ pub fn Desk.problems(self) -> List<Problem> {
   @app.editor.warnings.value.map(warning => warning.problem)
 }
 
+pub fn Desk.told(self) -> List<Text> { told(@app.editor) }
+
 pub fn Desk.outcome(self) -> (Text, List<Problem>) { (@body(), @problems()) }
 
 // What follows tries a body below the short handbook. It presses no keys, so it's quick enough for
@@ -144,7 +152,7 @@ pub fn open_swapped(body: Str) -> Editor {
   editor
 }
 
-fn proposing(section: Size, body: Str) -> Editor {
+pub fn proposing(section: Size, body: Str) -> Editor {
   var editor = open_short(body)
   editor.select(section)
   expect editor.propose_deletion()

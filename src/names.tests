@@ -1,4 +1,4 @@
-import ./harness { open }
+import ./harness { open, told }
 import ./wording
 
 // What a section may hold, and a way to link to that. @ is a name.
@@ -70,6 +70,5 @@ test "a link by a heading's title alone is listed, in words that name it" {
     == ["§2: links to #sick-pay, which is in §1"]
 
   editor.confirm_deletion()
-  expect editor.warnings.value.map(warning => wording.warning(editor, warning))
-    == ["§1: links to #sick-pay, which is deleted"]
+  expect told(editor) == ["§1: links to #sick-pay, which is deleted"]
 }

@@ -1,5 +1,6 @@
 import ./harness {
-  Outcome, id_in, listed_for, pay, pick, rates, short_handbook, swapped, unmoved, without_rates,
+  Outcome, id_in, listed_for, open_swapped, pay, pick, rates, short_handbook, swapped, told,
+  unmoved, without_rates,
 }
 import ./warnings { Problem }
 
@@ -423,6 +424,13 @@ test "a clause isn't counted within its chapter" {
     == Outcome { body: "clause 1 of chapter 2", warnings: [(4, :left_alone(pay))] }
 }
 
+const may_mean_leave = "§1: a number is left as it is, but may mean the old 2 Leave"
+
+test "seconds aren't a section" {
+  body = "Stir 30 sec 2 times."
+  expect swapped(body).body == body and told(open_swapped(body)) == [may_mean_leave]
+}
+
 test "any number after a count of seconds is doubtful" (count: u8, gap: u8, list: u8) {
   lead = pick(["Stir 30 ", "30", "0.5\n", "**30** ", "20-30\u{a0}", "1,000 "], count)
   unit = each("sec", "sec.", "SEC", "secs", "Secs.")
@@ -433,6 +441,12 @@ test "sec is a section if no number comes straight before it" {
   expect_read_as(
     each("sec <2>", "30, sec <2>", "1. sec <2>", "30\n\nsec <2>", "30 section <2>", "v30 sec <2>")
   )
+}
+
+test "a reference is read through a tag for bold, and through a space that's written as a number" {
+  body = "Stir 30 sec 2 times. See section <b>1</b>. See section&#160;1."
+  expect swapped(body).body == "Stir 30 sec 2 times. See section <b>2</b>. See section&#160;2."
+  expect told(open_swapped(body)) == [may_mean_leave]
 }
 
 // ( and ) stand for the two ends of an emphasis, and ~ for a space that doesn't break.

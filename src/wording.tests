@@ -1,4 +1,4 @@
-import ./harness { open }
+import ./harness { open, told }
 
 fn first_quote(text: Str) -> Text {
   editor = open(text)
@@ -34,7 +34,7 @@ const with_everything = """
 
 test "each kind of warning says what's wrong, and where" {
   var editor = open(with_everything)
-  expect editor.warnings.value.map(found => warning(editor, found)) == [
+  expect told(editor) == [
     "the front matter: refers to a number that was used twice, and is tied to §3",
     `the front matter: "rota" was already used ahead of its definition in §2`,
     "§4: refers to a section that doesn't exist",
@@ -47,7 +47,7 @@ test "each kind of warning says what's wrong, and where" {
 
   expect editor.propose_deletion()
   editor.confirm_deletion()
-  expect editor.warnings.value.first_items(4).map(found => warning(editor, found)) == [
+  expect told(editor)[..4] == [
     "the front matter: refers to the deleted 1 A",
     "the back matter: refers to the deleted 1 A",
     `the back matter: "shift" is used, but its definition is deleted`,
