@@ -2,22 +2,18 @@
 import ./harness { Desk, leave, sickness }
 import ./outline { Step }
 
-fn warned_lines(desk: Desk) -> List<Size> {
-  desk.app.editor.warnings.value.map(warning => warning.spot.line)
-}
-
 test "a quantity and a date are kept, and only the quantity has a warning" {
   quantity = each("### 1.5 times pay on Sundays", "### 37.5 hour week")
   back = "# Changes\n## 7.1.2027\n"
   text = "# 1 Pay\n## 1.1 Rates\n{quantity}\n## 1.2 Tips\n# 2 Leave\nSee section 1.2.\n{back}"
   var desk = Desk.open(text)
-  expect desk.saved() == text.bytes and warned_lines(desk) == [3]
+  expect desk.saved() == text.bytes and desk.warned_lines() == [3]
   expect desk.app.editor.outline.entries.size == 4 and desk.table().lines().size == 1 + 4
 
   desk.swap()
   expect desk.saved().utf8_lossy()
     == "# 1 Leave\nSee section 2.2.\n# 2 Pay\n## 2.1 Rates\n{quantity}\n## 2.2 Tips\n{back}"
-  expect warned_lines(desk) == [3]
+  expect desk.warned_lines() == [3]
   expect desk.shows("w{each("y", "t", "n")}").contains("This warning takes no answer")
 }
 
@@ -97,7 +93,7 @@ test "such a heading has one warning wherever it is, and its links and its numbe
   (body, line) = each(("{heading}", 6), ("### 2.1.1 A\n{heading}", 7), ("# Index\n{heading}", 7))
   var desk = Desk(body)
   desk.swap()
-  expect desk.saved().contains(heading) and warned_lines(desk) == [line]
+  expect desk.saved().contains(heading) and desk.warned_lines() == [line]
   expect desk.shows("w").contains("taken for unnumbered") and desk.shows().contains("»1.2« again")
 }
 

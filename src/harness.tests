@@ -17,6 +17,8 @@ const handbook = "# 1 Pay\n## 1.1 Rates\n## 1.2 Sick pay\n# 2 Leave\n## 2.1 Sick
 // The same with only Pay, Rates and Leave. A body below it begins at line 4.
 pub const short_handbook = "# 1 Pay\n## 1.1 Rates\n# 2 Leave\n"
 
+pub const three_chapters = "# 1 Pay\n# 2 Leave\n# 3 Help\n"
+
 // It would be changed if it were read as prose.
 pub const file_name = "sec.1-staff.md"
 
@@ -131,6 +133,10 @@ pub fn Desk.body(self) -> Text { saved_body(@app.editor) }
 
 pub fn Desk.problems(self) -> List<Problem> {
   @app.editor.warnings.value.map(warning => warning.problem)
+}
+
+pub fn Desk.warned_lines(self) -> List<Size> {
+  @app.editor.warnings.value.map(warning => warning.spot.line)
 }
 
 pub fn Desk.told(self) -> List<Text> { told(@app.editor) }

@@ -1,6 +1,7 @@
 // Links to the writer's own ids, even those that are spelled like a heading's anchor.
 import ./harness { Desk, clear, id_in, rates }
 import ./outline { Side }
+import ./warnings { Problem }
 
 const headings = """
   # 1 Pay
@@ -32,6 +33,36 @@ test "such a link is listed before its id is deleted, and has a warning afterwar
   expect desk.listed_for(rates) == 1
   desk.at(rates, "dy")
   expect desk.outcome() == (sentence.replace("[1.1", "[??1.1"), [:target_deleted(rates)])
+}
+
+test "a link goes by an id first, then by a heading's anchor, and then by a title" {
+  links = "[a](#rates) [b](#11-rates) [c](#leave) [d](#gone)"
+  text = "# 1 Pay\n## 1.1 Rates\n# 2 Leave\n<a id=\"rates\"></a> Here.\n# 3 Help\n{links}\n"
+  gone: Problem = :unknown_name("#gone")
+  var desk = Desk.open(text)
+  expect desk.problems() == [gone]
+
+  desk.at(rates, "dy")
+  expect desk.body().ends_with(links.replace("#11", "#??11"))
+  expect desk.problems() == [:target_deleted(rates), gone]
+
+  desk.press("u")
+  desk.at(id_in(text, "Leave"), "dy")
+  expect desk.outcome() == (copy links, [:name_deleted("#rates"), :name_deleted("#leave"), gone])
+
+  desk.press("u")
+  desk.retitle(rates, "Wages")
+  expect desk.body().ends_with(links.replace("11-rates", "11-wages")) and desk.problems() == [gone]
+}
+
+test "a label and its name's definition each have a warning once the id is deleted" {
+  body = "See [1.1 Rates][r].\n\n[r]: #1.1-rates"
+  var desk = Desk(body, "# 1 Pay\n<a id=\"1.1-rates\"></a>\n## 1.1 Rates\n# 2 Leave\n")
+  desk.at(rates, "dy")
+  expect desk.body() == body.replace("[1.1", "[??1.1")
+  expect desk.told()
+    == ["§2: refers to the deleted 1.1 Rates", "§2: links to #1.1-rates, which is deleted"]
+  expect desk.warned_lines() == [5, 7]
 }
 
 const sections = [("1", "Pay"), ("1.1", "Rates"), ("1.2", "Tips"), ("2", "Leave"), ("2.1", "Days")]

@@ -288,3 +288,35 @@ test "a new title is saved, and is then no longer an unsaved change" {
   expect io.read_text("table.tsv") == "old\tnew\ttitle\n1\t1\tPay days\n2\t2\tLeave\n"
   expect io.read_text("in.md") == handbook
 }
+
+const bakery: [u8] = embed "../examples/handbook.md"
+
+test "README.md's example runs as it's shown" {
+  io.save("in.md", bakery)
+  type_slowly("Jw\x1bsq")
+  expect main() == 0
+  expect io.read_text("table.tsv").lines() == [
+    "old\tnew\ttitle",
+    "1\t2\tWorking hours",
+    "1.1\t2.1\tShifts",
+    "1.2\t2.2\tSwapping",
+    "2\t1\tPay",
+    "2.1\t1.1\tRates",
+    "2.2\t1.2\tPayday",
+    "3\t3\tSafety",
+    "3.1\t3.1\tHygiene",
+    "3.2\t3.2\tOvens",
+    "4\t4\tLeave",
+    "4.1\t4.1\tHolidays",
+    "4.2\t4.2\tSickness",
+  ]
+
+  expect io.read_text("out.md").contains("For what a shift pays, see section 1.1.")
+  expect Stdout.out.ends_with("""
+    §1.1: "shift" is now used ahead of its definition in §2.1
+        line 21: Each shift is paid by the hour.…
+    §3.1: a number is left as it is, but may mean the old 2 Pay
+        line 32: Wash your hands, as section 2 of the Food Safety Act…
+
+    """)
+}

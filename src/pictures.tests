@@ -1,10 +1,10 @@
 // A number in a picture's address, a file's name or an id is never taken for a reference.
-import ./harness { Desk, Outcome, added, swapped, without_rates }
+import ./harness { Desk, Outcome, added, swapped, three_chapters, without_rates }
 
 test "a move changes a picture's description, and not its address or a file's name" {
   body = `<img src="Chapter 2/oven.png" alt="The oven in chapter @">`
     + "\nPrint Chapter 2.PDF or Chapter 2.pdf."
-  var desk = Desk(body.replace("@", "2"), "# 1 Pay\n# 2 Leave\n# 3 Help\n")
+  var desk = Desk(body.replace("@", "2"), three_chapters)
   desk.swap()
   expect desk.body() == body.replace("@", "1")
 }
@@ -14,6 +14,10 @@ test "nor an id that reads like a reference" {
   var desk = Desk.open("# 1 Pay \{#ch.1}\n# 2 Leave <a id=\"sec.2\"></a>\n{rest}")
   desk.swap()
   expect desk.saved().utf8_lossy() == "# 1 Leave <a id=\"sec.2\"></a>\n# 2 Pay \{#ch.1}\n{rest}"
+}
+
+test "a picture whose address is a heading's anchor follows that heading" {
+  expect swapped("![x](#11-rates)") == Outcome { body: "![x](#21-rates)" }
 }
 
 // Each would be a reference in a sentence, or two of them. The first three have no space.

@@ -42,6 +42,17 @@ test "the anchor is that of the heading as it's saved" {
   expect desk.outcome() == ("[x](#22-after-section-11-at-11-kg)", [])
 }
 
+test "a tag with a > in it is left out of a new anchor, though no link finds the heading by that" {
+  headings = "# 1 Pay <b title=\"a > b\">now</b>\n# 2 Leave\n"
+  var desk = Desk.open("[x](#1-pay-now)\n{headings}")
+  desk.swap()
+  expect desk.outcome() == ("[x](#1-pay-now)", [:unknown_name("#1-pay-now")])
+
+  desk = Desk.open("[x](#2-leave)\n{headings}")
+  desk.replace(id_in(headings, "Leave"), pay)
+  expect desk.outcome() == ("[x](#1-pay-now)", [])
+}
+
 test "it's told apart from an earlier heading's, unless its separator does that" {
   (was, now) = each(("12-gone", "11-rates-1"), ("1.2-gone", "1.1-rates"))
   headings = "# 1 A\n### 11 Rates\n## 1.1 Rates\n## 1.2 Gone\n# 2 B\n"

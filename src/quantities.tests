@@ -1,8 +1,6 @@
 // A quantity that comes after a reference mustn't be taken for the rest of its list.
-import ./harness { Desk, id_in, swapped }
+import ./harness { Desk, id_in, swapped, three_chapters }
 import ./warnings { Problem }
-
-const three_chapters = "# 1 Pay\n# 2 Leave\n# 3 Help\n"
 
 test "a quantity after a reference's comma is kept, with a warning that n settles" {
   body = """

@@ -2,7 +2,7 @@
 // each heading names it, and line k at the top of the text links to the kth heading.
 import ./document { Document }
 import ./editor { Editor }
-import ./harness { open, saved_text }
+import ./harness { open, saved_text, told }
 import ./outline { Side }
 import ./questions { Reply }
 import ./rewrite
@@ -61,6 +61,13 @@ test "there's a warning when two headings with one anchor change places" {
   var editor = with_links(named(["# 1 A", "## Example", "# 2 B", "## Example"]), "")
   expect editor.step(:down)
   expect has_warning(editor, 1) and has_warning(editor, 3)
+}
+
+test "the link is kept as it is then, and its warning says why it misses" {
+  var editor = open("# 1 Pay\n## Example\n# 2 Leave\n## Example\nSee [it](#example-1).\n")
+  expect editor.step(:down) and saved_text(editor).contains("\nSee [it](#example-1).\n")
+  expect told(editor)
+    == ["§1: a link misses its heading, since headings with one anchor go by their order"]
 }
 
 type Moves = List<(u8, u8, Side)> where it.size <= 6

@@ -1,4 +1,4 @@
-import ./harness { Desk }
+import ./harness { Desk, three_chapters }
 
 const down = "\x1b[B"
 
@@ -47,6 +47,25 @@ test "a moved section shows its old number" {
 test "sections are promoted and demoted" {
   expect screen_after("jjH").contains("2 Leave 2.1 Holidays was 2.2 3 Sickness was 2.1")
   expect screen_after("jL").contains("1 Pay 1.1 Leave was 2 1.1.1 Sickness was 2.1")
+}
+
+test "Shift with an arrow moves, demotes and promotes" {
+  var desk = Desk.open("# 1 Pay\nSee section 3.\n# 2 Leave\n# 3 Help\n")
+  desk.press("\x1b[1;2B\x1b[F\x1b[1;2C")
+  expect desk.saved() == "# 1 Leave\n# 2 Pay\nSee section 2.1.\n## 2.1 Help\n".bytes
+  desk.press("\x1b[1;2D")
+  expect desk.saved() == "# 1 Leave\n# 2 Pay\nSee section 3.\n# 3 Help\n".bytes
+}
+
+test "q only leaves the choice of a section, and Ctrl-H erases in a title" {
+  var desk = Desk.open(three_chapters)
+  for keys in ["mjq", "dtjq"] {
+    desk.press(keys)
+    expect desk.app.mode is :browsing and not desk.app.has_unsaved_changes()
+  }
+
+  desk.press("e\x08\x08ension\r")
+  expect desk.saved() == three_chapters.replace("Pay", "Pension").bytes
 }
 
 test "a refusal is explained until the next key" {
