@@ -1,7 +1,6 @@
 // Links to a heading, such as [4.2 Sick leave](#42-sick-leave). An anchor is made from its
 // heading's text, so it has the section's number in it, without the dots.
 import ./document { Home }
-import ./hyperlinks { Hyperlink }
 import ./markdown { Span, excerpt }
 import ./numbering { Numbering }
 import ./outline { SectionId }
@@ -100,7 +99,7 @@ fn Anchor.new(home: Home, words: [u8], heading_slots: [Slot]) -> Anchor {
 }
 
 // Returns the section whose heading it is.
-fn Anchor.section(self) -> SectionId? {
+pub fn Anchor.section(self) -> SectionId? {
   if @numbers.first()?.role is some(:heading_number(id)) { id } else { none }
 }
 
@@ -143,14 +142,14 @@ fn Anchor.has_dots_as_in(self, fragment: [u8]) -> Bool? {
   written.replace("-", ".").replace("_", ".") == number.bytes
 }
 
-fn Number.span_in(self, fragment: [u8]) -> Span? {
+pub fn Number.span_in(self, fragment: [u8]) -> Span? {
   positions = digit_positions(fragment)
   last = try positions.get(@digits.end - 1)
   first = positions[@digits.start]
   Span { start: fragment[..first].strip_suffix(broken_mark)?.size else first, end: last + 1 }
 }
 
-fn Number.reference(self) -> Reference? {
+pub fn Number.reference(self) -> Reference? {
   match @role {
     :heading_number(target) => Reference { target }
     :reference(reference) => reference
@@ -278,66 +277,8 @@ fn html_size(text: [u8]) -> Size? {
   if text.get(end) == ';' { end + 1 } else { none }
 }
 
-// Returns the slots for the numbers in the anchor of each link to a heading. `position` is where
-// the text is in the file.
-pub fn slots(
-  text: [u8],
-  position: Size,
-  all_tokens: [Token],
-  links: [Hyperlink],
-  index: Index,
-) -> List<Slot> {
-  var found = List<Slot>()
-  for link in links {
-    own_id: NumberId = :at(position + link.address.start)
-    fragment = index.fragment_of(text, link.address) else continue
-    start = link.address.end - fragment.size
-    line = tokens.line_at(all_tokens, link.address.start)
-    if fragment.starts_with(broken_mark) {
-      span = Span { start, end: start + marked_number_size(fragment) }
-      found.push(Slot { span, line, role: :dangling, id: own_id })
-      continue
-    }
-
-    target = index.find(fragment) else continue
-    for number in index.anchors[target.anchor].numbers {
-      within = number.span_in(fragment) else break
-      span = Span { start: start + within.start, end: start + within.end }
-      role: Role = match number.reference() {
-        some(reference) => :anchor(reference, link.label)
-        none => :echo(none, link.label)
-      }
-
-      id = if number.role is :heading_number(_) { own_id } else { number.id }
-      found.push(Slot { span, line, role, id })
-    }
-  }
-
-  found
-}
-
-// Returns the section whose own heading a link leads to.
-pub fn Index.section_named(self, fragment: [u8]) -> SectionId? {
-  @anchors[(try @find(fragment)).anchor].section()
-}
-
-pub fn Index.has_numbers_in_titles(self) -> Bool { not @in_titles.is_empty() }
-
-// Returns the slots in a link that names a heading by the title at this position in the file.
-pub fn Index.title_slots(
-  self,
-  title: Size,
-  fragment: [u8],
-  link: Hyperlink,
-  line: Size,
-) -> List<Slot> {
-  start = link.address.end - fragment.size
-  (@in_titles.get(title) else return []).filter_map(number => {
-    within = try number.span_in(fragment)
-    span = Span { start: start + within.start, end: start + within.end }
-    Slot { span, line, role: :echo(number.reference()?.target, link.label), id: number.id }
-  })
-}
+// Returns the numbers in the title that's at this position in the file.
+pub fn Index.numbers_in_title(self, position: Size) -> [Number] { @in_titles.get(position) else [] }
 
 // Returns the words in a link to a section that was deleted in an earlier session, or else nothing.
 pub fn lost_title(fragment: [u8]) -> Text {
@@ -362,7 +303,7 @@ pub fn is_just_title(label: Str, title: Str) -> Bool {
 }
 
 // Measures the ??4.2 or the ??4-2 that a link to a deleted section begins with.
-fn marked_number_size(fragment: [u8]) -> Size {
+pub fn marked_number_size(fragment: [u8]) -> Size {
   var end = fragment.skip(broken_mark.size, markdown.digits)
   while fragment[end..] is ['.' | '-' | '_', '0'..='9', ..] {
     end = fragment.skip(end + 1, markdown.digits)
@@ -382,19 +323,3 @@ pub fn is_named_after(id: [u8], heading: [u8]) -> Bool {
 
 // A link to any heading, numbered or not. `offset` is where its address is in the passage.
 pub data HeadingLink { line: Size, offset: Size, target: Target, suffix: Span }
-
-pub fn heading_links(
-  text: [u8],
-  all_tokens: [Token],
-  links: [Hyperlink],
-  index: Index,
-) -> List<HeadingLink> {
-  links.filter_map(link => {
-    fragment = try index.fragment_of(text, link.address)
-    target = try index.find(fragment)
-    (offset, end) = (link.address.start, link.address.end)
-    name = if target.repeats is some(1..) { fragment.cut_last('-').0 } else { fragment }
-    suffix = Span { start: end - (fragment.size - name.size), end }
-    HeadingLink { line: tokens.line_at(all_tokens, offset), offset, target, suffix }
-  })
-}

@@ -1,8 +1,8 @@
 // The text as it was opened, cut into sections. It never changes: an Outline says what's moved,
 // and the writer's Titles and Choices make copies of it.
-part retitling, scanning
+part resolving, retitling, scanning
 
-import ./anchors
+import ./anchors { HeadingLink, Target }
 import ./hyperlinks { Hyperlink }
 import ./markdown { Heading, Span, Structure, excerpt, is_in_any }
 import ./names { NamedLink, Names }

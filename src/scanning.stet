@@ -1,4 +1,4 @@
-// Finds the places in one passage that may be rewritten, and what its links lead to.
+// Finds the places in one passage that may be rewritten.
 part of document
 
 // What's been found in a passage's bytes, as they're respelled. Its spans count from their start.
@@ -6,12 +6,16 @@ type Scan {
   bytes: [u8],
   // Where the passage is in the file.
   start: Size,
+  first_line: Size,
+  line_breaks: List<Int>,
   tokens: List<Token>,
   mentions: List<Mention>,
   // For each of those that has a chapter's number beside it, where that is.
   chapters: Map<Span, Span>,
   links: List<Hyperlink>,
   named_links: List<NamedLink>,
+  // Those of both kinds that stay within the text.
+  inner_links: List<InnerLink>,
   name_ids: Map<Span, NumberId>,
 }
 
@@ -51,28 +55,29 @@ fn Source.scanned(
   all_tokens = tokens.split(plain, first_line)
   named_links = @names.links_in(bytes)
   links = hyperlinks.find(plain)
+  inner_links = links.filter_map(link => @link_by_address(plain, start, all_tokens, link))
+    + named_links.filter_map(link => @link_by_name(link))
   numbered_names = named_links.filter_map(
     link => numbered_name(link.name, link.definition.position, tokens.within(all_tokens, link.name))
-  ) + @numbered_ids(plain, all_tokens, links)
+  ) + @numbered_ids(plain, all_tokens, inner_links)
   in_names = numbered_names.flat_map(name => name.slots)
   mentions = references.find(plain, all_tokens)
   scan = Scan {
     bytes: plain,
     start,
+    first_line,
+    line_breaks: plain.find_all_bytes("\n"),
     tokens: all_tokens,
     mentions,
     chapters: Map.of_pairs(mentions.filter_map(mention => (mention.span, try mention.chapter))),
     links,
     named_links,
+    inner_links,
     name_ids: Map.of(in_names, slot => (slot.span, slot.id)),
   }
 
-  not_to_ids = links.filter(link => not @is_to_id(plain, link.address))
-  anchor_slots = anchors.slots(plain, start, scan.tokens, not_to_ids, @index)
-  section_links =
-    @addressed_links(scan, anchor_slots) + @id_links(scan) + @named_section_links(scan)
-  slots.extend(anchor_slots)
-  slots.append(@title_slots(scan))
+  section_links = scan.section_links()
+  slots.append(scan.inner_links.flat_map(link => link.slots()))
   for slot in with_labels(@prose_slots(scan), @label_numbers(scan)) {
     slots.push(Slot { ..slot, id: scan.id_of(slot.span), enclosing: @enclosing(scan, slot) })
   }
@@ -91,10 +96,10 @@ fn Source.scanned(
     bytes: copy bytes,
     first_line,
     slots,
-    heading_links: anchors.heading_links(plain, scan.tokens, not_to_ids, @index),
+    heading_links: scan.inner_links.filter_map(link => scan.heading_link(link)),
     section_links,
     numbered_names: numbered_names.map(name => name.span),
-    name_uses: @name_uses(scan, first_line),
+    name_uses: @name_uses(scan),
   }
 }
 
@@ -109,85 +114,6 @@ fn Source.figure_slots(self, span: Span) -> List<Slot> {
       role: if figure.is_date { :plain } else { :stray },
     }
   })
-}
-
-// An id comes before a heading's anchor that's spelled the same.
-fn Source.is_to_id(self, text: [u8], address: Span) -> Bool {
-  @index.fragment_of(text, address) is some(fragment)
-    and not fragment.starts_with(broken_mark)
-    and @names.find_id(fragment) is not none
-}
-
-// Lists the sections that a link's anchor or id is spelled after, the likelier first. An id keeps
-// its spelling when its heading gets another number.
-fn Source.sections_named(self, fragment: [u8]) -> List<SectionId> {
-  var found = List<SectionId>()
-  if @names.find_id(fragment) is some(position) and @home_at(position) is :section(id) {
-    heading = @numbered[id].heading
-    words = @text[heading.marks.end..heading.title.end]
-    if position < heading.title.end and anchors.is_named_after(fragment, words) { found.push(id) }
-  }
-
-  if @index.section_named(fragment) is some(id) { found.push(id) }
-  found
-}
-
-fn Source.id_links(self, scan: Scan) -> List<SectionLink> {
-  scan.links.filter_map(link => {
-    if link.form is :definition or not @is_to_id(scan.bytes, link.address) { return none }
-    SectionLink {
-      id: :at(scan.start + link.address.start),
-      section: try @sections_named(try @index.fragment_of(scan.bytes, link.address)).first(),
-      words: link.label,
-      fragment: none,
-      is_to_id: true,
-      label: label_in(scan, link.label),
-    }
-  })
-}
-
-fn Source.addressed_links(self, scan: Scan, anchor_slots: [Slot]) -> List<SectionLink> {
-  scan.links.filter_map(link => {
-    id: NumberId = :at(scan.start + link.address.start)
-    own = try anchor_slots.get(
-      anchor_slots.partition_point(slot => slot.span.start < link.address.start)
-    )
-    if own.id != id { return none }
-    fragment = try @index.fragment_of(scan.bytes, link.address)
-    SectionLink {
-      id,
-      section: if own.role is :anchor(reference, _) { reference.target } else { none },
-      words: link.label,
-      fragment: Span { start: link.address.end - fragment.size, end: link.address.end },
-      label: if link.form is :definition { none } else { label_in(scan, link.label) },
-      lost_title: anchors.lost_title(fragment),
-    }
-  })
-}
-
-fn Source.named_section_links(self, scan: Scan) -> List<SectionLink> {
-  scan.named_links.filter_map(link => {
-    address = try link.definition.address
-    fragment = try @index.fragment_of(@text, address)
-    SectionLink {
-      id: :at(address.start),
-      section: if fragment.starts_with(broken_mark) {
-        none
-      } else {
-        try @sections_named(fragment).first()
-      },
-      words: Span { start: link.label.start, end: link.name.end },
-      fragment: none,
-      is_to_id: @is_to_id(@text, address),
-      label: if link.defines { none } else { label_in(scan, link.label) },
-      lost_title: anchors.lost_title(fragment),
-    }
-  })
-}
-
-fn label_in(scan: Scan, span: Span) -> Label? {
-  first = try tokens.within(scan.tokens, span).first_where(token => token.kind is :word | :number)
-  Label { span: Span { start: first.span.start, end: span.end }, line: first.line }
 }
 
 // A number that's doubtful in one place with a name may not look like a section's in another.
@@ -207,7 +133,7 @@ fn Source.numbered_ids(
   self,
   bytes: [u8],
   all_tokens: [Token],
-  links: [Hyperlink],
+  links: [InnerLink],
 ) -> List<NumberedName> {
   in_ids = hyperlinks.ids(bytes).filter_map(id => {
     words = without_escapes(bytes, tokens.within(all_tokens, id))
@@ -215,18 +141,17 @@ fn Source.numbered_ids(
   })
 
   in_ids + links.filter_map(link => {
-    fragment = try @index.fragment_of(bytes, link.address)
-    definition = try @names.find_id(fragment)
-    if fragment.starts_with(broken_mark) { return none }
+    :by_address(address) = link.route else return none
+    :id(definition) = link.resolution.referent else return none
+    if link.resolution.is_marked { return none }
 
-    start = link.address.end - fragment.size
-    words = tokens.split(fragment, tokens.line_at(all_tokens, link.address.start))
-      .map(token => Token {
-        ..token,
-        span: Span { start: start + token.span.start, end: start + token.span.end },
-      })
+    start = address.fragment.start
+    words = tokens.split(bytes[start..address.fragment.end], address.line).map(token => Token {
+      ..token,
+      span: Span { start: start + token.span.start, end: start + token.span.end },
+    })
 
-    numbered_name(Span { start, end: link.address.end }, definition, without_escapes(bytes, words))
+    numbered_name(address.fragment, definition, without_escapes(bytes, words))
   })
 }
 
@@ -246,22 +171,6 @@ fn marked_labels(scan: Scan, links: [SectionLink]) -> List<Slot> {
 
     Slot { span: first.span, line: first.line, role: :plain, id: link.id }
   })
-}
-
-// A link by a heading's title alone is never repaired, but it changes with a settled number.
-fn Source.title_slots(self, scan: Scan) -> List<Slot> {
-  var slots = List<Slot>()
-  if not @index.has_numbers_in_titles() { return slots }
-  for link in scan.links {
-    fragment = @index.fragment_of(scan.bytes, link.address) else continue
-    title = @names.find_title(fragment) else continue
-    if @index.find(fragment) is none and @names.find_id(fragment) is none {
-      line = tokens.line_at(scan.tokens, link.address.start)
-      slots.append(@index.title_slots(title, fragment, link, line))
-    }
-  }
-
-  slots
 }
 
 // Where it returns two slots for one number, the first is right.
@@ -305,26 +214,18 @@ fn Source.prose_slots(self, scan: Scan) -> List<Slot> {
 
 // Lists each number that begins a link's label and is that of the section that the link leads to.
 fn Source.label_numbers(self, scan: Scan) -> List<LabelNumber> {
-  var links = scan.links.filter_map(link => {
-    if link.form is :definition { return none }
-    (link.label, try @index.fragment_of(scan.bytes, link.address), false)
-  })
-
-  for link in scan.named_links {
-    fragment = @index.fragment_of(@text, link.definition.address else continue) else continue
-    links.push((link.label, fragment, link.label == link.name))
-  }
-
-  links.filter_map(((label, fragment, is_name)) => {
-    token = try tokens.within(scan.tokens, label).first_where(first => first.kind is not :bold)
+  scan.inner_links.filter_map(link => {
+    // The label of a definition is its name, and is listed as that.
+    if link.is_definition and link.route is :by_address(_) { return none }
+    token = try tokens.within(scan.tokens, link.label).first_where(first => first.kind is not :bold)
     if token.kind is not :number { return none }
     written = normalize(excerpt(scan.bytes, token.span))
-    id = try @sections_named(fragment).first_where(named => {
+    id = try link.resolution.namesakes.first_where(named => {
       own = normalize(excerpt(@text, @numbered[named].number))
       own == written or own == "{written}.0"
     })
 
-    LabelNumber { token, id, is_name }
+    LabelNumber { token, id, is_name: link.route is :by_name(name) and name == link.label }
   })
 }
 
@@ -366,58 +267,6 @@ fn Source.slots_of(self, scan: Scan, mentions: [Mention]) -> List<Slot> {
   }
 
   slots
-}
-
-fn Source.name_uses(self, scan: Scan, first_line: Size) -> List<NameUse> {
-  bytes = scan.bytes
-
-  // Each is a name, where it leads, and a NameUse's `title` and `label`.
-  var found = List<(Span, Home?, Span?, Span?)>()
-  for link in scan.links {
-    fragment = @index.fragment_of(bytes, link.address) else continue
-    is_top_of_page = fragment.is_empty() or fragment.equals_no_case_ascii("top")
-    if is_top_of_page or fragment.starts_with(tokens.broken_mark) { continue }
-
-    if @names.find_id(fragment) is some(position) {
-      has_label = link.form is not :definition and not @sections_named(fragment).is_empty()
-      found.push(
-        (link.address, @home_at(position), none, if has_label { link.label } else { none })
-      )
-      continue
-    }
-
-    anchor = @index.find(fragment).map(target => @index.anchors[target.anchor])
-    if anchor?.number is not none { continue }
-    if anchor is none and @names.find_title(fragment) is some(position) {
-      titled = @home_at(position)
-      is_own = titled is :section(id) and @numbered[id].heading.title.start == position
-      span = Span { start: link.address.end - fragment.size, end: link.address.end }
-      found.push((link.address, titled, if is_own { span } else { none }, none))
-    } else {
-      found.push((link.address, anchor?.home, none, none))
-    }
-  }
-
-  for link in scan.named_links {
-    if not link.defines {
-      brackets = Span { start: link.name.start - 1, end: link.name.end + 1 }
-      found.push((brackets, @home_at(link.definition.position), none, none))
-    }
-  }
-
-  line_breaks = bytes.find_all_bytes("\n")
-  found.filter_map(((name, home, title, label)) => {
-    if @structure.is_in_block(scan.start + name.start) { return none }
-    line = first_line + line_breaks.partition_point(at => at < name.start)
-    NameUse {
-      line,
-      offset: name.start,
-      name: excerpt(bytes, name).words().list().join(" "),
-      home,
-      title,
-      label,
-    }
-  })
 }
 
 // Returns none for a doubtful number that no section has.
