@@ -3,7 +3,7 @@ part of document
 
 // What's been found in a passage's bytes, as they're respelled. Its spans count from their start.
 type Scan {
-  bytes: [u8],
+  bytes: List<u8>,
   // Where the passage is in the file.
   start: Size,
   first_line: Size,
@@ -16,11 +16,16 @@ type Scan {
   named_links: List<NamedLink>,
   // Those of both kinds that stay within the text.
   inner_links: List<InnerLink>,
+  numbered_names: List<NumberedName>,
   name_ids: Map<Span, NumberId>,
 }
 
 fn Scan.id_of(self, number: Span) -> NumberId {
   @name_ids.get(number) else :at(@start + number.start)
+}
+
+fn Scan.slot(self, span: Span, line: Size, role: Role) -> Slot {
+  Slot { span, line, role, id: @id_of(span) }
 }
 
 // The 4.2 of [4.2 Sick leave](#42-sick-leave). In [4.2 Sick leave] alone, the label is a name too.
@@ -45,62 +50,81 @@ fn Source.scanned(
 ) -> Passage {
   claim result.bytes == bytes
 
-  in_headings = heading_slots + @figure_slots(Span { start, end: start + bytes.size })
-  var slots = in_headings.map(slot => Slot {
-    ..slot,
-    span: Span { start: slot.span.start - start, end: slot.span.end - start },
-  })
+  scan = @scan(bytes, start, first_line)
+  (labels, section_links) = (@label_numbers(scan), scan.section_links())
+  prose = @prose_slots(scan)
 
-  plain = with_stars(with_nbsp(bytes))
-  all_tokens = tokens.split(plain, first_line)
-  named_links = @names.links_in(bytes)
-  links = hyperlinks.find(plain)
-  inner_links = links.filter_map(link => @link_by_address(plain, start, all_tokens, link))
-    + named_links.filter_map(link => @link_by_name(link))
-  numbered_names = named_links.filter_map(
-    link => numbered_name(link.name, link.definition.position, tokens.within(all_tokens, link.name))
-  ) + @numbered_ids(plain, all_tokens, inner_links)
-  in_names = numbered_names.flat_map(name => name.slots)
-  mentions = references.find(plain, all_tokens)
-  scan = Scan {
-    bytes: plain,
-    start,
-    first_line,
-    line_breaks: plain.find_all_bytes("\n"),
-    tokens: all_tokens,
-    mentions,
-    chapters: Map.of_pairs(mentions.filter_map(mention => (mention.span, try mention.chapter))),
-    links,
-    named_links,
-    inner_links,
-    name_ids: Map.of(in_names, slot => (slot.span, slot.id)),
-  }
-
-  section_links = scan.section_links()
-  slots.append(scan.inner_links.flat_map(link => link.slots()))
-  for slot in with_labels(@prose_slots(scan), @label_numbers(scan)) {
-    slots.push(Slot { ..slot, id: scan.id_of(slot.span), enclosing: @enclosing(scan, slot) })
-  }
-
-  slots.append(in_names + marked_labels(scan, section_links))
+  // A number may be found in several ways. It means what the first of these makes of it.
+  var slots = first_for_each_number([
+    @slots_in_headings(scan, heading_slots),
+    scan.inner_links.flat_map(link => link.slots()),
+    scan.repaired_labels(labels, prose),
+    prose.in_names,
+    prose.in_sentences,
+    scan.doubtful_labels(labels),
+    scan.numbered_names.flat_map(name => name.slots),
+    scan.marked_labels(section_links),
+  ])
 
   // The anchors above a section's heading aren't prose.
   if heading_slots.first() is some(marks) {
     slots.retain(slot => start + slot.span.start >= marks.span.start)
   }
 
-  // A number in a heading or a link may be a mention too. The slot that was added first wins.
-  slots.sort_by_int(slot => slot.span.start)
-  slots.dedup_by(slot => slot.span.start)
+  for edit slot in slots { slot.enclosing = @enclosing(scan, slot) }
   Passage {
     bytes: copy bytes,
     first_line,
     slots,
     heading_links: scan.inner_links.filter_map(link => scan.heading_link(link)),
     section_links,
-    numbered_names: numbered_names.map(name => name.span),
+    numbered_names: scan.numbered_names.map(name => name.span),
     name_uses: @name_uses(scan),
   }
+}
+
+// Puts the slots in order, and keeps the first of those that begin at the same place.
+fn first_for_each_number(readings: [[Slot]]) -> List<Slot> {
+  var slots = List<Slot>()
+  for reading in readings { slots.extend(reading) }
+  slots.sort_by_int(slot => slot.span.start)
+  slots.dedup_by(slot => slot.span.start)
+  slots
+}
+
+fn Source.scan(self, bytes: [u8], start: Size, first_line: Size) -> Scan {
+  plain = with_stars(with_nbsp(bytes))
+  all_tokens = tokens.split(plain, first_line)
+  mentions = references.find(plain, all_tokens)
+  (links, named_links) = (hyperlinks.find(plain), @names.links_in(bytes))
+  inner_links = links.filter_map(link => @link_by_address(plain, start, all_tokens, link))
+    + named_links.filter_map(link => @link_by_name(link))
+  numbered_names = named_links.filter_map(
+    link => numbered_name(link.name, link.definition.position, tokens.within(all_tokens, link.name))
+  ) + @numbered_ids(plain, all_tokens, inner_links)
+  Scan {
+    start,
+    first_line,
+    line_breaks: plain.find_all_bytes("\n"),
+    bytes: plain,
+    tokens: all_tokens,
+    chapters: Map.of_pairs(mentions.filter_map(mention => (mention.span, try mention.chapter))),
+    mentions,
+    links,
+    named_links,
+    inner_links,
+    name_ids: Map.of(numbered_names.flat_map(name => name.slots), slot => (slot.span, slot.id)),
+    numbered_names,
+  }
+}
+
+// The spans of `heading_slots` count from the start of the file.
+fn Source.slots_in_headings(self, scan: Scan, heading_slots: [Slot]) -> List<Slot> {
+  whole = Span { start: scan.start, end: scan.start + scan.bytes.size }
+  (heading_slots + @figure_slots(whole)).map(slot => Slot {
+    ..slot,
+    span: Span { start: slot.span.start - scan.start, end: slot.span.end - scan.start },
+  })
 }
 
 // These keep the 1.5 of "### Section 1.5" from being read as a reference. No answer is about them.
@@ -161,11 +185,11 @@ fn without_escapes(bytes: [u8], words: [Token]) -> List<Token> {
 }
 
 // The ??4.2 of [??4.2 Sick leave](#??42-sick-leave) is settled with its link.
-fn marked_labels(scan: Scan, links: [SectionLink]) -> List<Slot> {
+fn Scan.marked_labels(self, links: [SectionLink]) -> List<Slot> {
   links.filter_map(link => {
     label = try link.label
-    first = tokens.within(scan.tokens, label.span)[0]
-    if link.section is not none or not scan.bytes[first.span.start..].starts_with(broken_mark) {
+    first = tokens.within(@tokens, label.span)[0]
+    if link.section is not none or not @bytes[first.span.start..].starts_with(broken_mark) {
       return none
     }
 
@@ -173,10 +197,12 @@ fn marked_labels(scan: Scan, links: [SectionLink]) -> List<Slot> {
   })
 }
 
-// Where it returns two slots for one number, the first is right.
-fn Source.prose_slots(self, scan: Scan) -> List<Slot> {
+// What the wording makes of the numbers in each link's name by itself, and in the whole passage.
+type ProseSlots { in_names: List<Slot>, in_sentences: List<Slot> }
+
+fn Source.prose_slots(self, scan: Scan) -> ProseSlots {
   bytes = scan.bytes
-  var slots = List<Slot>(), doubted = List<Span>()
+  var in_names = List<Slot>(), doubted = List<Span>()
 
   // A number in a link to another file is likely one of that file's.
   for link in scan.links {
@@ -195,7 +221,8 @@ fn Source.prose_slots(self, scan: Scan) -> List<Slot> {
       if has_their_label { Span { start: link.label.start, end: link.name.end } } else { link.name }
     )
     if not leads_elsewhere {
-      slots.append(@slots_of(scan, references.find(bytes, tokens.within(scan.tokens, link.name))))
+      words = tokens.within(scan.tokens, link.name)
+      in_names.append(@slots_of(scan, references.find(bytes, words)))
     }
   }
 
@@ -209,7 +236,7 @@ fn Source.prose_slots(self, scan: Scan) -> List<Slot> {
     }
   })
 
-  slots + @slots_of(scan, mentions)
+  ProseSlots { in_names, in_sentences: @slots_of(scan, mentions) }
 }
 
 // Lists each number that begins a link's label and is that of the section that the link leads to.
@@ -230,33 +257,33 @@ fn Source.label_numbers(self, scan: Scan) -> List<LabelNumber> {
 }
 
 // A label's number follows its link, whatever the prose makes of it, though it may end a range.
-// But a name has to match its definition's, so its number is doubtful unless the prose is sure.
-fn with_labels(prose: [Slot], labels: [LabelNumber]) -> List<Slot> {
-  range_ends = Map.of(prose.filter(slot => slot.range_start is not none), slot => (slot.span, slot))
-  var repaired = List<Slot>(), doubtful = List<Slot>()
-  for label in labels {
-    (span, line) = (label.token.span, label.token.line)
-    if label.is_name {
-      doubtful.push(Slot { span, line, role: :doubtful(label.id, none) })
-    } else {
-      repaired.push(Slot {
-        span,
-        line,
-        role: :reference(Reference { target: label.id }),
-        range_start: range_ends.get(span)?.range_start,
-        range: range_ends.get(span)?.range.map(range => Range(range.first, label.id)),
-      })
+fn Scan.repaired_labels(self, labels: [LabelNumber], prose: ProseSlots) -> List<Slot> {
+  range_ends = Map.of(
+    (prose.in_names + prose.in_sentences).filter(slot => slot.range_start is not none),
+    slot => (slot.span, slot),
+  )
+  labels.filter(label => not label.is_name).map(label => {
+    span = label.token.span
+    Slot {
+      ..@slot(span, label.token.line, :reference(Reference { target: label.id })),
+      range_start: range_ends.get(span)?.range_start,
+      range: range_ends.get(span)?.range.map(range => Range(range.first, label.id)),
     }
-  }
+  })
+}
 
-  repaired + prose + doubtful
+// A label that's also a name has to match its definition's, so it can't just follow its link.
+fn Scan.doubtful_labels(self, labels: [LabelNumber]) -> List<Slot> {
+  labels
+    .filter(label => label.is_name)
+    .map(label => @slot(label.token.span, label.token.line, :doubtful(label.id, none)))
 }
 
 fn Source.slots_of(self, scan: Scan, mentions: [Mention]) -> List<Slot> {
   var slots = List<Slot>()
   for at, mention in mentions {
     role = @role_of(scan, mention) else continue
-    var slot = Slot { span: mention.span, line: mention.line, role }
+    var slot = scan.slot(mention.span, mention.line, role)
     if mention.ends_range { slot.range_start = mentions[at - 1].span.start }
     if mention.reading is :range_end and role is :reference(last) {
       slot.range =
