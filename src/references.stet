@@ -8,22 +8,23 @@ import ./tokens { Kind, Token }
 
 pub type Reading =
   | reference
-  // The second number of "sections 2 to 4". The mention before it is the first.
-  | range_end
   // It might be a reference, or it might be a quantity or a part of some other document.
   | doubtful
 
 // In "section 1.2 of chapter 1", the `chapter` of the 1.2 is the 1. In "section 2 of chapter 1" the
-// 2 is also counted within that, and so is doubtful. `ends_range` goes by the wording alone, so
-// it's true of the 4 in "clauses 2 to 4" too.
+// 2 is also counted within that, and so is doubtful. The 4 of "sections 2 to 4" has a
+// `range_start`.
 pub data Mention {
   span: Span,
   line: Size,
   reading: Reading,
   chapter: Span? = none,
   is_counted: Bool = false,
-  ends_range: Bool = false,
+  range_start: RangeStart? = none,
 }
+
+// The first number of a range. One such as "clauses 2 to 4" isn't sure until an end is answered.
+pub data RangeStart { span: Span, is_sure: Bool }
 
 // What introduces a number. After "see" or "this section" it could still be a quantity, and an
 // unlikely cue makes its whole list doubtful.
@@ -115,16 +116,7 @@ fn mentions_in(text: [u8], all_tokens: [Token], in_titles: Bool) -> List<Mention
     word = prose.words[at]
     if word.kind is :number and prose.cue_before(at) is some(cue) {
       members = prose.list_from(at)
-      var list = prose.read_list(cue, members)
-      if list[0].reading is :reference
-          and mentions.last() is some(last)
-          and last.reading is not :doubtful
-          and prose.range_gap(last, word.span) is some(gap)
-          and gap.all(cue_word => cue_of(cue_word.text) != :unlikely) {
-        list[0].reading = :range_end
-      }
-
-      mentions.append(list)
+      mentions.append(prose.read_list(cue, members))
       at = members[members.size - 1].at
       is_complete = members.any(member => member.joint is some(:conjunction | :range))
       if cue is :plural and not is_complete and at >= open_until {
@@ -137,9 +129,10 @@ fn mentions_in(text: [u8], all_tokens: [Token], in_titles: Bool) -> List<Mention
     at += 1
   }
 
+  // A range that repeats its word, as "§1 to §3" does, is two lists.
   for index in 1..mentions.size {
-    mentions[index].ends_range = mentions[index].reading is :range_end
-      or prose.range_gap(mentions[index - 1], mentions[index].span) is not none
+    mentions[index].range_start =
+      mentions[index].range_start else prose.range_start(mentions[index - 1], mentions[index])
   }
 
   mentions
@@ -250,16 +243,20 @@ fn Prose.list_from(self, first: Size) -> List<Member> {
   }
 }
 
-// If two numbers are a range, returns any word that it repeats, as "§1 to §3" does.
-fn Prose.range_gap(self, first: Mention, last: Span) -> [Word]? {
+// Returns none unless just a joint such as "to", and perhaps a word for a section, is between them.
+fn Prose.range_start(self, first: Mention, last: Mention) -> RangeStart? {
   at = @past_detail(@position(first.span))
-  if joint_of(@text(at)) != :range or at >= @position(last) { return none }
-  gap = @words[at + 1..@position(last)]
+  if joint_of(@text(at)) != :range or at >= @position(last.span) { return none }
+  gap = @words[at + 1..@position(last.span)]
   is_cue = gap.all(
     word => cue_of(word.text) is some(:singular | :plural | :unlikely)
       or word.text is "sub" | "-" | "."
   )
-  if is_cue { gap } else { none }
+  if not is_cue { return none }
+
+  are_references = first.reading is :reference and last.reading is :reference
+  is_sure = are_references and gap.all(word => cue_of(word.text) != :unlikely)
+  RangeStart { span: first.span, is_sure }
 }
 
 fn Prose.position(self, word: Span) -> Size {
@@ -309,13 +306,14 @@ fn Prose.read_list(self, cue: Cue, members: [Member]) -> List<Mention> {
   for index, member in members {
     word = @words[member.at]
     is_counted = chapter is not none and @is_whole_number(member.at)
-    reading: Reading = match member.joint {
-      _ if not is_ours or index >= first_doubtful or is_counted => :doubtful
-      some(:range) if list[index - 1].reading is not :doubtful => :range_end
-      else => :reference
+    is_reference = is_ours and index < first_doubtful and not is_counted
+    reading: Reading = if is_reference { :reference } else { :doubtful }
+    var mention = Mention { span: word.span, line: word.line, reading, chapter, is_counted }
+    if is_reference and member.joint == :range and list[index - 1].reading is :reference {
+      mention.range_start = RangeStart { span: list[index - 1].span, is_sure: true }
     }
 
-    list.push(Mention { span: word.span, line: word.line, reading, chapter, is_counted })
+    list.push(mention)
   }
 
   list

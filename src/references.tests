@@ -11,8 +11,8 @@ fn marked(text: Str) -> Text {
     number = text[mention.span.start..mention.span.end]
     result.add(text[done..mention.span.start])
     result.add(match mention.reading {
+      :reference if mention.range_start?.is_sure == true => "<..{number}>"
       :reference => "<{number}>"
-      :range_end => "<..{number}>"
       :doubtful => "{number}¿"
     })
 
@@ -108,7 +108,10 @@ test "any words can be read" (choices: List<u8>) {
   text = "sections 1 to 2 " + choices.map(choice => words[choice % words.size]).join(each("", " "))
   found = find(text, tokens.split(text, 1))
   for at, mention in found {
-    if mention.reading is :range_end { expect found[at - 1].reading is not :doubtful }
+    if mention.range_start is some(start) and start.is_sure {
+      expect start.span == found[at - 1].span
+      expect found[at - 1].reading is :reference and mention.reading is :reference
+    }
   }
 }
 

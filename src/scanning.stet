@@ -280,20 +280,16 @@ fn Scan.doubtful_labels(self, labels: [LabelNumber]) -> List<Slot> {
 }
 
 fn Source.slots_of(self, scan: Scan, mentions: [Mention]) -> List<Slot> {
-  var slots = List<Slot>()
-  for at, mention in mentions {
-    role = @role_of(scan, mention) else continue
-    var slot = scan.slot(mention.span, mention.line, role)
-    if mention.ends_range { slot.range_start = mentions[at - 1].span.start }
-    if mention.reading is :range_end and role is :reference(last) {
-      slot.range =
-        @find(excerpt(scan.bytes, mentions[at - 1].span)).map(first => Range(first, last.target))
+  mentions.filter_map(mention => {
+    var slot = scan.slot(mention.span, mention.line, try @role_of(scan, mention))
+    start = mention.range_start else return slot
+    slot.range_start = start.span.start
+    if start.is_sure and slot.role is :reference(last) {
+      slot.range = @find(excerpt(scan.bytes, start.span)).map(first => Range(first, last.target))
     }
 
-    slots.push(slot)
-  }
-
-  slots
+    slot
+  })
 }
 
 // Returns none for a doubtful number that no section has.
@@ -305,7 +301,7 @@ fn Source.role_of(self, scan: Scan, mention: Mention) -> Role? {
   match (mention.reading, target) {
     (:doubtful, _) => :doubtful(try target, within.map(span => @chapter(scan, span)))
     (_, none) => :dangling
-    (:reference | :range_end, some(id)) => :reference(Reference { target: id })
+    (:reference, some(id)) => :reference(Reference { target: id })
   }
 }
 
