@@ -26,7 +26,7 @@ pub type Role =
   // A reference to a number that no section had.
   | dangling
   // The number of this section, in a place where it may mean something else. It's left as it is.
-  | doubtful(SectionId, Chapter?)
+  | doubtful(SectionId, counted_in: Chapter?)
   // The number in a heading that counts as unnumbered, though it may be a mistyped section's.
   | stray
   // A number that means nothing until it's settled, along with another that has its id.
@@ -37,7 +37,9 @@ pub type Role =
 // How a number came to mean its section: by its wording, by the writer's yes, or by her choice.
 pub type Origin = worded | confirmed | chosen
 
-pub data Reference { target: SectionId, origin: Origin = :worded, chapter: Chapter? = none }
+// The 2 of "section 2 of chapter 1" is `counted_in` the 1. That says how the number is written, so
+// it's a part of the writer's answer, and goes to every place that the answer settles.
+pub data Reference { target: SectionId, origin: Origin = :worded, counted_in: Chapter? = none }
 
 // The 1 of "section 2 of chapter 1" or "section 1.2 of chapter 1", and the section that it means.
 pub data Chapter { id: NumberId, section: SectionId? }
@@ -53,7 +55,7 @@ pub fn Reference.number(self, numbering: Numbering) -> Text? {
 // Whether a reader who meets this number, beside its chapter's if it has one, finds its section.
 pub spec fn Reference.is_written_as(self, number: [u8], numbering: Numbering) -> Bool {
   numbering.written(@target) == number
-    or (@chapter?.section is some(id)
+    or (@counted_in?.section is some(id)
       and numbering.written(id) is some(parent)
       and numbering.written(@target) == parent + "." + number
       and not number.has('.'))
@@ -61,7 +63,7 @@ pub spec fn Reference.is_written_as(self, number: [u8], numbering: Numbering) ->
 
 // Returns the last part of the section's number, while the section is directly in the chapter.
 pub fn Reference.within_chapter(self, numbering: Numbering) -> Text? {
-  parent = try numbering.number(try @chapter?.section)
+  parent = try numbering.number(try @counted_in?.section)
   whole = try numbering.number(@target)
   last = try whole.strip_prefix("{parent}.")
   if last.has('.') { none } else { last }
@@ -101,7 +103,8 @@ pub data Slot {
   range_start: Size? = none,
   range: Range? = none,
   // The chapter that's named beside the number, if its section was inside that when it was read.
-  enclosing: Chapter? = none,
+  // Unlike `counted_in`, it's about this one sentence, and is only for a warning.
+  was_inside: Chapter? = none,
 }
 
 // The sections at a range's two ends now, and those that were at its ends in the original.

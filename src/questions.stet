@@ -8,7 +8,7 @@ import ./warnings { Warning }
 pub type Reply = confirm | point_at(SectionId) | dismiss
 
 // What a warning is about. A doubtful number may mean this section.
-pub type Subject = doubtful(SectionId, Chapter?) | reference | link
+pub type Subject = doubtful(SectionId, counted_in: Chapter?) | reference | link
 
 pub type Question { pub readonly subject: Subject, ids: List<NumberId> }
 
@@ -20,8 +20,8 @@ pub fn about(document: Document, warning: Warning) -> Question? {
 
   slot = document.passage(warning.spot.home).slot_at(warning.spot.offset)
     else panic("these warnings are about a slot")
-  if slot.role is :doubtful(target, chapter) {
-    return Question { subject: :doubtful(target, chapter), ids: [slot.id] }
+  if slot.role is :doubtful(target, counted_in) {
+    return Question { subject: :doubtful(target, counted_in), ids: [slot.id] }
   }
 
   if link_with(document, slot.id) is some(ids) { return Question { subject: :link, ids } }
@@ -66,8 +66,8 @@ pub fn Question.answered(self, reply: Reply, take choices: Choices) -> Choices? 
 
   for id in @ids {
     match (reply, @subject) {
-      (:confirm, :doubtful(target, chapter)) => choices.confirm(id, target, chapter)
-      (:point_at(target), :doubtful(_, chapter)) => choices.point(id, target, chapter)
+      (:confirm, :doubtful(target, counted_in)) => choices.confirm(id, target, counted_in)
+      (:point_at(target), :doubtful(_, counted_in)) => choices.point(id, target, counted_in)
       (:point_at(target), :reference | :link) => choices.point(id, target, none)
       (:dismiss, :doubtful(_, _) | :reference) => choices.dismiss(id)
       (:confirm, :reference | :link) | (:dismiss, :link) => return none

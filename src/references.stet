@@ -11,16 +11,19 @@ pub type Reading =
   // It might be a reference, or it might be a quantity or a part of some other document.
   | doubtful
 
-// In "section 1.2 of chapter 1", the `chapter` of the 1.2 is the 1. In "section 2 of chapter 1" the
-// 2 is also counted within that, and so is doubtful. The 4 of "sections 2 to 4" has a
-// `range_start`.
+// In "section 1.2 of chapter 1", the `chapter` of the 1.2 is the 1. The 4 of "sections 2 to 4" has
+// a `range_start`.
 pub data Mention {
   span: Span,
   line: Size,
   reading: Reading,
   chapter: Span? = none,
-  is_counted: Bool = false,
   range_start: RangeStart? = none,
+}
+
+// Returns the chapter that a number with no dot is counted within, as in "section 2 of chapter 1".
+pub fn Mention.counted_in(self, text: [u8]) -> Span? {
+  if text[@span.start..@span.end].all(byte => byte.is_digit()) { @chapter } else { none }
 }
 
 // The first number of a range. One such as "clauses 2 to 4" isn't sure until an end is answered.
@@ -305,12 +308,12 @@ fn Prose.read_list(self, cue: Cue, members: [Member]) -> List<Mention> {
   var list = List<Mention>()
   for index, member in members {
     word = @words[member.at]
-    is_counted = chapter is not none and @is_whole_number(member.at)
-    is_reference = is_ours and index < first_doubtful and not is_counted
-    reading: Reading = if is_reference { :reference } else { :doubtful }
-    var mention = Mention { span: word.span, line: word.line, reading, chapter, is_counted }
-    if is_reference and member.joint == :range and list[index - 1].reading is :reference {
-      mention.range_start = RangeStart { span: list[index - 1].span, is_sure: true }
+    var mention = Mention { span: word.span, line: word.line, reading: :doubtful, chapter }
+    if is_ours and index < first_doubtful and mention.counted_in(@source) is none {
+      mention.reading = :reference
+      if member.joint == :range and list[index - 1].reading is :reference {
+        mention.range_start = RangeStart { span: list[index - 1].span, is_sure: true }
+      }
     }
 
     list.push(mention)

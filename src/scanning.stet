@@ -10,8 +10,6 @@ type Scan {
   line_breaks: List<Int>,
   tokens: List<Token>,
   mentions: List<Mention>,
-  // For each of those that has a chapter's number beside it, where that is.
-  chapters: Map<Span, Span>,
   links: List<Hyperlink>,
   named_links: List<NamedLink>,
   // Those of both kinds that stay within the text.
@@ -71,7 +69,7 @@ fn Source.scanned(
     slots.retain(slot => start + slot.span.start >= marks.span.start)
   }
 
-  for edit slot in slots { slot.enclosing = @enclosing(scan, slot) }
+  @mark_those_inside(scan, edit slots)
   Passage {
     bytes: copy bytes,
     first_line,
@@ -108,7 +106,6 @@ fn Source.scan(self, bytes: [u8], start: Size, first_line: Size) -> Scan {
     line_breaks: plain.find_all_bytes("\n"),
     bytes: plain,
     tokens: all_tokens,
-    chapters: Map.of_pairs(mentions.filter_map(mention => (mention.span, try mention.chapter))),
     mentions,
     links,
     named_links,
@@ -296,10 +293,10 @@ fn Source.slots_of(self, scan: Scan, mentions: [Mention]) -> List<Slot> {
 fn Source.role_of(self, scan: Scan, mention: Mention) -> Role? {
   bytes = scan.bytes
   number = excerpt(bytes, mention.span)
-  within = if mention.is_counted { mention.chapter } else { none }
-  target = @find_in_chapter(bytes, number, within) else @find(number)
+  counted_in = mention.counted_in(bytes)
+  target = @find_in_chapter(bytes, number, counted_in) else @find(number)
   match (mention.reading, target) {
-    (:doubtful, _) => :doubtful(try target, within.map(span => @chapter(scan, span)))
+    (:doubtful, _) => :doubtful(try target, counted_in.map(span => @chapter(scan, span)))
     (_, none) => :dangling
     (:reference, some(id)) => :reference(Reference { target: id })
   }
@@ -309,10 +306,19 @@ fn Source.chapter(self, scan: Scan, number: Span) -> Chapter {
   Chapter { id: scan.id_of(number), section: @find(excerpt(scan.bytes, number)) }
 }
 
-// It goes by the words around the number, even if that's in a link's label or name.
-fn Source.enclosing(self, scan: Scan, slot: Slot) -> Chapter? {
-  chapter = @chapter(scan, try scan.chapters.get(slot.span))
-  if @numbering.is_inside(try slot.role.section(), try chapter.section) { chapter } else { none }
+// Sets each slot's `was_inside`. That goes by the sentence, even in a link's label or name.
+fn Source.mark_those_inside(self, scan: Scan, edit slots: List<Slot>) {
+  for mention in scan.mentions {
+    chapter = @chapter(scan, mention.chapter else continue)
+    at = slots.partition_point(slot => slot.span.start < mention.span.start)
+    edit slot = slots.get(at) else continue
+    if slot.span == mention.span
+        and slot.role.section() is some(id)
+        and chapter.section is some(outer)
+        and @numbering.is_inside(id, outer) {
+      slot.was_inside = chapter
+    }
+  }
 }
 
 fn Source.find_in_chapter(self, bytes: [u8], number: Str, chapter: Span?) -> SectionId? {

@@ -36,15 +36,15 @@ pub spec fn Choices.differs_only_in(self, before: Choices, ids: [NumberId]) -> B
 }
 
 // Takes a doubtful number for a reference to the section that it may mean.
-pub fn Choices.confirm(edit self, id: NumberId, target: SectionId, chapter: Chapter?) {
-  @answers[id] = :means(Reference { target, origin: :confirmed, chapter }, target)
+pub fn Choices.confirm(edit self, id: NumberId, target: SectionId, counted_in: Chapter?) {
+  @answers[id] = :means(Reference { target, origin: :confirmed, counted_in }, target)
 }
 
-pub fn Choices.point(edit self, id: NumberId, target: SectionId, chapter: Chapter?) {
+pub fn Choices.point(edit self, id: NumberId, target: SectionId, counted_in: Chapter?) {
   @answers[id] = match @answers.get(id) {
     some(:means(earlier, first_target)) =>
       :means(Reference { ..earlier, target, origin: :chosen }, first_target)
-    else => :means(Reference { target, origin: :chosen, chapter }, target)
+    else => :means(Reference { target, origin: :chosen, counted_in }, target)
   }
 }
 
@@ -172,7 +172,7 @@ fn Choices.passage(self, passage: Passage, sections: [Section], has_suffixes: Bo
       ..slot,
       role: @role(slot.id, slot.role),
       range: @range(slot, passage),
-      enclosing: slot.enclosing.map(chapter => @chapter(chapter)),
+      was_inside: slot.was_inside.map(chapter => @chapter(chapter)),
     }
   })
 
@@ -283,7 +283,7 @@ fn Choices.role(self, id: NumberId, was: Role) -> Role {
 // what it refers to by its wording, if that's sure.
 fn Choices.meaning(self, id: NumberId, worded: Reference?) -> Reference? {
   reference = try @followed(id, worded)
-  Reference { ..reference, chapter: reference.chapter.map(chapter => @chapter(chapter)) }
+  Reference { ..reference, counted_in: reference.counted_in.map(chapter => @chapter(chapter)) }
 }
 
 fn Choices.followed(self, id: NumberId, worded: Reference?) -> Reference? {

@@ -92,8 +92,8 @@ fn left_chapters(document: Document, numbering: Numbering) -> List<Warning> {
     every slot in document.passage(home).slots {
       if not is_deleted(home, numbering)
           and slot.role is :reference(reference)
-          and reference.chapter is none
-          and slot.enclosing?.section is some(chapter)
+          and reference.counted_in is none
+          and slot.was_inside?.section is some(chapter)
           and numbering.written(reference.target) is some(number)
           and numbering.written(chapter) is some(lead)
           and not number.starts_with(lead + ".") {
@@ -111,12 +111,12 @@ fn left_chapters(document: Document, numbering: Numbering) -> List<Warning> {
 }
 
 fn left_chapter(home: Home, slot: Slot, document: Document, numbering: Numbering) -> Warning? {
-  chapter = try slot.enclosing?.section
+  chapter = try slot.was_inside?.section
   spot = Spot { home, line: slot.line, offset: slot.span.start }
 
-  // A number that's written whole has a warning for that, as has a doubtful one that's out of date.
+  // A counted number gets :written_whole instead, and a stale doubtful one gets :left_alone.
   id = match slot.role {
-    :reference(reference) if reference.chapter is none => reference.target
+    :reference(reference) if reference.counted_in is none => reference.target
     :doubtful(meant, _) if has_number_meant(meant, spot, document, numbering) => meant
     else => return none
   }
@@ -168,7 +168,7 @@ fn left_by_choices(document: Document, numbering: Numbering) -> List<Warning> {
       spot = Spot { home, line: slot.line, offset: slot.span.start }
       if held.has(slot.id) {
         found.push(Warning { spot, problem: :name_clash(reference.target) })
-      } else if reference.chapter is not none and reference.within_chapter(numbering) is none {
+      } else if reference.counted_in is not none and reference.within_chapter(numbering) is none {
         found.push(Warning { spot, problem: :written_whole(reference.target) })
       }
     }
