@@ -1,12 +1,11 @@
 // The state of the interface, and what each command does to it. It knows nothing of the screen.
 import unicode
-import ./editor { Editor }
+import ./editor { Editor, Version }
 import ./folding { Folds }
-import ./outline { Outline, Side, Step }
+import ./outline { Side, Step }
 import ./questions { Reply, Subject }
 import ./saving { Obstacle, Written }
-import ./settling { Choices }
-import ./titles { Refusal, Titles }
+import ./titles { Refusal }
 import ./warnings { Warning }
 import ./wording
 
@@ -43,30 +42,17 @@ pub type App {
   // The interface sets this, and main does the saving.
   pub save_request: SaveRequest? = none,
   pub written: Written = Written.new(),
-  // The outline, the titles and the choices that were last saved, or else the first ones.
-  saved: Frozen<Outline>,
-  saved_titles: Frozen<Titles>,
-  saved_choices: Frozen<Choices>,
+  // What was last saved, or else what was opened.
+  saved: Version,
   // What was still wrong at the last save. It's printed at the end, as a list of things to mend.
   pub readonly saved_warnings: Frozen<List<Text>>,
 }
 
 pub fn App.new(file_name: Str, take editor: Editor) -> App {
-  App {
-    file_name,
-    saved: editor.outline,
-    saved_titles: editor.titles,
-    saved_choices: editor.choices,
-    saved_warnings: Frozen.of([]),
-    editor,
-  }
+  App { file_name, saved: editor.version(), saved_warnings: Frozen.of([]), editor }
 }
 
-pub fn App.has_unsaved_changes(self) -> Bool {
-  @editor.outline.entries != @saved.entries
-    or @editor.titles != @saved_titles
-    or @editor.choices != @saved_choices
-}
+pub fn App.has_unsaved_changes(self) -> Bool { @editor.version().differs_from(@saved) }
 
 table refusal(step: Step) -> Str {
   :up      => "There's no earlier place for it at this level."
@@ -199,9 +185,7 @@ fn App.selected_number(self) -> Text {
 }
 
 pub fn App.mark_saved(edit self) {
-  @saved = @editor.outline
-  @saved_titles = @editor.titles
-  @saved_choices = @editor.choices
+  @saved = @editor.version()
   @saved_warnings = Frozen.of(@editor.warnings.value.map(warning => {
     "{wording.warning(@editor, warning)}\n    {wording.quote(@editor.document.value, warning.spot)}"
   }))

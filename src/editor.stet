@@ -13,13 +13,19 @@ import ./terms { Term }
 import ./titles { Refusal, Titles }
 import ./warnings { Warning }
 
-type Version {
+// All that the writer can change, and where she was. Undo goes back to one, and a save writes one.
+pub type Version {
   outline: Frozen<Outline>,
   titles: Frozen<Titles>,
   choices: Frozen<Choices>,
   selected: Size,
 }
   claim @selected < @outline.entries.size
+
+// Selecting another section isn't a change.
+pub fn Version.differs_from(self, other: Version) -> Bool {
+  @outline.entries != other.outline.entries or @titles != other.titles or @choices != other.choices
+}
 
 pub type Editor {
   original: Frozen<Document>,
@@ -277,7 +283,7 @@ pub fn Editor.redo(edit self) -> Bool {
   true
 }
 
-fn Editor.version(self) -> Version {
+pub fn Editor.version(self) -> Version {
   Version { outline: @outline, titles: @titles, choices: @choices, selected: @selected }
 }
 
