@@ -32,7 +32,7 @@ pub type Index {
   pub readonly anchors: List<Anchor> = [],
   by_key: Map<Text, List<Size>> = Map(),
   // The numbers in the titles of numbered headings, by where those titles are in the file.
-  in_titles: Map<Size, List<Number>> = Map(),
+  in_heading_titles: Map<Size, List<Number>> = Map(),
   // What the address of a link within the text may begin with.
   prefixes: List<Text>,
 }
@@ -57,7 +57,7 @@ pub fn Index.add(edit self, home: Home, words: [u8], heading_slots: [Slot]) {
 pub fn Index.add_title(edit self, words: Passage, offset: Size, position: Size) {
   if not words.slots.any(slot => slot.span.start >= offset) { return }
   title = List.filled(offset, u8(' ')) + words.bytes[offset..]
-  @in_titles[position] = Anchor(:front, title, words.slots).numbers
+  @in_heading_titles[position] = Anchor(:front, title, words.slots).numbers
 }
 
 // `headings` has the words of each heading that has a new title.
@@ -103,11 +103,13 @@ pub fn Anchor.section(self) -> SectionId? {
   if @numbers.first()?.role is some(:heading_number(id)) { id } else { none }
 }
 
-fn Anchor.is_settled(self) -> Bool {
+fn Anchor.has_title_or_choice(self) -> Bool {
   @age is not :original or @numbers.any(number => number.role.is_settled())
 }
 
-pub fn Index.has_settled_heading(self) -> Bool { @anchors.any(anchor => anchor.is_settled()) }
+pub fn Index.has_title_or_choice(self) -> Bool {
+  @anchors.any(anchor => anchor.has_title_or_choice())
+}
 
 fn Index.push(edit self, take anchor: Anchor) {
   @by_key.get_or_insert(anchor.key, []).push(@anchors.size)
@@ -188,14 +190,14 @@ pub fn Index.repeats(self, numbering: Numbering) -> List<Size?> {
 // right.
 pub fn Index.recounts(self, numbering: Numbering) -> Map<Size, Size> {
   var recounts = Map<Size, Size>()
-  if not @has_settled_heading() { return recounts }
+  if not @has_title_or_choice() { return recounts }
 
   repeats = @repeats(numbering)
   var old_keys = Set<Text>(), new_keys = Set<List<u8>>()
   for at, anchor in @anchors {
     if anchor.age is :replaced {
       old_keys.add(anchor.key)
-    } else if anchor.is_settled() and repeats[at] is not none {
+    } else if anchor.has_title_or_choice() and repeats[at] is not none {
       old_keys.add(anchor.key)
       new_keys.add(anchor.renumbered(numbering))
     }
@@ -248,7 +250,8 @@ pub fn key(text: [u8]) -> Text {
 }
 
 fn key_tokens(text: [u8]) -> List<Token> {
-  tokens.split(text, 0).filter(token => token.kind is :word | :number and not token.is_in_title)
+  tokens.split(text, 0)
+    .filter(token => token.kind is :word | :number and not token.is_in_link_title)
 }
 
 // Returns a heading's text with spaces in place of its HTML tags, comments and entities, which most
@@ -278,7 +281,9 @@ fn html_size(text: [u8]) -> Size? {
 }
 
 // Returns the numbers in the title that's at this position in the file.
-pub fn Index.numbers_in_title(self, position: Size) -> [Number] { @in_titles.get(position) else [] }
+pub fn Index.numbers_in_title(self, position: Size) -> [Number] {
+  @in_heading_titles.get(position) else []
+}
 
 // Returns the words in a link to a section that was deleted in an earlier session, or else nothing.
 pub fn lost_title(fragment: [u8]) -> Text {

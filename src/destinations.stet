@@ -9,21 +9,21 @@ import ./outline { Outline, SectionId }
 import ./rewrite
 import ./slugs
 
-// A passage, and how many of its headings have begun.
-type Place = (Home, Size)
+// Where a link takes a reader: a passage, and how many of its headings have begun.
+type Landing = (Home, Size)
 
 // Every place that a renderer might take a link to.
-data Destination { address: Text, places: List<Place>, is_by_id: Bool, is_by_anchor: Bool }
+data Destination { address: Text, landings: List<Landing>, is_by_id: Bool, is_by_anchor: Bool }
 
 // A link is known by its passage, and by how many come before it there.
 pub type Destinations { by_link: Map<(Home, Size), Destination> }
 
 // What the saved text's links can name.
 type Targets {
-  ids: Map<List<u8>, List<Place>> = Map(),
-  anchors: Map<List<u8>, Place> = Map(),
+  ids: Map<List<u8>, List<Landing>> = Map(),
+  anchors: Map<List<u8>, Landing> = Map(),
   repeats: Map<Text, Size> = Map(),
-  titles: Map<Text, List<Place>> = Map(),
+  titles: Map<Text, List<Landing>> = Map(),
 }
 
 // It leaves out the links in the heading of the section that's being retitled.
@@ -54,34 +54,34 @@ pub fn Destinations.new(document: Document, outline: Outline, retitled: SectionI
   }
 }
 
-fn Targets.add_heading(edit self, text: [u8], heading: Heading, place: Place) {
+fn Targets.add_heading(edit self, text: [u8], heading: Heading, landing: Landing) {
   slug = slugs.of_heading(text[heading.marks.end..heading.title.end])
   edit earlier = @repeats.get_or_insert(slug, 0)
   anchor = if earlier == 0 { slug } else { "{slug}-{earlier}" }
   earlier += 1
-  @anchors[anchor.bytes.percent_decode_lenient()] = place
+  @anchors[anchor.bytes.percent_decode_lenient()] = landing
   if heading.number is none { return }
 
   title = text[heading.title.start..heading.title.end]
   for key in [anchors.key(title), anchors.key(slugs.of_heading(title).percent_decode_lenient())] {
-    if not key.is_empty() { @titles.get_or_insert(key, []).push_unique(place) }
+    if not key.is_empty() { @titles.get_or_insert(key, []).push_unique(landing) }
   }
 }
 
 fn Targets.find(self, address: Str, fragment: [u8]) -> Destination {
-  var places: List<Place> = @ids.get(fragment) else []
+  var landings: List<Landing> = @ids.get(fragment) else []
   anchored = @anchors.get(fragment)
-  is_by_anchor = places.is_empty() and anchored is not none
-  if anchored is some(place) { places.push(place) }
-  if places.is_empty() { places = @titles.get(anchors.key(fragment)) else [] }
-  Destination { address, places, is_by_id: @ids.has(fragment), is_by_anchor }
+  is_by_anchor = landings.is_empty() and anchored is not none
+  if anchored is some(landing) { landings.push(landing) }
+  if landings.is_empty() { landings = @titles.get(anchors.key(fragment)) else [] }
+  Destination { address, landings, is_by_id: @ids.has(fragment), is_by_anchor }
 }
 
 // Returns the address of a link that will lead nowhere, or may lead elsewhere. Those in `broken`
 // have a warning already, and lead somewhere only by chance.
 pub fn Destinations.lost_in(self, later: Destinations, broken: Set<Text>) -> Text? {
   for link, was in @by_link {
-    if was.places.is_empty() or broken.has(was.address) { continue }
+    if was.landings.is_empty() or broken.has(was.address) { continue }
     now = later.by_link.get(link) else return was.address
 
     // A link to an id keeps its address, so the next move would part it from an anchor like that.
@@ -89,7 +89,7 @@ pub fn Destinations.lost_in(self, later: Destinations, broken: Set<Text>) -> Tex
 
     // Recounting a -1 may bring a link back to a heading that it was missing.
     if was.is_by_anchor and now.is_by_anchor { continue }
-    if now.places.is_empty() or not now.places.all(place => was.places.has(place)) {
+    if now.landings.is_empty() or not now.landings.all(landing => was.landings.has(landing)) {
       return was.address
     }
   }

@@ -42,9 +42,8 @@ pub data Document {
   chapter_marks: Size,
   first_chapter: Size,
   index: anchors.Index,
-  // Whether the writer has settled or retitled anything. Until then, nothing has to be searched
-  // for it.
-  is_settled: Bool = false,
+  // Until the writer has entered a title or made a choice, nothing has to be searched for those.
+  has_titles_or_choices: Bool = false,
 }
   where sections.size > 0
     and sections[0].level == 1

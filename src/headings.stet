@@ -9,7 +9,7 @@ import ./rewrite
 import ./tokens
 
 // Where a slot ends in the section's passage, and where what's written in it is in the line.
-type Place { passage_end: Size, written: Span }
+type WrittenSlot { passage_end: Size, written: Span }
 
 pub type WrittenHeading {
   pub readonly id: SectionId,
@@ -17,7 +17,7 @@ pub type WrittenHeading {
   // It runs from the last of the marks to the end of the title.
   line: List<u8>,
   pub readonly title_start: Size,
-  places: List<Place>,
+  slots: List<WrittenSlot>,
 }
 
 pub fn WrittenHeading.new(document: Document, outline: Outline, id: SectionId) -> WrittenHeading {
@@ -25,7 +25,8 @@ pub fn WrittenHeading.new(document: Document, outline: Outline, id: SectionId) -
 
   section = document.sections[id]
   (marks, words) = (section.passage.slots[0], section.title_words())
-  var line = List<u8>(), places = List<Place>(), done = marks.span.end - 1, title_start: Size = 0
+  var line = List<u8>(), slots = List<WrittenSlot>()
+  var done = marks.span.end - 1, title_start: Size = 0
   for (span, filling) in rewrite.fillings(document, outline, section.passage, Span {
     start: marks.span.end,
     end: words.end,
@@ -33,13 +34,13 @@ pub fn WrittenHeading.new(document: Document, outline: Outline, id: SectionId) -
     line.extend(section.passage.bytes[done..span.start])
     written = Span { start: line.size, end: line.size + filling.size }
     line.extend(filling)
-    places.push(Place { passage_end: span.end, written })
+    slots.push(WrittenSlot { passage_end: span.end, written })
     if span.end <= words.start { title_start = written.end + words.start - span.end }
     done = span.end
   }
 
   line.extend(section.passage.bytes[done..words.end])
-  WrittenHeading { id, line_number: marks.line, line, title_start, places }
+  WrittenHeading { id, line_number: marks.line, line, title_start, slots }
 }
 
 // A title that isn't UTF-8 is read as Latin-1, so that each byte comes back as it was.
@@ -64,13 +65,13 @@ pub fn WrittenHeading.kept_by(self, line: [u8]) -> (Size, Size) {
     end = min(end, piece.0.start)
   }
 
-  wholes = before.map(((span, _)) => span) + @places.map(place => place.written)
+  wholes = before.map(((span, _)) => span) + @slots.map(slot => slot.written)
   for span in reverse wholes.sorted_by(span => span.start) {
     if span.has(end) { end = span.start }
   }
 
   end = max(end, @title_start)
-  last = @places.last_where(place => place.written.end <= end)
+  last = @slots.last_where(slot => slot.written.end <= end)
     else panic("the heading's number comes before its title")
   (last.passage_end + end - last.written.end, end)
 }

@@ -101,14 +101,18 @@ type Member { at: Size, joint: Joint? }
 
 // Links' titles are read apart, so that they don't interrupt the sentences around them.
 pub fn find(text: [u8], all_tokens: [Token]) -> List<Mention> {
-  mentions_in(text, all_tokens, in_titles: false) + mentions_in(text, all_tokens, in_titles: true)
+  mentions_in(text, all_tokens, in_link_titles: false)
+    + mentions_in(text, all_tokens, in_link_titles: true)
 }
 
-fn mentions_in(text: [u8], all_tokens: [Token], in_titles: Bool) -> List<Mention> {
+fn mentions_in(text: [u8], all_tokens: [Token], in_link_titles: Bool) -> List<Mention> {
   prose = Prose {
     source: text,
     words: all_tokens.filter_map(token => {
-      if token.kind is :bold | :link_target or token.is_in_title != in_titles { return none }
+      if token.kind is :bold | :link_target or token.is_in_link_title != in_link_titles {
+        return none
+      }
+
       Word { kind: token.kind, text: token.folded(text), span: token.span, line: token.line }
     }),
   }
@@ -361,7 +365,7 @@ fn Prose.chapter_at(self, number: Int) -> Span? {
 // How many of a list's numbers are sections. In "under section 2, 5 people", only one is.
 fn Prose.sure_count(self, cue: Cue, members: [Member]) -> Size {
   first_other = members.find_where(member => {
-    @is_in_figure(member.at)
+    @begins_longer_number(member.at)
       or @is_in_name(member.at)
       or @is_bracketed(member.at)
       or (member.joint is not none and @begins_item(member.at, is_awaited: cue is :plural))
@@ -392,8 +396,8 @@ fn Prose.stands_alone(self, number: Size) -> Bool {
   next.is_empty() or followers.has(next)
 }
 
-// Whether this number begins a longer figure, such as 1,000 or the date 2027-01-06.
-fn Prose.is_in_figure(self, number: Size) -> Bool {
+// The 1 of 1,000 does, and so does the 2027 of 2027-01-06.
+fn Prose.begins_longer_number(self, number: Size) -> Bool {
   if not @is_number(number + 2) or not @touches_next(number + 1) { return false }
   match @text(number + 1) {
     "," => @text(number + 2).size == 3 and not @text(number + 2).has('.')

@@ -30,7 +30,7 @@ spec fn is_in_use(numbering: Numbering, number: [u8]) -> Bool {
 
 fn Writer.new(document: Document, outline: Outline) -> Writer {
   claim identical(result.numbering, Numbering.new(outline, document.first_chapter))
-  claim document.is_settled or result.held.is_empty()
+  claim document.has_titles_or_choices or result.held.is_empty()
 
   numbering = Numbering.new(outline, document.first_chapter)
   var taken = Set<Text>()
@@ -44,7 +44,7 @@ fn Writer.new(document: Document, outline: Outline) -> Writer {
   }
 
   var writer = Writer { numbering, taken }
-  if not document.is_settled { return writer }
+  if not document.has_titles_or_choices { return writer }
   writer.recounts = document.index.recounts(writer.numbering)
   writer.held = clashes.find(document, writer.numbering)
   if has_new_addresses(document) { writer.slugs = writer.all_slugs(document, outline) }

@@ -91,7 +91,7 @@ pub fn Choices.applied_to(self, original: Frozen<Document>) -> Frozen<Document> 
   }
 
   index = original.index.with_roles(number => @role(number.id, number.role))
-  has_suffixes = index.has_settled_heading()
+  has_suffixes = index.has_title_or_choice()
   Frozen.of(Document {
     ..original.value,
     front: @passage(original.front, original.sections, has_suffixes),
@@ -101,7 +101,7 @@ pub fn Choices.applied_to(self, original: Frozen<Document>) -> Frozen<Document> 
     }),
     back: @passage(original.back, original.sections, has_suffixes),
     index,
-    is_settled: true,
+    has_titles_or_choices: true,
   })
 }
 

@@ -21,7 +21,7 @@ pub type Kind =
   // The end of a paragraph, a heading or an item of a list.
   | boundary
 
-pub data Token { kind: Kind, span: Span, line: Size, is_in_title: Bool = false }
+pub data Token { kind: Kind, span: Span, line: Size, is_in_link_title: Bool = false }
 
 pub fn split(text: [u8], first_line: Size) -> List<Token> {
   links = hyperlinks.find(text)
@@ -37,16 +37,16 @@ pub fn split(text: [u8], first_line: Size) -> List<Token> {
     end = start + line.size
     while start < end {
       while links.get(next_link) is some(link) and link.target.end <= start { next_link += 1 }
-      is_in_title = links.get(next_link)?.title is some(title) and title.has(start)
+      is_in_link_title = links.get(next_link)?.title is some(title) and title.has(start)
       (kind, after) = match links.get(next_link) {
-        some(link) if link.target.has(start) and not is_in_title =>
+        some(link) if link.target.has(start) and not is_in_link_title =>
           (some(Kind.link_target), min(end, target_piece_end(link, start)))
         else => next_piece(text[..end], start)
       }
 
       if kind is some(found) {
         span = Span { start, end: after }
-        tokens.push(Token { kind: found, span, line: line_number, is_in_title })
+        tokens.push(Token { kind: found, span, line: line_number, is_in_link_title })
       }
 
       start = after

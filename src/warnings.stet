@@ -82,7 +82,10 @@ pub fn find(document: Document, links: [Link], numbering: Numbering) -> List<War
 
   warnings.append(left_chapters(document, numbering))
   warnings.append(shared_anchors(document, numbering))
-  if document.is_settled { warnings.append(left_by_choices(document, numbering)) }
+  if document.has_titles_or_choices {
+    warnings.append(left_by_titles_or_choices(document, numbering))
+  }
+
   warnings
 }
 
@@ -153,8 +156,8 @@ fn shared_anchors(document: Document, numbering: Numbering) -> List<Warning> {
   found
 }
 
-// Finds the words that no longer fit a number or a link that the writer has settled.
-fn left_by_choices(document: Document, numbering: Numbering) -> List<Warning> {
+// Finds the words that no longer fit a number or a link, after the writer's choices and titles.
+fn left_by_titles_or_choices(document: Document, numbering: Numbering) -> List<Warning> {
   claim every warning in result { not is_deleted(warning.spot.home, numbering) }
 
   held = clashes.find(document, numbering)
