@@ -13,7 +13,7 @@ import ./passage {
 }
 import ./references { Mention }
 import ./respelling { with_nbsp, with_stars }
-import ./sections { Figure, NumberedHeading, normalize }
+import ./sections { DateOrQuantity, NumberedHeading, normalize }
 import ./splicing
 import ./tokens { Token, broken_mark }
 
@@ -27,10 +27,13 @@ pub data Section {
   marks: Size,
   // Its heading and its own text, without its subsections.
   passage: Passage,
-  // Unnumbered headings in that text that aren't below its own, such as "# Part II".
-  loose_headings: List<Spot>,
+  loose_headings: List<LooseHeading>,
   retitling: Retitling? = none,
 }
+
+// An unnumbered heading in a section's text that isn't below the section's own, such as "# Part
+// II".
+pub data LooseHeading { spot: Spot, has_quantity: Bool }
 
 pub data Document {
   // What comes before the first section, such as a title and a preface. It stays there.
@@ -88,7 +91,7 @@ pub fn Document.read(text: [u8], file_name: Str? = none) -> Document {
     text,
     structure,
     numbered: found.headings,
-    figures: found.figures,
+    dates_and_quantities: found.dates_and_quantities,
     back_start,
     names: Names(text, structure),
     ids: ids_by_number(text, found.headings),
@@ -206,7 +209,7 @@ type Source {
   text: [u8],
   structure: read Structure,
   numbered: [NumberedHeading],
-  figures: [Figure],
+  dates_and_quantities: [DateOrQuantity],
   back_start: Size,
   names: Names,
   ids: Map<Text, SectionId>,
@@ -252,15 +255,16 @@ fn Source.section(self, id: SectionId, numbered: NumberedHeading, end: Size) -> 
     Slot { span: heading.marks, line: heading.line, role: :marks },
     Slot { span: numbered.number, line: heading.line, role: :heading_number(id) },
   ]
-  var loose_headings = List<Spot>()
+  var loose_headings = List<LooseHeading>()
   for inner in @headings_in(Span { start: heading.title.end, end }) {
     if inner.marks.size() > heading.marks.size() {
       slots.push(Slot { span: inner.marks, line: inner.line, role: :marks })
     } else {
-      loose_headings.push(Spot {
-        home: :section(id),
-        line: inner.line,
-        offset: inner.marks.start - heading.start,
+      offset = inner.marks.start - heading.start
+      loose_headings.push(LooseHeading {
+        spot: Spot { home: :section(id), line: inner.line, offset },
+        has_quantity: inner.number is some(number)
+          and @dates_and_quantities_in(number).any(found => not found.is_date),
       })
     }
   }
@@ -279,4 +283,10 @@ fn Source.headings_in(self, span: Span) -> [Heading] {
   first = @structure.headings.partition_point(heading => heading.start < span.start)
   end = @structure.headings.partition_point(heading => heading.start < span.end)
   @structure.headings[first..end]
+}
+
+fn Source.dates_and_quantities_in(self, span: Span) -> [DateOrQuantity] {
+  first = @dates_and_quantities.partition_point(number => number.span.start < span.start)
+  end = @dates_and_quantities.partition_point(number => number.span.start < span.end)
+  @dates_and_quantities[first..end]
 }

@@ -19,8 +19,8 @@ pub type Kind =
   | dangling
   // A link to this name, which nothing has. Its target is the passage that it's in, too.
   | unknown_name(Text)
-  // A heading's number that isn't taken for a section's. Its target is its own passage.
-  | stray
+  // A quantity that begins a heading. Its target is its own passage.
+  | heading_quantity
 
 // `is_chosen` means that the writer chose its target. The 4 of "sections 2 to 4" has a `range`.
 // `is_new` is for a term's use that depends on its target only because of a new title.
@@ -71,6 +71,7 @@ spec fn lists_all(links: [Link], home: Home, slots: [Slot]) -> Bool {
   every slot in slots {
     slot.role is :marks
         | :heading_number(_)
+        | :heading_date
         | :plain
         | :dismissed
         | :echo(_, _)
@@ -101,6 +102,7 @@ spec fn stands_for(link: Link, home: Home, slot: Slot) -> Bool {
   match slot.role {
     :marks
       | :heading_number(_)
+      | :heading_date
       | :plain
       | :dismissed
       | :echo(_, _)
@@ -110,7 +112,7 @@ spec fn stands_for(link: Link, home: Home, slot: Slot) -> Bool {
       link.kind is :reference and link.target == :section(own.target)
     :doubtful(id, _) => link.kind is :doubtful and link.target == :section(id)
     :dangling => link.kind is :dangling
-    :stray => link.kind is :stray
+    :heading_quantity => link.kind is :heading_quantity
   }
 }
 
@@ -122,6 +124,7 @@ fn in_slots(home: Home, slots: [Slot]) -> List<Link> {
     invariant every done in slots[..at] {
       done.role is :marks
           | :heading_number(_)
+          | :heading_date
           | :plain
           | :dismissed
           | :echo(_, _)
@@ -228,6 +231,7 @@ fn link_at(spot: Spot, slot: Slot) -> Link? {
   match slot.role {
     :marks
       | :heading_number(_)
+      | :heading_date
       | :plain
       | :dismissed
       | :echo(_, _)
@@ -242,7 +246,7 @@ fn link_at(spot: Spot, slot: Slot) -> Link? {
     }
     :doubtful(id, _) => Link { spot, kind: :doubtful, target: :section(id), range }
     :dangling => Link { spot, kind: :dangling, target: spot.home, range }
-    :stray => Link { spot, kind: :stray, target: spot.home, range }
+    :heading_quantity => Link { spot, kind: :heading_quantity, target: spot.home, range }
   }
 }
 

@@ -27,8 +27,10 @@ pub type Role =
   | dangling
   // The number of this section, in a place where it may mean something else. It's left as it is.
   | doubtful(SectionId, counted_in: Chapter?)
-  // The number in a heading that counts as unnumbered, though it may be a mistyped section's.
-  | stray
+  // The number that begins a heading that counts as unnumbered. A quantity gets a warning, since it
+  // may be a mistyped section's number. No answer is about either.
+  | heading_date
+  | heading_quantity
   // A number that means nothing until it's settled, along with another that has its id.
   | plain
   // A number that the writer has said isn't her section's.

@@ -76,9 +76,9 @@ pub fn Section.retitled(
       @passage,
       Span { start: words.end, end: @passage.bytes.size },
     ),
-    loose_headings: @loose_headings.map(spot => Spot {
-      ..spot,
-      offset: spot.offset - words.end + end,
+    loose_headings: @loose_headings.map(loose => LooseHeading {
+      ..loose,
+      spot: Spot { ..loose.spot, offset: loose.spot.offset - words.end + end },
     }),
     retitling: Retitling {
       old_title: @old_title(),
@@ -112,7 +112,7 @@ pub fn Document.read_typed(
     text,
     structure,
     numbered: found.headings,
-    figures: found.figures,
+    dates_and_quantities: found.dates_and_quantities,
     back_start: text.size - @back.bytes.size,
     names: Names(text, structure),
     ids,

@@ -226,7 +226,15 @@ fn Writer.filling(self, role: Role, number_id: NumberId, was: [u8], added_marks:
     result == if is_in_use(@numbering, normalize(was.utf8_lossy())) { broken } else { was }
   }
 
-  claim if role is :doubtful(_, _) | :stray | :plain | :dismissed | :echo(_, _) { result == was }
+  claim if role is :doubtful(_, _)
+      | :heading_date
+      | :heading_quantity
+      | :plain
+      | :dismissed
+      | :echo(_, _) {
+    result == was
+  }
+
   claim if role is :marks and was.size + added_marks >= 1 {
     result == repeated_byte('#', min(was.size + added_marks, 6))
   }
@@ -250,7 +258,7 @@ fn Writer.filling(self, role: Role, number_id: NumberId, was: [u8], added_marks:
     :suffix(anchor) => suffix(@recounts.get(anchor) else return was).into_bytes()
     // It pointed nowhere, so it mustn't start to point at a section that has taken its number.
     :dangling => if @taken.has(normalize(was.utf8_lossy())) { marked(was) } else { was }
-    :doubtful(_, _) | :stray | :plain | :dismissed | :echo(_, _) => was
+    :doubtful(_, _) | :heading_date | :heading_quantity | :plain | :dismissed | :echo(_, _) => was
   }
 }
 

@@ -118,22 +118,17 @@ fn Source.scan(self, bytes: [u8], start: Size, first_line: Size) -> Scan {
 // The spans of `heading_slots` count from the start of the file.
 fn Source.slots_in_headings(self, scan: Scan, heading_slots: [Slot]) -> List<Slot> {
   whole = Span { start: scan.start, end: scan.start + scan.bytes.size }
-  (heading_slots + @figure_slots(whole)).map(slot => Slot {
+
+  // These keep the 1.5 of "### Section 1.5" from being read as a reference.
+  set_aside = @dates_and_quantities_in(whole).map(number => Slot {
+    span: number.span,
+    line: number.line,
+    role: if number.is_date { :heading_date } else { :heading_quantity },
+  })
+
+  (heading_slots + set_aside).map(slot => Slot {
     ..slot,
     span: Span { start: slot.span.start - scan.start, end: slot.span.end - scan.start },
-  })
-}
-
-// These keep the 1.5 of "### Section 1.5" from being read as a reference. No answer is about them.
-fn Source.figure_slots(self, span: Span) -> List<Slot> {
-  first = @figures.partition_point(figure => figure.span.start < span.start)
-  end = @figures.partition_point(figure => figure.span.start < span.end)
-  @figures[first..end].map(figure => {
-    Slot {
-      span: figure.span,
-      line: figure.line,
-      role: if figure.is_date { :plain } else { :stray },
-    }
   })
 }
 

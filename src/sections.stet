@@ -12,13 +12,13 @@ pub data NumberedHeading {
   level: Size,
 }
 
-// A dotted number that begins a heading and isn't a section's. Unless it's a date, it may be a
-// quantity or a mistyped section's number.
-pub data Figure { span: Span, line: Size, is_date: Bool }
+// A dotted number that begins a heading and isn't a section's. What's taken for a quantity may be a
+// mistyped section's number.
+pub data DateOrQuantity { span: Span, line: Size, is_date: Bool }
 
 pub data Sections {
   headings: List<NumberedHeading>,
-  figures: List<Figure>,
+  dates_and_quantities: List<DateOrQuantity>,
   // How many marks a chapter's heading has.
   chapter_marks: Size,
   // The lowest number of any chapter, which is where numbering starts.
@@ -40,12 +40,13 @@ pub fn normalize(number: Str) -> Text {
 
 // Returns none if there's no numbered section.
 pub fn find(text: [u8], all_headings: [Heading]) -> Sections? {
-  // A figure has no say in which marks are the chapters', but it takes a first reading to know one.
+  // Dates and quantities have no say in which marks are the chapters', but it takes a first reading
+  // to know them.
   guess = try find_chapter_marks(text, all_headings)
-  figure_lines = Set.of(sort_out(text, all_headings, guess).1.map(figure => figure.line))
+  set_aside = Set.of(sort_out(text, all_headings, guess).1.map(number => number.line))
   chapter_marks =
-    try find_chapter_marks(text, all_headings.filter(heading => not figure_lines.has(heading.line)))
-  (headings, figures, chapters) = sort_out(text, all_headings, chapter_marks)
+    try find_chapter_marks(text, all_headings.filter(heading => not set_aside.has(heading.line)))
+  (headings, dates_and_quantities, chapters) = sort_out(text, all_headings, chapter_marks)
 
   first = try headings.first()
   if first.level != 1 {
@@ -54,19 +55,21 @@ pub fn find(text: [u8], all_headings: [Heading]) -> Sections? {
 
   Sections {
     headings,
-    figures,
+    dates_and_quantities,
     chapter_marks,
     first_chapter: chapters.min() else panic("the first section is a chapter"),
   }
 }
 
-// Returns the sections' headings, the figures and the chapters' numbers.
+// Returns the sections' headings, the dates and quantities, and the chapters' numbers.
 fn sort_out(
   text: [u8],
   all_headings: [Heading],
   chapter_marks: Size,
-) -> (List<NumberedHeading>, List<Figure>, List<Size>) {
-  var headings = List<NumberedHeading>(), figures = List<Figure>(), chapters = List<Size>()
+) -> (List<NumberedHeading>, List<DateOrQuantity>, List<Size>) {
+  var headings = List<NumberedHeading>()
+  var dates_and_quantities = List<DateOrQuantity>()
+  var chapters = List<Size>()
 
   // The last section's number, and the marks of the last section at each level.
   var previous = "", marks_by_level = Map<Size, Size>()
@@ -80,7 +83,12 @@ fn sort_out(
       chapters.push(chapter_number(whole, chapters.last()) else continue)
     } else if (is_date(whole) or (marks_by_level.get(level) is some(above) and marks > above))
         and not comes_next(whole, previous) {
-      figures.push(Figure { span, line: heading.line, is_date: is_date(whole) })
+      dates_and_quantities.push(DateOrQuantity {
+        span,
+        line: heading.line,
+        is_date: is_date(whole),
+      })
+
       continue
     }
 
@@ -89,7 +97,7 @@ fn sort_out(
     previous = whole
   }
 
-  (headings, figures, chapters)
+  (headings, dates_and_quantities, chapters)
 }
 
 fn is_date(number: Str) -> Bool {

@@ -31,8 +31,8 @@ pub type Problem =
   | unknown_name(Text)
   | shared_number(SectionId)
   | loose_heading
-  // A heading counts as unnumbered, though its number may be a mistyped section's.
-  | stray_number
+  // A heading's number is taken for a quantity, though it may be a mistyped section's.
+  | heading_quantity
 
 pub data Warning { spot: Spot, problem: Problem }
 
@@ -46,7 +46,7 @@ pub fn Problem.severity(self) -> Severity {
     :old_title(_) | :written_whole(_) | :left_chapter(_, _) | :name_clash(_) => :caused
     :left_alone(_) => :possible
     :was_used_early(_, _) | :shared_number(_) | :loose_heading => :inherited
-    :dangling | :unknown_name(_) | :stray_number => :inherited
+    :dangling | :unknown_name(_) | :heading_quantity => :inherited
   }
 }
 
@@ -70,12 +70,11 @@ pub fn find(document: Document, links: [Link], numbering: Numbering) -> List<War
     Warning { spot: link.spot, problem: try problem_with(link, document, numbering) }
   })
 
-  // A heading gets one warning at most.
-  stray_lines = Set.of(links.filter(link => link.kind is :stray).map(link => link.spot.line))
+  // A heading with a quantity has its warning for that.
   for section in document.sections {
-    for spot in section.loose_headings {
-      if not is_deleted(spot.home, numbering) and not stray_lines.has(spot.line) {
-        warnings.push(Warning { spot, problem: :loose_heading })
+    for loose in section.loose_headings {
+      if not is_deleted(loose.spot.home, numbering) and not loose.has_quantity {
+        warnings.push(Warning { spot: loose.spot, problem: :loose_heading })
       }
     }
   }
@@ -209,7 +208,7 @@ fn problem_with(link: Link, document: Document, numbering: Numbering) -> Problem
   }
 
   claim if link.kind is :dangling { result == :dangling }
-  claim if link.kind is :stray { result == :stray_number }
+  claim if link.kind is :heading_quantity { result == :heading_quantity }
   claim if link.kind is :name_use(_) { (result is not none) == is_deleted(link.target, numbering) }
   claim if link.kind is :unknown_name(_) { result is not none }
   claim if link.kind is :reference | :doubtful and link.range is some(range) and result is none {
@@ -234,7 +233,7 @@ fn problem_with(link: Link, document: Document, numbering: Numbering) -> Problem
   }
 
   if link.kind is :dangling { return :dangling }
-  if link.kind is :stray { return :stray_number }
+  if link.kind is :heading_quantity { return :heading_quantity }
   if link.kind is :unknown_name(name) { return :unknown_name(name) }
   :section(target) = link.target else panic("only a term or a name can be outside the sections")
   if link.kind is :doubtful and not has_number_meant(target, link.spot, document, numbering) {

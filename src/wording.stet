@@ -36,7 +36,7 @@ pub fn warning(editor: Editor, found: Warning) -> Text {
     :shared_number(id) =>
       "refers to a number that was used twice, and is tied to {home(editor, :section(id))}"
     :loose_heading => "has an unnumbered heading, which goes wherever this section goes"
-    :stray_number => "a heading is taken for unnumbered, as its number and marks don't fit here"
+    :heading_quantity => "a heading is taken for unnumbered, as its number and marks don't fit here"
   }
 
   "{home(editor, found.spot.home)}: {problem}"
@@ -50,7 +50,7 @@ pub fn referrer(editor: Editor, link: Link) -> Text {
     :doubtful => "has a number that may mean {home(editor, link.target)}"
     :term_use(term) => "uses \"{term}\", which is defined in {home(editor, link.target)}"
     :name_use(name) => "links to {name}, which is in {home(editor, link.target)}"
-    :dangling | :unknown_name(_) | :lost_term(_) | :stray =>
+    :dangling | :unknown_name(_) | :lost_term(_) | :heading_quantity =>
       panic("a dangling reference points at no other section")
   }
 
@@ -64,7 +64,7 @@ pub fn branch_contents(editor: Editor) -> Text {
   for entry in entries {
     section = editor.document.sections[entry.id]
     line_count += section.passage.bytes.lines().size
-    loose_headings.extend(section.loose_headings)
+    loose_headings.append(section.loose_headings.map(loose => loose.spot))
   }
 
   var loose = ""

@@ -25,8 +25,8 @@ test "a number that comes next is a section's whatever its marks, and other gaps
 }
 
 // A heading's number is the next at some level, or is further on than that, or is a date.
-type Figure = next | out_of_turn(u8) | date(u8)
-type Drawn { figure: Figure, level: u8, marks: u8, label: u8 }
+type Number = next | out_of_turn(u8) | date(u8)
+type Drawn { number: Number, level: u8, marks: u8, label: u8 }
 type Headings = List<Drawn> where it.size <= 10
 type Steps = List<(u8, Step)> where it.size <= 4
 
@@ -43,8 +43,8 @@ fn written(headings: [Drawn]) -> Written {
   for at, drawn in headings {
     level = min(drawn.level % 3, previous.size) + 1
     var parts = previous[..level - 1] + [(previous.get(level - 1) else 0) + 1]
-    if drawn.figure is :out_of_turn(gap) { parts[level - 1] += gap % 3 + 1 }
-    number = match drawn.figure {
+    if drawn.number is :out_of_turn(gap) { parts[level - 1] += gap % 3 + 1 }
+    number = match drawn.number {
       :date(choice) => "{dates[choice % dates.size]}"
       else => parts.map(part => "{part}").join(".")
     }
@@ -53,9 +53,9 @@ fn written(headings: [Drawn]) -> Written {
     words = "{labels[drawn.label % labels.size]}{number} H{at}"
     all.text.add("{"#".repeat(marks)} {words}\n")
     is_suspect =
-      drawn.figure is :out_of_turn(_) and last_marks.get(level) is some(above) and marks > above
+      drawn.number is :out_of_turn(_) and last_marks.get(level) is some(above) and marks > above
     if is_suspect { all.suspects.push(at + 2) }
-    if is_suspect or drawn.figure is :date(_) {
+    if is_suspect or drawn.number is :date(_) {
       all.others.push(words)
     } else {
       all.sections.push(number)
@@ -102,7 +102,7 @@ test "it belongs to the section above it, as any unnumbered heading does" {
   desk.retitle(sickness, "Illness")
   desk.at(leave, "L")
   expect desk.saved().contains("### 1.3.1 Illness\n#### 1.5 times\n## 7.1.2027\n")
-  expect desk.problems() == [:stray_number, :loose_heading]
+  expect desk.problems() == [:heading_quantity, :loose_heading]
   desk.at(sickness, "dy")
   expect desk.problems().is_empty() and not desk.saved().contains("times")
 }
