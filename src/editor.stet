@@ -4,7 +4,7 @@
 import ./destinations { Destinations }
 import ./document { Document, Section }
 import ./headings { WrittenHeading }
-import ./links { Link }
+import ./findings { Finding }
 import ./numbering { Numbering }
 import ./outline { Outline, Place, SectionId, Side, Step }
 import ./questions { Reply }
@@ -40,7 +40,7 @@ pub type Editor {
   pub readonly choices: Frozen<Choices>,
   // The original as it reads with those titles and choices.
   pub readonly document: Frozen<Document>,
-  pub readonly links: Frozen<List<Link>>,
+  pub readonly findings: Frozen<List<Finding>>,
   pub readonly outline: Frozen<Outline>,
   pub readonly numbering: Frozen<Numbering>,
   pub readonly warnings: Frozen<List<Warning>>,
@@ -51,24 +51,24 @@ pub type Editor {
   past: List<Version> = [],
   future: List<Version> = [],
   // While a deletion is proposed, this has what still refers to the selected branch.
-  pub readonly referrers: Frozen<List<Link>>? = none,
+  pub readonly referrers: Frozen<List<Finding>>? = none,
 }
   claim @selected < @outline.entries.size
-  // The document, the links, the numbers and the warnings are never out of date.
+  // The document, the findings, the numbers and the warnings are never out of date.
   claim identical(@titled, @titles.value.applied_to(@original))
   claim identical(@document, @choices.value.applied_to(@titled))
   claim @original_terms.value == terms.find(@original.value)
   claim @terms.value == terms_with(@titled.value, @original_terms).value
-  claim @links.value == links.find(@document.value, @terms.value)
+  claim @findings.value == findings.find(@document.value, @terms.value)
   claim identical(@numbering.value, Numbering.new(@outline.value, @document.first_chapter))
   claim @document.first_chapter == @titled.first_chapter == @original.first_chapter
   claim is_permutation(
     @warnings.value,
-    warnings.find(@document.value, @links.value, @numbering.value),
+    warnings.find(@document.value, @findings.value, @numbering.value),
   )
   // The list of referrers is never about some other section, or about an earlier outline.
   claim if @referrers is some(listed) {
-    listed.value == links.referrers(@links.value, @outline.value, @selected)
+    listed.value == findings.referrers(@findings.value, @outline.value, @selected)
   }
 
 pub fn Editor.new(take document: Document) -> Editor {
@@ -76,10 +76,10 @@ pub fn Editor.new(take document: Document) -> Editor {
   claim result.outline.entries == (old document).original_outline().entries
 
   all_terms = Frozen.of(terms.find(document))
-  all_links = links.find(document, all_terms.value)
+  all_findings = findings.find(document, all_terms.value)
   outline = document.original_outline()
   numbering = Numbering.new(outline, document.first_chapter)
-  found = Frozen.of(warnings.find(document, all_links, numbering))
+  found = Frozen.of(warnings.find(document, all_findings, numbering))
   original = Frozen.of(document)
   Editor {
     original,
@@ -91,7 +91,7 @@ pub fn Editor.new(take document: Document) -> Editor {
     document: original,
     warnings: found,
     earlier_warnings: found,
-    links: Frozen.of(all_links),
+    findings: Frozen.of(all_findings),
     outline: Frozen.of(outline),
     numbering: Frozen.of(numbering),
   }
@@ -160,7 +160,7 @@ pub fn Editor.propose_deletion(edit self) -> Bool {
   claim result == (@selected > 0 or @outline.value.branch_end(@selected) < @outline.entries.size)
 
   if @outline.without(@selected).entries.is_empty() { return false }
-  @referrers = Frozen.of(links.referrers(@links.value, @outline.value, @selected))
+  @referrers = Frozen.of(findings.referrers(@findings.value, @outline.value, @selected))
   true
 }
 
@@ -312,7 +312,7 @@ fn Editor.switch_to(edit self, version: Version) {
   if has_other_titles or version.choices != @choices {
     @choices = version.choices
     @document = @choices.value.applied_to(@titled)
-    @links = Frozen.of(links.find(@document.value, @terms.value))
+    @findings = Frozen.of(findings.find(@document.value, @terms.value))
   }
 
   @referrers = none
@@ -322,7 +322,7 @@ fn Editor.switch_to(edit self, version: Version) {
 
   // Among warnings that are equally severe, the writer sees first what this change has caused.
   known = Set.of(@earlier_warnings.value)
-  var found = warnings.find(@document.value, @links.value, @numbering.value)
+  var found = warnings.find(@document.value, @findings.value, @numbering.value)
   found.sort_by(warning => (Int(warning.problem.severity()), known.has(warning)))
   @warnings = Frozen.of(found)
 }

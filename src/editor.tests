@@ -55,7 +55,7 @@ test "any pieces of Markdown can be opened, moved, deleted, described and saved"
   var editor = open(text, "a.md") catch _ { return }
   _ = editor.step(each(Step.down, Step.demote))
   if editor.propose_deletion() {
-    for link in editor.referrers?.value else [] { _ = wording.referrer(editor, link) }
+    for finding in editor.referrers?.value else [] { _ = wording.referrer(editor, finding) }
     if each(true, false) { editor.confirm_deletion() }
   }
 

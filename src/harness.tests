@@ -189,5 +189,5 @@ pub fn without_rates(body: Str) -> Outcome {
 // Returns the line of each place that's shown before a section is deleted.
 pub fn listed_for(section: Size, body: Str) -> List<Size> {
   editor = proposing(section, body)
-  (editor.referrers else panic("a deletion is proposed")).value.map(link => link.spot.line)
+  (editor.referrers else panic("a deletion is proposed")).value.map(finding => finding.spot.line)
 }

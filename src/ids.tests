@@ -144,7 +144,7 @@ test "no move or deletion changes an id or a link to it, and a deletion tells of
 
   desk.app.editor.select(doomed % sections.size)
   if not desk.app.editor.propose_deletion() { return }
-  listed = desk.app.editor.referrers?.value.count(link => link.spot.home is :front)
+  listed = desk.app.editor.referrers?.value.count(finding => finding.spot.home is :front)
   desk.app.editor.confirm_deletion()
   lost = ids.filter(id => not desk.saved().contains(id.written()))
   expect listed == lost.size and ids.all(id => desk.saved().contains(id.link()))

@@ -56,7 +56,7 @@ test "just the links that a deletion breaks are listed before it, and warned of 
   expect editor.warnings.value.is_empty()
   editor.select(doomed)
   expect editor.propose_deletion()
-  expect editor.referrers?.value.map(link => link.spot.line) == broken.sorted()
+  expect editor.referrers?.value.map(finding => finding.spot.line) == broken.sorted()
 
   editor.confirm_deletion()
   expect editor.warnings.value.map(warning => warning.spot.line) == broken.sorted()
@@ -66,7 +66,7 @@ test "just the links that a deletion breaks are listed before it, and warned of 
 test "a link by a heading's title alone is listed, in words that name it" {
   var editor = open("# 1 Sick pay\n# 2 B\n[x](#sick-pay)\n")
   expect editor.propose_deletion()
-  expect editor.referrers?.value.map(link => wording.referrer(editor, link))
+  expect editor.referrers?.value.map(finding => wording.referrer(editor, finding))
     == ["§2: links to #sick-pay, which is in §1"]
 
   editor.confirm_deletion()

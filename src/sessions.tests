@@ -113,7 +113,7 @@ fn expect_told(edit editor: Editor, handbook: Handbook, tree: Tree) {
   for position, id in tree.order() {
     editor.select(position)
     if not editor.propose_deletion() { continue }
-    expect editor.referrers?.value.map(link => link.spot.line)
+    expect editor.referrers?.value.map(finding => finding.spot.line)
       == advice.referrers_of(handbook, tree, id)
   }
 }

@@ -342,9 +342,9 @@ fn deletion_page(edit app: App, selected: Size) {
 
   ui.panel(title, height: :fill, padding: (1, 0), () => {
     row = selection_list("referrers", count, selected, index => {
-      link = referrers.value[index]
-      ui.text(wording.referrer(app.editor, link))
-      quote_row(app.editor, link.spot)
+      finding = referrers.value[index]
+      ui.text(wording.referrer(app.editor, finding))
+      quote_row(app.editor, finding.spot)
     })
 
     app.mode = :confirming_deletion(row)

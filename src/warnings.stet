@@ -1,7 +1,7 @@
 // What the writer has to look at, with the sections in a given order.
 import ./clashes
 import ./document { Document, Home, Spot }
-import ./links { Link }
+import ./findings { Finding }
 import ./numbering { Numbering }
 import ./outline { SectionId }
 import ./passage { Range, Slot }
@@ -50,12 +50,12 @@ pub fn Problem.severity(self) -> Severity {
   }
 }
 
-pub fn find(document: Document, links: [Link], numbering: Numbering) -> List<Warning> {
+pub fn find(document: Document, findings: [Finding], numbering: Numbering) -> List<Warning> {
   // Whatever the rules object to in the text that remains is reported.
-  claim every link in links {
-    if not is_deleted(link.spot.home, numbering)
-        and problem_with(link, document, numbering) returns some(problem) {
-      result.has(Warning { spot: link.spot, problem })
+  claim every finding in findings {
+    if not is_deleted(finding.spot.home, numbering)
+        and problem_with(finding, document, numbering) returns some(problem) {
+      result.has(Warning { spot: finding.spot, problem })
     }
   }
 
@@ -65,9 +65,9 @@ pub fn find(document: Document, links: [Link], numbering: Numbering) -> List<War
   // Nothing is said about text that's gone.
   claim every warning in result { not is_deleted(warning.spot.home, numbering) }
 
-  var warnings = links.filter_map(link => {
-    if is_deleted(link.spot.home, numbering) { return none }
-    Warning { spot: link.spot, problem: try problem_with(link, document, numbering) }
+  var warnings = findings.filter_map(finding => {
+    if is_deleted(finding.spot.home, numbering) { return none }
+    Warning { spot: finding.spot, problem: try problem_with(finding, document, numbering) }
   })
 
   // A heading with a quantity has its warning for that.
@@ -195,55 +195,60 @@ fn is_deleted(home: Home, numbering: Numbering) -> Bool {
   home is :section(id) and numbering.position(id) is none
 }
 
-fn problem_with(link: Link, document: Document, numbering: Numbering) -> Problem? {
+fn problem_with(finding: Finding, document: Document, numbering: Numbering) -> Problem? {
   // A doubtful number goes unmentioned only while its section is there, and has that number.
-  claim if link.kind is :doubtful and link.target is :section(id) and result is none {
-    not is_deleted(link.target, numbering)
-      and numbering.number(id) == normalize(document.number_meant(link.spot, id))
+  claim if finding.kind is :doubtful and finding.target is :section(id) and result is none {
+    not is_deleted(finding.target, numbering)
+      and numbering.number(id) == normalize(document.number_meant(finding.spot, id))
   }
 
   // A reference is objected to if its section is gone, or never was, or its range has changed.
-  claim if link.kind is :reference and link.target is :section(id) {
+  claim if finding.kind is :reference and finding.target is :section(id) {
     (result == :target_deleted(id)) == (numbering.position(id) is none)
   }
 
-  claim if link.kind is :dangling { result == :dangling }
-  claim if link.kind is :heading_quantity { result == :heading_quantity }
-  claim if link.kind is :name_use(_) { (result is not none) == is_deleted(link.target, numbering) }
-  claim if link.kind is :unknown_name(_) { result is not none }
-  claim if link.kind is :reference | :doubtful and link.range is some(range) and result is none {
+  claim if finding.kind is :dangling { result == :dangling }
+  claim if finding.kind is :heading_quantity { result == :heading_quantity }
+  claim if finding.kind is :name_use(_) {
+    (result is not none) == is_deleted(finding.target, numbering)
+  }
+
+  claim if finding.kind is :unknown_name(_) { result is not none }
+  claim if finding.kind is :reference | :doubtful
+      and finding.range is some(range)
+      and result is none {
     covers_the_same(range, numbering)
       or numbering.position(range.first) is none
       or numbering.position(range.last) is none
   }
 
-  claim if link.kind is :term_use(term) {
-    result == term_problem(term, link.spot.home, link.target, numbering, link.is_new)
+  claim if finding.kind is :term_use(term) {
+    result == term_problem(term, finding.spot.home, finding.target, numbering, finding.is_new)
   }
 
-  claim if link.kind is :lost_term(term) { result == :definition_deleted(term) }
+  claim if finding.kind is :lost_term(term) { result == :definition_deleted(term) }
 
-  if link.kind is :lost_term(term) { return :definition_deleted(term) }
-  if link.kind is :term_use(term) {
-    return term_problem(term, link.spot.home, link.target, numbering, link.is_new)
+  if finding.kind is :lost_term(term) { return :definition_deleted(term) }
+  if finding.kind is :term_use(term) {
+    return term_problem(term, finding.spot.home, finding.target, numbering, finding.is_new)
   }
 
-  if link.kind is :name_use(name) {
-    return if is_deleted(link.target, numbering) { :name_deleted(name) } else { none }
+  if finding.kind is :name_use(name) {
+    return if is_deleted(finding.target, numbering) { :name_deleted(name) } else { none }
   }
 
-  if link.kind is :dangling { return :dangling }
-  if link.kind is :heading_quantity { return :heading_quantity }
-  if link.kind is :unknown_name(name) { return :unknown_name(name) }
-  :section(target) = link.target else panic("only a term or a name can be outside the sections")
-  if link.kind is :doubtful and not has_number_meant(target, link.spot, document, numbering) {
+  if finding.kind is :dangling { return :dangling }
+  if finding.kind is :heading_quantity { return :heading_quantity }
+  if finding.kind is :unknown_name(name) { return :unknown_name(name) }
+  :section(target) = finding.target else panic("only a term or a name can be outside the sections")
+  if finding.kind is :doubtful and not has_number_meant(target, finding.spot, document, numbering) {
     return :left_alone(target)
   }
 
-  if is_deleted(link.target, numbering) { return :target_deleted(target) }
-  if link.range is some(range) and has_range_changed(range, numbering) { return :range_changed }
+  if is_deleted(finding.target, numbering) { return :target_deleted(target) }
+  if finding.range is some(range) and has_range_changed(range, numbering) { return :range_changed }
   is_in_doubt =
-    link.kind is :reference and document.sections[target].shares_number and not link.is_chosen
+    finding.kind is :reference and document.sections[target].shares_number and not finding.is_chosen
   if is_in_doubt { :shared_number(target) } else { none }
 }
 

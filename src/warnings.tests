@@ -4,7 +4,7 @@ import ./terms
 fn problems(text: Str, change: fn(Outline) -> Outline) -> List<(Size, Problem)> {
   document = Document.read(text)
   numbering = Numbering.new(change(document.original_outline()))
-  find(document, links.find(document, terms.find(document)), numbering)
+  find(document, findings.find(document, terms.find(document)), numbering)
     .map(warning => (warning.spot.line, warning.problem))
 }
 

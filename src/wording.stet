@@ -1,7 +1,7 @@
 // Puts warnings and places into words, with the numbers that the sections have now.
 import ./document { Document, Home, Spot }
 import ./editor { Editor }
-import ./links { Link }
+import ./findings { Finding }
 import ./outline { SectionId }
 import ./warnings { Warning }
 
@@ -42,19 +42,19 @@ pub fn warning(editor: Editor, found: Warning) -> Text {
   "{home(editor, found.spot.home)}: {problem}"
 }
 
-// Says how a link depends on a section that's about to be deleted.
-pub fn referrer(editor: Editor, link: Link) -> Text {
-  relation = match link.kind {
-    :reference | :doubtful if link.range is not none => "refers to a range that includes it"
-    :reference => "refers to {home(editor, link.target)}"
-    :doubtful => "has a number that may mean {home(editor, link.target)}"
-    :term_use(term) => "uses \"{term}\", which is defined in {home(editor, link.target)}"
-    :name_use(name) => "links to {name}, which is in {home(editor, link.target)}"
+// Says how a place depends on a section that's about to be deleted.
+pub fn referrer(editor: Editor, finding: Finding) -> Text {
+  relation = match finding.kind {
+    :reference | :doubtful if finding.range is not none => "refers to a range that includes it"
+    :reference => "refers to {home(editor, finding.target)}"
+    :doubtful => "has a number that may mean {home(editor, finding.target)}"
+    :term_use(term) => "uses \"{term}\", which is defined in {home(editor, finding.target)}"
+    :name_use(name) => "links to {name}, which is in {home(editor, finding.target)}"
     :dangling | :unknown_name(_) | :lost_term(_) | :heading_quantity =>
       panic("a dangling reference points at no other section")
   }
 
-  "{home(editor, link.spot.home)}: {relation}"
+  "{home(editor, finding.spot.home)}: {relation}"
 }
 
 // Says how much would go with the selected section, since the outline doesn't show it all.

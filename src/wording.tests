@@ -58,7 +58,7 @@ test "each kind of warning says what's wrong, and where" {
 test "each kind of referrer says how it depends on the section" {
   var editor = open(with_everything)
   expect editor.propose_deletion()
-  expect editor.referrers?.value.map(link => referrer(editor, link)) == [
+  expect editor.referrers?.value.map(finding => referrer(editor, finding)) == [
     "the front matter: refers to §1",
     "the front matter: refers to a range that includes it",
     "the back matter: refers to §1",

@@ -1,4 +1,5 @@
-// Everything in the text that depends on where another part of it is.
+// Every place in the text that a warning, or the list for a deletion, may be about. Most depend on
+// where another part of the text is, which is their target.
 import ./document { Document, Home, Spot }
 import ./markdown { Span }
 import ./outline { Entry, Outline, SectionId }
@@ -24,7 +25,7 @@ pub type Kind =
 
 // `is_chosen` means that the writer chose its target. The 4 of "sections 2 to 4" has a `range`.
 // `is_new` is for a term's use that depends on its target only because of a new title.
-pub data Link {
+pub data Finding {
   spot: Spot,
   kind: Kind,
   target: Home,
@@ -33,8 +34,8 @@ pub data Link {
   range: Range? = none,
 }
 
-// Lists the links in the order of the original file.
-pub fn find(document: Document, all_terms: [Term]) -> List<Link> {
+// Lists the findings in the order of the original file.
+pub fn find(document: Document, all_terms: [Term]) -> List<Finding> {
   // Nothing that was found in any passage is left out.
   claim lists_all(result, :front, document.front.slots)
   claim every id, section in document.sections {
@@ -44,30 +45,31 @@ pub fn find(document: Document, all_terms: [Term]) -> List<Link> {
   claim lists_all(result, :back, document.back.slots)
   claim every home in document.homes() {
     every use in document.passage(home).name_uses {
-      result.has(name_link(home, use)) or is_referred_to_in_label(use, document.passage(home).slots)
+      result.has(of_name_use(home, use))
+        or is_referred_to_in_label(use, document.passage(home).slots)
     }
   }
 
   claim every term in all_terms {
-    every spot in term.uses { result.has(term_link(term, spot)) }
+    every spot in term.uses { result.has(of_term_use(term, spot)) }
   }
 
-  var links = List<Link>()
+  var findings = List<Finding>()
   homes = document.homes()
   for at, home in homes {
-    invariant every done in homes[..at] { lists_all(links, done, document.passage(done).slots) }
+    invariant every done in homes[..at] { lists_all(findings, done, document.passage(done).slots) }
 
-    links.append(in_slots(home, document.passage(home).slots))
+    findings.append(in_slots(home, document.passage(home).slots))
   }
 
-  links.append(name_uses(document, homes))
-  links.append(term_uses(all_terms))
-  links.sort_by_int(link => link.spot.line)
-  links
+  findings.append(name_uses(document, homes))
+  findings.append(term_uses(all_terms))
+  findings.sort_by_int(finding => finding.spot.line)
+  findings
 }
 
-// Whether each slot that names a section has its link.
-spec fn lists_all(links: [Link], home: Home, slots: [Slot]) -> Bool {
+// Whether each slot that names a section has its finding.
+spec fn lists_all(findings: [Finding], home: Home, slots: [Slot]) -> Bool {
   every slot in slots {
     slot.role is :marks
         | :heading_number(_)
@@ -78,7 +80,7 @@ spec fn lists_all(links: [Link], home: Home, slots: [Slot]) -> Bool {
         | :suffix(_)
         | :title_address(_)
       or is_named_in_label(slot, slots)
-      or any link in links { stands_for(link, home, slot) }
+      or any finding in findings { stands_for(finding, home, slot) }
   }
 }
 
@@ -93,9 +95,9 @@ spec fn has_reference(slots: [Slot], label: Span, id: SectionId) -> Bool {
   }
 }
 
-spec fn stands_for(link: Link, home: Home, slot: Slot) -> Bool {
-  if link.spot != (Spot { home, line: slot.line, offset: slot.span.start }) { return false }
-  if slot.range is some(range) and range.old_first < range.old_last and link.range != range {
+spec fn stands_for(finding: Finding, home: Home, slot: Slot) -> Bool {
+  if finding.spot != (Spot { home, line: slot.line, offset: slot.span.start }) { return false }
+  if slot.range is some(range) and range.old_first < range.old_last and finding.range != range {
     return false
   }
 
@@ -109,17 +111,17 @@ spec fn stands_for(link: Link, home: Home, slot: Slot) -> Bool {
       | :suffix(_)
       | :title_address(_) => false
     :reference(own) | :anchor(own, _) | :address(own, _, _) =>
-      link.kind is :reference and link.target == :section(own.target)
-    :doubtful(id, _) => link.kind is :doubtful and link.target == :section(id)
-    :dangling => link.kind is :dangling
-    :heading_quantity => link.kind is :heading_quantity
+      finding.kind is :reference and finding.target == :section(own.target)
+    :doubtful(id, _) => finding.kind is :doubtful and finding.target == :section(id)
+    :dangling => finding.kind is :dangling
+    :heading_quantity => finding.kind is :heading_quantity
   }
 }
 
-fn in_slots(home: Home, slots: [Slot]) -> List<Link> {
+fn in_slots(home: Home, slots: [Slot]) -> List<Finding> {
   claim lists_all(result, home, slots)
 
-  var links = List<Link>()
+  var findings = List<Finding>()
   for at, slot in slots {
     invariant every done in slots[..at] {
       done.role is :marks
@@ -131,21 +133,22 @@ fn in_slots(home: Home, slots: [Slot]) -> List<Link> {
           | :suffix(_)
           | :title_address(_)
         or is_named_in_label(done, slots)
-        or any link in links { stands_for(link, home, done) }
+        or any finding in findings { stands_for(finding, home, done) }
     }
 
     spot = Spot { home, line: slot.line, offset: slot.span.start }
-    link = link_at(spot, slot) else continue
-    if not repeats_label(slots, at) { links.push(link) }
+    finding = of_slot(spot, slot) else continue
+    if not repeats_label(slots, at) { findings.push(finding) }
   }
 
-  links
+  findings
 }
 
-fn name_uses(document: Document, homes: [Home]) -> List<Link> {
+fn name_uses(document: Document, homes: [Home]) -> List<Finding> {
   claim every home in homes {
     every use in document.passage(home).name_uses {
-      result.has(name_link(home, use)) or is_referred_to_in_label(use, document.passage(home).slots)
+      result.has(of_name_use(home, use))
+        or is_referred_to_in_label(use, document.passage(home).slots)
     }
   }
 
@@ -155,7 +158,7 @@ fn name_uses(document: Document, homes: [Home]) -> List<Link> {
       is_repeat = use.label is some(label)
         and use.home is some(:section(id))
         and refers_to(passage.slots, label, id)
-      if is_repeat { none } else { name_link(home, use) }
+      if is_repeat { none } else { of_name_use(home, use) }
     })
   })
 }
@@ -164,27 +167,27 @@ spec fn is_referred_to_in_label(use: NameUse, slots: [Slot]) -> Bool {
   use.label is some(label) and use.home is some(:section(id)) and has_reference(slots, label, id)
 }
 
-fn name_link(home: Home, use: NameUse) -> Link {
+fn of_name_use(home: Home, use: NameUse) -> Finding {
   claim result.spot.home == home
   claim if use.home is some(target) { result.kind is :name_use(_) and result.target == target }
   claim (use.home is none) == (result.kind is :unknown_name(_))
 
   spot = Spot { home, line: use.line, offset: use.offset }
   match use.home {
-    some(target) => Link { spot, kind: :name_use(use.name), target }
-    none => Link { spot, kind: :unknown_name(use.name), target: home }
+    some(target) => Finding { spot, kind: :name_use(use.name), target }
+    none => Finding { spot, kind: :unknown_name(use.name), target: home }
   }
 }
 
-fn term_uses(all_terms: [Term]) -> List<Link> {
+fn term_uses(all_terms: [Term]) -> List<Finding> {
   claim every term in all_terms {
-    every spot in term.uses { result.has(term_link(term, spot)) }
+    every spot in term.uses { result.has(of_term_use(term, spot)) }
   }
 
-  all_terms.flat_map(term => term.uses.map(spot => term_link(term, spot)))
+  all_terms.flat_map(term => term.uses.map(spot => of_term_use(term, spot)))
 }
 
-fn term_link(term: Term, spot: Spot) -> Link {
+fn of_term_use(term: Term, spot: Spot) -> Finding {
   claim result.spot == spot
   claim if term.is_lost {
     result.kind == :lost_term(term.name)
@@ -193,11 +196,11 @@ fn term_link(term: Term, spot: Spot) -> Link {
   }
 
   if term.is_lost {
-    return Link { spot, kind: :lost_term(term.name), target: spot.home }
+    return Finding { spot, kind: :lost_term(term.name), target: spot.home }
   }
 
   is_new = term.new_users.has(spot.home)
-  Link { spot, kind: :term_use(term.name), target: term.definition.home, is_new }
+  Finding { spot, kind: :term_use(term.name), target: term.definition.home, is_new }
 }
 
 // An anchor and a reference to the same section in its label are one reference to the writer.
@@ -220,7 +223,7 @@ fn refers_to(slots: [Slot], label: Span, id: SectionId) -> Bool {
   false
 }
 
-fn link_at(spot: Spot, slot: Slot) -> Link? {
+fn of_slot(spot: Spot, slot: Slot) -> Finding? {
   // A range that's written backwards covers nothing.
   range = if slot.range is some(ends) and ends.old_first < ends.old_last {
     slot.range
@@ -237,44 +240,44 @@ fn link_at(spot: Spot, slot: Slot) -> Link? {
       | :echo(_, _)
       | :suffix(_)
       | :title_address(_) => none
-    :reference(own) | :anchor(own, _) | :address(own, _, _) => Link {
+    :reference(own) | :anchor(own, _) | :address(own, _, _) => Finding {
       spot,
       kind: :reference,
       target: :section(own.target),
       is_chosen: own.origin is :chosen,
       range,
     }
-    :doubtful(id, _) => Link { spot, kind: :doubtful, target: :section(id), range }
-    :dangling => Link { spot, kind: :dangling, target: spot.home, range }
-    :heading_quantity => Link { spot, kind: :heading_quantity, target: spot.home, range }
+    :doubtful(id, _) => Finding { spot, kind: :doubtful, target: :section(id), range }
+    :dangling => Finding { spot, kind: :dangling, target: spot.home, range }
+    :heading_quantity => Finding { spot, kind: :heading_quantity, target: spot.home, range }
   }
 }
 
-// Returns the links that would be left behind, pointing at the section at `start` or into its
+// Returns the findings that would be left behind, pointing at the section at `start` or into its
 // subsections, if it were deleted.
-pub fn referrers(links: [Link], outline: Outline, start: Size) -> List<Link> {
+pub fn referrers(findings: [Finding], outline: Outline, start: Size) -> List<Finding> {
   require start < outline.entries.size
   spec kept = outline.entries[..start] + outline.entries[outline.branch_end(start)..]
   spec deleted = outline.entries[start..outline.branch_end(start)]
-  claim every link in links {
-    result.has(link)
-      == (is_among(link.spot.home, kept) and deleted.any(entry => points_at(link, entry.id)))
+  claim every finding in findings {
+    result.has(finding)
+      == (is_among(finding.spot.home, kept) and deleted.any(entry => points_at(finding, entry.id)))
   }
 
   remaining = Set.of(outline.without(start).entries.map(entry => entry.id))
   branch = Set.of(outline.entries[start..outline.branch_end(start)].map(entry => entry.id))
-  links.filter(link => {
-    remains = if link.spot.home is :section(id) { remaining.has(id) } else { true }
-    remains and points_into(link, branch)
+  findings.filter(finding => {
+    remains = if finding.spot.home is :section(id) { remaining.has(id) } else { true }
+    remains and points_into(finding, branch)
   })
 }
 
-fn points_into(link: Link, sections: Set<SectionId>) -> Bool {
-  claim result == any id in sections { points_at(link, id) }
+fn points_into(finding: Finding, sections: Set<SectionId>) -> Bool {
+  claim result == any id in sections { points_at(finding, id) }
 
-  :section(target) = link.target else return false
+  :section(target) = finding.target else return false
   if sections.has(target) { return true }
-  range = link.range else return false
+  range = finding.range else return false
   has_any(sections, range.old_first, range.old_last) or has_any(sections, range.first, range.last)
 }
 
@@ -290,10 +293,10 @@ fn has_any(sections: Set<SectionId>, first: SectionId, last: SectionId) -> Bool 
   first <= last and sections.has(last)
 }
 
-spec fn points_at(link: Link, id: SectionId) -> Bool {
-  link.target is :section(target)
+spec fn points_at(finding: Finding, id: SectionId) -> Bool {
+  finding.target is :section(target)
     and (id == target
-      or (link.range is some(range)
+      or (finding.range is some(range)
         and (range.old_first <= id <= range.old_last or range.first <= id <= range.last)))
 }
 

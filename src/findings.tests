@@ -12,11 +12,11 @@ const sample = """
   See section 1.
   """
 
-fn all_in(document: Document) -> List<Link> { find(document, terms.find(document)) }
+fn all_in(document: Document) -> List<Finding> { find(document, terms.find(document)) }
 
 fn referring_to(start: Size, outline: Outline) -> List<(Size, Kind, Range?)> {
   referrers(all_in(Document.read(sample)), outline, start)
-    .map(link => (link.spot.line, link.kind, link.range))
+    .map(finding => (finding.spot.line, finding.kind, finding.range))
 }
 
 test "whatever points into a branch from outside it is found, once" {
@@ -29,7 +29,7 @@ test "whatever points into a branch from outside it is found, once" {
   ]
 }
 
-test "links from sections that were deleted earlier don't count" {
+test "places in sections that were deleted earlier don't count" {
   expect referring_to(0, Document.read(sample).original_outline().without(0))
     == [(1, :reference, none)]
 }
@@ -63,6 +63,7 @@ test "a link to anything in a section is listed before it's deleted" {
     [^n]: A note.
     """
   document = Document.read(text)
-  expect referrers(all_in(document), document.original_outline(), 1).map(link => link.spot.line)
+  expect referrers(all_in(document), document.original_outline(), 1)
+      .map(finding => finding.spot.line)
     == [2, 3, 4, 5]
 }
