@@ -3,7 +3,7 @@
 import ./document { Document, Home, Spot }
 import ./markdown { Span }
 import ./outline { Entry, Outline, SectionId }
-import ./passage { NameUse, Range, Slot }
+import ./passage { NameUse, Range, Role, Slot }
 import ./terms { Term }
 
 pub type Kind =
@@ -70,18 +70,24 @@ pub fn find(document: Document, all_terms: [Term]) -> List<Finding> {
 
 // Whether each slot that names a section has its finding.
 spec fn lists_all(findings: [Finding], home: Home, slots: [Slot]) -> Bool {
-  every slot in slots {
-    slot.role is :marks
-        | :heading_number(_)
-        | :heading_date
-        | :plain
-        | :dismissed
-        | :echo(_, _)
-        | :suffix(_)
-        | :title_address(_)
-      or is_named_in_label(slot, slots)
-      or any finding in findings { stands_for(finding, home, slot) }
-  }
+  every slot in slots { is_accounted_for(slot, slots, home, findings) }
+}
+
+spec fn is_accounted_for(slot: Slot, slots: [Slot], home: Home, findings: [Finding]) -> Bool {
+  needs_no_finding(slot.role)
+    or is_named_in_label(slot, slots)
+    or any finding in findings { stands_for(finding, home, slot) }
+}
+
+spec fn needs_no_finding(role: Role) -> Bool {
+  role is :marks
+    | :heading_number(_)
+    | :heading_date
+    | :plain
+    | :dismissed
+    | :echo(_, _)
+    | :suffix(_)
+    | :title_address(_)
 }
 
 spec fn is_named_in_label(slot: Slot, slots: [Slot]) -> Bool {
@@ -102,19 +108,12 @@ spec fn stands_for(finding: Finding, home: Home, slot: Slot) -> Bool {
   }
 
   match slot.role {
-    :marks
-      | :heading_number(_)
-      | :heading_date
-      | :plain
-      | :dismissed
-      | :echo(_, _)
-      | :suffix(_)
-      | :title_address(_) => false
     :reference(own) | :anchor(own, _) | :address(own, _, _) =>
       finding.kind is :reference and finding.target == :section(own.target)
     :doubtful(id, _) => finding.kind is :doubtful and finding.target == :section(id)
     :dangling => finding.kind is :dangling
     :heading_quantity => finding.kind is :heading_quantity
+    else => false
   }
 }
 
@@ -123,18 +122,7 @@ fn in_slots(home: Home, slots: [Slot]) -> List<Finding> {
 
   var findings = List<Finding>()
   for at, slot in slots {
-    invariant every done in slots[..at] {
-      done.role is :marks
-          | :heading_number(_)
-          | :heading_date
-          | :plain
-          | :dismissed
-          | :echo(_, _)
-          | :suffix(_)
-          | :title_address(_)
-        or is_named_in_label(done, slots)
-        or any finding in findings { stands_for(finding, home, done) }
-    }
+    invariant every done in slots[..at] { is_accounted_for(done, slots, home, findings) }
 
     spot = Spot { home, line: slot.line, offset: slot.span.start }
     finding = of_slot(spot, slot) else continue
