@@ -30,10 +30,7 @@ type Targets {
 pub fn Destinations.new(document: Document, outline: Outline, retitled: SectionId) -> Destinations {
   var targets = Targets {}, found = List<((Home, Size), Text, List<u8>)>()
   for (home, text) in rewrite.written_passages(document, outline) {
-    structure = markdown.structure(text) catch _ {
-      panic("a block ends in the passage it starts in")
-    }
-
+    structure = markdown.passage_structure(text)
     for at, heading in structure.headings { targets.add_heading(text, heading, (home, at + 1)) }
     for id in names.own_ids(text, structure) {
       begun = structure.headings.partition_point(heading => heading.start <= id.start)

@@ -46,7 +46,7 @@ pub fn WrittenHeading.new(document: Document, outline: Outline, id: SectionId) -
 // A title that isn't UTF-8 is read as Latin-1, so that each byte comes back as it was.
 pub fn WrittenHeading.title(self) -> Text {
   bytes = @line[@title_start..]
-  if bytes.utf8() is some(text) { text } else { bytes.map(byte => "{Char(byte)}").join("") }
+  if bytes.utf8() is some(text) { text } else { markdown.from_latin1(bytes) }
 }
 
 // If the old title isn't UTF-8, the new one has only its letters and ASCII.

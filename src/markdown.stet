@@ -100,6 +100,11 @@ pub fn structure(text: [u8]) -> Structure {
   found
 }
 
+// The same for one passage of a text that has been opened, which can't fail.
+pub fn passage_structure(passage: [u8]) -> Structure {
+  structure(passage) catch _ { panic("a block ends in the passage it starts in") }
+}
+
 // Lists the code between backticks, and the comments, that are within a line.
 pub fn inline_blocks(text: [u8]) -> List<Span> {
   var found = List<Span>(), at: Size = 0
@@ -238,3 +243,6 @@ pub fn number_at(text: [u8], start: Size) -> Span? {
 
 // Returns a part of the text for showing or comparing, and never for writing back.
 pub fn excerpt(text: [u8], span: Span) -> Text { text[span.start..span.end].utf8_lossy() }
+
+// Reads bytes that aren't UTF-8. Each becomes one character, so it can be written back as it was.
+pub fn from_latin1(bytes: [u8]) -> Text { bytes.map(byte => "{Char(byte)}").join("") }

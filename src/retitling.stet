@@ -19,13 +19,7 @@ pub fn Section.old_title(self) -> Str {
   if @retitling is some(retitling) { retitling.old_title } else { @title }
 }
 
-fn Section.heading(self) -> Heading {
-  structure = markdown.structure(@passage.bytes) catch _ {
-    panic("a block ends in the passage it starts in")
-  }
-
-  structure.headings[0]
-}
+fn Section.heading(self) -> Heading { markdown.passage_structure(@passage.bytes).headings[0] }
 
 // Returns all that follows its heading's marks.
 pub fn Section.heading_words(self) -> Passage {

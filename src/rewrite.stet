@@ -63,10 +63,7 @@ fn Writer.all_slugs(self, document: Document, outline: Outline) -> Map<SectionId
   var found = Map<SectionId, Slug>(), seen = Map<Text, Size>()
   for home in [Home.front] + outline.entries.map(entry => Home.section(entry.id)) {
     written = @rewritten(document.passage(home), 0)
-    structure = markdown.structure(written) catch _ {
-      panic("a block ends in the passage it starts in")
-    }
-
+    structure = markdown.passage_structure(written)
     for at, heading in structure.headings {
       text = slugs.of_heading(written[heading.marks.end..heading.title.end])
       edit earlier = seen.get_or_insert(text, 0)

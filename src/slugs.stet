@@ -9,8 +9,7 @@ const tag_name = ascii_set_where(c => c.is_letter() or c.is_digit() or c == '-')
 // `words` is all that follows the heading's marks. If it isn't UTF-8, it's read as Latin-1, and its
 // letters are escaped so that the file doesn't get a second encoding.
 pub fn of_heading(words: [u8]) -> Text {
-  text =
-    words.utf8() else return of_heading(words.map(byte => "{Char(byte)}").join("")).percent_encode()
+  text = words.utf8() else return of_heading(markdown.from_latin1(words)).percent_encode()
   var slug = ""
   for char in unicode.lower(visible(without_closing_marks(text.trim()))).chars {
     if char is ' ' | '-' { slug.push('-') } else if is_in_word(char) { slug.push_char(char) }

@@ -106,10 +106,7 @@ fn PhraseTree.terms_at_start(self, words: [Stem]) -> List<Size> {
 
 // Returns the tokens that are outside code blocks and comments.
 fn prose_tokens(passage: Passage) -> List<Token> {
-  structure = markdown.structure(passage.bytes) catch _ {
-    panic("a block ends in the passage it starts in")
-  }
-
+  structure = markdown.passage_structure(passage.bytes)
   tokens.split(respelling.with_nbsp(passage.bytes), passage.first_line)
     .filter(token => not structure.is_in_block(token.span.start))
 }

@@ -107,5 +107,5 @@ fn char_at(text: [u8], at: Size) -> (Char, Size) { text.decode_char(at) else (Ch
 pub fn Token.folded(self, text: [u8]) -> Text {
   bytes = text[@span.start..@span.end]
   if bytes.utf8() is some(valid) { return unicode.lower(valid) }
-  unicode.lower(bytes.map(byte => "{Char(byte)}").join(""))
+  unicode.lower(markdown.from_latin1(bytes))
 }
