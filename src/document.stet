@@ -13,7 +13,7 @@ import ./passage {
 }
 import ./references { Mention }
 import ./respelling { with_nbsp, with_stars }
-import ./sections { DateOrQuantity, NumberedHeading, normalize }
+import ./sections { DateOrQuantity, NumberedHeading, Sections, normalize }
 import ./splicing
 import ./tokens { Token, broken_mark }
 
@@ -78,58 +78,36 @@ pub fn Document.read(text: [u8], file_name: Str? = none) -> Document {
     result.front.bytes + all_bytes(result.sections) + result.back.bytes == text
   }
 
-  structure = markdown.structure(text)
-  found = sections.find(text, structure.headings) else fail NoSections {}
-  last = found.headings[found.headings.size - 1].heading
-  back_heading = structure.headings.first_where(heading => {
-    heading.start > last.start and heading.marks.size() <= found.chapter_marks
-  })
-
-  back_start = back_heading?.start else text.size
-
-  var source = Source {
-    text,
-    structure,
-    numbered: found.headings,
-    dates_and_quantities: found.dates_and_quantities,
-    back_start,
-    names: Names(text, structure),
-    ids: ids_by_number(text, found.headings),
-    numbering: Numbering.new(Outline.from_levels(found.headings.map(each => Int(each.level)))),
-    index: anchors.Index.new(file_name),
-  }
+  var source = Source.new(text, anchors.Index.new(file_name))
 
   // A heading may have a link in it, whose label is only understood once every heading is known.
   source.index = source.anchor_index(file_name)
   source.index = source.anchor_index(file_name)
 
+  (headings, back_start) = (source.found.headings, source.back_start)
   var all_sections = List<Section>()
-  for id, numbered in found.headings {
+  for id, numbered in headings {
     invariant all_sections.size == id
     invariant id == 0
       or is_stretch(
         all_bytes(all_sections),
         text,
-        found.headings[0].heading.start,
-        found.headings.get(id)?.heading.start else back_start,
+        headings[0].heading.start,
+        headings.get(id)?.heading.start else back_start,
       )
 
-    end = found.headings.get(id + 1)?.heading.start else back_start
+    end = headings.get(id + 1)?.heading.start else back_start
     all_sections.push(source.section(id, numbered, end))
     first = source.find(all_sections[id].old_number) else panic("every heading's number is listed")
     if first != id { all_sections[first].shares_number = true }
   }
 
   Document {
-    front: source.passage(Span { start: 0, end: found.headings[0].heading.start }, 1, []),
+    front: source.passage(Span { start: 0, end: headings[0].heading.start }, 1, []),
     sections: all_sections,
-    back: source.passage(
-      Span { start: back_start, end: text.size },
-      back_heading?.start_line else 0,
-      [],
-    ),
-    chapter_marks: found.chapter_marks,
-    first_chapter: found.first_chapter,
+    back: source.passage(Span { start: back_start, end: text.size }, source.back_line, []),
+    chapter_marks: source.found.chapter_marks,
+    first_chapter: source.found.first_chapter,
     index: source.index,
   }
 }
@@ -204,25 +182,65 @@ fn ids_by_number(text: [u8], headings: [NumberedHeading]) -> Map<Text, SectionId
   ids
 }
 
+fn ids_by_new_number(numbering: Numbering, section_count: Size) -> Map<Text, SectionId> {
+  var ids = Map<Text, SectionId>()
+  for id in 0..section_count { ids[numbering.number(id) else continue] = id }
+  ids
+}
+
 // The whole text while it's being cut up. Its spans count from the start of the file.
 type Source {
   text: [u8],
-  structure: read Structure,
-  numbered: [NumberedHeading],
-  dates_and_quantities: [DateOrQuantity],
+  structure: Structure,
+  found: Sections,
+  // Where the back begins, and its first line.
   back_start: Size,
+  back_line: Size,
   names: Names,
+  // These say which section a number means and which is inside which, for what's being read.
   ids: Map<Text, SectionId>,
-  // It says which section is inside which, for the words that are being read.
   numbering: Numbering,
   index: anchors.Index,
+}
+
+// Numbers mean what they do in `renumbered` if that's given, and otherwise what they do in the
+// text.
+fn Source.new(text: [u8], take index: anchors.Index, renumbered: Numbering? = none) -> Source {
+  claim if succeeds { result.text == text }
+
+  structure = markdown.structure(text)
+  found = sections.find(text, structure.headings) else fail NoSections {}
+  last = found.headings[found.headings.size - 1].heading
+  back_heading = structure.headings.first_where(heading => {
+    heading.start > last.start and heading.marks.size() <= found.chapter_marks
+  })
+
+  (ids, numbering) = match renumbered {
+    some(now) => (ids_by_new_number(now, found.headings.size), copy now)
+    none => {
+      outline = Outline.from_levels(found.headings.map(each => Int(each.level)))
+      (ids_by_number(text, found.headings), Numbering.new(outline))
+    }
+  }
+
+  Source {
+    text,
+    back_start: back_heading?.start else text.size,
+    back_line: back_heading?.start_line else 0,
+    names: Names(text, structure),
+    structure,
+    found,
+    ids,
+    numbering,
+    index,
+  }
 }
 
 fn Source.find(self, number: Str) -> SectionId? { try @ids.get(normalize(number)) }
 
 fn Source.home_at(self, position: Size) -> Home {
   if position >= @back_start { return :back }
-  begun = @numbered.partition_point(section => section.heading.start <= position)
+  begun = @found.headings.partition_point(section => section.heading.start <= position)
   if begun == 0 { :front } else { :section(begun - 1) }
 }
 
@@ -232,8 +250,12 @@ fn Source.anchor_index(self, file_name: Str?) -> anchors.Index {
   for heading in @structure.headings {
     home = @home_at(heading.start)
     var own = List<Slot>()
-    if home is :section(id) and @numbered[id].heading == heading {
-      own.push(Slot { span: @numbered[id].number, line: heading.line, role: :heading_number(id) })
+    if home is :section(id) and @found.headings[id].heading == heading {
+      own.push(Slot {
+        span: @found.headings[id].number,
+        line: heading.line,
+        role: :heading_number(id),
+      })
     }
 
     words = @passage(Span { start: heading.marks.end, end: heading.title.end }, heading.line, own)
@@ -286,7 +308,7 @@ fn Source.headings_in(self, span: Span) -> [Heading] {
 }
 
 fn Source.dates_and_quantities_in(self, span: Span) -> [DateOrQuantity] {
-  first = @dates_and_quantities.partition_point(number => number.span.start < span.start)
-  end = @dates_and_quantities.partition_point(number => number.span.start < span.end)
-  @dates_and_quantities[first..end]
+  all = @found.dates_and_quantities
+  first = all.partition_point(number => number.span.start < span.start)
+  all[first..all.partition_point(number => number.span.start < span.end)]
 }

@@ -50,7 +50,7 @@ fn Source.resolve(self, fragment: [u8]) -> Resolution {
 // An id in or above a section's heading keeps its spelling when the heading gets another number.
 fn Source.namesake_of_id(self, id: [u8], position: Size) -> SectionId? {
   :section(section) = @home_at(position) else return none
-  heading = @numbered[section].heading
+  heading = @found.headings[section].heading
   words = @text[heading.marks.end..heading.title.end]
   if position < heading.title.end and anchors.is_named_after(id, words) { section } else { none }
 }
@@ -246,7 +246,7 @@ fn Source.address_use(self, scan: Scan, link: InnerLink) -> NameUse? {
     }
     :title(position) => {
       home = @home_at(position)
-      is_own = home is :section(id) and @numbered[id].heading.title.start == position
+      is_own = home is :section(id) and @found.headings[id].heading.title.start == position
       title = if is_own { some(address.fragment) } else { none }
       NameUse { ..scan.name_use(address.span, home), title }
     }

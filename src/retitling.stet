@@ -96,24 +96,9 @@ pub fn Document.read_typed(
 ) -> Passage {
   claim result.bytes == line
 
-  var text = List<u8>(), ids = Map<Text, SectionId>()
+  var text = List<u8>()
   for home in @homes() { text.extend(@passage(home).bytes) }
-  for id in 0..@sections.size { ids[numbering.number(id) else continue] = id }
-  structure = markdown.structure(text) catch _ { panic("it has been read before") }
-  found =
-    (sections.find(text, structure.headings) catch _ { none }) else panic("it has been read before")
-  source = Source {
-    text,
-    structure,
-    numbered: found.headings,
-    dates_and_quantities: found.dates_and_quantities,
-    back_start: text.size - @back.bytes.size,
-    names: Names(text, structure),
-    ids,
-    numbering,
-    index: @index,
-  }
-
+  source = Source.new(text, @index, numbering) catch _ { panic("it has been read before") }
   var typed = source.scanned(line, text.size + typed_before, line_number, [])
 
   // No two sections have one number now, so there's no doubt which she means.

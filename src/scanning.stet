@@ -240,7 +240,7 @@ fn Source.label_numbers(self, scan: Scan) -> List<LabelNumber> {
     if token.kind is not :number { return none }
     written = normalize(excerpt(scan.bytes, token.span))
     id = try link.resolution.namesakes.first_where(named => {
-      own = normalize(excerpt(@text, @numbered[named].number))
+      own = normalize(excerpt(@text, @found.headings[named].number))
       own == written or own == "{written}.0"
     })
 
