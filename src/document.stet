@@ -16,6 +16,7 @@ import ./respelling { with_nbsp, with_stars }
 import ./sections { DateOrQuantity, NumberedHeading, Sections, normalize }
 import ./splicing
 import ./tokens { Token, broken_mark }
+import ./verbatim
 
 pub data Section {
   old_number: Text,

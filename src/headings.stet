@@ -7,6 +7,7 @@ import ./references { Reading }
 import ./respelling { with_nbsp, with_stars }
 import ./rewrite
 import ./tokens
+import ./verbatim
 
 // Where a slot ends in the section's passage, and where what's written in it is in the line.
 type WrittenSlot { passage_end: Size, written: Span }
@@ -80,7 +81,7 @@ pub fn WrittenHeading.kept_by(self, line: [u8]) -> (Size, Size) {
 fn pieces(line: [u8]) -> Set<(Span, Reading?)> {
   plain = with_stars(with_nbsp(line))
   all_tokens = tokens.split(plain, 0)
-  var spans = all_tokens.map(token => token.span) + hyperlinks.verbatim(plain)
+  var spans = all_tokens.map(token => token.span) + verbatim.find(plain)
   for link in hyperlinks.find(plain) {
     spans.push(Span {
       start: min(link.label.start, link.target.start),

@@ -1,6 +1,7 @@
 // Finds the links of a Markdown text, wherever they lead. The tokens and the anchors both go by
 // this, so that whatever is followed as an address is never also read as prose.
-import ./markdown { Span, blanks, byte_order_mark }
+import ./markdown { Span, blanks, byte_order_mark, end_of, past_space }
+import ./tags
 
 pub type Form =
   | inline      // [label](address "title")
@@ -22,12 +23,6 @@ pub data Hyperlink {
 // What may come before a definition on its line: an indent, a quotation's mark or a list item's.
 const line_leads = ascii_set(" \t>-*+.)0123456789")
 
-const attribute_name = ascii_set_where(c => c.is_letter() or c.is_digit() or c is '-' | '_' | ':')
-
-const picture_attributes = [
-  "src", "srcset", "data-src", "data-srcset", "poster", "background", "data", "xlink:href",
-]
-
 // Lists the links in order. Their targets don't overlap.
 pub fn find(text: [u8]) -> List<Hyperlink> {
   var found = List<Hyperlink>(), at: Size = 0, label_start: Size = 0
@@ -48,7 +43,7 @@ pub fn find(text: [u8]) -> List<Hyperlink> {
   found
 }
 
-fn inline_link(text: [u8], label: Span) -> Hyperlink? {
+pub fn inline_link(text: [u8], label: Span) -> Hyperlink? {
   if not text[label.end..].starts_with("](") { return none }
   (address, end) = markdown_address(text, label.end + 2, ascii_set(" \t\r\n()"))
   title = title_at(text, past_space(text, end))
@@ -136,9 +131,9 @@ fn fragment_start(text: [u8], start: Size) -> Size? {
 
 fn html_link(text: [u8], start: Size) -> Hyperlink? {
   if not text[start..].starts_with_no_case_ascii("<a") { return none }
-  (address, end) = try attribute(text, start + 2, "href")
+  (address, end) = try tags.attribute(text, start + 2, "href")
   if text[address.start..address.end].has('\n') { return none }
-  tag_end = end_of(text, past_attributes(text, end), ascii_set("<>\n"))
+  tag_end = end_of(text, tags.past_attributes(text, end), ascii_set("<>\n"))
 
   // A > that begins a line may be a quotation's mark, so it ends the tag only if it's the last.
   closer = text[end..].first_items(tag_end + 1 - end).find_last('>')
@@ -161,150 +156,4 @@ pub fn brackets(text: [u8]) -> List<Span> {
     is_pair = text.get(end) == ']' and text.get(end + 1) != '('
     if is_pair { Span { start: opener + 1, end } } else { none }
   })
-}
-
-// Lists the ids that the writer has given, as in <p id="pay">, <a name="pay"> or {#pay}.
-pub fn ids(text: [u8]) -> List<Span> {
-  var found = List<Span>()
-  for start in text.find_all_bytes("<") {
-    tag_end = text.skip(start + 1, attribute_name)
-    if tag_end == start + 1 { continue }
-    if attribute(text, tag_end, "id") is some((id, _)) { found.push(id) }
-    if text[start + 1..tag_end].equals_no_case_ascii("a")
-        and attribute(text, tag_end, "name") is some((name, _)) {
-      found.push(name)
-    }
-  }
-
-  for start in text.find_all_bytes("\{#") {
-    found.push(Span { start: start + 2, end: end_of(text, start + 2, ascii_set(" \t\r\n\{}")) })
-  }
-
-  found
-}
-
-// Lists in order the ids and the pictures' addresses, which aren't prose though they're in no
-// link's target. They don't overlap.
-pub fn verbatim(text: [u8]) -> List<Span> {
-  all = ids(text) + html_pictures(text) + malformed_pictures(text)
-  var found = List<Span>()
-  for span in all.sorted_by(each => each.start) {
-    if found.last() is some(last) and span.start < last.end {
-      found[found.size - 1].end = max(last.end, span.end)
-    } else {
-      found.push(span)
-    }
-  }
-
-  found
-}
-
-// Lists the addresses in tags such as <img src="a.png">, and in a style's url(a.png).
-fn html_pictures(text: [u8]) -> List<Span> {
-  var found = List<Span>()
-  for start in text.find_all_bytes("<") {
-    tag_end = text.skip(start + 1, attribute_name)
-    if tag_end == start + 1 { continue }
-    found.append(picture_attributes.filter_map(name => attribute(text, tag_end, name)?.0))
-    if text[start + 1..tag_end].equals_no_case_ascii("image")
-        and attribute(text, tag_end, "href") is some((address, _)) {
-      found.push(address)
-    }
-  }
-
-  for opener in text.find_all_bytes("url(") {
-    start = opener + "url(".size
-    quoted = if text.get(start) is some('"' | '\'') {
-      attribute_value(text, start)?.0
-    } else {
-      none
-    }
-
-    found.push(quoted else Span { start, end: end_of(text, start, ascii_set("()\n")) })
-  }
-
-  found
-}
-
-// Lists the addresses such as that of ![x](Chapter 2/oven (1).png), which `find` passes over.
-fn malformed_pictures(text: [u8]) -> List<Span> {
-  starts = text.find_all_bytes("![")
-  var found = List<Span>()
-  for at, start in starts {
-    own = text[..starts.get(at + 1) else text.size]
-    label = Span { start: start + 2, end: past_pairs(own, start + 2, '[', ']') }
-    if not own[label.end..].starts_with("](") or inline_link(text, label) is not none { continue }
-
-    from = label.end + 2
-    inside = own[from..past_pairs(own[..end_of(own, from, "\n")], from, '(', ')')]
-    size = inside.find_bytes(` "`) else inside.find_bytes(" '") else inside.size
-    found.push(Span { start: from, end: from + size })
-  }
-
-  found
-}
-
-// Returns where the first closer is that has no opener of its own, or else the end of the text.
-fn past_pairs(text: [u8], start: Size, opener: u8, closer: u8) -> Size {
-  var depth = 0
-  for at in start..text.size {
-    if text[at] == closer and depth == 0 { return at }
-    if text[at] == closer { depth -= 1 } else if text[at] == opener { depth += 1 }
-  }
-
-  text.size
-}
-
-// Returns an attribute of the tag whose name ends at `tag_end`, and where it ends with its quotes.
-// It goes through them one by one, since "href=" may be a part of some other one.
-fn attribute(text: [u8], tag_end: Size, name: Str) -> (Span, Size)? {
-  if text.get(tag_end) is not some(' ' | '\t' | '\r' | '\n') { return none }
-  var at = tag_end
-  loop {
-    name_start = past_space(text, at)
-    at = text.skip(name_start, attribute_name)
-    if at == name_start { return none }
-    equals = past_space(text, at)
-    if text.get(equals) != '=' { continue }
-
-    (value, end) = try attribute_value(text, past_space(text, equals + 1))
-    if text[name_start..at].equals_no_case_ascii(name) { return (value, end) }
-    at = end
-  }
-}
-
-// Steps over the rest of a tag's attributes, whose values may have a > in them.
-pub fn past_attributes(text: [u8], from: Size) -> Size {
-  var at = from
-  loop {
-    name_start = past_space(text, at)
-    at = text.skip(name_start, attribute_name)
-    if at == name_start { return at }
-    equals = past_space(text, at)
-    if text.get(equals) == '=' {
-      at = attribute_value(text, past_space(text, equals + 1))?.1 else return at
-    }
-  }
-}
-
-// Returns a value without its quotes, and where it ends with them.
-fn attribute_value(text: [u8], start: Size) -> (Span, Size)? {
-  quote = try text.get(start)
-  if quote is '"' | '\'' {
-    close = start + 1 + try text[start + 1..].find(quote)
-    return (Span { start: start + 1, end: close }, close + 1)
-  }
-
-  end = end_of(text, start, ascii_set(" \t\r\n<>"))
-  (Span { start, end }, end)
-}
-
-fn end_of(text: [u8], start: Size, stops: AsciiSet) -> Size {
-  start + text[start..].find_in_or_end(stops)
-}
-
-// Steps over blanks and one line break, with the marks of a quotation that goes on after it.
-fn past_space(text: [u8], start: Size) -> Size {
-  end = text.skip(start, ascii_set(" \t\r"))
-  if text.get(end) == '\n' { text.skip(end + 1, ascii_set(" \t>")) } else { end }
 }

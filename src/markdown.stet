@@ -241,6 +241,17 @@ pub fn number_at(text: [u8], start: Size) -> Span? {
   Span { start, end }
 }
 
+// Returns where the next of these bytes is, or else the end of the text.
+pub fn end_of(text: [u8], start: Size, stops: AsciiSet) -> Size {
+  start + text[start..].find_in_or_end(stops)
+}
+
+// Steps over blanks and one line break, with the marks of a quotation that goes on after it.
+pub fn past_space(text: [u8], start: Size) -> Size {
+  end = text.skip(start, ascii_set(" \t\r"))
+  if text.get(end) == '\n' { text.skip(end + 1, ascii_set(" \t>")) } else { end }
+}
+
 // Returns a part of the text for showing or comparing, and never for writing back.
 pub fn excerpt(text: [u8], span: Span) -> Text { text[span.start..span.end].utf8_lossy() }
 

@@ -4,6 +4,7 @@ import unicode
 import ./anchors
 import ./hyperlinks
 import ./markdown { Span, Structure, excerpt, is_in_any }
+import ./verbatim
 
 // Its positions count from the start of the file. A footnote has no address.
 pub data Definition { position: Size, address: Span? }
@@ -47,7 +48,7 @@ pub fn Names.new(text: [u8], structure: Structure) -> Names {
 // An id comes before a heading's anchor, so one that's only quoted would take a heading's links.
 pub fn own_ids(text: [u8], structure: Structure) -> List<Span> {
   quoted = markdown.inline_blocks(text)
-  hyperlinks.ids(text)
+  verbatim.ids(text)
     .filter(id => not structure.is_in_block(id.start) and not is_in_any(quoted, id.start))
 }
 

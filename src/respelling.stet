@@ -1,7 +1,7 @@
 // Puts Markdown's spelling in the place of HTML's, in a copy of a text that's only for reading.
 // Each replacement has the size of what it replaces, so a span in the copy is one in the original.
-import ./hyperlinks
 import ./references
+import ./tags
 import ./tokens
 
 const emphasis_tags = ["b", "i", "em", "strong"]
@@ -42,7 +42,7 @@ fn emphasis_tag_size(text: [u8]) -> Size? {
   if text.get(name_end) is not some(' ' | '\t') { return none }
 
   // Stars mustn't hide a line break, or a reference in an attribute.
-  tag = text.first_items(hyperlinks.past_attributes(text, name_end) + 1)
+  tag = text.first_items(tags.past_attributes(text, name_end) + 1)
   is_plain = not tag.has('\n') and references.find(tag, tokens.split(tag, 0)).is_empty()
   if tag.ends_with(">") and is_plain { tag.size } else { none }
 }

@@ -151,7 +151,7 @@ fn Source.numbered_ids(
   all_tokens: [Token],
   links: [InnerLink],
 ) -> List<NumberedName> {
-  in_ids = hyperlinks.ids(bytes).filter_map(id => {
+  in_ids = verbatim.ids(bytes).filter_map(id => {
     words = without_escapes(bytes, tokens.within(all_tokens, id))
     numbered_name(id, try @names.find_id(bytes[id.start..id.end]), words)
   })
@@ -219,9 +219,9 @@ fn Source.prose_slots(self, scan: Scan) -> ProseSlots {
   }
 
   doubted.sort_by_int(span => span.start)
-  verbatim = hyperlinks.verbatim(bytes)
+  not_prose = verbatim.find(bytes)
   mentions = scan.mentions.map(mention => {
-    if is_in_any(doubted, mention.span.start) or is_in_any(verbatim, mention.span.start) {
+    if is_in_any(doubted, mention.span.start) or is_in_any(not_prose, mention.span.start) {
       Mention { ..mention, reading: :doubtful }
     } else {
       mention

@@ -3,6 +3,7 @@ import html
 import unicode
 import ./hyperlinks
 import ./markdown { Span, blanks, is_in_any }
+import ./tags
 
 const tag_name = ascii_set_where(c => c.is_letter() or c.is_digit() or c == '-')
 
@@ -94,7 +95,7 @@ fn tag_size(text: [u8]) -> Size? {
   if text.starts_with("<!--") { return try text.find_bytes("-->") + "-->".size }
   name = try (text.strip_prefix("</") else text.strip_prefix("<"))
   if not (try name.first()).is_letter() { return none }
-  end = hyperlinks.past_attributes(text, text.skip(text.size - name.size, tag_name))
+  end = tags.past_attributes(text, text.skip(text.size - name.size, tag_name))
   if text[end..].starts_with(">") {
     end + 1
   } else if text[end..].starts_with("/>") {
