@@ -6,9 +6,8 @@ import ./numbering { Numbering }
 import ./outline { SectionId }
 import ./passage { NumberId, Passage, Reference, Role, Slot }
 import ./references
+import ./tags
 import ./tokens { Token, broken_mark }
-
-const entity_name = ascii_set_where(c => c.is_letter() or c.is_digit() or c == '#')
 
 // A number in a heading, which is the heading's own or one that its title may refer to.
 // `digits` counts only digits, since a heading and its anchor have the same ones.
@@ -259,25 +258,13 @@ fn key_tokens(text: [u8]) -> List<Token> {
 fn without_html(heading: [u8]) -> List<u8> {
   var plain = List<u8>()
   while plain.size < heading.size {
-    match html_size(heading[plain.size..]) {
+    match tags.rough_size(heading[plain.size..]) {
       some(size) => plain.grow_by(size, ' ')
       none => plain.push(heading[plain.size])
     }
   }
 
   plain
-}
-
-// Returns the size of the tag, the comment or the entity that the text begins with, if it does.
-fn html_size(text: [u8]) -> Size? {
-  if text.starts_with("<!--") { return try text.find_bytes("-->") + "-->".size }
-  if text[0] == '<' and text.get(1) is some(next) and (next.is_letter() or next == '/') {
-    return try text.find('>') + 1
-  }
-
-  if text[0] != '&' { return none }
-  end = text.skip(1, entity_name)
-  if text.get(end) == ';' { end + 1 } else { none }
 }
 
 // Returns the numbers in the title that's at this position in the file.

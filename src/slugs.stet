@@ -5,8 +5,6 @@ import ./hyperlinks
 import ./markdown { Span, blanks, is_in_any }
 import ./tags
 
-const tag_name = ascii_set_where(c => c.is_letter() or c.is_digit() or c == '-')
-
 // `words` is all that follows the heading's marks. If it isn't UTF-8, it's read as Latin-1, and its
 // letters are escaped so that the file doesn't get a second encoding.
 pub fn of_heading(words: [u8]) -> Text {
@@ -59,7 +57,7 @@ fn visible(words: Str) -> Text {
       }
 
       at = end
-    } else if tag_size(rest) is some(size) {
+    } else if tags.exact_size(rest) is some(size) {
       at += size
     } else {
       shown.push(rest[0])
@@ -88,19 +86,4 @@ fn link_markup(words: [u8]) -> List<Span> {
   }))
 
   spans.sorted_by(span => span.start)
-}
-
-// Returns the size of the HTML tag or comment that the text begins with, if it does.
-fn tag_size(text: [u8]) -> Size? {
-  if text.starts_with("<!--") { return try text.find_bytes("-->") + "-->".size }
-  name = try (text.strip_prefix("</") else text.strip_prefix("<"))
-  if not (try name.first()).is_letter() { return none }
-  end = tags.past_attributes(text, text.skip(text.size - name.size, tag_name))
-  if text[end..].starts_with(">") {
-    end + 1
-  } else if text[end..].starts_with("/>") {
-    end + 2
-  } else {
-    none
-  }
 }

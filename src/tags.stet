@@ -1,6 +1,8 @@
 // Reads the HTML tags in a Markdown text.
 import ./markdown { Span, end_of, past_space }
 
+const tag_name = ascii_set_where(c => c.is_letter() or c.is_digit() or c == '-')
+const entity_name = ascii_set_where(c => c.is_letter() or c.is_digit() or c == '#')
 const attribute_name = ascii_set_where(c => c.is_letter() or c.is_digit() or c is '-' | '_' | ':')
 
 // An attribute that counts in any tag, or else only in the one that's given.
@@ -64,4 +66,33 @@ pub fn attribute_value(text: [u8], start: Size) -> (Span, Size)? {
 
   end = end_of(text, start, ascii_set(" \t\r\n<>"))
   (Span { start, end }, end)
+}
+
+// Returns the size of the well-formed tag or the comment that the text begins with, if it does. A >
+// in an attribute's quotes doesn't end the tag. New anchors are made by this, as GitHub makes them.
+pub fn exact_size(text: [u8]) -> Size? {
+  if text.starts_with("<!--") { return try text.find_bytes("-->") + "-->".size }
+  name = try (text.strip_prefix("</") else text.strip_prefix("<"))
+  if not (try name.first()).is_letter() { return none }
+  end = past_attributes(text, text.skip(text.size - name.size, tag_name))
+  if text[end..].starts_with(">") {
+    end + 1
+  } else if text[end..].starts_with("/>") {
+    end + 2
+  } else {
+    none
+  }
+}
+
+// Unlike `exact_size`, this ends a tag at its first >, whatever is before that, and measures an
+// entity too. The links that are in the text find their headings by this, so the two can disagree.
+pub fn rough_size(text: [u8]) -> Size? {
+  if text.starts_with("<!--") { return try text.find_bytes("-->") + "-->".size }
+  if text[0] == '<' and text.get(1) is some(next) and (next.is_letter() or next == '/') {
+    return try text.find('>') + 1
+  }
+
+  if text[0] != '&' { return none }
+  end = text.skip(1, entity_name)
+  if text.get(end) == ';' { end + 1 } else { none }
 }
