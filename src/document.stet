@@ -32,8 +32,7 @@ pub data Section {
   retitling: Retitling? = none,
 }
 
-// An unnumbered heading in a section's text that isn't below the section's own, such as "# Part
-// II".
+// An unnumbered heading such as "# Part II", which is in a section's text but isn't below it.
 pub data LooseHeading { spot: Spot, has_quantity: Bool }
 
 pub data Document {
@@ -204,8 +203,7 @@ type Source {
   index: anchors.Index,
 }
 
-// Numbers mean what they do in `renumbered` if that's given, and otherwise what they do in the
-// text.
+// A number means the section that has it in `renumbered`, if that's given, or else in the text.
 fn Source.new(text: [u8], take index: anchors.Index, renumbered: Numbering? = none) -> Source {
   claim if succeeds { result.text == text }
 

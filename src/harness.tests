@@ -1,6 +1,5 @@
 // What the tests open a text with, and how they see what the writer gets. A test of the editor
-// calls `open`, one that presses keys uses a Desk, and one of a wording calls `swapped` or its
-// like.
+// calls `open`, one that presses keys uses a Desk, and one of a wording calls `swapped`.
 import extra/term_ui as ui
 import extra/tui
 import ./app { App }

@@ -52,8 +52,7 @@ fn style_urls(text: [u8]) -> List<Span> {
   })
 }
 
-// Lists the addresses such as that of ![x](Chapter 2/oven (1).png), which `hyperlinks.find` passes
-// over.
+// Lists the addresses such as that of ![x](Chapter 2/oven (1).png), which isn't a link.
 fn malformed_pictures(text: [u8]) -> List<Span> {
   starts = text.find_all_bytes("![")
   var found = List<Span>()
